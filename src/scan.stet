@@ -1,0 +1,90 @@
+// The scanned text, and where its words are. A Scan never changes.
+//
+// The text is kept as bytes, so that whatever isn't UTF-8 survives too. Such bytes are never part
+// of a word.
+import unicode
+
+// The bytes from `start` up to `end`.
+pub data Span { start: Size, end: Size } where start <= end
+
+// `spelling` is an index into the Scan's spellings.
+pub data Word { head: Span, spelling: Size }
+
+// One way that a word is written, and how many times the text has it.
+pub data Spelling { text: Text, count: Size }
+
+pub type Scan {
+  pub readonly bytes: List<u8>,
+  pub readonly words: List<Word>,
+  pub readonly spellings: List<Spelling>,
+  line_starts: List<Size>,
+}
+
+pub fn Scan.new(take bytes: List<u8>) -> Scan {
+  var words = List<Word>(), spellings = List<Spelling>(), indexes = Map<Text, Size>()
+  var at: Size = 0
+  while next_span(bytes, at) is some(head) {
+    text = text_in(bytes, head)
+    spelling = indexes.get_or_insert(text, spellings.size)
+    if spelling == spellings.size { spellings.push(Spelling { text, count: 0 }) }
+    spellings[spelling].count += 1
+    words.push(Word { head, spelling })
+    at = head.end
+  }
+
+  line_starts = find_line_starts(bytes)
+  Scan { bytes, words, spellings, line_starts }
+}
+
+// Returns the word with this index, as it was scanned.
+pub fn Scan.text_of(self, word: Size) -> Str { @spellings[@words[word].spelling].text }
+
+// Returns the number of the line that holds this byte, counting from 1.
+pub fn Scan.line_number(self, at: Size) -> Size {
+  @line_starts.partition_point(start => start <= at)
+}
+
+// A scanner leaves these inside words, as in "t|me".
+pub fn is_speck(char: Char) -> Bool { char is '|' | '!' | '^' | '~' }
+
+pub fn is_apostrophe(char: Char) -> Bool { char is '\'' | '’' }
+
+// Digits count, since a scanner reads "land" as "1and". So do accents that follow their letter.
+fn is_word_char(char: Char) -> Bool {
+  unicode.category(char) is :uppercase_letter | :lowercase_letter | :titlecase_letter
+    | :modifier_letter | :other_letter | :nonspacing_mark | :spacing_mark | :decimal_number
+}
+
+fn has_word_char(bytes: [u8], at: Int) -> Bool {
+  bytes.decode_char(at) is some((char, _)) and is_word_char(char)
+}
+
+// Returns the first word that starts at `from` or later.
+fn next_span(bytes: [u8], from: Size) -> Span? {
+  var start = from
+  while start < bytes.size and not has_word_char(bytes, start) { start += 1 }
+  if start >= bytes.size { return none }
+
+  var end = start
+  while bytes.decode_char(end) is some((char, size)) {
+    is_joiner = (is_apostrophe(char) or is_speck(char)) and has_word_char(bytes, end + size)
+    if not is_word_char(char) and not is_joiner { break }
+    end += size
+  }
+
+  Span { start, end }
+}
+
+fn text_in(bytes: [u8], span: Span) -> Str {
+  bytes[span.start..span.end].utf8() else panic("a word is made of whole characters")
+}
+
+// Lines may end in LF, CR LF or CR.
+fn find_line_starts(bytes: [u8]) -> List<Size> {
+  var starts: List<Size> = [0]
+  for at, byte in bytes {
+    if byte == '\n' or (byte == '\r' and bytes.get(at + 1) != '\n') { starts.push(at + 1) }
+  }
+
+  starts
+}

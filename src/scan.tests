@@ -1,0 +1,37 @@
+fn words_in(bytes: [u8]) -> List<Text> {
+  scan = Scan.new(copy bytes)
+  List.filled_by(scan.words.size, word => "{scan.text_of(word)}")
+}
+
+test "punctuation and spaces aren't part of a word" {
+  expect words_in("The mill, (built 1791) -- well-known!")
+    == ["The", "mill", "built", "1791", "well", "known"]
+  expect words_in("").is_empty() and words_in(" ...\n").is_empty()
+}
+
+test "apostrophes and specks belong to a word only when they're inside it" {
+  expect words_in("'tis Ann's o’clock t|me | sons'") == ["tis", "Ann's", "o’clock", "t|me", "sons"]
+}
+
+test "accents stay with their word, and bytes that aren't UTF-8 end one" {
+  expect words_in("café cafe\u{301}s") == ["café", "cafe\u{301}s"]
+  expect words_in([0x93, 'a', 0xe9, 'b', 0xff]) == ["a", "b"]
+}
+
+test "each spelling is counted" {
+  expect Scan.new(copy "the The the".bytes).spellings
+    == [Spelling { text: "the", count: 2 }, Spelling { text: "The", count: 1 }]
+}
+
+test "lines may end in LF, CR LF or CR" {
+  scan = Scan.new(copy "a\nb\r\nc\rd".bytes)
+  expect scan.words.map(word => scan.line_number(word.head.start)) == [1, 2, 3, 4]
+}
+
+test "words come in order and never overlap, whatever the bytes" (bytes: List<u8>) {
+  var end = 0
+  for word in Scan.new(bytes).words {
+    expect end <= word.head.start < word.head.end <= bytes.size
+    end = word.head.end
+  }
+}
