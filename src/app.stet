@@ -17,7 +17,5 @@ pub fn App.new(title: Str, take scan: Scan) -> App {
   App { title, scan: Frozen.of(scan) }
 }
 
-// Moves by this many words, and stops at either end of the text.
-pub fn App.step(edit self, words: Int) {
-  @cursor = (@cursor + words).clamp(0, @scan.words.size - 1)
-}
+// Moves to the word with this index, and stops at either end of the text.
+pub fn App.go_to(edit self, word: Int) { @cursor = word.clamp(0, @scan.words.size - 1) }

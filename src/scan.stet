@@ -4,6 +4,9 @@
 // of a word.
 import unicode
 
+// A passage ends at the first space after this many bytes.
+const passage_bytes = 8000
+
 // The bytes from `start` up to `end`.
 pub data Span { start: Size, end: Size } where start <= end
 
@@ -17,6 +20,9 @@ pub type Scan {
   pub readonly bytes: List<u8>,
   pub readonly words: List<Word>,
   pub readonly spellings: List<Spelling>,
+  // The lines without their endings. A very long one is cut into several, so that drawing a screen
+  // never has to lay all of it out.
+  pub readonly passages: List<Span>,
   line_starts: List<Size>,
 }
 
@@ -33,7 +39,8 @@ pub fn Scan.new(take bytes: List<u8>) -> Scan {
   }
 
   line_starts = find_line_starts(bytes)
-  Scan { bytes, words, spellings, line_starts }
+  passages = find_passages(bytes, line_starts)
+  Scan { bytes, words, spellings, passages, line_starts }
 }
 
 // Returns the word with this index, as it was scanned.
@@ -87,4 +94,21 @@ fn find_line_starts(bytes: [u8]) -> List<Size> {
   }
 
   starts
+}
+
+fn find_passages(bytes: [u8], line_starts: [Size]) -> List<Span> {
+  var passages = List<Span>()
+  for line, line_start in line_starts {
+    var start = line_start, end = line_starts.get(line + 1) else bytes.size
+    while end > start and bytes[end - 1] is '\n' | '\r' { end -= 1 }
+    while end - start > passage_bytes {
+      space = bytes[start + passage_bytes..end].find(' ') else break
+      passages.push(Span { start, end: start + passage_bytes + space + 1 })
+      start += passage_bytes + space + 1
+    }
+
+    passages.push(Span { start, end })
+  }
+
+  passages
 }

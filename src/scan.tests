@@ -35,3 +35,11 @@ test "words come in order and never overlap, whatever the bytes" (bytes: List<u8
     end = word.head.end
   }
 }
+
+test "a very long line is cut into passages after spaces" {
+  expect Scan.new(copy "{"word ".repeat(2000)}\r\n".bytes).passages == [
+    Span { start: 0, end: 8005 },
+    Span { start: 8005, end: 10_000 },
+    Span { start: 10_002, end: 10_002 },
+  ]
+}

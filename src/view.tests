@@ -1,19 +1,71 @@
 // A Session runs the view with no terminal.
 import ./scan { Scan }
 
-const left = "\x1b[D"
+const up = "\x1b[A"
+const down = "\x1b[B"
 const right = "\x1b[C"
+const left = "\x1b[D"
+const home = "\x1b[H"
+const end = "\x1b[F"
+const page_up = "\x1b[5~"
+const page_down = "\x1b[6~"
 
-// Returns the text on the screen after these keys are typed.
-fn screen_after(text: Str, keys: Str) -> Text {
-  var app = App.new("town.txt", Scan.new(copy text.bytes)), session = ui.Session.new((80, 24))
-  session.send_keys(keys)
-  frame = session.render((edit provider) => with ui.View = edit provider { show(edit app) })
-  frame.text()
+// A reader at an 80 by 24 terminal.
+type Reader { app: App, session: ui.Session }
+
+fn Reader.new(text: [u8]) -> Reader {
+  Reader { app: App.new("town.txt", Scan.new(copy text)), session: ui.Session.new((80, 24)) }
 }
 
+fn Reader.press(edit self, keys: Str) -> tui.Frame {
+  @session.send_keys(keys)
+  @session.render((edit provider) => with ui.View = edit provider { show(edit @app) })
+}
+
+fn frame_after(text: [u8], keys: Str) -> tui.Frame {
+  var reader = Reader(text)
+  reader.press(keys)
+}
+
+fn screen_after(text: [u8], keys: Str) -> Text { frame_after(text, keys).text() }
+
+fn highlight_after(text: [u8], keys: Str) -> Text { ui.highlighted_text(frame_after(text, keys)) }
+
+fn numbered_lines(count: Size) -> Text { List.filled_by(count, line => "{line + 1}").join("\n") }
+
 test "Left and Right move by a word, and stop at the ends" {
-  expect screen_after("one\ntwo", left).contains("one")
-  expect screen_after("one\ntwo", right + right).contains("two")
+  expect highlight_after("one\ntwo", left) == "one"
+  expect highlight_after("one\ntwo", right + right) == "two"
   expect screen_after("one\ntwo", right).contains("town.txt, line 2")
+}
+
+test "Up and Down go to the nearest word in the next row that has one" {
+  text = "one two three\nfour five six\n\n\nseven"
+  expect highlight_after(text, right + down) == "five"
+  expect highlight_after(text, down + down) == "seven"
+  expect highlight_after(text, end + up) == "six"
+}
+
+test "the text fills the screen, and scrolls with the cursor" {
+  text = numbered_lines(100)
+  expect screen_after(text, "").contains("│ 15 ")
+  expect screen_after(text, end).contains("│ 86 ")
+  expect highlight_after(text, page_down + page_down + page_up) == highlight_after(text, page_down)
+  expect highlight_after(text, page_down + page_down + home) == "1"
+}
+
+test "a long line wraps, and Down follows its rows" {
+  text = numbered_lines(3000).replace("\n", " ")
+  expect highlight_after(text, end) == "3000"
+  expect highlight_after(text, down + up) == "1" and highlight_after(text, down) != "1"
+}
+
+test "control characters and stray bytes in the text don't reach the terminal" {
+  expect screen_after(concat(["a\x1b[2J b", [0xff], " c"]), "").contains("a?[2J b\u{fffd} c")
+}
+
+test "any text can be drawn at any size" (text: List<u8>, columns: u8, rows: u8) {
+  var reader = Reader(concat([text, " word"]))
+  reader.session.resize((columns, rows))
+  _ = reader.press(down + page_down + up + end + page_up)
 }

@@ -50,6 +50,6 @@ brick near the churcb. Deacon Wetherby gave the
 who had brought it from a ship. Sorne of the older
 people thought the cost too great, and the rnatter
 was argued at three meetings. But the house was
-built, and it stands to this clay, a plain and
+built, and it stands to this day, a plain and
 modest building under the elrns, where the young
 folks of the village still learn their lessons.

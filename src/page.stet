@@ -1,0 +1,93 @@
+// Lays the text out in rows around the highlighted word.
+import extra/tui { Run, Style }
+import ./app { App }
+import ./scan { Span }
+
+// `word_columns` has the column of each word that starts in this row. The first of those has the
+// index `first_word`. If there are none, that's the next word in the text.
+pub data Row { runs: List<Run>, first_word: Size, word_columns: List<Size> }
+
+fn Row.has_word(self, word: Size) -> Bool { @first_word <= word < @first_word + @word_columns.size }
+
+// Returns the rows that fill a view of this size, with the cursor as near the middle as it can be.
+pub fn visible_rows(app: App, columns: Size, height: Size) -> List<Row> {
+  (rows, cursor_row) = rows_around(app, columns, height)
+  top = max(min(cursor_row - height / 2, rows.size - height), 0)
+  copy rows[top..].first_items(height)
+}
+
+// Returns the word that's this many rows below the cursor, or above it if `distance` is negative.
+// From a row with no words it carries on in the same direction, perhaps off the end of the text.
+pub fn word_rows_away(app: App, columns: Size, distance: Int) -> Int {
+  (rows, cursor_row) = rows_around(app, columns, distance.abs())
+  column = rows[cursor_row].word_columns[app.cursor - rows[cursor_row].first_word]
+  row = rows[(cursor_row + distance).clamp(0, rows.size - 1)]
+  nearest = row.word_columns.find_min_by(other => (other - column).abs())
+  row.first_word + (nearest else if distance < 0 { -1 } else { 0 })
+}
+
+// Returns at least `reach` rows on each side of the cursor's, if the text has them, and the index
+// of the cursor's.
+fn rows_around(app: App, columns: Size, reach: Size) -> (List<Row>, Size) {
+  passages = app.scan.passages
+  at = app.scan.words[app.cursor].head.start
+  middle = passages.partition_point(passage => passage.start <= at) - 1
+  var rows = lay_out(app, passages[middle], columns)
+  var cursor_row =
+    rows.find_where(row => row.has_word(app.cursor)) else panic("a word is in its own passage")
+
+  for passage in passages[middle + 1..] {
+    if rows.size - cursor_row > reach { break }
+    rows.append(lay_out(app, passage, columns))
+  }
+
+  for passage in reverse passages[..middle] {
+    if cursor_row >= reach { break }
+    above = lay_out(app, passage, columns)
+    cursor_row += above.size
+    rows = above + rows
+  }
+
+  (rows, cursor_row)
+}
+
+// Wraps one passage. A blank one still has a row.
+fn lay_out(app: App, passage: Span, columns: Size) -> List<Row> {
+  var first_word = app.scan.words.partition_point(word => word.head.start < passage.start)
+  line = styled_line(app, passage, first_word)
+  var rows = List<Row>(), row_start = 0, starts = line.word_starts[..]
+  for runs in tui.wrap(line.runs, columns) {
+    text = runs.map(run => run.text).join("")
+    count = starts.partition_point(start => start < row_start + text.size)
+    word_columns = starts[..count].map(start => tui.display_width(text[..start - row_start]))
+    rows.push(Row { runs, first_word, word_columns })
+    (first_word, row_start, starts) = (first_word + count, row_start + text.size, starts[count..])
+  }
+
+  if rows.is_empty() { rows.push(Row { runs: [], first_word, word_columns: [] }) }
+  rows
+}
+
+// A passage as it's drawn. `word_starts` has byte offsets into the text of the runs.
+type Line { runs: List<Run> = [], size: Size = 0, word_starts: List<Size> = [] }
+
+fn Line.add(edit self, text: Str, style: Style = Style {}) {
+  if text.is_empty() { return }
+  @runs.push(Run { text, style })
+  @size += text.size
+}
+
+fn styled_line(app: App, passage: Span, first_word: Size) -> Line {
+  var line = Line {}, at = passage.start
+  for index in first_word..app.scan.words.size {
+    word = app.scan.words[index]
+    if word.head.start >= passage.end { break }
+    line.add(app.scan.bytes[at..word.head.start].utf8_lossy())
+    line.word_starts.push(line.size)
+    line.add(app.scan.text_of(index), Style { reverse: index == app.cursor })
+    at = word.head.end
+  }
+
+  line.add(app.scan.bytes[at..passage.end].utf8_lossy())
+  line
+}
