@@ -1,21 +1,40 @@
 // The state of the interface, and what the reader can do to it. Nothing here knows about the
 // screen or about files.
-import ./scan { Scan }
+import ./review { Direction, Review }
 
 // The event loop copies this at every key, so whatever grows with the text is Frozen.
 pub type App {
   pub readonly title: Text,
-  pub readonly scan: Frozen<Scan>,
+  pub readonly review: Frozen<Review>,
   // The index of the highlighted word.
-  pub readonly cursor: Size = 0,
+  pub readonly cursor: Size,
+  // What the last key did. The next one clears it.
+  pub notice: Text = "",
 }
 
-// The text has to have a word in it, for the cursor to be on.
-pub fn App.new(title: Str, take scan: Scan) -> App {
-  require not scan.words.is_empty()
+// Starts at the first doubtful word. The text has to have a word in it, for the cursor to be on.
+pub fn App.new(title: Str, take review: Review) -> App {
+  require not review.scan.words.is_empty()
 
-  App { title, scan: Frozen.of(scan) }
+  cursor = review.find_flagged(-1, :forward) else 0
+  App { title, review: Frozen.of(review), cursor }
 }
 
 // Moves to the word with this index, and stops at either end of the text.
-pub fn App.go_to(edit self, word: Int) { @cursor = word.clamp(0, @scan.words.size - 1) }
+pub fn App.go_to(edit self, word: Int) { @cursor = word.clamp(0, @review.scan.words.size - 1) }
+
+pub fn App.jump(edit self, direction: Direction, only_likely_errors: Bool = false) {
+  word = @review.find_flagged(@cursor, direction, only_likely_errors) else {
+    @notice = if only_likely_errors {
+      "No likely errors are left."
+    } else {
+      "No doubtful words are left."
+    }
+
+    return
+  }
+
+  if direction is :forward and word <= @cursor { @notice = "Went round to the start." }
+  if direction is :backward and word >= @cursor { @notice = "Went round to the end." }
+  @cursor = word
+}

@@ -1,4 +1,4 @@
-// proofread [FILE]
+// proofread [FILE] [--words LIST]...
 //
 // Opens a scanned text, or the built-in sample, on the whole terminal.
 import cli
@@ -7,13 +7,17 @@ import screen_io { ScreenIo }
 import terminal
 import extra/term_ui as ui
 import ./app { App }
+import ./review { Review }
 import ./scan { Scan }
 import ./view
 
 // Proofreads the scanned text in FILE. With no FILE, it opens a sample.
-data Options { file: cli.File? }
+data Options {
+  file: cli.File?,
+  words: List<cli.File>,  // trust the words in this file too
+}
 
-Options is cli.Cli { file as "FILE" }
+Options is cli.Cli { file as "FILE", words as "-w --words LIST" }
 
 const sample: [u8] = embed "../texts/sample.txt"
 
@@ -22,12 +26,15 @@ const time_to_stop = 5s
 
 type Failure { message: LogLine }
 
+fn read_input(file: cli.File) -> List<u8> {
+  io.read(file.path()) catch e { fail Failure { message: "can't read {e}" } }
+}
+
 fn open(options: Options) -> App {
-  file = options.file else return App.new("sample", Scan.new(copy sample))
-  bytes = io.read(file.path()) catch e { fail Failure { message: "can't read the text: {e}" } }
-  scan = Scan.new(bytes)
-  if scan.words.is_empty() { fail Failure { message: "there are no words in {file}" } }
-  App.new(file.text(), scan)
+  title: Text = options.file?.text() else "sample"
+  scan = Scan.new(if options.file is some(file) { read_input(file) } else { copy sample })
+  if scan.words.is_empty() { fail Failure { message: "there are no words in {title}" } }
+  App.new(title, Review.new(scan, options.words.map(read_input)))
 }
 
 // Takes over the terminal, runs the view until it ends, and then puts the terminal back.

@@ -1,6 +1,6 @@
 // These tests run the real main on a simulated machine.
 import extra/tui
-import server/scenarios { HostProcess, becomes_true, run_command, start_command }
+import server/scenarios { HostProcess, becomes_true, run_command, start_command, write_file }
 
 const town = "The rnill stood by the river.\r\nMr. Thackray  built the rnill in tirne.\r\n"
 
@@ -58,8 +58,18 @@ test "Ctrl-C isn't a success" with scenarios {
 
 test "it says why it can't start" with scenarios {
   on_machine(() => {
-    expect_refusal("missing.txt", "can't read the text")
+    expect_refusal("missing.txt", "no such file")
+    expect_refusal("town.txt --words missing.txt", "no such file")
     expect_refusal("blank.txt", "there are no words")
     expect_refusal("town.txt", "can't use the terminal")
+  })
+}
+
+test "every word list that's named is trusted" with scenarios {
+  on_machine(() => {
+    write_file("names.txt", "Thackray\n")
+    write_file("odd.txt", "tirne\n")
+    press(start("town.txt"), "", "4 doubtful")
+    press(start("town.txt --words names.txt -w odd.txt"), "", "2 doubtful")
   })
 }

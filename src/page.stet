@@ -29,8 +29,8 @@ pub fn word_rows_away(app: App, columns: Size, distance: Int) -> Int {
 // Returns at least `reach` rows on each side of the cursor's, if the text has them, and the index
 // of the cursor's.
 fn rows_around(app: App, columns: Size, reach: Size) -> (List<Row>, Size) {
-  passages = app.scan.passages
-  at = app.scan.words[app.cursor].head.start
+  passages = app.review.scan.passages
+  at = app.review.scan.words[app.cursor].head.start
   middle = passages.partition_point(passage => passage.start <= at) - 1
   var rows = lay_out(app, passages[middle], columns)
   var cursor_row =
@@ -53,7 +53,7 @@ fn rows_around(app: App, columns: Size, reach: Size) -> (List<Row>, Size) {
 
 // Wraps one passage. A blank one still has a row.
 fn lay_out(app: App, passage: Span, columns: Size) -> List<Row> {
-  var first_word = app.scan.words.partition_point(word => word.head.start < passage.start)
+  var first_word = app.review.scan.words.partition_point(word => word.head.start < passage.start)
   line = styled_line(app, passage, first_word)
   var rows = List<Row>(), row_start = 0, starts = line.word_starts[..]
   for runs in tui.wrap(line.runs, columns) {
@@ -79,15 +79,23 @@ fn Line.add(edit self, text: Str, style: Style = Style {}) {
 
 fn styled_line(app: App, passage: Span, first_word: Size) -> Line {
   var line = Line {}, at = passage.start
-  for index in first_word..app.scan.words.size {
-    word = app.scan.words[index]
+  for index in first_word..app.review.scan.words.size {
+    word = app.review.scan.words[index]
     if word.head.start >= passage.end { break }
-    line.add(app.scan.bytes[at..word.head.start].utf8_lossy())
+    line.add(app.review.scan.bytes[at..word.head.start].utf8_lossy())
     line.word_starts.push(line.size)
-    line.add(app.scan.text_of(index), Style { reverse: index == app.cursor })
+    line.add(app.review.scan.text_of(index), word_style(app, index))
     at = word.head.end
   }
 
-  line.add(app.scan.bytes[at..passage.end].utf8_lossy())
+  line.add(app.review.scan.bytes[at..passage.end].utf8_lossy())
   line
+}
+
+// The underline marks a doubtful word on a terminal with no colors too.
+pub fn word_style(app: App, word: Size) -> Style {
+  reverse = word == app.cursor
+  doubt = app.review.doubt_at(word) else return Style { reverse }
+  color: tui.Color = if doubt.is_likely_error { :red } else { :yellow }
+  Style { color, underline: true, bold: doubt.is_likely_error, reverse }
 }

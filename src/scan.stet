@@ -3,6 +3,7 @@
 // The text is kept as bytes, so that whatever isn't UTF-8 survives too. Such bytes are never part
 // of a word.
 import unicode
+import ./written { is_apostrophe, is_speck }
 
 // A passage ends at the first space after this many bytes.
 const passage_bytes = 8000
@@ -14,7 +15,7 @@ pub data Span { start: Size, end: Size } where start <= end
 pub data Word { head: Span, spelling: Size }
 
 // One way that a word is written, and how many times the text has it.
-pub data Spelling { text: Text, count: Size }
+pub data Spelling { text: Text, key: Text, count: Size }
 
 pub type Scan {
   pub readonly bytes: List<u8>,
@@ -32,7 +33,10 @@ pub fn Scan.new(take bytes: List<u8>) -> Scan {
   while next_span(bytes, at) is some(head) {
     text = text_in(bytes, head)
     spelling = indexes.get_or_insert(text, spellings.size)
-    if spelling == spellings.size { spellings.push(Spelling { text, count: 0 }) }
+    if spelling == spellings.size {
+      spellings.push(Spelling { text, key: written.key_of(text), count: 0 })
+    }
+
     spellings[spelling].count += 1
     words.push(Word { head, spelling })
     at = head.end
@@ -50,11 +54,6 @@ pub fn Scan.text_of(self, word: Size) -> Str { @spellings[@words[word].spelling]
 pub fn Scan.line_number(self, at: Size) -> Size {
   @line_starts.partition_point(start => start <= at)
 }
-
-// A scanner leaves these inside words, as in "t|me".
-pub fn is_speck(char: Char) -> Bool { char is '|' | '!' | '^' | '~' }
-
-pub fn is_apostrophe(char: Char) -> Bool { char is '\'' | '’' }
 
 // Digits count, since a scanner reads "land" as "1and". So do accents that follow their letter.
 fn is_word_char(char: Char) -> Bool {

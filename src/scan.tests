@@ -19,8 +19,10 @@ test "accents stay with their word, and bytes that aren't UTF-8 end one" {
 }
 
 test "each spelling is counted" {
-  expect Scan.new(copy "the The the".bytes).spellings
-    == [Spelling { text: "the", count: 2 }, Spelling { text: "The", count: 1 }]
+  expect Scan.new(copy "the The the".bytes).spellings == [
+    Spelling { text: "the", key: "the", count: 2 },
+    Spelling { text: "The", key: "the", count: 1 },
+  ]
 }
 
 test "lines may end in LF, CR LF or CR" {

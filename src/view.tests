@@ -1,4 +1,5 @@
 // A Session runs the view with no terminal.
+import ./review { Review }
 import ./scan { Scan }
 
 const up = "\x1b[A"
@@ -14,7 +15,10 @@ const page_down = "\x1b[6~"
 type Reader { app: App, session: ui.Session }
 
 fn Reader.new(text: [u8]) -> Reader {
-  Reader { app: App.new("town.txt", Scan.new(copy text)), session: ui.Session.new((80, 24)) }
+  Reader {
+    app: App.new("town.txt", Review.new(Scan.new(copy text), [])),
+    session: ui.Session.new((80, 24)),
+  }
 }
 
 fn Reader.press(edit self, keys: Str) -> tui.Frame {
@@ -68,4 +72,23 @@ test "any text can be drawn at any size" (text: List<u8>, columns: u8, rows: u8)
   var reader = Reader(concat([text, " word"]))
   reader.session.resize((columns, rows))
   _ = reader.press(down + page_down + up + end + page_up)
+}
+
+test "it starts at the first doubtful word, and says why that's doubtful" {
+  expect highlight_after("The old Pruitt farm", "") == "Pruitt"
+  expect screen_after("The old Pruitt farm", "").contains("Pruitt is rare here")
+}
+
+test "n and p jump between doubtful words, and go round the ends" {
+  text = "Pruitt and Wetherby met Thackray there"
+  expect highlight_after(text, "n") == "Wetherby" and highlight_after(text, "n p") == "Wetherby"
+  expect highlight_after(text, "nnn") == "Pruitt" and highlight_after(text, "p") == "Thackray"
+  expect screen_after(text, "nnn").contains("Went round to the start.")
+  expect screen_after(text, "").contains("3 doubtful")
+  expect screen_after("all is well", "n").contains("No doubtful words are left.")
+}
+
+test "Tab and Shift-Tab pass over words that are only rare" {
+  text = "Pruitt and Wetherby own 1and near Thackray and the r1ver"
+  expect highlight_after(text, "\t") == "1and" and highlight_after(text, "\x1b[Z") == "r1ver"
 }

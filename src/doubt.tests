@@ -1,0 +1,33 @@
+import ./scan { Scan }
+
+// Returns the doubt about the first word of this text.
+fn first_doubt(text: Str, word_list: Str = "") -> Doubt? {
+  scan = Scan.new(copy text.bytes)
+  doubt_about(scan.spellings[0], Lexicon.new(scan, [copy word_list.bytes]))
+}
+
+test "common words, numbers, initials and Roman numerals aren't doubted" {
+  for word in "the The THE miller's o’clock 1791 22d 1860's J XIV".words() {
+    expect first_doubt(word) is none
+  }
+}
+
+test "a word in no list is doubted until the text has it three times" {
+  expect first_doubt("Pruitt and Pruitt") == :rare
+  expect first_doubt("Pruitt and Pruitt's PRUITT") is none
+}
+
+test "a word in the reader's list isn't doubted" {
+  expect first_doubt("Pruitt's", word_list: "Wetherby\r\npruitt\r\n") is none
+  expect first_doubt("B12", word_list: "B12") is none
+}
+
+test "digits and specks among letters are doubted, however often they appear" {
+  expect first_doubt(each("1and 1and 1and", "18O2", "t|me")) == :stray_marks
+}
+
+test "a capital inside a word is doubted, unless that's the word's usual spelling" {
+  expect first_doubt(each("tHe the", "THe", "McKay")) == :odd_capitals
+  expect first_doubt(each("McKay McKay McKay's", "O'Hara O'Hara O'Hara")) is none
+  expect first_doubt("McKay", word_list: "McKay") is none
+}

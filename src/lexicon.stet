@@ -1,0 +1,42 @@
+// Every word that's known before the reader decides anything: the common words, the reader's word
+// lists and the text's own vocabulary. A Lexicon never changes.
+import ./common
+import ./scan { Scan }
+import ./written
+
+// `usual` is how the word is normally capitalized, and `count` is how many times the text has it.
+pub data Entry { usual: Text, count: Size = 0, is_listed: Bool = false }
+
+// The entries are by their words' keys.
+pub type Lexicon { pub readonly entries: Map<Text, Entry> }
+
+// A word list may have any spaces or punctuation between its words.
+pub fn Lexicon.new(scan: Scan, word_lists: [List<u8>]) -> Lexicon {
+  var entries = Map<Text, Entry>()
+  for word in common.words() { add_listed(edit entries, word) }
+  for list in word_lists {
+    for spelling in Scan.new(list).spellings { add_listed(edit entries, spelling.text) }
+  }
+
+  // A word that isn't listed takes its commonest spelling, but not one from a heading in capitals.
+  for spelling in scan.spellings.sorted_by(each => (written.is_capitals(each.text), -each.count)) {
+    usual = written.split_possessive(spelling.text).0
+    entries.get_or_insert(spelling.key, Entry { usual }).count += spelling.count
+  }
+
+  Lexicon { entries }
+}
+
+// If the lists have both "Mill" and "mill", the usual form is the second.
+fn add_listed(edit entries: Map<Text, Entry>, word: Str) {
+  (key, usual) = (written.key_of(word), written.split_possessive(word).0)
+  if usual == key or not entries.has(key) { entries[key] = Entry { usual, is_listed: true } }
+}
+
+test "a word is counted in all of its spellings" {
+  lexicon =
+    Lexicon.new(Scan.new(copy "PRUITT PRUITT Pruitt's The the".bytes), [copy "McKay\n".bytes])
+  expect lexicon.entries["pruitt"] == Entry { usual: "Pruitt", count: 3 }
+  expect lexicon.entries["the"] == Entry { usual: "the", count: 2, is_listed: true }
+  expect lexicon.entries["mckay"] == Entry { usual: "McKay", is_listed: true }
+}

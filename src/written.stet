@@ -1,0 +1,54 @@
+// What can be told about a word from how it's written, with no vocabulary.
+import unicode
+
+// A scanner leaves these inside words, as in "t|me".
+pub fn is_speck(char: Char) -> Bool { char is '|' | '!' | '^' | '~' }
+
+pub fn is_apostrophe(char: Char) -> Bool { char is '\'' | '’' }
+
+// Splits "Pruitt's" into "Pruitt" and "'s". The second part is empty for most words.
+pub fn split_possessive(word: Str) -> (Str, Str) {
+  for ending in ["'s", "’s", "'S", "’S"] {
+    if word.strip_suffix(ending) is some(stem) { return (stem, word[stem.size..]) }
+  }
+
+  (word, "")
+}
+
+// Returns what a word is looked up by. "Pruitt", "PRUITT" and "Pruitt’s" all have the same key.
+pub fn key_of(word: Str) -> Text {
+  unicode.nfc(unicode.lower(split_possessive(word).0)).replace("’", "'")
+}
+
+// Numbers, initials and Roman numerals are right without being in any list.
+pub fn needs_no_vocabulary(word: Str) -> Bool {
+  stem = split_possessive(word).0
+  (digits, ending) = unicode.split_prefix_where(stem, unicode.is_digit)
+  if not digits.is_empty() { return ["", "st", "nd", "rd", "th", "d", "s"].has(ending) }
+  is_capitals(stem)
+    and (stem.char_count() == 1 or stem.chars.all(char => char is 'I' | 'V' | 'X' | 'L' | 'C'))
+}
+
+pub fn has_stray_marks(word: Str) -> Bool {
+  word.chars.any(char => unicode.is_digit(char) or is_speck(char))
+}
+
+// Returns true for "wiIl" and "THe". It's true for "McKay" too, which only a vocabulary can excuse.
+pub fn has_odd_capitals(word: Str) -> Bool {
+  chars = split_possessive(word).0.char_list()
+  if not chars.any(unicode.is_lower) { return false }
+  for at in 1..chars.size {
+    if unicode.is_upper(chars[at]) and not is_apostrophe(chars[at - 1]) { return true }
+  }
+
+  false
+}
+
+pub fn is_capitals(word: Str) -> Bool {
+  word.chars.any(unicode.is_upper) and not word.chars.any(unicode.is_lower)
+}
+
+test "a key ignores case, a possessive and how an accent or an apostrophe is encoded" {
+  expect key_of(each("Pruitt", "PRUITT'S", "pruitt’s")) == "pruitt"
+  expect key_of("Cafe\u{301}") == "café" and key_of("o’clock") == "o'clock"
+}
