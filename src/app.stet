@@ -1,5 +1,6 @@
 // The state of the interface, and what the reader can do to it. Nothing here knows about the
 // screen or about files.
+import ./lessons { Decision }
 import ./review { Direction, Review }
 
 // The event loop copies this at every key, so whatever grows with the text is Frozen.
@@ -37,4 +38,27 @@ pub fn App.jump(edit self, direction: Direction, only_likely_errors: Bool = fals
   if direction is :forward and word <= @cursor { @notice = "Went round to the start." }
   if direction is :backward and word >= @cursor { @notice = "Went round to the end." }
   @cursor = word
+}
+
+// Approves the highlighted word, wherever it appears.
+pub fn App.keep(edit self) {
+  @decide(:keep(@cursor), "Kept {@review.scan.text_of(@cursor)}.")
+}
+
+pub fn App.undo(edit self) {
+  undone = @review.edit_value(review => review.undo()) else {
+    @notice = "There's nothing to undo."
+    return
+  }
+
+  @cursor = undone.word()
+  @notice = "Undid your decision about {@review.scan.text_of(@cursor)}."
+}
+
+// Records a decision, and goes on to the next doubtful word.
+fn App.decide(edit self, decision: Decision, notice: Str) {
+  @review.edit_value(review => review.decide(decision))
+  @notice.clear()
+  @jump(:forward)
+  @notice = "{notice} {@notice}"
 }

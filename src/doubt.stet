@@ -1,4 +1,5 @@
 // Which words are doubtful, and why.
+import ./lessons { Lessons }
 import ./lexicon { Lexicon }
 import ./scan { Spelling }
 import ./written
@@ -14,7 +15,8 @@ pub table Doubt | is_likely_error: Bool | reason: Str {
 }
 
 // Returns none if there's no reason to doubt this spelling, which has to be one of the text's.
-pub fn doubt_about(spelling: Spelling, lexicon: Lexicon) -> Doubt? {
+pub fn doubt_about(spelling: Spelling, lexicon: Lexicon, lessons: Lessons) -> Doubt? {
+  if lessons.approved.has(spelling.key) { return none }
   if written.needs_no_vocabulary(spelling.text) { return none }
 
   entry = lexicon.entries[spelling.key]

@@ -3,7 +3,7 @@ import ./scan { Scan }
 // Returns the doubt about the first word of this text.
 fn first_doubt(text: Str, word_list: Str = "") -> Doubt? {
   scan = Scan.new(copy text.bytes)
-  doubt_about(scan.spellings[0], Lexicon.new(scan, [copy word_list.bytes]))
+  doubt_about(scan.spellings[0], Lexicon.new(scan, [copy word_list.bytes]), Lessons {})
 }
 
 test "common words, numbers, initials and Roman numerals aren't doubted" {

@@ -1,5 +1,6 @@
-// A text that's being proofread, and which of its words are still in doubt.
-import ./doubt { Doubt }
+// A text that's being proofread: the reader's decisions, and which words are still in doubt.
+import ./doubt { Doubt, doubt_about }
+import ./lessons { Decision, Lessons, learn }
 import ./lexicon { Lexicon }
 import ./scan { Scan }
 
@@ -8,14 +9,38 @@ pub type Direction = forward | backward
 pub type Review {
   pub readonly scan: Frozen<Scan>,
   lexicon: Frozen<Lexicon>,
+  // The oldest comes first. The fields below follow from the fields above.
+  pub readonly decisions: List<Decision>,
+  pub readonly lessons: Lessons,
   // The doubt about each of the scan's spellings.
   doubts: List<Doubt?>,
 }
 
 pub fn Review.new(take scan: Scan, word_lists: [List<u8>]) -> Review {
   lexicon = Lexicon.new(scan, word_lists)
-  doubts = scan.spellings.map(spelling => doubt.doubt_about(spelling, lexicon))
-  Review { scan: Frozen.of(scan), lexicon: Frozen.of(lexicon), doubts }
+  review_after(Frozen.of(scan), Frozen.of(lexicon), [])
+}
+
+fn review_after(
+  scan: Frozen<Scan>,
+  lexicon: Frozen<Lexicon>,
+  take decisions: List<Decision>,
+) -> Review {
+  lessons = learn(scan.value, decisions)
+  doubts = scan.spellings.map(spelling => doubt_about(spelling, lexicon.value, lessons))
+  Review { scan, lexicon, decisions, lessons, doubts }
+}
+
+pub fn Review.decide(edit self, take decision: Decision) {
+  self = review_after(@scan, @lexicon, @decisions + [decision])
+}
+
+// Takes back the last decision and returns it, or returns none if there are none.
+pub fn Review.undo(edit self) -> Decision? {
+  var decisions = @decisions
+  last = try decisions.pop()
+  self = review_after(@scan, @lexicon, decisions)
+  last
 }
 
 // Returns why the word with this index is flagged, or none if it isn't.

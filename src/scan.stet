@@ -47,8 +47,10 @@ pub fn Scan.new(take bytes: List<u8>) -> Scan {
   Scan { bytes, words, spellings, passages, line_starts }
 }
 
+pub fn Scan.spelling_of(self, word: Size) -> read Spelling { @spellings[@words[word].spelling] }
+
 // Returns the word with this index, as it was scanned.
-pub fn Scan.text_of(self, word: Size) -> Str { @spellings[@words[word].spelling].text }
+pub fn Scan.text_of(self, word: Size) -> Str { @spelling_of(word).text }
 
 // Returns the number of the line that holds this byte, counting from 1.
 pub fn Scan.line_number(self, at: Size) -> Size {

@@ -14,6 +14,7 @@ pub fn show(edit app: App) {
   text_panel(edit app)
   word_panel(app)
   status_line(app)
+  decision_keys(edit app)
   jump_keys(edit app)
   if ui.is_pressed(:char('q'), help: "quit") { ui.quit() }
   ui.key_help()
@@ -50,6 +51,11 @@ fn status_line(app: App) {
     ui.label(app.notice, style: Style { bold: true }, width: :fill)
     ui.label("{app.review.flagged_count().with_commas()} doubtful")
   })
+}
+
+fn decision_keys(edit app: App) {
+  if ui.is_pressed(:char('k'), help: "keep") { app.keep() }
+  if ui.is_pressed(:char('u'), help: "undo") { app.undo() }
 }
 
 fn jump_keys(edit app: App) {

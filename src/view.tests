@@ -92,3 +92,11 @@ test "Tab and Shift-Tab pass over words that are only rare" {
   text = "Pruitt and Wetherby own 1and near Thackray and the r1ver"
   expect highlight_after(text, "\t") == "1and" and highlight_after(text, "\x1b[Z") == "r1ver"
 }
+
+test "k keeps a word and moves on, and u comes back to it" {
+  text = "Pruitt and Pruitt met Wetherby"
+  expect highlight_after(text, "k") == "Wetherby" and screen_after(text, "k").contains("1 doubtful")
+  expect screen_after(text, "kk").contains("Kept Wetherby. No doubtful words are left.")
+  expect highlight_after(text, "ku") == "Pruitt" and screen_after(text, "ku").contains("3 doubtful")
+  expect screen_after(text, "u").contains("There's nothing to undo.")
+}
