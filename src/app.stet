@@ -1,7 +1,9 @@
 // The state of the interface, and what the reader can do to it. Nothing here knows about the
 // screen or about files.
-import ./lessons { Decision }
+import ./lessons { Correction, Decision }
 import ./review { Direction, Review }
+
+pub type Mode = reading | editing
 
 // The event loop copies this at every key, so whatever grows with the text is Frozen.
 pub type App {
@@ -9,6 +11,9 @@ pub type App {
   pub readonly review: Frozen<Review>,
   // The index of the highlighted word.
   pub readonly cursor: Size,
+  pub mode: Mode = :reading,
+  // The hand correction that's being typed.
+  pub draft: Text = "",
   // What the last key did. The next one clears it.
   pub notice: Text = "",
 }
@@ -42,7 +47,30 @@ pub fn App.jump(edit self, direction: Direction, only_likely_errors: Bool = fals
 
 // Approves the highlighted word, wherever it appears.
 pub fn App.keep(edit self) {
+  if @review.is_fixed(@cursor) {
+    @notice = "You have already fixed this word. Press e to change it."
+    return
+  }
+
   @decide(:keep(@cursor), "Kept {@review.scan.text_of(@cursor)}.")
+}
+
+pub fn App.start_editing(edit self) { (@mode, @draft) = (:editing, @review.text_of(@cursor)) }
+
+pub fn App.finish_editing(edit self) {
+  text = Correction.of(@draft) else {
+    @notice = "A correction can't have a tab or a line break in it."
+    return
+  }
+
+  @mode = :reading
+  if text == @review.text_of(@cursor) { @notice = "Nothing was changed." } else { @fix(text) }
+}
+
+fn App.fix(edit self, text: Correction) {
+  scanned = @review.scan.text_of(@cursor)
+  notice = if text.is_empty() { "Removed {scanned}." } else { "Fixed {scanned} → {text}." }
+  @decide(:fix(@cursor, text), notice)
 }
 
 pub fn App.undo(edit self) {

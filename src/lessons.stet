@@ -2,21 +2,31 @@
 //
 // Lessons are never updated. They're worked out afresh from the decisions that stand, so a
 // decision that was undone or overruled can't leave anything behind.
-import ./scan { Scan }
+import ./scan { Scan, Spelling }
+import ./written
+
+// What's put in a word's place. It may be several words, or none, but it can't start a new line.
+pub type Correction = Text where it.bytes.all(byte => byte >= ' ')
 
 // A word is given by its index in the scan.
-pub type Decision = keep(word: Size)
+pub type Decision = keep(word: Size) | fix(word: Size, text: Correction)
 
 // Returns the word that the reader was looking at.
 pub fn Decision.word(self) -> Size {
   match self {
-    :keep(word) => word
+    :keep(word) | :fix(word, _) => word
   }
 }
 
 pub data Lessons {
   // The keys of the words that the reader has kept.
   approved: Set<Text> = Set(),
+  // What each fixed word now reads, by its index.
+  fixes: Map<Size, Correction> = Map(),
+  // The words that fixes have put into the text, by their keys.
+  supplied: Map<Text, Text> = Map(),
+  // For the key of each word that has been fixed, how many times it became each other text.
+  repairs: Map<Text, Map<Text, Int>> = Map(),
 }
 
 pub fn learn(scan: Scan, decisions: [Decision]) -> Lessons {
@@ -24,8 +34,28 @@ pub fn learn(scan: Scan, decisions: [Decision]) -> Lessons {
   for decision in decisions {
     match decision {
       :keep(word) => lessons.approved.add(scan.spelling_of(word).key)
+      :fix(word, text) => lessons.fixes[word] = text
     }
   }
 
+  // A word that was typed back as it was scanned is no longer fixed.
+  lessons.fixes.retain((word, text) => text != scan.text_of(word))
+
+  // One fix may have been made in thousands of places, and it only needs studying once.
+  var tally = Map<(Size, Text), Int>()
+  for word, text in lessons.fixes { tally.increment((scan.words[word].spelling, text)) }
+  for (spelling, text), times in tally { lessons.study(scan.spellings[spelling], text, times) }
   lessons
+}
+
+fn Lessons.study(edit self, seen: Spelling, meant: Str, times: Int) {
+  for word in Scan.new(copy meant.bytes).spellings {
+    @supplied[word.key] = written.split_possessive(word.text).0
+  }
+
+  if written.key_of(meant) != seen.key {
+    @repairs
+      .get_or_insert(seen.key, Map())
+      .get_or_insert(written.split_possessive(meant).0, 0) += times
+  }
 }

@@ -1,6 +1,7 @@
 // Every word that's known before the reader decides anything: the common words, the reader's word
 // lists and the text's own vocabulary. A Lexicon never changes.
 import ./common
+import ./lessons { Lessons }
 import ./scan { Scan }
 import ./written
 
@@ -25,6 +26,17 @@ pub fn Lexicon.new(scan: Scan, word_lists: [List<u8>]) -> Lexicon {
   }
 
   Lexicon { entries }
+}
+
+// Returns the entry for this key. A word that the reader has kept or supplied counts as listed.
+pub fn Lexicon.look_up(self, key: Str, lessons: Lessons) -> Entry? {
+  entry = @entries.get(key)
+  if entry is some(listed) and listed.is_listed { return listed }
+  if lessons.supplied.get(key) is some(usual) {
+    return Entry { usual, count: entry?.count else 0, is_listed: true }
+  }
+
+  Entry { ..try entry, is_listed: lessons.approved.has(key) }
 }
 
 // If the lists have both "Mill" and "mill", the usual form is the second.

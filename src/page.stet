@@ -84,7 +84,7 @@ fn styled_line(app: App, passage: Span, first_word: Size) -> Line {
     if word.head.start >= passage.end { break }
     line.add(app.review.scan.bytes[at..word.head.start].utf8_lossy())
     line.word_starts.push(line.size)
-    line.add(app.review.scan.text_of(index), word_style(app, index))
+    line.add(visible(app.review.text_of(index)), word_style(app, index))
     at = word.head.end
   }
 
@@ -92,9 +92,15 @@ fn styled_line(app: App, passage: Span, first_word: Size) -> Line {
   line
 }
 
+// A word that was removed leaves a mark, so that the cursor can still be on it.
+pub fn visible(text: Str) -> Str {
+  if text.is_empty() { "‸" } else { text }
+}
+
 // The underline marks a doubtful word on a terminal with no colors too.
 pub fn word_style(app: App, word: Size) -> Style {
   reverse = word == app.cursor
+  if app.review.is_fixed(word) { return Style { color: :green, reverse } }
   doubt = app.review.doubt_at(word) else return Style { reverse }
   color: tui.Color = if doubt.is_likely_error { :red } else { :yellow }
   Style { color, underline: true, bold: doubt.is_likely_error, reverse }

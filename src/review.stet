@@ -43,8 +43,17 @@ pub fn Review.undo(edit self) -> Decision? {
   last
 }
 
+pub fn Review.is_fixed(self, word: Size) -> Bool { @lessons.fixes.has(word) }
+
+// Returns the word with this index as it now reads.
+pub fn Review.text_of(self, word: Size) -> Str {
+  if @lessons.fixes.get(word) is some(text) { text } else { @scan.text_of(word) }
+}
+
 // Returns why the word with this index is flagged, or none if it isn't.
-pub fn Review.doubt_at(self, word: Size) -> Doubt? { @doubts[@scan.words[word].spelling] }
+pub fn Review.doubt_at(self, word: Size) -> Doubt? {
+  if @is_fixed(word) { none } else { @doubts[@scan.words[word].spelling] }
+}
 
 pub fn Review.flagged_count(self) -> Int {
   var count = 0
@@ -52,7 +61,7 @@ pub fn Review.flagged_count(self) -> Int {
     if @doubts[index] is not none { count += spelling.count }
   }
 
-  count
+  count - @lessons.fixes.count((word, _) => @doubts[@scan.words[word].spelling] is not none)
 }
 
 // Returns the nearest flagged word after or before `from`. The search goes round the ends of the

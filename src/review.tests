@@ -24,3 +24,28 @@ test "undo takes back one decision at a time, the last first" {
   expect review.undo() == :keep(0) and review.flagged() == ["Pruitt", "Wetherby"]
   expect review.undo() is none
 }
+
+test "a fix changes one word, and a later fix of that word overrules it" {
+  var review = review_of("the rnill and the rnill")
+  review.decide(:fix(1, "hill"))
+  review.decide(:fix(1, "mill"))
+  expect review.text_of(1) == "mill" and review.text_of(4) == "rnill"
+  expect review.flagged() == ["rnill"] and review.flagged_count() == 1
+  expect review.lessons.repairs["rnill"] == Map.of_pairs([("mill", 1)])
+
+  review.decide(:fix(1, "rnill"))
+  expect review.lessons == Lessons {}
+}
+
+test "a frequent word is flagged once the reader has fixed it somewhere" {
+  var review = review_of("Pruxtt Pruxtt Pruxtt and Pruitt")
+  expect review.flagged() == ["Pruitt"]
+  review.decide(:fix(0, "Pruitt"))
+  expect review.flagged() == ["Pruxtt", "Pruxtt"]
+}
+
+test "fixing a common word doesn't put it in doubt elsewhere" {
+  var review = review_of("be said it would be so")
+  review.decide(:fix(0, "he"))
+  expect review.flagged().is_empty()
+}

@@ -12,11 +12,14 @@ pub fn show(edit app: App) {
   })
 
   text_panel(edit app)
-  word_panel(app)
+  word_panel(edit app)
   status_line(app)
-  decision_keys(edit app)
-  jump_keys(edit app)
-  if ui.is_pressed(:char('q'), help: "quit") { ui.quit() }
+  if app.mode is :reading {
+    decision_keys(edit app)
+    jump_keys(edit app)
+    if ui.is_pressed(:char('q'), help: "quit") { ui.quit() }
+  }
+
   ui.key_help()
 }
 
@@ -24,7 +27,7 @@ fn text_panel(edit app: App) {
   line = app.review.scan.line_number(app.review.scan.words[app.cursor].head.start)
   ui.panel("{app.title}, line {line}", width: :fill, height: :fill, padding: (1, 0), () => {
     ui.with_size((columns, rows) => {
-      movement_keys(edit app, columns, rows)
+      if app.mode is :reading { movement_keys(edit app, columns, rows) }
       ui.canvas((edit frame) => {
         for at, row in page.visible_rows(app, frame.columns, frame.rows) {
           frame.put_row(0, at, row.runs)
@@ -34,16 +37,36 @@ fn text_panel(edit app: App) {
   })
 }
 
-// Says what's known about the highlighted word.
-fn word_panel(app: App) {
-  reason = app.review.doubt_at(app.cursor)?.reason else "isn't in doubt"
-  style = Style { ..page.word_style(app, app.cursor), reverse: false }
-  ui.panel("", padding: (1, 0), () => {
-    ui.styled_text(
-      [Run { text: app.review.scan.text_of(app.cursor), style }, Run { text: " {reason}." }],
-      wraps: false,
-    )
+// Its height is fixed, so that the text above it stays still.
+fn word_panel(edit app: App) {
+  ui.panel("", height: :fixed(5), padding: (1, 0), () => {
+    word_summary(app)
+    if app.mode is :editing { correction_input(edit app) }
   })
+}
+
+fn word_summary(app: App) {
+  remark: Text = if app.review.is_fixed(app.cursor) {
+    "is your fix for {app.review.scan.text_of(app.cursor)}"
+  } else {
+    app.review.doubt_at(app.cursor)?.reason else "isn't in doubt"
+  }
+
+  style = Style { ..page.word_style(app, app.cursor), reverse: false }
+  word = Run { text: page.visible(app.review.text_of(app.cursor)), style }
+  ui.styled_text([word, Run { text: " {remark}." }], wraps: false)
+}
+
+fn correction_input(edit app: App) {
+  ui.row(() => {
+    ui.label("Change it to: ")
+    if ui.text_input("correction", edit app.draft, placeholder: "nothing, to remove it") {
+      app.finish_editing()
+    }
+  })
+
+  ui.label("Enter confirms, and Ctrl-U clears.", style: ui.theme().muted)
+  if ui.is_pressed(:escape, help: "cancel") { app.mode = :reading }
 }
 
 fn status_line(app: App) {
@@ -55,6 +78,7 @@ fn status_line(app: App) {
 
 fn decision_keys(edit app: App) {
   if ui.is_pressed(:char('k'), help: "keep") { app.keep() }
+  if ui.is_pressed(:char('e'), help: "edit") { app.start_editing() }
   if ui.is_pressed(:char('u'), help: "undo") { app.undo() }
 }
 

@@ -10,6 +10,8 @@ const home = "\x1b[H"
 const end = "\x1b[F"
 const page_up = "\x1b[5~"
 const page_down = "\x1b[6~"
+const escape = "\x1b"
+const clear = "\x15"
 
 // A reader at an 80 by 24 terminal.
 type Reader { app: App, session: ui.Session }
@@ -99,4 +101,30 @@ test "k keeps a word and moves on, and u comes back to it" {
   expect screen_after(text, "kk").contains("Kept Wetherby. No doubtful words are left.")
   expect highlight_after(text, "ku") == "Pruitt" and screen_after(text, "ku").contains("3 doubtful")
   expect screen_after(text, "u").contains("There's nothing to undo.")
+}
+
+test "e starts a hand correction, in which letters aren't commands" {
+  text = "The qnnk dog, Pruitt."
+  expect screen_after(text, "e").contains("Change it to: qnnk")
+  expect screen_after(text, "e{clear}quick\r").contains("The quick dog, Pruitt.")
+  expect highlight_after(text, "e{clear}quick\r") == "Pruitt"
+  expect screen_after(text, "e{clear}quick\ru").contains("The qnnk dog, Pruitt.")
+}
+
+test "a correction that's canceled, or the same as before, decides nothing" {
+  var reader = Reader("The qnnk dog")
+  _ = reader.press(each("exyz{escape}", "e\r"))
+  expect reader.app.review.decisions.is_empty() and reader.app.mode is :reading
+}
+
+test "a word can be removed, and k doesn't bring it back" {
+  screen = screen_after("The ii mill", "e{clear}\rk")
+  expect screen.contains("The ‸ mill") and screen.contains("You have already fixed this word.")
+}
+
+test "a correction with a control character in it is refused" {
+  var reader = Reader("The qnnk dog")
+  _ = reader.press("e")
+  reader.app.draft = "a\nb"
+  expect reader.press("\r").text().contains("can't have") and reader.app.review.decisions.is_empty()
 }
