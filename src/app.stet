@@ -3,27 +3,39 @@
 import ./lessons { Correction, Decision }
 import ./review { Direction, Review }
 
-pub type Mode = reading | editing
+pub data SaveRequest { overwrites: Bool = false, then_quits: Bool = false }
+
+// `saving` and `finished` are requests to main, which has the files and the terminal.
+pub type Mode =
+  | reading
+  | editing
+  | confirming_quit
+  | confirming_overwrite(SaveRequest)
+  | saving(SaveRequest)
+  | finished
 
 // The event loop copies this at every key, so whatever grows with the text is Frozen.
 pub type App {
   pub readonly title: Text,
+  pub readonly copy_name: Text,
   pub readonly review: Frozen<Review>,
   // The index of the highlighted word.
   pub readonly cursor: Size,
   pub mode: Mode = :reading,
   // The hand correction that's being typed.
   pub draft: Text = "",
+  // Whether the fixes have changed since the copy was saved.
+  pub has_unsaved_fixes: Bool = false,
   // What the last key did. The next one clears it.
   pub notice: Text = "",
 }
 
 // Starts at the first doubtful word. The text has to have a word in it, for the cursor to be on.
-pub fn App.new(title: Str, take review: Review) -> App {
+pub fn App.new(title: Str, copy_name: Str, take review: Review) -> App {
   require not review.scan.words.is_empty()
 
   cursor = review.find_flagged(-1, :forward) else 0
-  App { title, review: Frozen.of(review), cursor }
+  App { title, copy_name, review: Frozen.of(review), cursor }
 }
 
 // Moves to the word with this index, and stops at either end of the text.
@@ -79,13 +91,19 @@ pub fn App.undo(edit self) {
     return
   }
 
+  if undone is :fix(_, _) { @has_unsaved_fixes = true }
   @cursor = undone.word()
   @notice = "Undid your decision about {@review.scan.text_of(@cursor)}."
+}
+
+pub fn App.ask_to_quit(edit self) {
+  @mode = if @has_unsaved_fixes { :confirming_quit } else { :finished }
 }
 
 // Records a decision, and goes on to the next doubtful word.
 fn App.decide(edit self, decision: Decision, notice: Str) {
   @review.edit_value(review => review.decide(decision))
+  if decision is :fix(_, _) { @has_unsaved_fixes = true }
   @notice.clear()
   @jump(:forward)
   @notice = "{notice} {@notice}"

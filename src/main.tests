@@ -1,8 +1,16 @@
 // These tests run the real main on a simulated machine.
 import extra/tui
-import server/scenarios { HostProcess, becomes_true, run_command, start_command, write_file }
+import server/scenarios {
+  HostProcess, becomes_true, run_command, start_command, write_file, read_file, set_disk_fault,
+}
 
 const town = "The rnill stood by the river.\r\nMr. Thackray  built the rnill in tirne.\r\n"
+
+const town_with_one_fix =
+  "The mill stood by the river.\r\nMr. Thackray  built the rnill in tirne.\r\n"
+
+// These keys change the highlighted word to "mill" by hand.
+const type_mill = "e\x15mill\r"
 
 fn on_machine(scene: fn()) {
   scenarios.run(main, autostart: false, files: [("town.txt", town), ("blank.txt", " \n")], scene)
@@ -71,5 +79,69 @@ test "every word list that's named is trusted" with scenarios {
     write_file("odd.txt", "tirne\n")
     press(start("town.txt"), "", "4 doubtful")
     press(start("town.txt --words names.txt -w odd.txt"), "", "2 doubtful")
+  })
+}
+
+test "s saves a copy, and leaves the original alone" with scenarios {
+  on_machine(() => {
+    process = start("town.txt")
+    press(process, type_mill, "not saved")
+    expect read_file("town.corrected.txt") is none
+    press(process, "s", "Saved town.corrected.txt.")
+    expect read_file("town.corrected.txt") == town_with_one_fix and read_file("town.txt") == town
+
+    // Its own copy is replaced without a question.
+    quit(process, "usq")
+    expect read_file("town.corrected.txt") == town
+  })
+}
+
+test "q asks about fixes that aren't saved" (saves: Bool) with scenarios {
+  on_machine(() => {
+    process = start("town.txt --out clean.txt")
+    press(process, type_mill + "q", "Save the corrected copy first?")
+    quit(process, if saves { "y" } else { "n" })
+    expect read_file("clean.txt") == if saves { town_with_one_fix } else { none }
+  })
+}
+
+test "a copy that someone else has changed is only replaced when the reader says so"
+    with scenarios {
+  on_machine(() => {
+    process = start("town.txt")
+    press(process, "s", "Saved")
+    write_file("town.corrected.txt", "an hour's work")
+    press(process, type_mill + "s", "Replace the file that's there?")
+    press(process, "nqyy", "Replace the file that's there?")
+    expect read_file("town.corrected.txt") == "an hour's work"
+    quit(process, "r")
+    expect read_file("town.corrected.txt") == town_with_one_fix
+  })
+}
+
+test "the original is never the copy, whatever it's called" with scenarios {
+  on_machine(() => {
+    press(start("town.txt --out ./town.txt"), type_mill + "s", "that would replace the original")
+    expect read_file("town.txt") == town
+  })
+}
+
+test "a save that fails is reported, and doesn't quit" with scenarios {
+  on_machine(() => {
+    process = start("town.txt")
+    press(process, type_mill, "not saved")
+    set_disk_fault(:full)
+    press(process, "qy", "Not saved")
+    set_disk_fault(:ok)
+    quit(process, "qy")
+    expect read_file("town.corrected.txt") == town_with_one_fix
+  })
+}
+
+test "a file that doesn't end in .txt keeps its whole name in its copy's" with scenarios {
+  on_machine(() => {
+    write_file("page.1", town)
+    quit(start("page.1"), "sq")
+    expect read_file("page.1.corrected.txt") == town
   })
 }

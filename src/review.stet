@@ -3,6 +3,7 @@ import ./doubt { Doubt, doubt_about }
 import ./lessons { Decision, Lessons, learn }
 import ./lexicon { Lexicon }
 import ./scan { Scan }
+import ./splice { Edit, splice }
 
 pub type Direction = forward | backward
 
@@ -81,4 +82,14 @@ pub fn Review.find_flagged(
   }
 
   none
+}
+
+// Returns the whole text with the reader's fixes in it.
+pub fn Review.corrected(self) -> List<u8> {
+  edits = @lessons.fixes.map((word, text) => {
+    head = @scan.words[word].head
+    Edit { start: head.start, end: head.end, text: copy text.bytes }
+  })
+
+  splice(@scan.bytes, edits.sorted_by(each => each.start))
 }

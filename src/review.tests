@@ -49,3 +49,18 @@ test "fixing a common word doesn't put it in doubt elsewhere" {
   review.decide(:fix(0, "he"))
   expect review.flagged().is_empty()
 }
+
+test "the corrected text differs only in the words that were fixed" {
+  gaps: List<List<u8>> = [
+    [0xef, 0xbb, 0xbf, '\t'],
+    copy ",  \r\n\r\n".bytes,
+    [' ', 0x93],
+    [0, '\r'],
+  ]
+  var review =
+    Review.new(Scan.new(concat([gaps[0], "tbe", gaps[1], "tbe", gaps[2], "rnill", gaps[3]])), [])
+  review.decide(:fix(2, "mill"))
+  review.decide(:keep(1))
+  review.decide(:fix(0, "the"))
+  expect review.corrected() == concat([gaps[0], "the", gaps[1], "tbe", gaps[2], "mill", gaps[3]])
+}

@@ -1,7 +1,7 @@
 // What the screen shows, and what each key does.
 import extra/term_ui as ui
 import extra/tui { Run, Style }
-import ./app { App }
+import ./app { App, SaveRequest }
 import ./page
 
 // This runs again after every key, so it changes the state only inside a handler.
@@ -17,10 +17,13 @@ pub fn show(edit app: App) {
   if app.mode is :reading {
     decision_keys(edit app)
     jump_keys(edit app)
-    if ui.is_pressed(:char('q'), help: "quit") { ui.quit() }
+    if ui.is_pressed(:char('s'), help: "save") { app.mode = :saving(SaveRequest {}) }
+    if ui.is_pressed(:char('q'), help: "quit") { app.ask_to_quit() }
   }
 
   ui.key_help()
+  if app.mode is :confirming_quit { quit_dialog(edit app) }
+  if app.mode is :confirming_overwrite(request) { overwrite_dialog(edit app, request) }
 }
 
 fn text_panel(edit app: App) {
@@ -72,6 +75,7 @@ fn correction_input(edit app: App) {
 fn status_line(app: App) {
   ui.row(gap: 2, padding: (1, 0), () => {
     ui.label(app.notice, style: Style { bold: true }, width: :fill)
+    if app.has_unsaved_fixes { ui.label("not saved", style: ui.theme().muted) }
     ui.label("{app.review.flagged_count().with_commas()} doubtful")
   })
 }
@@ -98,4 +102,31 @@ fn movement_keys(edit app: App, columns: Size, rows: Size) {
   if ui.is_pressed(:page_down) { app.go_to(page.word_rows_away(app, columns, rows)) }
   if ui.is_pressed(:home) { app.go_to(0) }
   if ui.is_pressed(:end) { app.go_to(app.review.scan.words.size - 1) }
+}
+
+fn quit_dialog(edit app: App) {
+  ui.dialog("quit", "Save the corrected copy first?", gap: 1, () => {
+    ui.text("Your latest fixes aren't in it yet.")
+    if ui.is_pressed(:char('y'), help: "save and quit") {
+      app.mode = :saving(SaveRequest { then_quits: true })
+    }
+
+    if ui.is_pressed(:char('n'), help: "just quit") { app.mode = :finished }
+    if ui.is_pressed(:escape, help: "stay") { app.mode = :reading }
+    ui.key_help()
+  })
+}
+
+fn overwrite_dialog(edit app: App, request: SaveRequest) {
+  ui.dialog("overwrite", "Replace the file that's there?", gap: 1, () => {
+    ui.text("{app.copy_name} holds something that wasn't saved from here, which would be lost.")
+
+    // This isn't y, so that a y too many in the quit dialog doesn't answer it.
+    if ui.is_pressed(:char('r'), help: "replace it") {
+      app.mode = :saving(SaveRequest { ..request, overwrites: true })
+    }
+
+    if ui.is_pressed(:char('n'), help: "leave it") or ui.is_pressed(:escape) { app.mode = :reading }
+    ui.key_help()
+  })
 }

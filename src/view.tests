@@ -18,7 +18,7 @@ type Reader { app: App, session: ui.Session }
 
 fn Reader.new(text: [u8]) -> Reader {
   Reader {
-    app: App.new("town.txt", Review.new(Scan.new(copy text), [])),
+    app: App.new("town.txt", "town.corrected.txt", Review.new(Scan.new(copy text), [])),
     session: ui.Session.new((80, 24)),
   }
 }
