@@ -2,6 +2,7 @@
 //
 // Lessons are never updated. They're worked out afresh from the decisions that stand, so a
 // decision that was undone or overruled can't leave anything behind.
+import ./confusion { Confusion, confusions_between }
 import ./scan { Scan, Spelling }
 import ./written
 
@@ -27,6 +28,8 @@ pub data Lessons {
   supplied: Map<Text, Text> = Map(),
   // For the key of each word that has been fixed, how many times it became each other text.
   repairs: Map<Text, Map<Text, Int>> = Map(),
+  // How many times the fixes have put each of the scanner's mistakes right.
+  confusions: Map<Confusion, Int> = Map(),
 }
 
 pub fn learn(scan: Scan, decisions: [Decision]) -> Lessons {
@@ -53,9 +56,12 @@ fn Lessons.study(edit self, seen: Spelling, meant: Str, times: Int) {
     @supplied[word.key] = written.split_possessive(word.text).0
   }
 
-  if written.key_of(meant) != seen.key {
-    @repairs
-      .get_or_insert(seen.key, Map())
-      .get_or_insert(written.split_possessive(meant).0, 0) += times
+  for mistake in confusions_between(written.fold(seen.text), written.fold(meant)) {
+    @confusions.get_or_insert(mistake, 0) += times
+  }
+
+  possessive = written.split_possessive(seen.text).1
+  if meant.strip_suffix(possessive) is some(stem) and written.fold(stem) != seen.key {
+    @repairs.get_or_insert(seen.key, Map()).get_or_insert(stem, 0) += times
   }
 }

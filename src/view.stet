@@ -2,7 +2,11 @@
 import extra/term_ui as ui
 import extra/tui { Run, Style }
 import ./app { App, SaveRequest }
+import ./confusion { Confusion }
 import ./page
+
+const side_panel_columns = 18
+const min_columns_for_side_panel = 40
 
 // This runs again after every key, so it changes the state only inside a handler.
 pub fn show(edit app: App) {
@@ -11,7 +15,11 @@ pub fn show(edit app: App) {
     false
   })
 
-  text_panel(edit app)
+  ui.with_size((columns, _) => ui.row(() => {
+    text_panel(edit app)
+    if columns >= min_columns_for_side_panel { learned_panel(app) }
+  }))
+
   word_panel(edit app)
   status_line(app)
   if app.mode is :reading {
@@ -38,6 +46,30 @@ fn text_panel(edit app: App) {
       })
     })
   })
+}
+
+// Lists the confusions that the reader's fixes have taught, the commonest first.
+fn learned_panel(app: App) {
+  learned = app.review.lessons.confusions.entry_list().sorted_by(entry => -entry.value)
+  ui.panel("Learned", width: :fixed(side_panel_columns), height: :fill, padding: (1, 0), () => {
+    if learned.is_empty() {
+      ui.text("As you fix words, the scanner's mistakes are listed here.", style: ui.theme().muted)
+    }
+
+    ui.with_size((_, rows) => {
+      for entry in learned.first_items(rows) {
+        ui.row(() => {
+          ui.label(describe(entry.key), style: Style { color: :cyan }, width: :fill)
+          ui.label("×{entry.value}")
+        })
+      }
+    })
+  })
+}
+
+fn describe(confusion: Confusion) -> Text {
+  sides = [confusion.seen, confusion.meant]
+  sides.map(side => if side.is_empty() { "∅" } else { side.replace(" ", "␣") }).join(" → ")
 }
 
 // Its height is fixed, so that the text above it stays still.

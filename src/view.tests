@@ -128,3 +128,13 @@ test "a correction with a control character in it is refused" {
   reader.app.draft = "a\nb"
   expect reader.press("\r").text().contains("can't have") and reader.app.review.decisions.is_empty()
 }
+
+test "the side panel counts the confusions, and undo takes them off again" {
+  text = "rnill tbe Tirne"
+  fixes = "e{clear}mill\re{clear}the\re{clear}Time\r"
+  expect screen_after(text, "").contains("As you fix")
+  rows = screen_after(text, fixes).lines().map(row => row.words().list().join(" "))
+  expect rows[1].ends_with("rn → m ×2 │") and rows[2].ends_with("b → h ×1 │")
+  expect not screen_after(text, fixes + "uu").contains("b → h")
+  expect screen_after(text, fixes + "uuu").contains("As you fix")
+}

@@ -15,10 +15,11 @@ pub fn split_possessive(word: Str) -> (Str, Str) {
   (word, "")
 }
 
+// Drops the differences of case and of encoding.
+pub fn fold(text: Str) -> Text { unicode.nfc(unicode.lower(text)).replace("’", "'") }
+
 // Returns what a word is looked up by. "Pruitt", "PRUITT" and "Pruitt’s" all have the same key.
-pub fn key_of(word: Str) -> Text {
-  unicode.nfc(unicode.lower(split_possessive(word).0)).replace("’", "'")
-}
+pub fn key_of(word: Str) -> Text { fold(split_possessive(word).0) }
 
 // Numbers, initials and Roman numerals are right without being in any list.
 pub fn needs_no_vocabulary(word: Str) -> Bool {

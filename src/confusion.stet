@@ -1,0 +1,101 @@
+// A scanner's mistakes, and how to find them by comparing a word with its correction.
+
+// The scanner wrote `seen` where the page had `meant`. Either may be empty.
+pub data Confusion { seen: Text, meant: Text }
+
+// What most scanners mix up, in lower case. Each group is what's seen, and what it may stand for.
+const look_alike_groups = """
+  rn:m in:m ni:m nn:m iii:m m:rn,in ri:n ii:u,n,h li:h,b cl:d d:cl vv:w
+  b:h,8 h:b c:e,o e:c,o o:c,e,0 n:u u:n i:l,1 l:i,t,1 t:l,f f:t,s v:y y:v s:5 z:2
+  1:l,i 0:o 5:s 8:b |:l,i !:l,i ſ:s ﬁ:fi ﬂ:fl ﬀ:ff
+  """
+
+pub const look_alikes: List<Confusion> = look_alike_groups.words().list().flat_map(group => {
+  (seen, meanings) = group.cut(':')
+  (meanings else panic("a group has a colon")).split(',').map(meant => Confusion { seen, meant })
+})
+
+// Comparing two texts takes time in proportion to both lengths. No real word is longer than this.
+pub const max_compared_chars = 48
+
+// The ways that a few characters can be misread as a few others. The costs make "rn" for "m" one
+// mistake, and not a wrong letter beside an extra one.
+table Shape     | seen: Size | meant: Size | cost: Int {
+  one_for_one   | 1          | 1           | 10
+  extra         | 1          | 0           | 10
+  missing       | 0          | 1           | 10
+  two_for_one   | 2          | 1           | 14
+  one_for_two   | 1          | 2           | 14
+  three_for_one | 3          | 1           | 21
+  one_for_three | 1          | 3           | 21
+}
+
+// This settles ties, so that "rnc" for "me" is rn → m and c → e, and not r → m and nc → e.
+const look_alike_discount = 5
+
+// Returns the mistakes that turn `meant` into `seen`, once for each place that they were made.
+// Returns none of them for a different word altogether, which says nothing about the scanner.
+pub fn confusions_between(seen: Str, meant: Str) -> List<Confusion> {
+  longest = max(seen.char_count(), meant.char_count())
+  if meant.is_empty() or longest > max_compared_chars { return [] }
+
+  mistakes = align(seen, meant).filter(step => step.seen != step.meant)
+  unexplained = mistakes.filter(step => not look_alikes.has(step))
+  changed = unexplained.sum(step => max(min(step.seen.char_count(), step.meant.char_count()), 1))
+  if unexplained.size > 1 and changed * 2 > longest { [] } else { mistakes }
+}
+
+// Cuts both texts into steps that match up, in order. Where they agree, a step's sides are equal.
+pub fn align(seen: Str, meant: Str) -> List<Confusion> {
+  (left, right) = (seen.char_list(), meant.char_list())
+  shortest = min(left.size, right.size)
+  var before = 0, after = 0
+  while before < shortest and left[before] == right[before] { before += 1 }
+  while before + after < shortest and left[left.size - 1 - after] == right[right.size - 1 - after] {
+    after += 1
+  }
+
+  unchanged_start = left[..before].map(char => step_of([char], [char]))
+  unchanged_end = left[left.size - after..].map(char => step_of([char], [char]))
+  unchanged_start
+    + cheapest_steps(left[before..left.size - after], right[before..right.size - after])
+    + unchanged_end
+}
+
+fn step_of(seen: [Char], meant: [Char]) -> Confusion {
+  Confusion {
+    seen: seen.map(char => "{char}").join(""),
+    meant: meant.map(char => "{char}").join(""),
+  }
+}
+
+fn cheapest_steps(seen: [Char], meant: [Char]) -> List<Confusion> {
+  if max(seen.size, meant.size) > max_compared_chars { return [step_of(seen, meant)] }
+
+  // best[i][j] is the cost of matching seen[..i] with meant[..j], and the last step's shape.
+  var best = List.filled(seen.size + 1, List.filled(meant.size + 1, (0, Shape.one_for_one)))
+  for i in 0..=seen.size {
+    for j in 0..=meant.size {
+      choices = Shape.all.filter(shape => shape.seen <= i and shape.meant <= j).map(shape => {
+        step = step_of(seen[i - shape.seen..i], meant[j - shape.meant..j])
+        (best[i - shape.seen][j - shape.meant].0 + step_cost(step, shape), shape)
+      })
+
+      if choices.min_by(choice => choice.0) is some(cheapest) { best[i][j] = cheapest }
+    }
+  }
+
+  var steps = List<Confusion>(), i = seen.size, j = meant.size
+  while i > 0 or j > 0 {
+    shape = best[i][j].1
+    steps.push(step_of(seen[i - shape.seen..i], meant[j - shape.meant..j]))
+    (i, j) = (i - shape.seen, j - shape.meant)
+  }
+
+  steps.reversed()
+}
+
+fn step_cost(step: Confusion, shape: Shape) -> Int {
+  if step.seen == step.meant { return 0 }
+  if look_alikes.has(step) { shape.cost - look_alike_discount } else { shape.cost }
+}
