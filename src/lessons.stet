@@ -27,9 +27,9 @@ pub data Lessons {
   // The words that fixes have put into the text, by their keys.
   supplied: Map<Text, Text> = Map(),
   // For the key of each word that has been fixed, how many times it became each other text.
-  repairs: Map<Text, Map<Text, Int>> = Map(),
+  repairs: Map<Text, Map<Text, Size>> = Map(),
   // How many times the fixes have put each of the scanner's mistakes right.
-  confusions: Map<Confusion, Int> = Map(),
+  confusions: Map<Confusion, Size> = Map(),
 }
 
 pub fn learn(scan: Scan, decisions: [Decision]) -> Lessons {
@@ -51,7 +51,7 @@ pub fn learn(scan: Scan, decisions: [Decision]) -> Lessons {
   lessons
 }
 
-fn Lessons.study(edit self, seen: Spelling, meant: Str, times: Int) {
+fn Lessons.study(edit self, seen: Spelling, meant: Str, times: Size) {
   for word in Scan.new(copy meant.bytes).spellings {
     @supplied[word.key] = written.split_possessive(word.text).0
   }
