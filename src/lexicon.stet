@@ -9,7 +9,7 @@ import ./written
 pub data Entry { usual: Text, count: Size = 0, is_listed: Bool = false }
 
 // The entries are by their words' keys.
-pub type Lexicon { pub readonly entries: Map<Text, Entry> }
+pub type Lexicon { entries: Map<Text, Entry> }
 
 // A word list may have any spaces or punctuation between its words.
 pub fn Lexicon.new(scan: Scan, word_lists: [List<u8>]) -> Lexicon {
@@ -37,6 +37,14 @@ pub fn Lexicon.look_up(self, key: Str, lessons: Lessons) -> Entry? {
   }
 
   Entry { ..try entry, is_listed: lessons.approved.has(key) }
+}
+
+// Visits each key that `look_up` knows, once.
+pub fn Lexicon.each_key(self, lessons: Lessons, visit: fn(Str)) {
+  for key, _ in @entries { visit(key) }
+  for key, _ in lessons.supplied {
+    if not @entries.has(key) { visit(key) }
+  }
 }
 
 // If the lists have both "Mill" and "mill", the usual form is the second.

@@ -4,6 +4,7 @@ import ./lessons { Decision, Lessons, learn }
 import ./lexicon { Lexicon }
 import ./scan { Scan }
 import ./splice { Edit, splice }
+import ./suggest { Suggestion, suggestions_for }
 
 pub type Direction = forward | backward
 
@@ -54,6 +55,12 @@ pub fn Review.text_of(self, word: Size) -> Str {
 // Returns why the word with this index is flagged, or none if it isn't.
 pub fn Review.doubt_at(self, word: Size) -> Doubt? {
   if @is_fixed(word) { none } else { @doubts[@scan.words[word].spelling] }
+}
+
+// For a word that has been fixed, these are the other things that it may have been.
+pub fn Review.suggestions_at(self, word: Size) -> List<Suggestion> {
+  suggestions_for(@scan.spelling_of(word), @lexicon.value, @lessons)
+    .filter(each => each.text != @text_of(word))
 }
 
 pub fn Review.flagged_count(self) -> Int {
