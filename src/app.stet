@@ -2,6 +2,7 @@
 // screen or about files.
 import ./lessons { Correction, Decision }
 import ./review { Direction, Review }
+import ./suggest { Suggestion }
 
 pub data SaveRequest { overwrites: Bool = false, then_quits: Bool = false }
 
@@ -21,6 +22,8 @@ pub type App {
   pub readonly review: Frozen<Review>,
   // The index of the highlighted word.
   pub readonly cursor: Size,
+  // These are for the highlighted word. Every move and decision ends in `go_to`, which renews them.
+  pub readonly suggestions: List<Suggestion>,
   pub mode: Mode = :reading,
   // The hand correction that's being typed.
   pub draft: Text = "",
@@ -35,26 +38,43 @@ pub fn App.new(title: Str, copy_name: Str, take review: Review) -> App {
   require not review.scan.words.is_empty()
 
   cursor = review.find_flagged(-1, :forward) else 0
-  App { title, copy_name, review: Frozen.of(review), cursor }
+  suggestions = review.suggestions_at(cursor)
+  App { title, copy_name, review: Frozen.of(review), cursor, suggestions }
 }
 
 // Moves to the word with this index, and stops at either end of the text.
-pub fn App.go_to(edit self, word: Int) { @cursor = word.clamp(0, @review.scan.words.size - 1) }
+pub fn App.go_to(edit self, word: Int) {
+  @cursor = word.clamp(0, @review.scan.words.size - 1)
+  @suggestions = @review.suggestions_at(@cursor)
+}
 
 pub fn App.jump(edit self, direction: Direction, only_likely_errors: Bool = false) {
-  word = @review.find_flagged(@cursor, direction, only_likely_errors) else {
-    @notice = if only_likely_errors {
-      "No likely errors are left."
-    } else {
-      "No doubtful words are left."
-    }
+  found = @review.find_flagged(@cursor, direction, only_likely_errors)
+  @notice = match (found, direction) {
+    (none, _) if only_likely_errors => "No likely errors are left."
+    (none, _) => "No doubtful words are left."
+    (some(word), :forward) if word <= @cursor => "Went round to the start."
+    (some(word), :backward) if word >= @cursor => "Went round to the end."
+    else => ""
+  }
 
+  @go_to(found else @cursor)
+}
+
+// Accepts the suggestion at this position, if there is one.
+pub fn App.accept(edit self, position: Size) {
+  suggestion = @suggestions.get(position) else {
+    @notice = "There's no suggestion {position + 1}. Press e to correct it by hand."
     return
   }
 
-  if direction is :forward and word <= @cursor { @notice = "Went round to the start." }
-  if direction is :backward and word >= @cursor { @notice = "Went round to the end." }
-  @cursor = word
+  @fix(suggestion.text)
+}
+
+// This only works on a flagged word, so that one Enter too many can't spoil a good one.
+pub fn App.accept_best(edit self) {
+  if @review.doubt_at(@cursor) is not none { return @accept(0) }
+  @notice = "This word isn't in doubt. To change it anyway, press a number or e."
 }
 
 // Approves the highlighted word, wherever it appears.
@@ -92,7 +112,7 @@ pub fn App.undo(edit self) {
   }
 
   if undone is :fix(_, _) { @has_unsaved_fixes = true }
-  @cursor = undone.word()
+  @go_to(undone.word())
   @notice = "Undid your decision about {@review.scan.text_of(@cursor)}."
 }
 
@@ -104,7 +124,6 @@ pub fn App.ask_to_quit(edit self) {
 fn App.decide(edit self, decision: Decision, notice: Str) {
   @review.edit_value(review => review.decide(decision))
   if decision is :fix(_, _) { @has_unsaved_fixes = true }
-  @notice.clear()
   @jump(:forward)
   @notice = "{notice} {@notice}"
 }

@@ -2,8 +2,10 @@
 import extra/term_ui as ui
 import extra/tui { Run, Style }
 import ./app { App, SaveRequest }
-import ./confusion { Confusion }
+import ./confusion { Confusion, confusions_between }
 import ./page
+import ./suggest { Suggestion }
+import ./written { fold }
 
 const side_panel_columns = 18
 const min_columns_for_side_panel = 40
@@ -76,7 +78,7 @@ fn describe(confusion: Confusion) -> Text {
 fn word_panel(edit app: App) {
   ui.panel("", height: :fixed(5), padding: (1, 0), () => {
     word_summary(app)
-    if app.mode is :editing { correction_input(edit app) }
+    if app.mode is :editing { correction_input(edit app) } else { suggestion_row(app) }
   })
 }
 
@@ -90,6 +92,31 @@ fn word_summary(app: App) {
   style = Style { ..page.word_style(app, app.cursor), reverse: false }
   word = Run { text: page.visible(app.review.text_of(app.cursor)), style }
   ui.styled_text([word, Run { text: " {remark}." }], wraps: false)
+}
+
+// Below each suggestion is what the reader has taught that speaks for it.
+fn suggestion_row(app: App) {
+  if app.suggestions.is_empty() { return ui.label("No suggestions.", style: ui.theme().muted) }
+  ui.row(gap: 3, () => {
+    for position, suggestion in app.suggestions {
+      ui.column(() => {
+        number = Run { text: "{position + 1} ", style: ui.theme().muted }
+        ui.styled_text(
+          [number, Run { text: suggestion.text, style: Style { bold: position == 0 } }],
+          wraps: false,
+        )
+        ui.label("  {evidence(app, suggestion)}", style: Style { color: :cyan })
+      })
+    }
+  })
+}
+
+fn evidence(app: App, suggestion: Suggestion) -> Text {
+  if suggestion.times_chosen > 0 { return "chosen ×{suggestion.times_chosen}" }
+
+  (seen, meant) = (fold(app.review.scan.text_of(app.cursor)), fold(suggestion.text))
+  learned = confusions_between(seen, meant).filter(each => app.review.lessons.confusions.has(each))
+  Set.of(learned).map(describe).join(", ")
 }
 
 fn correction_input(edit app: App) {
@@ -113,6 +140,11 @@ fn status_line(app: App) {
 }
 
 fn decision_keys(edit app: App) {
+  if ui.is_pressed(:enter, help: "accept") { app.accept_best() }
+  for position, digit in "12345".char_list() {
+    if ui.is_pressed(:char(digit)) { app.accept(position) }
+  }
+
   if ui.is_pressed(:char('k'), help: "keep") { app.keep() }
   if ui.is_pressed(:char('e'), help: "edit") { app.start_editing() }
   if ui.is_pressed(:char('u'), help: "undo") { app.undo() }

@@ -138,3 +138,24 @@ test "the side panel counts the confusions, and undo takes them off again" {
   expect not screen_after(text, fixes + "uu").contains("b → h")
   expect screen_after(text, fixes + "uuu").contains("As you fix")
 }
+
+test "Enter accepts the best suggestion, and a digit accepts another" {
+  text = "The tearn went horne. We learn."
+  expect screen_after(text, "").contains("1 learn   2 team")
+  expect screen_after(text, "\r").contains("The learn went horne.")
+  expect screen_after(text, "2\r").contains("The team went home.")
+  expect screen_after("zzzzzz", "\r").contains("There's no suggestion 1.")
+}
+
+test "Enter never changes a word that isn't flagged, but a digit does" {
+  expect screen_after("rnill", "\r\r\r").contains("│ mill ")
+  expect screen_after("bad", "\r").contains("│ bad ")
+    and screen_after("bad", "1").contains("│ had ")
+}
+
+test "fixes reorder the suggestions elsewhere, and undoing them puts the order back" {
+  text = "rnill tirne frorn tearn. We learn and learn."
+  taught = screen_after(text, "\r\r\r")
+  expect taught.contains("1 team") and taught.contains("│   rn → m ")
+  expect screen_after(text, "\r\r\ruuunnn").contains("1 learn   2 team")
+}
