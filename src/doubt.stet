@@ -1,4 +1,6 @@
 // Which words are doubtful, and why.
+import ./confusion { look_alikes, max_compared_chars }
+import ./habits { Habit }
 import ./lessons { Lessons }
 import ./lexicon { Lexicon }
 import ./scan { Spelling }
@@ -12,6 +14,7 @@ pub table Doubt   | is_likely_error: Bool | reason: Str {
   stray_marks     | true                  | "has a digit or a speck in it"
   odd_capitals    | true                  | "has a capital in an odd place"
   fixed_elsewhere | true                  | "is a word that you have fixed elsewhere"
+  misreading      | true                  | "looks like a misreading of a better known word"
   rare            | false                 | "is rare here, and in no word list"
 }
 
@@ -30,5 +33,25 @@ pub fn doubt_about(spelling: Spelling, lexicon: Lexicon, lessons: Lessons) -> Do
   if entry.is_listed { return none }
   if lessons.repairs.has(spelling.key) { return :fixed_elsewhere }
   if written.has_stray_marks(spelling.text) { return :stray_marks }
+  if is_misreading(spelling.key, entry.count, lexicon, lessons) { return :misreading }
   if is_familiar { none } else { :rare }
+}
+
+// A scanner repeats its mistakes, so being frequent doesn't clear a word if one of the scanner's
+// habits could have made it from a word that's listed, or at least twice as frequent.
+fn is_misreading(key: Str, count: Size, lexicon: Lexicon, lessons: Lessons) -> Bool {
+  if key.char_count() > max_compared_chars { return false }
+  lessons.habits.any(habit => {
+    habit.repairs_of(key).any(repair => {
+      lexicon.look_up(repair, lessons) is some(other)
+        and (other.is_listed or other.count >= 2 * count)
+        and casts_doubt(habit)
+    })
+  })
+}
+
+// One fix may be chance. And if a dropped letter counted, every plural would be in doubt.
+fn casts_doubt(habit: Habit) -> Bool {
+  look_alikes.has(habit.confusion)
+    or (habit.times_fixed >= 2 and not habit.confusion.meant.is_empty())
 }

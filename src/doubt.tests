@@ -31,3 +31,9 @@ test "a capital inside a word is doubted, unless that's the word's usual spellin
   expect first_doubt(each("McKay McKay McKay's", "O'Hara O'Hara O'Hara")) is none
   expect first_doubt("McKay", word_list: "McKay") is none
 }
+
+test "a look-alike of a better known word is doubted, however often it appears" {
+  expect first_doubt("tbe ".repeat(50)) == :misreading and first_doubt("cornrnon") == :misreading
+  expect first_doubt("Harrnon Harmon Harmon") == :misreading
+  expect first_doubt("Harmon Harmon Harmon Harrnon") is none
+}

@@ -14,6 +14,22 @@ pub fn habit_cost(times_fixed: Size) -> Int {
 
 pub data Habit { confusion: Confusion, times_fixed: Size }
 
+// Returns what a word becomes if this habit is put right in each one place, and then in all of
+// them.
+pub fn Habit.repairs_of(self, word: Str) -> List<Text> {
+  Confusion { seen, meant } = @confusion
+  if seen.is_empty() { return [] }
+
+  var repairs = List<Text>(), rest = word
+  while rest.cut_text(seen) is (_, some(after)) {
+    repairs.push("{word[..word.size - after.size - seen.size]}{meant}{after}")
+    rest = after
+  }
+
+  if repairs.size > 1 { repairs.push(word.replace(seen, meant)) }
+  repairs
+}
+
 // Returns the confusions that the reader has taught, and then the other look-alikes.
 pub fn habits_of(learned: Map<Confusion, Size>) -> List<Habit> {
   untaught = look_alikes.filter(confusion => not learned.has(confusion))

@@ -45,3 +45,9 @@ test "the cost is that of the cheapest explanation" (seen: Letters, meant: Lette
   expect Suspect(spell(seen), habits).cost(spell(meant))
     == slow_cost(spell(seen), spell(meant), habits)
 }
+
+test "a habit is put right in each place, and in all of them" {
+  habit = taught("rn", "m", 1)[0]
+  expect habit.repairs_of("cornrnon") == ["comrnon", "cornmon", "common"]
+  expect habit.repairs_of("rnill") == ["mill"] and habit.repairs_of("mill").is_empty()
+}

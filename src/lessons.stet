@@ -3,6 +3,7 @@
 // Lessons are never updated. They're worked out afresh from the decisions that stand, so a
 // decision that was undone or overruled can't leave anything behind.
 import ./confusion { Confusion, confusions_between }
+import ./habits { Habit, habits_of }
 import ./scan { Scan, Spelling }
 import ./written
 
@@ -30,6 +31,8 @@ pub data Lessons {
   repairs: Map<Text, Map<Text, Size>> = Map(),
   // How many times the fixes have put each of the scanner's mistakes right.
   confusions: Map<Confusion, Size> = Map(),
+  // Those confusions, and the built-in look-alikes.
+  habits: List<Habit> = habits_of(Map()),
 }
 
 pub fn learn(scan: Scan, decisions: [Decision]) -> Lessons {
@@ -48,6 +51,7 @@ pub fn learn(scan: Scan, decisions: [Decision]) -> Lessons {
   var tally = Map<(Size, Text), Int>()
   for word, text in lessons.fixes { tally.increment((scan.words[word].spelling, text)) }
   for (spelling, text), times in tally { lessons.study(scan.spellings[spelling], text, times) }
+  lessons.habits = habits_of(lessons.confusions)
   lessons
 }
 

@@ -64,3 +64,13 @@ test "the corrected text differs only in the words that were fixed" {
   review.decide(:fix(0, "the"))
   expect review.corrected() == concat([gaps[0], "the", gaps[1], "tbe", gaps[2], "mill", gaps[3]])
 }
+
+test "a confusion that's been fixed twice puts frequent words in doubt, until it's undone" {
+  var review = review_of("loolc talce boolc boolc boolc")
+  review.decide(:fix(0, "look"))
+  expect review.flagged() == ["talce"]
+  review.decide(:fix(1, "take"))
+  expect review.flagged() == ["boolc", "boolc", "boolc"]
+  _ = review.undo()
+  expect review.flagged() == ["talce"]
+}

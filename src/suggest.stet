@@ -1,7 +1,7 @@
 // Finds what a word may have been, and ranks the possibilities.
 import ./doubt { doubt_about }
 import ./confusion { max_compared_chars }
-import ./habits { Suspect, habits_of }
+import ./habits { Suspect }
 import ./lessons { Correction, Lessons }
 import ./lexicon { Entry, Lexicon }
 import ./scan { Spelling }
@@ -55,7 +55,7 @@ fn max_cost(key: Str) -> Int {
 fn scored_candidates(key: Str, lexicon: Lexicon, lessons: Lessons) -> List<(Text, Int)> {
   if key.char_count() > max_compared_chars { return [] }
 
-  suspect = Suspect(key, habits_of(lessons.confusions))
+  suspect = Suspect(key, lessons.habits)
   limit = max_cost(key)
   var scored = List<(Text, Int)>()
   lexicon.each_key(lessons, candidate => {
