@@ -1,6 +1,7 @@
 // Finds what a word may have been, and ranks the possibilities.
+import unicode
+import ./confusion { look_alikes, max_compared_chars }
 import ./doubt { doubt_about }
-import ./confusion { max_compared_chars }
 import ./habits { Suspect }
 import ./lessons { Correction, Lessons }
 import ./lexicon { Entry, Lexicon }
@@ -8,6 +9,9 @@ import ./scan { Spelling }
 import ./written
 
 pub const max_suggestions = 5
+
+// What a candidate loses for being in no vocabulary.
+const guess_penalty = 700
 
 // `times_chosen` is how often the reader has already made this very fix.
 pub data Suggestion { text: Correction, times_chosen: Size = 0, score: Int }
@@ -65,7 +69,44 @@ fn scored_candidates(key: Str, lexicon: Lexicon, lessons: Lessons) -> List<(Text
     }
   })
 
+  if as_number(key) is some(number) { scored.push((number, suspect.cost(number))) }
+
+  // Nothing needs inventing for a word that's known to be a word.
+  if lexicon.look_up(key, lessons)?.is_listed == true { return scored }
+  for pair in as_two_words(key, lexicon, lessons) { scored.push((pair, suspect.cost(pair))) }
+  for guess in guesses(key, lessons) { scored.push((guess, suspect.cost(guess) + guess_penalty)) }
   scored
+}
+
+// Reads "18o2" as "1802". At least half of the word has to be digits already.
+fn as_number(key: Str) -> Text? {
+  if key.bytes.count(byte => byte.is_digit()) * 2 < key.char_count() { return none }
+
+  var number = Text()
+  for char in key.chars {
+    digit = look_alikes.first_where(each => each.seen == "{char}" and each.meant[0].is_digit())
+    if char.is_digit() { number.push_char(char) } else { number.add(try digit?.meant) }
+  }
+
+  number
+}
+
+// Returns each way to make two listed words by putting back a space.
+fn as_two_words(key: Str, lexicon: Lexicon, lessons: Lessons) -> List<Text> {
+  unicode.char_indices(key).filter_map(((at, _)) => {
+    (first, second) =
+      (try lexicon.look_up(key[..at], lessons), try lexicon.look_up(key[at..], lessons))
+    if first.is_listed and second.is_listed { "{first.usual} {second.usual}" } else { none }
+  })
+}
+
+// A well-worn habit is worth offering even if its result is in no vocabulary, as with a name that
+// appears only once. A habit of one letter would match nearly every word, so it's left out.
+fn guesses(key: Str, lessons: Lessons) -> List<Text> {
+  lessons.habits
+    .filter(habit => habit.times_fixed >= 3 and habit.confusion.seen.char_count() >= 2)
+    .flat_map(habit => habit.repairs_of(key))
+    .filter(guess => not guess.is_empty())
 }
 
 // Returns this key's entry, unless there's none or the word looks like a scanning mistake itself.

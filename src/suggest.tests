@@ -59,3 +59,18 @@ test "a suggestion has the word's capitals and its possessive" {
 test "one of the scanner's mistakes isn't offered for another" {
   expect not suggested("t1me t1me t1me t1mc").has("t1me")
 }
+
+test "a number with letters in it is read as a number" {
+  expect suggested(each("18O2", "l8o2", "I802"))[0] == "1802"
+  expect suggested("18x2").is_empty() and suggested("1802").is_empty()
+}
+
+test "words that have run together are parted" {
+  expect suggested("ofthe")[0] == "of the" and suggested("Itwas")[0] == "It was"
+}
+
+test "a well-worn habit is offered for a name that's in no vocabulary" {
+  text = "rnill tirne frorn Harrnon"
+  expect not suggested(text, fixes: "mill time").has("Harmon")
+  expect suggested(text, fixes: "mill time from")[0] == "Harmon"
+}
