@@ -2,7 +2,7 @@
 import ./confusion { look_alikes, max_compared_chars }
 import ./habits { Habit }
 import ./lessons { Lessons }
-import ./lexicon { Lexicon }
+import ./lexicon { Entry, Lexicon }
 import ./scan { Spelling }
 import ./written
 
@@ -24,9 +24,8 @@ pub fn doubt_about(spelling: Spelling, lexicon: Lexicon, lessons: Lessons) -> Do
   if written.needs_no_vocabulary(spelling.text) { return none }
 
   entry = lexicon.look_up(spelling.key, lessons) else panic("the lexicon has the text's words")
-  is_familiar = entry.is_listed or entry.count >= familiar_count
   is_usual = written.split_possessive(spelling.text).0 == entry.usual
-  if written.has_odd_capitals(spelling.text) and not (is_familiar and is_usual) {
+  if written.has_odd_capitals(spelling.text) and not (is_familiar(entry) and is_usual) {
     return :odd_capitals
   }
 
@@ -34,7 +33,17 @@ pub fn doubt_about(spelling: Spelling, lexicon: Lexicon, lessons: Lessons) -> Do
   if lessons.repairs.has(spelling.key) { return :fixed_elsewhere }
   if written.has_stray_marks(spelling.text) { return :stray_marks }
   if is_misreading(spelling.key, entry.count, lexicon, lessons) { return :misreading }
-  if is_familiar { none } else { :rare }
+  if is_familiar(entry) or is_compound(spelling, lexicon, lessons) { none } else { :rare }
+}
+
+fn is_familiar(entry: Entry) -> Bool { entry.is_listed or entry.count >= familiar_count }
+
+// The hyphen in "well-" and "known" would have been there even in the middle of a line.
+fn is_compound(spelling: Spelling, lexicon: Lexicon, lessons: Lessons) -> Bool {
+  at = spelling.break_at else return false
+  [spelling.text[..at], spelling.text[at..]].all(part => {
+    lexicon.look_up(written.key_of(part), lessons) is some(entry) and is_familiar(entry)
+  })
 }
 
 // A scanner repeats its mistakes, so being frequent doesn't clear a word if one of the scanner's

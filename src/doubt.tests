@@ -37,3 +37,8 @@ test "a look-alike of a better known word is doubted, however often it appears" 
   expect first_doubt("Harrnon Harmon Harmon") == :misreading
   expect first_doubt("Harmon Harmon Harmon Harrnon") is none
 }
+
+test "a hyphenated word is judged whole, or else as two words" {
+  expect first_doubt(each("settle-\nment", "well-\nknown")) is none
+  expect first_doubt("corn-\npany") == :misreading and first_doubt("well-\nknxwn") == :rare
+}

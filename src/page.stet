@@ -77,18 +77,23 @@ fn Line.add(edit self, text: Str, style: Style = Style {}) {
   @size += text.size
 }
 
+// It starts one word early, since that word may be hyphenated onto this line.
 fn styled_line(app: App, passage: Span, first_word: Size) -> Line {
+  scan = app.review.scan
   var line = Line {}, at = passage.start
-  for index in first_word..app.review.scan.words.size {
-    word = app.review.scan.words[index]
-    if word.head.start >= passage.end { break }
-    line.add(app.review.scan.bytes[at..word.head.start].utf8_lossy())
-    line.word_starts.push(line.size)
-    line.add(visible(app.review.text_of(index)), word_style(app, index))
-    at = word.head.end
+  for word in max(first_word - 1, 0)..scan.words.size {
+    head = scan.words[word].head
+    if head.start >= passage.end { break }
+    for piece in app.review.pieces_of(word) {
+      if not passage.start <= piece.span.start < passage.end { continue }
+      line.add(scan.bytes[at..piece.span.start].utf8_lossy())
+      if piece.span == head { line.word_starts.push(line.size) }
+      line.add(visible(piece.text), word_style(app, word))
+      at = piece.span.end
+    }
   }
 
-  line.add(app.review.scan.bytes[at..passage.end].utf8_lossy())
+  line.add(scan.bytes[at..passage.end].utf8_lossy())
   line
 }
 

@@ -2,6 +2,7 @@
 import ./doubt { Doubt, doubt_about }
 import ./lessons { Decision, Lessons, learn }
 import ./lexicon { Lexicon }
+import ./pieces { Piece, pieces_of }
 import ./scan { Scan }
 import ./splice { Edit, splice }
 import ./suggest { Suggestion, suggestions_for }
@@ -52,6 +53,10 @@ pub fn Review.text_of(self, word: Size) -> Str {
   if @lessons.fixes.get(word) is some(text) { text } else { @scan.text_of(word) }
 }
 
+pub fn Review.pieces_of(self, word: Size) -> List<Piece> {
+  pieces_of(@scan.value, word, @text_of(word))
+}
+
 // Returns why the word with this index is flagged, or none if it isn't.
 pub fn Review.doubt_at(self, word: Size) -> Doubt? {
   if @is_fixed(word) { none } else { @doubts[@scan.words[word].spelling] }
@@ -93,9 +98,11 @@ pub fn Review.find_flagged(
 
 // Returns the whole text with the reader's fixes in it.
 pub fn Review.corrected(self) -> List<u8> {
-  edits = @lessons.fixes.map((word, text) => {
-    head = @scan.words[word].head
-    Edit { start: head.start, end: head.end, text: copy text.bytes }
+  pieces = @lessons.fixes.keys().flat_map(word => @pieces_of(word))
+  edits = pieces.map(piece => Edit {
+    start: piece.span.start,
+    end: piece.span.end,
+    text: copy piece.text.bytes,
   })
 
   splice(@scan.bytes, edits.sorted_by(each => each.start))

@@ -74,3 +74,10 @@ test "a confusion that's been fixed twice puts frequent words in doubt, until it
   _ = review.undo()
   expect review.flagged() == ["talce"]
 }
+
+test "a hyphenated word is fixed on both of its lines, and teaches like any other" {
+  var review = review_of("the corn- \r\n  rnon.")
+  review.decide(:fix(1, review.suggestions_at(1)[0].text))
+  expect review.corrected() == "the com- \r\n  mon.".bytes
+  expect review.lessons.confusions.values() == [2]
+}

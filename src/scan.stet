@@ -8,14 +8,18 @@ import ./written { is_apostrophe, is_speck }
 // A passage ends at the first space after this many bytes.
 const passage_bytes = 8000
 
+const blanks = ascii_set(" \t")
+
 // The bytes from `start` up to `end`.
 pub data Span { start: Size, end: Size } where start <= end
 
-// `spelling` is an index into the Scan's spellings.
-pub data Word { head: Span, spelling: Size }
+// A word that's hyphenated across lines has a `tail` on the second. The hyphen and the line break
+// are in neither span. `spelling` is an index into the Scan's spellings.
+pub data Word { head: Span, tail: Span?, spelling: Size }
 
-// One way that a word is written, and how many times the text has it.
-pub data Spelling { text: Text, key: Text, count: Size }
+// One way that a word is written, and how many times the text has it. If it's hyphenated across
+// lines, `text` has both parts joined, and `break_at` is the size of the first.
+pub data Spelling { text: Text, break_at: Size? = none, key: Text, count: Size }
 
 pub type Scan {
   pub readonly bytes: List<u8>,
@@ -28,18 +32,21 @@ pub type Scan {
 }
 
 pub fn Scan.new(take bytes: List<u8>) -> Scan {
-  var words = List<Word>(), spellings = List<Spelling>(), indexes = Map<Text, Size>()
+  var words = List<Word>(), spellings = List<Spelling>(), indexes = Map<(Text, Size?), Size>()
   var at: Size = 0
   while next_span(bytes, at) is some(head) {
-    text = text_in(bytes, head)
-    spelling = indexes.get_or_insert(text, spellings.size)
+    tail = continuation(bytes, head)
+    var text: Text = text_in(bytes, head), break_at: Size? = none
+    if tail is some(span) { (break_at, text) = (text.size, text + text_in(bytes, span)) }
+
+    spelling = indexes.get_or_insert((text, break_at), spellings.size)
     if spelling == spellings.size {
-      spellings.push(Spelling { text, key: written.key_of(text), count: 0 })
+      spellings.push(Spelling { text, break_at, key: written.key_of(text), count: 0 })
     }
 
     spellings[spelling].count += 1
-    words.push(Word { head, spelling })
-    at = head.end
+    words.push(Word { head, tail, spelling })
+    at = (tail else head).end
   }
 
   line_starts = find_line_starts(bytes)
@@ -81,6 +88,23 @@ fn next_span(bytes: [u8], from: Size) -> Span? {
   }
 
   Span { start, end }
+}
+
+// Returns the rest of a word that's hyphenated at the end of its line. "1861-" and "65" aren't one
+// word, and nor are "Anglo-" and "Saxon".
+fn continuation(bytes: [u8], head: Span) -> Span? {
+  (mark, size) = try bytes.decode_char(head.end)
+  if mark is not '-' | '\u{2010}' | '\u{ad}' | '¬' { return none }
+
+  line_end = bytes.skip(head.end + size, blanks)
+  ending = try ["\r\n", "\n", "\r"].first_where(each => bytes[line_end..].starts_with(each))
+  start = bytes.skip(line_end + ending.size, blanks)
+  if not has_word_char(bytes, start) { return none }
+
+  tail = try next_span(bytes, start)
+  (first, second) = (text_in(bytes, head).char_list(), text_in(bytes, tail).char_list())
+  if not first.any(unicode.is_letter) or not second.any(unicode.is_letter) { return none }
+  if unicode.is_upper(second[0]) and first.any(unicode.is_lower) { none } else { tail }
 }
 
 fn text_in(bytes: [u8], span: Span) -> Str {

@@ -35,6 +35,10 @@ test "words come in order and never overlap, whatever the bytes" (bytes: List<u8
   for word in Scan.new(bytes).words {
     expect end <= word.head.start < word.head.end <= bytes.size
     end = word.head.end
+    if word.tail is some(tail) {
+      expect end < tail.start < tail.end <= bytes.size
+      end = tail.end
+    }
   }
 }
 
@@ -44,4 +48,15 @@ test "a very long line is cut into passages after spaces" {
     Span { start: 8005, end: 10_000 },
     Span { start: 10_002, end: 10_002 },
   ]
+}
+
+test "a word that's hyphenated across lines is one word" {
+  expect words_in("a settle{each("-", "¬", "- ")}{each("\n", "\r\n  ", "\r")}ment here")
+    == ["a", "settlement", "here"]
+  expect words_in("SETTLE-\nMENT vil-\n1age") == ["SETTLEMENT", "vil1age"]
+}
+
+test "other hyphens at the end of a line join nothing" {
+  expect words_in("1861-\n65 Anglo-\nSaxon") == ["1861", "65", "Anglo", "Saxon"]
+  expect words_in("so--\nthen end-\n\nnext last-\n") == ["so", "then", "end", "next", "last"]
 }

@@ -159,3 +159,10 @@ test "fixes reorder the suggestions elsewhere, and undoing them puts the order b
   expect taught.contains("1 team") and taught.contains("│   rn → m ")
   expect screen_after(text, "\r\r\ruuunnn").contains("1 learn   2 team")
 }
+
+test "both parts of a hyphenated word are highlighted, and both show its fix" {
+  text = "the govern-\nrnent of it"
+  expect highlight_after(text, "") == "govern\nrnent"
+    and highlight_after(text, "\r") == "govern\nment"
+  expect highlight_after(text, down) == "of" and highlight_after(text, end + up) == "govern\nrnent"
+}

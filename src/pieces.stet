@@ -1,0 +1,46 @@
+// Where a word's text goes on the page. A hyphenated word keeps its hyphen and its line break when
+// it's fixed, so the correction has to be shared out between the two lines.
+import ./confusion { align }
+import ./scan { Scan, Span }
+
+pub data Piece { span: Span, text: Text }
+
+// Returns the one or two pieces of the word with this index, if it reads `text`.
+pub fn pieces_of(scan: Scan, word: Size, text: Str) -> List<Piece> {
+  (place, spelling) = (scan.words[word], scan.spelling_of(word))
+  (some(tail), some(break_at)) =
+    (place.tail, spelling.break_at) else return [Piece { span: place.head, text }]
+
+  (first, second) = share_out(spelling.text, break_at, text)
+  [Piece { span: place.head, text: first }, Piece { span: tail, text: second }]
+}
+
+// Cuts a correction where the scanned word was cut, leaving something on each line if it can. A
+// hyphen that the reader typed at that place is the one that's already there.
+fn share_out(scanned: Str, break_at: Size, correction: Str) -> (Str, Str) {
+  var passed = 0, cut = 0
+  for step in align(scanned, correction) {
+    if passed >= break_at { break }
+    (passed, cut) = (passed + step.seen.size, cut + step.meant.size)
+  }
+
+  chars = correction.char_list()
+  if chars.size >= 2 {
+    cut = cut.clamp(chars[0].utf8_size(), correction.size - chars[chars.size - 1].utf8_size())
+  }
+
+  (correction[..cut].trim_suffix("-"), correction[cut..].trim_prefix("-"))
+}
+
+test "the break stays between the same letters" {
+  expect share_out("governrnent", 6, "government") == ("govern", "ment")
+  expect share_out("cornrnon", 4, "common") == ("com", "mon")
+  expect share_out("wellknovvn", 4, "well-known") == ("well", "known")
+  expect share_out("farrn", 4, "farm") == ("far", "m") and share_out("xxyy", 2, "") == ("", "")
+}
+
+test "no letter of a correction is lost" (head: Text, tail: Text, correction: Text) {
+  (first, second) = share_out(head + tail, head.size, correction)
+  expect "{first}{second}".replace("-", "") == correction.replace("-", "")
+  expect correction.starts_with(first) and correction.ends_with(second)
+}
