@@ -1,6 +1,6 @@
 // The state of the interface, and what the reader can do to it. Nothing here knows about the
 // screen or about files.
-import ./lessons { Correction, Decision }
+import ./lessons { Correction, Decision, Words }
 import ./review { Direction, Review }
 import ./suggest { Suggestion }
 
@@ -15,6 +15,9 @@ pub type Mode =
   | saving(SaveRequest)
   | finished
 
+// The last fix could be made in these other places too.
+pub data Offer { words: Frozen<Words>, text: Correction }
+
 // The event loop copies this at every key, so whatever grows with the text is Frozen.
 pub type App {
   pub readonly title: Text,
@@ -24,6 +27,8 @@ pub type App {
   pub readonly cursor: Size,
   // These are for the highlighted word. Every move and decision ends in `go_to`, which renews them.
   pub readonly suggestions: List<Suggestion>,
+  // It lasts until the next decision or undo.
+  pub readonly offer: Offer? = none,
   pub mode: Mode = :reading,
   // The hand correction that's being typed.
   pub draft: Text = "",
@@ -100,9 +105,23 @@ pub fn App.finish_editing(edit self) {
 }
 
 fn App.fix(edit self, text: Correction) {
-  scanned = @review.scan.text_of(@cursor)
+  word = @cursor
+  scanned: Text = @review.scan.text_of(word)
   notice = if text.is_empty() { "Removed {scanned}." } else { "Fixed {scanned} → {text}." }
-  @decide(:fix(@cursor, text), notice)
+  @decide(:fix([word], text), notice)
+  if text != scanned and Words.of(@review.flagged_like(word)) is some(words) {
+    @offer = Offer { words: Frozen.of(words), text }
+  }
+}
+
+// Makes the last fix in all the other places, as one decision.
+pub fn App.accept_offer(edit self) {
+  Offer { words, text } = @offer else {
+    @notice = "There's no fix to repeat."
+    return
+  }
+
+  @decide(:fix(words.value, text), "Fixed {words.value.size.with_commas()} more.")
 }
 
 pub fn App.undo(edit self) {
@@ -112,6 +131,7 @@ pub fn App.undo(edit self) {
   }
 
   if undone is :fix(_, _) { @has_unsaved_fixes = true }
+  @offer = none
   @go_to(undone.word())
   @notice = "Undid your decision about {@review.scan.text_of(@cursor)}."
 }
@@ -120,10 +140,11 @@ pub fn App.ask_to_quit(edit self) {
   @mode = if @has_unsaved_fixes { :confirming_quit } else { :finished }
 }
 
-// Records a decision, and goes on to the next doubtful word.
+// Records a decision, and goes on to the next doubtful word if this one is settled.
 fn App.decide(edit self, decision: Decision, notice: Str) {
   @review.edit_value(review => review.decide(decision))
   if decision is :fix(_, _) { @has_unsaved_fixes = true }
-  @jump(:forward)
+  (@offer, @notice) = (none, "")
+  if @review.doubt_at(@cursor) is none { @jump(:forward) } else { @go_to(@cursor) }
   @notice = "{notice} {@notice}"
 }

@@ -11,12 +11,15 @@ import ./written
 pub type Correction = Text where it.bytes.all(byte => byte >= ' ')
 
 // A word is given by its index in the scan.
-pub type Decision = keep(word: Size) | fix(word: Size, text: Correction)
+pub type Decision = keep(word: Size) | fix(words: Words, text: Correction)
 
-// Returns the word that the reader was looking at.
+pub type Words = List<Size> where it.size > 0
+
+// Returns the first word that it's about.
 pub fn Decision.word(self) -> Size {
   match self {
-    :keep(word) | :fix(word, _) => word
+    :keep(word) => word
+    :fix(words, _) => words[0]
   }
 }
 
@@ -40,7 +43,7 @@ pub fn learn(scan: Scan, decisions: [Decision]) -> Lessons {
   for decision in decisions {
     match decision {
       :keep(word) => lessons.approved.add(scan.spelling_of(word).key)
-      :fix(word, text) => lessons.fixes[word] = text
+      :fix(words, text) => for word in words { lessons.fixes[word] = text }
     }
   }
 

@@ -68,6 +68,17 @@ pub fn Review.suggestions_at(self, word: Size) -> List<Suggestion> {
     .filter(each => each.text != @text_of(word))
 }
 
+// Returns the flagged words that were scanned exactly as this one was.
+pub fn Review.flagged_like(self, word: Size) -> List<Size> {
+  is_alike = @scan.spellings.map(spelling => spelling.text == @scan.text_of(word))
+  var alike = List<Size>()
+  for other, place in @scan.words {
+    if is_alike[place.spelling] and @doubt_at(other) is not none { alike.push(other) }
+  }
+
+  alike
+}
+
 pub fn Review.flagged_count(self) -> Int {
   var count = 0
   for index, spelling in @scan.spellings {

@@ -27,26 +27,26 @@ test "undo takes back one decision at a time, the last first" {
 
 test "a fix changes one word, and a later fix of that word overrules it" {
   var review = review_of("the rnill and the rnill")
-  review.decide(:fix(1, "hill"))
-  review.decide(:fix(1, "mill"))
+  review.decide(:fix([1], "hill"))
+  review.decide(:fix([1], "mill"))
   expect review.text_of(1) == "mill" and review.text_of(4) == "rnill"
   expect review.flagged() == ["rnill"] and review.flagged_count() == 1
   expect review.lessons.repairs["rnill"] == Map.of_pairs([("mill", 1)])
 
-  review.decide(:fix(1, "rnill"))
+  review.decide(:fix([1], "rnill"))
   expect review.lessons == Lessons {}
 }
 
 test "a frequent word is flagged once the reader has fixed it somewhere" {
   var review = review_of("Pruxtt Pruxtt Pruxtt and Pruitt")
   expect review.flagged() == ["Pruitt"]
-  review.decide(:fix(0, "Pruitt"))
+  review.decide(:fix([0], "Pruitt"))
   expect review.flagged() == ["Pruxtt", "Pruxtt"]
 }
 
 test "fixing a common word doesn't put it in doubt elsewhere" {
   var review = review_of("be said it would be so")
-  review.decide(:fix(0, "he"))
+  review.decide(:fix([0], "he"))
   expect review.flagged().is_empty()
 }
 
@@ -59,17 +59,17 @@ test "the corrected text differs only in the words that were fixed" {
   ]
   var review =
     Review.new(Scan.new(concat([gaps[0], "tbe", gaps[1], "tbe", gaps[2], "rnill", gaps[3]])), [])
-  review.decide(:fix(2, "mill"))
+  review.decide(:fix([2], "mill"))
   review.decide(:keep(1))
-  review.decide(:fix(0, "the"))
+  review.decide(:fix([0], "the"))
   expect review.corrected() == concat([gaps[0], "the", gaps[1], "tbe", gaps[2], "mill", gaps[3]])
 }
 
 test "a confusion that's been fixed twice puts frequent words in doubt, until it's undone" {
   var review = review_of("loolc talce boolc boolc boolc")
-  review.decide(:fix(0, "look"))
+  review.decide(:fix([0], "look"))
   expect review.flagged() == ["talce"]
-  review.decide(:fix(1, "take"))
+  review.decide(:fix([1], "take"))
   expect review.flagged() == ["boolc", "boolc", "boolc"]
   _ = review.undo()
   expect review.flagged() == ["talce"]
@@ -77,7 +77,7 @@ test "a confusion that's been fixed twice puts frequent words in doubt, until it
 
 test "a hyphenated word is fixed on both of its lines, and teaches like any other" {
   var review = review_of("the corn- \r\n  rnon.")
-  review.decide(:fix(1, review.suggestions_at(1)[0].text))
+  review.decide(:fix([1], review.suggestions_at(1)[0].text))
   expect review.corrected() == "the com- \r\n  mon.".bytes
   expect review.lessons.confusions.values() == [2]
 }

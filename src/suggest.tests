@@ -5,7 +5,7 @@ import ./scan { Scan }
 fn suggested(text: Str, fixes: Str = "", word_list: Str = "") -> List<Text> {
   scan = Scan.new(copy text.bytes)
   var decisions = List<Decision>()
-  for fix in fixes.words() { decisions.push(:fix(decisions.size, fix)) }
+  for fix in fixes.words() { decisions.push(:fix([decisions.size], fix)) }
   lexicon = Lexicon.new(scan, [copy word_list.bytes])
   found = suggestions_for(scan.spelling_of(scan.words.size - 1), lexicon, learn(scan, decisions))
   found.map(suggestion => suggestion.text)

@@ -76,10 +76,17 @@ fn describe(confusion: Confusion) -> Text {
 
 // Its height is fixed, so that the text above it stays still.
 fn word_panel(edit app: App) {
-  ui.panel("", height: :fixed(5), padding: (1, 0), () => {
+  ui.panel(offer_text(app), height: :fixed(5), padding: (1, 0), () => {
     word_summary(app)
     if app.mode is :editing { correction_input(edit app) } else { suggestion_row(app) }
   })
+}
+
+fn offer_text(app: App) -> Text {
+  offer = app.offer else return ""
+  (count, scanned) =
+    (offer.words.value.size.with_commas(), app.review.scan.text_of(offer.words.value[0]))
+  "Press a to fix {count} more: {scanned} → {page.visible(offer.text)}"
 }
 
 fn word_summary(app: App) {
@@ -145,6 +152,7 @@ fn decision_keys(edit app: App) {
     if ui.is_pressed(:char(digit)) { app.accept(position) }
   }
 
+  if ui.is_pressed(:char('a')) { app.accept_offer() }
   if ui.is_pressed(:char('k'), help: "keep") { app.keep() }
   if ui.is_pressed(:char('e'), help: "edit") { app.start_editing() }
   if ui.is_pressed(:char('u'), help: "undo") { app.undo() }

@@ -166,3 +166,16 @@ test "both parts of a hyphenated word are highlighted, and both show its fix" {
     and highlight_after(text, "\r") == "govern\nment"
   expect highlight_after(text, down) == "of" and highlight_after(text, end + up) == "govern\nrnent"
 }
+
+test "a repeats a fix wherever the same word is flagged, and one u takes that back" {
+  text = "tbe mill, tbe dam, Tbe road, tbe end"
+  expect screen_after(text, "\r").contains("the mill, tbe dam, Tbe road, tbe end")
+  expect screen_after(text, "\r").contains("Press a to fix 2 more: tbe → the")
+  expect screen_after(text, "\ra").contains("the mill, the dam, Tbe road, the end")
+  expect screen_after(text, "\ra").contains("×3") and highlight_after(text, "\ra") == "Tbe"
+  expect screen_after(text, "\raua").contains("the mill, tbe dam, Tbe road, tbe end")
+}
+
+test "a doesn't spread a fix to words that aren't in doubt" {
+  expect screen_after("be said it would be so", "e{clear}he\ra").contains("he said it would be so")
+}
