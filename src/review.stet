@@ -34,6 +34,11 @@ fn review_after(
   Review { scan, lexicon, decisions, lessons, doubts }
 }
 
+// Takes these decisions in place of any that were made.
+pub fn Review.restore(edit self, take decisions: List<Decision>) {
+  self = review_after(@scan, @lexicon, decisions)
+}
+
 pub fn Review.decide(edit self, take decision: Decision) {
   self = review_after(@scan, @lexicon, @decisions + [decision])
 }
