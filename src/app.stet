@@ -32,6 +32,10 @@ pub type App {
   pub mode: Mode = :reading,
   // The hand correction that's being typed.
   pub draft: Text = "",
+  // Goes up at each decision and undo, so that main can tell when to save the progress.
+  pub readonly revision: Size = 0,
+  // Why the progress can't be saved, for as long as it can't.
+  pub warning: Text? = none,
   // Whether the fixes have changed since the copy was saved.
   pub has_unsaved_fixes: Bool = false,
   // What the last key did. The next one clears it.
@@ -131,7 +135,7 @@ pub fn App.undo(edit self) {
   }
 
   if undone is :fix(_, _) { @has_unsaved_fixes = true }
-  @offer = none
+  (@offer, @revision) = (none, @revision + 1)
   @go_to(undone.word())
   @notice = "Undid your decision about {@review.scan.text_of(@cursor)}."
 }
@@ -144,7 +148,7 @@ pub fn App.ask_to_quit(edit self) {
 fn App.decide(edit self, decision: Decision, notice: Str) {
   @review.edit_value(review => review.decide(decision))
   if decision is :fix(_, _) { @has_unsaved_fixes = true }
-  (@offer, @notice) = (none, "")
+  (@offer, @notice, @revision) = (none, "", @revision + 1)
   if @review.doubt_at(@cursor) is none { @jump(:forward) } else { @go_to(@cursor) }
   @notice = "{notice} {@notice}"
 }

@@ -1,11 +1,13 @@
-// The files of one proofreading job.
-import codec
+// The files of one proofreading job: the corrected copy, and the progress that's saved beside it.
 import io
-import sha256
+import ./progress { Progress, digest }
+import ./review { Review }
+import ./scan { Scan }
 
-// `source` is none for the built-in sample.
 pub type Job {
+  // This is none for the built-in sample, which always starts afresh.
   source: Path?,
+  text_digest: Text,
   pub readonly copy_path: Path,
   // The digest of the copy that this job last saved.
   copy_digest: Text? = none,
@@ -13,9 +15,58 @@ pub type Job {
 
 pub type SaveError = is_the_source | has_other_contents
 
-pub fn Job.new(source: Path?, copy_path: Path) -> Job { Job { source, copy_path } }
+pub type LockError = busy | unwritable(io.Error)
 
-fn digest(bytes: [u8]) -> Text { codec.hex(sha256.sha256(bytes)) }
+// Keeps other runs off the job that has this copy, since two would save over each other's progress.
+pub fn while_locked<T: Owned, E>(copy_path: Path, work: fn() -> T fails E) -> T
+    fails E | LockError {
+  path: Path = "{copy_path}.lock"
+  _lock = io.lock(path, 0s) catch e {
+    fail if e.reason is :busy { LockError.busy } else { LockError.unwritable(e) }
+  }
+
+  outcome = work() catch e {
+    remove_lock(path)
+    fail e
+  }
+
+  remove_lock(path)
+  outcome
+}
+
+// A file that has anything in it isn't ours. One that's left behind doesn't stop the next run.
+fn remove_lock(path: Path) {
+  {
+    if io.stat(path)?.size == 0 { io.remove(path, durable: false) }
+  } catch _ {}
+}
+
+pub fn Job.new(source: Path?, text: [u8], copy_path: Path) -> Job {
+  Job { source, text_digest: digest(text), copy_path }
+}
+
+pub fn Job.progress_path(self) -> Path { "{@copy_path}.progress" }
+
+// Returns none if there's nothing to resume.
+pub fn Job.load_progress(edit self, scan: Scan) -> Progress? {
+  if @source is none { return none }
+
+  saved = progress.decode(try read_if_there(@progress_path()), scan, @text_digest)
+  @copy_digest = saved.copy_digest
+  saved
+}
+
+pub fn Job.save_progress(self, review: Review, cursor: Size) {
+  if @source is none { return }
+
+  current = Progress { decisions: review.decisions, cursor, copy_digest: @copy_digest }
+  io.save(@progress_path(), current.encode(review.scan.value, @text_digest))
+}
+
+// Returns whether the review has fixes that the last saved copy lacks, or the other way round.
+pub fn Job.is_copy_behind(self, review: Review) -> Bool {
+  digest(review.corrected()) != (@copy_digest else @text_digest)
+}
 
 // Saves the corrected copy. Unless `overwrites` is true, it only replaces what this job saved
 // itself, since the reader may have gone on working on the copy in an editor.

@@ -8,6 +8,7 @@ import terminal
 import extra/term_ui as ui
 import ./app { App, SaveRequest }
 import ./job { Job }
+import ./progress
 import ./review { Review }
 import ./scan { Scan }
 import ./view
@@ -30,7 +31,8 @@ const time_to_stop = 5s
 
 type Failure { message: LogLine }
 
-type State { app: App, job: Job }
+// `autosaved` is the app's revision when its progress was last saved, or that was last tried.
+type State { app: App, job: Job, autosaved: Size = 0 }
 
 // The copy of town.txt is town.corrected.txt. Any other extension is kept, so that page.1 and
 // page.2 get different copies.
@@ -45,17 +47,36 @@ fn copy_path(options: Options) -> Path {
   "{file.path()}.corrected.txt"
 }
 
-fn read_input(file: cli.File) -> List<u8> {
-  io.read(file.path()) catch e { fail Failure { message: "can't read {e}" } }
+fn open(options: Options, take text: List<u8>) -> State {
+  title: Text = options.file?.text() else "sample"
+  var job = Job.new(options.file?.path(), text, copy_path(options))
+  scan = Scan.new(text)
+  if scan.words.is_empty() { fail Failure { message: "there are no words in {title}" } }
+
+  saved = job.load_progress(scan) catch progress.Problem(problem) {
+    fail Failure {
+      message: "can't resume from {job.progress_path()}: {problem.message}. To start again, move it away or choose another --out",
+    }
+  }
+
+  var review = Review.new(scan, options.words.map(list => io.read(list.path())))
+  if saved is some(earlier) { review.restore(earlier.decisions) }
+  var app = App.new(title, job.copy_path.display(), review)
+  if saved is some(earlier) {
+    app.go_to(earlier.cursor)
+    app.has_unsaved_fixes = job.is_copy_behind(app.review.value)
+    app.notice = "Resumed after {earlier.decisions.size.with_noun("decision", "decisions")}."
+  }
+
+  State { app, job }
 }
 
-fn open(options: Options) -> State {
-  title: Text = options.file?.text() else "sample"
-  scan = Scan.new(if options.file is some(file) { read_input(file) } else { copy sample })
-  if scan.words.is_empty() { fail Failure { message: "there are no words in {title}" } }
-  job = Job.new(options.file?.path(), copy_path(options))
-  review = Review.new(scan, options.words.map(read_input))
-  State { app: App.new(title, job.copy_path.display(), review), job }
+// The reader can carry on after a failure, and the next decision tries again.
+fn autosave(edit state: State) {
+  (state.autosaved, state.app.warning) = (state.app.revision, none)
+  state.job.save_progress(state.app.review.value, state.app.cursor) catch e {
+    state.app.warning = "Your progress isn't being saved: {e}"
+  }
 }
 
 fn save_copy(edit state: State, request: SaveRequest) {
@@ -73,11 +94,13 @@ fn save_copy(edit state: State, request: SaveRequest) {
 
   (app.has_unsaved_fixes, app.notice) = (false, "Saved {app.copy_name}.")
   if request.then_quits { app.mode = :finished }
+  autosave(edit state)
 }
 
 // Runs the view once, and then does what it has asked for.
 fn show(edit state: State) {
   view.show(edit state.app)
+  if state.autosaved != state.app.revision { autosave(edit state) }
   if state.app.mode is :saving(request) { save_copy(edit state, request) }
   if state.app.mode is :finished { ui.quit() }
 }
@@ -97,14 +120,44 @@ fn run_on_screen(edit state: State) -> ui.Ending {
   ending
 }
 
+fn proofread(options: Options, take text: List<u8>) -> ui.Ending {
+  var state = open(options, text)
+  first_cursor = state.app.cursor
+  ending = run_on_screen(edit state)
+
+  // A text that was only glanced at gets no progress file.
+  if state.app.cursor != first_cursor or state.app.revision > 0 {
+    state.job.save_progress(state.app.review.value, state.app.cursor) catch e {
+      fail Failure { message: "can't save your progress: {e}" }
+    }
+  }
+
+  ending
+}
+
 fn run(options: Options) -> ui.Ending {
-  var state = open(options)
-  run_on_screen(edit state)
+  source = options.file else return proofread(options, copy sample)
+  text = io.read(source.path())
+
+  job.while_locked(copy_path(options), () => proofread(options, text)) catch job.LockError(e) {
+    fail Failure {
+      message: match e {
+        :busy => "{source} is already being proofread"
+        :unwritable(reason) => "can't write beside the copy, so choose another --out: {reason}"
+      },
+    }
+  }
 }
 
 fn main() -> u8 {
   options = cli.read<Options>("proofread") catch e { return cli.report(e) }
-  ending = run(options) catch failure { return io.report(1, "proofread: {failure.message}") }
+  ending = run(options) catch e {
+    return match e {
+      Failure(failure) => io.report(1, "proofread: {failure.message}")
+      io.Error(reason) => io.report(1, "proofread: can't read {reason}")
+    }
+  }
+
   match ending {
     :quit => 0
     :interrupted => 130  // as a shell reports Ctrl-C

@@ -1,7 +1,8 @@
 // These tests run the real main on a simulated machine.
 import extra/tui
 import server/scenarios {
-  HostProcess, becomes_true, run_command, start_command, write_file, read_file, set_disk_fault,
+  HostProcess, becomes_true, run_command, start_command, write_file, power_loss, read_file,
+  set_disk_fault,
 }
 
 const town = "The rnill stood by the river.\r\nMr. Thackray  built the rnill in tirne.\r\n"
@@ -68,6 +69,7 @@ test "it says why it can't start" with scenarios {
   on_machine(() => {
     expect_refusal("missing.txt", "no such file")
     expect_refusal("town.txt --words missing.txt", "no such file")
+    expect_refusal("town.txt --out nowhere/copy.txt", "choose another --out")
     expect_refusal("blank.txt", "there are no words")
     expect_refusal("town.txt", "can't use the terminal")
   })
@@ -77,7 +79,9 @@ test "every word list that's named is trusted" with scenarios {
   on_machine(() => {
     write_file("names.txt", "Thackray\n")
     write_file("odd.txt", "tirne\n")
-    press(start("town.txt"), "", "4 doubtful")
+    plain = start("town.txt")
+    press(plain, "", "4 doubtful")
+    quit(plain, "q")
     press(start("town.txt --words names.txt -w odd.txt"), "", "2 doubtful")
   })
 }
@@ -143,5 +147,99 @@ test "a file that doesn't end in .txt keeps its whole name in its copy's" with s
     write_file("page.1", town)
     quit(start("page.1"), "sq")
     expect read_file("page.1.corrected.txt") == town
+  })
+}
+
+test "a job resumes with its place, its approvals, what it learned and its undo" with scenarios {
+  on_machine(() => {
+    quit(start("town.txt"), "\rknqn")
+    again = start("town.txt")
+    press(again, "", "Resumed after 2 decisions.")
+    for text in ["The mill stood", "tirne looks like", "2 doubtful", "rn → m", "not saved"] {
+      expect screen(again).contains(text)
+    }
+
+    press(again, "uu", "4 doubtful")
+    expect screen(again).contains("As you fix")
+  })
+}
+
+test "a decision that's on the screen survives a kill or a power cut" (cuts_power: Bool)
+    with scenarios {
+  on_machine(() => {
+    process = start("town.txt")
+    press(process, "\r", "Fixed rnill")
+    if cuts_power { power_loss() } else { process.signal(:kill) }
+    _ = process.wait_for_exit(5s)
+    quit(start("town.txt"), "sq")
+    expect read_file("town.corrected.txt") == town_with_one_fix
+  })
+}
+
+test "a signal keeps the reader's place, and writes no copy" with scenarios {
+  on_machine(() => {
+    process = start("town.txt")
+    press(process, "\rn", "line 2")
+    process.signal(:term)
+    _ = process.wait_for_exit(10s)
+    expect read_file("town.corrected.txt") is none
+    press(start("town.txt"), "", "rnill is a word that you have fixed")
+  })
+}
+
+test "a resumed job knows its own copy" with scenarios {
+  on_machine(() => {
+    quit(start("town.txt"), "\rsq")
+    quit(start("town.txt"), "q")
+    quit(start("town.txt"), "usq")
+    expect read_file("town.corrected.txt") == town
+  })
+}
+
+test "a glance at a text, and work on the sample, leave no progress file" with scenarios {
+  on_machine(() => {
+    quit(start("town.txt"), "q")
+    quit(start(""), "\rqy")
+    expect read_file("town.corrected.txt.progress") is none
+    expect read_file("town.corrected.txt.lock") is none
+    expect read_file("sample.corrected.txt.progress") is none
+    expect read_file("sample.corrected.txt")?.contains("The first mill") == true
+  })
+}
+
+test "progress that can't be used is refused, and left alone" with scenarios {
+  on_machine(() => {
+    quit(start("town.txt"), "kq")
+    write_file("town.txt", "A " + town)
+    expect_refusal("town.txt", "this one has been changed")
+    write_file("town.corrected.txt.progress", "notes")
+    expect_refusal("town.txt", "it's damaged")
+    expect read_file("town.corrected.txt.progress") == "notes"
+  })
+}
+
+test "two runs can't work on one text at once" with scenarios {
+  on_machine(() => {
+    first = start("town.txt")
+    expect_refusal("./town.txt", "is already being proofread")
+    quit(first, "kq")
+    press(start("town.txt"), "", "Resumed after 1 decision.")
+  })
+}
+
+test "progress that can't be saved is reported, and saved once there's room" with scenarios {
+  on_machine(() => {
+    process = start("town.txt")
+    set_disk_fault(:full)
+    press(process, "\r", "Your progress isn't being saved")
+    set_disk_fault(:ok)
+    press(process, "k", "Kept")
+    expect not screen(process).contains("isn't being saved")
+
+    set_disk_fault(:full)
+    process.type_text("kqn")
+    expect process.wait_for_exit(5s) == 1
+    set_disk_fault(:ok)
+    press(start("town.txt"), "", "Resumed after 2 decisions.")
   })
 }

@@ -23,6 +23,7 @@ pub fn show(edit app: App) {
   }))
 
   word_panel(edit app)
+  if app.warning is some(warning) { ui.label(warning, style: ui.theme().error) }
   status_line(app)
   if app.mode is :reading {
     decision_keys(edit app)

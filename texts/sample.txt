@@ -1,4 +1,4 @@
-            A HISTORY OF ALDER FALLS
+             A HISTORY OF PINE FALLS
 
                    CHAPTER IV.
              THE MILL AND THE SCHOOL.
