@@ -10,6 +10,7 @@ pub data SaveRequest { overwrites: Bool = false, then_quits: Bool = false }
 pub type Mode =
   | reading
   | editing
+  | showing_help
   | confirming_quit
   | confirming_overwrite(SaveRequest)
   | saving(SaveRequest)
@@ -73,7 +74,7 @@ pub fn App.jump(edit self, direction: Direction, only_likely_errors: Bool = fals
 // Accepts the suggestion at this position, if there is one.
 pub fn App.accept(edit self, position: Size) {
   suggestion = @suggestions.get(position) else {
-    @notice = "There's no suggestion {position + 1}. Press e to correct it by hand."
+    @notice = "There's no suggestion {position + 1}. Press e to edit."
     return
   }
 
@@ -83,13 +84,13 @@ pub fn App.accept(edit self, position: Size) {
 // This only works on a flagged word, so that one Enter too many can't spoil a good one.
 pub fn App.accept_best(edit self) {
   if @review.doubt_at(@cursor) is not none { return @accept(0) }
-  @notice = "This word isn't in doubt. To change it anyway, press a number or e."
+  @notice = "Not in doubt. Press a digit or e to change it."
 }
 
 // Approves the highlighted word, wherever it appears.
 pub fn App.keep(edit self) {
   if @review.is_fixed(@cursor) {
-    @notice = "You have already fixed this word. Press e to change it."
+    @notice = "You have already fixed this word."
     return
   }
 

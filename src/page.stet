@@ -3,6 +3,11 @@ import extra/tui { Run, Style }
 import ./app { App }
 import ./scan { Span }
 
+// These differ on a terminal with no colors too.
+pub const likely_error_style = Style { color: :red, underline: true, bold: true }
+pub const rare_style = Style { color: :yellow, underline: true }
+pub const fixed_style = Style { color: :green, italic: true }
+
 // `word_columns` has the column of each word that starts in this row. The first of those has the
 // index `first_word`. If there are none, that's the next word in the text.
 pub data Row { runs: List<Run>, first_word: Size, word_columns: List<Size> }
@@ -102,11 +107,11 @@ pub fn visible(text: Str) -> Str {
   if text.is_empty() { "‸" } else { text }
 }
 
-// The underline marks a doubtful word on a terminal with no colors too.
 pub fn word_style(app: App, word: Size) -> Style {
-  reverse = word == app.cursor
-  if app.review.is_fixed(word) { return Style { color: :green, reverse } }
-  doubt = app.review.doubt_at(word) else return Style { reverse }
-  color: tui.Color = if doubt.is_likely_error { :red } else { :yellow }
-  Style { color, underline: true, bold: doubt.is_likely_error, reverse }
+  style = match app.review.doubt_at(word) {
+    some(doubt) => if doubt.is_likely_error { likely_error_style } else { rare_style }
+    none => if app.review.is_fixed(word) { fixed_style } else { Style {} }
+  }
+
+  Style { ..style, reverse: word == app.cursor }
 }

@@ -10,6 +10,20 @@ import ./written { fold }
 const side_panel_columns = 18
 const min_columns_for_side_panel = 40
 
+const help = """
+  Enter        accept the first suggestion
+  1 to 5       accept that suggestion
+  e            correct the word by hand
+  k            keep the word, and stop flagging it
+  a            repeat the last fix wherever it's flagged
+  u            undo, along with what it taught
+  n, Space, p  next or previous doubtful word
+  Tab, S-Tab   next or previous likely error
+  arrows       any word; also PgUp, PgDn, Home and End
+  s            save the corrected copy
+  q            quit
+  """
+
 // This runs again after every key, so it changes the state only inside a handler.
 pub fn show(edit app: App) {
   ui.intercept_keys(_ => {
@@ -30,9 +44,11 @@ pub fn show(edit app: App) {
     jump_keys(edit app)
     if ui.is_pressed(:char('s'), help: "save") { app.mode = :saving(SaveRequest {}) }
     if ui.is_pressed(:char('q'), help: "quit") { app.ask_to_quit() }
+    if ui.is_pressed(:char('?'), help: "help") { app.mode = :showing_help }
   }
 
   ui.key_help()
+  if app.mode is :showing_help { help_dialog(edit app) }
   if app.mode is :confirming_quit { quit_dialog(edit app) }
   if app.mode is :confirming_overwrite(request) { overwrite_dialog(edit app, request) }
 }
@@ -200,6 +216,25 @@ fn overwrite_dialog(edit app: App, request: SaveRequest) {
     }
 
     if ui.is_pressed(:char('n'), help: "leave it") or ui.is_pressed(:escape) { app.mode = :reading }
+    ui.key_help()
+  })
+}
+
+fn help_dialog(edit app: App) {
+  ui.dialog("help", "Keys", width: :fixed(60), gap: 1, () => {
+    ui.text(help)
+    ui.row(gap: 3, () => {
+      ui.label("likely error", style: page.likely_error_style)
+      ui.label("rare word", style: page.rare_style)
+      ui.label("your fix", style: page.fixed_style)
+    })
+
+    if ui.is_pressed(:escape, help: "close")
+        or ui.is_pressed(:char('?'))
+        or ui.is_pressed(:char('q')) {
+      app.mode = :reading
+    }
+
     ui.key_help()
   })
 }

@@ -179,3 +179,8 @@ test "a repeats a fix wherever the same word is flagged, and one u takes that ba
 test "a doesn't spread a fix to words that aren't in doubt" {
   expect screen_after("be said it would be so", "e{clear}he\ra").contains("he said it would be so")
 }
+
+test "? lists the keys, and they do nothing until it's closed" {
+  expect screen_after("rnill", "?").contains("correct the word by hand")
+  expect screen_after("rnill", "?\r1k{escape}") == screen_after("rnill", "")
+}
