@@ -20,7 +20,7 @@ pub table Doubt   | is_likely_error: Bool | reason: Str {
 
 // Returns none if there's no reason to doubt this spelling, which has to be one of the text's.
 pub fn doubt_about(spelling: Spelling, lexicon: Lexicon, lessons: Lessons) -> Doubt? {
-  if lessons.approved.has(spelling.key) { return none }
+  if lessons.approves(spelling) { return none }
   if written.needs_no_vocabulary(spelling.text) { return none }
 
   entry = lexicon.look_up(spelling.key, lessons) else panic("the lexicon has the text's words")
@@ -29,7 +29,16 @@ pub fn doubt_about(spelling: Spelling, lexicon: Lexicon, lessons: Lessons) -> Do
     return :odd_capitals
   }
 
-  if entry.is_listed { return none }
+  // A known name doesn't excuse the same letters in lower case from looking like another word.
+  if entry.is_listed {
+    has_lost_capital = written.has_capital(entry.usual) and not written.has_capital(spelling.text)
+    return if has_lost_capital and is_misreading(spelling.key, entry.count, lexicon, lessons) {
+      :misreading
+    } else {
+      none
+    }
+  }
+
   if lessons.repairs.has(spelling.key) { return :fixed_elsewhere }
   if written.has_stray_marks(spelling.text) { return :stray_marks }
   if is_misreading(spelling.key, entry.count, lexicon, lessons) { return :misreading }

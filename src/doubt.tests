@@ -42,3 +42,8 @@ test "a hyphenated word is judged whole, or else as two words" {
   expect first_doubt(each("settle-\nment", "well-\nknown")) is none
   expect first_doubt("corn-\npany") == :misreading and first_doubt("well-\nknxwn") == :rare
 }
+
+test "a listed name only excuses its lower-case form if that looks like no other word" {
+  expect first_doubt("horne", word_list: "Horne") == :misreading
+  expect first_doubt("pruitt", word_list: "Pruitt") is none
+}

@@ -24,12 +24,12 @@ pub fn Decision.word(self) -> Size {
 }
 
 pub data Lessons {
-  // The keys of the words that the reader has kept.
-  approved: Set<Text> = Set(),
+  // The key of each word that the reader has kept, and whether it had a capital.
+  approved: Set<(Text, Bool)> = Set(),
   // What each fixed word now reads, by its index.
   fixes: Map<Size, Correction> = Map(),
-  // The words that fixes have put into the text, by their keys.
-  supplied: Map<Text, Text> = Map(),
+  // The words that the reader has kept or put into the text, by their keys.
+  vouched: Map<Text, Text> = Map(),
   // For the key of each word that has been fixed, how many times it became each other text.
   repairs: Map<Text, Map<Text, Size>> = Map(),
   // How many times the fixes have put each of the scanner's mistakes right.
@@ -42,7 +42,7 @@ pub fn learn(scan: Scan, decisions: [Decision]) -> Lessons {
   var lessons = Lessons {}
   for decision in decisions {
     match decision {
-      :keep(word) => lessons.approved.add(scan.spelling_of(word).key)
+      :keep(word) => lessons.approve(scan.spelling_of(word))
       :fix(words, text) => for word in words { lessons.fixes[word] = text }
     }
   }
@@ -58,10 +58,26 @@ pub fn learn(scan: Scan, decisions: [Decision]) -> Lessons {
   lessons
 }
 
-fn Lessons.study(edit self, seen: Spelling, meant: Str, times: Size) {
-  for word in Scan.new(copy meant.bytes).spellings {
-    @supplied[word.key] = written.split_possessive(word.text).0
+// Keeping the surname "Horne" doesn't approve "horne", which may well be "home".
+pub fn Lessons.approves(self, spelling: Spelling) -> Bool {
+  @approved.has((spelling.key, false))
+    or @approved.has((spelling.key, written.has_capital(spelling.text)))
+}
+
+fn Lessons.approve(edit self, kept: Spelling) {
+  @approved.add((kept.key, written.has_capital(kept.text)))
+  @vouch_for(kept)
+}
+
+// Of "Dam" and "dam", the second is the usual form.
+fn Lessons.vouch_for(edit self, word: Spelling) {
+  if not written.has_capital(word.text) or not @vouched.has(word.key) {
+    @vouched[word.key] = written.split_possessive(word.text).0
   }
+}
+
+fn Lessons.study(edit self, seen: Spelling, meant: Str, times: Size) {
+  for word in Scan.new(copy meant.bytes).spellings { @vouch_for(word) }
 
   for mistake in confusions_between(written.fold(seen.text), written.fold(meant)) {
     @confusions.get_or_insert(mistake, 0) += times

@@ -28,21 +28,21 @@ pub fn Lexicon.new(scan: Scan, word_lists: [List<u8>]) -> Lexicon {
   Lexicon { entries }
 }
 
-// Returns the entry for this key. A word that the reader has kept or supplied counts as listed.
+// Returns the entry for this key. A word that the reader has vouched for counts as listed.
 pub fn Lexicon.look_up(self, key: Str, lessons: Lessons) -> Entry? {
   entry = @entries.get(key)
   if entry is some(listed) and listed.is_listed { return listed }
-  if lessons.supplied.get(key) is some(usual) {
+  if lessons.vouched.get(key) is some(usual) {
     return Entry { usual, count: entry?.count else 0, is_listed: true }
   }
 
-  Entry { ..try entry, is_listed: lessons.approved.has(key) }
+  entry
 }
 
 // Visits each key that `look_up` knows, once.
 pub fn Lexicon.each_key(self, lessons: Lessons, visit: fn(Str)) {
   for key, _ in @entries { visit(key) }
-  for key, _ in lessons.supplied {
+  for key, _ in lessons.vouched {
     if not @entries.has(key) { visit(key) }
   }
 }

@@ -81,3 +81,12 @@ test "a hyphenated word is fixed on both of its lines, and teaches like any othe
   expect review.corrected() == "the com- \r\n  mon.".bytes
   expect review.lessons.confusions.values() == [2]
 }
+
+test "keeping a surname doesn't hide a misreading that has the same letters" {
+  var review = review_of("Mr. Horne went horne to HORNE")
+  review.decide(:keep(1))
+  expect review.flagged() == ["horne"]
+  expect review.suggestions_at(3).any(suggestion => suggestion.text == "home")
+  review.restore([:keep(3)])
+  expect review.flagged().is_empty()
+}

@@ -45,9 +45,9 @@ pub fn has_odd_capitals(word: Str) -> Bool {
   false
 }
 
-pub fn is_capitals(word: Str) -> Bool {
-  word.chars.any(unicode.is_upper) and not word.chars.any(unicode.is_lower)
-}
+pub fn has_capital(word: Str) -> Bool { word.chars.any(unicode.is_upper) }
+
+pub fn is_capitals(word: Str) -> Bool { has_capital(word) and not word.chars.any(unicode.is_lower) }
 
 // Gives a suggestion the capitals of the word that it would replace.
 pub fn cased_like(seen: Str, usual: Str) -> Text {
