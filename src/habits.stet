@@ -42,7 +42,8 @@ data Site { seen_size: Size, meant: List<Char>, cost: Int }
 
 // One scanned word, ready to be compared with many candidates. `sites` has a list for each
 // position, from before the first character to after the last.
-pub type Suspect { seen: List<Char>, sites: List<List<Site>> }
+// `least_costs` has the least that a candidate pays for having each ASCII character.
+pub type Suspect { seen: List<Char>, sites: List<List<Site>>, least_costs: [Int; 128] }
 
 pub fn Suspect.new(word: Str, habits: [Habit]) -> Suspect {
   seen = word.char_list()
@@ -60,7 +61,26 @@ pub fn Suspect.new(word: Str, habits: [Habit]) -> Suspect {
     }
   }
 
-  Suspect { seen, sites }
+  var least_costs = [slip_cost; 128]
+  for char in seen {
+    if Int(char) < 128 { least_costs[Int(char)] = 0 }
+  }
+
+  for site in sites.flat_map(each => each) {
+    for char in site.meant {
+      if Int(char) < 128 {
+        least_costs[Int(char)] = min(least_costs[Int(char)], site.cost / site.meant.size)
+      }
+    }
+  }
+
+  Suspect { seen, sites, least_costs }
+}
+
+// Returns a number that's no more than `cost`, and far quicker to find. It rules out nearly all of
+// a large word list.
+pub fn Suspect.least_cost(self, candidate: Str) -> Int {
+  candidate.bytes.sum(byte => if byte < 128 { @least_costs[byte] } else { 0 })
 }
 
 // Returns the cost of the cheapest way to misread `candidate` as this word.

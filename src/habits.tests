@@ -51,3 +51,16 @@ test "a habit is put right in each place, and in all of them" {
   expect habit.repairs_of("cornrnon") == ["comrnon", "cornmon", "common"]
   expect habit.repairs_of("rnill") == ["mill"] and habit.repairs_of("mill").is_empty()
 }
+
+test "the quick bound never rules out a candidate that's cheap enough" (
+  seen: Letters,
+  meant: Letters,
+  times: u8,
+) {
+  suspect = Suspect(
+    spell(seen),
+    each(taught("m", "rn", times), taught("", "i", times), taught("r", "é", times)),
+  )
+  candidate = spell(meant) + each("", "é", "x")
+  expect suspect.least_cost(candidate) <= suspect.cost(candidate)
+}

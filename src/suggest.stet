@@ -63,6 +63,8 @@ fn scored_candidates(key: Str, lexicon: Lexicon, lessons: Lessons) -> List<(Text
   limit = max_cost(key)
   var scored = List<(Text, Int)>()
   lexicon.each_key(lessons, candidate => {
+    if suspect.least_cost(candidate) > limit { return }
+
     cost = suspect.cost(candidate)
     if cost <= limit and worthy_entry(candidate, lexicon, lessons) is some(entry) {
       scored.push((entry.usual, score_of(cost, entry.count, entry.is_listed)))
