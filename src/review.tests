@@ -1,3 +1,6 @@
+import ./lessons { Correction }
+import ./scraps { Scraps, gap_bytes, scanned_text }
+
 fn review_of(text: Str) -> Review { Review.new(Scan.new(copy text.bytes), []) }
 
 fn Review.flagged(self) -> List<Text> {
@@ -89,4 +92,59 @@ test "keeping a surname doesn't hide a misreading that has the same letters" {
   expect review.suggestions_at(3).any(suggestion => suggestion.text == "home")
   review.restore([:keep(3)])
   expect review.flagged().is_empty()
+}
+
+// A number picks a word. `retype` puts a word back as it was scanned.
+type Step = fix(u8) | retype(u8) | keep(u8) | undo
+type Steps = List<Step> where it.size <= 12
+
+// Returns whether the last of these steps that changed this word fixed it.
+fn is_fixed_after(steps: [Step], word: Size, word_count: Size) -> Bool {
+  last = steps.last_where(step => step is :fix(pick) | :retype(pick) and pick % word_count == word)
+  last is some(:fix(_))
+}
+
+test "the copy and the confusions follow the decisions that stand" (scraps: Scraps, steps: Steps) {
+  var review = Review.new(Scan.new(scanned_text(scraps)), []), standing = List<Step>()
+  for step in steps {
+    match step {
+      :fix(pick) => review.decide(:fix([pick % scraps.size], scraps[pick % scraps.size].0.meant))
+      :retype(pick) =>
+        review.decide(:fix([pick % scraps.size], review.scan.text_of(pick % scraps.size)))
+      :keep(pick) => review.decide(:keep(pick % scraps.size))
+      :undo => _ = review.undo()
+    }
+
+    if step is :undo { _ = standing.pop() } else { standing.push(step) }
+  }
+
+  var expected = List<u8>(), lessons = Map<Text, Int>()
+  for word, (scrap, gap) in scraps {
+    is_fixed = is_fixed_after(standing, word, scraps.size)
+    expected.extend(concat([if is_fixed { scrap.fixed } else { scrap.scanned }, gap_bytes(gap)]))
+    if is_fixed {
+      for lesson in scrap.lessons.words() { lessons.increment(lesson.replace("_", " ")) }
+    }
+
+    is_kept = standing.any(step => step is :keep(pick) and scraps[pick % scraps.size].0 == scrap)
+    if is_kept or is_fixed { expect review.doubt_at(word) is none }
+  }
+
+  expect review.corrected() == expected
+  expect Map.of_pairs(
+    review.lessons.confusions.map((each, times) => ("{each.seen}>{each.meant}", Int(times)))
+  ) == lessons
+  expect review.flagged_count() == review.flagged().size
+}
+
+test "undo puts back every flag and every suggestion" (scraps: Scraps, pick: u8, text: Correction) {
+  var review = Review.new(Scan.new(scanned_text(scraps)), [])
+  review.decide(:fix([0], scraps[0].0.meant))
+  before = List.filled_by(scraps.size, word => (review.doubt_at(word), review.suggestions_at(word)))
+  review.decide(:fix([pick % scraps.size], text))
+  _ = List.filled_by(scraps.size, word => review.suggestions_at(word))
+  _ = review.corrected()
+  _ = review.undo()
+  expect List.filled_by(scraps.size, word => (review.doubt_at(word), review.suggestions_at(word)))
+    == before
 }

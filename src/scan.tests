@@ -1,3 +1,5 @@
+import ./scraps { Scraps, scanned_text }
+
 fn words_in(bytes: [u8]) -> List<Text> {
   scan = Scan.new(copy bytes)
   List.filled_by(scan.words.size, word => "{scan.text_of(word)}")
@@ -30,7 +32,8 @@ test "lines may end in LF, CR LF or CR" {
   expect scan.words.map(word => scan.line_number(word.head.start)) == [1, 2, 3, 4]
 }
 
-test "words come in order and never overlap, whatever the bytes" (bytes: List<u8>) {
+test "words come in order and never overlap, whatever the bytes" (noise: List<u8>, scraps: Scraps) {
+  bytes = each(noise, noise + scanned_text(scraps))
   var end = 0
   for word in Scan.new(bytes).words {
     expect end <= word.head.start < word.head.end <= bytes.size

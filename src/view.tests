@@ -1,6 +1,7 @@
 // A Session runs the view with no terminal.
 import ./review { Review }
 import ./scan { Scan }
+import ./scraps { Scraps, scanned_text }
 
 const up = "\x1b[A"
 const down = "\x1b[B"
@@ -183,4 +184,41 @@ test "a doesn't spread a fix to words that aren't in doubt" {
 test "? lists the keys, and they do nothing until it's closed" {
   expect screen_after("rnill", "?").contains("correct the word by hand")
   expect screen_after("rnill", "?\r1k{escape}") == screen_after("rnill", "")
+}
+
+type Choices = List<u8> where it.size <= 12
+
+test "no key changes the text but those that accept a fix" (scraps: Scraps, choices: Choices) {
+  keys = [
+    "n",
+    "p",
+    " ",
+    "\t",
+    "k",
+    "u",
+    "a",
+    "?",
+    "exy{escape}",
+    up,
+    down,
+    left,
+    right,
+    home,
+    end,
+    page_down,
+  ]
+  var reader = Reader(scanned_text(scraps))
+  for choice in choices { _ = reader.press(keys[choice % keys.size]) }
+  expect reader.app.review.corrected() == scanned_text(scraps)
+}
+
+test "after any keys, undoing everything gives the text as it was scanned" (
+  scraps: Scraps,
+  choices: Choices,
+) {
+  keys = ["\r", "2", "a", "k", "u", "n", "e{clear}\r", "e{clear}x-é y\r", up, down, left]
+  var reader = Reader(scanned_text(scraps))
+  for choice in choices { _ = reader.press(keys[choice % keys.size]) }
+  expect reader.press("u".repeat(choices.size)).text().contains("As you fix")
+  expect reader.app.review.corrected() == scanned_text(scraps)
 }
