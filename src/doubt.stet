@@ -20,6 +20,8 @@ pub table Doubt   | is_likely_error: Bool | reason: Str {
 
 // Returns none if there's no reason to doubt this spelling, which has to be one of the text's.
 pub fn doubt_about(spelling: Spelling, lexicon: Lexicon, lessons: Lessons) -> Doubt? {
+  claim if lessons.approves(spelling) { result is none }
+
   if lessons.approves(spelling) { return none }
   if written.needs_no_vocabulary(spelling.text) { return none }
 

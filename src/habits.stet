@@ -12,6 +12,14 @@ pub fn habit_cost(times_fixed: Size) -> Int {
   if times_fixed == 0 { look_alike_cost } else { 100 + 800 / (times_fixed + 1) }
 }
 
+// Fixing a confusion again never makes it less believable, and one fix already puts it ahead of
+// anything that's built in.
+pub proof fn fixes_only_help(fewer: Size, more: Size) {
+  require fewer < more
+
+  claim habit_cost(more) <= habit_cost(fewer) and habit_cost(more) < habit_cost(0) < slip_cost
+}
+
 pub data Habit { confusion: Confusion, times_fixed: Size }
 
 // Returns what a word becomes if this habit is put right in each one place, and then in all of

@@ -71,6 +71,12 @@ pub fn Job.is_copy_behind(self, review: Review) -> Bool {
 // Saves the corrected copy. Unless `overwrites` is true, it only replaces what this job saved
 // itself, since the reader may have gone on working on the copy in an editor.
 pub fn Job.save_copy(edit self, corrected: [u8], overwrites: Bool) {
+  claim before io.save(path, contents, _) {
+    path == old @copy_path
+      and contents == corrected
+      and if (old @source) is some(source) { io.is_same_file(source, path) returned false }
+  }
+
   if @source is some(source) and io.is_same_file(source, @copy_path) {
     fail SaveError.is_the_source
   }

@@ -38,9 +38,24 @@ pub data Lessons {
   habits: List<Habit> = habits_of(Map()),
 }
 
+pub spec fn honors_keeps(lessons: Lessons, scan: Scan, decisions: [Decision]) -> Bool {
+  every decision in decisions {
+    if decision is :keep(word) {
+      word < scan.words.size
+        and scan.words[word].spelling < scan.spellings.size
+        and lessons.approved.has(approval_of(scan.spellings[scan.words[word].spelling]))
+    }
+  }
+}
+
 pub fn learn(scan: Scan, decisions: [Decision]) -> Lessons {
+  claim honors_keeps(result, scan, decisions)
+  claim if decisions.all(decision => decision is :keep(_)) { result.fixes.is_empty() }
+
   var lessons = Lessons {}
-  for decision in decisions {
+  for done, decision in decisions {
+    invariant honors_keeps(lessons, scan, decisions[..done])
+
     match decision {
       :keep(word) => lessons.approve(scan.spelling_of(word))
       :fix(words, text) => for word in words { lessons.fixes[word] = text }
@@ -58,14 +73,17 @@ pub fn learn(scan: Scan, decisions: [Decision]) -> Lessons {
   lessons
 }
 
+fn approval_of(spelling: Spelling) -> (Text, Bool) {
+  (spelling.key, written.has_capital(spelling.text))
+}
+
 // Keeping the surname "Horne" doesn't approve "horne", which may well be "home".
 pub fn Lessons.approves(self, spelling: Spelling) -> Bool {
-  @approved.has((spelling.key, false))
-    or @approved.has((spelling.key, written.has_capital(spelling.text)))
+  @approved.has((spelling.key, false)) or @approved.has(approval_of(spelling))
 }
 
 fn Lessons.approve(edit self, kept: Spelling) {
-  @approved.add((kept.key, written.has_capital(kept.text)))
+  @approved.add(approval_of(kept))
   @vouch_for(kept)
 }
 
@@ -77,6 +95,8 @@ fn Lessons.vouch_for(edit self, word: Spelling) {
 }
 
 fn Lessons.study(edit self, seen: Spelling, meant: Str, times: Size) {
+  claim identical(@approved, old @approved) and identical(@fixes, old @fixes)
+
   for word in Scan.new(copy meant.bytes).spellings { @vouch_for(word) }
 
   for mistake in confusions_between(written.fold(seen.text), written.fold(meant)) {

@@ -1,6 +1,6 @@
 // A text that's being proofread: the reader's decisions, and which words are still in doubt.
 import ./doubt { Doubt, doubt_about }
-import ./lessons { Decision, Lessons, learn }
+import ./lessons { Decision, Lessons, learn, honors_keeps }
 import ./lexicon { Lexicon }
 import ./pieces { Piece, pieces_of }
 import ./scan { Scan }
@@ -18,6 +18,11 @@ pub type Review {
   // The doubt about each of the scan's spellings.
   doubts: List<Doubt?>,
 }
+  // Nothing has been learned from anything but the decisions that stand.
+  claim identical(@lessons, learn(@scan.value, @decisions))
+  claim honors_keeps(@lessons, @scan.value, @decisions)
+  claim if @decisions.all(decision => decision is :keep(_)) { @lessons.fixes.is_empty() }
+  claim @doubts == doubts_after(@scan.value, @lexicon.value, @lessons)
 
 pub fn Review.new(take scan: Scan, word_lists: [List<u8>]) -> Review {
   lexicon = Lexicon.new(scan, word_lists)
@@ -30,8 +35,12 @@ fn review_after(
   take decisions: List<Decision>,
 ) -> Review {
   lessons = learn(scan.value, decisions)
-  doubts = scan.spellings.map(spelling => doubt_about(spelling, lexicon.value, lessons))
+  doubts = doubts_after(scan.value, lexicon.value, lessons)
   Review { scan, lexicon, decisions, lessons, doubts }
+}
+
+fn doubts_after(scan: Scan, lexicon: Lexicon, lessons: Lessons) -> List<Doubt?> {
+  scan.spellings.map(spelling => doubt_about(spelling, lexicon, lessons))
 }
 
 // Takes these decisions in place of any that were made.
@@ -51,6 +60,17 @@ pub fn Review.undo(edit self) -> Decision? {
   last
 }
 
+// Undo leaves the review exactly as it was before the decision, so it also has the same flags,
+// suggestions, confusions and corrected text.
+pub fn undo_reverses_a_decision(review: Review, decision: Decision) -> ProofOnly<Bool> {
+  claim result
+
+  var changed = copy review
+  changed.decide(decision)
+  undone = changed.undo()
+  proof_only(undone == decision and identical(changed, review))
+}
+
 pub fn Review.is_fixed(self, word: Size) -> Bool { @lessons.fixes.has(word) }
 
 // Returns the word with this index as it now reads.
@@ -64,6 +84,11 @@ pub fn Review.pieces_of(self, word: Size) -> List<Piece> {
 
 // Returns why the word with this index is flagged, or none if it isn't.
 pub fn Review.doubt_at(self, word: Size) -> Doubt? {
+  // Once a word has been kept, it isn't flagged anywhere that it's spelled the same.
+  claim every decision in @decisions {
+    if decision is :keep(kept) and @scan.is_spelled_alike(kept, word) { result is none }
+  }
+
   if @is_fixed(word) { none } else { @doubts[@scan.words[word].spelling] }
 }
 
@@ -114,6 +139,9 @@ pub fn Review.find_flagged(
 
 // Returns the whole text with the reader's fixes in it.
 pub fn Review.corrected(self) -> List<u8> {
+  claim splice.line_breaks(result) == splice.line_breaks(@scan.bytes)
+  claim if @decisions.all(decision => decision is :keep(_)) { result == @scan.bytes }
+
   pieces = @lessons.fixes.keys().flat_map(word => @pieces_of(word))
   edits = pieces.map(piece => Edit {
     start: piece.span.start,

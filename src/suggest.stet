@@ -50,6 +50,20 @@ pub fn score_of(cost: Int, count: Size, is_listed: Bool) -> Int {
   cost - 25 * min(count.bit_width(), 8) - if is_listed { 120 } else { 0 }
 }
 
+// A repair by one confusion that has been fixed three times scores better than a repair that needs
+// a slip or an untaught look-alike, however common that one's word is.
+pub proof fn three_fixes_outweigh_frequency(
+  times_fixed: Size,
+  taught: Entry,
+  rival: Entry,
+  rival_cost: Int,
+) {
+  require times_fixed >= 3 and rival_cost >= habits.habit_cost(0)
+
+  claim score_of(habits.habit_cost(times_fixed), taught.count, taught.is_listed)
+    < score_of(rival_cost, rival.count, rival.is_listed)
+}
+
 // Two slips could turn a short word into almost any other.
 fn max_cost(key: Str) -> Int {
   if key.char_count() <= 4 { 1400 } else { 2000 }
