@@ -49,7 +49,13 @@ pub fn App.new(title: Str, copy_name: Str, take review: Review) -> App {
 
   cursor = review.find_flagged(-1, :forward) else 0
   suggestions = review.suggestions_at(cursor)
-  App { title, copy_name, review: Frozen.of(review), cursor, suggestions }
+  notice = if review.scan.bytes.utf8() is none {
+    "Some of this isn't UTF-8, and is kept as it is."
+  } else {
+    ""
+  }
+
+  App { title, copy_name, review: Frozen.of(review), cursor, suggestions, notice }
 }
 
 // Moves to the word with this index, and stops at either end of the text.

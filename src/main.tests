@@ -2,7 +2,7 @@
 import extra/tui
 import server/scenarios {
   HostProcess, becomes_true, run_command, start_command, write_file, power_loss, read_file,
-  set_disk_fault,
+  read_file_bytes, set_disk_fault,
 }
 
 const town = "The rnill stood by the river.\r\nMr. Thackray  built the rnill in tirne.\r\n"
@@ -241,5 +241,31 @@ test "progress that can't be saved is reported, and saved once there's room" wit
     expect process.wait_for_exit(5s) == 1
     set_disk_fault(:ok)
     press(start("town.txt"), "", "Resumed after 2 decisions.")
+  })
+}
+
+test "in the sample, every mistake is flagged, and its first suggestion is right" {
+  var app = App.new("sample", "copy", Review.new(Scan.new(copy sample), [])), fixed = List<Text>()
+  while app.review.doubt_at(app.cursor) is not none {
+    if "Thackray Pruitt Wetherby cipher".words().has(app.review.text_of(app.cursor)) {
+      app.keep()
+    } else {
+      fixed.push(app.suggestions[0].text)
+      app.accept_best()
+    }
+  }
+
+  expect fixed.join(" ")
+    == "mill come time home the team dam from 1802 money of the common the water government small "
+      + "came farm family them the woman who church land the Harmon Some matter elms"
+}
+
+test "a text that isn't UTF-8 comes with a notice, and its bytes are kept" with scenarios {
+  on_machine(() => {
+    write_file("old.txt", concat([[0x93], "rnill", [0x94]]))
+    process = start("old.txt")
+    press(process, "", "Some of this isn't UTF-8")
+    quit(process, "\rsq")
+    expect read_file_bytes("old.corrected.txt") == concat([[0x93], "mill", [0x94]])
   })
 }

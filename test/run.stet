@@ -29,7 +29,10 @@ fn main() {
   terminal = Exec.stream(child, :input) else panic("it has no terminal")
   var screen = tui.Pane.new(80, 24, 0)
   wait_for(terminal, edit screen, "sample, line")
-  terminal.add("q".bytes)
+  terminal.add("\r".bytes)
+  wait_for(terminal, edit screen, "The first mill")
+  wait_for(terminal, edit screen, "rn → m")
+  terminal.add("qn".bytes)
 
   // Read to the end, since it can't end while the terminal's buffer is full.
   while tasks.limit_waits(10s, () => terminal.next()) is not none {}
