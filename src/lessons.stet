@@ -23,6 +23,9 @@ pub fn Decision.word(self) -> Size {
   }
 }
 
+// A word as it was scanned and as it was fixed, without any possessive.
+pub data Repair { seen: Text, meant: Text }
+
 pub data Lessons {
   // The key of each word that the reader has kept, and whether it had a capital.
   approved: Set<(Text, Bool)> = Set(),
@@ -30,8 +33,8 @@ pub data Lessons {
   fixes: Map<Size, Correction> = Map(),
   // The words that the reader has kept or put into the text, by their keys.
   vouched: Map<Text, Text> = Map(),
-  // For the key of each word that has been fixed, how many times it became each other text.
-  repairs: Map<Text, Map<Text, Size>> = Map(),
+  // For the key of each word that has been fixed, how many times each repair was made.
+  repairs: Map<Text, Map<Repair, Size>> = Map(),
   // How many times the fixes have put each of the scanner's mistakes right.
   confusions: Map<Confusion, Size> = Map(),
   // Those confusions, and the built-in look-alikes.
@@ -103,8 +106,9 @@ fn Lessons.study(edit self, seen: Spelling, meant: Str, times: Size) {
     @confusions.get_or_insert(mistake, 0) += times
   }
 
-  possessive = written.split_possessive(seen.text).1
+  (seen_stem, possessive) = written.split_possessive(seen.text)
   if meant.strip_suffix(possessive) is some(stem) and written.fold(stem) != seen.key {
-    @repairs.get_or_insert(seen.key, Map()).get_or_insert(stem, 0) += times
+    repair = Repair { seen: seen_stem, meant: stem }
+    @repairs.get_or_insert(seen.key, Map()).get_or_insert(repair, 0) += times
   }
 }

@@ -1,4 +1,4 @@
-import ./lessons { Correction }
+import ./lessons { Correction, Repair }
 import ./scraps { Scraps, gap_bytes, scanned_text }
 
 fn review_of(text: Str) -> Review { Review.new(Scan.new(copy text.bytes), []) }
@@ -34,7 +34,8 @@ test "a fix changes one word, and a later fix of that word overrules it" {
   review.decide(:fix([1], "mill"))
   expect review.text_of(1) == "mill" and review.text_of(4) == "rnill"
   expect review.flagged() == ["rnill"] and review.flagged_count() == 1
-  expect review.lessons.repairs["rnill"] == Map.of_pairs([("mill", 1)])
+  expect review.lessons.repairs["rnill"]
+    == Map.of_pairs([(Repair { seen: "rnill", meant: "mill" }, 1)])
 
   review.decide(:fix([1], "rnill"))
   expect review.lessons == Lessons {}

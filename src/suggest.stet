@@ -25,15 +25,8 @@ pub fn suggestions_for(spelling: Spelling, lexicon: Lexicon, lessons: Lessons) -
     found.push(Suggestion { text: "{written.cased_like(stem, usual)}{possessive}", score })
   }
 
-  if lessons.repairs.get(spelling.key) is some(repairs) {
-    for usual, times_chosen in repairs {
-      if usual.is_empty() { continue }
-      found.push(Suggestion {
-        text: "{written.cased_like(stem, usual)}{possessive}",
-        times_chosen,
-        score: 0,
-      })
-    }
+  for text, times_chosen in earlier_choices(stem, spelling.key, lessons) {
+    found.push(Suggestion { text: "{text}{possessive}", times_chosen, score: 0 })
   }
 
   found.sort_by(each => (-each.times_chosen, each.score, each.text[..]))
@@ -42,6 +35,20 @@ pub fn suggestions_for(spelling: Spelling, lexicon: Lexicon, lessons: Lessons) -
   found.retain(each => offered.add(each.text))
   found.truncate(max_suggestions)
   found
+}
+
+// Returns what the reader has changed this word to, and how often. Where it was scanned with the
+// same capitals, the reader's own are kept.
+fn earlier_choices(stem: Str, key: Str, lessons: Lessons) -> Map<Text, Size> {
+  var choices = Map<Text, Size>()
+  repairs = lessons.repairs.get(key) else return choices
+  for repair, times in repairs {
+    if repair.meant.is_empty() { continue }
+    text = if repair.seen == stem { repair.meant } else { written.cased_like(stem, repair.meant) }
+    choices.get_or_insert(text, 0) += times
+  }
+
+  choices
 }
 
 // Returns a candidate's score, where lower is better. A common word gets a head start, but not

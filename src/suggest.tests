@@ -74,3 +74,8 @@ test "a well-worn habit is offered for a name that's in no vocabulary" {
   expect not suggested(text, fixes: "mill time").has("Harmon")
   expect suggested(text, fixes: "mill time from")[0] == "Harmon"
 }
+
+test "a fix that changed the capitals is offered again as it was typed" {
+  expect suggested("Bnd Bnd", fixes: "and")[0] == "and"
+    and suggested("IH IH", fixes: "in")[0] == "in"
+}
