@@ -1,7 +1,10 @@
 # Notes
 
 ## Open questions
-None so far.
+- Should a listed word ever be flagged? Today it isn't, so a misreading that makes a real word, such
+  as "be" for "he", has to be spotted by eye. Any word can be reached with the arrows and fixed.
+- Should a fix be able to join two words, as in "settle ment"? Today it can't, since the space
+  between them is among the characters that the copy keeps.
 
 ## Rules that must always hold
 1. Nothing in my text changes unless I say so, and the file that I scanned is never written to.
@@ -11,3 +14,45 @@ None so far.
 4. Undoing a fix also undoes what it taught.
 5. A word that I have approved is no longer flagged, anywhere in the text.
 6. If I stop, I can carry on later with everything that I had decided.
+
+## Other rules
+Suspicion
+- Numbers, initials and Roman numerals in capitals are never flagged.
+- A word in no list is flagged as rare until the text has it three times.
+- However often it appears, a word in no list is a likely error if it has a digit or a speck in it,
+  if it has been fixed elsewhere, or if one confusion would make it a word that's listed or at least
+  twice as frequent. That confusion is a built-in look-alike, or one that has been fixed twice.
+- A capital inside a word is a likely error, even in a listed word, unless that's its usual spelling.
+- A word that a fix put into the text counts as listed.
+- Keeping or listing a word covers its other capitals and its possessive. But the name "Horne"
+  doesn't excuse "horne" from looking like "home".
+
+Suggestions and learning
+- What the reader chose for the same word before comes first. The rest are ranked by how believable
+  the misreading is, and then by how common the word is.
+- Each fixed word teaches once, so repeating a fix with `a` counts every place. One undo takes all
+  of those back.
+- Fixing a word again replaces what its first fix taught. Typing it back as it was scanned unfixes it.
+- A removal, or a change to a different word altogether, teaches no confusion.
+- A confusion of two or more letters that has been fixed three times is offered even where its result
+  is in no vocabulary.
+- A word of over 48 characters teaches no confusion, and is only offered its own earlier fixes.
+- Enter only changes a flagged word. A digit changes any word.
+- A hand correction may be several words, or empty, but can't hold a tab or a line break.
+
+Hyphens
+- A word that's hyphenated across two lines is judged and fixed as one, and its hyphen and line break
+  stay between the same letters. It isn't flagged as rare if both halves are known, as in "well-known".
+- Numbers aren't joined across lines, and nor is a second half that starts with a capital, unless the
+  first is in capitals too.
+
+Files
+- The text is read as UTF-8. Other bytes are kept, and end a word. Corrections are written as UTF-8.
+- A text with no words is refused.
+- The copy of a file that doesn't end in .txt is named by adding .corrected.txt.
+- Saving asks first if the copy's file holds anything that this job didn't save.
+- Progress that's damaged, or is for a text that has since changed, is refused and left alone.
+- Only one run can work on a copy at a time. It holds a .lock file beside the copy.
+- The sample keeps no progress. Its copy is sample.corrected.txt, in the working folder.
+- The exit code is 1 if the program can't start or can't save the progress at the end, and 130 after
+  Ctrl-C.
