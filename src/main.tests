@@ -269,3 +269,66 @@ test "a text that isn't UTF-8 comes with a notice, and its bytes are kept" with 
     expect read_file_bytes("old.corrected.txt") == concat([[0x93], "mill", [0x94]])
   })
 }
+
+// Opens a text afresh, presses the keys and then saves.
+fn expect_copy(text: Str, keys: Str, expected: Str, word_list: Str = "") {
+  on_machine(() => {
+    write_file("page.txt", text)
+    write_file("words.txt", word_list)
+    quit(start("page.txt --words words.txt"), "{keys}sq")
+    expect read_file("page.corrected.txt") == expected
+  })
+}
+
+test "a fix in a heading doesn't put its capitals into the text below" with scenarios {
+  expect_copy(
+    "TBE OLD MILL\nIt stood by tbe river. Tbe water was low.",
+    "\r\r\r",
+    "THE OLD MILL\nIt stood by the river. The water was low.",
+  )
+}
+
+test "a fix that opens a sentence doesn't put its capital in the middle of one" with scenarios {
+  expect_copy(
+    "Vvater ran low, and the vvater was warm.",
+    "\r\r",
+    "Water ran low, and the water was warm.",
+  )
+}
+
+test "a name that's kept in a heading is offered with a first capital below" with scenarios {
+  expect_copy(
+    "THE THACKRAY FAMILY\nMrs. Tbackray's farm was sold.",
+    "k\r",
+    "THE THACKRAY FAMILY\nMrs. Thackray's farm was sold.",
+  )
+}
+
+test "a word that's listed in capitals is offered in lower case" with scenarios {
+  expect_copy("He sold the tannerv.", "\r", "He sold the tannery.", word_list: "TANNERY")
+}
+
+test "a name that's typed in a heading is offered with a first capital below" with scenarios {
+  expect_copy(
+    "CAPTAIN HARRNON\nCaptain Harrnon had a ship.",
+    "e\x15HARMON\r\r",
+    "CAPTAIN HARMON\nCaptain Harmon had a ship.",
+  )
+}
+
+test "a name keeps its inner capitals, except in capitals" with scenarios {
+  expect_copy("Mckav met MCKAV.", "\r\r", "McKay met MCKAY.", word_list: "McKay")
+}
+
+test "what was typed for the very same spelling goes in as it was typed" with scenarios {
+  expect_copy("Old harrnon met harrnon.", "e\x15Harmon\r\r", "Old Harmon met Harmon.")
+}
+
+test "a first l or I may stand for the other" with scenarios {
+  expect_copy(
+    "Mr. lngalls did not Iike it.",
+    "\r\r",
+    "Mr. Ingalls did not like it.",
+    word_list: "Ingalls",
+  )
+}
