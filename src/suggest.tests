@@ -6,6 +6,10 @@ fn suggested(text: Str, fixes: Str = "", word_list: Str = "") -> List<Text> {
   scan = Scan.new(copy text.bytes)
   var decisions = List<Decision>()
   for fix in fixes.words() { decisions.push(:fix([decisions.size], fix)) }
+  suggested_after(scan, decisions, word_list)
+}
+
+fn suggested_after(scan: Scan, decisions: [Decision], word_list: Str = "") -> List<Text> {
   lexicon = Lexicon.new(scan, [copy word_list.bytes])
   found = suggestions_for(scan.spelling_of(scan.words.size - 1), lexicon, learn(scan, decisions))
   found.map(suggestion => suggestion.text)
@@ -78,4 +82,65 @@ test "a well-worn habit is offered for a name that's in no vocabulary" {
 test "a fix that changed the capitals is offered again as it was typed" {
   expect suggested("Bnd Bnd", fixes: "and")[0] == "and"
     and suggested("IH IH", fixes: "in")[0] == "in"
+}
+
+// A word in lower case, with a first capital and in capitals: as the scanner misreads it, and as it
+// should then be offered.
+table Sample | misread: Str                 | meant: Str {
+  common     | "tbe Tbe TBE"                | "the The THE"
+  unlisted   | "tannerv Tannerv TANNERV"    | "tannery Tannery TANNERY"
+  first_part | "rnoraine Rnoraine RNORAINE" | "moraine Moraine MORAINE"
+  name       | "rnary Rnary RNARY"          | "mary Mary MARY"
+  accented   | "émigrc Émigrc ÉMIGRC"       | "émigré Émigré ÉMIGRÉ"
+  apostrophe | "ne'ev Ne'ev NE'EV"          | "ne'er Ne'er NE'ER"
+  possessive | "sextou's Sextou’s SEXTOU'S" | "sexton's Sexton’s SEXTON'S"
+}
+
+type Style = lower_case | first_capital | capitals
+
+fn Style.pick(self, forms: Str) -> Text { forms.words().list()[Int(self)] }
+
+// Each way that the program can come to know a word.
+type Source = same_fix | other_fix | kept | listed | text
+
+// Returns the suggestions for `scanned`, once `word` is known from this source. For `same_fix`,
+// that's as the fix of `misread`.
+fn Source.suggested(self, word: Str, misread: Str, scanned: Str) -> List<Text> {
+  match self {
+    :same_fix => suggested("{misread} {scanned}", fixes: word)
+    :other_fix => suggested("zzzzzzzzzzzz {scanned}", fixes: word)
+    :kept => suggested_after(Scan.new(concat([word, " ", scanned])), [:keep(0)])
+    :listed => suggested(scanned, word_list: word)
+    :text => suggested("{word} {word} {word} {scanned}")
+  }
+}
+
+test "a suggestion has the scanned word's capitals, wherever and however it was learned" {
+  (sample, source) = (each(Sample.all), each(Source.all))
+  (there, here) = (each(Style.all), each(Style.all))
+  (word, misread) = (there.pick(sample.meant), there.pick(sample.misread))
+  expect source.suggested(word, misread, here.pick(sample.misread))[0] == here.pick(sample.meant)
+}
+
+// A word as it's known, and a misreading of it whose capitals are themselves in doubt.
+table Oddity    | known: Str                | scanned: Str {
+  inner_capital | "tannery Tannery TANNERY" | "tanNerv"
+  last_capital  | "tannery Tannery TANNERY" | "TannerV"
+  one_for_l     | "lamprey Lamprey LAMPREY" | "1amprey"
+  i_for_l       | "lamprey Lamprey LAMPREY" | "Iamprey"
+  l_for_t       | "tannery Tannery TANNERY" | "lannery"
+  five_for_s    | "sexton Sexton SEXTON"    | "5exton"
+}
+
+test "a heading or the start of a sentence changes nothing about what's offered elsewhere" {
+  (oddity, source) = (each(Oddity.all), each(Source.all))
+
+  // In a list, a first capital marks a name.
+  styles: List<Style> = if source is :listed { [:capitals] } else { [:first_capital, :capitals] }
+  (plain, scanned) = (Style.lower_case.pick(oddity.known), oddity.scanned)
+  misread = unicode.upper(scanned)
+  for style in styles {
+    expect source.suggested(style.pick(oddity.known), misread, scanned)
+      == source.suggested(plain, misread, scanned)
+  }
 }
