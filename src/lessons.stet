@@ -33,6 +33,8 @@ pub data Lessons {
   fixes: Map<Size, Correction> = Map(),
   // The words that the reader has kept or put into the text, by their keys.
   vouched: Map<Text, Text> = Map(),
+  // Every spelling that those words were given, by their keys.
+  spellings: Map<Text, List<Text>> = Map(),
   // For the key of each word that has been fixed, how many times each repair was made.
   repairs: Map<Text, Map<Repair, Size>> = Map(),
   // How many times the fixes have put each of the scanner's mistakes right.
@@ -92,9 +94,9 @@ fn Lessons.approve(edit self, kept: Spelling) {
 
 // Of "Dam" and "dam", the second is the usual form.
 fn Lessons.vouch_for(edit self, word: Spelling) {
-  if not written.has_capital(word.text) or not @vouched.has(word.key) {
-    @vouched[word.key] = written.split_possessive(word.text).0
-  }
+  stem = written.split_possessive(word.text).0
+  if not written.has_capital(word.text) or not @vouched.has(word.key) { @vouched[word.key] = stem }
+  @spellings.get_or_insert(word.key, []).push_unique(stem)
 }
 
 fn Lessons.study(edit self, seen: Spelling, meant: Str, times: Size) {

@@ -8,24 +8,27 @@ import ./written
 // `usual` is how the word is normally capitalized, and `count` is how many times the text has it.
 pub data Entry { usual: Text, count: Size = 0, is_listed: Bool = false }
 
-// The entries are by their words' keys.
-pub type Lexicon { entries: Map<Text, Entry> }
+// Both are by the words' keys. `variants` has the spellings that aren't their entry's usual one:
+// those from the lists, and then those from the text, the commonest first.
+pub type Lexicon { entries: Map<Text, Entry> = Map(), variants: Map<Text, List<Text>> = Map() }
 
 // A word list may have any spaces or punctuation between its words.
 pub fn Lexicon.new(scan: Scan, word_lists: [List<u8>]) -> Lexicon {
-  var entries = Map<Text, Entry>()
-  for word in common.words() { add_listed(edit entries, word) }
+  var lexicon = Lexicon {}
+  for word in common.words() { lexicon.add_listed(word) }
   for list in word_lists {
-    for spelling in Scan.new(list).spellings { add_listed(edit entries, spelling.text) }
+    for spelling in Scan.new(list).spellings { lexicon.add_listed(spelling.text) }
   }
 
   // A word that isn't listed takes its commonest spelling, but not one from a heading in capitals.
   for spelling in scan.spellings.sorted_by(each => (written.is_capitals(each.text), -each.count)) {
     usual = written.split_possessive(spelling.text).0
-    entries.get_or_insert(spelling.key, Entry { usual }).count += spelling.count
+    edit entry = lexicon.entries.get_or_insert(spelling.key, Entry { usual })
+    entry.count += spelling.count
+    if entry.usual != usual { lexicon.variants.get_or_insert(spelling.key, []).push(usual) }
   }
 
-  Lexicon { entries }
+  lexicon
 }
 
 // Returns the entry for this key. A word that the reader has vouched for counts as listed.
@@ -39,6 +42,22 @@ pub fn Lexicon.look_up(self, key: Str, lessons: Lessons) -> Entry? {
   entry
 }
 
+// Returns how the common words or the reader's lists spell the word with this key.
+pub fn Lexicon.listed_spelling(self, key: Str) -> Str? {
+  entry = try @entries.get(key)
+  if entry.is_listed { entry.usual } else { none }
+}
+
+// Returns the spellings that this key is known in: the usual one, the reader's, and then the rest.
+pub fn Lexicon.spellings_of(self, key: Str, lessons: Lessons) -> List<Text> {
+  usual = @look_up(key, lessons)?.usual else return []
+  var spellings: List<Text> = [usual]
+  if lessons.spellings.get(key) is some(vouched) { spellings.extend(vouched) }
+  if @entries.get(key) is some(entry) { spellings.push(entry.usual) }
+  if @variants.get(key) is some(variants) { spellings.extend(variants) }
+  spellings
+}
+
 // Visits each key that `look_up` knows, once.
 pub fn Lexicon.each_key(self, lessons: Lessons, visit: fn(Str)) {
   for key, _ in @entries { visit(key) }
@@ -48,9 +67,13 @@ pub fn Lexicon.each_key(self, lessons: Lessons, visit: fn(Str)) {
 }
 
 // If the lists have both "Mill" and "mill", the usual form is the second.
-fn add_listed(edit entries: Map<Text, Entry>, word: Str) {
+fn Lexicon.add_listed(edit self, word: Str) {
   (key, usual) = (written.key_of(word), written.split_possessive(word).0)
-  if usual == key or not entries.has(key) { entries[key] = Entry { usual, is_listed: true } }
+  if usual == key or not @entries.has(key) {
+    @entries[key] = Entry { usual, is_listed: true }
+  } else {
+    @variants.get_or_insert(key, []).push(usual)
+  }
 }
 
 test "a word is counted in all of its spellings" {

@@ -1,5 +1,6 @@
 // Finds what a word may have been, and ranks the possibilities.
 import unicode
+import ./capitals { cased_like }
 import ./confusion { look_alikes, max_compared_chars }
 import ./doubt { doubt_about }
 import ./habits { Suspect }
@@ -22,10 +23,11 @@ pub fn suggestions_for(spelling: Spelling, lexicon: Lexicon, lessons: Lessons) -
   (stem, possessive) = written.split_possessive(spelling.text)
   var found = List<Suggestion>()
   for (usual, score) in scored_candidates(spelling.key, lexicon, lessons) {
-    found.push(Suggestion { text: "{written.cased_like(stem, usual)}{possessive}", score })
+    text = cased_like(stem, usual, lexicon, lessons)
+    found.push(Suggestion { text: "{text}{possessive}", score })
   }
 
-  for text, times_chosen in earlier_choices(stem, spelling.key, lessons) {
+  for text, times_chosen in earlier_choices(stem, spelling.key, lexicon, lessons) {
     found.push(Suggestion { text: "{text}{possessive}", times_chosen, score: 0 })
   }
 
@@ -39,12 +41,17 @@ pub fn suggestions_for(spelling: Spelling, lexicon: Lexicon, lessons: Lessons) -
 
 // Returns what the reader has changed this word to, and how often. Where it was scanned with the
 // same capitals, the reader's own are kept.
-fn earlier_choices(stem: Str, key: Str, lessons: Lessons) -> Map<Text, Size> {
+fn earlier_choices(stem: Str, key: Str, lexicon: Lexicon, lessons: Lessons) -> Map<Text, Size> {
   var choices = Map<Text, Size>()
   repairs = lessons.repairs.get(key) else return choices
   for repair, times in repairs {
     if repair.meant.is_empty() { continue }
-    text = if repair.seen == stem { repair.meant } else { written.cased_like(stem, repair.meant) }
+    text = if repair.seen == stem {
+      repair.meant
+    } else {
+      cased_like(stem, repair.meant, lexicon, lessons)
+    }
+
     choices.get_or_insert(text, 0) += times
   }
 

@@ -144,3 +144,73 @@ test "a heading or the start of a sentence changes nothing about what's offered 
       == source.suggested(plain, misread, scanned)
   }
 }
+
+test "inner capitals are kept from every source, unless the scanned word is in capitals" {
+  (source, here) = (each(Source.all), each(Style.all))
+  (word, misread) = each(
+    ("McKay", "mckav Mckav MCKAV"),
+    ("O'Leary", "o'learv O'learv O'LEARV"),
+    ("deLancey", "delancev Delancev DELANCEV"),
+    ("mRNA", "rnrna Rnrna RNRNA"),
+  )
+
+  expect source.suggested(word, Style.first_capital.pick(misread), here.pick(misread))[0]
+    == if here is :capitals { unicode.upper(word) } else { word }
+}
+
+test "a heading doesn't hide the inner capitals that a name has elsewhere" {
+  heading = each("MCKAY", "McKAY")
+  expect suggested("MCKAV Mckav", fixes: heading, word_list: "McKay")[0] == "McKay"
+  expect suggested("MCKAV McKay Mckav", fixes: heading)[0] == "McKay"
+  expect suggested("MCKAV McKav MeKay", fixes: "{heading} McKay")[0] == "McKay"
+  expect suggested("MCKAV Mckav", fixes: heading)[0] == "Mckay"
+  expect suggested("Mckav", word_list: "MCKAY McKay")[0] == "McKay"
+}
+
+test "a stray capital doesn't pass for a word's own" {
+  expect suggested("tanNery", word_list: "TANNERY")[0] == "tannery"
+  expect suggested("Tannery Tannery TanNery tannerv", word_list: "TANNERY")[0] == "tannery"
+
+  // A job that's resumed may have fixes like these.
+  expect suggested("tbe Tbe", fixes: "tHE")[0] == "The"
+  expect suggested("tannerv TANNERY Tannerv", fixes: "tANNERY")[0] == "Tannery"
+}
+
+test "a first digit, l or I becomes a capital in a listed name, or as an I that's never small" {
+  expect suggested("8oston")[0] == "Boston" and suggested("5aid")[0] == "said"
+  expect suggested("5prague", word_list: "Sprague")[0] == "Sprague"
+  expect suggested("Sprague 5prague")[0] == "sprague"
+  expect suggested("lnto")[0] == "into" and suggested("l", word_list: "i")[0] == "I"
+  expect suggested("Inkwell Inkwell inkwell lnkwell")[0] == "inkwell"
+  expect suggested("Ihese")[0] == "These" and suggested("L'II l'II", fixes: "I'LL")[0] == "I'll"
+  (source, word) = (each(Source.all), each("Ingalls", "INGALLS"))
+  expect source.suggested(word, "LNGALLS", "lngalls")[0] == "Ingalls"
+}
+
+test "capitals after a first digit or l put the whole word in capitals" {
+  expect suggested("0F")[0] == "OF" and suggested("lTS")[0] == "ITS"
+}
+
+test "each word of a suggestion gets its capitals from the scan" {
+  for (scanned, expected) in [
+    ("oldmill", "old mill"),
+    ("Oldmill", "Old mill"),
+    ("oldMill", "old Mill"),
+  ] {
+    scan = Scan.new(concat(["OLDMILL ", scanned]))
+    expect suggested_after(scan, [:fix([0], each("OLD MILL", "Old Mill"))])[0] == expected
+  }
+
+  expect suggested("ofLondon").has("of London") and suggested("andI").has("and I")
+  expect suggested("Ofmckay", word_list: "McKay").has("Of McKay")
+  expect suggested("PRUITTS Pruitts", fixes: "PRUITT'S")[0] == "Pruitt's"
+  expect suggested("WELLKNOWN wellknown", fixes: "WELL-KNOWN")[0] == "well-known"
+}
+
+test "any fix is offered first for the same word in other capitals" (fix: Correction) {
+  if written.fold(fix) == "" or written.fold(fix) == "tbe" { return }
+
+  scanned = each("tbe", "Tbe", "tBe")
+  first = suggested_after(Scan.new(concat(["TBE ", scanned])), [:fix([0], fix)])[0]
+  expect unicode.fold_full(unicode.upper(first)) == unicode.fold_full(unicode.upper(fix))
+}

@@ -49,23 +49,6 @@ pub fn has_capital(word: Str) -> Bool { word.chars.any(unicode.is_upper) }
 
 pub fn is_capitals(word: Str) -> Bool { has_capital(word) and not word.chars.any(unicode.is_lower) }
 
-// Gives a suggestion the capitals of the word that it would replace.
-pub fn cased_like(seen: Str, usual: Str) -> Text {
-  chars = seen.char_list()
-  (uppers, lowers) = (chars.count(unicode.is_upper), chars.count(unicode.is_lower))
-  if uppers >= 2 and uppers > 2 * lowers { return unicode.upper(usual) }
-
-  (some(seen_first), some((first, size))) =
-    (chars.first(), usual.bytes.decode_char(0)) else return usual
-
-  // The capital in "Iike" is the mistake itself.
-  if unicode.is_upper(seen_first) and (seen_first, first) != ('I', 'l') {
-    return "{unicode.title_char(first)}{usual[size..]}"
-  }
-
-  if seen_first == unicode.lower_char(first) { "{seen_first}{usual[size..]}" } else { usual }
-}
-
 test "a key ignores case, a possessive and how an accent or an apostrophe is encoded" {
   expect key_of(each("Pruitt", "PRUITT'S", "pruitt’s")) == "pruitt"
   expect key_of("Cafe\u{301}") == "café" and key_of("o’clock") == "o'clock"

@@ -1,0 +1,105 @@
+// Gives a suggestion the capitals of the word that it would replace.
+//
+// A word may have been learned from a heading or the start of a sentence, so the capitals that it
+// comes with are dropped, unless they're inner ones of its own.
+import unicode
+import ./lessons { Lessons }
+import ./lexicon { Lexicon }
+import ./scan { Scan }
+import ./written { has_capital, is_capitals }
+
+// `seen` is the scanned word without its possessive. The suggestion may be several words.
+pub fn cased_like(seen: Str, suggestion: Str, lexicon: Lexicon, lessons: Lessons) -> Text {
+  (first, size) = seen.bytes.decode_char(0) else panic("a scanned word isn't empty")
+  if was_in_capitals(first, seen[size..]) { return unicode.upper(suggestion) }
+
+  scan = Scan.new(copy suggestion.bytes)
+  var cased = Text(), done: Size = 0
+  for index, word in scan.words {
+    (stem, possessive) = written.split_possessive(scan.text_of(index))
+    key = scan.spelling_of(index).key
+    lower = unicode.lower(stem)
+
+    // A later word shows its capital inside the scanned one, as in "ofLondon".
+    has_first_capital = if index == 0 {
+      starts_with_capital(first, key, lexicon, lessons)
+    } else {
+      seen[size..].chars.any(char => {
+        unicode.is_upper(char) and lower.starts_with("{unicode.lower_char(char)}")
+      })
+    }
+
+    plain = if has_first_capital { capitalized(lower) } else { lower }
+    own = own_spelling(stem, key, lexicon, lessons)
+    cased.add("{suggestion[done..word.head.start]}{own else plain}{unicode.lower(possessive)}")
+    done = word.head.end
+  }
+
+  cased + suggestion[done..]
+}
+
+// The scanner may have put a few other characters among the capitals, as in "TlME", "0F" and "lT".
+// But the "II" in "l'II" shows nothing.
+fn was_in_capitals(first: Char, rest: Str) -> Bool {
+  chars = [first] + rest.char_list()
+  (uppers, lowers) = (chars.count(unicode.is_upper), chars.count(unicode.is_lower))
+  if uppers >= 2 and uppers > 2 * lowers { return true }
+  (unicode.is_digit(first) or first == 'l') and is_capitals(rest.replace("I", ""))
+}
+
+// Returns whether the word with this key takes a capital, where its scan starts with `first`.
+fn starts_with_capital(first: Char, key: Str, lexicon: Lexicon, lessons: Lessons) -> Bool {
+  hides_case = match first {
+    'l' => not key.starts_with("l")
+    'I' => key.starts_with("l")
+    else => unicode.is_digit(first)
+  }
+
+  if hides_case { is_name(key, lexicon, lessons) } else { unicode.is_upper(first) }
+}
+
+// Of the capitals that a word is known with, only a list's count. The one in "Ingalls" comes from
+// the scan, where it looks just like an "l" or a "1".
+fn is_name(key: Str, lexicon: Lexicon, lessons: Lessons) -> Bool {
+  if key.cut('\'').0 == "i" { return true }
+  if lexicon.listed_spelling(key) is some(listed) and not is_capitals(listed) {
+    return has_capital(listed)
+  }
+
+  key.starts_with("i") and lexicon.spellings_of(key, lessons).all(has_capital)
+}
+
+// Returns how this word is spelled, if it has inner capitals of its own.
+fn own_spelling(word: Str, key: Str, lexicon: Lexicon, lessons: Lessons) -> Text? {
+  if is_like_mckay(word) { return word }
+  if lexicon.listed_spelling(key) is some(listed) and has_inner_capitals(listed) { return listed }
+
+  // Any spelling but the usual one may be the scanner's, as "tanNery" is.
+  known = lexicon.spellings_of(key, lessons)
+  at = try known.find_where(spelling => not is_from_heading(spelling, known))
+  is_own = if at == 0 { has_inner_capitals(known[at]) } else { is_like_mckay(known[at]) }
+  if is_own { known[at] } else { none }
+}
+
+// Returns true for "MCKAY" and "McKAY", and for "mCKAY" if it's a variant of the first.
+fn is_from_heading(word: Str, known: [Text]) -> Bool {
+  chars = word.char_list()
+  is_capitals(word)
+    or (chars.last_items(2).all(unicode.is_upper)
+      and (unicode.is_upper(chars[0]) or known.any(other => is_capitals(other))))
+}
+
+fn has_inner_capitals(word: Str) -> Bool {
+  not is_capitals(word) and word.char_list()[1..].any(unicode.is_upper)
+}
+
+// Returns true for "McKay" and "O'Hara", but not for "mcKay", "THackray" or "McKAY".
+fn is_like_mckay(word: Str) -> Bool {
+  runs = unicode.split_where(word, unicode.is_upper)
+  runs.size > 2 and runs[0].is_empty() and runs[1..].all(run => not run.is_empty())
+}
+
+fn capitalized(word: Str) -> Text {
+  (first, size) = word.bytes.decode_char(0) else panic("a word isn't empty")
+  "{unicode.title_char(first)}{word[size..]}"
+}
