@@ -214,3 +214,12 @@ test "any fix is offered first for the same word in other capitals" (fix: Correc
   first = suggested_after(Scan.new(concat(["TBE ", scanned])), [:fix([0], fix)])[0]
   expect unicode.fold_full(unicode.upper(first)) == unicode.fold_full(unicode.upper(fix))
 }
+
+test "a fix of nothing but the capitals is offered again" {
+  expect suggested("THe THe", fixes: "THE")[0] == "THE"
+  expect suggested("thackray thackray", fixes: "Thackray").first() == "Thackray"
+}
+
+test "a fix in a heading doesn't outrank the capitals that were typed for this very spelling" {
+  expect suggested("BND Bnd Bnd", fixes: "AND and")[0] == "and"
+}
