@@ -223,3 +223,14 @@ test "a fix of nothing but the capitals is offered again" {
 test "a fix in a heading doesn't outrank the capitals that were typed for this very spelling" {
   expect suggested("BND Bnd Bnd", fixes: "AND and")[0] == "and"
 }
+
+test "whatever was typed for this very spelling comes first, however it's fixed in other capitals" {
+  spellings = ["tbe", "Tbe", "TBE", "tHe", "THe"]
+  words = ["the", "The", "THE", "tHE"]
+  (scanned, typed) = (each(spellings), each(words))
+  (other, other_fix) = (each(spellings), each(words))
+  if other == scanned { return }
+
+  found = suggested("{other} {other} {scanned} {scanned}", "{other_fix} {other_fix} {typed}")
+  expect found[0] == typed
+}
