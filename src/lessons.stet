@@ -109,7 +109,7 @@ fn Lessons.study(edit self, seen: Spelling, meant: Str, times: Size) {
   }
 
   (seen_stem, possessive) = written.split_possessive(seen.text)
-  if meant.strip_suffix(possessive) is some(stem) and written.fold(stem) != seen.key {
+  if meant.strip_suffix(possessive) is some(stem) {
     repair = Repair { seen: seen_stem, meant: stem }
     @repairs.get_or_insert(seen.key, Map()).get_or_insert(repair, 0) += times
   }

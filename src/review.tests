@@ -149,3 +149,10 @@ test "undo puts back every flag and every suggestion" (scraps: Scraps, pick: u8,
   expect List.filled_by(scraps.size, word => (review.doubt_at(word), review.suggestions_at(word)))
     == before
 }
+
+test "a fix of nothing but the capitals flags no other word, and teaches no confusion" {
+  var review = review_of("pruitt pruitt Pruitt the the")
+  review.decide(:fix([0], "Pruitt"))
+  review.decide(:fix([3], "The"))
+  expect review.flagged().is_empty() and review.lessons.confusions.is_empty()
+}

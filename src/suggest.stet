@@ -40,16 +40,19 @@ pub fn suggestions_for(spelling: Spelling, lexicon: Lexicon, lessons: Lessons) -
 }
 
 // Returns what the reader has changed this word to, and how often. Where it was scanned with the
-// same capitals, the reader's own are kept.
+// same capitals, the reader's own are kept, and the same fix in other capitals counts toward them.
 fn earlier_choices(stem: Str, key: Str, lexicon: Lexicon, lessons: Lessons) -> Map<Text, Size> {
   var choices = Map<Text, Size>()
   repairs = lessons.repairs.get(key) else return choices
+  typed = repairs.entry_list().filter(each => each.key.seen == stem).sorted_by(each => -each.value)
   for repair, times in repairs {
     if repair.meant.is_empty() { continue }
+
+    alike = typed.first_where(each => written.fold(each.key.meant) == written.fold(repair.meant))
     text = if repair.seen == stem {
       repair.meant
     } else {
-      cased_like(stem, repair.meant, lexicon, lessons)
+      alike?.key.meant else cased_like(stem, repair.meant, lexicon, lessons)
     }
 
     choices.get_or_insert(text, 0) += times
