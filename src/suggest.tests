@@ -234,3 +234,7 @@ test "whatever was typed for this very spelling comes first, however it's fixed 
   found = suggested("{other} {other} {scanned} {scanned}", "{other_fix} {other_fix} {typed}")
   expect found[0] == typed
 }
+
+test "a word that's listed in capitals is still parted from its neighbor" {
+  expect suggested("oftannery", word_list: "TANNERY")[0] == "of tannery"
+}
