@@ -130,6 +130,7 @@ table Oddity    | known: Str                | scanned: Str {
   i_for_l       | "lamprey Lamprey LAMPREY" | "Iamprey"
   l_for_t       | "tannery Tannery TANNERY" | "lannery"
   five_for_s    | "sexton Sexton SEXTON"    | "5exton"
+  run_together  | "tannery Tannery TANNERY" | "oftannery"
 }
 
 test "a heading or the start of a sentence changes nothing about what's offered elsewhere" {
