@@ -106,7 +106,10 @@ fn scored_candidates(key: Str, lexicon: Lexicon, lessons: Lessons) -> List<(Text
 
   // Nothing needs inventing for a word that's known to be a word.
   if lexicon.look_up(key, lessons)?.is_listed == true { return scored }
-  for pair in as_two_words(key, lexicon, lessons) { scored.push((pair, suspect.cost(pair))) }
+  for pair in as_two_words(key, lexicon, lessons) {
+    scored.push((pair, suspect.cost(written.fold(pair))))
+  }
+
   for guess in guesses(key, lessons) { scored.push((guess, suspect.cost(guess) + guess_penalty)) }
   scored
 }
