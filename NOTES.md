@@ -1,10 +1,8 @@
 # Notes
 
 ## Open questions
-- Should a listed word ever be flagged? Today it isn't, so a misreading that makes a real word, such
-  as "be" for "he", has to be spotted by eye. Any word can be reached with the arrows and fixed.
-- Should a fix be able to join two words, as in "settle ment"? Today it can't, since the space
-  between them is among the characters that the copy keeps.
+- Should "5prague" give "Sprague" when only the text has that name? Today it gives "sprague", since
+  the capital elsewhere may only have opened a sentence (rule 7). Listing the name gives "Sprague".
 
 ## Rules that must always hold
 1. Nothing in my text changes unless I say so, and the file that I scanned is never written to.
@@ -14,6 +12,8 @@
 4. Undoing a fix also undoes what it taught.
 5. A word that I have approved is no longer flagged, anywhere in the text.
 6. If I stop, I can carry on later with everything that I had decided.
+7. Accepting a suggestion never brings in capitals just because that word stood in a heading or
+   opened a sentence somewhere else.
 
 ## Other rules
 Suspicion
@@ -28,8 +28,8 @@ Suspicion
   doesn't excuse "horne" from looking like "home".
 
 Suggestions and learning
-- What the reader chose for the same word before comes first. The rest are ranked by how believable
-  the misreading is, and then by how common the word is.
+- What the reader chose for the same word before comes first, whatever its capitals were there. The
+  rest are ranked by how believable the misreading is, and then by how common the word is.
 - Each fixed word teaches once, so repeating a fix with `a` counts every place. One undo takes all
   of those back.
 - Fixing a word again replaces what its first fix taught. Typing it back as it was scanned unfixes it.
@@ -39,6 +39,16 @@ Suggestions and learning
 - A word of over 48 characters teaches no confusion, and is only offered its own earlier fixes.
 - Enter only changes a flagged word. A digit changes any word.
 - A hand correction may be several words, or empty, but can't hold a tab or a line break.
+
+Capitals
+- A scanned word is in capitals if it has at least two, and over twice as many as small letters, as
+  in "TlME". So is one with only capitals after a first digit or "l", as in "0F", unless they're all
+  "I". Any other mixture, such as "tHe", goes by its first letter.
+- In a suggestion of several words, a later one gets a capital only if the scanned word has that
+  capital inside it, as in "ofLondon".
+- "McKAY" is taken for a heading's spelling, unless it's listed so. A name that's only known from
+  headings has no inner capitals, so it's offered as "Mckay".
+- A suggestion has the scanned word's possessive, as it was scanned.
 
 Hyphens
 - A word that's hyphenated across two lines is judged and fixed as one, and its hyphen and line break
