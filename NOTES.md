@@ -62,6 +62,7 @@ Files
 - The copy of a file that doesn't end in .txt is named by adding .corrected.txt.
 - Saving asks first if the copy's file holds anything that this job didn't save.
 - Progress that's damaged, or is for a text that has since changed, is refused and left alone.
+- A run is refused if its .lock or .progress file would be the scanned file, even by a link.
 - Only one run can work on a copy at a time. It holds a .lock file beside the copy.
 - The sample keeps no progress. Its copy is sample.corrected.txt, in the working folder.
 - The exit code is 1 if the program can't start or can't save the progress at the end, and 130 after

@@ -4,4 +4,4 @@ stet 55 sha384:26ddffcae810c9e652173bd82c143449b901fbec22662ef3d37be99e9c436ea6b
 limits src/main.stet
   // The copy goes beside the text, wherever that is, and no narrower line can say so.
   may edit anything
-  only src/job may use files except files.read
+  only src/original may use files except files.read

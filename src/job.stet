@@ -1,55 +1,58 @@
 // The files of one proofreading job: the corrected copy, and the progress that's saved beside it.
 import io
+import ./original { IsTheOriginal, Original }
 import ./progress { Progress, digest }
 import ./review { Review }
 import ./scan { Scan }
 
 pub type Job {
-  // This is none for the built-in sample, which always starts afresh.
-  source: Path?,
+  original: Original,
   text_digest: Text,
   pub readonly copy_path: Path,
   // The digest of the copy that this job last saved.
   copy_digest: Text? = none,
 }
 
-pub type SaveError = is_the_source | has_other_contents
+pub data HasOtherContents {}
 
 pub type LockError = busy | unwritable(io.Error)
 
 // Keeps other runs off the job that has this copy, since two would save over each other's progress.
-pub fn while_locked<T: Owned, E>(copy_path: Path, work: fn() -> T fails E) -> T
-    fails E | LockError {
+pub fn while_locked<T: Owned, E>(original: Original, copy_path: Path, work: fn() -> T fails E) -> T
+    fails E | LockError | IsTheOriginal {
   path: Path = "{copy_path}.lock"
-  _lock = io.lock(path, 0s) catch e {
+  _lock = original.lock_other(path) catch io.Error(e) {
     fail if e.reason is :busy { LockError.busy } else { LockError.unwritable(e) }
   }
 
   outcome = work() catch e {
-    remove_lock(path)
+    remove_lock(original, path)
     fail e
   }
 
-  remove_lock(path)
+  remove_lock(original, path)
   outcome
 }
 
 // A file that has anything in it isn't ours. One that's left behind doesn't stop the next run.
-fn remove_lock(path: Path) {
+fn remove_lock(original: Original, path: Path) {
   {
-    if io.stat(path)?.size == 0 { io.remove(path, durable: false) }
+    if io.stat(path)?.size == 0 { original.remove_other(path) }
   } catch _ {}
 }
 
-pub fn Job.new(source: Path?, text: [u8], copy_path: Path) -> Job {
-  Job { source, text_digest: digest(text), copy_path }
+// Refuses a job whose progress could never be saved, since the original is in its place.
+pub fn Job.new(original: Original, text: [u8], copy_path: Path) -> Job {
+  job = Job { original, text_digest: digest(text), copy_path }
+  original.spare(job.progress_path())
+  job
 }
 
 pub fn Job.progress_path(self) -> Path { "{@copy_path}.progress" }
 
-// Returns none if there's nothing to resume.
+// Returns none if there's nothing to resume. The built-in sample always starts afresh.
 pub fn Job.load_progress(edit self, scan: Scan) -> Progress? {
-  if @source is none { return none }
+  if @original.path is none { return none }
 
   saved = progress.decode(try read_if_there(@progress_path()), scan, @text_digest)
   @copy_digest = saved.copy_digest
@@ -57,10 +60,10 @@ pub fn Job.load_progress(edit self, scan: Scan) -> Progress? {
 }
 
 pub fn Job.save_progress(self, review: Review, cursor: Size) {
-  if @source is none { return }
+  if @original.path is none { return }
 
   current = Progress { decisions: review.decisions, cursor, copy_digest: @copy_digest }
-  io.save(@progress_path(), current.encode(review.scan.value, @text_digest))
+  @original.save_other(@progress_path(), current.encode(review.scan.value, @text_digest))
 }
 
 // Returns whether the review has fixes that the last saved copy lacks, or the other way round.
@@ -71,23 +74,15 @@ pub fn Job.is_copy_behind(self, review: Review) -> Bool {
 // Saves the corrected copy. Unless `overwrites` is true, it only replaces what this job saved
 // itself, since the reader may have gone on working on the copy in an editor.
 pub fn Job.save_copy(edit self, corrected: [u8], overwrites: Bool) {
-  claim before io.save(path, contents, _) {
-    path == old @copy_path
-      and contents == corrected
-      and if (old @source) is some(source) { io.is_same_file(source, path) returned false }
-  }
+  claim before io.save(path, contents, _) { path == old @copy_path and contents == corrected }
 
-  if @source is some(source) and io.is_same_file(source, @copy_path) {
-    fail SaveError.is_the_source
-  }
-
+  // There's no use in asking about a file that can't be replaced.
+  @original.spare(@copy_path)
   if not overwrites and read_if_there(@copy_path) is some(existing) {
-    if existing != corrected and digest(existing) != @copy_digest {
-      fail SaveError.has_other_contents
-    }
+    if existing != corrected and digest(existing) != @copy_digest { fail HasOtherContents {} }
   }
 
-  io.save(@copy_path, corrected)
+  @original.save_other(@copy_path, corrected)
   @copy_digest = digest(corrected)
 }
 

@@ -8,6 +8,7 @@ import terminal
 import extra/term_ui as ui
 import ./app { App, SaveRequest }
 import ./job { Job }
+import ./original { IsTheOriginal, Original }
 import ./progress
 import ./review { Review }
 import ./scan { Scan }
@@ -22,6 +23,18 @@ data Options {
 
 Options is cli.Cli {
   file as "FILE", out as "-o --out COPY", words as "-w --words LIST"
+}
+
+// Only an Original changes the disk, and every Original spares the file on the command line.
+claim never uses files except [
+  files.read,
+  Original.save_other,
+  Original.lock_other,
+  Original.remove_other,
+]
+
+claim before Original.new(path) {
+  any cli.read<Options>(_, _, _, _, _) returned options { identical(path, options.file?.path()) }
 }
 
 const sample: [u8] = embed "../texts/sample.txt"
@@ -49,7 +62,7 @@ fn copy_path(options: Options) -> Path {
 
 fn open(options: Options, take text: List<u8>) -> State {
   title: Text = options.file?.text() else "sample"
-  var job = Job.new(options.file?.path(), text, copy_path(options))
+  var job = Job.new(Original(options.file?.path()), text, copy_path(options))
   scan = Scan.new(text)
   if scan.words.is_empty() { fail Failure { message: "there are no words in {title}" } }
 
@@ -84,8 +97,8 @@ fn save_copy(edit state: State, request: SaveRequest) {
   app.mode = :reading
   state.job.save_copy(app.review.corrected(), request.overwrites) catch e {
     match e {
-      job.SaveError(:has_other_contents) => app.mode = :confirming_overwrite(request)
-      job.SaveError(:is_the_source) => app.notice = "Not saved: that would replace the original."
+      job.HasOtherContents(_) => app.mode = :confirming_overwrite(request)
+      IsTheOriginal(_) => app.notice = "Not saved: that would replace the original."
       io.Error(reason) => app.notice = "Not saved: {reason}"
     }
 
@@ -138,8 +151,13 @@ fn proofread(options: Options, take text: List<u8>) -> ui.Ending {
 fn run(options: Options) -> ui.Ending {
   source = options.file else return proofread(options, copy sample)
   text = io.read(source.path())
+  scanned = Original(source.path())
 
-  job.while_locked(copy_path(options), () => proofread(options, text)) catch job.LockError(e) {
+  job.while_locked(
+    scanned,
+    copy_path(options),
+    () => proofread(options, text),
+  ) catch job.LockError(e) {
     fail Failure {
       message: match e {
         :busy => "{source} is already being proofread"
@@ -154,6 +172,7 @@ fn main() -> u8 {
   ending = run(options) catch e {
     return match e {
       Failure(failure) => io.report(1, "proofread: {failure.message}")
+      IsTheOriginal(clash) => io.report(1, "proofread: {clash}, so choose another --out")
       io.Error(reason) => io.report(1, "proofread: can't read {reason}")
     }
   }

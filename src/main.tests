@@ -1,8 +1,9 @@
 // These tests run the real main on a simulated machine.
+import file_details
 import extra/tui
 import server/scenarios {
   HostProcess, becomes_true, run_command, start_command, write_file, power_loss, read_file,
-  read_file_bytes, set_disk_fault,
+  read_file_bytes, set_disk_fault, main_host,
 }
 
 const town = "The rnill stood by the river.\r\nMr. Thackray  built the rnill in tirne.\r\n"
@@ -43,6 +44,12 @@ fn quit(process: HostProcess, keys: Str) {
 fn expect_refusal(arguments: Str, message: Str) {
   result = run_command(arguments, has_terminal: false)
   expect result.exit_code == 1 and result.stderr.contains(message)
+}
+
+fn link_to_town(name: Str) {
+  main_host().edit_disk((edit disk) => with Fs, Disk, FileInfo, FileControl = edit disk {
+    file_details.make_symlink("town.txt", "./{name}") catch e { panic("no link: {e}") }
+  })
 }
 
 test "it opens the file that's named, or else the sample" with scenarios {
@@ -126,6 +133,36 @@ test "a copy that someone else has changed is only replaced when the reader says
 test "the original is never the copy, whatever it's called" with scenarios {
   on_machine(() => {
     press(start("town.txt --out ./town.txt"), type_mill + "s", "that would replace the original")
+    expect read_file("town.txt") == town
+  })
+}
+
+test "the original is never the lock or the progress, even if it's empty" with scenarios {
+  (name, text) = (each("copy.lock", "copy.progress"), each(town, ""))
+  on_machine(() => {
+    write_file(name, text)
+    expect_refusal("{name} --out copy", "is the original, so choose another --out")
+    expect read_file(name) == text
+  })
+}
+
+test "a link that appears in place of the progress doesn't lead a save to the original"
+    with scenarios {
+  on_machine(() => {
+    process = start("town.txt --out copy")
+    link_to_town("copy.progress")
+    press(process, "k", "isn't being saved: \"copy.progress\" is the original")
+    process.type_text("q")
+    expect process.wait_for_exit(5s) == 1 and read_file("town.txt") == town
+  })
+}
+
+test "a link to the original is refused as the copy, the lock or the progress" with scenarios {
+  on_machine(() => {
+    for name in ["a", "b.lock", "c.progress"] { link_to_town(name) }
+    press(start("town.txt --out a"), type_mill + "s", "that would replace the original")
+    expect_refusal("town.txt --out b", "is the original")
+    expect_refusal("town.txt --out c", "is the original")
     expect read_file("town.txt") == town
   })
 }
