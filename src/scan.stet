@@ -30,11 +30,44 @@ pub type Scan {
   pub readonly passages: List<Span>,
   line_starts: List<Size>,
 }
+  // Each word's spans hold its spelling, the words are in order, and none overlaps another.
+  claim every word in @words { is_spelled_at(@bytes, @spellings, word) }
+  claim are_in_order(@words)
+  claim every spelling in @spellings { spelling.key == written.key_of(spelling.text) }
+
+spec fn is_spelled_at(bytes: [u8], spellings: [Spelling], word: Word) -> Bool {
+  spelling = spellings.get(word.spelling) else return false
+  head = word.head
+  head.start < head.end <= bytes.size and match word.tail {
+    none => spelling.break_at is none and spelling.text.bytes == bytes[head.start..head.end]
+    some(tail) => head.end < tail.start < tail.end <= bytes.size
+      and spelling.break_at is some(break_at)
+      and break_at == head.end - head.start
+      and spelling.text.bytes == bytes[head.start..head.end] + bytes[tail.start..tail.end]
+  }
+}
+
+spec fn are_in_order(words: [Word]) -> Bool {
+  every later in 0..words.size {
+    every earlier in 0..later { end_of(words[earlier]) <= words[later].head.start }
+  }
+}
+
+spec fn end_of(word: Word) -> Int { (word.tail else word.head).end }
 
 pub fn Scan.new(take bytes: List<u8>) -> Scan {
+  claim result.bytes == old bytes
+
   var words = List<Word>(), spellings = List<Spelling>(), indexes = Map<(Text, Size?), Size>()
   var at: Size = 0
   while next_span(bytes, at) is some(head) {
+    invariant every word in words { is_spelled_at(bytes, spellings, word) and end_of(word) <= at }
+    invariant are_in_order(words)
+    invariant every each in spellings { each.key == written.key_of(each.text) }
+    invariant every found, index in indexes {
+      index < spellings.size and found == (spellings[index].text, spellings[index].break_at)
+    }
+
     tail = continuation(bytes, head)
     var text: Text = text_in(bytes, head), break_at: Size? = none
     if tail is some(span) { (break_at, text) = (text.size, text + text_in(bytes, span)) }
@@ -80,6 +113,8 @@ fn has_word_char(bytes: [u8], at: Int) -> Bool {
 
 // Returns the first word that starts at `from` or later.
 fn next_span(bytes: [u8], from: Size) -> Span? {
+  claim if result is some(span) { from <= span.start < span.end <= bytes.size }
+
   var start = from
   while start < bytes.size and not has_word_char(bytes, start) { start += 1 }
   if start >= bytes.size { return none }
@@ -97,6 +132,8 @@ fn next_span(bytes: [u8], from: Size) -> Span? {
 // Returns the rest of a word that's hyphenated at the end of its line. "1861-" and "65" aren't one
 // word, and nor are "Anglo-" and "Saxon".
 fn continuation(bytes: [u8], head: Span) -> Span? {
+  claim if result is some(tail) { head.end < tail.start < tail.end <= bytes.size }
+
   (mark, size) = try bytes.decode_char(head.end)
   if mark is not '-' | '\u{2010}' | '\u{ad}' | '¬' { return none }
 
