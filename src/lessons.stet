@@ -53,17 +53,37 @@ pub spec fn honors_keeps(lessons: Lessons, scan: Scan, decisions: [Decision]) ->
   }
 }
 
+// Returns the text of the latest decision that fixed this word.
+pub spec fn last_fix(decisions: [Decision], word: Size) -> Correction? {
+  last = decisions.last() else return none
+  if last is :fix(words, text) and words.has(word) { return text }
+  last_fix(decisions[..decisions.size - 1], word)
+}
+
+// Returns what the reader wants in this word's place, or none if it's to stay as it was scanned.
+pub spec fn chosen_for(scan: Scan, decisions: [Decision], word: Size) -> Correction? {
+  text = try last_fix(decisions, word)
+  place = try scan.words.get(word)
+  if text == scan.spellings[place.spelling].text { none } else { text }
+}
+
+pub spec fn honors_fixes(lessons: Lessons, scan: Scan, decisions: [Decision]) -> Bool {
+  every word: Size { lessons.fixes.get(word) == chosen_for(scan, decisions, word) }
+}
+
 pub fn learn(scan: Scan, decisions: [Decision]) -> Lessons {
+  claim honors_fixes(result, scan, decisions)
   claim honors_keeps(result, scan, decisions)
   claim if decisions.all(decision => decision is :keep(_)) { result.fixes.is_empty() }
 
   var lessons = Lessons {}
   for done, decision in decisions {
     invariant honors_keeps(lessons, scan, decisions[..done])
+    invariant every word: Size { lessons.fixes.get(word) == last_fix(decisions[..done], word) }
 
     match decision {
       :keep(word) => lessons.approve(scan.spelling_of(word))
-      :fix(words, text) => for word in words { lessons.fixes[word] = text }
+      :fix(words, text) => lessons.fix(words, text)
     }
   }
 
@@ -90,6 +110,14 @@ pub fn Lessons.approves(self, spelling: Spelling) -> Bool {
 fn Lessons.approve(edit self, kept: Spelling) {
   @approved.add(approval_of(kept))
   @vouch_for(kept)
+}
+
+fn Lessons.fix(edit self, words: [Size], text: Correction) {
+  claim every word: Size {
+    @fixes.get(word) == if words.has(word) { some(text) } else { (old @fixes).get(word) }
+  }
+
+  for word in words { @fixes[word] = text }
 }
 
 // Of "Dam" and "dam", the second is the usual form.

@@ -1,6 +1,6 @@
 // A text that's being proofread: the reader's decisions, and which words are still in doubt.
 import ./doubt { Doubt, doubt_about }
-import ./lessons { Decision, Lessons, learn, honors_keeps }
+import ./lessons { Decision, Lessons, learn, chosen_for, honors_fixes, honors_keeps }
 import ./lexicon { Lexicon }
 import ./pieces { Piece, pieces_of }
 import ./scan { Scan }
@@ -20,6 +20,7 @@ pub type Review {
 }
   // Nothing has been learned from anything but the decisions that stand.
   claim identical(@lessons, learn(@scan.value, @decisions))
+  claim honors_fixes(@lessons, @scan.value, @decisions)
   claim honors_keeps(@lessons, @scan.value, @decisions)
   claim if @decisions.all(decision => decision is :keep(_)) { @lessons.fixes.is_empty() }
   claim @doubts == doubts_after(@scan.value, @lexicon.value, @lessons)
@@ -75,6 +76,8 @@ pub fn Review.is_fixed(self, word: Size) -> Bool { @lessons.fixes.has(word) }
 
 // Returns the word with this index as it now reads.
 pub fn Review.text_of(self, word: Size) -> Str {
+  claim result == (chosen_for(@scan.value, @decisions, word) else @scan.text_of(word))
+
   if @lessons.fixes.get(word) is some(text) { text } else { @scan.text_of(word) }
 }
 
