@@ -5,6 +5,11 @@ import ./scan { Scan, Span }
 
 pub data Piece { span: Span, text: Text }
 
+// Whether these are the text's two parts, with or without the hyphen that stands between them.
+pub spec fn read_across_lines(first: [u8], second: [u8], text: [u8]) -> Bool {
+  first + second == text or first + ['-'] + second == text
+}
+
 // Returns the one or two pieces of the word with this index, if it reads `text`.
 pub fn pieces_of(scan: Scan, word: Size, text: Str) -> List<Piece> {
   (place, spelling) = (scan.words[word], scan.spelling_of(word))
@@ -18,6 +23,8 @@ pub fn pieces_of(scan: Scan, word: Size, text: Str) -> List<Piece> {
 // Cuts a correction where the scanned word was cut, leaving something on each line if it can. A
 // hyphen that the reader typed at that place is the one that's already there.
 fn share_out(scanned: Str, break_at: Size, correction: Str) -> (Str, Str) {
+  claim read_across_lines(result.0, result.1, correction)
+
   var passed = 0, cut = 0
   for step in align(scanned, correction) {
     if passed >= break_at { break }
@@ -29,7 +36,12 @@ fn share_out(scanned: Str, break_at: Size, correction: Str) -> (Str, Str) {
     cut = cut.clamp(chars[0].utf8_size(), correction.size - chars[chars.size - 1].utf8_size())
   }
 
-  (correction[..cut].trim_suffix("-"), correction[cut..].trim_prefix("-"))
+  (first, second) = (correction[..cut], correction[cut..])
+  if first.strip_suffix("-") is some(rest) {
+    (rest, second)
+  } else {
+    (first, second.trim_prefix("-"))
+  }
 }
 
 test "the break stays between the same letters" {
@@ -37,6 +49,10 @@ test "the break stays between the same letters" {
   expect share_out("cornrnon", 4, "common") == ("com", "mon")
   expect share_out("wellknovvn", 4, "well-known") == ("well", "known")
   expect share_out("farrn", 4, "farm") == ("far", "m") and share_out("xxyy", 2, "") == ("", "")
+}
+
+test "the hyphen at the line's end stands for only one that was typed" {
+  expect share_out("millaxthe", 5, "mill--the") == ("mill", "-the")
 }
 
 test "no letter of a correction is lost" (head: Text, tail: Text, correction: Text) {
