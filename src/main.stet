@@ -93,6 +93,10 @@ fn autosave(edit state: State) {
 }
 
 fn save_copy(edit state: State, request: SaveRequest) {
+  claim before Job.save_copy(_, contents, overwrites) {
+    contents == (old state.app.review).corrected() and overwrites == request.overwrites
+  }
+
   edit app = state.app
   app.mode = :reading
   state.job.save_copy(app.review.corrected(), request.overwrites) catch e {

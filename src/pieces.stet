@@ -1,13 +1,56 @@
 // Where a word's text goes on the page. A hyphenated word keeps its hyphen and its line break when
 // it's fixed, so the correction has to be shared out between the two lines.
 import ./confusion { align }
-import ./scan { Scan, Span }
+import ./scan { Scan, Span, Word }
+import ./splice { Edit }
 
 pub data Piece { span: Span, text: Text }
 
 // Whether these are the text's two parts, with or without the hyphen that stands between them.
-pub spec fn read_across_lines(first: [u8], second: [u8], text: [u8]) -> Bool {
+spec fn read_across_lines(first: [u8], second: [u8], text: [u8]) -> Bool {
   first + second == text or first + ['-'] + second == text
+}
+
+// Whether this edit replaces the word, or its part on one line, and nothing else.
+pub spec fn replaces_part_of(change: Edit, word: Word) -> Bool {
+  covers(change, word.head) or (word.tail is some(tail) and covers(change, tail))
+}
+
+// Whether the word reads `text` once these edits are made.
+pub spec fn make_it_read(edits: [Edit], word: Word, text: [u8]) -> Bool {
+  match word.tail {
+    none => any whole in edits { covers(whole, word.head) and whole.text == text }
+    some(tail) => any first in edits {
+      covers(first, word.head) and any second in edits {
+        covers(second, tail) and read_across_lines(first.text, second.text, text)
+      }
+    }
+  }
+}
+
+// Whether no byte is replaced twice.
+pub spec fn are_apart(edits: [Edit]) -> Bool {
+  every i, one in edits {
+    one.start < one.end
+      and every j, other in edits { i == j or one.end <= other.start or other.end <= one.start }
+  }
+}
+
+spec fn covers(change: Edit, span: Span) -> Bool {
+  change.start == span.start and change.end == span.end
+}
+
+// Returns the edits that make the word with this index read `text`.
+pub fn edits_of(scan: Scan, word: Size, text: Str) -> List<Edit> {
+  claim make_it_read(result, scan.words[word], text)
+  claim are_apart(result)
+  claim every change in result { replaces_part_of(change, scan.words[word]) }
+
+  pieces_of(scan, word, text).map(piece => Edit {
+    start: piece.span.start,
+    end: piece.span.end,
+    text: copy piece.text.bytes,
+  })
 }
 
 // Returns the one or two pieces of the word with this index, if it reads `text`.

@@ -2,7 +2,7 @@
 import ./doubt { Doubt, doubt_about }
 import ./lessons { Decision, Lessons, learn, chosen_for, honors_fixes, honors_keeps }
 import ./lexicon { Lexicon }
-import ./pieces { Piece, pieces_of }
+import ./pieces { Piece, are_apart, edits_of, make_it_read, pieces_of, replaces_part_of }
 import ./scan { Scan }
 import ./splice { Edit, splice }
 import ./suggest { Suggestion, suggestions_for }
@@ -142,15 +142,47 @@ pub fn Review.find_flagged(
 
 // Returns the whole text with the reader's fixes in it.
 pub fn Review.corrected(self) -> List<u8> {
+  claim result == splice(@scan.bytes, @edits())
   claim splice.line_breaks(result) == splice.line_breaks(@scan.bytes)
   claim if @decisions.all(decision => decision is :keep(_)) { result == @scan.bytes }
 
-  pieces = @lessons.fixes.keys().flat_map(word => @pieces_of(word))
-  edits = pieces.map(piece => Edit {
-    start: piece.span.start,
-    end: piece.span.end,
-    text: copy piece.text.bytes,
-  })
+  splice(@scan.bytes, @edits())
+}
 
-  splice(@scan.bytes, edits.sorted_by(each => each.start))
+// Returns what has to be replaced in the scanned text, in order.
+fn Review.edits(self) -> List<Edit> {
+  // Nothing is replaced but the words that the reader has fixed.
+  claim every change in result {
+    any word, place in @scan.words {
+      chosen_for(@scan.value, @decisions, word) is not none and replaces_part_of(change, place)
+    }
+  }
+
+  // Each of those then reads as the reader chose.
+  claim every word, place in @scan.words {
+    if chosen_for(@scan.value, @decisions, word) is some(text) { make_it_read(result, place, text) }
+  }
+
+  claim every i in 1..result.size { result[i - 1].end <= result[i].start }
+
+  var edits = List<Edit>()
+  for word, text in @lessons.fixes {
+    invariant are_apart(edits)
+    invariant every change in edits {
+      any index, place in @scan.words {
+        @lessons.fixes.has(index) and not _rest.has(index) and replaces_part_of(change, place)
+      }
+    }
+
+    invariant every index, place in @scan.words {
+      if @lessons.fixes.get(index) is some(fix) and not _rest.has(index) {
+        make_it_read(edits, place, fix)
+      }
+    }
+
+    edits.append(edits_of(@scan.value, word, text))
+  }
+
+  edits.sort_by(each => each.start)
+  edits
 }
