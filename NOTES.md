@@ -26,6 +26,7 @@ Suspicion
 - A word that a fix put into the text counts as listed.
 - Keeping or listing a word covers its other capitals and its possessive. But the name "Horne"
   doesn't excuse "horne" from looking like "home".
+- "ß" and "ss" are different letters, so keeping "Weiß" doesn't cover "WEISS".
 
 Suggestions and learning
 - What the reader chose for the same word before comes first, whatever its capitals were there. The

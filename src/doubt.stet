@@ -21,6 +21,9 @@ pub table Doubt   | is_likely_error: Bool | reason: Str {
 // Returns none if there's no reason to doubt this spelling, which has to be one of the text's.
 pub fn doubt_about(spelling: Spelling, lexicon: Lexicon, lessons: Lessons) -> Doubt? {
   claim if lessons.approves(spelling) { result is none }
+  claim if lessons.vouched.has(spelling.key) and not written.has_capital(spelling.text) {
+    result is none | some(:misreading)
+  }
 
   if lessons.approves(spelling) { return none }
   if written.needs_no_vocabulary(spelling.text) { return none }

@@ -49,6 +49,7 @@ pub spec fn honors_keeps(lessons: Lessons, scan: Scan, decisions: [Decision]) ->
       word < scan.words.size
         and scan.words[word].spelling < scan.spellings.size
         and lessons.approved.has(approval_of(scan.spellings[scan.words[word].spelling]))
+        and lessons.vouched.has(scan.spellings[scan.words[word].spelling].key)
     }
   }
 }
@@ -129,6 +130,7 @@ fn Lessons.vouch_for(edit self, word: Spelling) {
 
 fn Lessons.study(edit self, seen: Spelling, meant: Str, times: Size) {
   claim identical(@approved, old @approved) and identical(@fixes, old @fixes)
+  claim every key, _ in old @vouched { @vouched.has(key) }
 
   for word in Scan.new(copy meant.bytes).spellings { @vouch_for(word) }
 

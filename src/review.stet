@@ -6,6 +6,7 @@ import ./pieces { Piece, are_apart, edits_of, make_it_read, pieces_of, replaces_
 import ./scan { Scan }
 import ./splice { Edit, splice }
 import ./suggest { Suggestion, suggestions_for }
+import ./written { has_capital, key_of }
 
 pub type Direction = forward | backward
 
@@ -87,9 +88,15 @@ pub fn Review.pieces_of(self, word: Size) -> List<Piece> {
 
 // Returns why the word with this index is flagged, or none if it isn't.
 pub fn Review.doubt_at(self, word: Size) -> Doubt? {
-  // Once a word has been kept, it isn't flagged anywhere that it's spelled the same.
+  // Once a word has been kept, it isn't flagged anywhere, in any capitals, with or without a
+  // possessive. Only where a name has no capital can it still be taken for a misreading.
   claim every decision in @decisions {
-    if decision is :keep(kept) and @scan.is_spelled_alike(kept, word) { result is none }
+    if decision is :keep(kept) and key_of(@scan.text_of(kept)) == key_of(@scan.text_of(word)) {
+      result is none
+        or (result == :misreading
+          and has_capital(@scan.text_of(kept))
+          and not has_capital(@scan.text_of(word)))
+    }
   }
 
   if @is_fixed(word) { none } else { @doubts[@scan.words[word].spelling] }
@@ -129,6 +136,8 @@ pub fn Review.find_flagged(
   direction: Direction,
   only_likely_errors: Bool = false,
 ) -> Size? {
+  claim if result is some(word) { word < @scan.words.size and @doubt_at(word) is not none }
+
   count = @scan.words.size
   for distance in 1..=count {
     word = (if direction is :forward { from + distance } else { from - distance }).floor_mod(count)

@@ -19,6 +19,19 @@ test "a surname that's kept stops being flagged, however it's written" {
   expect review.flagged() == ["Pruitt"] and review.flagged_count() == 1
 }
 
+test "a kept word is no longer flagged in other capitals, as a possessive or across lines" {
+  forms = each(
+    ["Pruitt", "PRUITT", "pruitt", "PruITT", "Pru-\nitt", "PRU-\r\n ITT"],
+    ["O'Héa", "O’HÉA", "o'he\u{301}a"],
+    ["Ζηκος", "ΖΗΚΟΣ", "ζηκος"],
+  )
+  endings = ["", "'s", "’S"]
+  var review = review_of("{each(forms)}{each(endings)} Wetherby {each(forms)}{each(endings)}")
+  expect review.flagged().size == 3
+  review.decide(:keep(0))
+  expect review.flagged() == ["Wetherby"] and review.flagged_count() == 1
+}
+
 test "undo takes back one decision at a time, the last first" {
   var review = review_of("Pruitt met Wetherby")
   review.decide(:keep(0))

@@ -92,10 +92,6 @@ pub fn Scan.spelling_of(self, word: Size) -> read Spelling { @spellings[@words[w
 // Returns the word with this index, as it was scanned.
 pub fn Scan.text_of(self, word: Size) -> Str { @spelling_of(word).text }
 
-pub spec fn Scan.is_spelled_alike(self, first: Size, second: Size) -> Bool {
-  first < @words.size and second < @words.size and @words[first].spelling == @words[second].spelling
-}
-
 // Returns the number of the line that holds this byte, counting from 1.
 pub fn Scan.line_number(self, at: Size) -> Size {
   @line_starts.partition_point(start => start <= at)

@@ -6,8 +6,19 @@ pub fn is_speck(char: Char) -> Bool { char is '|' | '!' | '^' | '~' }
 
 pub fn is_apostrophe(char: Char) -> Bool { char is '\'' | '’' }
 
+spec fn is_possessive(ending: [u8]) -> Bool {
+  ending == "'s" or ending == "’s" or ending == "'S" or ending == "’S"
+}
+
+spec fn has_possessive(word: [u8]) -> Bool {
+  word.ends_with("'s") or word.ends_with("’s") or word.ends_with("'S") or word.ends_with("’S")
+}
+
 // Splits "Pruitt's" into "Pruitt" and "'s". The second part is empty for most words.
 pub fn split_possessive(word: Str) -> (Str, Str) {
+  claim word == result.0 + result.1
+  claim if has_possessive(word) { is_possessive(result.1) } else { result.1.is_empty() }
+
   for ending in ["'s", "’s", "'S", "’S"] {
     if word.strip_suffix(ending) is some(stem) { return (stem, word[stem.size..]) }
   }
@@ -20,6 +31,13 @@ pub fn fold(text: Str) -> Text { unicode.nfc(unicode.lower(text)).replace("’",
 
 // Returns what a word is looked up by. "Pruitt", "PRUITT" and "Pruitt’s" all have the same key.
 pub fn key_of(word: Str) -> Text { fold(split_possessive(word).0) }
+
+// Two spellings that differ only in their capitals or a possessive are the same word.
+pub proof fn keys_ignore_capitals_and_possessives(one: Str, other: Str) {
+  require unicode.lower(split_possessive(one).0) == unicode.lower(split_possessive(other).0)
+
+  claim key_of(one) == key_of(other)
+}
 
 // Numbers, initials and Roman numerals are right without being in any list.
 pub fn needs_no_vocabulary(word: Str) -> Bool {
@@ -36,6 +54,8 @@ pub fn has_stray_marks(word: Str) -> Bool {
 
 // Returns true for "wiIl" and "THe". It's true for "McKay" too, which only a vocabulary can excuse.
 pub fn has_odd_capitals(word: Str) -> Bool {
+  claim if result { has_capital(word) }
+
   chars = split_possessive(word).0.char_list()
   if not chars.any(unicode.is_lower) { return false }
   for at in 1..chars.size {
