@@ -49,7 +49,8 @@ Capitals
   capital inside it, as in "ofLondon".
 - "McKAY" is taken for a heading's spelling, unless it's listed so. A name that's only known from
   headings has no inner capitals, so it's offered as "Mckay".
-- A suggestion has the scanned word's possessive, as it was scanned.
+- A suggestion has the scanned word's possessive, as it was scanned. A fix that changed the
+  possessive, as from "it's" to "its", is only offered for exactly the same spelling, as it was typed.
 
 Hyphens
 - A word that's hyphenated across two lines is judged and fixed as one, and its hyphen and line break

@@ -37,6 +37,9 @@ pub data Lessons {
   spellings: Map<Text, List<Text>> = Map(),
   // For the key of each word that has been fixed, how many times each repair was made.
   repairs: Map<Text, Map<Repair, Size>> = Map(),
+  // For each exact spelling, how many times it was given each fix that's no repair of its stem, as
+  // "its" isn't of "it's". Those say nothing about the word's other forms.
+  rewordings: Map<Text, Map<Text, Size>> = Map(),
   // How many times the fixes have put each of the scanner's mistakes right.
   confusions: Map<Confusion, Size> = Map(),
   // Those confusions, and the built-in look-alikes.
@@ -139,8 +142,13 @@ fn Lessons.study(edit self, seen: Spelling, meant: Str, times: Size) {
   }
 
   (seen_stem, possessive) = written.split_possessive(seen.text)
-  if meant.strip_suffix(possessive) is some(stem) {
+  meant_stem = meant.strip_suffix(possessive)
+  if meant_stem is some(stem) {
     repair = Repair { seen: seen_stem, meant: stem }
     @repairs.get_or_insert(seen.key, Map()).get_or_insert(repair, 0) += times
+  }
+
+  if not meant.is_empty() and (meant_stem else "").is_empty() {
+    @rewordings.get_or_insert(seen.text, Map()).get_or_insert(meant, 0) += times
   }
 }

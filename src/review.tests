@@ -67,6 +67,12 @@ test "fixing a common word doesn't put it in doubt elsewhere" {
   expect review.flagged().is_empty()
 }
 
+test "dropping a possessive doesn't put the word itself in doubt" {
+  var review = review_of("Pruitt's Pruitt Pruitt Pruitt's")
+  review.decide(:fix([0], "Pruitts"))
+  expect review.flagged().is_empty()
+}
+
 test "the corrected text differs only in the words that were fixed" {
   gaps: List<List<u8>> = [
     [0xef, 0xbb, 0xbf, '\t'],

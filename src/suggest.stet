@@ -31,6 +31,10 @@ pub fn suggestions_for(spelling: Spelling, lexicon: Lexicon, lessons: Lessons) -
     found.push(Suggestion { text: "{text}{possessive}", times_chosen, score: 0 })
   }
 
+  if lessons.rewordings.get(spelling.text) is some(rewordings) {
+    for text, times_chosen in rewordings { found.push(Suggestion { text, times_chosen, score: 0 }) }
+  }
+
   found.sort_by(each => (-each.times_chosen, each.score, each.text[..]))
   var offered = Set<Text>()
   offered.add(spelling.text)

@@ -239,3 +239,9 @@ test "whatever was typed for this very spelling comes first, however it's fixed 
 test "a word that's listed in capitals is still parted from its neighbor" {
   expect suggested("oftannery", word_list: "TANNERY")[0] == "of tannery"
 }
+
+test "a fix that changed the possessive comes first for that very spelling, and for no other" {
+  (scanned, typed) = each(("it's", "its"), ("rniller’s", "miller's"), ("TOWN's", "TOWN'S"))
+  expect suggested("{scanned} {scanned}", fixes: typed).first() == typed
+  expect suggested("rniller's rniller", fixes: "millers")[0] == "miller"
+}
