@@ -1,8 +1,8 @@
 // The state of the interface, and what the reader can do to it. Nothing here knows about the
 // screen or about files.
 import ./lessons { Correction, Decision, Words }
+import ./ranking { Suggestion }
 import ./review { Direction, Review }
-import ./suggest { Suggestion }
 
 pub data SaveRequest { overwrites: Bool = false, then_quits: Bool = false }
 

@@ -3,9 +3,10 @@ import ./doubt { Doubt, doubt_about }
 import ./lessons { Decision, Lessons, learn, chosen_for, honors_fixes, honors_keeps }
 import ./lexicon { Lexicon }
 import ./pieces { Piece, are_apart, edits_of, make_it_read, pieces_of, replaces_part_of }
+import ./ranking { Suggestion }
 import ./scan { Scan }
 import ./splice { Edit, splice }
-import ./suggest { Suggestion, suggestions_for }
+import ./suggest { suggestions_for }
 import ./written { has_capital, key_of }
 
 pub type Direction = forward | backward

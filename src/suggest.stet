@@ -4,18 +4,14 @@ import ./capitals { cased_like }
 import ./confusion { look_alikes, max_compared_chars }
 import ./doubt { doubt_about }
 import ./habits { Suspect }
-import ./lessons { Correction, Lessons }
+import ./lessons { Lessons }
 import ./lexicon { Entry, Lexicon }
+import ./ranking { Suggestion, best_of }
 import ./scan { Spelling }
 import ./written
 
-pub const max_suggestions = 5
-
 // What a candidate loses for being in no vocabulary.
 const guess_penalty = 700
-
-// `times_chosen` is how often the reader has already made this very fix.
-pub data Suggestion { text: Correction, times_chosen: Size = 0, score: Int }
 
 // Returns the best suggestions, the best first. The reader's own fixes of this word come before
 // anything else.
@@ -35,12 +31,7 @@ pub fn suggestions_for(spelling: Spelling, lexicon: Lexicon, lessons: Lessons) -
     for text, times_chosen in rewordings { found.push(Suggestion { text, times_chosen, score: 0 }) }
   }
 
-  found.sort_by(each => (-each.times_chosen, each.score, each.text[..]))
-  var offered = Set<Text>()
-  offered.add(spelling.text)
-  found.retain(each => offered.add(each.text))
-  found.truncate(max_suggestions)
-  found
+  best_of(found, spelling.text)
 }
 
 // Returns what the reader has changed this word to, and how often. Where it was scanned with the

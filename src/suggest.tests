@@ -1,4 +1,4 @@
-import ./lessons { Decision, learn }
+import ./lessons { Correction, Decision, learn }
 import ./scan { Scan }
 
 // Returns the suggestions for the last word of a text, after fixing its first words to these.

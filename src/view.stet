@@ -4,7 +4,7 @@ import extra/tui { Run, Style }
 import ./app { App, SaveRequest }
 import ./confusion { Confusion, confusions_between }
 import ./page
-import ./suggest { Suggestion }
+import ./ranking { Suggestion }
 import ./written { fold }
 
 const side_panel_columns = 18
