@@ -75,7 +75,31 @@ pub spec fn honors_fixes(lessons: Lessons, scan: Scan, decisions: [Decision]) ->
   every word: Size { lessons.fixes.get(word) == chosen_for(scan, decisions, word) }
 }
 
+// Whether it's on record that the reader has changed this very spelling to `meant`.
+pub spec fn remembers(lessons: Lessons, seen: Spelling, meant: [u8]) -> Bool {
+  opaque
+  (stem, possessive) = written.split_possessive(seen.text)
+  is_repair = lessons.repairs.get(seen.key) is some(repairs) and any repair, times in repairs {
+    times > 0
+      and repair.seen == stem
+      and repair.meant.size > 0
+      and repair.meant + possessive == meant
+  }
+
+  is_rewording = lessons.rewordings.get(seen.text) is some(texts)
+    and any text, times in texts { times > 0 and text == meant }
+  is_repair or is_rewording
+}
+
+pub spec fn remembers_fixes(lessons: Lessons, scan: Scan) -> Bool {
+  every word, text in lessons.fixes {
+    word < scan.words.size
+      and (text.is_empty() or remembers(lessons, scan.spellings[scan.words[word].spelling], text))
+  }
+}
+
 pub fn learn(scan: Scan, decisions: [Decision]) -> Lessons {
+  claim remembers_fixes(result, scan)
   claim honors_fixes(result, scan, decisions)
   claim honors_keeps(result, scan, decisions)
   claim if decisions.all(decision => decision is :keep(_)) { result.fixes.is_empty() }
@@ -94,11 +118,7 @@ pub fn learn(scan: Scan, decisions: [Decision]) -> Lessons {
   // A word that was typed back as it was scanned is no longer fixed.
   lessons.fixes.retain((word, text) => text != scan.text_of(word))
 
-  // One fix may have been made in thousands of places, and it only needs studying once.
-  var tally = Map<(Size, Text), Int>()
-  for word, text in lessons.fixes { tally.increment((scan.words[word].spelling, text)) }
-  for (spelling, text), times in tally { lessons.study(scan.spellings[spelling], text, times) }
-  lessons.habits = habits_of(lessons.confusions)
+  lessons.study_fixes(scan)
   lessons
 }
 
@@ -131,9 +151,50 @@ fn Lessons.vouch_for(edit self, word: Spelling) {
   @spellings.get_or_insert(word.key, []).push_unique(stem)
 }
 
+fn Lessons.study_fixes(edit self, scan: Scan) {
+  claim identical(@approved, old @approved) and identical(@fixes, old @fixes)
+  claim every key, _ in old @vouched { @vouched.has(key) }
+  claim remembers_fixes(self, scan)
+
+  // One fix may have been made in thousands of places, and it only needs studying once.
+  var tally = Map<(Size, Text), Int>()
+  for word, text in @fixes {
+    invariant every _, times in tally { times > 0 }
+    invariant every done, fix in @fixes {
+      _rest.has(done) or (done < scan.words.size and tally.has((scan.words[done].spelling, fix)))
+    }
+
+    tally.increment((scan.words[word].spelling, text))
+  }
+
+  for (spelling, text), times in tally {
+    invariant every done, _ in tally {
+      _rest.has(done)
+        or done.1.is_empty()
+        or (done.0 < scan.spellings.size and remembers(self, scan.spellings[done.0], done.1))
+    }
+
+    @study(scan.spellings[spelling], text, times)
+  }
+
+  spec studied = self
+  @habits = habits_of(@confusions)
+  prove every seen: Spelling {
+    every text: Text {
+      if remembers(studied, seen, text) { remembers(self, seen, text) }
+    }
+  }
+}
+
 fn Lessons.study(edit self, seen: Spelling, meant: Str, times: Size) {
   claim identical(@approved, old @approved) and identical(@fixes, old @fixes)
   claim every key, _ in old @vouched { @vouched.has(key) }
+  claim if times > 0 and not meant.is_empty() { remembers(self, seen, meant) }
+  claim every other: Spelling {
+    every text: Text {
+      if remembers(old self, other, text) { remembers(self, other, text) }
+    }
+  }
 
   for word in Scan.new(copy meant.bytes).spellings { @vouch_for(word) }
 

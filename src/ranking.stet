@@ -22,6 +22,14 @@ pub spec fn gives_its_due(list: [Suggestion], due: Suggestion) -> Bool {
     }
 }
 
+// Whether nothing but the reader's own choices come before this text, or crowd it out.
+pub spec fn puts_first(list: [Suggestion], text: [u8]) -> Bool {
+  (list.size == max_suggestions or any each in list { each.text == text })
+    and every at, each in list {
+      each.times_chosen > 0 or any earlier in 0..at { list[earlier].text == text }
+    }
+}
+
 // Returns the best of these, the best first. No text is there twice, and `scanned` isn't there.
 pub fn best_of(found: [Suggestion], scanned: Str) -> List<Suggestion> {
   claim every each in found { each.text == scanned or gives_its_due(result, each) }

@@ -1,9 +1,11 @@
 // A text that's being proofread: the reader's decisions, and which words are still in doubt.
 import ./doubt { Doubt, doubt_about }
-import ./lessons { Decision, Lessons, learn, chosen_for, honors_fixes, honors_keeps }
+import ./lessons {
+  Decision, Lessons, learn, chosen_for, honors_fixes, honors_keeps, remembers_fixes,
+}
 import ./lexicon { Lexicon }
 import ./pieces { Piece, are_apart, edits_of, make_it_read, pieces_of, replaces_part_of }
-import ./ranking { Suggestion }
+import ./ranking { Suggestion, puts_first }
 import ./scan { Scan }
 import ./splice { Edit, splice }
 import ./suggest { suggestions_for }
@@ -23,6 +25,7 @@ pub type Review {
   // Nothing has been learned from anything but the decisions that stand.
   claim identical(@lessons, learn(@scan.value, @decisions))
   claim honors_fixes(@lessons, @scan.value, @decisions)
+  claim remembers_fixes(@lessons, @scan.value)
   claim honors_keeps(@lessons, @scan.value, @decisions)
   claim if @decisions.all(decision => decision is :keep(_)) { @lessons.fixes.is_empty() }
   claim @doubts == doubts_after(@scan.value, @lexicon.value, @lessons)
@@ -105,6 +108,16 @@ pub fn Review.doubt_at(self, word: Size) -> Doubt? {
 
 // For a word that has been fixed, these are the other things that it may have been.
 pub fn Review.suggestions_at(self, word: Size) -> List<Suggestion> {
+  // What the reader put in place of the same spelling elsewhere comes first.
+  claim every other in 0..@scan.words.size {
+    if not @is_fixed(word)
+        and @scan.text_of(other) == @scan.text_of(word)
+        and chosen_for(@scan.value, @decisions, other) is some(text)
+        and not text.is_empty() {
+      puts_first(result, text)
+    }
+  }
+
   suggestions_for(@scan.spelling_of(word), @lexicon.value, @lessons)
     .filter(each => each.text != @text_of(word))
 }

@@ -4,9 +4,9 @@ import ./capitals { cased_like }
 import ./confusion { look_alikes, max_compared_chars }
 import ./doubt { doubt_about }
 import ./habits { Suspect }
-import ./lessons { Lessons }
+import ./lessons { Correction, Lessons, remembers }
 import ./lexicon { Entry, Lexicon }
-import ./ranking { Suggestion, best_of }
+import ./ranking { Suggestion, best_of, puts_first }
 import ./scan { Spelling }
 import ./written
 
@@ -16,27 +16,50 @@ const guess_penalty = 700
 // Returns the best suggestions, the best first. The reader's own fixes of this word come before
 // anything else.
 pub fn suggestions_for(spelling: Spelling, lexicon: Lexicon, lessons: Lessons) -> List<Suggestion> {
-  (stem, possessive) = written.split_possessive(spelling.text)
-  var found = List<Suggestion>()
-  for (usual, score) in scored_candidates(spelling.key, lexicon, lessons) {
-    text = cased_like(stem, usual, lexicon, lessons)
-    found.push(Suggestion { text: "{text}{possessive}", score })
+  claim every text: Correction {
+    if remembers(lessons, spelling, text) and text != spelling.text { puts_first(result, text) }
   }
 
-  for text, times_chosen in earlier_choices(stem, spelling.key, lexicon, lessons) {
-    found.push(Suggestion { text: "{text}{possessive}", times_chosen, score: 0 })
-  }
-
-  if lessons.rewordings.get(spelling.text) is some(rewordings) {
-    for text, times_chosen in rewordings { found.push(Suggestion { text, times_chosen, score: 0 }) }
-  }
-
+  found = known_words(spelling, lexicon, lessons) + earlier_fixes(spelling, lexicon, lessons)
   best_of(found, spelling.text)
+}
+
+fn known_words(spelling: Spelling, lexicon: Lexicon, lessons: Lessons) -> List<Suggestion> {
+  claim every each in result { each.times_chosen == 0 }
+
+  (stem, possessive) = written.split_possessive(spelling.text)
+  scored_candidates(spelling.key, lexicon, lessons).map(((usual, score)) => {
+    Suggestion { text: "{cased_like(stem, usual, lexicon, lessons)}{possessive}", score }
+  })
+}
+
+fn earlier_fixes(spelling: Spelling, lexicon: Lexicon, lessons: Lessons) -> List<Suggestion> {
+  claim every text: Text {
+    if remembers(lessons, spelling, text) {
+      any each in result { each.text == text and each.times_chosen > 0 }
+    }
+  }
+
+  (stem, possessive) = written.split_possessive(spelling.text)
+  repairs = earlier_choices(stem, spelling.key, lexicon, lessons).map((text, times_chosen) => {
+    Suggestion { text: "{text}{possessive}", times_chosen, score: 0 }
+  })
+
+  rewordings = lessons.rewordings.get(spelling.text) else return repairs
+  repairs + rewordings.map((text, times_chosen) => Suggestion { text, times_chosen, score: 0 })
 }
 
 // Returns what the reader has changed this word to, and how often. Where it was scanned with the
 // same capitals, the reader's own are kept, and the same fix in other capitals counts toward them.
 fn earlier_choices(stem: Str, key: Str, lexicon: Lexicon, lessons: Lessons) -> Map<Text, Size> {
+  claim if lessons.repairs.get(key) is some(repairs) {
+    every repair, times in repairs {
+      if repair.seen == stem and not repair.meant.is_empty() {
+        result.get(repair.meant) is some(total) and total >= times
+      }
+    }
+  }
+
   var choices = Map<Text, Size>()
   repairs = lessons.repairs.get(key) else return choices
   typed = repairs.entry_list().filter(each => each.key.seen == stem).sorted_by(each => -each.value)
