@@ -98,7 +98,45 @@ pub spec fn remembers_fixes(lessons: Lessons, scan: Scan) -> Bool {
   }
 }
 
+// Whether no other fix of this word is on record, in any of its forms.
+pub spec fn remembers_no_other(lessons: Lessons, seen: Spelling, meant: [u8]) -> Bool {
+  opaque
+  (stem, possessive) = written.split_possessive(seen.text)
+  has_other_repair = lessons.repairs.get(seen.key) is some(repairs)
+    and any repair, _ in repairs { repair.seen != stem or repair.meant + possessive != meant }
+  has_other_rewording = lessons.rewordings.get(seen.text) is some(texts)
+    and any text, _ in texts { text != meant }
+  not has_other_repair and not has_other_rewording
+}
+
+// Whether fixing `fixed` to `text` is about another word than `seen`, or else is the very same fix.
+pub spec fn is_no_rival(fixed: Spelling, text: [u8], seen: Spelling, meant: [u8]) -> Bool {
+  if fixed.text == seen.text { text == meant } else { fixed.key != seen.key }
+}
+
+pub spec fn has_no_rival(
+  fixes: Map<Size, Correction>,
+  scan: Scan,
+  seen: Spelling,
+  meant: [u8],
+) -> Bool {
+  every word, text in fixes {
+    word < scan.words.size
+      and is_no_rival(scan.spellings[scan.words[word].spelling], text, seen, meant)
+  }
+}
+
+// Whether a word's record has nothing but the one way that it was fixed, if there's only one.
+pub spec fn invents_no_fixes(lessons: Lessons, scan: Scan) -> Bool {
+  every seen: Spelling {
+    every meant: Text {
+      if has_no_rival(lessons.fixes, scan, seen, meant) { remembers_no_other(lessons, seen, meant) }
+    }
+  }
+}
+
 pub fn learn(scan: Scan, decisions: [Decision]) -> Lessons {
+  claim invents_no_fixes(result, scan)
   claim remembers_fixes(result, scan)
   claim honors_fixes(result, scan, decisions)
   claim honors_keeps(result, scan, decisions)
@@ -155,11 +193,20 @@ fn Lessons.study_fixes(edit self, scan: Scan) {
   claim identical(@approved, old @approved) and identical(@fixes, old @fixes)
   claim every key, _ in old @vouched { @vouched.has(key) }
   claim remembers_fixes(self, scan)
+  claim if (old @repairs).is_empty() and (old @rewordings).is_empty() {
+    invents_no_fixes(self, scan)
+  }
 
   // One fix may have been made in thousands of places, and it only needs studying once.
   var tally = Map<(Size, Text), Int>()
   for word, text in @fixes {
     invariant every _, times in tally { times > 0 }
+    invariant every counted, _ in tally {
+      any place, fix in @fixes {
+        place < scan.words.size and counted == (scan.words[place].spelling, fix)
+      }
+    }
+
     invariant every done, fix in @fixes {
       _rest.has(done) or (done < scan.words.size and tally.has((scan.words[done].spelling, fix)))
     }
@@ -168,6 +215,10 @@ fn Lessons.study_fixes(edit self, scan: Scan) {
   }
 
   for (spelling, text), times in tally {
+    invariant if (old @repairs).is_empty() and (old @rewordings).is_empty() {
+      invents_no_fixes(self, scan)
+    }
+
     invariant every done, _ in tally {
       _rest.has(done)
         or done.1.is_empty()
@@ -190,6 +241,14 @@ fn Lessons.study(edit self, seen: Spelling, meant: Str, times: Size) {
   claim identical(@approved, old @approved) and identical(@fixes, old @fixes)
   claim every key, _ in old @vouched { @vouched.has(key) }
   claim if times > 0 and not meant.is_empty() { remembers(self, seen, meant) }
+  claim every other: Spelling {
+    every text: Text {
+      if remembers_no_other(old self, other, text) and is_no_rival(seen, meant, other, text) {
+        remembers_no_other(self, other, text)
+      }
+    }
+  }
+
   claim every other: Spelling {
     every text: Text {
       if remembers(old self, other, text) { remembers(self, other, text) }

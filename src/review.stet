@@ -1,7 +1,8 @@
 // A text that's being proofread: the reader's decisions, and which words are still in doubt.
 import ./doubt { Doubt, doubt_about }
 import ./lessons {
-  Decision, Lessons, learn, chosen_for, honors_fixes, honors_keeps, remembers_fixes,
+  Decision, Lessons, learn, chosen_for, honors_fixes, honors_keeps, invents_no_fixes, has_no_rival,
+  remembers_fixes,
 }
 import ./lexicon { Lexicon }
 import ./pieces { Piece, are_apart, edits_of, make_it_read, pieces_of, replaces_part_of }
@@ -26,6 +27,7 @@ pub type Review {
   claim identical(@lessons, learn(@scan.value, @decisions))
   claim honors_fixes(@lessons, @scan.value, @decisions)
   claim remembers_fixes(@lessons, @scan.value)
+  claim invents_no_fixes(@lessons, @scan.value)
   claim honors_keeps(@lessons, @scan.value, @decisions)
   claim if @decisions.all(decision => decision is :keep(_)) { @lessons.fixes.is_empty() }
   claim @doubts == doubts_after(@scan.value, @lexicon.value, @lessons)
@@ -108,13 +110,17 @@ pub fn Review.doubt_at(self, word: Size) -> Doubt? {
 
 // For a word that has been fixed, these are the other things that it may have been.
 pub fn Review.suggestions_at(self, word: Size) -> List<Suggestion> {
-  // What the reader put in place of the same spelling elsewhere comes first.
+  // What the reader put in place of the same spelling elsewhere comes before all that the reader
+  // hasn't chosen. It's the very first, unless the word has been fixed in another way too.
   claim every other in 0..@scan.words.size {
     if not @is_fixed(word)
         and @scan.text_of(other) == @scan.text_of(word)
         and chosen_for(@scan.value, @decisions, other) is some(text)
         and not text.is_empty() {
       puts_first(result, text)
+        and if has_no_rival(@lessons.fixes, @scan.value, @scan.spelling_of(word), text) {
+          result.first()?.text == text
+        }
     }
   }
 

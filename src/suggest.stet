@@ -4,7 +4,7 @@ import ./capitals { cased_like }
 import ./confusion { look_alikes, max_compared_chars }
 import ./doubt { doubt_about }
 import ./habits { Suspect }
-import ./lessons { Correction, Lessons, remembers }
+import ./lessons { Correction, Lessons, remembers, remembers_no_other }
 import ./lexicon { Entry, Lexicon }
 import ./ranking { Suggestion, best_of, puts_first }
 import ./scan { Spelling }
@@ -18,6 +18,12 @@ const guess_penalty = 700
 pub fn suggestions_for(spelling: Spelling, lexicon: Lexicon, lessons: Lessons) -> List<Suggestion> {
   claim every text: Correction {
     if remembers(lessons, spelling, text) and text != spelling.text { puts_first(result, text) }
+  }
+
+  claim every text: Correction {
+    if remembers_no_other(lessons, spelling, text) {
+      every each in result { each.times_chosen == 0 or each.text == text }
+    }
   }
 
   found = known_words(spelling, lexicon, lessons) + earlier_fixes(spelling, lexicon, lessons)
@@ -34,6 +40,12 @@ fn known_words(spelling: Spelling, lexicon: Lexicon, lessons: Lessons) -> List<S
 }
 
 fn earlier_fixes(spelling: Spelling, lexicon: Lexicon, lessons: Lessons) -> List<Suggestion> {
+  claim every text: Text {
+    if remembers_no_other(lessons, spelling, text) {
+      every each in result { each.text == text }
+    }
+  }
+
   claim every text: Text {
     if remembers(lessons, spelling, text) {
       any each in result { each.text == text and each.times_chosen > 0 }
@@ -52,6 +64,11 @@ fn earlier_fixes(spelling: Spelling, lexicon: Lexicon, lessons: Lessons) -> List
 // Returns what the reader has changed this word to, and how often. Where it was scanned with the
 // same capitals, the reader's own are kept, and the same fix in other capitals counts toward them.
 fn earlier_choices(stem: Str, key: Str, lexicon: Lexicon, lessons: Lessons) -> Map<Text, Size> {
+  claim every text, _ in result {
+    lessons.repairs.get(key) is some(repairs)
+      and any repair, _ in repairs { repair.seen != stem or repair.meant == text }
+  }
+
   claim if lessons.repairs.get(key) is some(repairs) {
     every repair, times in repairs {
       if repair.seen == stem and not repair.meant.is_empty() {
