@@ -1,5 +1,7 @@
 // How believable it is that this scanner turned one word into another. A lower cost is more
 // believable, and a mistake gets cheaper each time that the reader fixes it.
+part proofs/habits
+
 import ./confusion { Confusion, look_alikes }
 
 // The cost of one wrong, extra or missing character that's no habit of the scanner's.
@@ -52,11 +54,20 @@ data Site { seen_size: Size, meant: List<Char>, cost: Int }
 // position, from before the first character to after the last.
 // `least_costs` has the least that a candidate pays for having each ASCII character.
 pub type Suspect { seen: List<Char>, sites: List<List<Site>>, least_costs: [Int; 128] }
+  claim @sites.size == @seen.size + 1
+  claim every end, here in @sites {
+    every site in here { site.seen_size <= end and site.cost >= 0 }
+  }
 
 pub fn Suspect.new(word: Str, habits: [Habit]) -> Suspect {
+  claim result.seen == letters(word) and are_sites_of(result.sites, result.seen, habits)
+  claim every here in result.sites { are_least_costs(result.least_costs, result.seen, here) }
+
   seen = word.char_list()
   var sites = List.filled(seen.size + 1, List<Site>())
-  for habit in habits {
+  for done, habit in habits {
+    invariant sites.size == seen.size + 1 and are_sites_of(sites, seen, habits[..done])
+
     part = habit.confusion.seen.char_list()
     site = Site {
       seen_size: part.size,
@@ -64,60 +75,189 @@ pub fn Suspect.new(word: Str, habits: [Habit]) -> Suspect {
       cost: habit_cost(habit.times_fixed),
     }
 
-    for end in 0..=seen.size {
+    for end in 0..seen.size + 1 {
+      invariant sites.size == seen.size + 1
+      invariant every at, here in sites {
+        is_site_list(here, seen[..at], habits[..if at < end { done + 1 } else { done }])
+      }
+
       if seen[..end].last_items(part.size) == part { sites[end].push(site) }
     }
   }
 
+  Suspect { seen, sites, least_costs: least_costs_of(seen, sites.flat_map(each => each)) }
+}
+
+fn least_costs_of(seen: [Char], sites: [Site]) -> [Int; 128] {
+  proved require every site in sites { site.cost >= 0 }
+  claim are_least_costs(result, seen, sites)
+
   var least_costs = [slip_cost; 128]
-  for char in seen {
+  for done, char in seen {
+    invariant are_least_costs(least_costs, seen[..done], [])
+
     if Int(char) < 128 { least_costs[Int(char)] = 0 }
   }
 
-  for site in sites.flat_map(each => each) {
-    for char in site.meant {
+  for done, site in sites {
+    invariant are_least_costs(least_costs, seen, sites[..done])
+
+    for at, char in site.meant {
+      invariant are_least_costs(least_costs, seen, sites[..done])
+      invariant every each in site.meant[..at] {
+        price(least_costs, Int(each)) <= site.cost / site.meant.size
+      }
+
       if Int(char) < 128 {
         least_costs[Int(char)] = min(least_costs[Int(char)], site.cost / site.meant.size)
       }
     }
   }
 
-  Suspect { seen, sites, least_costs }
+  least_costs
 }
 
 // Returns a number that's no more than `cost`, and far quicker to find. It rules out nearly all of
 // a large word list.
 pub fn Suspect.least_cost(self, candidate: Str) -> Int {
+  claim result == candidate.bytes.sum(byte => price(@least_costs, byte))
+
   candidate.bytes.sum(byte => if byte < 128 { @least_costs[byte] } else { 0 })
 }
 
 // Returns the cost of the cheapest way to misread `candidate` as this word.
 pub fn Suspect.cost(self, candidate: Str) -> Int {
+  claim @is_fair_cost(@seen.size, candidate.char_list(), result)
+
   meant = candidate.char_list()
   width = meant.size + 1
 
   // costs[i * width + j] is the cost of misreading meant[..j] as seen[..i].
   var costs = List.filled((@seen.size + 1) * width, 0)
-  for i in 0..=@seen.size {
-    for j in 0..=meant.size {
-      at = i * width + j
-      var best = (i + j) * slip_cost
-      if i > 0 and j > 0 {
-        replaced = costs[at - width - 1] + if @seen[i - 1] == meant[j - 1] { 0 } else { slip_cost }
-        best = min(best, replaced)
-      }
+  for i in 0..@seen.size + 1 {
+    invariant costs.size == (@seen.size + 1) * width
+    invariant @are_fair_costs(costs, meant, i, 0)
 
-      if i > 0 { best = min(best, costs[at - width] + slip_cost) }
-      if j > 0 { best = min(best, costs[at - 1] + slip_cost) }
-      for site in @sites[i] {
-        if meant[..j].last_items(site.meant.size) == site.meant {
-          best = min(best, costs[at - site.seen_size * width - site.meant.size] + site.cost)
-        }
-      }
+    for j in 0..width {
+      invariant costs.size == (@seen.size + 1) * width
+      invariant @are_fair_costs(costs, meant, i, j)
 
-      costs[at] = best
+      costs[i * width + j] = @next_cost(costs, meant, i, j)
     }
   }
 
+  prove @is_fair_cost(@seen.size, meant[..meant.size], cell(costs, width, @seen.size, meant.size))
   costs[costs.size - 1]
+}
+
+// Returns the cost in this row and column, from those before it.
+fn Suspect.next_cost(self, costs: [Int], meant: [Char], i: Size, j: Size) -> Int {
+  proved require i <= @seen.size and j <= meant.size and @are_fair_costs(costs, meant, i, j)
+  claim @is_fair_cost(i, meant[..j], result)
+
+  width = meant.size + 1
+  at = i * width + j
+  var best = (i + j) * slip_cost
+  if i > 0 and j > 0 {
+    prove @is_fair_cost(i - 1, meant[..j - 1], cell(costs, width, i - 1, j - 1))
+    replaced = costs[at - width - 1] + if @seen[i - 1] == meant[j - 1] { 0 } else { slip_cost }
+    best = min(best, replaced)
+  }
+
+  prove if i > 0 {
+    @is_fair_cost(i - 1, meant[..j], cell(costs, width, i - 1, j))
+  }
+
+  if i > 0 { best = min(best, costs[at - width] + slip_cost) }
+  prove if j > 0 {
+    @is_fair_cost(i, meant[..j - 1], cell(costs, width, i, j - 1))
+  }
+
+  if j > 0 { best = min(best, costs[at - 1] + slip_cost) }
+  for done, site in @sites[i] {
+    invariant best >= 0
+    invariant if @seen[..i] == meant[..j] {
+      best == 0
+    } else {
+      best >= look_alike_cost or @may_be_taught(meant[..j])
+    }
+
+    invariant every end in 0..i {
+      every other in @sites[end] {
+        if @is_repaired(i, end, other, meant[..j]) { best <= other.cost }
+      }
+    }
+
+    invariant every other in @sites[i][..done] {
+      if @is_repaired(i, i, other, meant[..j]) { best <= other.cost }
+    }
+
+    if meant[..j].last_items(site.meant.size) == site.meant {
+      prove if site.seen_size + site.meant.size > 0 {
+        @is_fair_cost(
+          i - site.seen_size,
+          meant[..j - site.meant.size],
+          cell(costs, width, i - site.seen_size, j - site.meant.size),
+        )
+      }
+
+      best = min(best, costs[at - site.seen_size * width - site.meant.size] + site.cost)
+    }
+  }
+
+  best
+}
+
+// Whether putting this habit right in one place turns `word` into `candidate`.
+pub spec fn Habit.explains(self, word: Str, candidate: Str) -> Bool {
+  any end in 0..=letters(word).size { @explains_at(word, candidate, end) }
+}
+
+// Whether they differ, and no confusion that the reader has fixed has its sides in the two of them.
+pub spec fn is_untaught(habits: [Habit], word: Str, candidate: Str) -> Bool {
+  letters(word) != letters(candidate) and every habit in habits {
+    habit.times_fixed == 0
+      or not has_part(letters(word), letters(habit.confusion.seen))
+      or not has_part(letters(candidate), letters(habit.confusion.meant))
+  }
+}
+
+pub proof fn a_repair_costs_no_more_than_its_habit(
+  habits: [Habit],
+  habit: Habit,
+  word: Str,
+  candidate: Str,
+) {
+  require habits.has(habit) and habit.explains(word, candidate)
+
+  claim Suspect(word, habits).cost(candidate) <= habit_cost(habit.times_fixed)
+}
+
+pub proof fn the_quick_bound_spares_a_repair(
+  habits: [Habit],
+  habit: Habit,
+  word: Str,
+  candidate: Str,
+) {
+  require habits.has(habit) and habit.explains(word, candidate)
+
+  claim Suspect(word, habits).least_cost(candidate) <= habit_cost(habit.times_fixed)
+
+  suspect = Suspect(word, habits)
+  bytes_cost_as_chars_do(suspect.least_costs, candidate, candidate.char_list())
+  prove every end in 0..=suspect.seen.size {
+    every site in suspect.sites[end] {
+      if suspect.is_repaired(suspect.seen.size, end, site, letters(candidate)) {
+        letters(candidate).sum(char => price(suspect.least_costs, Int(char))) <= site.cost
+      }
+    }
+  } by {
+    a_repair_has_a_low_price(suspect.least_costs, suspect.seen, site, end)
+  }
+}
+
+pub proof fn what_is_untaught_costs_more(habits: [Habit], word: Str, candidate: Str) {
+  require is_untaught(habits, word, candidate)
+
+  claim Suspect(word, habits).cost(candidate) >= habit_cost(0)
 }
