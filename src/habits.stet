@@ -40,8 +40,17 @@ pub fn Habit.repairs_of(self, word: Str) -> List<Text> {
   repairs
 }
 
+// Whether every learned confusion is a habit, and no habit has more or fewer fixes than were made.
+pub spec fn are_habits_of(habits: [Habit], learned: Map<Confusion, Size>) -> Bool {
+  (every confusion, _ in learned {
+    any habit in habits { habit.confusion == confusion }
+  }) and every habit in habits { habit.times_fixed == (learned.get(habit.confusion) else 0) }
+}
+
 // Returns the confusions that the reader has taught, and then the other look-alikes.
 pub fn habits_of(learned: Map<Confusion, Size>) -> List<Habit> {
+  claim are_habits_of(result, learned)
+
   untaught = look_alikes.filter(confusion => not learned.has(confusion))
   learned.map((confusion, times_fixed) => Habit { confusion, times_fixed })
     + untaught.map(confusion => Habit { confusion, times_fixed: 0 })
@@ -53,15 +62,21 @@ data Site { seen_size: Size, meant: List<Char>, cost: Int }
 // One scanned word, ready to be compared with many candidates. `sites` has a list for each
 // position, from before the first character to after the last.
 // `least_costs` has the least that a candidate pays for having each ASCII character.
-pub type Suspect { seen: List<Char>, sites: List<List<Site>>, least_costs: [Int; 128] }
-  claim @sites.size == @seen.size + 1
+pub type Suspect {
+  seen: List<Char>,
+  sites: List<List<Site>>,
+  least_costs: [Int; 128],
+  pub readonly word: ProofOnly<Text>,
+  pub readonly habits: ProofOnly<List<Habit>>,
+}
+  claim @seen == letters(@word) and are_sites_of(@sites, @seen, @habits)
+  claim every here in @sites { are_least_costs(@least_costs, @seen, here) }
   claim every end, here in @sites {
     every site in here { site.seen_size <= end and site.cost >= 0 }
   }
 
 pub fn Suspect.new(word: Str, habits: [Habit]) -> Suspect {
-  claim result.seen == letters(word) and are_sites_of(result.sites, result.seen, habits)
-  claim every here in result.sites { are_least_costs(result.least_costs, result.seen, here) }
+  claim result.word == word and result.habits == habits
 
   seen = word.char_list()
   var sites = List.filled(seen.size + 1, List<Site>())
@@ -85,7 +100,13 @@ pub fn Suspect.new(word: Str, habits: [Habit]) -> Suspect {
     }
   }
 
-  Suspect { seen, sites, least_costs: least_costs_of(seen, sites.flat_map(each => each)) }
+  Suspect {
+    seen,
+    sites,
+    least_costs: least_costs_of(seen, sites.flat_map(each => each)),
+    word: proof_only(word),
+    habits: proof_only(habits),
+  }
 }
 
 fn least_costs_of(seen: [Char], sites: [Site]) -> [Int; 128] {
@@ -120,14 +141,21 @@ fn least_costs_of(seen: [Char], sites: [Site]) -> [Int; 128] {
 // Returns a number that's no more than `cost`, and far quicker to find. It rules out nearly all of
 // a large word list.
 pub fn Suspect.least_cost(self, candidate: Str) -> Int {
-  claim result == candidate.bytes.sum(byte => price(@least_costs, byte))
+  claim every habit in @habits {
+    if habit.explains(@word, candidate) { result <= habit_cost(habit.times_fixed) }
+  }
 
+  proof repairs_have_low_prices(self, candidate, candidate.char_list())
   candidate.bytes.sum(byte => if byte < 128 { @least_costs[byte] } else { 0 })
 }
 
 // Returns the cost of the cheapest way to misread `candidate` as this word.
 pub fn Suspect.cost(self, candidate: Str) -> Int {
-  claim @is_fair_cost(@seen.size, candidate.char_list(), result)
+  claim every habit in @habits {
+    if habit.explains(@word, candidate) { result <= habit_cost(habit.times_fixed) }
+  }
+
+  claim if is_untaught(@habits, @word, candidate) { result >= habit_cost(0) }
 
   meant = candidate.char_list()
   width = meant.size + 1
@@ -210,54 +238,16 @@ fn Suspect.next_cost(self, costs: [Int], meant: [Char], i: Size, j: Size) -> Int
 
 // Whether putting this habit right in one place turns `word` into `candidate`.
 pub spec fn Habit.explains(self, word: Str, candidate: Str) -> Bool {
+  opaque
   any end in 0..=letters(word).size { @explains_at(word, candidate, end) }
 }
 
 // Whether they differ, and no confusion that the reader has fixed has its sides in the two of them.
 pub spec fn is_untaught(habits: [Habit], word: Str, candidate: Str) -> Bool {
+  opaque
   letters(word) != letters(candidate) and every habit in habits {
     habit.times_fixed == 0
       or not has_part(letters(word), letters(habit.confusion.seen))
       or not has_part(letters(candidate), letters(habit.confusion.meant))
   }
-}
-
-pub proof fn a_repair_costs_no_more_than_its_habit(
-  habits: [Habit],
-  habit: Habit,
-  word: Str,
-  candidate: Str,
-) {
-  require habits.has(habit) and habit.explains(word, candidate)
-
-  claim Suspect(word, habits).cost(candidate) <= habit_cost(habit.times_fixed)
-}
-
-pub proof fn the_quick_bound_spares_a_repair(
-  habits: [Habit],
-  habit: Habit,
-  word: Str,
-  candidate: Str,
-) {
-  require habits.has(habit) and habit.explains(word, candidate)
-
-  claim Suspect(word, habits).least_cost(candidate) <= habit_cost(habit.times_fixed)
-
-  suspect = Suspect(word, habits)
-  bytes_cost_as_chars_do(suspect.least_costs, candidate, candidate.char_list())
-  prove every end in 0..=suspect.seen.size {
-    every site in suspect.sites[end] {
-      if suspect.is_repaired(suspect.seen.size, end, site, letters(candidate)) {
-        letters(candidate).sum(char => price(suspect.least_costs, Int(char))) <= site.cost
-      }
-    }
-  } by {
-    a_repair_has_a_low_price(suspect.least_costs, suspect.seen, site, end)
-  }
-}
-
-pub proof fn what_is_untaught_costs_more(habits: [Habit], word: Str, candidate: Str) {
-  require is_untaught(habits, word, candidate)
-
-  claim Suspect(word, habits).cost(candidate) >= habit_cost(0)
 }

@@ -3,7 +3,7 @@
 // Lessons are never updated. They're worked out afresh from the decisions that stand, so a
 // decision that was undone or overruled can't leave anything behind.
 import ./confusion { Confusion, confusions_between }
-import ./habits { Habit, habits_of }
+import ./habits { Habit, are_habits_of, habits_of }
 import ./scan { Scan, Spelling }
 import ./written
 
@@ -136,6 +136,7 @@ pub spec fn invents_no_fixes(lessons: Lessons, scan: Scan) -> Bool {
 }
 
 pub fn learn(scan: Scan, decisions: [Decision]) -> Lessons {
+  claim are_habits_of(result.habits, result.confusions)
   claim invents_no_fixes(result, scan)
   claim remembers_fixes(result, scan)
   claim honors_fixes(result, scan, decisions)
@@ -192,6 +193,7 @@ fn Lessons.vouch_for(edit self, word: Spelling) {
 fn Lessons.study_fixes(edit self, scan: Scan) {
   claim identical(@approved, old @approved) and identical(@fixes, old @fixes)
   claim every key, _ in old @vouched { @vouched.has(key) }
+  claim are_habits_of(@habits, @confusions)
   claim remembers_fixes(self, scan)
   claim if (old @repairs).is_empty() and (old @rewordings).is_empty() {
     invents_no_fixes(self, scan)

@@ -10,7 +10,10 @@ pub data Entry { usual: Text, count: Size = 0, is_listed: Bool = false }
 
 // Both are by the words' keys. `variants` has the spellings that aren't their entry's usual one:
 // those from the lists, and then those from the text, the commonest first.
-pub type Lexicon { entries: Map<Text, Entry> = Map(), variants: Map<Text, List<Text>> = Map() }
+pub type Lexicon {
+  pub readonly entries: Map<Text, Entry> = Map(),
+  variants: Map<Text, List<Text>> = Map(),
+}
 
 // A word list may have any spaces or punctuation between its words.
 pub fn Lexicon.new(scan: Scan, word_lists: [List<u8>]) -> Lexicon {
@@ -56,14 +59,6 @@ pub fn Lexicon.spellings_of(self, key: Str, lessons: Lessons) -> List<Text> {
   if @entries.get(key) is some(entry) { spellings.push(entry.usual) }
   if @variants.get(key) is some(variants) { spellings.extend(variants) }
   spellings
-}
-
-// Visits each key that `look_up` knows, once.
-pub fn Lexicon.each_key(self, lessons: Lessons, visit: fn(Str)) {
-  for key, _ in @entries { visit(key) }
-  for key, _ in lessons.vouched {
-    if not @entries.has(key) { visit(key) }
-  }
 }
 
 // If the lists have both "Mill" and "mill", the usual form is the second.

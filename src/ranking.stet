@@ -4,7 +4,8 @@ import ./lessons { Correction }
 pub const max_suggestions = 5
 
 // `times_chosen` is how often the reader has already made this very fix. A lower score is better.
-pub data Suggestion { text: Correction, times_chosen: Size = 0, score: Int }
+// `key` is what was compared with the scanned word to get that score, and an earlier fix has none.
+pub data Suggestion { text: Correction, times_chosen: Size = 0, score: Int, key: Text? = none }
 
 pub spec fn outranks(one: Suggestion, other: Suggestion) -> Bool {
   one.times_chosen > other.times_chosen

@@ -124,6 +124,11 @@ pub fn Review.suggestions_at(self, word: Size) -> List<Suggestion> {
     }
   }
 
+  // It's the ranked list itself, so that list's claims hold of what the reader sees.
+  claim if not @is_fixed(word) {
+    result == suggestions_for(@scan.spelling_of(word), @lexicon.value, @lessons)
+  }
+
   suggestions_for(@scan.spelling_of(word), @lexicon.value, @lessons)
     .filter(each => each.text != @text_of(word))
 }

@@ -1,17 +1,22 @@
 // Finds what a word may have been, and ranks the possibilities.
+part proofs/suggest
+
 import unicode
 import ./capitals { cased_like }
 import ./confusion { look_alikes, max_compared_chars }
 import ./doubt { doubt_about }
-import ./habits { Suspect }
+import ./habits { Habit, Suspect, habit_cost, is_untaught }
 import ./lessons { Correction, Lessons, remembers, remembers_no_other }
 import ./lexicon { Entry, Lexicon }
-import ./ranking { Suggestion, best_of, puts_first }
+import ./ranking { Suggestion, best_of, max_suggestions, puts_first }
 import ./scan { Spelling }
 import ./written
 
 // What a candidate loses for being in no vocabulary.
 const guess_penalty = 700
+
+// What a word may have been. `usual` is how the word with this key is normally capitalized.
+data Candidate { key: Text, usual: Text, score: Int }
 
 // Returns the best suggestions, the best first. The reader's own fixes of this word come before
 // anything else.
@@ -26,20 +31,83 @@ pub fn suggestions_for(spelling: Spelling, lexicon: Lexicon, lessons: Lessons) -
     }
   }
 
+  // A word that a confusion with three fixes would repair comes before every word that no fix
+  // speaks for, however common that is.
+  claim every habit in lessons.habits {
+    every key: Text {
+      if habit.times_fixed >= 3
+          and is_repair(habit, spelling.key, key)
+          and worthy_entry(key, lexicon, lessons) returns some(entry)
+          and offered_as(entry.usual, spelling, lexicon, lessons) returns text
+          and text != spelling.text {
+        lifts(result, text, spelling.key, lessons.habits)
+      }
+    }
+  }
+
   found = known_words(spelling, lexicon, lessons) + earlier_fixes(spelling, lexicon, lessons)
-  best_of(found, spelling.text)
+  best = best_of(found, spelling.text)
+
+  // This step is what keeps the last claim's proof quick.
+  prove every due in found {
+    if due.text != spelling.text and due.score < best_untaught_score() {
+      lifts(best, due.text, spelling.key, lessons.habits)
+    }
+  }
+
+  best
+}
+
+// Whether this text is in the list, unless that's full, and before each word that no fix speaks
+// for.
+spec fn lifts(list: [Suggestion], text: [u8], scanned: Str, known: [Habit]) -> Bool {
+  opaque
+  (list.size == max_suggestions or any each in list { each.text == text })
+    and every at, rival in list {
+      if rival.key is some(key) and is_untaught(known, scanned, key) {
+        any earlier in 0..at { list[earlier].text == text }
+      }
+    }
+}
+
+// Whether this habit explains a word that's short enough to be compared.
+spec fn is_repair(habit: Habit, scanned: Str, key: Str) -> Bool {
+  scanned.char_count() <= max_compared_chars and habit.explains(scanned, key)
 }
 
 fn known_words(spelling: Spelling, lexicon: Lexicon, lessons: Lessons) -> List<Suggestion> {
-  claim every each in result { each.times_chosen == 0 }
+  claim every each in result {
+    each.times_chosen == 0
+      and each.key is some(key)
+      and is_not_favored(key, each.score, spelling.key, lessons.habits)
+  }
 
-  (stem, possessive) = written.split_possessive(spelling.text)
-  scored_candidates(spelling.key, lexicon, lessons).map(((usual, score)) => {
-    Suggestion { text: "{cased_like(stem, usual, lexicon, lessons)}{possessive}", score }
+  claim every habit in lessons.habits {
+    every key: Text {
+      if habit.times_fixed >= 3
+          and is_repair(habit, spelling.key, key)
+          and worthy_entry(key, lexicon, lessons) returns some(entry)
+          and offered_as(entry.usual, spelling, lexicon, lessons) returns text {
+        any each in result { each.text == text and each.score < best_untaught_score() }
+      }
+    }
+  }
+
+  scored_candidates(spelling.key, lexicon, lessons).map(each => Suggestion {
+    text: offered_as(each.usual, spelling, lexicon, lessons),
+    score: each.score,
+    key: each.key,
   })
 }
 
+// Gives a word the capitals and the possessive of the one that it would replace.
+fn offered_as(word: Str, spelling: Spelling, lexicon: Lexicon, lessons: Lessons) -> Text {
+  (stem, possessive) = written.split_possessive(spelling.text)
+  "{cased_like(stem, word, lexicon, lessons)}{possessive}"
+}
+
 fn earlier_fixes(spelling: Spelling, lexicon: Lexicon, lessons: Lessons) -> List<Suggestion> {
+  claim every each in result { each.key is none }
   claim every text: Text {
     if remembers_no_other(lessons, spelling, text) {
       every each in result { each.text == text }
@@ -121,32 +189,99 @@ fn max_cost(key: Str) -> Int {
   if key.char_count() <= 4 { 1400 } else { 2000 }
 }
 
-// Returns the usual form and the score of each word that could have been misread as `key`.
-fn scored_candidates(key: Str, lexicon: Lexicon, lessons: Lessons) -> List<(Text, Int)> {
+// Returns each word that could have been misread as `key`.
+fn scored_candidates(key: Str, lexicon: Lexicon, lessons: Lessons) -> List<Candidate> {
+  claim every habit in lessons.habits {
+    every repair: Text {
+      if is_repair(habit, key, repair)
+          and worthy_entry(repair, lexicon, lessons) returns some(entry) {
+        any each in result { is_scored_by(habit, entry, each) }
+      }
+    }
+  }
+
+  claim every each in result { is_not_favored(each.key, each.score, key, lessons.habits) }
+
   if key.char_count() > max_compared_chars { return [] }
 
   suspect = Suspect(key, lessons.habits)
-  limit = max_cost(key)
-  var scored = List<(Text, Int)>()
-  lexicon.each_key(lessons, candidate => {
-    if suspect.least_cost(candidate) > limit { return }
-
-    cost = suspect.cost(candidate)
-    if cost <= limit and worthy_entry(candidate, lexicon, lessons) is some(entry) {
-      scored.push((entry.usual, score_of(cost, entry.count, entry.is_listed)))
-    }
-  })
-
-  if as_number(key) is some(number) { scored.push((number, suspect.cost(number))) }
+  var scored = known_candidates(suspect, max_cost(key), lexicon, lessons)
+  if as_number(key) is some(number) { scored.push(invented(number, number, suspect)) }
 
   // Nothing needs inventing for a word that's known to be a word.
   if lexicon.look_up(key, lessons)?.is_listed == true { return scored }
-  for pair in as_two_words(key, lexicon, lessons) {
-    scored.push((pair, suspect.cost(written.fold(pair))))
+  scored
+    + as_two_words(key, lexicon, lessons).map(pair => invented(written.fold(pair), pair, suspect))
+    + guesses(key, lessons).map(guess => invented(guess, guess, suspect, guess_penalty))
+}
+
+// Tries each key that the lexicon can look up, once.
+fn known_candidates(
+  suspect: Suspect,
+  limit: Int,
+  lexicon: Lexicon,
+  lessons: Lessons,
+) -> List<Candidate> {
+  proved require limit >= habit_cost(0)
+  claim every key: Text { has_if_repair(result, key, suspect, lexicon, lessons) }
+  claim are_not_favored(result, suspect)
+
+  var known = List<Candidate>()
+  for key, _ in lexicon.entries {
+    invariant are_not_favored(known, suspect)
+    invariant every done, _ in lexicon.entries {
+      _rest.has(done) or has_if_repair(known, done, suspect, lexicon, lessons)
+    }
+
+    if known_candidate(key, suspect, limit, lexicon, lessons) is some(found) { known.push(found) }
   }
 
-  for guess in guesses(key, lessons) { scored.push((guess, suspect.cost(guess) + guess_penalty)) }
-  scored
+  for key, _ in lessons.vouched {
+    invariant are_not_favored(known, suspect)
+    invariant every done: Text {
+      (_rest.has(done) and not lexicon.entries.has(done))
+        or has_if_repair(known, done, suspect, lexicon, lessons)
+    }
+
+    if lexicon.entries.has(key) { continue }
+    if known_candidate(key, suspect, limit, lexicon, lessons) is some(found) { known.push(found) }
+  }
+
+  known
+}
+
+// Returns none if this word isn't worth offering, or misreading it would cost over `limit`.
+fn known_candidate(
+  key: Str,
+  suspect: Suspect,
+  limit: Int,
+  lexicon: Lexicon,
+  lessons: Lessons,
+) -> Candidate? {
+  proved require limit >= habit_cost(0)
+  claim every habit in suspect.habits {
+    if habit.explains(suspect.word, key)
+        and worthy_entry(key, lexicon, lessons) returns some(entry) {
+      result is some(found) and is_scored_by(habit, entry, found)
+    }
+  }
+
+  claim if result is some(found) {
+    is_not_favored(found.key, found.score, suspect.word, suspect.habits)
+  }
+
+  if suspect.least_cost(key) > limit { return none }
+
+  cost = suspect.cost(key)
+  if cost > limit { return none }
+
+  entry = try worthy_entry(key, lexicon, lessons)
+  Candidate { key, usual: entry.usual, score: score_of(cost, entry.count, entry.is_listed) }
+}
+
+// Returns a candidate that's in no vocabulary as it stands.
+fn invented(key: Str, usual: Str, suspect: Suspect, penalty: Size = 0) -> Candidate {
+  Candidate { key, usual, score: suspect.cost(key) + penalty }
 }
 
 // Reads "18o2" as "1802". At least half of the word has to be digits already.
@@ -182,6 +317,8 @@ fn guesses(key: Str, lessons: Lessons) -> List<Text> {
 
 // Returns this key's entry, unless there's none or the word looks like a scanning mistake itself.
 fn worthy_entry(key: Str, lexicon: Lexicon, lessons: Lessons) -> Entry? {
+  claim if result is not none { lexicon.entries.has(key) or lessons.vouched.has(key) }
+
   entry = try lexicon.look_up(key, lessons)
   doubt = doubt_about(Spelling { text: entry.usual, key, count: entry.count }, lexicon, lessons)
   if doubt?.is_likely_error == true { none } else { entry }

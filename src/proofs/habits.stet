@@ -1,7 +1,9 @@
-// Why Suspect's table of costs and its quick bound keep the rules at the end of habits.stet.
+// Why Suspect's table of costs and its quick bound keep their claims.
 part of habits
 
-spec fn letters(text: Str) -> [Char] { text.chars.remaining() }
+spec fn letters(text: Str) -> [Char] {
+  if text.size <= Size.max_items() { text.chars.remaining() } else { [] }
+}
 
 spec fn has_part(word: [Char], part: [Char]) -> Bool {
   any end in part.size..=word.size { word[end - part.size..end] == part }
@@ -129,5 +131,19 @@ proof fn a_repair_has_a_low_price(least_costs: [Int], seen: [Char], site: Site, 
   prove if site.meant.size > 0 {
     site.meant.sum(char => price(least_costs, Int(char)))
       <= site.meant.size * (site.cost / site.meant.size)
+  }
+}
+
+proof fn repairs_have_low_prices(suspect: Suspect, candidate: Str, chars: [Char]) {
+  require chars == letters(candidate) and chars.map(char => Int(u32(char))) == utf8_chars(candidate)
+  claim every end, here in suspect.sites {
+    every site in here {
+      if suspect.is_repaired(suspect.seen.size, end, site, chars) {
+        candidate.bytes.sum(byte => price(suspect.least_costs, byte)) <= site.cost
+      }
+    }
+  } by {
+    bytes_cost_as_chars_do(suspect.least_costs, candidate, chars)
+    a_repair_has_a_low_price(suspect.least_costs, suspect.seen, site, end)
   }
 }

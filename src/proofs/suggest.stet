@@ -1,0 +1,37 @@
+// What each stage of the search tells the next about the candidates' scores.
+part of suggest
+
+spec fn best_untaught_score() -> Int { score_of(habit_cost(0), 255, true) }
+
+spec fn is_scored_by(habit: Habit, entry: Entry, candidate: Candidate) -> Bool {
+  candidate.usual == entry.usual
+    and candidate.score <= score_of(habit_cost(habit.times_fixed), entry.count, entry.is_listed)
+}
+
+// Whether the word with this key is among the candidates, if one habit explains it and it's worth
+// offering.
+spec fn has_if_repair(
+  candidates: [Candidate],
+  key: Str,
+  suspect: Suspect,
+  lexicon: Lexicon,
+  lessons: Lessons,
+) -> Bool {
+  every habit in suspect.habits {
+    if habit.explains(suspect.word, key)
+        and worthy_entry(key, lexicon, lessons) returns some(entry) {
+      any each in candidates { is_scored_by(habit, entry, each) }
+    }
+  }
+}
+
+// Whether a candidate that no fix speaks for scores no better than the commonest look-alike.
+spec fn is_not_favored(key: Str, score: Int, scanned: Str, known: [Habit]) -> Bool {
+  if is_untaught(known, scanned, key) { score >= best_untaught_score() }
+}
+
+spec fn are_not_favored(candidates: [Candidate], suspect: Suspect) -> Bool {
+  every each in candidates {
+    is_not_favored(each.key, each.score, suspect.word, suspect.habits)
+  }
+}
