@@ -1,6 +1,6 @@
 // The state of the interface, and what the reader can do to it. Nothing here knows about the
 // screen or about files.
-import ./lessons { Correction, Decision, Words }
+import ./lessons { Correction, Decision, Words, are_alike }
 import ./ranking { Suggestion }
 import ./review { Direction, Review }
 
@@ -26,7 +26,7 @@ pub type App {
   pub readonly review: Frozen<Review>,
   // The index of the highlighted word.
   pub readonly cursor: Size,
-  // These are for the highlighted word. Every move and decision ends in `go_to`, which renews them.
+  // These are for the highlighted word.
   pub readonly suggestions: List<Suggestion>,
   // It lasts until the next decision or undo.
   pub readonly offer: Offer? = none,
@@ -42,6 +42,26 @@ pub type App {
   // What the last key did. The next one clears it.
   pub notice: Text = "",
 }
+  claim @cursor < @review.scan.words.size
+  claim if @offer is some(offer) { are_alike(offer.words.value, @review.scan.value) }
+
+  // The suggestions never lag behind a decision, an undo or a move.
+  claim @suggestions == @review.suggestions_at(@cursor)
+
+  // Only these change the text or the decisions, and main is told of every change.
+  claim every method except [
+    accept,
+    accept_best,
+    keep,
+    finish_editing,
+    fix,
+    accept_offer,
+    undo,
+    decide,
+  ] { identical(@review, old @review) }
+  claim every method {
+    @revision > old @revision or (@revision == old @revision and identical(@review, old @review))
+  }
 
 // Starts at the first doubtful word. The text has to have a word in it, for the cursor to be on.
 pub fn App.new(title: Str, copy_name: Str, take review: Review) -> App {
@@ -65,20 +85,40 @@ pub fn App.go_to(edit self, word: Int) {
 }
 
 pub fn App.jump(edit self, direction: Direction, only_likely_errors: Bool = false) {
-  found = @review.find_flagged(@cursor, direction, only_likely_errors)
-  @notice = match (found, direction) {
+  (word, notice) = next_stop(@review.value, @cursor, direction, only_likely_errors)
+  @notice = notice
+  @go_to(word)
+}
+
+// Returns the word that a jump ends on, and what to tell the reader about it.
+fn next_stop(
+  review: Review,
+  from: Size,
+  direction: Direction,
+  only_likely_errors: Bool = false,
+) -> (Size, Text) {
+  found = review.find_flagged(from, direction, only_likely_errors)
+  notice: Text = match (found, direction) {
     (none, _) if only_likely_errors => "No likely errors are left."
     (none, _) => "No doubtful words are left."
-    (some(word), :forward) if word <= @cursor => "Went round to the start."
-    (some(word), :backward) if word >= @cursor => "Went round to the end."
+    (some(word), :forward) if word <= from => "Went round to the start."
+    (some(word), :backward) if word >= from => "Went round to the end."
     else => ""
   }
 
-  @go_to(found else @cursor)
+  (found else from, notice)
 }
 
 // Accepts the suggestion at this position, if there is one.
 pub fn App.accept(edit self, position: Size) {
+  claim @review.decisions
+    == old @review.decisions
+      + if (old @suggestions).get(position) is some(shown) {
+        [Decision.fix([old @cursor], shown.text)]
+      } else {
+        []
+      }
+
   suggestion = @suggestions.get(position) else {
     @notice = "There's no suggestion {position + 1}. Press e to edit."
     return
@@ -95,6 +135,10 @@ pub fn App.accept_best(edit self) {
 
 // Approves the highlighted word, wherever it appears.
 pub fn App.keep(edit self) {
+  claim @review.decisions
+    == old @review.decisions
+      + if (old @review).is_fixed(old @cursor) { [] } else { [Decision.keep(old @cursor)] }
+
   if @review.is_fixed(@cursor) {
     @notice = "You have already fixed this word."
     return
@@ -116,6 +160,8 @@ pub fn App.finish_editing(edit self) {
 }
 
 fn App.fix(edit self, text: Correction) {
+  claim @review.decisions == old @review.decisions + [Decision.fix([old @cursor], text)]
+
   word = @cursor
   scanned: Text = @review.scan.text_of(word)
   notice = if text.is_empty() { "Removed {scanned}." } else { "Fixed {scanned} → {text}." }
@@ -136,6 +182,8 @@ pub fn App.accept_offer(edit self) {
 }
 
 pub fn App.undo(edit self) {
+  claim @review.decisions == (old @review.decisions)[..max((old @review.decisions).size - 1, 0)]
+
   undone = @review.edit_value(review => review.undo()) else {
     @notice = "There's nothing to undo."
     return
@@ -143,7 +191,7 @@ pub fn App.undo(edit self) {
 
   if undone is :fix(_, _) { @has_unsaved_fixes = true }
   (@offer, @revision) = (none, @revision + 1)
-  @go_to(undone.word())
+  (@cursor, @suggestions) = (undone.word(), @review.suggestions_at(undone.word()))
   @notice = "Undid your decision about {@review.scan.text_of(@cursor)}."
 }
 
@@ -153,9 +201,17 @@ pub fn App.ask_to_quit(edit self) {
 
 // Records a decision, and goes on to the next doubtful word if this one is settled.
 fn App.decide(edit self, decision: Decision, notice: Str) {
+  proved require decision.fits(@review.scan.value)
+  claim @review.decisions == old @review.decisions + [decision]
+
   @review.edit_value(review => review.decide(decision))
   if decision is :fix(_, _) { @has_unsaved_fixes = true }
-  (@offer, @notice, @revision) = (none, "", @revision + 1)
-  if @review.doubt_at(@cursor) is none { @jump(:forward) } else { @go_to(@cursor) }
-  @notice = "{notice} {@notice}"
+  (@offer, @revision) = (none, @revision + 1)
+  (word, remark) = if @review.doubt_at(@cursor) is none {
+    next_stop(@review.value, @cursor, :forward)
+  } else {
+    (@cursor, Text())
+  }
+
+  (@cursor, @suggestions, @notice) = (word, @review.suggestions_at(word), "{notice} {remark}")
 }

@@ -23,6 +23,20 @@ pub fn Decision.word(self) -> Size {
   }
 }
 
+// Whether its words are in this text, and were all scanned the same. Only such a decision can be
+// saved.
+pub spec fn Decision.fits(self, scan: Scan) -> Bool {
+  match self {
+    :keep(word) => word < scan.words.size
+    :fix(words, _) => are_alike(words, scan)
+  }
+}
+
+pub spec fn are_alike(words: [Size], scan: Scan) -> Bool {
+  (every word in words { word < scan.words.size })
+    and every word in words { scan.text_of(word) == scan.text_of(words[0]) }
+}
+
 // A word as it was scanned and as it was fixed, without any possessive.
 pub data Repair { seen: Text, meant: Text }
 

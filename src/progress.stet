@@ -23,6 +23,10 @@ SavedProgress is Json { is_saved = true }
 // `copy_digest` is that of the corrected copy that was last saved.
 pub data Progress { decisions: List<Decision>, cursor: Size, copy_digest: Text? }
 
+pub spec fn Progress.fits(self, scan: Scan) -> Bool {
+  @cursor < scan.words.size and every decision in @decisions { decision.fits(scan) }
+}
+
 pub table Problem | message: LogLine {
   damaged         | "it's damaged, or from another version"
   other_text      | "it's for another text, or this one has been changed"
@@ -48,6 +52,8 @@ pub fn Progress.encode(self, scan: Scan, text_digest: Str) -> Text {
 }
 
 pub fn decode(bytes: [u8], scan: Scan, text_digest: Str) -> Progress {
+  claim if succeeds { result.fits(scan) }
+
   saved = json.decode_saved<SavedProgress>(bytes) catch _ { fail Problem.damaged }
   if saved.text_digest != text_digest { fail Problem.other_text }
 

@@ -1,8 +1,8 @@
 // A text that's being proofread: the reader's decisions, and which words are still in doubt.
 import ./doubt { Doubt, doubt_about }
 import ./lessons {
-  Decision, Lessons, learn, chosen_for, honors_fixes, honors_keeps, invents_no_fixes, has_no_rival,
-  remembers_fixes,
+  Decision, Lessons, are_alike, learn, chosen_for, honors_fixes, honors_keeps, invents_no_fixes,
+  has_no_rival, remembers_fixes,
 }
 import ./lexicon { Lexicon }
 import ./pieces { Piece, are_apart, edits_of, make_it_read, pieces_of, replaces_part_of }
@@ -23,6 +23,8 @@ pub type Review {
   // The doubt about each of the scan's spellings.
   doubts: List<Doubt?>,
 }
+  claim every decision in @decisions { decision.fits(@scan.value) }
+
   // Nothing has been learned from anything but the decisions that stand.
   claim identical(@lessons, learn(@scan.value, @decisions))
   claim honors_fixes(@lessons, @scan.value, @decisions)
@@ -42,6 +44,8 @@ fn review_after(
   lexicon: Frozen<Lexicon>,
   take decisions: List<Decision>,
 ) -> Review {
+  proved require every decision in decisions { decision.fits(scan.value) }
+
   lessons = learn(scan.value, decisions)
   doubts = doubts_after(scan.value, lexicon.value, lessons)
   Review { scan, lexicon, decisions, lessons, doubts }
@@ -53,10 +57,15 @@ fn doubts_after(scan: Scan, lexicon: Lexicon, lessons: Lessons) -> List<Doubt?> 
 
 // Takes these decisions in place of any that were made.
 pub fn Review.restore(edit self, take decisions: List<Decision>) {
+  proved require every decision in decisions { decision.fits(@scan.value) }
+  claim @decisions == old decisions and identical(@scan, old @scan)
+
   self = review_after(@scan, @lexicon, decisions)
 }
 
 pub fn Review.decide(edit self, take decision: Decision) {
+  proved require decision.fits(@scan.value)
+
   self = review_after(@scan, @lexicon, @decisions + [decision])
 }
 
@@ -71,6 +80,7 @@ pub fn Review.undo(edit self) -> Decision? {
 // Undo leaves the review exactly as it was before the decision, so it also has the same flags,
 // suggestions, confusions and corrected text.
 pub fn undo_reverses_a_decision(review: Review, decision: Decision) -> ProofOnly<Bool> {
+  proved require decision.fits(review.scan.value)
   claim result
 
   var changed = copy review
@@ -135,6 +145,12 @@ pub fn Review.suggestions_at(self, word: Size) -> List<Suggestion> {
 
 // Returns the flagged words that were scanned exactly as this one was.
 pub fn Review.flagged_like(self, word: Size) -> List<Size> {
+  claim every other in result {
+    other < @scan.words.size
+      and @scan.text_of(other) == @scan.text_of(word)
+      and @doubt_at(other) is not none
+  }
+
   is_alike = @scan.spellings.map(spelling => spelling.text == @scan.text_of(word))
   var alike = List<Size>()
   for other, place in @scan.words {
