@@ -1,7 +1,7 @@
 // The files of one proofreading job: the corrected copy, and the progress that's saved beside it.
 import io
 import ./original { IsTheOriginal, Original }
-import ./progress { Progress, digest }
+import ./progress { Progress, digest, is_record_of }
 import ./review { Review }
 import ./scan { Scan }
 
@@ -52,6 +52,16 @@ pub fn Job.progress_path(self) -> Path { "{@copy_path}.progress" }
 
 // Returns none if there's nothing to resume. The built-in sample always starts afresh.
 pub fn Job.load_progress(edit self, scan: Scan) -> Progress? {
+  claim if succeeds and result is some(found) { found.fits(scan) }
+
+  // Whatever was saved comes back.
+  claim if @original.path is not none { io.read called }
+  claim every io.read(path, _) returned bytes {
+    path == @progress_path() and every saved: Progress {
+      if is_record_of(bytes, saved, scan, @text_digest) { succeeds and result == saved }
+    }
+  }
+
   if @original.path is none { return none }
 
   saved = progress.decode(try read_if_there(@progress_path()), scan, @text_digest)
@@ -60,6 +70,18 @@ pub fn Job.load_progress(edit self, scan: Scan) -> Progress? {
 }
 
 pub fn Job.save_progress(self, review: Review, cursor: Size) {
+  proved require cursor < review.scan.words.size
+  claim if succeeds and @original.path is not none { io.save returned _ }
+  claim before io.save(path, bytes, _) {
+    path == @progress_path()
+      and is_record_of(
+        bytes,
+        Progress { decisions: review.decisions, cursor, copy_digest: @copy_digest },
+        review.scan.value,
+        @text_digest,
+      )
+  }
+
   if @original.path is none { return }
 
   current = Progress { decisions: review.decisions, cursor, copy_digest: @copy_digest }

@@ -61,6 +61,15 @@ fn copy_path(options: Options) -> Path {
 }
 
 fn open(options: Options, take text: List<u8>) -> State {
+  // It starts with just the decisions that were saved, where the reader stopped.
+  claim if succeeds {
+    last Job.load_progress returned loaded and match loaded {
+      some(earlier) =>
+        result.app.review.decisions == earlier.decisions and result.app.cursor == earlier.cursor
+      none => result.app.review.decisions.is_empty()
+    }
+  }
+
   title: Text = options.file?.text() else "sample"
   var job = Job.new(Original(options.file?.path()), text, copy_path(options))
   scan = Scan.new(text)
@@ -86,6 +95,12 @@ fn open(options: Options, take text: List<u8>) -> State {
 
 // The reader can carry on after a failure, and the next decision tries again.
 fn autosave(edit state: State) {
+  claim before Job.save_progress(_, current, cursor) {
+    identical(current, (old state).app.review.value) and cursor == (old state).app.cursor
+  }
+
+  claim Job.save_progress returned _ or state.app.warning is not none
+
   (state.autosaved, state.app.warning) = (state.app.revision, none)
   state.job.save_progress(state.app.review.value, state.app.cursor) catch e {
     state.app.warning = "Your progress isn't being saved: {e}"
@@ -116,6 +131,8 @@ fn save_copy(edit state: State, request: SaveRequest) {
 
 // Runs the view once, and then does what it has asked for.
 fn show(edit state: State) {
+  claim state.app.revision == old state.autosaved or Job.save_progress called
+
   view.show(edit state.app)
   if state.autosaved != state.app.revision { autosave(edit state) }
   if state.app.mode is :saving(request) { save_copy(edit state, request) }
