@@ -213,6 +213,89 @@ test "a decision that's on the screen survives a kill or a power cut" (cuts_powe
   })
 }
 
+type Press = accept | second | keep | repeat | undo | next | remove | type_words
+type Presses = List<Press> where it.size <= 8
+
+table keys_for(press: Press) -> Str {
+  :accept     => "\r"
+  :second     => "2"
+  :keep       => "k"
+  :repeat     => "a"
+  :undo       => "u"
+  :next       => "n"
+  :remove     => "e\x15\r"
+  :type_words => "e\x15\"é\\ 𝔵\r"
+}
+
+// Returns the text's rows and the side panel, and then the saved copy.
+fn save_and_quit(process: HostProcess, copy_name: Str) -> (List<Text>, Text?) {
+  press(process, "s", "Saved")
+  rows = screen(process).lines().first_items(17).map(row => "{row}")
+  quit(process, "q")
+  (rows, read_file(copy_name))
+}
+
+test "a job that's stopped after any keys goes on as if it hadn't been" (
+  presses: Presses,
+  undos: u8,
+) with scenarios {
+  (keys, later_keys) = (presses.map(keys_for).join(""), "u".repeat(undos % 3) + "\r")
+  on_machine(() => {
+    write_file("page.txt", "Tbe rnill, tbe rn-\r\nill and tbe rnill of Pruitt's tirne. TBE PRUITT")
+    stopped = start("page.txt --out stopped")
+    stopped.type_text(keys + "\x03")
+    expect stopped.wait_for_exit(5s) == 130
+
+    (resumed, unbroken) = (start("page.txt --out stopped"), start("page.txt --out unbroken"))
+    resumed.type_text(later_keys)
+    unbroken.type_text(keys + later_keys)
+    expect save_and_quit(resumed, "stopped") == save_and_quit(unbroken, "unbroken")
+  })
+}
+
+test "whatever fails as it saves, the original is intact and no decision that was shown is lost"
+    with scenarios {
+  on_machine(() => {
+    quit(start("town.txt"), "\rqn")
+    process = start("town.txt")
+    var is_confirmed = false
+    simulate(() => {
+      process.type_text("k")
+      is_confirmed = becomes_true(5s, () => screen(process).contains("Kept Thackray"))
+        and not screen(process).contains("isn't being saved")
+      process.type_text("s")
+      _ = becomes_true(5s, () => screen(process).contains("aved"))
+    })
+
+    process.signal(:kill)
+    _ = process.wait_for_exit(5s)
+    expect read_file("town.txt") == town
+    expect (read_file("town.corrected.txt") else town_with_one_fix) == town_with_one_fix
+
+    again = start("town.txt")
+    expect screen(again).contains("The mill stood")
+    expect screen(again).contains("Resumed after 2")
+      or (not is_confirmed and screen(again).contains("Resumed after 1"))
+  })
+}
+
+test "of runs that start together, one works at a time, and none saves over another's decision"
+    with scenarios {
+  on_machine(() => {
+    write_file("names.txt", "Pruitt Wetherby Thackray Harmon")
+    var exit_codes = List<Int?>()
+    simulate(only: [], () => {
+      runs = List.filled_by(3, _ => start_command("names.txt", has_terminal: true))
+      for process in runs { process.type_text("kq") }
+      exit_codes = runs.map(process => process.wait_for_exit(60s))
+    })
+
+    worked = exit_codes.count(code => code == 0)
+    expect worked >= 1 and exit_codes.count(code => code == 1) == 3 - worked
+    press(start("names.txt"), "", "Resumed after {worked} ")
+  })
+}
+
 test "a signal keeps the reader's place, and writes no copy" with scenarios {
   on_machine(() => {
     process = start("town.txt")
