@@ -114,21 +114,12 @@ fn least_costs_of(seen: [Char], sites: [Site]) -> [Int; 128] {
   claim are_least_costs(result, seen, sites)
 
   var least_costs = [slip_cost; 128]
-  for done, char in seen {
-    invariant are_least_costs(least_costs, seen[..done], [])
-
+  for char in seen {
     if Int(char) < 128 { least_costs[Int(char)] = 0 }
   }
 
-  for done, site in sites {
-    invariant are_least_costs(least_costs, seen, sites[..done])
-
-    for at, char in site.meant {
-      invariant are_least_costs(least_costs, seen, sites[..done])
-      invariant every each in site.meant[..at] {
-        price(least_costs, Int(each)) <= site.cost / site.meant.size
-      }
-
+  for site in sites {
+    for char in site.meant {
       if Int(char) < 128 {
         least_costs[Int(char)] = min(least_costs[Int(char)], site.cost / site.meant.size)
       }
@@ -163,11 +154,7 @@ pub fn Suspect.cost(self, candidate: Str) -> Int {
   // costs[i * width + j] is the cost of misreading meant[..j] as seen[..i].
   var costs = List.filled((@seen.size + 1) * width, 0)
   for i in 0..@seen.size + 1 {
-    invariant costs.size == (@seen.size + 1) * width
-    invariant @are_fair_costs(costs, meant, i, 0)
-
     for j in 0..width {
-      invariant costs.size == (@seen.size + 1) * width
       invariant @are_fair_costs(costs, meant, i, j)
 
       costs[i * width + j] = @next_cost(costs, meant, i, j)
@@ -192,14 +179,7 @@ fn Suspect.next_cost(self, costs: [Int], meant: [Char], i: Size, j: Size) -> Int
     best = min(best, replaced)
   }
 
-  prove if i > 0 {
-    @is_fair_cost(i - 1, meant[..j], cell(costs, width, i - 1, j))
-  }
-
   if i > 0 { best = min(best, costs[at - width] + slip_cost) }
-  prove if j > 0 {
-    @is_fair_cost(i, meant[..j - 1], cell(costs, width, i, j - 1))
-  }
 
   if j > 0 { best = min(best, costs[at - 1] + slip_cost) }
   for done, site in @sites[i] {

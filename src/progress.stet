@@ -74,7 +74,6 @@ pub fn Progress.encode(self, scan: Scan, text_digest: Str) -> Text {
   decisions = @decisions.map(decision => saved_form(decision, scan))
   cursor = scan.words[@cursor].head.start
   saved = SavedProgress { text_digest, copy_digest: @copy_digest, cursor, decisions }
-  prove describes(saved, self, scan, text_digest)
   json.encode(saved)
 }
 

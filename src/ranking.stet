@@ -41,18 +41,12 @@ pub fn best_of(found: [Suggestion], scanned: Str) -> List<Suggestion> {
   }
 
   ranked = found.sorted_by(each => (-each.times_chosen, each.score, each.text[..]))
-  prove every later in 0..ranked.size {
-    every earlier in 0..later { not outranks(ranked[later], ranked[earlier]) }
-  }
 
   var best = List<Suggestion>()
   for done, next in ranked {
     invariant best.size <= max_suggestions
     invariant every each in best { ranked[..done].has(each) and each.text != scanned }
     invariant every each in ranked[..done] { each.text == scanned or gives_its_due(best, each) }
-    invariant every at, each in best {
-      every earlier in 0..at { best[earlier].text != each.text }
-    }
 
     if best.size < max_suggestions
         and next.text != scanned

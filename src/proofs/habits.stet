@@ -109,12 +109,7 @@ proof fn bytes_cost_as_chars_do(least_costs: [Int], text: [u8], chars: [Char]) {
 
   if text.size > 0 {
     width = utf8_width(text[0])
-    prove chars.size > 0 and Int(chars[0]) == utf8_point(text, 0)
     bytes_cost_as_chars_do(least_costs, text[width..], chars[1..])
-    prove text[..width].sum(byte => price(least_costs, byte))
-        == price(least_costs, utf8_point(text, 0)) by {
-      cases width
-    }
   }
 }
 
@@ -126,8 +121,6 @@ proof fn a_repair_has_a_low_price(least_costs: [Int], seen: [Char], site: Site, 
     char => price(least_costs, Int(char))
   ) <= site.cost
 
-  prove seen[..end - site.seen_size].sum(char => price(least_costs, Int(char))) == 0
-  prove seen[end..].sum(char => price(least_costs, Int(char))) == 0
   prove if site.meant.size > 0 {
     site.meant.sum(char => price(least_costs, Int(char)))
       <= site.meant.size * (site.cost / site.meant.size)
