@@ -14,8 +14,8 @@ const misreadings = look_alikes.filter(each => {
 type Letters = List<u8> where 3 <= it.size <= 7
 type Root = common(u16) | made_up(Letters)
 
-// A text has only a few roots, so that what's decided in one place bears on the others.
-type Roots = List<Root> where 1 <= it.size <= 3
+// A text has only one or two roots, so that what's decided in one place bears on the others.
+type Roots = List<Root> where 1 <= it.size <= 2
 
 fn Root.word(self) -> Text {
   match self {
@@ -40,8 +40,8 @@ fn after_first_char(text: Str) -> Str { text[first_char(text).size..] }
 
 // One word of the text. A number picks its root, and another how the scanner misread it.
 data Place { root: u8, misreading: Misreading?, style: Style, is_possessive: Bool }
-type Misreading = u8 where it < 3
-type Places = List<Place> where 2 <= it.size <= 6
+type Misreading = u8 where it < 2
+type Places = List<Place> where 4 <= it.size <= 7
 
 fn Place.written(self, stem: Str, style: Style) -> Text {
   style.of(if @is_possessive { "{stem}'s" } else { "{stem}" })
@@ -65,7 +65,7 @@ fn Place.scanned(self, roots: Roots) -> Text { @written(@misread(roots), @style)
 // A number picks a word. `retype` types what was meant there, in these capitals.
 type Step = accept(u8, Position) | retype(u8, Style) | keep(u8) | repeat | undo
 type Position = Size where it < 2
-type Steps = List<Step> where it.size <= 8
+type Steps = List<Step> where 3 <= it.size <= 10
 
 fn take_step(edit app: App, step: Step, places: Places, roots: Roots) {
   if step is :accept(pick, _) | :retype(pick, _) | :keep(pick) { app.go_to(pick % places.size) }
