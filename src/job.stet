@@ -97,6 +97,7 @@ pub fn Job.is_copy_behind(self, review: Review) -> Bool {
 // itself, since the reader may have gone on working on the copy in an editor.
 pub fn Job.save_copy(edit self, corrected: [u8], overwrites: Bool) {
   claim before io.save(path, contents, _) { path == old @copy_path and contents == corrected }
+  claim if succeeds { io.save returned _ }
 
   // There's no use in asking about a file that can't be replaced.
   @original.spare(@copy_path)
