@@ -3,6 +3,8 @@
 ## Open questions
 - Should "5prague" give "Sprague" when only the text has that name? Today it gives "sprague", since
   the capital elsewhere may only have opened a sentence (rule 7). Listing the name gives "Sprague".
+- Should "lnkwell" give "inkwell" when the text only has "Inkwell", at the start of a sentence? Today
+  it gives "Inkwell", against rule 7, since nothing tells it from the name "Ingalls" (README.md).
 
 ## Rules that must always hold
 1. Nothing in my text changes unless I say so, and the file that I scanned is never written to.
@@ -49,6 +51,8 @@ Capitals
   capital inside it, as in "ofLondon".
 - "McKAY" is taken for a heading's spelling, unless it's listed so. A name that's only known from
   headings has no inner capitals, so it's offered as "Mckay".
+- "Exactly the same spelling" leaves the possessive aside, so capitals that were typed for
+  "harrnon's" are offered for "harrnon" too.
 - A suggestion has the scanned word's possessive, as it was scanned. A fix that changed the
   possessive, as from "it's" to "its", is only offered for exactly the same spelling, as it was typed.
 
