@@ -32,7 +32,8 @@ Suspicion
 
 Suggestions and learning
 - What the reader chose for the same word before comes first, whatever its capitals were there. The
-  rest are ranked by how believable the misreading is, and then by how common the word is.
+  rest are ranked by how believable the misreading is, and then by how common the word is. Ties go
+  by the alphabet, whatever the capitals.
 - Each fixed word teaches once, so repeating a fix with `a` counts every place. One undo takes all
   of those back.
 - Fixing a word again replaces what its first fix taught. Typing it back as it was scanned unfixes it.

@@ -2,6 +2,7 @@
 import ./app { App }
 import ./common
 import ./confusion { look_alikes }
+import ./ranking
 import ./review { Review }
 
 const common_words = common.words().map(unicode.lower).filter(word => word.size >= 3)
@@ -163,6 +164,17 @@ test "after any decisions, the capitals that other places had change nothing tha
     if stays { place } else { other }
   })
 
-  expect suggested_last(roots, places, steps, scanned)
-    == suggested_last(roots, restyled, steps, scanned)
+  lists = [places, restyled].map(each => suggested_last(roots, each, steps, scanned))
+
+  // By that exception one list may have a word with both "I" and "i", which takes up a place.
+  distinct = lists.map(list => Set.of(list).keys())
+  repeats = max(lists[0].size - distinct[0].size, lists[1].size - distinct[1].size)
+  room = ranking.max_suggestions - repeats
+  expect distinct[0].first_items(room) == distinct[1].first_items(room)
+}
+
+test "an I that was typed for a first digit is offered beside the small one that the text has" {
+  var review = Review.new(Scan.new(copy "iaa iaa 1aa IAA 1aa".bytes), [])
+  review.decide(:fix([2], "Iaa"))
+  expect review.suggestions_at(4).map(each => each.text) == ["Iaa", "iaa"]
 }

@@ -1,4 +1,5 @@
 // Puts suggestions in order, and keeps the best.
+import unicode
 import ./lessons { Correction }
 
 pub const max_suggestions = 5
@@ -40,7 +41,10 @@ pub fn best_of(found: [Suggestion], scanned: Str) -> List<Suggestion> {
     every earlier in 0..at { result[earlier].text != each.text }
   }
 
-  ranked = found.sorted_by(each => (-each.times_chosen, each.score, each.text[..]))
+  // A capital doesn't win a tie, since it may only have come from a heading.
+  ranked = found.sorted_by(
+    each => (-each.times_chosen, each.score, unicode.lower(each.text), each.text[..])
+  )
 
   var best = List<Suggestion>()
   for done, next in ranked {

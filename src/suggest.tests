@@ -245,3 +245,7 @@ test "a fix that changed the possessive comes first for that very spelling, and 
   expect suggested("{scanned} {scanned}", fixes: typed).first() == typed
   expect suggested("rniller's rniller", fixes: "millers")[0] == "miller"
 }
+
+test "a capital from a heading doesn't settle a tie between two words" {
+  expect suggested("Iiaa Aaa HAA AAA liaa") == ["haa", "Iiaa"]
+}
