@@ -47,3 +47,8 @@ test "a listed name only excuses its lower-case form if that looks like no other
   expect first_doubt("horne", word_list: "Horne") == :misreading
   expect first_doubt("pruitt", word_list: "Pruitt") is none
 }
+
+test "a number in a heading isn't doubted, and a misreading doesn't pass for one" {
+  expect first_doubt(each("4TH", "1860S", "MDCCXCI")) is none
+  expect first_doubt("VVILL") == :misreading and first_doubt("1S") == :stray_marks
+}
