@@ -1,3 +1,4 @@
+import unicode
 import ./scan { Scan }
 
 // Returns the doubt about the first word of this text.
@@ -51,4 +52,41 @@ test "a listed name only excuses its lower-case form if that looks like no other
 test "a number in a heading isn't doubted, and a misreading doesn't pass for one" {
   expect first_doubt(each("4TH", "1860S", "MDCCXCI")) is none
   expect first_doubt("VVILL") == :misreading and first_doubt("1S") == :stray_marks
+}
+
+test "no ordinal or decade is doubted, in lower case or in capitals" {
+  words = List.filled_by(124, number => "{number}{ordinal_ending(number)}")
+    + List.filled_by(30, decade => "{1700 + decade * 10}s")
+  for word in words {
+    expect written.needs_no_vocabulary(word) and written.needs_no_vocabulary(unicode.upper(word))
+  }
+}
+
+fn ordinal_ending(number: Size) -> Str {
+  if number % 100 / 10 == 1 { "th" } else { ["th", "st", "nd", "rd"].get(number % 10) else "th" }
+}
+
+// Every Roman numeral below 5000, with the older "IIII" and "VIIII" too.
+fn numerals() -> Set<Text> {
+  var written_so_far = List.filled_by(5, count => "M".repeat(count))
+  for digits in [
+    ",C,CC,CCC,CD,CCCC,D,DC,DCC,DCCC,CM,DCCCC",
+    ",X,XX,XXX,XL,XXXX,L,LX,LXX,LXXX,XC,LXXXX",
+    ",I,II,III,IV,IIII,V,VI,VII,VIII,IX,VIIII",
+  ] {
+    written_so_far = written_so_far.flat_map(start => digits.split(',').map(end => start + end))
+  }
+
+  Set.of(written_so_far.filter(numeral => not numeral.is_empty()))
+}
+
+test "of the words in Roman letters, just the numerals need no vocabulary" {
+  valid = numerals()
+  for numeral in valid { expect written.needs_no_vocabulary(numeral) }
+
+  var words: List<Text> = [""]
+  for _ in 0..5 {
+    words = words.flat_map(start => "IVXLCDM".char_list().map(letter => "{start}{letter}"))
+    for word in words { expect written.needs_no_vocabulary(word) == valid.has(word) }
+  }
 }
