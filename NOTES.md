@@ -19,7 +19,8 @@
 
 ## Other rules
 Suspicion
-- Numbers, initials and Roman numerals in capitals are never flagged.
+- Numbers, initials and Roman numerals in capitals are never flagged. That takes in "4TH", "1860S"
+  and "MDCCCCIIII", but not "1S" or "VVILL".
 - A word in no list is flagged as rare until the text has it three times.
 - However often it appears, a word in no list is a likely error if it has a digit or a speck in it,
   if it has been fixed elsewhere, or if one confusion would make it a word that's listed or at least

@@ -43,9 +43,31 @@ pub proof fn keys_ignore_capitals_and_possessives(one: Str, other: Str) {
 pub fn needs_no_vocabulary(word: Str) -> Bool {
   stem = split_possessive(word).0
   (digits, ending) = unicode.split_prefix_where(stem, unicode.is_digit)
-  if not digits.is_empty() { return ["", "st", "nd", "rd", "th", "d", "s"].has(ending) }
-  is_capitals(stem)
-    and (stem.char_count() == 1 or stem.chars.all(char => char is 'I' | 'V' | 'X' | 'L' | 'C'))
+  if digits.is_empty() {
+    return is_capitals(stem) and (stem.char_count() == 1 or is_roman_numeral(stem))
+  }
+
+  // "1860S" is a decade, but "1S" is likelier to be "IS" than a shilling.
+  ["", "st", "nd", "rd", "th", "d", "s", "ST", "ND", "RD", "TH", "D"].has(ending)
+    or (ending == "S" and digits.ends_with("0"))
+}
+
+// Older books have "IIII" and "DCCCC" as well as "IV" and "CM".
+fn is_roman_numeral(word: Str) -> Bool {
+  var rest = after_up_to_four("M", word)
+  for (one, five, ten) in [("C", "D", "M"), ("X", "L", "C"), ("I", "V", "X")] {
+    rest = rest.strip_prefix(one + ten)
+      else rest.strip_prefix(one + five)
+      else after_up_to_four(one, rest.trim_prefix(five))
+  }
+
+  rest.is_empty()
+}
+
+fn after_up_to_four(letter: Str, text: Str) -> Str {
+  var rest = text
+  for _ in 0..4 { rest = rest.trim_prefix(letter) }
+  rest
 }
 
 pub fn has_stray_marks(word: Str) -> Bool {
