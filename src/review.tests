@@ -175,3 +175,12 @@ test "a fix of nothing but the capitals flags no other word, and teaches no conf
   review.decide(:fix([3], "The"))
   expect review.flagged().is_empty() and review.lessons.confusions.is_empty()
 }
+
+test "a name's inner capitals aren't doubted because a heading or a list has it in another way" {
+  var review = review_of("MCKAV McKay McKay McKay")
+  review.decide(:fix([0], "MCKAY"))
+  expect review.flagged().is_empty()
+
+  word_list = copy "Macdonald\nMacDonald\n".bytes
+  expect Review.new(Scan.new(copy "MacDonald".bytes), [word_list]).flagged().is_empty()
+}
