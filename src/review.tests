@@ -184,3 +184,41 @@ test "a name's inner capitals aren't doubted because a heading or a list has it 
   word_list = copy "Macdonald\nMacDonald\n".bytes
   expect Review.new(Scan.new(copy "MacDonald".bytes), [word_list]).flagged().is_empty()
 }
+
+// A name, and the ways that a heading and other lists may have it.
+table Name  | own: Str   | headings: Str       | others: Str {
+  mckay     | "McKay"    | "MCKAY McKAY"       | "Mckay mckay"
+  de_lancey | "deLancey" | "DELANCEY DeLANCEY" | "DeLancey delancey"
+}
+
+type Source = listed | typed
+
+// Returns a review of this text, once each spelling is known from its source.
+fn review_knowing(known: [(Text, Source)], text: Str) -> Review {
+  word_list = known.filter(each => each.1 is :listed).map(each => each.0).join("\n")
+  typed = known.filter(each => each.1 is :typed).map(each => each.0)
+  scan = Scan.new(concat(["zzzzzzzz ".repeat(typed.size), text]))
+  var review = Review.new(scan, [copy word_list.bytes])
+  for word, fix in typed {
+    review.decide(:fix([word], Correction.of(fix) else panic("it's a word")))
+  }
+
+  review
+}
+
+test "a spelling that was listed or typed isn't flagged, whatever other capitals were" {
+  name = each(Name.all)
+  rival = each("{name.headings} {name.others}".words().map(word => "{word}"))
+  known: List<(Text, Source)> = [(name.own, each(Source.all)), (rival, each(Source.all))]
+  expect review_knowing(each(known, known.reversed()), "{name.own} {name.own}'s")
+    .flagged()
+    .is_empty()
+}
+
+test "a heading's capitals don't put the text's own spelling in doubt, or excuse another" {
+  name = each(Name.all)
+  heading = each(name.headings.words().map(word => "{word}"))
+  stray = name.own.replace("c", "C")
+  review = review_knowing([(heading, each(Source.all))], "{"{name.own} ".repeat(3)}{stray}")
+  expect review.flagged() == [stray]
+}
