@@ -82,7 +82,7 @@ fn own_spelling(word: Str, key: Str, lexicon: Lexicon, lessons: Lessons) -> Text
 }
 
 // Returns true for "MCKAY" and "McKAY", and for "mCKAY" if it's a variant of the first.
-fn is_from_heading(word: Str, known: [Text]) -> Bool {
+pub fn is_from_heading(word: Str, known: [Text]) -> Bool {
   chars = word.char_list()
   is_capitals(word)
     or (chars.last_items(2).all(unicode.is_upper)

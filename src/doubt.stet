@@ -1,4 +1,5 @@
 // Which words are doubtful, and why.
+import ./capitals { is_from_heading }
 import ./confusion { look_alikes, max_compared_chars }
 import ./habits { Habit }
 import ./lessons { Lessons }
@@ -29,8 +30,8 @@ pub fn doubt_about(spelling: Spelling, lexicon: Lexicon, lessons: Lessons) -> Do
   if written.needs_no_vocabulary(spelling.text) { return none }
 
   entry = lexicon.look_up(spelling.key, lessons) else panic("the lexicon has the text's words")
-  is_usual = written.split_possessive(spelling.text).0 == entry.usual
-  if written.has_odd_capitals(spelling.text) and not (is_familiar(entry) and is_usual) {
+  if written.has_odd_capitals(spelling.text)
+      and not has_own_capitals(spelling, entry, lexicon, lessons) {
     return :odd_capitals
   }
 
@@ -51,6 +52,17 @@ pub fn doubt_about(spelling: Spelling, lexicon: Lexicon, lessons: Lessons) -> Do
 }
 
 fn is_familiar(entry: Entry) -> Bool { entry.is_listed or entry.count >= familiar_count }
+
+// A word may be right in several ways, as "MacDonald" and "Macdonald" are. Failing that, it has to
+// be the usual one, which a heading doesn't change.
+fn has_own_capitals(spelling: Spelling, entry: Entry, lexicon: Lexicon, lessons: Lessons) -> Bool {
+  stem = written.split_possessive(spelling.text).0
+  if lexicon.is_trusted_as(stem, lessons) { return true }
+
+  known = lexicon.spellings_of(spelling.key, lessons)
+  entry.count >= familiar_count
+    and (stem == entry.usual or known.first_where(each => not is_from_heading(each, known)) == stem)
+}
 
 // The hyphen in "well-" and "known" would have been there even in the middle of a line.
 fn is_compound(spelling: Spelling, lexicon: Lexicon, lessons: Lessons) -> Bool {

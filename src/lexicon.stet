@@ -8,11 +8,13 @@ import ./written
 // `usual` is how the word is normally capitalized, and `count` is how many times the text has it.
 pub data Entry { usual: Text, count: Size = 0, is_listed: Bool = false }
 
-// Both are by the words' keys. `variants` has the spellings that aren't their entry's usual one:
-// those from the lists, and then those from the text, the commonest first.
+// The maps are by the words' keys. `variants` has the spellings that aren't their entry's usual
+// one: those from the lists, and then those from the text, the commonest first.
 pub type Lexicon {
   pub readonly entries: Map<Text, Entry> = Map(),
   variants: Map<Text, List<Text>> = Map(),
+  // Every spelling in the lists that has a capital inside it.
+  oddly_listed: Set<Text> = Set(),
 }
 
 // A word list may have any spaces or punctuation between its words.
@@ -51,6 +53,11 @@ pub fn Lexicon.listed_spelling(self, key: Str) -> Str? {
   if entry.is_listed { entry.usual } else { none }
 }
 
+// Returns whether a list or the reader has given a word with inner capitals in just this spelling.
+pub fn Lexicon.is_trusted_as(self, stem: Str, lessons: Lessons) -> Bool {
+  @oddly_listed.has(stem) or lessons.spellings.get(written.fold(stem))?.has(stem) == true
+}
+
 // Returns the spellings that this key is known in: the usual one, the reader's, and then the rest.
 pub fn Lexicon.spellings_of(self, key: Str, lessons: Lessons) -> List<Text> {
   usual = @look_up(key, lessons)?.usual else return []
@@ -64,6 +71,7 @@ pub fn Lexicon.spellings_of(self, key: Str, lessons: Lessons) -> List<Text> {
 // If the lists have both "Mill" and "mill", the usual form is the second.
 fn Lexicon.add_listed(edit self, word: Str) {
   (key, usual) = (written.key_of(word), written.split_possessive(word).0)
+  if written.has_odd_capitals(word) { @oddly_listed.add(usual) }
   if usual == key or not @entries.has(key) {
     @entries[key] = Entry { usual, is_listed: true }
   } else {
