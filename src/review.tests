@@ -222,3 +222,13 @@ test "a heading's capitals don't put the text's own spelling in doubt, or excuse
   review = review_knowing([(heading, each(Source.all))], "{"{name.own} ".repeat(3)}{stray}")
   expect review.flagged() == [stray]
 }
+
+test "a kept name isn't flagged as half of a compound at the end of a line" {
+  var review = review_of("McKay had a McKay-\nowned mill")
+  review.decide(:keep(0))
+  expect review.flagged().is_empty()
+}
+
+test "a frequent misreading is still flagged as half of a compound" {
+  expect review_of("rnill rnill rnill-\nowner rnill").flagged().has("rnillowner")
+}
