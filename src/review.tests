@@ -232,3 +232,15 @@ test "a kept name isn't flagged as half of a compound at the end of a line" {
 test "a frequent misreading is still flagged as half of a compound" {
   expect review_of("rnill rnill rnill-\nowner rnill").flagged().has("rnillowner")
 }
+
+test "a compound that's no word is flagged just if one of its halves is" {
+  (first, second) = (
+    each("old", "McKay", "McKay's", "O'Hara", "B12", "19th", "rnill", "1and", "tHe", "Pruitt"),
+    each("owned", "deLancey", "rnill", "1and", "tHe", "pruitt"),
+  )
+
+  halves = "{first} {second} ".repeat(each(1, 3))
+  var review = review_of("{first}-\n{second} {halves}")
+  for kept in each<List<Size>>([], [1], [2], [1, 2]) { review.decide(:keep(kept)) }
+  expect (review.doubt_at(0) is none) == (review.doubt_at(1) is none and review.doubt_at(2) is none)
+}
