@@ -61,7 +61,8 @@ Capitals
 
 Hyphens
 - A word that's hyphenated across two lines is judged and fixed as one, and its hyphen and line break
-  stay between the same letters. It isn't flagged as rare if both halves are known, as in "well-known".
+  stay between the same letters. If neither half would be flagged alone, as in "well-known" or
+  "19th-century", it's only flagged if the whole looks like a misreading or has been fixed elsewhere.
 - Numbers aren't joined across lines, and nor is a second half that starts with a capital, unless the
   first is in capitals too.
 

@@ -30,7 +30,9 @@ pub fn doubt_about(spelling: Spelling, lexicon: Lexicon, lessons: Lessons) -> Do
   if written.needs_no_vocabulary(spelling.text) { return none }
 
   entry = lexicon.look_up(spelling.key, lessons) else panic("the lexicon has the text's words")
+  is_two_words = not entry.is_listed and is_compound(spelling, lexicon, lessons)
   if written.has_odd_capitals(spelling.text)
+      and not is_two_words
       and not has_own_capitals(spelling, entry, lexicon, lessons) {
     return :odd_capitals
   }
@@ -46,12 +48,10 @@ pub fn doubt_about(spelling: Spelling, lexicon: Lexicon, lessons: Lessons) -> Do
   }
 
   if lessons.repairs.has(spelling.key) { return :fixed_elsewhere }
-  if written.has_stray_marks(spelling.text) { return :stray_marks }
+  if written.has_stray_marks(spelling.text) and not is_two_words { return :stray_marks }
   if is_misreading(spelling.key, entry.count, lexicon, lessons) { return :misreading }
-  if is_familiar(entry) or is_compound(spelling, lexicon, lessons) { none } else { :rare }
+  if is_two_words or entry.count >= familiar_count { none } else { :rare }
 }
-
-fn is_familiar(entry: Entry) -> Bool { entry.is_listed or entry.count >= familiar_count }
 
 // A word may be right in several ways, as "MacDonald" and "Macdonald" are. Failing that, it has to
 // be the usual one, which a heading doesn't change.
@@ -64,11 +64,14 @@ fn has_own_capitals(spelling: Spelling, entry: Entry, lexicon: Lexicon, lessons:
     and (stem == entry.usual or known.first_where(each => not is_from_heading(each, known)) == stem)
 }
 
-// The hyphen in "well-" and "known" would have been there even in the middle of a line.
+// The hyphen in "well-" and "known" would have been there even in the middle of a line. That's
+// taken to be so if neither half would be doubted alone.
 fn is_compound(spelling: Spelling, lexicon: Lexicon, lessons: Lessons) -> Bool {
   at = spelling.break_at else return false
-  [spelling.text[..at], spelling.text[at..]].all(part => {
-    lexicon.look_up(written.key_of(part), lessons) is some(entry) and is_familiar(entry)
+  [spelling.text[..at], spelling.text[at..]].all(text => {
+    key = written.key_of(text)
+    entry = lexicon.look_up(key, lessons) else return written.needs_no_vocabulary(text)
+    doubt_about(Spelling { text, key, count: entry.count }, lexicon, lessons) is none
   })
 }
 
