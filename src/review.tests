@@ -244,3 +244,10 @@ test "a compound that's no word is flagged just if one of its halves is" {
   for kept in each<List<Size>>([], [1], [2], [1, 2]) { review.decide(:keep(kept)) }
   expect (review.doubt_at(0) is none) == (review.doubt_at(1) is none and review.doubt_at(2) is none)
 }
+
+test "a kept name isn't flagged in a heading that has two capitals for one of its letters" {
+  names = each("Weiß WEISS", "WEISS Weiß", "Scoﬁeld SCOFIELD")
+  var review = review_of(names)
+  review.decide(:keep(0))
+  expect review.flagged().is_empty()
+}
