@@ -1,4 +1,5 @@
 // A text that's being proofread: the reader's decisions, and which words are still in doubt.
+import unicode
 import ./doubt { Doubt, doubt_about }
 import ./lessons {
   Decision, Lessons, are_alike, learn, chosen_for, honors_fixes, honors_keeps, invents_no_fixes,
@@ -112,6 +113,16 @@ pub fn Review.doubt_at(self, word: Size) -> Doubt? {
         or (result == :misreading
           and has_capital(@scan.text_of(kept))
           and not has_capital(@scan.text_of(word)))
+    }
+  }
+
+  // That goes for capitals that don't match letter for letter too, as in "Weiß" and "WEISS".
+  claim every decision in @decisions {
+    if decision is :keep(kept)
+        and unicode.fold_full(key_of(@scan.text_of(kept)))
+          == unicode.fold_full(key_of(@scan.text_of(word)))
+        and (has_capital(@scan.text_of(word)) or not has_capital(@scan.text_of(kept))) {
+      result is none
     }
   }
 
