@@ -30,7 +30,8 @@ Suspicion
 - A word that a fix put into the text counts as listed.
 - Keeping or listing a word covers its other capitals and its possessive. But the name "Horne"
   doesn't excuse "horne" from looking like "home".
-- "ß" and "ss" are different letters, so keeping "Weiß" doesn't cover "WEISS".
+- To a kept word, "ß" is the same as "ss", and "ﬁ" as "fi", so keeping "Weiß" covers "WEISS" and
+  "Weiss". A word list needs each of them.
 
 Suggestions and learning
 - What the reader chose for the same word before comes first, whatever its capitals were there. The

@@ -2,6 +2,7 @@
 //
 // Lessons are never updated. They're worked out afresh from the decisions that stand, so a
 // decision that was undone or overruled can't leave anything behind.
+import unicode
 import ./confusion { Confusion, confusions_between }
 import ./habits { Habit, are_habits_of, habits_of }
 import ./scan { Scan, Spelling }
@@ -41,7 +42,7 @@ pub spec fn are_alike(words: [Size], scan: Scan) -> Bool {
 pub data Repair { seen: Text, meant: Text }
 
 pub data Lessons {
-  // The key of each word that the reader has kept, and whether it had a capital.
+  // The `approval_of` each word that the reader has kept.
   approved: Set<(Text, Bool)> = Set(),
   // What each fixed word now reads, by its index.
   fixes: Map<Size, Correction> = Map(),
@@ -175,13 +176,15 @@ pub fn learn(scan: Scan, decisions: [Decision]) -> Lessons {
   lessons
 }
 
+// Returns the word's key, folded so that "Weiß" and "WEISS" agree, and whether it has a capital.
 fn approval_of(spelling: Spelling) -> (Text, Bool) {
-  (spelling.key, written.has_capital(spelling.text))
+  (unicode.fold_full(spelling.key), written.has_capital(spelling.text))
 }
 
 // Keeping the surname "Horne" doesn't approve "horne", which may well be "home".
 pub fn Lessons.approves(self, spelling: Spelling) -> Bool {
-  @approved.has((spelling.key, false)) or @approved.has(approval_of(spelling))
+  approval = approval_of(spelling)
+  @approved.has(approval) or @approved.has((approval.0, false))
 }
 
 fn Lessons.approve(edit self, kept: Spelling) {
