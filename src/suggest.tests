@@ -249,3 +249,7 @@ test "a fix that changed the possessive comes first for that very spelling, and 
 test "a capital from a heading doesn't settle a tie between two words" {
   expect suggested("Iiaa Aaa HAA AAA liaa") == ["haa", "Iiaa"]
 }
+
+test "three fixes lift a name that the scanner has misread more often than not" {
+  expect suggested("rnill tirne frorn Sams Sarns Sarns", fixes: "mill time from")[0] == "Sams"
+}
