@@ -253,3 +253,12 @@ test "a capital from a heading doesn't settle a tie between two words" {
 test "three fixes lift a name that the scanner has misread more often than not" {
   expect suggested("rnill tirne frorn Sams Sarns Sarns", fixes: "mill time from")[0] == "Sams"
 }
+
+test "three fixes of any look-alike lift its repair, however often the text has the misreading" {
+  habit =
+    each(look_alikes.filter(each => (each.seen + each.meant).bytes.all(byte => byte.is_letter())))
+  (seen, meant) = ("Qa{habit.seen}j ", "Qa{habit.meant}j ")
+  teaching = "xq{habit.seen}q ".repeat(3)
+  text = teaching + meant.repeat(each(1, 3)) + seen.repeat(each(1, 2, 7))
+  expect suggested(text, fixes: "xq{habit.meant}q ".repeat(3)).first() == meant.trim()
+}
