@@ -43,6 +43,8 @@ Suggestions and learning
 - A removal, or a change to a different word altogether, teaches no confusion.
 - A confusion of two or more letters that has been fixed three times is offered even where its result
   is in no vocabulary.
+- A word that's a likely error itself isn't offered. But if it only looks like a misreading of the
+  highlighted word, which is in no list, three fixes that go the other way outweigh that.
 - A word of over 48 characters teaches no confusion, and is only offered its own earlier fixes.
 - Enter only changes a flagged word. A digit changes any word.
 - A hand correction may be several words, or empty, but can't hold a tab or a line break.

@@ -75,12 +75,17 @@ fn is_compound(spelling: Spelling, lexicon: Lexicon, lessons: Lessons) -> Bool {
   })
 }
 
-// A scanner repeats its mistakes, so being frequent doesn't clear a word if one of the scanner's
-// habits could have made it from a word that's listed, or at least twice as frequent.
 fn is_misreading(key: Str, count: Size, lexicon: Lexicon, lessons: Lessons) -> Bool {
-  if key.char_count() > max_compared_chars { return false }
-  lessons.habits.any(habit => {
-    habit.repairs_of(key).any(repair => {
+  not likelier_words(key, count, lexicon, lessons).is_empty()
+}
+
+// A scanner repeats its mistakes, so being frequent doesn't clear a word if one of the scanner's
+// habits could have made it from a word that's listed, or at least twice as frequent. Returns the
+// keys of those words.
+pub fn likelier_words(key: Str, count: Size, lexicon: Lexicon, lessons: Lessons) -> List<Text> {
+  if key.char_count() > max_compared_chars { return [] }
+  lessons.habits.flat_map(habit => {
+    habit.repairs_of(key).filter(repair => {
       lexicon.look_up(repair, lessons) is some(other)
         and (other.is_listed or other.count >= 2 * count)
         and casts_doubt(habit)

@@ -66,7 +66,7 @@ pub type Suspect {
   seen: List<Char>,
   sites: List<List<Site>>,
   least_costs: [Int; 128],
-  pub readonly word: ProofOnly<Text>,
+  pub readonly word: Text,
   pub readonly habits: ProofOnly<List<Habit>>,
 }
   claim @seen == letters(@word) and are_sites_of(@sites, @seen, @habits)
@@ -104,7 +104,7 @@ pub fn Suspect.new(word: Str, habits: [Habit]) -> Suspect {
     seen,
     sites,
     least_costs: least_costs_of(seen, sites.flat_map(each => each)),
-    word: proof_only(word),
+    word,
     habits: proof_only(habits),
   }
 }

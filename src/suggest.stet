@@ -4,7 +4,7 @@ part proofs/suggest
 import unicode
 import ./capitals { cased_like }
 import ./confusion { look_alikes, max_compared_chars }
-import ./doubt { doubt_about }
+import ./doubt { doubt_about, likelier_words }
 import ./habits { Habit, Suspect, habit_cost, is_untaught }
 import ./lessons { Correction, Lessons, remembers, remembers_no_other }
 import ./lexicon { Entry, Lexicon }
@@ -37,7 +37,7 @@ pub fn suggestions_for(spelling: Spelling, lexicon: Lexicon, lessons: Lessons) -
     every key: Text {
       if habit.times_fixed >= 3
           and is_repair(habit, spelling.key, key)
-          and worthy_entry(key, lexicon, lessons) returns some(entry)
+          and worthy_entry(key, spelling.key, lexicon, lessons) returns some(entry)
           and offered_as(entry.usual, spelling, lexicon, lessons) returns text
           and text != spelling.text {
         lifts(result, text, spelling.key, lessons.habits)
@@ -86,7 +86,7 @@ fn known_words(spelling: Spelling, lexicon: Lexicon, lessons: Lessons) -> List<S
     every key: Text {
       if habit.times_fixed >= 3
           and is_repair(habit, spelling.key, key)
-          and worthy_entry(key, lexicon, lessons) returns some(entry)
+          and worthy_entry(key, spelling.key, lexicon, lessons) returns some(entry)
           and offered_as(entry.usual, spelling, lexicon, lessons) returns text {
         any each in result { each.text == text and each.score < best_untaught_score() }
       }
@@ -194,7 +194,7 @@ fn scored_candidates(key: Str, lexicon: Lexicon, lessons: Lessons) -> List<Candi
   claim every habit in lessons.habits {
     every repair: Text {
       if is_repair(habit, key, repair)
-          and worthy_entry(repair, lexicon, lessons) returns some(entry) {
+          and worthy_entry(repair, key, lexicon, lessons) returns some(entry) {
         any each in result { is_scored_by(habit, entry, each) }
       }
     }
@@ -261,7 +261,7 @@ fn known_candidate(
   proved require limit >= habit_cost(0)
   claim every habit in suspect.habits {
     if habit.explains(suspect.word, key)
-        and worthy_entry(key, lexicon, lessons) returns some(entry) {
+        and worthy_entry(key, suspect.word, lexicon, lessons) returns some(entry) {
       result is some(found) and is_scored_by(habit, entry, found)
     }
   }
@@ -275,7 +275,7 @@ fn known_candidate(
   cost = suspect.cost(key)
   if cost > limit { return none }
 
-  entry = try worthy_entry(key, lexicon, lessons)
+  entry = try worthy_entry(key, suspect.word, lexicon, lessons)
   Candidate { key, usual: entry.usual, score: score_of(cost, entry.count, entry.is_listed) }
 }
 
@@ -316,10 +316,23 @@ fn guesses(key: Str, lessons: Lessons) -> List<Text> {
 }
 
 // Returns this key's entry, unless there's none or the word looks like a scanning mistake itself.
-fn worthy_entry(key: Str, lexicon: Lexicon, lessons: Lessons) -> Entry? {
+// `scanned` is the key of the word that it would replace.
+fn worthy_entry(key: Str, scanned: Str, lexicon: Lexicon, lessons: Lessons) -> Entry? {
   claim if result is not none { lexicon.entries.has(key) or lessons.vouched.has(key) }
 
   entry = try lexicon.look_up(key, lessons)
-  doubt = doubt_about(Spelling { text: entry.usual, key, count: entry.count }, lexicon, lessons)
-  if doubt?.is_likely_error == true { none } else { entry }
+  spelling = Spelling { text: entry.usual, key, count: entry.count }
+  doubt = doubt_about(spelling, lexicon, lessons) else return entry
+  is_excused = doubt is :misreading and is_only_outnumbered(spelling, scanned, lexicon, lessons)
+  if doubt.is_likely_error and not is_excused { none } else { entry }
+}
+
+// Whether all that's against a word is that the text has `scanned` more often, though three fixes
+// say that it's `scanned` that's the misreading.
+fn is_only_outnumbered(word: Spelling, scanned: Str, lexicon: Lexicon, lessons: Lessons) -> Bool {
+  lexicon.look_up(scanned, lessons)?.is_listed != true
+    and likelier_words(word.key, word.count, lexicon, lessons).all(rival => rival == scanned)
+    and lessons.habits.any(
+      habit => habit.times_fixed >= 3 and habit.repairs_of(scanned).has(word.key)
+    )
 }

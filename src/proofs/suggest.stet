@@ -19,7 +19,7 @@ spec fn has_if_repair(
 ) -> Bool {
   every habit in suspect.habits {
     if habit.explains(suspect.word, key)
-        and worthy_entry(key, lexicon, lessons) returns some(entry) {
+        and worthy_entry(key, suspect.word, lexicon, lessons) returns some(entry) {
       any each in candidates { is_scored_by(habit, entry, each) }
     }
   }
