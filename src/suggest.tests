@@ -262,3 +262,7 @@ test "three fixes of any look-alike lift its repair, however often the text has 
   text = teaching + meant.repeat(each(1, 3)) + seen.repeat(each(1, 2, 7))
   expect suggested(text, fixes: "xq{habit.meant}q ".repeat(3)).first() == meant.trim()
 }
+
+test "a suggestion keeps the scanned word's curly apostrophe" {
+  expect suggested("didn’l")[0] == "didn’t"
+}
