@@ -266,3 +266,14 @@ test "three fixes of any look-alike lift its repair, however often the text has 
 test "a suggestion keeps the scanned word's curly apostrophe" {
   expect suggested("didn’l")[0] == "didn’t"
 }
+
+test "a suggestion has the scanned word's apostrophes, wherever and however it was learned" {
+  (word, misread) = each(("ne'er", "ne'ev"), ("O'Leary's", "O'Learv's"), ("FO'C'SLE", "FO'C'SLF"))
+  (source, there, here) = (each(Source.all), each("'", "’"), each("'", "’"))
+  found = source.suggested(
+    word.replace("'", there),
+    misread.replace("'", there),
+    misread.replace("'", here),
+  )
+  expect found[0] == word.replace("'", here)
+}
