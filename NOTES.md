@@ -59,6 +59,8 @@ Capitals
   headings has no inner capitals, so it's offered as "Mckay".
 - "Exactly the same spelling" leaves the possessive aside, so capitals that were typed for
   "harrnon's" are offered for "harrnon" too.
+- A suggestion has the scanned word's kind of apostrophe, straight or curly, unless it was typed
+  for exactly the same spelling.
 - A suggestion has the scanned word's possessive, as it was scanned. A fix that changed the
   possessive, as from "it's" to "its", is only offered for exactly the same spelling, as it was typed.
 

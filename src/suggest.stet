@@ -100,10 +100,16 @@ fn known_words(spelling: Spelling, lexicon: Lexicon, lessons: Lessons) -> List<S
   })
 }
 
-// Gives a word the capitals and the possessive of the one that it would replace.
+// Gives a word the capitals, the apostrophes and the possessive of the one that it would replace.
 fn offered_as(word: Str, spelling: Spelling, lexicon: Lexicon, lessons: Lessons) -> Text {
   (stem, possessive) = written.split_possessive(spelling.text)
-  "{cased_like(stem, word, lexicon, lessons)}{possessive}"
+  "{written_like(stem, word, lexicon, lessons)}{possessive}"
+}
+
+fn written_like(stem: Str, word: Str, lexicon: Lexicon, lessons: Lessons) -> Text {
+  cased = cased_like(stem, word, lexicon, lessons)
+  if stem.contains("’") { return cased.replace("'", "’") }
+  if stem.contains("'") { cased.replace("’", "'") } else { cased }
 }
 
 fn earlier_fixes(spelling: Spelling, lexicon: Lexicon, lessons: Lessons) -> List<Suggestion> {
@@ -155,7 +161,7 @@ fn earlier_choices(stem: Str, key: Str, lexicon: Lexicon, lessons: Lessons) -> M
     text = if repair.seen == stem {
       repair.meant
     } else {
-      alike?.key.meant else cased_like(stem, repair.meant, lexicon, lessons)
+      alike?.key.meant else written_like(stem, repair.meant, lexicon, lessons)
     }
 
     choices.get_or_insert(text, 0) += times
