@@ -251,3 +251,9 @@ test "a kept name isn't flagged in a heading that has two capitals for one of it
   review.decide(:keep(0))
   expect review.flagged().is_empty()
 }
+
+test "a name is flagged elsewhere once it's fixed, though its possessive was typed straight" {
+  var review = review_of("Pruxtt’s Pruxtt’s Pruxtt")
+  review.decide(:fix([0], "Pruitt's"))
+  expect review.flagged() == ["Pruxtt’s", "Pruxtt"]
+}
