@@ -257,3 +257,11 @@ test "a name is flagged elsewhere once it's fixed, though its possessive was typ
   review.decide(:fix([0], "Pruitt's"))
   expect review.flagged() == ["Pruxtt’s", "Pruxtt"]
 }
+
+test "a fix flags a frequent word elsewhere just if it changed more than the possessive" {
+  ending = each("'s", "’s", "'S")
+  (name, typed_ending) = (each("Pruxtt", "Pruitt", "Pruxt"), each("'s", "’s", "’S", "s", "s'", ""))
+  var review = review_of("Pruxtt{ending} Pruxtt{ending} PRUXTT")
+  review.decide(:fix([0], Correction.of(name + typed_ending) else panic("it's a word")))
+  expect review.flagged_count() == if name == "Pruxtt" { 0 } else { 2 }
+}
