@@ -25,6 +25,7 @@ Suspicion
 - However often it appears, a word in no list is a likely error if it has a digit or a speck in it,
   if it has been fixed elsewhere, or if one confusion would make it a word that's listed or at least
   twice as frequent. That confusion is a built-in look-alike, or one that has been fixed twice.
+- A fix of nothing but a possessive, as from "Pruitt's" to "Pruitts", puts no other place in doubt.
 - A capital inside a word is a likely error, even in a listed word, unless that very spelling was
   listed or typed, or it's the usual one outside headings of a word that the text has three times.
 - A word that a fix put into the text counts as listed.

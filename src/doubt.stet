@@ -47,7 +47,7 @@ pub fn doubt_about(spelling: Spelling, lexicon: Lexicon, lessons: Lessons) -> Do
     }
   }
 
-  if lessons.repairs.has(spelling.key) { return :fixed_elsewhere }
+  if lessons.mistaken.has(spelling.key) { return :fixed_elsewhere }
   if written.has_stray_marks(spelling.text) and not is_two_words { return :stray_marks }
   if is_misreading(spelling.key, entry.count, lexicon, lessons) { return :misreading }
   if is_two_words or entry.count >= familiar_count { none } else { :rare }

@@ -50,6 +50,8 @@ pub data Lessons {
   vouched: Map<Text, Text> = Map(),
   // Every spelling that those words were given, by their keys.
   spellings: Map<Text, List<Text>> = Map(),
+  // The keys of the words that have been fixed in more than their possessive.
+  mistaken: Set<Text> = Set(),
   // For the key of each word that has been fixed, how many times each repair was made.
   repairs: Map<Text, Map<Repair, Size>> = Map(),
   // For each exact spelling, how many times it was given each fix that's no repair of its stem, as
@@ -281,6 +283,8 @@ fn Lessons.study(edit self, seen: Spelling, meant: Str, times: Size) {
   }
 
   (seen_stem, possessive) = written.split_possessive(seen.text)
+  if possessive.is_empty() or not is_with_s(seen.key, meant) { @mistaken.add(seen.key) }
+
   meant_stem = meant.strip_suffix(possessive)
   if meant_stem is some(stem) {
     repair = Repair { seen: seen_stem, meant: stem }
@@ -290,4 +294,9 @@ fn Lessons.study(edit self, seen: Spelling, meant: Str, times: Size) {
   if not meant.is_empty() and (meant_stem else "").is_empty() {
     @rewordings.get_or_insert(seen.text, Map()).get_or_insert(meant, 0) += times
   }
+}
+
+// Returns true for "Pruitts", "Pruitts'" and "Pruitt's", if the key is "pruitt".
+fn is_with_s(key: Str, text: Str) -> Bool {
+  written.fold(text).strip_prefix(key) is some("s" | "s'" | "'s")
 }
