@@ -277,3 +277,7 @@ test "a suggestion has the scanned word's apostrophes, wherever and however it w
   )
   expect found[0] == word.replace("'", here)
 }
+
+test "a heading's capital after an apostrophe doesn't go into the text below" {
+  expect suggested("O'Clocl o'clocl", fixes: "O'Clock")[0] == "o'clock"
+}
