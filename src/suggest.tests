@@ -281,3 +281,22 @@ test "a suggestion has the scanned word's apostrophes, wherever and however it w
 test "a heading's capital after an apostrophe doesn't go into the text below" {
   expect suggested("O'Clocl o'clocl", fixes: "O'Clock")[0] == "o'clock"
 }
+
+test "a word that's listed in lower case takes no capitals from a heading that gives each part one" {
+  (word, headed, misread, headed_misread) = each(
+    ("o'clock", "O'Clock", "o'clocl", "O'Clocl"),
+    ("ne'er", "Ne'Er", "ne'ev", "Ne'Ev"),
+    ("fo'c'sle", "Fo'C'Sle", "fo'c'slc", "Fo'C'Slc"),
+  )
+
+  (source, start) = (each(Source.same_fix, :other_fix, :kept, :text), each(word[..1], headed[..1]))
+  (there, decisions): (Str, List<Decision>) = match source {
+    :same_fix => (headed_misread, [:fix([0], headed)])
+    :other_fix => ("zzzzzzzzzzzz", [:fix([0], headed)])
+    :kept => (headed, [:keep(0)])
+    else => (headed, [])
+  }
+
+  scan = Scan.new(concat([there, " ", start, misread[1..]]))
+  expect suggested_after(scan, decisions, word)[0] == start + word[1..]
+}
