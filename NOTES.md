@@ -58,6 +58,7 @@ Capitals
   capital inside it, as in "ofLondon".
 - "McKAY" is taken for a heading's spelling, unless it's listed so. A name that's only known from
   headings has no inner capitals, so it's offered as "Mckay".
+- A capital after an apostrophe isn't a word's own if it's listed in lower case, as "o'clock" is.
 - "Exactly the same spelling" leaves the possessive aside, so capitals that were typed for
   "harrnon's" are offered for "harrnon" too.
 - A suggestion has the scanned word's kind of apostrophe, straight or curly, unless it was typed

@@ -71,8 +71,14 @@ fn is_name(key: Str, lexicon: Lexicon, lessons: Lessons) -> Bool {
 
 // Returns how this word is spelled, if it has inner capitals of its own.
 fn own_spelling(word: Str, key: Str, lexicon: Lexicon, lessons: Lessons) -> Text? {
+  // A heading may have "O'Clock", and only a list can tell that from "O'Hara".
+  in_lists = lexicon.listed_spelling(key)
+  if in_lists is some(listed) and not has_capital(listed) and not written.has_odd_capitals(word) {
+    return none
+  }
+
   if is_like_mckay(word) { return word }
-  if lexicon.listed_spelling(key) is some(listed) and has_inner_capitals(listed) { return listed }
+  if in_lists is some(listed) and has_inner_capitals(listed) { return listed }
 
   // Any spelling but the usual one may be the scanner's, as "tanNery" is.
   known = lexicon.spellings_of(key, lessons)
