@@ -90,3 +90,7 @@ test "of the words in Roman letters, just the numerals need no vocabulary" {
     for word in words { expect written.needs_no_vocabulary(word) == valid.has(word) }
   }
 }
+
+test "a word is listed even if the line before it ends in a hyphen" {
+  expect first_doubt("tannery", word_list: "sub-\ntannery\n") is none
+}
