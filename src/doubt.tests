@@ -94,3 +94,10 @@ test "of the words in Roman letters, just the numerals need no vocabulary" {
 test "a word is listed even if the line before it ends in a hyphen" {
   expect first_doubt("tannery", word_list: "sub-\ntannery\n") is none
 }
+
+test "a list gives just its words, whatever marks and line breaks are between them" {
+  gap = each("", "-", "- ", "¬", "\u{ad}", ",", ".") + each(" ", "\t", "\n", "\r\n", "\r", "\n  ")
+  list = "sub{gap}tannery{gap}"
+  expect first_doubt(each("sub", "tannery"), word_list: list) is none
+  expect first_doubt("subtannery", word_list: list) == :rare
+}
