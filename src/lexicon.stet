@@ -3,6 +3,7 @@
 import ./common
 import ./lessons { Lessons }
 import ./scan { Scan }
+import ./splice { is_line_break }
 import ./written
 
 // `usual` is how the word is normally capitalized, and `count` is how many times the text has it.
@@ -22,7 +23,9 @@ pub fn Lexicon.new(scan: Scan, word_lists: [List<u8>]) -> Lexicon {
   var lexicon = Lexicon {}
   for word in common.words() { lexicon.add_listed(word) }
   for list in word_lists {
-    for spelling in Scan.new(list).spellings { lexicon.add_listed(spelling.text) }
+    // On one line, nothing is taken for a hyphenated word.
+    line = list.map(byte => if is_line_break(byte) { u8(' ') } else { byte })
+    for spelling in Scan.new(line).spellings { lexicon.add_listed(spelling.text) }
   }
 
   // A word that isn't listed takes its commonest spelling, but not one from a heading in capitals.
