@@ -307,6 +307,13 @@ test "a signal keeps the reader's place, and writes no copy" with scenarios {
   })
 }
 
+test "a job resumes where the reader stopped, and not where the copy was saved" with scenarios {
+  on_machine(() => {
+    quit(start("town.txt"), "nspq")
+    press(start("town.txt"), "", "town.txt, line 1")
+  })
+}
+
 test "a resumed job knows its own copy" with scenarios {
   on_machine(() => {
     quit(start("town.txt"), "\rsq")
