@@ -314,6 +314,19 @@ test "a job resumes where the reader stopped, and not where the copy was saved" 
   })
 }
 
+test "after any moves and saves, a job resumes at the word that was highlighted" with scenarios {
+  (earlier_keys, keys) = (each("", "k"), List.filled_by(3, _ => each("n", "p", "s")).join(""))
+  on_machine(() => {
+    write_file("names.txt", "Pruitt\nWetherby\nThackray\nHarmon")
+    quit(start("names.txt"), earlier_keys + "q")
+    stopped = start("names.txt")
+    press(stopped, keys + "?", "correct the word by hand")
+    title: Text = screen(stopped).lines()[0]
+    quit(stopped, "?q")
+    expect screen(start("names.txt")).lines()[0] == title
+  })
+}
+
 test "a resumed job knows its own copy" with scenarios {
   on_machine(() => {
     quit(start("town.txt"), "\rsq")
