@@ -45,7 +45,8 @@ const time_to_stop = 5s
 type Failure { message: LogLine }
 
 // `autosaved` is the app's revision when its progress was last saved, or that was last tried.
-type State { app: App, job: Job, autosaved: Size = 0 }
+// `resumes_at` is the word that the next run would start at, if nothing more were saved.
+type State { app: App, job: Job, autosaved: Size = 0, resumes_at: Size }
 
 // The copy of town.txt is town.corrected.txt. Any other extension is kept, so that page.1 and
 // page.2 get different copies.
@@ -90,7 +91,7 @@ fn open(options: Options, take text: List<u8>) -> State {
     app.notice = "Resumed after {earlier.decisions.size.with_noun("decision", "decisions")}."
   }
 
-  State { app, job }
+  State { resumes_at: app.cursor, app, job }
 }
 
 // The reader can carry on after a failure, and the next decision tries again.
@@ -104,7 +105,10 @@ fn autosave(edit state: State) {
   (state.autosaved, state.app.warning) = (state.app.revision, none)
   state.job.save_progress(state.app.review.value, state.app.cursor) catch e {
     state.app.warning = "Your progress isn't being saved: {e}"
+    return
   }
+
+  state.resumes_at = state.app.cursor
 }
 
 fn save_copy(edit state: State, request: SaveRequest) {
@@ -156,11 +160,10 @@ fn run_on_screen(edit state: State) -> ui.Ending {
 
 fn proofread(options: Options, take text: List<u8>) -> ui.Ending {
   var state = open(options, text)
-  first_cursor = state.app.cursor
   ending = run_on_screen(edit state)
 
   // A text that was only glanced at gets no progress file.
-  if state.app.cursor != first_cursor or state.app.revision > 0 {
+  if state.app.cursor != state.resumes_at or state.app.revision > 0 {
     state.job.save_progress(state.app.review.value, state.app.cursor) catch e {
       fail Failure { message: "can't save your progress: {e}" }
     }
