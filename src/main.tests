@@ -179,6 +179,19 @@ test "a save that fails is reported, and doesn't quit" with scenarios {
   })
 }
 
+test "a pipe in place of the copy or the progress is refused, and isn't waited for" with scenarios {
+  on_machine(() => {
+    main_host().edit_disk((edit disk) => with Fs, Disk, FileInfo, FileControl = edit disk {
+      for name in ["a", "b.progress"] {
+        file_details.make_pipe("./{name}", 0x1a4) catch e { panic("no pipe: {e}") }
+      }
+    })
+
+    press(start("town.txt --out a"), "s", "Not saved")
+    expect_refusal("town.txt --out b", "b.progress")
+  })
+}
+
 test "a file that doesn't end in .txt keeps its whole name in its copy's" with scenarios {
   on_machine(() => {
     write_file("page.1", town)
