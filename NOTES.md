@@ -79,6 +79,7 @@ Files
 - A text with no words is refused.
 - The copy of a file that doesn't end in .txt is named by adding .corrected.txt.
 - Saving asks first if the copy's file holds anything that this job didn't save.
+- The copy and the progress have to be ordinary files, and not pipes or devices.
 - Progress that's damaged, or is for a text that has since changed, is refused and left alone.
 - A run is refused if its .lock or .progress file would be the scanned file, even by a link.
 - Only one run can work on a copy at a time. It holds a .lock file beside the copy.

@@ -41,10 +41,11 @@ fn remove_lock(original: Original, path: Path) {
   } catch _ {}
 }
 
-// Refuses a job whose progress could never be saved, since the original is in its place.
+// Refuses a job whose progress could never be saved, since the original or a pipe is in its place.
 pub fn Job.new(original: Original, text: [u8], copy_path: Path) -> Job {
   job = Job { original, text_digest: digest(text), copy_path }
   original.spare(job.progress_path())
+  refuse_unless_file(job.progress_path())
   job
 }
 
@@ -101,12 +102,18 @@ pub fn Job.save_copy(edit self, corrected: [u8], overwrites: Bool) {
 
   // There's no use in asking about a file that can't be replaced.
   @original.spare(@copy_path)
+  refuse_unless_file(@copy_path)
   if not overwrites and read_if_there(@copy_path) is some(existing) {
     if existing != corrected and digest(existing) != @copy_digest { fail HasOtherContents {} }
   }
 
   @original.save_other(@copy_path, corrected)
   @copy_digest = digest(corrected)
+}
+
+// Reading a pipe or a device may never end. A file that's missing is fine.
+fn refuse_unless_file(path: Path) {
+  if io.stat(path) is some(stat) and stat.kind is not :file { fail io.error(path, :not_file) }
 }
 
 fn read_if_there(path: Path) -> List<u8>? {
