@@ -222,3 +222,11 @@ test "after any keys, undoing everything gives the text as it was scanned" (
   expect reader.press("u".repeat(choices.size)).text().contains("As you fix")
   expect reader.app.review.corrected() == scanned_text(scraps)
 }
+
+test "long suggestions can be told apart" {
+  words = "construction constructions constriction constructive constructor "
+  screen = screen_after("constructiom {words.repeat(3)}", "")
+  expect screen.contains("1 construction ")
+    and screen.contains(" constructions ")
+    and screen.contains("5 constructor ")
+}
