@@ -230,3 +230,16 @@ test "long suggestions can be told apart" {
     and screen.contains(" constructions ")
     and screen.contains("5 constructor ")
 }
+
+test "on 80 columns, five suggestions of up to 21 letters are all shown whole" {
+  stem = "Q" + "z".repeat(each(3..20))
+  words = "aeiou".char_list().map(last => "{stem}{last} ").join("")
+
+  // The first word's fix puts a confusion below one of the suggestions.
+  var reader = Reader("zxzxzxzx {stem}x {words.repeat(3)}")
+  screen = reader.press(each("n", "e{clear}zazxzxzx\r")).text()
+  expect reader.app.suggestions.size == 5
+  for position, suggestion in reader.app.suggestions {
+    expect screen.contains("{position + 1} {suggestion.text} ")
+  }
+}
