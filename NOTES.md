@@ -47,6 +47,7 @@ Suggestions and learning
 - A word that's a likely error itself isn't offered. But if it only looks like a misreading of the
   highlighted word, which is in no list, three fixes that go the other way outweigh that.
 - A word of over 48 characters teaches no confusion, and is only offered its own earlier fixes.
+- Suggestions that don't fit in one row take two, and then the confusions below them aren't shown.
 - Enter only changes a flagged word. A digit changes any word.
 - A hand correction may be several words, or empty, but can't hold a tab or a line break.
 

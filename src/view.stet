@@ -9,6 +9,7 @@ import ./written { fold }
 
 const side_panel_columns = 18
 const min_columns_for_side_panel = 40
+const suggestion_gap = 3
 
 const help = """
   Enter        accept the first suggestion
@@ -95,7 +96,7 @@ fn describe(confusion: Confusion) -> Text {
 fn word_panel(edit app: App) {
   ui.panel(offer_text(app), height: :fixed(5), padding: (1, 0), () => {
     word_summary(app)
-    if app.mode is :editing { correction_input(edit app) } else { suggestion_row(app) }
+    if app.mode is :editing { correction_input(edit app) } else { suggestion_rows(app) }
   })
 }
 
@@ -118,21 +119,50 @@ fn word_summary(app: App) {
   ui.styled_text([word, Run { text: " {remark}." }], wraps: false)
 }
 
-// Below each suggestion is what the reader has taught that speaks for it.
-fn suggestion_row(app: App) {
+// Below each suggestion is what the reader has taught that speaks for it. If they don't fit side by
+// side, that row goes to the later suggestions instead, so that none is accepted unseen.
+fn suggestion_rows(app: App) {
   if app.suggestions.is_empty() { return ui.label("No suggestions.", style: ui.theme().muted) }
-  ui.row(gap: 3, () => {
-    for position, suggestion in app.suggestions {
-      ui.column(() => {
-        number = Run { text: "{position + 1} ", style: ui.theme().muted }
-        ui.styled_text(
-          [number, Run { text: suggestion.text, style: Style { bold: position == 0 } }],
-          wraps: false,
-        )
-        ui.label("  {evidence(app, suggestion)}", style: Style { color: :cyan })
+
+  remarks = app.suggestions.map(suggestion => "  {evidence(app, suggestion)}")
+  widths = app.suggestions.map(suggestion => tui.display_width("1 {suggestion.text}"))
+  widths_with_remarks =
+    List.filled_by(widths.size, at => max(widths[at], tui.display_width(remarks[at])))
+  ui.with_size((columns, _) => {
+    if count_that_fit(widths_with_remarks, columns) == widths.size {
+      return ui.row(gap: suggestion_gap, () => {
+        for position, remark in remarks {
+          ui.column(() => {
+            numbered_suggestion(app, position)
+            ui.label(remark, style: Style { color: :cyan })
+          })
+        }
+      })
+    }
+
+    in_first_row = max(count_that_fit(widths, columns), 1)
+    for (first, end) in [(0, in_first_row), (in_first_row, widths.size)] {
+      ui.row(gap: suggestion_gap, () => {
+        for position in first..end { numbered_suggestion(app, position) }
       })
     }
   })
+}
+
+fn count_that_fit(widths: [Int], columns: Size) -> Size {
+  var left: Int = columns
+  for count, width in widths {
+    if width > left { return count }
+    left -= width + suggestion_gap
+  }
+
+  widths.size
+}
+
+fn numbered_suggestion(app: App, position: Size) {
+  number = Run { text: "{position + 1} ", style: ui.theme().muted }
+  word = Run { text: app.suggestions[position].text, style: Style { bold: position == 0 } }
+  ui.styled_text([number, word], wraps: false)
 }
 
 fn evidence(app: App, suggestion: Suggestion) -> Text {

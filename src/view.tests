@@ -228,7 +228,7 @@ test "long suggestions can be told apart" {
   screen = screen_after("constructiom {words.repeat(3)}", "")
   expect screen.contains("1 construction ")
     and screen.contains(" constructions ")
-    and screen.contains("5 constructor ")
+    and screen.contains("5 constructive ")
 }
 
 test "on 80 columns, five suggestions of up to 21 letters are all shown whole" {
