@@ -1,7 +1,6 @@
 // Which words are doubtful, and why.
 import ./capitals { is_from_heading }
-import ./confusion { look_alikes, max_compared_chars }
-import ./habits { Habit }
+import ./confusion { max_compared_chars }
 import ./lessons { Lessons }
 import ./lexicon { Entry, Lexicon }
 import ./scan { Spelling }
@@ -84,17 +83,10 @@ fn is_misreading(key: Str, count: Size, lexicon: Lexicon, lessons: Lessons) -> B
 // keys of those words.
 pub fn likelier_words(key: Str, count: Size, lexicon: Lexicon, lessons: Lessons) -> List<Text> {
   if key.char_count() > max_compared_chars { return [] }
-  lessons.habits.flat_map(habit => {
+  lessons.telling_habits.flat_map(habit => {
     habit.repairs_of(key).filter(repair => {
       lexicon.look_up(repair, lessons) is some(other)
         and (other.is_listed or other.count >= 2 * count)
-        and casts_doubt(habit)
     })
   })
-}
-
-// One fix may be chance. And if a dropped letter counted, every plural would be in doubt.
-fn casts_doubt(habit: Habit) -> Bool {
-  look_alikes.has(habit.confusion)
-    or (habit.times_fixed >= 2 and not habit.confusion.meant.is_empty())
 }

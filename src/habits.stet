@@ -24,6 +24,11 @@ pub proof fn fixes_only_help(fewer: Size, more: Size) {
 
 pub data Habit { confusion: Confusion, times_fixed: Size }
 
+// One fix may be chance. And if a dropped letter counted, every plural would be in doubt.
+pub fn Habit.casts_doubt(self) -> Bool {
+  look_alikes.has(@confusion) or (@times_fixed >= 2 and not @confusion.meant.is_empty())
+}
+
 // Returns what a word becomes if this habit is put right in each one place, and then in all of
 // them.
 pub fn Habit.repairs_of(self, word: Str) -> List<Text> {

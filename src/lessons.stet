@@ -61,6 +61,8 @@ pub data Lessons {
   confusions: Map<Confusion, Size> = Map(),
   // Those confusions, and the built-in look-alikes.
   habits: List<Habit> = habits_of(Map()),
+  // The habits that cast doubt. Every spelling is tried against each of these at every decision.
+  telling_habits: List<Habit> = habits_of(Map()),
 }
 
 pub spec fn honors_keeps(lessons: Lessons, scan: Scan, decisions: [Decision]) -> Bool {
@@ -251,6 +253,7 @@ fn Lessons.study_fixes(edit self, scan: Scan) {
 
   spec studied = self
   @habits = habits_of(@confusions)
+  @telling_habits = @habits.filter(habit => habit.casts_doubt())
   prove every seen: Spelling {
     every text: Text {
       if remembers(studied, seen, text) { remembers(self, seen, text) }
