@@ -71,6 +71,8 @@ fn open(options: Options, take text: List<u8>) -> State {
     }
   }
 
+  claim if succeeds { result.autosaved == result.app.revision }
+
   title: Text = options.file?.text() else "sample"
   var job = Job.new(Original(options.file?.path()), text, copy_path(options))
   scan = Scan.new(text)
@@ -101,6 +103,7 @@ fn autosave(edit state: State) {
   }
 
   claim Job.save_progress returned _ or state.app.warning is not none
+  claim state.autosaved == state.app.revision
 
   (state.autosaved, state.app.warning) = (state.app.revision, none)
   state.job.save_progress(state.app.review.value, state.app.cursor) catch e {
@@ -115,6 +118,8 @@ fn save_copy(edit state: State, request: SaveRequest) {
   claim before Job.save_copy(_, contents, overwrites) {
     contents == (old state.app.review).corrected() and overwrites == request.overwrites
   }
+
+  claim if old state.autosaved == old state.app.revision { state.autosaved == state.app.revision }
 
   edit app = state.app
   app.mode = :reading
@@ -136,6 +141,9 @@ fn save_copy(edit state: State, request: SaveRequest) {
 // Runs the view once, and then does what it has asked for.
 fn show(edit state: State) {
   claim state.app.revision == old state.autosaved or Job.save_progress called
+
+  // So the next decision can't be taken for one that has been saved.
+  claim state.autosaved == state.app.revision
 
   view.show(edit state.app)
   if state.autosaved != state.app.revision { autosave(edit state) }
