@@ -5,6 +5,20 @@
   the capital elsewhere may only have opened a sentence (rule 7). Listing the name gives "Sprague".
 - Should "lnkwell" give "inkwell" when the text only has "Inkwell", at the start of a sentence? Today
   it gives "Inkwell", against rule 7, since nothing tells it from the name "Ingalls" (README.md).
+- Should "ne'ev" give "ne'er" when only a heading has "Ne'Er"? Today it gives "Ne'Er", against rule
+  7, since nothing tells it from "O'Hara". Listing "ne'er" settles it.
+- Should keeping "McKay" cover "Mc-" and "Kay" on two lines (rule 5)? Today they're two words, like
+  "Anglo-" and "Saxon", and each has to be kept. Joining them would change which words a text has,
+  and a job in progress that has decided about either half would no longer resume.
+- Should three fixes of rn to m outweigh frequency in the flags too? Today, with "Harrnon" three
+  times and "Harmon" once, only "Harmon" is flagged, and it's offered "Harrnon". Going by the fixes
+  would flag every frequent name with a true "rn" whose "m" form turns up once.
+- After "thackray" is fixed to "Thackray", should the other "thackray" still be flagged? Today it
+  isn't, since the fix makes the word count as listed, so it can stay in the copy unnoticed.
+- Does a list in capitals hold names? Today it does for the flags: with "HORNE" listed,
+  "horne" is flagged. So a whole dictionary in capitals leaves some right words flagged.
+- Should an --out that's the scanned file be refused at the start? Today only the save is refused,
+  and the progress has to be renamed by hand to carry on with another --out.
 
 ## Rules that must always hold
 1. Nothing in my text changes unless I say so, and the file that I scanned is never written to.
@@ -41,7 +55,8 @@ Suggestions and learning
 - Each fixed word teaches once, so repeating a fix with `a` counts every place. One undo takes all
   of those back.
 - Fixing a word again replaces what its first fix taught. Typing it back as it was scanned unfixes it.
-- A removal, or a change to a different word altogether, teaches no confusion.
+- A removal, or a change to a different word altogether, teaches no confusion. But a word so short
+  that the change could be one confusion, as from "the" to "a", teaches that.
 - A confusion of two or more letters that has been fixed three times is offered even where its result
   is in no vocabulary.
 - A word that's a likely error itself isn't offered. But if it only looks like a misreading of the
