@@ -328,6 +328,7 @@ test "a job resumes where the reader stopped, and not where the copy was saved" 
 }
 
 test "after any moves and saves, a job resumes at the word that was highlighted" with scenarios {
+  run_as_written()  // The test above is rerun with damaged inputs, and covers the same code.
   (earlier_keys, keys) = (each("", "k"), List.filled_by(3, _ => each("n", "p", "s")).join(""))
   on_machine(() => {
     write_file("names.txt", "Pruitt\nWetherby\nThackray\nHarmon")
