@@ -486,3 +486,40 @@ test "a first l or I may stand for the other" with scenarios {
     word_list: "Ingalls",
   )
 }
+
+// Opens a text afresh for the scene.
+fn on_page(text: Str, scene: fn(HostProcess)) {
+  on_machine(() => {
+    write_file("page.txt", text)
+    scene(start("page.txt"))
+  })
+}
+
+fn expect_saved(process: HostProcess, expected: Str) {
+  quit(process, "sq")
+  expect read_file("page.corrected.txt") == expected
+}
+
+test "three fixes flag a surname that's misread more often than not" with scenarios {
+  on_page("The rnan had sorne tirne. Harrnon and Harrnon and Harrnon met Harmon.", process => {
+    press(process, "\r\r", " 2 doubtful")
+    press(process, "\r", " 4 doubtful")
+    press(process, "u", " 2 doubtful")
+    press(process, "\r\ra", " 0 doubtful")
+    expect_saved(process, "The man had some time. Harmon and Harmon and Harmon met Harmon.")
+  })
+}
+
+test "a right name that three fixes put in doubt is still offered first" with scenarios {
+  text = "The rnan had sorne tirne. Varney and Varney and Varney met Vamey and Varnev."
+  on_page(text, process => {
+    press(process, "\r\r\r", "Fixed tirne")
+    press(process, "", " 5 doubtful")
+    press(process, "nnnn", "Varnev looks like")
+    press(process, "", "1 Varney")
+    press(process, "p", "Vamey looks like")
+    press(process, "", "1 Varney")
+    press(process, "\r", " 1 doubtful")
+    press(process, "", "Varnev looks like")
+  })
+}
