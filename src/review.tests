@@ -265,3 +265,50 @@ test "a fix flags a frequent word elsewhere just if it changed more than the pos
   review.decide(:fix([0], Correction.of(name + typed_ending) else panic("it's a word")))
   expect review.flagged_count() == if name == "Pruxtt" { 0 } else { 2 }
 }
+
+// Returns a review of this text, after three words in front of it of which `times` have been fixed
+// from `seen` to `meant`.
+fn review_taught(seen: Str, meant: Str, times: Size, text: Str, word_list: Str = "") -> Review {
+  var review = Review.new(Scan.new(concat(["xq{seen}q ".repeat(3), text])), [copy word_list.bytes])
+  fix = Correction.of("xq{meant}q") else panic("it's a word")
+  for word in 0..times { review.decide(:fix([word], fix)) }
+  review
+}
+
+// A confusion of each shape that no look-alike covers, and a name before and after it's put right.
+table Taught  | seen: Str | meant: Str | misread: Str | right: Str {
+  one_for_one | "g"       | "q"        | "Marguand"   | "Marquand"
+  two_for_one | "lc"      | "k"        | "Lcimball"   | "Kimball"
+  one_for_two | "w"       | "vv"       | "Sawides"    | "Savvides"
+  extra       | "j"       | ""         | "Pruittj"    | "Pruitt"
+  missing     | ""        | "é"        | "Duprs"      | "Duprés"
+  one_of_two  | "lc"      | "k"        | "Alcolc"     | "Alcok"
+  everywhere  | "lc"      | "k"        | "Lcirlcby"   | "Kirkby"
+  overlapping | "ll"      | "u"        | "Alllby"     | "Aluby"
+}
+
+test "a frequent name is a likely error just if three fixes make it another word of the text" {
+  (taught, times, count) = (each(Taught.all), each(2, 3), each(0, 1, 5))
+  other = each("{taught.right} ", "{unicode.upper(taught.right)}'S ")
+  text = "{taught.misread} ".repeat(3) + other.repeat(count)
+  review = review_taught(taught.seen, taught.meant, times, text)
+  expect review.doubt_at(3)?.is_likely_error == if times == 3 and count > 0 { true } else { none }
+}
+
+test "three fixes put no listed or kept name in doubt" {
+  taught = each(Taught.all)
+  text = "{taught.misread} {taught.right}"
+  expect review_taught(taught.seen, taught.meant, 3, text, taught.misread).doubt_at(3) is none
+
+  var review = review_taught(taught.seen, taught.meant, 3, text)
+  expect review.doubt_at(3)?.is_likely_error == true
+  review.decide(:keep(3))
+  expect review.doubt_at(3) is none
+}
+
+test "a name is offered whether or not three fixes put it in doubt" {
+  taught = each(Taught.all)
+  text = "{taught.misread}x {"{taught.misread} ".repeat(each(1, 3))}{each("", taught.right)}"
+  review = review_taught(taught.seen, taught.meant, 3, text)
+  expect review.suggestions_at(3).any(suggestion => suggestion.text == taught.misread)
+}
