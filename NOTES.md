@@ -10,9 +10,6 @@
 - Should keeping "McKay" cover "Mc-" and "Kay" on two lines (rule 5)? Today they're two words, like
   "Anglo-" and "Saxon", and each has to be kept. Joining them would change which words a text has,
   and a job in progress that has decided about either half would no longer resume.
-- Should three fixes of rn to m outweigh frequency in the flags too? Today, with "Harrnon" three
-  times and "Harmon" once, only "Harmon" is flagged, and it's offered "Harrnon". Going by the fixes
-  would flag every frequent name with a true "rn" whose "m" form turns up once.
 - After "thackray" is fixed to "Thackray", should the other "thackray" still be flagged? Today it
   isn't, since the fix makes the word count as listed, so it can stay in the copy unnoticed.
 - Does a list in capitals hold names? Today it does for the flags: with "HORNE" listed,
@@ -39,6 +36,9 @@ Suspicion
 - However often it appears, a word in no list is a likely error if it has a digit or a speck in it,
   if it has been fixed elsewhere, or if one confusion would make it a word that's listed or at least
   twice as frequent. That confusion is a built-in look-alike, or one that has been fixed twice.
+- A word that's neither listed nor kept is also a likely error if a confusion that has been fixed
+  three times, even an extra or a missing letter, would make it another word of the scanned text,
+  however rare. That other word keeps any flag that it had, and gets none for this alone.
 - A fix of nothing but a possessive, as from "Pruitt's" to "Pruitts", puts no other place in doubt.
 - A capital inside a word is a likely error, even in a listed word, unless that very spelling was
   listed or typed, or it's the usual one outside headings of a word that the text has three times.
@@ -60,8 +60,10 @@ Suggestions and learning
 - A confusion of two or more letters that has been fixed three times is offered even where its result
   is in no vocabulary.
 - A word that's a likely error itself isn't offered. But if it only looks like a misreading of the
-  highlighted word, which is in no list, three fixes that go the other way outweigh that.
-- A word of over 48 characters teaches no confusion, and is only offered its own earlier fixes.
+  highlighted word, which is in no list, three fixes that go the other way outweigh that. A word
+  that's only flagged because three fixes would make it another is still offered.
+- A word of over 48 characters teaches no confusion, isn't taken for a misreading, and is only
+  offered its own earlier fixes.
 - Suggestions that don't fit in one row take two, and then the confusions below them aren't shown.
 - Enter only changes a flagged word. A digit changes any word.
 - A hand correction may be several words, or empty, but can't hold a tab or a line break.

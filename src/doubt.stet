@@ -15,6 +15,7 @@ pub table Doubt   | is_likely_error: Bool | reason: Str {
   odd_capitals    | true                  | "has a capital in an odd place"
   fixed_elsewhere | true                  | "is a word that you have fixed elsewhere"
   misreading      | true                  | "looks like a misreading of a better known word"
+  like_your_fixes | true                  | "may be a misreading of another word here, by your fixes"
   rare            | false                 | "is rare here, and in no word list"
 }
 
@@ -49,6 +50,7 @@ pub fn doubt_about(spelling: Spelling, lexicon: Lexicon, lessons: Lessons) -> Do
   if lessons.mistaken.has(spelling.key) { return :fixed_elsewhere }
   if written.has_stray_marks(spelling.text) and not is_two_words { return :stray_marks }
   if is_misreading(spelling.key, entry.count, lexicon, lessons) { return :misreading }
+  if is_like_fixes(spelling.key, lexicon, lessons) { return :like_your_fixes }
   if is_two_words or entry.count >= familiar_count { none } else { :rare }
 }
 
@@ -71,6 +73,15 @@ fn is_compound(spelling: Spelling, lexicon: Lexicon, lessons: Lessons) -> Bool {
     key = written.key_of(text)
     entry = lexicon.look_up(key, lessons) else return written.needs_no_vocabulary(text)
     doubt_about(Spelling { text, key, count: entry.count }, lexicon, lessons) is none
+  })
+}
+
+// Whether a well-worn habit could have made this word from another of the text's, however rare.
+fn is_like_fixes(key: Str, lexicon: Lexicon, lessons: Lessons) -> Bool {
+  key.char_count() <= max_compared_chars and lessons.well_worn_habits.any(habit => {
+    habit.all_repairs_of(key).any(repair => {
+      lexicon.entries.get(repair) is some(other) and other.count > 0
+    })
   })
 }
 

@@ -63,6 +63,8 @@ pub data Lessons {
   habits: List<Habit> = habits_of(Map()),
   // The habits that cast doubt. Every spelling is tried against each of these at every decision.
   telling_habits: List<Habit> = habits_of(Map()),
+  // The habits that cast doubt even where their repair is the rarer word.
+  well_worn_habits: List<Habit> = [],
 }
 
 pub spec fn honors_keeps(lessons: Lessons, scan: Scan, decisions: [Decision]) -> Bool {
@@ -254,6 +256,7 @@ fn Lessons.study_fixes(edit self, scan: Scan) {
   spec studied = self
   @habits = habits_of(@confusions)
   @telling_habits = @habits.filter(habit => habit.casts_doubt())
+  @well_worn_habits = @habits.filter(habit => habit.is_well_worn())
   prove every seen: Spelling {
     every text: Text {
       if remembers(studied, seen, text) { remembers(self, seen, text) }

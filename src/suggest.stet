@@ -316,7 +316,7 @@ fn as_two_words(key: Str, lexicon: Lexicon, lessons: Lessons) -> List<Text> {
 // appears only once. A habit of one letter would match nearly every word, so it's left out.
 fn guesses(key: Str, lessons: Lessons) -> List<Text> {
   lessons.habits
-    .filter(habit => habit.times_fixed >= 3 and habit.confusion.seen.char_count() >= 2)
+    .filter(habit => habit.is_well_worn() and habit.confusion.seen.char_count() >= 2)
     .flat_map(habit => habit.repairs_of(key))
     .filter(guess => not guess.is_empty())
 }
@@ -329,7 +329,10 @@ fn worthy_entry(key: Str, scanned: Str, lexicon: Lexicon, lessons: Lessons) -> E
   entry = try lexicon.look_up(key, lessons)
   spelling = Spelling { text: entry.usual, key, count: entry.count }
   doubt = doubt_about(spelling, lexicon, lessons) else return entry
-  is_excused = doubt is :misreading and is_only_outnumbered(spelling, scanned, lexicon, lessons)
+
+  // A right name can be like the reader's fixes too, as "Varney" is if the text has "Vamey".
+  is_excused = doubt is :like_your_fixes
+    or (doubt is :misreading and is_only_outnumbered(spelling, scanned, lexicon, lessons))
   if doubt.is_likely_error and not is_excused { none } else { entry }
 }
 
@@ -339,6 +342,6 @@ fn is_only_outnumbered(word: Spelling, scanned: Str, lexicon: Lexicon, lessons: 
   lexicon.look_up(scanned, lessons)?.is_listed != true
     and likelier_words(word.key, word.count, lexicon, lessons).all(rival => rival == scanned)
     and lessons.habits.any(
-      habit => habit.times_fixed >= 3 and habit.repairs_of(scanned).has(word.key)
+      habit => habit.is_well_worn() and habit.repairs_of(scanned).has(word.key)
     )
 }
