@@ -523,3 +523,14 @@ test "a right name that three fixes put in doubt is still offered first" with sc
     press(process, "", "Varnev looks like")
   })
 }
+
+test "a change to a longer word altogether teaches no confusion" with scenarios {
+  on_page("He saw tbe zqxj by tlic mill.", process => {
+    press(process, "e\x15several\re\x15township\r", "Fixed zqxj → township")
+    expect screen(process).contains("As you fix") and not screen(process).contains("×")
+
+    press(process, "\r", "Fixed tlic → the")
+    panel = screen(process).lines().filter_map(row => row.cut_text("││").1?.replace(" ", ""))
+    expect panel.filter(row => row != "│") == ["li→h×1│", "c→e×1│"]
+  })
+}
