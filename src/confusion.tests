@@ -39,3 +39,29 @@ test "any two letters for any third are learned as that, wherever they stand" {
   expect learned("{before}{first}{second}{after}", "{before}{meant}{after}")
     == "{first}{second}>{meant}"
 }
+
+test "words of any lengths with nothing in common teach one confusion, or else none" {
+  (seen, meant) = ("zqxjzqxjz".first_bytes(each(1..10)), "wkpgwkpgw".first_bytes(each(1..10)))
+  is_one = min(seen.size, meant.size) == 1 and max(seen.size, meant.size) <= 3
+  expect learned(seen, meant) == if is_one { "{seen}>{meant}" } else { "" }
+}
+
+test "a letter that's the same or looks alike by chance doesn't make two words one" {
+  (start, other_start) = each(("t", "t"), ("b", "h"), ("c", "e"))
+  short = start + "zqx".first_bytes(each(2, 3))
+  long = other_start + "wkpgwkpgw".first_bytes(each(2..10))
+  expect learned(short, long) == "" and learned(long, short) == ""
+}
+
+test "nor do two such letters, if most of the longer word is new" {
+  (short, long) =
+    each(("tbe", "treasure"), ("tbe", "temple"), ("tbe", "lilac"), ("mill", "material"))
+  expect learned(short, long) == "" and learned(long, short) == ""
+}
+
+test "a short word with several real mistakes teaches them all, whichever side is longer" {
+  expect learned("lciclc", "kick") == "lc>k lc>k" and learned("kick", "lciclc") == "k>lc k>lc"
+  expect learned("tvallc", "walk") == "tv>w lc>k" and learned("rnalcc", "make") == "rn>m lc>k c>e"
+  expect learned("t^h^e", "the") == "^> ^>" and learned("Iama", "I am a") == ">  > "
+  expect learned("0r", "of") == "0>o r>f" and learned("rnc", "me") == "rn>m c>e"
+}
