@@ -55,8 +55,9 @@ Suggestions and learning
 - Each fixed word teaches once, so repeating a fix with `a` counts every place. One undo takes all
   of those back.
 - Fixing a word again replaces what its first fix taught. Typing it back as it was scanned unfixes it.
-- A removal, or a change to a different word altogether, teaches no confusion. But a word so short
-  that the change could be one confusion, as from "the" to "a", teaches that.
+- A removal, or a change to a different word altogether, teaches no confusion, whichever word is
+  longer. But a word so short that the change could be one confusion, as from "the" to "a", teaches
+  that.
 - A confusion of two or more letters that has been fixed three times is offered even where its result
   is in no vocabulary.
 - A word that's a likely error itself isn't offered. But if it only looks like a misreading of the

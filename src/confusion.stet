@@ -39,10 +39,24 @@ pub fn confusions_between(seen: Str, meant: Str) -> List<Confusion> {
   longest = max(seen.char_count(), meant.char_count())
   if meant.is_empty() or longest > max_compared_chars { return [] }
 
-  mistakes = align(seen, meant).filter(step => step.seen != step.meant)
-  unexplained = mistakes.filter(step => not look_alikes.has(step))
-  changed = unexplained.sum(step => max(min(step.seen.char_count(), step.meant.char_count()), 1))
-  if unexplained.size > 1 and changed * 2 > longest { [] } else { mistakes }
+  steps = align(seen, meant)
+  mistakes = steps.filter(step => step.seen != step.meant)
+  unchanged = steps.size - mistakes.size
+  if mistakes.size > 1 and make_another_word(mistakes, unchanged, longest) { [] } else { mistakes }
+}
+
+// Whether the mistakes that are no look-alikes outweigh the rest of the word. Each goes by its
+// longer side, so it doesn't matter which word was scanned.
+fn make_another_word(mistakes: [Confusion], unchanged: Int, longest: Size) -> Bool {
+  widths = mistakes
+    .filter(step => not look_alikes.has(step))
+    .map(step => max(step.seen.char_count(), step.meant.char_count()))
+  if widths.size * 2 > longest { return true }
+
+  // Two letters for one weigh no more than one for one, so "lciclc" is still "kick". A light change
+  // needs no letter to stay, if look-alikes make up half of the word, as in "0r" for "of".
+  weight = widths.sum(width => max(width - 1, 1))
+  weight > unchanged and (weight > 2 or widths.sum() * 2 > longest)
 }
 
 // Cuts both texts into steps that match up, in order. Where they agree, a step's sides are equal.

@@ -59,6 +59,10 @@ test "nor do two such letters, if most of the longer word is new" {
   expect learned(short, long) == "" and learned(long, short) == ""
 }
 
+test "nor do a few look-alikes among many other changes" {
+  expect learned("journal", "retreat") == "" and learned("rained", "valley") == ""
+}
+
 test "a short word with several real mistakes teaches them all, whichever side is longer" {
   expect learned("lciclc", "kick") == "lc>k lc>k" and learned("kick", "lciclc") == "k>lc k>lc"
   expect learned("tvallc", "walk") == "tv>w lc>k" and learned("rnalcc", "make") == "rn>m lc>k c>e"
