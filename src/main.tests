@@ -534,3 +534,41 @@ test "a change to a longer word altogether teaches no confusion" with scenarios 
     expect panel.filter(row => row != "│") == ["li→h×1│", "c→e×1│"]
   })
 }
+
+const split_name = "McKay met Mc-\nKay's son and Kay."
+
+test "a kept or listed name isn't flagged where a line's end parts it" with scenarios {
+  on_page(split_name, process => {
+    press(process, "", " 4 doubtful")
+    press(process, "k", " 1 doubtful")
+    press(process, "", "│ Kay is")
+    press(process, "u", " 4 doubtful")
+
+    write_file("names.txt", "McKay")
+    press(start("page.txt --words names.txt --out other"), "", " 1 doubtful")
+  })
+}
+
+test "an earlier version's job that fixed half of such a name resumes" with scenarios {
+  on_machine(() => {
+    write_file("page.txt", split_name)
+    write_file(
+      "page.corrected.txt.progress",
+      `{"text_digest":"6160fe5c96a207c002fa66614e2d20601fcf1d2f923f6d5d02afeabbe7b7d40c",`
+        + `"cursor":14,"decisions":[{"word":"Mc","at":[10],"fix":"Mac"}]}`,
+    )
+    expect_saved(start("page.txt"), "McKay met Mac-\nKay's son and Kay.")
+  })
+}
+
+test "soft hyphens don't put a listed word in doubt" with scenarios {
+  text = "The set\u{ad}tle\u{ad}ment lay by the riv\u{ad}er."
+  on_page(text, process => {
+    press(process, "", " 0 doubtful")
+    expect_saved(process, text)
+  })
+}
+
+test "soft hyphens don't hide a misreading" with scenarios {
+  on_page("The riv\u{ad}cr rose.", process => press(process, "", " 2 doubtful"))
+}
