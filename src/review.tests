@@ -312,3 +312,55 @@ test "a name is offered whether or not three fixes put it in doubt" {
   review = review_taught(taught.seen, taught.meant, 3, text)
   expect review.suggestions_at(3).any(suggestion => suggestion.text == taught.misread)
 }
+
+const partings = ["-\n", "- \r\n  ", "¬\r", "\u{2010}\n", "\u{ad}\n", "\u{ad}", "\u{ad}\u{ad}"]
+
+test "a kept or listed word isn't flagged, wherever and however it's parted" {
+  (word, at) = (each("McKay's", "DeLaMar", "PRUITT", "pruitt", "B12x4"), each(1..4))
+  rest = word[at..at + 1] + each("", "-\n", "\u{ad}") + word[at + 1..]
+  parted = word[..at] + each(partings) + rest
+  expect review_knowing([(word, :listed)], parted).flagged().is_empty()
+
+  var review = review_of("{word} Wetherby {parted}")
+  before = review.flagged()
+  review.decide(:keep(0))
+  expect review.flagged() == ["Wetherby"] and review.flagged_count() == 1
+  _ = review.undo()
+  expect review.flagged() == before and review.flagged_count() == before.size
+}
+
+// In these texts, "/" is a line break and "·" a soft hyphen.
+fn parted_review(text: Str, word_list: Str = "") -> Review {
+  review_knowing([(word_list, :listed)], text.replace("/", "\n").replace("·", "\u{ad}"))
+}
+
+test "nothing else between two pieces makes them one word" {
+  gap = each(" ", "-", "/", "- ", "--/", "-//", "· ", " ·", "-·", "-/-", ",-/")
+  expect parted_review("Mc{gap}Kay", "McKay").flagged() == ["Mc", "Kay"]
+}
+
+test "pieces stay flagged if their word is merely frequent, or would be flagged itself" {
+  expect parted_review("McKay McKay McKay Mc-/Kay").flagged() == ["Mc", "Kay"]
+  expect parted_review("riv{each("·", "-/")}Er").flagged() == ["riv", "Er"]
+  expect parted_review("hor·ne", "Horne").flagged() == ["hor", "ne"]
+  expect parted_review("set·tle·mcnt").flagged() == ["tle", "mcnt"]
+}
+
+test "a parted word isn't flagged as half of a compound, and doesn't excuse the other half" {
+  for text in ["Mc·Kay-/owned", "Mc-/Kay-/owned", "old-/Mc·Kay", "wa·ter-/pow·er"] {
+    expect parted_review(text, "McKay").flagged().is_empty()
+  }
+
+  expect parted_review("Mc·Kay-/ovvned", "McKay").flagged() == ["Kayovvned"]
+  expect parted_review("Pruitt-/Mc-/Kay", "McKay").flagged() == ["Pruitt"]
+}
+
+test "pieces are judged as they were scanned, and a fix isn't repeated in a known word" {
+  var review = parted_review("er riv·er riv·er riv·cr er")
+  review.decide(:fix([0], "or"))
+  expect review.flagged_like(0) == [7]
+
+  review.decide(:fix([1], "xx"))
+  review.decide(:fix([6], "er"))
+  expect review.flagged() == ["riv"] and review.flagged_count() == 1
+}
