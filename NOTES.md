@@ -7,9 +7,6 @@
   it gives "Inkwell", against rule 7, since nothing tells it from the name "Ingalls" (README.md).
 - Should "ne'ev" give "ne'er" when only a heading has "Ne'Er"? Today it gives "Ne'Er", against rule
   7, since nothing tells it from "O'Hara". Listing "ne'er" settles it.
-- Should keeping "McKay" cover "Mc-" and "Kay" on two lines (rule 5)? Today they're two words, like
-  "Anglo-" and "Saxon", and each has to be kept. Joining them would change which words a text has,
-  and a job in progress that has decided about either half would no longer resume.
 - After "thackray" is fixed to "Thackray", should the other "thackray" still be flagged? Today it
   isn't, since the fix makes the word count as listed, so it can stay in the copy unnoticed.
 - Does a list in capitals hold names? Today it does for the flags: with "HORNE" listed,
@@ -91,6 +88,9 @@ Hyphens
   "19th-century", it's only flagged if the whole looks like a misreading or has been fixed elsewhere.
 - Numbers aren't joined across lines, and nor is a second half that starts with a capital, unless the
   first is in capitals too.
+- Pieces that are parted only by a hyphen at a line's end, or by soft hyphens within a line, aren't
+  flagged if together, as scanned, they spell a kept or listed word that wouldn't be flagged. That
+  word may be half of a compound whose hyphen ends a line, if it's on no more than two lines itself.
 
 Files
 - The text is read as UTF-8. Other bytes are kept, and end a word. Corrections are written as UTF-8.

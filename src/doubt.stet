@@ -69,11 +69,21 @@ fn has_own_capitals(spelling: Spelling, entry: Entry, lexicon: Lexicon, lessons:
 // taken to be so if neither half would be doubted alone.
 fn is_compound(spelling: Spelling, lexicon: Lexicon, lessons: Lessons) -> Bool {
   at = spelling.break_at else return false
-  [spelling.text[..at], spelling.text[at..]].all(text => {
-    key = written.key_of(text)
-    entry = lexicon.look_up(key, lessons) else return written.needs_no_vocabulary(text)
-    doubt_about(Spelling { text, key, count: entry.count }, lexicon, lessons) is none
-  })
+  [spelling.text[..at], spelling.text[at..]].all(text => is_sound_half(text, lexicon, lessons))
+}
+
+// Returns whether a word's part on one line wouldn't be doubted alone.
+pub fn is_sound_half(text: Str, lexicon: Lexicon, lessons: Lessons) -> Bool {
+  half = Spelling { text, key: written.key_of(text), count: 0 }
+  if lessons.approves(half) or written.needs_no_vocabulary(text) { return true }
+  lexicon.look_up(half.key, lessons) is not none and doubt_about(half, lexicon, lessons) is none
+}
+
+// Returns whether this is a kept or listed word, and wouldn't be doubted. The text needn't have it.
+pub fn is_known(spelling: Spelling, lexicon: Lexicon, lessons: Lessons) -> Bool {
+  if lessons.approves(spelling) { return true }
+  lexicon.look_up(spelling.key, lessons)?.is_listed == true
+    and doubt_about(spelling, lexicon, lessons) is none
 }
 
 // Whether a well-worn habit could have made this word from another of the text's, however rare.

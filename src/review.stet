@@ -1,6 +1,7 @@
 // A text that's being proofread: the reader's decisions, and which words are still in doubt.
 import unicode
 import ./doubt { Doubt, doubt_about }
+import ./joins { Join, excused_words, find_joins }
 import ./lessons {
   Decision, Lessons, are_alike, learn, chosen_for, honors_fixes, honors_keeps, invents_no_fixes,
   has_no_rival, remembers_fixes,
@@ -18,11 +19,14 @@ pub type Direction = forward | backward
 pub type Review {
   pub readonly scan: Frozen<Scan>,
   lexicon: Frozen<Lexicon>,
+  joins: Frozen<List<Join>>,
   // The oldest comes first. The fields below follow from the fields above.
   pub readonly decisions: List<Decision>,
   pub readonly lessons: Lessons,
   // The doubt about each of the scan's spellings.
   doubts: List<Doubt?>,
+  // The words that would be flagged, if they weren't pieces of a known word.
+  excused: Set<Size>,
 }
   claim every decision in @decisions { decision.fits(@scan.value) }
 
@@ -34,26 +38,47 @@ pub type Review {
   claim honors_keeps(@lessons, @scan.value, @decisions)
   claim if @decisions.all(decision => decision is :keep(_)) { @lessons.fixes.is_empty() }
   claim @doubts == doubts_after(@scan.value, @lexicon.value, @lessons)
+  claim identical(
+    @excused,
+    excused_after(@scan.value, @lexicon.value, @joins.value, @lessons, @doubts),
+  )
 
 pub fn Review.new(take scan: Scan, word_lists: [List<u8>]) -> Review {
   lexicon = Lexicon.new(scan, word_lists)
-  review_after(Frozen.of(scan), Frozen.of(lexicon), [])
+  joins = find_joins(scan)
+  review_after(Frozen.of(scan), Frozen.of(lexicon), Frozen.of(joins), [])
 }
 
 fn review_after(
   scan: Frozen<Scan>,
   lexicon: Frozen<Lexicon>,
+  joins: Frozen<List<Join>>,
   take decisions: List<Decision>,
 ) -> Review {
   proved require every decision in decisions { decision.fits(scan.value) }
 
   lessons = learn(scan.value, decisions)
   doubts = doubts_after(scan.value, lexicon.value, lessons)
-  Review { scan, lexicon, decisions, lessons, doubts }
+  excused = excused_after(scan.value, lexicon.value, joins.value, lessons, doubts)
+  Review { scan, lexicon, joins, decisions, lessons, doubts, excused }
 }
 
 fn doubts_after(scan: Scan, lexicon: Lexicon, lessons: Lessons) -> List<Doubt?> {
   scan.spellings.map(spelling => doubt_about(spelling, lexicon, lessons))
+}
+
+fn excused_after(
+  scan: Scan,
+  lexicon: Lexicon,
+  joins: [Join],
+  lessons: Lessons,
+  doubts: [Doubt?],
+) -> Set<Size> {
+  var excused = excused_words(scan, joins, lexicon, lessons)
+  excused.retain(
+    word => doubts[scan.words[word].spelling] is not none and not lessons.fixes.has(word)
+  )
+  excused
 }
 
 // Takes these decisions in place of any that were made.
@@ -61,20 +86,20 @@ pub fn Review.restore(edit self, take decisions: List<Decision>) {
   proved require every decision in decisions { decision.fits(@scan.value) }
   claim @decisions == old decisions and identical(@scan, old @scan)
 
-  self = review_after(@scan, @lexicon, decisions)
+  self = review_after(@scan, @lexicon, @joins, decisions)
 }
 
 pub fn Review.decide(edit self, take decision: Decision) {
   proved require decision.fits(@scan.value)
 
-  self = review_after(@scan, @lexicon, @decisions + [decision])
+  self = review_after(@scan, @lexicon, @joins, @decisions + [decision])
 }
 
 // Takes back the last decision and returns it, or returns none if there are none.
 pub fn Review.undo(edit self) -> Decision? {
   var decisions = @decisions
   last = try decisions.pop()
-  self = review_after(@scan, @lexicon, decisions)
+  self = review_after(@scan, @lexicon, @joins, decisions)
   last
 }
 
@@ -126,7 +151,7 @@ pub fn Review.doubt_at(self, word: Size) -> Doubt? {
     }
   }
 
-  if @is_fixed(word) { none } else { @doubts[@scan.words[word].spelling] }
+  if @is_fixed(word) or @excused.has(word) { none } else { @doubts[@scan.words[word].spelling] }
 }
 
 // For a word that has been fixed, these are the other things that it may have been.
@@ -177,7 +202,8 @@ pub fn Review.flagged_count(self) -> Int {
     if @doubts[index] is not none { count += spelling.count }
   }
 
-  count - @lessons.fixes.count((word, _) => @doubts[@scan.words[word].spelling] is not none)
+  fixed = @lessons.fixes.count((word, _) => @doubts[@scan.words[word].spelling] is not none)
+  count - fixed - @excused.size
 }
 
 // Returns the nearest flagged word after or before `from`. The search goes round the ends of the

@@ -246,7 +246,8 @@ test "a compound that's no word is flagged just if one of its halves is" {
 }
 
 test "a kept name isn't flagged in a heading that has two capitals for one of its letters" {
-  names = each("Weiß WEISS", "WEISS Weiß", "Scoﬁeld SCOFIELD")
+  names =
+    each("Weiß WEISS", "Weiß WEISS-\nOWNED", "Weiß WEIS\u{ad}S", "WEISS Weiß", "Scoﬁeld SCOFIELD")
   var review = review_of(names)
   review.decide(:keep(0))
   expect review.flagged().is_empty()

@@ -10,12 +10,18 @@ const passage_bytes = 8000
 
 const blanks = ascii_set(" \t")
 
+const soft_hyphen = "\u{ad}"
+
 // The bytes from `start` up to `end`.
 pub data Span { start: Size, end: Size } where start <= end
 
 // A word that's hyphenated across lines has a `tail` on the second. The hyphen and the line break
 // are in neither span. `spelling` is an index into the Scan's spellings.
 pub data Word { head: Span, tail: Span?, spelling: Size }
+
+pub fn Word.spans(self) -> List<Span> {
+  if @tail is some(tail) { [@head, tail] } else { [@head] }
+}
 
 // One way that a word is written, and how many times the text has it. If it's hyphenated across
 // lines, `text` has both parts joined, and `break_at` is the size of the first.
@@ -92,6 +98,19 @@ pub fn Scan.spelling_of(self, word: Size) -> read Spelling { @spellings[@words[w
 // Returns the word with this index, as it was scanned.
 pub fn Scan.text_of(self, word: Size) -> Str { @spelling_of(word).text }
 
+// The span has to be one of a word's.
+pub fn Scan.text_at(self, span: Span) -> Str { text_in(@bytes, span) }
+
+// Returns whether only soft hyphens, or a hyphen at a line's end, part this word from the next.
+pub fn Scan.runs_on_after(self, word: Size) -> Bool {
+  next = @words.get(word + 1) else return false
+  var end = (@words[word].tail else @words[word].head).end
+  if after_line_end_hyphen(@bytes, end) == next.head.start { return true }
+
+  while @bytes[end..].starts_with(soft_hyphen) { end += soft_hyphen.size }
+  end == next.head.start
+}
+
 // Returns the number of the line that holds this byte, counting from 1.
 pub fn Scan.line_number(self, at: Size) -> Size {
   @line_starts.partition_point(start => start <= at)
@@ -130,18 +149,23 @@ fn next_span(bytes: [u8], from: Size) -> Span? {
 fn continuation(bytes: [u8], head: Span) -> Span? {
   claim if result is some(tail) { head.end < tail.start < tail.end <= bytes.size }
 
-  (mark, size) = try bytes.decode_char(head.end)
-  if mark is not '-' | '\u{2010}' | '\u{ad}' | '¬' { return none }
-
-  line_end = bytes.skip(head.end + size, blanks)
-  ending = try ["\r\n", "\n", "\r"].first_where(each => bytes[line_end..].starts_with(each))
-  start = bytes.skip(line_end + ending.size, blanks)
+  start = try after_line_end_hyphen(bytes, head.end)
   if not has_word_char(bytes, start) { return none }
 
   tail = try next_span(bytes, start)
   (first, second) = (text_in(bytes, head).char_list(), text_in(bytes, tail).char_list())
   if not first.any(unicode.is_letter) or not second.any(unicode.is_letter) { return none }
   if unicode.is_upper(second[0]) and first.any(unicode.is_lower) { none } else { tail }
+}
+
+// If there's a hyphen here that ends its line, returns where the next line's text starts.
+fn after_line_end_hyphen(bytes: [u8], at: Size) -> Size? {
+  (mark, size) = try bytes.decode_char(at)
+  if mark is not '-' | '\u{2010}' | '\u{ad}' | '¬' { return none }
+
+  line_end = bytes.skip(at + size, blanks)
+  ending = try ["\r\n", "\n", "\r"].first_where(each => bytes[line_end..].starts_with(each))
+  bytes.skip(line_end + ending.size, blanks)
 }
 
 fn text_in(bytes: [u8], span: Span) -> Str {
