@@ -572,3 +572,18 @@ test "soft hyphens don't put a listed word in doubt" with scenarios {
 test "soft hyphens don't hide a misreading" with scenarios {
   on_page("The riv\u{ad}cr rose.", process => press(process, "", " 2 doubtful"))
 }
+
+test "a fix of nothing but capitals can be repeated" with scenarios {
+  on_page("Old thackray met thackray.", process => {
+    press(process, "e\x15Thackray\r", " 1 doubtful")
+    press(process, "a", " 0 doubtful")
+    expect_saved(process, "Old Thackray met Thackray.")
+  })
+}
+
+test "giving a listed word a capital puts it in no doubt elsewhere" with scenarios {
+  on_page("the mill and the river.", process => {
+    press(process, "e\x15The\r", "Fixed the → The")
+    expect screen(process).contains(" 0 doubtful")
+  })
+}
