@@ -365,3 +365,39 @@ test "pieces are judged as they were scanned, and a fix isn't repeated in a know
   review.decide(:fix([6], "er"))
   expect review.flagged() == ["riv"] and review.flagged_count() == 1
 }
+
+// What else may speak for a spelling that was replaced.
+type Cover = nothing | listed | kept | typed
+
+test "a fix of capitals flags just the spelling that it replaced, unless something covers that" {
+  forms: List<Correction> = ["émigré", "Émigré", "ÉMIGRÉ"]
+  (seen, meant, other, cover) = (each(forms), each(forms), each(forms), each(Cover.all))
+  if seen == meant { return }
+
+  (ending, places) = (each("", "'s"), forms.flat_map(form => ["{form}", "{form}’s"]))
+  text = "{seen}{ending} {other} zzzzzzzz {places.join(" ")}"
+  var review = parted_review(text, if cover is :listed { other } else { "" })
+  if cover is :kept { review.decide(:keep(1)) }
+  review.decide(:fix([0], Correction.of(meant + ending) else panic("it's a word")))
+  if cover is :typed { review.decide(:fix([2], other)) }
+
+  is_covered = cover is :listed | :kept or (cover is :typed and other == seen)
+  for at, place in places {
+    expect review.doubt_at(3 + at)
+      == if place.starts_with(seen) and not is_covered { :fixed_elsewhere } else { none }
+  }
+}
+
+test "a fix flags other places for its capitals, and not for its apostrophes or its possessive" {
+  for (text, fix, flagged) in [
+    ("PRUITT's PRUITT's PRUITT PRUITT'S", "PRUITT'S", "PRUITT's"),
+    ("o’hara o’hara O’Hara", "O'Hara", "o’hara"),
+    ("pruitt's pruitt Pruitt", "Pruitt", "pruitt"),
+    ("O’Hara O’Hara O’Hara", "O'Hara", ""),
+    ("Pruitt’s Pruitt’s Pruitt", "Pruitt", ""),
+  ] {
+    var review = review_of(text)
+    review.decide(:fix([0], Correction.of(fix) else panic("it's a word")))
+    expect review.flagged().join(" ") == flagged
+  }
+}
