@@ -7,8 +7,6 @@
   it gives "Inkwell", against rule 7, since nothing tells it from the name "Ingalls" (README.md).
 - Should "ne'ev" give "ne'er" when only a heading has "Ne'Er"? Today it gives "Ne'Er", against rule
   7, since nothing tells it from "O'Hara". Listing "ne'er" settles it.
-- After "thackray" is fixed to "Thackray", should the other "thackray" still be flagged? Today it
-  isn't, since the fix makes the word count as listed, so it can stay in the copy unnoticed.
 - Does a list in capitals hold names? Today it does for the flags: with "HORNE" listed,
   "horne" is flagged. So a whole dictionary in capitals leaves some right words flagged.
 - Should an --out that's the scanned file be refused at the start? Today only the save is refused,
@@ -37,9 +35,14 @@ Suspicion
   three times, even an extra or a missing letter, would make it another word of the scanned text,
   however rare. That other word keeps any flag that it had, and gets none for this alone.
 - A fix of nothing but a possessive, as from "Pruitt's" to "Pruitts", puts no other place in doubt.
+  But one of its capital, as from "PRUITT's" to "PRUITT'S", counts as a fix of capitals, and flags
+  just the other "PRUITT's".
 - A capital inside a word is a likely error, even in a listed word, unless that very spelling was
   listed or typed, or it's the usual one outside headings of a word that the text has three times.
 - A word that a fix put into the text counts as listed.
+- But if a fix gave a word other capitals, other places with exactly the same spelling as it replaced
+  are flagged as fixed elsewhere. That doesn't apply if the word is kept or in a list, in any
+  capitals, or if another fix put in that spelling, or to a number, an initial or a numeral.
 - Keeping or listing a word covers its other capitals and its possessive. But the name "Horne"
   doesn't excuse "horne" from looking like "home".
 - To a kept word, "ß" is the same as "ss", and "ﬁ" as "fi", so keeping "Weiß" covers "WEISS" and

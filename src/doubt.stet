@@ -22,12 +22,21 @@ pub table Doubt   | is_likely_error: Bool | reason: Str {
 // Returns none if there's no reason to doubt this spelling, which has to be one of the text's.
 pub fn doubt_about(spelling: Spelling, lexicon: Lexicon, lessons: Lessons) -> Doubt? {
   claim if lessons.approves(spelling) { result is none }
-  claim if lessons.vouched.has(spelling.key) and not written.has_capital(spelling.text) {
+  claim if lessons.has_kept(spelling)
+      and lessons.vouched.has(spelling.key)
+      and not written.has_capital(spelling.text) {
     result is none | some(:misreading)
   }
 
   if lessons.approves(spelling) { return none }
   if written.needs_no_vocabulary(spelling.text) { return none }
+
+  // A fix of the capitals vouches for the word, but not for the spelling that it replaced.
+  if lessons.rejects_capitals(spelling.text)
+      and lexicon.listed_spelling(spelling.key) is none
+      and not lessons.has_kept(spelling) {
+    return :fixed_elsewhere
+  }
 
   entry = lexicon.look_up(spelling.key, lessons) else panic("the lexicon has the text's words")
   is_two_words = not entry.is_listed and is_compound(spelling, lexicon, lessons)

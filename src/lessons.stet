@@ -52,6 +52,11 @@ pub data Lessons {
   spellings: Map<Text, List<Text>> = Map(),
   // The keys of the words that have been fixed in more than their possessive.
   mistaken: Set<Text> = Set(),
+  // The spellings that fixes gave other capitals. The possessive is left off, unless it's all that
+  // changed.
+  recased: Set<Text> = Set(),
+  // The spellings that fixes put into the text, with and without any possessive.
+  put_in: Set<Text> = Set(),
   // For the key of each word that has been fixed, how many times each repair was made.
   repairs: Map<Text, Map<Repair, Size>> = Map(),
   // For each exact spelling, how many times it was given each fix that's no repair of its stem, as
@@ -193,6 +198,17 @@ pub fn Lessons.approves(self, spelling: Spelling) -> Bool {
   @approved.has(approval) or @approved.has((approval.0, false))
 }
 
+// Returns whether the reader has kept this word, in any capitals.
+pub fn Lessons.has_kept(self, spelling: Spelling) -> Bool {
+  key = approval_of(spelling).0
+  @approved.has((key, true)) or @approved.has((key, false))
+}
+
+// Returns whether a fix gave this very spelling other capitals, and no fix put it in.
+pub fn Lessons.rejects_capitals(self, text: Str) -> Bool {
+  [text, written.split_possessive(text).0].any(form => @recased.has(form) and not @put_in.has(form))
+}
+
 fn Lessons.approve(edit self, kept: Spelling) {
   @approved.add(approval_of(kept))
   @vouch_for(kept)
@@ -282,7 +298,10 @@ fn Lessons.study(edit self, seen: Spelling, meant: Str, times: Size) {
     }
   }
 
-  for word in Scan.new(copy meant.bytes).spellings { @vouch_for(word) }
+  for word in Scan.new(copy meant.bytes).spellings {
+    @vouch_for(word)
+    @study_capitals(seen.text, word.text)
+  }
 
   for mistake in confusions_between(written.fold(seen.text), written.fold(meant)) {
     @confusions.get_or_insert(mistake, 0) += times
@@ -299,6 +318,18 @@ fn Lessons.study(edit self, seen: Spelling, meant: Str, times: Size) {
 
   if not meant.is_empty() and (meant_stem else "").is_empty() {
     @rewordings.get_or_insert(seen.text, Map()).get_or_insert(meant, 0) += times
+  }
+}
+
+// `meant` is one word of the fix.
+fn Lessons.study_capitals(edit self, seen: Str, meant: Str) {
+  (seen_stem, meant_stem) = (written.split_possessive(seen).0, written.split_possessive(meant).0)
+  @put_in.add(meant)
+  @put_in.add(meant_stem)
+  if written.differ_in_capitals_only(seen_stem, meant_stem) {
+    @recased.add(seen_stem)
+  } else if written.differ_in_capitals_only(seen, meant) {
+    @recased.add(seen)
   }
 }
 

@@ -169,11 +169,11 @@ test "undo puts back every flag and every suggestion" (scraps: Scraps, pick: u8,
     == before
 }
 
-test "a fix of nothing but the capitals flags no other word, and teaches no confusion" {
+test "a fix of nothing but the capitals flags no other spelling, and teaches no confusion" {
   var review = review_of("pruitt pruitt Pruitt the the")
   review.decide(:fix([0], "Pruitt"))
   review.decide(:fix([3], "The"))
-  expect review.flagged().is_empty() and review.lessons.confusions.is_empty()
+  expect review.flagged() == ["pruitt"] and review.lessons.confusions.is_empty()
 }
 
 test "a name's inner capitals aren't doubted because a heading or a list has it in another way" {
@@ -264,7 +264,11 @@ test "a fix flags a frequent word elsewhere just if it changed more than the pos
   (name, typed_ending) = (each("Pruxtt", "Pruitt", "Pruxt"), each("'s", "’s", "’S", "s", "s'", ""))
   var review = review_of("Pruxtt{ending} Pruxtt{ending} PRUXTT")
   review.decide(:fix([0], Correction.of(name + typed_ending) else panic("it's a word")))
-  expect review.flagged_count() == if name == "Pruxtt" { 0 } else { 2 }
+
+  // A fix of just the possessive's capital flags the one other place with that very spelling.
+  is_recased =
+    typed_ending is "'s" | "’s" | "’S" and typed_ending.last_bytes(1) != ending.last_bytes(1)
+  expect review.flagged_count() == if name != "Pruxtt" { 2 } else if is_recased { 1 } else { 0 }
 }
 
 // Returns a review of this text, after three words in front of it of which `times` have been fixed

@@ -29,6 +29,12 @@ pub fn split_possessive(word: Str) -> (Str, Str) {
 // Drops the differences of case and of encoding.
 pub fn fold(text: Str) -> Text { unicode.nfc(unicode.lower(text)).replace("’", "'") }
 
+// Returns true for "o’hara" and "O'Hara", but not for "O’Hara" and "O'Hara".
+pub fn differ_in_capitals_only(one: Str, other: Str) -> Bool {
+  fold(one) == fold(other)
+    and unicode.nfc(one).replace("’", "'") != unicode.nfc(other).replace("’", "'")
+}
+
 // Returns what a word is looked up by. "Pruitt", "PRUITT" and "Pruitt’s" all have the same key.
 pub fn key_of(word: Str) -> Text { fold(split_possessive(word).0) }
 
