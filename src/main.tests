@@ -587,3 +587,7 @@ test "giving a listed word a capital puts it in no doubt elsewhere" with scenari
     expect screen(process).contains(" 0 doubtful")
   })
 }
+
+test "a misread decade is offered as a decade" with scenarios {
+  expect_copy("In the l860s, the 187Os and l86s.", "\r\r\r", "In the 1860s, the 1870s and 1865.")
+}
