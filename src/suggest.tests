@@ -300,3 +300,29 @@ test "a word that's listed in lower case takes no capitals from a heading that g
   scan = Scan.new(concat([there, " ", start, misread[1..]]))
   expect suggested_after(scan, decisions, word)[0] == start + word[1..]
 }
+
+// Each digit, and the letters that it's misread as.
+const digit_forms = ["0oO", "1lIi", "2zZ", "3", "4", "5sS", "6", "7", "8bB", "9"]
+
+test "a decade comes first with its ending as scanned, whichever digits were misread" {
+  (year, ending) = (each("1580", "1900", "2010"), each("s", "S"))
+  misread = year.bytes.map(digit => "{each(digit_forms[digit - '0'].char_list())}").join("")
+  if misread.bytes.count(byte => byte.is_letter()) is 1..=3 {
+    expect suggested(misread + ending).first() == year + ending
+  }
+}
+
+test "only the reader's own fix of the word comes before its decade" {
+  expect suggested("l860s l860s", fixes: "18605")[..2] == ["18605", "1860s"]
+
+  text = "17s 18s 19s {"18605 l860a 1860S ".repeat(300)} l860s"
+  expect suggested(text, fixes: "175 185 195", word_list: "18605 l860a")[0] == "1860s"
+}
+
+test "nothing else is offered as a decade" {
+  for word in [
+    "l86s", "l865s", "l8600s", "l860ss", "l860x", "x860s", "o860s", "so1os", "lobos", "é860s",
+  ] {
+    expect not suggested(word).any(text => text.ends_with("0s"))
+  }
+}
