@@ -52,6 +52,9 @@ Suggestions and learning
 - What the reader chose for the same word before comes first, whatever its capitals were there. The
   rest are ranked by how believable the misreading is, and then by how common the word is. Ties go
   by the alphabet, whatever the capitals.
+- But a decade comes next after those choices, as "1860s" does for "l860s", with its "s" or "S" as
+  scanned. The four characters before that have to read as a year from 1000 to 2990 that ends in 0,
+  and at least one has to be a digit already.
 - Each fixed word teaches once, so repeating a fix with `a` counts every place. One undo takes all
   of those back.
 - Fixing a word again replaces what its first fix taught. Typing it back as it was scanned unfixes it.

@@ -45,7 +45,9 @@ pub fn suggestions_for(spelling: Spelling, lexicon: Lexicon, lessons: Lessons) -
     }
   }
 
-  found = known_words(spelling, lexicon, lessons) + earlier_fixes(spelling, lexicon, lessons)
+  found = known_words(spelling, lexicon, lessons)
+    + earlier_fixes(spelling, lexicon, lessons)
+    + decade(spelling)
   best = best_of(found, spelling.text)
 
   // This step is what keeps the last claim's proof quick.
@@ -168,6 +170,18 @@ fn earlier_choices(stem: Str, key: Str, lexicon: Lexicon, lessons: Lessons) -> M
   }
 
   choices
+}
+
+// Offers "1860s" for "l860s", with a score that only the reader's own fixes come before.
+fn decade(spelling: Spelling) -> List<Suggestion> {
+  claim every each in result { each.key is none and each.times_chosen == 0 }
+
+  (stem, possessive) = written.split_possessive(spelling.text)
+  seen = stem.strip_suffix("s") else stem.strip_suffix("S") else return []
+  year = as_digits(written.fold(seen)) else return []
+  is_decade = year.bytes is ['1' | '2', _, _, '0'] and seen.bytes.any(byte => byte.is_digit())
+  if not is_decade { return [] }
+  [Suggestion { text: "{year}{stem[seen.size..]}{possessive}", score: Int.min_value() }]
 }
 
 // Returns a candidate's score, where lower is better. A common word gets a head start, but not
@@ -293,7 +307,11 @@ fn invented(key: Str, usual: Str, suspect: Suspect, penalty: Size = 0) -> Candid
 // Reads "18o2" as "1802". At least half of the word has to be digits already.
 fn as_number(key: Str) -> Text? {
   if key.bytes.count(byte => byte.is_digit()) * 2 < key.char_count() { return none }
+  as_digits(key)
+}
 
+// Returns none unless each character is a digit, or looks like one.
+fn as_digits(key: Str) -> Text? {
   var number = Text()
   for char in key.chars {
     digit = look_alikes.first_where(each => each.seen == "{char}" and each.meant[0].is_digit())
