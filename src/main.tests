@@ -591,3 +591,7 @@ test "giving a listed word a capital puts it in no doubt elsewhere" with scenari
 test "a misread decade is offered as a decade" with scenarios {
   expect_copy("In the l860s, the 187Os and l86s.", "\r\r\r", "In the 1860s, the 1870s and 1865.")
 }
+
+test "an --out that's the scanned file is refused at the start" with scenarios {
+  on_machine(() => expect_refusal("town.txt --out town.txt", "is the original"))
+}
