@@ -595,3 +595,31 @@ test "a misread decade is offered as a decade" with scenarios {
 test "an --out that's the scanned file is refused at the start" with scenarios {
   on_machine(() => expect_refusal("town.txt --out town.txt", "is the original"))
 }
+
+fn all_files() -> Map<Text, List<u8>> {
+  var files = Map<Text, List<u8>>()
+  main_host().edit_disk((edit disk) => { files = disk.files })
+  files
+}
+
+// Expects a run to end with this message, with nothing drawn and no file made or changed.
+fn expect_clean_refusal(arguments: Str, message: Str) {
+  before = all_files()
+  expect_refusal(arguments, message)
+  process = start_command(arguments, has_terminal: true)
+  expect process.wait_for_exit(5s) == 1 and not process.terminal_output().contains("\x1b")
+  expect all_files() == before
+}
+
+test "no job starts whose copy is its original, by any two names for it" with scenarios {
+  names = ["town.txt", "./town.txt", "soft", "hard"]
+  arguments = "{each(names)} --out {each(names)}"
+  on_machine(() => {
+    link_to_town("soft")
+    main_host().edit_disk((edit disk) => with Fs, Disk, FileInfo, FileControl = edit disk {
+      file_details.make_hard_link("town.txt", "hard") catch e { panic("no link: {e}") }
+    })
+
+    expect_clean_refusal(arguments, "is the original, so choose another --out")
+  })
+}
