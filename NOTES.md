@@ -9,8 +9,6 @@
   7, since nothing tells it from "O'Hara". Listing "ne'er" settles it.
 - Does a list in capitals hold names? Today it does for the flags: with "HORNE" listed,
   "horne" is flagged. So a whole dictionary in capitals leaves some right words flagged.
-- Should an --out that's the scanned file be refused at the start? Today only the save is refused,
-  and the progress has to be renamed by hand to carry on with another --out.
 
 ## Rules that must always hold
 1. Nothing in my text changes unless I say so, and the file that I scanned is never written to.
@@ -106,7 +104,9 @@ Files
 - Saving asks first if the copy's file holds anything that this job didn't save.
 - The copy and the progress have to be ordinary files, and not pipes or devices.
 - Progress that's damaged, or is for a text that has since changed, is refused and left alone.
-- A run is refused if its .lock or .progress file would be the scanned file, even by a link.
+- A run is refused at the start if its copy, its .lock or its .progress file would be the scanned
+  file, even by a link, and each save checks again. Any progress beside such a copy is left alone,
+  and resumes once it's renamed to go with another --out.
 - Only one run can work on a copy at a time. It holds a .lock file beside the copy.
 - The sample keeps no progress. Its copy is sample.corrected.txt, in the working folder.
 - The exit code is 1 if the program can't start or can't save the progress at the end, and 130 after

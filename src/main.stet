@@ -184,6 +184,7 @@ fn run(options: Options) -> ui.Ending {
   source = options.file else return proofread(options, copy sample)
   text = io.read(source.path())
   scanned = Original(source.path())
+  scanned.spare(copy_path(options))
 
   job.while_locked(
     scanned,

@@ -130,9 +130,11 @@ test "a copy that someone else has changed is only replaced when the reader says
   })
 }
 
-test "the original is never the copy, whatever it's called" with scenarios {
+test "the original is never the copy, even by a link that appears after the start" with scenarios {
   on_machine(() => {
-    press(start("town.txt --out ./town.txt"), type_mill + "s", "that would replace the original")
+    process = start("town.txt --out copy")
+    link_to_town("copy")
+    press(process, type_mill + "s", "that would replace the original")
     expect read_file("town.txt") == town
   })
 }
@@ -160,7 +162,7 @@ test "a link that appears in place of the progress doesn't lead a save to the or
 test "a link to the original is refused as the copy, the lock or the progress" with scenarios {
   on_machine(() => {
     for name in ["a", "b.lock", "c.progress"] { link_to_town(name) }
-    press(start("town.txt --out a"), type_mill + "s", "that would replace the original")
+    expect_refusal("town.txt --out a", "is the original")
     expect_refusal("town.txt --out b", "is the original")
     expect_refusal("town.txt --out c", "is the original")
     expect read_file("town.txt") == town
