@@ -625,3 +625,12 @@ test "no job starts whose copy is its original, by any two names for it" with sc
     expect_clean_refusal(arguments, "is the original, so choose another --out")
   })
 }
+
+test "a word list or a text in UTF-16 is refused" with scenarios {
+  on_machine(() => {
+    write_file("list.txt", [0xff, 0xfe, 'o', 0, 'x', 0])
+    write_file("wide.txt", [0xfe, 0xff, 0, 'o', 0, 'x'])
+    expect_clean_refusal("town.txt --words list.txt", "list.txt is in UTF-16, so save it as UTF-8")
+    expect_clean_refusal("wide.txt", "wide.txt is in UTF-16, so save it as UTF-8")
+  })
+}
