@@ -634,3 +634,48 @@ test "a word list or a text in UTF-16 is refused" with scenarios {
     expect_clean_refusal("wide.txt", "wide.txt is in UTF-16, so save it as UTF-8")
   })
 }
+
+test "a file is taken for UTF-16 just if it begins with either mark, however it's given"
+    with scenarios {
+  run_as_written()  // The test above is rerun with damaged inputs, and covers the same code.
+  (mark, is_refused) = each<(List<u8>, Bool)>(
+    ([0xff, 0xfe], true),
+    ([0xfe, 0xff], true),
+    ([0xef, 0xbb, 0xbf], false),
+    ([0xff, 0xff], false),
+    ([0xff], false),
+    ([' ', 0xff, 0xfe], false),
+  )
+
+  contents = concat([mark, each("", "mill")])
+  arguments =
+    each("odd.txt", "town.txt -w odd.txt", "town.txt -w blank.txt -w odd.txt", "-w odd.txt")
+  on_machine(() => {
+    write_file("odd.txt", contents)
+    if is_refused {
+      expect_clean_refusal(arguments, "odd.txt is in UTF-16, so save it as UTF-8")
+    } else {
+      is_blank = arguments == "odd.txt" and contents == mark
+      expect_refusal(
+        arguments,
+        if is_blank { "there are no words" } else { "can't use the terminal" },
+      )
+    }
+  })
+}
+
+test "a text in UTF-16 only opens to resume an earlier version's job on it" with scenarios {
+  on_machine(() => {
+    write_file(
+      "wide.corrected.txt.progress",
+      `{"text_digest":"bd7eedde9d3f5d718b31be8b244be78b1273ca700d83b71fd040334a47e311f7",`
+        + `"cursor":6,"decisions":[{"word":"b","at":[4],"fix":"h"}]}`,
+    )
+    write_file("wide.txt", [0xff, 0xfe, 'o', 0, 'x', 0])
+    expect_clean_refusal("wide.txt", "save it as UTF-8")
+
+    write_file("wide.txt", [0xff, 0xfe, 'T', 0, 'b', 0, 'e', 0])
+    quit(start("wide.txt"), "sq")
+    expect read_file_bytes("wide.corrected.txt") == [0xff, 0xfe, 'T', 0, 'h', 0, 'e', 0]
+  })
+}
