@@ -99,6 +99,8 @@ Hyphens
 Files
 - The text is read as UTF-8. Other bytes are kept, and end a word. Corrections are written as UTF-8.
 - A word list is read in the same way, but a hyphen at the end of a line joins nothing.
+- A text or a word list that begins with a UTF-16 byte order mark is refused. But such a text still
+  opens if it has a saved job to resume (rule 6).
 - A text with no words is refused.
 - The copy of a file that doesn't end in .txt is named by adding .corrected.txt.
 - Saving asks first if the copy's file holds anything that this job didn't save.

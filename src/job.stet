@@ -51,6 +51,13 @@ pub fn Job.new(original: Original, text: [u8], copy_path: Path) -> Job {
 
 pub fn Job.progress_path(self) -> Path { "{@copy_path}.progress" }
 
+// Returns whether the progress file has a job on this very text.
+pub fn Job.can_resume(self, scan: Scan) -> Bool {
+  saved = read_if_there(@progress_path()) else return false
+  _ = progress.decode(saved, scan, @text_digest) catch progress.Problem(_) { return false }
+  true
+}
+
 // Returns none if there's nothing to resume. The built-in sample always starts afresh.
 pub fn Job.load_progress(edit self, scan: Scan) -> Progress? {
   claim if succeeds and result is some(found) { found.fits(scan) }

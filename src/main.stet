@@ -61,7 +61,19 @@ fn copy_path(options: Options) -> Path {
   "{file.path()}.corrected.txt"
 }
 
-fn open(options: Options, take text: List<u8>) -> State {
+fn is_utf16(contents: [u8]) -> Bool { contents is [0xff, 0xfe, ..] | [0xfe, 0xff, ..] }
+
+fn utf16_failure(name: Str) -> Failure {
+  Failure { message: "{name} is in UTF-16, so save it as UTF-8" }
+}
+
+fn read_word_list(list: cli.File) -> List<u8> {
+  contents = io.read(list.path())
+  if is_utf16(contents) { fail utf16_failure(list.text()) }
+  contents
+}
+
+fn open(options: Options, take text: List<u8>, word_lists: [List<u8>]) -> State {
   // It starts with just the decisions that were saved, where the reader stopped.
   claim if succeeds {
     last Job.load_progress returned loaded and match loaded {
@@ -84,7 +96,7 @@ fn open(options: Options, take text: List<u8>) -> State {
     }
   }
 
-  var review = Review.new(scan, options.words.map(list => io.read(list.path())))
+  var review = Review.new(scan, word_lists)
   if saved is some(earlier) { review.restore(earlier.decisions) }
   var app = App.new(title, job.copy_path.display(), review)
   if saved is some(earlier) {
@@ -166,8 +178,8 @@ fn run_on_screen(edit state: State) -> ui.Ending {
   ending
 }
 
-fn proofread(options: Options, take text: List<u8>) -> ui.Ending {
-  var state = open(options, text)
+fn proofread(options: Options, take text: List<u8>, word_lists: [List<u8>]) -> ui.Ending {
+  var state = open(options, text, word_lists)
   ending = run_on_screen(edit state)
 
   // A text that was only glanced at gets no progress file.
@@ -181,15 +193,21 @@ fn proofread(options: Options, take text: List<u8>) -> ui.Ending {
 }
 
 fn run(options: Options) -> ui.Ending {
-  source = options.file else return proofread(options, copy sample)
+  word_lists = options.words.map(list => read_word_list(list))
+  source = options.file else return proofread(options, copy sample, word_lists)
   text = io.read(source.path())
   scanned = Original(source.path())
   scanned.spare(copy_path(options))
 
+  // Earlier versions opened such a text, and what was decided there mustn't be lost.
+  if is_utf16(text) and not Job.new(scanned, text, copy_path(options)).can_resume(Scan.new(text)) {
+    fail utf16_failure(source.text())
+  }
+
   job.while_locked(
     scanned,
     copy_path(options),
-    () => proofread(options, text),
+    () => proofread(options, text, word_lists),
   ) catch job.LockError(e) {
     fail Failure {
       message: match e {

@@ -630,8 +630,11 @@ test "a word list or a text in UTF-16 is refused" with scenarios {
   on_machine(() => {
     write_file("list.txt", [0xff, 0xfe, 'o', 0, 'x', 0])
     write_file("wide.txt", [0xfe, 0xff, 0, 'o', 0, 'x'])
-    expect_clean_refusal("town.txt --words list.txt", "list.txt is in UTF-16, so save it as UTF-8")
-    expect_clean_refusal("wide.txt", "wide.txt is in UTF-16, so save it as UTF-8")
+    expect_clean_refusal(
+      "town.txt --words list.txt",
+      `"list.txt" is in UTF-16, so save it as UTF-8`,
+    )
+    expect_clean_refusal("wide.txt", `"wide.txt" is in UTF-16, so save it as UTF-8`)
   })
 }
 
@@ -653,7 +656,7 @@ test "a file is taken for UTF-16 just if it begins with either mark, however it'
   on_machine(() => {
     write_file("odd.txt", contents)
     if is_refused {
-      expect_clean_refusal(arguments, "odd.txt is in UTF-16, so save it as UTF-8")
+      expect_clean_refusal(arguments, `"odd.txt" is in UTF-16, so save it as UTF-8`)
     } else {
       is_blank = arguments == "odd.txt" and contents == mark
       expect_refusal(
