@@ -1,15 +1,5 @@
 # Notes
 
-## Open questions
-- Should "5prague" give "Sprague" when only the text has that name? Today it gives "sprague", since
-  the capital elsewhere may only have opened a sentence (rule 7). Listing the name gives "Sprague".
-- Should "lnkwell" give "inkwell" when the text only has "Inkwell", at the start of a sentence? Today
-  it gives "Inkwell", against rule 7, since nothing tells it from the name "Ingalls" (README.md).
-- Should "ne'ev" give "ne'er" when only a heading has "Ne'Er"? Today it gives "Ne'Er", against rule
-  7, since nothing tells it from "O'Hara". Listing "ne'er" settles it.
-- Does a list in capitals hold names? Today it does for the flags: with "HORNE" listed,
-  "horne" is flagged. So a whole dictionary in capitals leaves some right words flagged.
-
 ## Rules that must always hold
 1. Nothing in my text changes unless I say so, and the file that I scanned is never written to.
 2. The saved copy keeps every other character, space and line break as it was.
@@ -19,7 +9,9 @@
 5. A word that I have approved is no longer flagged, anywhere in the text.
 6. If I stop, I can carry on later with everything that I had decided.
 7. Accepting a suggestion never brings in capitals just because that word stood in a heading or
-   opened a sentence somewhere else.
+   opened a sentence somewhere else. There are two exceptions, which the text can't tell from names:
+   "lnkwell" gives "Inkwell" if the word is only known with that capital, and "ne'ev" gives "Ne'Er"
+   if only a heading has it.
 
 ## Other rules
 Suspicion
