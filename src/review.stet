@@ -151,7 +151,8 @@ pub fn Review.doubt_at(self, word: Size) -> Doubt? {
     }
   }
 
-  if @is_fixed(word) or @excused.has(word) { none } else { @doubts[@scan.words[word].spelling] }
+  by_spelling = @doubts[@scan.words[word].spelling]
+  if @is_fixed(word) or @excused.has(word) { none } else { by_spelling }
 }
 
 // For a word that has been fixed, these are the other things that it may have been.
