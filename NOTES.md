@@ -12,6 +12,11 @@
    opened a sentence somewhere else. There are two exceptions, which the text can't tell from names:
    "lnkwell" gives "Inkwell" if the word is only known with that capital, and "ne'ev" gives "Ne'Er"
    if only a heading has it.
+8. In a notebook, each decision that stands counts exactly once, however often I reopen its text, and
+   an undone one doesn't count anywhere.
+9. Working on one text never loses or changes what the notebook has from the others, even if I'm cut
+   off in the middle of a write.
+10. A notebook never changes a word: a copy has only the fixes that I made in that text.
 
 ## Other rules
 Suspicion
@@ -103,5 +108,23 @@ Files
   and resumes once it's renamed to go with another --out.
 - Only one run can work on a copy at a time. It holds a .lock file beside the copy.
 - The sample keeps no progress. Its copy is sample.corrected.txt, in the working folder.
-- The exit code is 1 if the program can't start or can't save the progress at the end, and 130 after
-  Ctrl-C.
+- The exit code is 1 if the program can't start, or at the end can't save the progress or catch the
+  notebook up. Otherwise it's 130 after Ctrl-C.
+
+Notebook
+- In the rules above, a keep or a fix in another of the notebook's texts counts as one made here.
+  But what was chosen for a word here comes before what was only chosen there.
+- Between two choices that were made equally often here, their places in the other texts decide.
+  "chosen ×3" below a suggestion counts the places in all the texts.
+- Capitals that were typed for exactly the same spelling in another text also go to the same fix
+  that was made here in other capitals.
+- The opening message has a row of its own until the first key, so it doesn't hide "Resumed after".
+  It counts every keep, even of a word that was kept before. A text whose only fixes were typed back
+  as they were scanned isn't counted.
+- Jobs on the same scanned contents, as with two --out, are one text. The last one opened counts.
+- A run holds a .lock file beside the notebook, or beside the file that a symbolic link leads to. It's
+  refused if it can't make one.
+- A notebook that can be read and locked but not written gets the warning, even at the start.
+- A notebook that has been edited by hand counts as damaged. One that's damaged or replaced by another
+  kind of file during a run is left alone, with the warning. One that's deleted is written again whole.
+- A write replaces the notebook's file, so a hard link to it is then a separate notebook.
