@@ -41,6 +41,15 @@ pub spec fn are_alike(words: [Size], scan: Scan) -> Bool {
 // A word as it was scanned and as it was fixed, without any possessive.
 pub data Repair { seen: Text, meant: Text }
 
+// What the reader has put in the place of each word.
+pub data Choices {
+  // For the key of each word that has been fixed, how many times each repair was made.
+  repairs: Map<Text, Map<Repair, Size>> = Map(),
+  // For each exact spelling, how many times it was given each fix that's no repair of its stem, as
+  // "its" isn't of "it's". Those say nothing about the word's other forms.
+  rewordings: Map<Text, Map<Text, Size>> = Map(),
+}
+
 pub data Lessons {
   // The `approval_of` each word that the reader has kept.
   approved: Set<(Text, Bool)> = Set(),
@@ -57,11 +66,7 @@ pub data Lessons {
   recased: Set<Text> = Set(),
   // The spellings that fixes put into the text, with and without any possessive.
   put_in: Set<Text> = Set(),
-  // For the key of each word that has been fixed, how many times each repair was made.
-  repairs: Map<Text, Map<Repair, Size>> = Map(),
-  // For each exact spelling, how many times it was given each fix that's no repair of its stem, as
-  // "its" isn't of "it's". Those say nothing about the word's other forms.
-  rewordings: Map<Text, Map<Text, Size>> = Map(),
+  choices: Choices = Choices {},
   // How many times the fixes have put each of the scanner's mistakes right.
   confusions: Map<Confusion, Size> = Map(),
   // Those confusions, and the built-in look-alikes.
@@ -102,17 +107,17 @@ pub spec fn honors_fixes(lessons: Lessons, scan: Scan, decisions: [Decision]) ->
 }
 
 // Whether it's on record that the reader has changed this very spelling to `meant`.
-pub spec fn remembers(lessons: Lessons, seen: Spelling, meant: [u8]) -> Bool {
+pub spec fn remembers(choices: Choices, seen: Spelling, meant: [u8]) -> Bool {
   opaque
   (stem, possessive) = written.split_possessive(seen.text)
-  is_repair = lessons.repairs.get(seen.key) is some(repairs) and any repair, times in repairs {
+  is_repair = choices.repairs.get(seen.key) is some(repairs) and any repair, times in repairs {
     times > 0
       and repair.seen == stem
       and repair.meant.size > 0
       and repair.meant + possessive == meant
   }
 
-  is_rewording = lessons.rewordings.get(seen.text) is some(texts)
+  is_rewording = choices.rewordings.get(seen.text) is some(texts)
     and any text, times in texts { times > 0 and text == meant }
   is_repair or is_rewording
 }
@@ -120,17 +125,18 @@ pub spec fn remembers(lessons: Lessons, seen: Spelling, meant: [u8]) -> Bool {
 pub spec fn remembers_fixes(lessons: Lessons, scan: Scan) -> Bool {
   every word, text in lessons.fixes {
     word < scan.words.size
-      and (text.is_empty() or remembers(lessons, scan.spellings[scan.words[word].spelling], text))
+      and (text.is_empty()
+        or remembers(lessons.choices, scan.spellings[scan.words[word].spelling], text))
   }
 }
 
 // Whether no other fix of this word is on record, in any of its forms.
-pub spec fn remembers_no_other(lessons: Lessons, seen: Spelling, meant: [u8]) -> Bool {
+pub spec fn remembers_no_other(choices: Choices, seen: Spelling, meant: [u8]) -> Bool {
   opaque
   (stem, possessive) = written.split_possessive(seen.text)
-  has_other_repair = lessons.repairs.get(seen.key) is some(repairs)
+  has_other_repair = choices.repairs.get(seen.key) is some(repairs)
     and any repair, _ in repairs { repair.seen != stem or repair.meant + possessive != meant }
-  has_other_rewording = lessons.rewordings.get(seen.text) is some(texts)
+  has_other_rewording = choices.rewordings.get(seen.text) is some(texts)
     and any text, _ in texts { text != meant }
   not has_other_repair and not has_other_rewording
 }
@@ -156,7 +162,9 @@ pub spec fn has_no_rival(
 pub spec fn invents_no_fixes(lessons: Lessons, scan: Scan) -> Bool {
   every seen: Spelling {
     every meant: Text {
-      if has_no_rival(lessons.fixes, scan, seen, meant) { remembers_no_other(lessons, seen, meant) }
+      if has_no_rival(lessons.fixes, scan, seen, meant) {
+        remembers_no_other(lessons.choices, seen, meant)
+      }
     }
   }
 }
@@ -234,7 +242,7 @@ fn Lessons.study_fixes(edit self, scan: Scan) {
   claim every key, _ in old @vouched { @vouched.has(key) }
   claim are_habits_of(@habits, @confusions)
   claim remembers_fixes(self, scan)
-  claim if (old @repairs).is_empty() and (old @rewordings).is_empty() {
+  claim if (old @choices.repairs).is_empty() and (old @choices.rewordings).is_empty() {
     invents_no_fixes(self, scan)
   }
 
@@ -256,45 +264,39 @@ fn Lessons.study_fixes(edit self, scan: Scan) {
   }
 
   for (spelling, text), times in tally {
-    invariant if (old @repairs).is_empty() and (old @rewordings).is_empty() {
+    invariant if (old @choices.repairs).is_empty() and (old @choices.rewordings).is_empty() {
       invents_no_fixes(self, scan)
     }
 
     invariant every done, _ in tally {
       _rest.has(done)
         or done.1.is_empty()
-        or (done.0 < scan.spellings.size and remembers(self, scan.spellings[done.0], done.1))
+        or (done.0 < scan.spellings.size and remembers(@choices, scan.spellings[done.0], done.1))
     }
 
     @study(scan.spellings[spelling], text, times)
   }
 
-  spec studied = self
   @habits = habits_of(@confusions)
   @telling_habits = @habits.filter(habit => habit.casts_doubt())
   @well_worn_habits = @habits.filter(habit => habit.is_well_worn())
-  prove every seen: Spelling {
-    every text: Text {
-      if remembers(studied, seen, text) { remembers(self, seen, text) }
-    }
-  }
 }
 
 fn Lessons.study(edit self, seen: Spelling, meant: Str, times: Size) {
   claim identical(@approved, old @approved) and identical(@fixes, old @fixes)
   claim every key, _ in old @vouched { @vouched.has(key) }
-  claim if times > 0 and not meant.is_empty() { remembers(self, seen, meant) }
+  claim if times > 0 and not meant.is_empty() { remembers(@choices, seen, meant) }
   claim every other: Spelling {
     every text: Text {
-      if remembers_no_other(old self, other, text) and is_no_rival(seen, meant, other, text) {
-        remembers_no_other(self, other, text)
+      if remembers_no_other(old @choices, other, text) and is_no_rival(seen, meant, other, text) {
+        remembers_no_other(@choices, other, text)
       }
     }
   }
 
   claim every other: Spelling {
     every text: Text {
-      if remembers(old self, other, text) { remembers(self, other, text) }
+      if remembers(old @choices, other, text) { remembers(@choices, other, text) }
     }
   }
 
@@ -313,11 +315,11 @@ fn Lessons.study(edit self, seen: Spelling, meant: Str, times: Size) {
   meant_stem = meant.strip_suffix(possessive)
   if meant_stem is some(stem) {
     repair = Repair { seen: seen_stem, meant: stem }
-    @repairs.get_or_insert(seen.key, Map()).get_or_insert(repair, 0) += times
+    @choices.repairs.get_or_insert(seen.key, Map()).get_or_insert(repair, 0) += times
   }
 
   if not meant.is_empty() and (meant_stem else "").is_empty() {
-    @rewordings.get_or_insert(seen.text, Map()).get_or_insert(meant, 0) += times
+    @choices.rewordings.get_or_insert(seen.text, Map()).get_or_insert(meant, 0) += times
   }
 }
 

@@ -22,11 +22,13 @@ data Candidate { key: Text, usual: Text, score: Int }
 // anything else.
 pub fn suggestions_for(spelling: Spelling, lexicon: Lexicon, lessons: Lessons) -> List<Suggestion> {
   claim every text: Correction {
-    if remembers(lessons, spelling, text) and text != spelling.text { puts_first(result, text) }
+    if remembers(lessons.choices, spelling, text) and text != spelling.text {
+      puts_first(result, text)
+    }
   }
 
   claim every text: Correction {
-    if remembers_no_other(lessons, spelling, text) {
+    if remembers_no_other(lessons.choices, spelling, text) {
       every each in result { each.times_chosen == 0 or each.text == text }
     }
   }
@@ -117,13 +119,13 @@ fn written_like(stem: Str, word: Str, lexicon: Lexicon, lessons: Lessons) -> Tex
 fn earlier_fixes(spelling: Spelling, lexicon: Lexicon, lessons: Lessons) -> List<Suggestion> {
   claim every each in result { each.key is none }
   claim every text: Text {
-    if remembers_no_other(lessons, spelling, text) {
+    if remembers_no_other(lessons.choices, spelling, text) {
       every each in result { each.text == text }
     }
   }
 
   claim every text: Text {
-    if remembers(lessons, spelling, text) {
+    if remembers(lessons.choices, spelling, text) {
       any each in result { each.text == text and each.times_chosen > 0 }
     }
   }
@@ -133,7 +135,7 @@ fn earlier_fixes(spelling: Spelling, lexicon: Lexicon, lessons: Lessons) -> List
     Suggestion { text: "{text}{possessive}", times_chosen, score: 0 }
   })
 
-  rewordings = lessons.rewordings.get(spelling.text) else return repairs
+  rewordings = lessons.choices.rewordings.get(spelling.text) else return repairs
   repairs + rewordings.map((text, times_chosen) => Suggestion { text, times_chosen, score: 0 })
 }
 
@@ -141,11 +143,11 @@ fn earlier_fixes(spelling: Spelling, lexicon: Lexicon, lessons: Lessons) -> List
 // same capitals, the reader's own are kept, and the same fix in other capitals counts toward them.
 fn earlier_choices(stem: Str, key: Str, lexicon: Lexicon, lessons: Lessons) -> Map<Text, Size> {
   claim every text, _ in result {
-    lessons.repairs.get(key) is some(repairs)
+    lessons.choices.repairs.get(key) is some(repairs)
       and any repair, _ in repairs { repair.seen != stem or repair.meant == text }
   }
 
-  claim if lessons.repairs.get(key) is some(repairs) {
+  claim if lessons.choices.repairs.get(key) is some(repairs) {
     every repair, times in repairs {
       if repair.seen == stem and not repair.meant.is_empty() {
         result.get(repair.meant) is some(total) and total >= times
@@ -154,7 +156,7 @@ fn earlier_choices(stem: Str, key: Str, lexicon: Lexicon, lessons: Lessons) -> M
   }
 
   var choices = Map<Text, Size>()
-  repairs = lessons.repairs.get(key) else return choices
+  repairs = lessons.choices.repairs.get(key) else return choices
   typed = repairs.entry_list().filter(each => each.key.seen == stem).sorted_by(each => -each.value)
   for repair, times in repairs {
     if repair.meant.is_empty() { continue }
