@@ -83,7 +83,7 @@ fn is_compound(spelling: Spelling, lexicon: Lexicon, lessons: Lessons) -> Bool {
 
 // Returns whether a word's part on one line wouldn't be doubted alone.
 pub fn is_sound_half(text: Str, lexicon: Lexicon, lessons: Lessons) -> Bool {
-  half = Spelling { text, key: written.key_of(text), count: 0 }
+  half = Spelling.of(text)
   if lessons.approves(half) or written.needs_no_vocabulary(text) { return true }
   lexicon.look_up(half.key, lessons) is not none and doubt_about(half, lexicon, lessons) is none
 }

@@ -4,7 +4,6 @@ import ./doubt { is_known, is_sound_half }
 import ./lessons { Lessons }
 import ./lexicon { Lexicon }
 import ./scan { Scan, Span, Spelling }
-import ./written
 
 // The word with this index, or its part on one line.
 data Part { word: Size, span: Span }
@@ -26,9 +25,7 @@ pub fn find_joins(scan: Scan) -> List<Join> {
     first = last + 1
   }
 
-  found.map((text, parts) => {
-    Join { spelling: Spelling { text, key: written.key_of(text), count: 0 }, parts }
-  })
+  found.map((text, parts) => Join { spelling: Spelling.of(text), parts })
 }
 
 // Returns the runs of pieces that may be one word, of these words that run on. A hyphen at a line's

@@ -38,6 +38,12 @@ pub spec fn are_alike(words: [Size], scan: Scan) -> Bool {
     and every word in words { scan.text_of(word) == scan.text_of(words[0]) }
 }
 
+// In this many places, `word` now reads as `fix`.
+pub data NotedFix { word: Text, fix: Correction, places: Size }
+
+// What one text has to teach the others. Its words are as they were scanned.
+pub data Notes { keeps: List<Text>, fixes: List<NotedFix> }
+
 // A word as it was scanned and as it was fixed, without any possessive.
 pub data Repair { seen: Text, meant: Text }
 
@@ -50,6 +56,7 @@ pub data Choices {
   rewordings: Map<Text, Map<Text, Size>> = Map(),
 }
 
+// Only `fixes` and `choices` are this text's alone. The rest take in what other texts have brought.
 pub data Lessons {
   // The `approval_of` each word that the reader has kept.
   approved: Set<(Text, Bool)> = Set(),
@@ -169,7 +176,19 @@ pub spec fn invents_no_fixes(lessons: Lessons, scan: Scan) -> Bool {
   }
 }
 
-pub fn learn(scan: Scan, decisions: [Decision]) -> Lessons {
+// Returns what other texts bring to `learn`. They can't change during a run, so it's done once.
+pub fn brought_by(others: [Notes]) -> Lessons {
+  var brought = Lessons {}, tally = Map<(Text, Text), Size>()
+  for notes in others {
+    for word in notes.keeps { brought.approve(Spelling.of(word)) }
+    for each in notes.fixes { tally.get_or_insert((each.word, each.fix), 0) += each.places }
+  }
+
+  for (word, fix), places in tally { brought.study(Spelling.of(word), fix, places) }
+  brought
+}
+
+pub fn learn(scan: Scan, decisions: [Decision], brought: Lessons) -> Lessons {
   claim are_habits_of(result.habits, result.confusions)
   claim invents_no_fixes(result, scan)
   claim remembers_fixes(result, scan)
@@ -191,6 +210,7 @@ pub fn learn(scan: Scan, decisions: [Decision]) -> Lessons {
   // A word that was typed back as it was scanned is no longer fixed.
   lessons.fixes.retain((word, text) => text != scan.text_of(word))
 
+  lessons.take_in(brought)
   lessons.study_fixes(scan)
   lessons
 }
@@ -235,6 +255,21 @@ fn Lessons.vouch_for(edit self, word: Spelling) {
   stem = written.split_possessive(word.text).0
   if not written.has_capital(word.text) or not @vouched.has(word.key) { @vouched[word.key] = stem }
   @spellings.get_or_insert(word.key, []).push_unique(stem)
+}
+
+// Adds what other texts have taught, as if it had been taught here.
+fn Lessons.take_in(edit self, brought: Lessons) {
+  @approved.add_all(brought.approved)
+  for key, stems in brought.spellings {
+    usual = brought.vouched[key]
+    if not written.has_capital(usual) or not @vouched.has(key) { @vouched[key] = usual }
+    for stem in stems { @spellings.get_or_insert(key, []).push_unique(stem) }
+  }
+
+  @mistaken.add_all(brought.mistaken)
+  @recased.add_all(brought.recased)
+  @put_in.add_all(brought.put_in)
+  for mistake, times in brought.confusions { @confusions.get_or_insert(mistake, 0) += times }
 }
 
 fn Lessons.study_fixes(edit self, scan: Scan) {

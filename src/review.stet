@@ -3,8 +3,8 @@ import unicode
 import ./doubt { Doubt, doubt_about }
 import ./joins { Join, excused_words, find_joins }
 import ./lessons {
-  Decision, Lessons, are_alike, learn, chosen_for, honors_fixes, honors_keeps, invents_no_fixes,
-  has_no_rival, remembers_fixes,
+  Correction, Decision, Lessons, NotedFix, Notes, are_alike, brought_by, learn, chosen_for,
+  honors_fixes, honors_keeps, invents_no_fixes, has_no_rival, remembers_fixes,
 }
 import ./lexicon { Lexicon }
 import ./pieces { Piece, are_apart, edits_of, make_it_read, pieces_of, replaces_part_of }
@@ -20,6 +20,8 @@ pub type Review {
   pub readonly scan: Frozen<Scan>,
   lexicon: Frozen<Lexicon>,
   joins: Frozen<List<Join>>,
+  // What was taught in other texts.
+  brought: Frozen<Lessons>,
   // The oldest comes first. The fields below follow from the fields above.
   pub readonly decisions: List<Decision>,
   pub readonly lessons: Lessons,
@@ -30,8 +32,8 @@ pub type Review {
 }
   claim every decision in @decisions { decision.fits(@scan.value) }
 
-  // Nothing has been learned from anything but the decisions that stand.
-  claim identical(@lessons, learn(@scan.value, @decisions))
+  // Nothing has been learned from anything but the decisions that stand, and the other texts.
+  claim identical(@lessons, learn(@scan.value, @decisions, @brought.value))
   claim honors_fixes(@lessons, @scan.value, @decisions)
   claim remembers_fixes(@lessons, @scan.value)
   claim invents_no_fixes(@lessons, @scan.value)
@@ -43,24 +45,26 @@ pub type Review {
     excused_after(@scan.value, @lexicon.value, @joins.value, @lessons, @doubts),
   )
 
-pub fn Review.new(take scan: Scan, word_lists: [List<u8>]) -> Review {
+pub fn Review.new(take scan: Scan, word_lists: [List<u8>], others: [Notes] = []) -> Review {
   lexicon = Lexicon.new(scan, word_lists)
   joins = find_joins(scan)
-  review_after(Frozen.of(scan), Frozen.of(lexicon), Frozen.of(joins), [])
+  brought = brought_by(others)
+  review_after(Frozen.of(scan), Frozen.of(lexicon), Frozen.of(joins), Frozen.of(brought), [])
 }
 
 fn review_after(
   scan: Frozen<Scan>,
   lexicon: Frozen<Lexicon>,
   joins: Frozen<List<Join>>,
+  brought: Frozen<Lessons>,
   take decisions: List<Decision>,
 ) -> Review {
   proved require every decision in decisions { decision.fits(scan.value) }
 
-  lessons = learn(scan.value, decisions)
+  lessons = learn(scan.value, decisions, brought.value)
   doubts = doubts_after(scan.value, lexicon.value, lessons)
   excused = excused_after(scan.value, lexicon.value, joins.value, lessons, doubts)
-  Review { scan, lexicon, joins, decisions, lessons, doubts, excused }
+  Review { scan, lexicon, joins, brought, decisions, lessons, doubts, excused }
 }
 
 fn doubts_after(scan: Scan, lexicon: Lexicon, lessons: Lessons) -> List<Doubt?> {
@@ -86,20 +90,20 @@ pub fn Review.restore(edit self, take decisions: List<Decision>) {
   proved require every decision in decisions { decision.fits(@scan.value) }
   claim @decisions == old decisions and identical(@scan, old @scan)
 
-  self = review_after(@scan, @lexicon, @joins, decisions)
+  self = review_after(@scan, @lexicon, @joins, @brought, decisions)
 }
 
 pub fn Review.decide(edit self, take decision: Decision) {
   proved require decision.fits(@scan.value)
 
-  self = review_after(@scan, @lexicon, @joins, @decisions + [decision])
+  self = review_after(@scan, @lexicon, @joins, @brought, @decisions + [decision])
 }
 
 // Takes back the last decision and returns it, or returns none if there are none.
 pub fn Review.undo(edit self) -> Decision? {
   var decisions = @decisions
   last = try decisions.pop()
-  self = review_after(@scan, @lexicon, @joins, decisions)
+  self = review_after(@scan, @lexicon, @joins, @brought, decisions)
   last
 }
 
@@ -113,6 +117,17 @@ pub fn undo_reverses_a_decision(review: Review, decision: Decision) -> ProofOnly
   changed.decide(decision)
   undone = changed.undo()
   proof_only(undone == decision and identical(changed, review))
+}
+
+// Returns the keeps and the fixes that stand in this text, and nothing that was brought to it.
+pub fn Review.notes(self) -> Notes {
+  var keeps = List<Text>(), tally = Map<(Text, Correction), Size>()
+  for decision in @decisions {
+    if decision is :keep(word) { keeps.push(@scan.text_of(word)) }
+  }
+
+  for word, fix in @lessons.fixes { tally.get_or_insert((@scan.text_of(word), fix), 0) += 1 }
+  Notes { keeps, fixes: tally.map(((word, fix), places) => NotedFix { word, fix, places }) }
 }
 
 pub fn Review.is_fixed(self, word: Size) -> Bool { @lessons.fixes.has(word) }

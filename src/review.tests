@@ -405,3 +405,91 @@ test "a fix flags other places for its capitals, and not for its apostrophes or 
     expect review.flagged().join(" ") == flagged
   }
 }
+
+// Returns a review of `text`, after a word in front of it for each of these decisions. In those,
+// "Pruitt" is a keep and "rnill>mill" is a fix.
+fn review_deciding(decided: Str, text: Str, others: [Notes] = []) -> Review {
+  steps = decided.words().list().map(step => step.cut('>'))
+  scanned = steps.map(step => "{step.0} ").join("")
+  var review = Review.new(Scan.new(concat([scanned, text])), [], others)
+  for word, (_, typed) in steps {
+    review.decide(match typed {
+      some(fix) => :fix([word], Correction.of(fix) else panic("it's a word"))
+      none => :keep(word)
+    })
+  }
+
+  review
+}
+
+fn notes_of(decided: Str) -> Notes { review_deciding(decided, "").notes() }
+
+test "a text's notes have the decisions that stand there, and none that was brought" {
+  var review =
+    review_deciding("Pruitt rnill>hill tbe>the", "rnill Mc", [notes_of("Varney rnan>man")])
+  review.decide(:fix([1, 3], "mill"))
+  review.decide(:fix([2], "tbe"))
+  review.decide(:keep(4))
+  _ = review.undo()
+  expect review.notes()
+    == Notes { keeps: ["Pruitt"], fixes: [NotedFix { word: "rnill", fix: "mill", places: 2 }] }
+}
+
+test "a word that's kept in one text is kept here, even if another fixed it" {
+  others = [notes_of("Harrnon McKay Horne"), notes_of("Harrnon>Harmon")]
+  text = "HARRNON'S Har-\nrnon met Mc-\nKay at horne with Pruitt"
+  expect review_deciding("", text, each(others, [others[1], others[0]])).flagged()
+    == ["horne", "Pruitt"]
+}
+
+test "another text's undecided words play no part, however frequent" {
+  other = review_deciding("Varney", "Pruitt Pruitt Pruitt").notes()
+  review = review_deciding("", "Pruitl", [other])
+  expect review.suggestions_at(0) == review_of("Pruitl").suggestions_at(0)
+  expect review_deciding("", "Pruitt", [other]).flagged() == ["Pruitt"]
+}
+
+// Between them, these decisions teach every kind of lesson, and `taught_words` shows each kind.
+const teachings: List<Text> = [
+  "Horne", "horne", "McKay", "MacDonald", "Macdonald", "Harrnon", "Weiß", "rnill>mill",
+  "TIRNE>TIME", "HARRNON>HARMON", "harrnon>Harmon", "harrnon>Hanson", "loolc>look", "ii>",
+  "thackray>Thackray", "Pruxtt's>Pruitt's", "Pruxtt's>Pruitts", "deLancev>deLancey", "hornc>horne",
+]
+
+const taught_words = """
+  horne Mc-
+  Kay MacDonalcl WEISS Harrnon harrnon HARRNON Harmon Rnill boolc boolc boolc ii thackray Thackrav
+  Pruxtt Pruxtt Pruxtt's deLancey delancev
+  """
+
+type Picks = List<u8> where it.size <= 4
+
+fn teachings_of(picks: Picks) -> Text {
+  picks.map(pick => "{teachings[pick % teachings.size]} ").join("")
+}
+
+test "decisions in other texts teach what they would here, and change no word" (
+  first: Picks,
+  second: Picks,
+  here: Picks,
+) {
+  (one, two, own) = (teachings_of(first), teachings_of(second), teachings_of(here))
+  apart = review_deciding(own, taught_words, [notes_of(one), notes_of(two)])
+
+  // Where a word is vouched for in several capitals, the first counts.
+  (own_keeps, own_fixes) = (
+    own.words().filter(step => not step.contains(">")).join(" "),
+    own.words().filter(step => step.contains(">")).join(" "),
+  )
+
+  together = review_deciding("{own_keeps} {one} {two} {own_fixes}", taught_words)
+  expect apart.lessons.confusions == together.lessons.confusions
+  expect apart.corrected() == review_deciding(own, taught_words).corrected()
+
+  // Both are judged by this text's own word counts.
+  for word in here.size..apart.scan.words.size {
+    (spelling, lexicon) = (apart.scan.spelling_of(word), apart.lexicon)
+    expect doubt_about(spelling, lexicon.value, apart.lessons)
+      == doubt_about(spelling, lexicon.value, together.lessons)
+  }
+}

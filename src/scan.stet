@@ -27,6 +27,9 @@ pub fn Word.spans(self) -> List<Span> {
 // lines, `text` has both parts joined, and `break_at` is the size of the first.
 pub data Spelling { text: Text, break_at: Size? = none, key: Text, count: Size }
 
+// Returns a spelling that isn't counted as one of the text's.
+pub fn Spelling.of(text: Str) -> Spelling { Spelling { text, key: written.key_of(text), count: 0 } }
+
 pub type Scan {
   pub readonly bytes: List<u8>,
   pub readonly words: List<Word>,

@@ -11,7 +11,8 @@ fn suggested(text: Str, fixes: Str = "", word_list: Str = "") -> List<Text> {
 
 fn suggested_after(scan: Scan, decisions: [Decision], word_list: Str = "") -> List<Text> {
   lexicon = Lexicon.new(scan, [copy word_list.bytes])
-  found = suggestions_for(scan.spelling_of(scan.words.size - 1), lexicon, learn(scan, decisions))
+  lessons = learn(scan, decisions, Lessons {})
+  found = suggestions_for(scan.spelling_of(scan.words.size - 1), lexicon, lessons)
   found.map(suggestion => suggestion.text)
 }
 
