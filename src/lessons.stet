@@ -74,6 +74,7 @@ pub data Lessons {
   // The spellings that fixes put into the text, with and without any possessive.
   put_in: Set<Text> = Set(),
   choices: Choices = Choices {},
+  brought_choices: Choices = Choices {},
   // How many times the fixes have put each of the scanner's mistakes right.
   confusions: Map<Confusion, Size> = Map(),
   // Those confusions, and the built-in look-alikes.
@@ -269,6 +270,7 @@ fn Lessons.take_in(edit self, brought: Lessons) {
   @mistaken.add_all(brought.mistaken)
   @recased.add_all(brought.recased)
   @put_in.add_all(brought.put_in)
+  @brought_choices = brought.choices
   for mistake, times in brought.confusions { @confusions.get_or_insert(mistake, 0) += times }
 }
 

@@ -4,13 +4,21 @@ import ./lessons { Correction }
 
 pub const max_suggestions = 5
 
-// `times_chosen` is how often the reader has already made this very fix. A lower score is better.
+// `times_chosen` is how often the reader has already made this very fix here, and `times_brought`
+// how often in other texts. A lower score is better.
 // `key` is what was compared with the scanned word to get that score, and an earlier fix has none.
-pub data Suggestion { text: Correction, times_chosen: Size = 0, score: Int, key: Text? = none }
+pub data Suggestion {
+  text: Correction,
+  times_chosen: Size = 0,
+  times_brought: Size = 0,
+  score: Int,
+  key: Text? = none,
+}
 
 pub spec fn outranks(one: Suggestion, other: Suggestion) -> Bool {
-  one.times_chosen > other.times_chosen
-    or (one.times_chosen == other.times_chosen and one.score < other.score)
+  if one.times_chosen != other.times_chosen { return one.times_chosen > other.times_chosen }
+  if one.times_brought != other.times_brought { return one.times_brought > other.times_brought }
+  one.score < other.score
 }
 
 // Whether the list has this suggestion's text ahead of all that it outranks. It may only be left
@@ -43,7 +51,13 @@ pub fn best_of(found: [Suggestion], scanned: Str) -> List<Suggestion> {
 
   // A capital doesn't win a tie, since it may only have come from a heading.
   ranked = found.sorted_by(
-    each => (-each.times_chosen, each.score, unicode.lower(each.text), each.text[..])
+    each => (
+      -each.times_chosen,
+      -each.times_brought,
+      each.score,
+      unicode.lower(each.text),
+      each.text[..],
+    )
   )
 
   var best = List<Suggestion>()

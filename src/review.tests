@@ -491,5 +491,38 @@ test "decisions in other texts teach what they would here, and change no word" (
     (spelling, lexicon) = (apart.scan.spelling_of(word), apart.lexicon)
     expect doubt_about(spelling, lexicon.value, apart.lessons)
       == doubt_about(spelling, lexicon.value, together.lessons)
+
+    // Only the order of the reader's choices may differ, and the test below has that.
+    [offered, expected] = [apart.lessons, together.lessons].map(
+      lessons => Map.of(
+        suggestions_for(spelling, lexicon.value, lessons),
+        each => (each.text, (each.times_chosen + each.times_brought, each.score)),
+      )
+    ) else panic("there are two")
+    expect offered == expected
   }
+}
+
+// Returns what `word` is offered, after these decisions here and in each other text.
+fn offered(here: Str, others: [Str], word: Str) -> List<Text> {
+  review = review_deciding(here, word, others.map(notes_of))
+  review.suggestions_at(review.scan.words.size - 1).map(each => each.text)
+}
+
+test "choices here come first, then those in other texts by places and the alphabet, then a decade" {
+  others = ["l860s>zoo l860s>Cat l860s>bee", "l860s>zoo"]
+  expect offered("l860s>yak", others, "l860s") == ["yak", "zoo", "bee", "Cat", "1860s"]
+}
+
+test "other texts only settle a tie between choices here" {
+  others = ["zqxj>cat zqxj>cat zqxj>cat"]
+  expect offered("zqxj>bee zqxj>cat", others, "zqxj") == ["cat", "bee"]
+  expect offered("zqxj>bee zqxj>bee zqxj>cat", others, "zqxj") == ["bee", "cat"]
+}
+
+test "capitals that were typed for this very spelling count, whichever text they were typed in" {
+  (heading, exact) = ("HARRNON>HARMON", "harrnon>Harmon")
+  expect offered("", [heading], "Harrnon")[0] == "Harmon"
+  expect offered(heading, [exact], "harrnon")[0] == "Harmon"
+  expect offered(exact, [heading], "harrnon")[0] == "Harmon"
 }

@@ -6,7 +6,7 @@ import ./capitals { cased_like }
 import ./confusion { look_alikes, max_compared_chars }
 import ./doubt { doubt_about, likelier_words }
 import ./habits { Habit, Suspect, habit_cost, is_untaught }
-import ./lessons { Correction, Lessons, remembers, remembers_no_other }
+import ./lessons { Choices, Correction, Lessons, remembers, remembers_no_other }
 import ./lexicon { Entry, Lexicon }
 import ./ranking { Suggestion, best_of, max_suggestions, puts_first }
 import ./scan { Spelling }
@@ -19,7 +19,7 @@ const guess_penalty = 700
 data Candidate { key: Text, usual: Text, score: Int }
 
 // Returns the best suggestions, the best first. The reader's own fixes of this word come before
-// anything else.
+// anything else, and those in this text before those in others.
 pub fn suggestions_for(spelling: Spelling, lexicon: Lexicon, lessons: Lessons) -> List<Suggestion> {
   claim every text: Correction {
     if remembers(lessons.choices, spelling, text) and text != spelling.text {
@@ -82,6 +82,7 @@ spec fn is_repair(habit: Habit, scanned: Str, key: Str) -> Bool {
 fn known_words(spelling: Spelling, lexicon: Lexicon, lessons: Lessons) -> List<Suggestion> {
   claim every each in result {
     each.times_chosen == 0
+      and each.times_brought == 0
       and each.key is some(key)
       and is_not_favored(key, each.score, spelling.key, lessons.habits)
   }
@@ -116,11 +117,12 @@ fn written_like(stem: Str, word: Str, lexicon: Lexicon, lessons: Lessons) -> Tex
   if stem.contains("'") { cased.replace("’", "'") } else { cased }
 }
 
+// Returns what the reader has chosen for this word, in this text and in others.
 fn earlier_fixes(spelling: Spelling, lexicon: Lexicon, lessons: Lessons) -> List<Suggestion> {
   claim every each in result { each.key is none }
   claim every text: Text {
     if remembers_no_other(lessons.choices, spelling, text) {
-      every each in result { each.text == text }
+      every each in result { each.times_chosen == 0 or each.text == text }
     }
   }
 
@@ -130,24 +132,60 @@ fn earlier_fixes(spelling: Spelling, lexicon: Lexicon, lessons: Lessons) -> List
     }
   }
 
-  (stem, possessive) = written.split_possessive(spelling.text)
-  repairs = earlier_choices(stem, spelling.key, lexicon, lessons).map((text, times_chosen) => {
-    Suggestion { text: "{text}{possessive}", times_chosen, score: 0 }
+  brought = fixes_among(lessons.brought_choices, spelling, lexicon, lessons)
+    .map(each => Suggestion { ..each, times_chosen: 0, times_brought: each.times_chosen })
+  own = fixes_among(lessons.choices, spelling, lexicon, lessons).map(each => Suggestion {
+    ..each,
+    times_brought: brought.first_where(other => other.text == each.text)?.times_brought else 0,
   })
 
-  rewordings = lessons.choices.rewordings.get(spelling.text) else return repairs
+  own + brought
+}
+
+fn fixes_among(
+  made: Choices,
+  spelling: Spelling,
+  lexicon: Lexicon,
+  lessons: Lessons,
+) -> List<Suggestion> {
+  claim every each in result { each.key is none }
+  claim every text: Text {
+    if remembers_no_other(made, spelling, text) {
+      every each in result { each.text == text }
+    }
+  }
+
+  claim every text: Text {
+    if remembers(made, spelling, text) {
+      any each in result { each.text == text and each.times_chosen > 0 }
+    }
+  }
+
+  (stem, possessive) = written.split_possessive(spelling.text)
+  repairs = earlier_choices(made, stem, spelling.key, lexicon, lessons)
+    .map((text, times_chosen) => {
+      Suggestion { text: "{text}{possessive}", times_chosen, score: 0 }
+    })
+
+  rewordings = made.rewordings.get(spelling.text) else return repairs
   repairs + rewordings.map((text, times_chosen) => Suggestion { text, times_chosen, score: 0 })
 }
 
 // Returns what the reader has changed this word to, and how often. Where it was scanned with the
 // same capitals, the reader's own are kept, and the same fix in other capitals counts toward them.
-fn earlier_choices(stem: Str, key: Str, lexicon: Lexicon, lessons: Lessons) -> Map<Text, Size> {
+fn earlier_choices(
+  made: Choices,
+  stem: Str,
+  key: Str,
+  lexicon: Lexicon,
+  lessons: Lessons,
+) -> Map<Text, Size> {
   claim every text, _ in result {
-    lessons.choices.repairs.get(key) is some(repairs)
+    made.repairs.get(key) is some(repairs)
       and any repair, _ in repairs { repair.seen != stem or repair.meant == text }
   }
 
-  claim if lessons.choices.repairs.get(key) is some(repairs) {
+  claim if made.repairs.get(key) is some(repairs) {
     every repair, times in repairs {
       if repair.seen == stem and not repair.meant.is_empty() {
         result.get(repair.meant) is some(total) and total >= times
@@ -156,22 +194,29 @@ fn earlier_choices(stem: Str, key: Str, lexicon: Lexicon, lessons: Lessons) -> M
   }
 
   var choices = Map<Text, Size>()
-  repairs = lessons.choices.repairs.get(key) else return choices
-  typed = repairs.entry_list().filter(each => each.key.seen == stem).sorted_by(each => -each.value)
+  repairs = made.repairs.get(key) else return choices
+  typed = typed_for(lessons.choices, stem, key) + typed_for(lessons.brought_choices, stem, key)
   for repair, times in repairs {
     if repair.meant.is_empty() { continue }
 
-    alike = typed.first_where(each => written.fold(each.key.meant) == written.fold(repair.meant))
+    alike = typed.first_where(each => written.fold(each) == written.fold(repair.meant))
     text = if repair.seen == stem {
       repair.meant
     } else {
-      alike?.key.meant else written_like(stem, repair.meant, lexicon, lessons)
+      alike else written_like(stem, repair.meant, lexicon, lessons)
     }
 
     choices.get_or_insert(text, 0) += times
   }
 
   choices
+}
+
+// Returns what was typed for exactly this stem, the commonest first.
+fn typed_for(made: Choices, stem: Str, key: Str) -> List<Text> {
+  repairs = made.repairs.get(key) else return []
+  typed = repairs.entry_list().filter(each => each.key.seen == stem)
+  typed.sorted_by(each => -each.value).map(each => each.key.meant)
 }
 
 // Offers "1860s" for "l860s", with a score that only the reader's own fixes come before.

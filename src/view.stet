@@ -166,7 +166,8 @@ fn numbered_suggestion(app: App, position: Size) {
 }
 
 fn evidence(app: App, suggestion: Suggestion) -> Text {
-  if suggestion.times_chosen > 0 { return "chosen ×{suggestion.times_chosen}" }
+  times = suggestion.times_chosen + suggestion.times_brought
+  if times > 0 { return "chosen ×{times}" }
 
   (seen, meant) = (fold(app.review.scan.text_of(app.cursor)), fold(suggestion.text))
   learned = confusions_between(seen, meant).filter(each => app.review.lessons.confusions.has(each))
