@@ -37,10 +37,14 @@ pub type App {
   pub readonly revision: Size = 0,
   // Why the progress can't be saved, for as long as it can't.
   pub warning: Text? = none,
+  // The same for the notebook.
+  pub notebook_warning: Text? = none,
   // Whether the fixes have changed since the copy was saved.
   pub has_unsaved_fixes: Bool = false,
   // What the last key did. The next one clears it.
   pub notice: Text = "",
+  // What the notebook has brought. The first key clears it.
+  pub notebook_summary: Text? = none,
 }
   claim @cursor < @review.scan.words.size
   claim if @offer is some(offer) { are_alike(offer.words.value, @review.scan.value) }

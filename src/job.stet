@@ -119,10 +119,10 @@ pub fn Job.save_copy(edit self, corrected: [u8], overwrites: Bool) {
 }
 
 // Reading a pipe or a device may never end. A file that's missing is fine.
-fn refuse_unless_file(path: Path) {
+pub fn refuse_unless_file(path: Path) {
   if io.stat(path) is some(stat) and stat.kind is not :file { fail io.error(path, :not_file) }
 }
 
-fn read_if_there(path: Path) -> List<u8>? {
+pub fn read_if_there(path: Path) -> List<u8>? {
   io.read(path) catch io.Error { reason: :missing, .. } { none }
 }

@@ -1,4 +1,4 @@
-// proofread [FILE] [--out COPY] [--words LIST]...
+// proofread [FILE] [--out COPY] [--words LIST]... [--notebook FILE]
 //
 // Opens a scanned text, or the built-in sample, on the whole terminal.
 import cli
@@ -8,6 +8,8 @@ import terminal
 import extra/term_ui as ui
 import ./app { App, SaveRequest }
 import ./job { Job }
+import ./notebook
+import ./notebook_file { NotebookFile }
 import ./original { IsTheOriginal, Original }
 import ./progress
 import ./review { Review }
@@ -19,10 +21,11 @@ data Options {
   file: cli.File?,
   out: cli.File?,         // save the corrected copy here, and not beside FILE
   words: List<cli.File>,  // trust the words in this file too
+  notebook: cli.File?,    // share keeps and fixes with the other texts that use this file
 }
 
 Options is cli.Cli {
-  file as "FILE", out as "-o --out COPY", words as "-w --words LIST"
+  file as "FILE", out as "-o --out COPY", words as "-w --words LIST", notebook as "--notebook FILE"
 }
 
 // Only an Original changes the disk, and every Original spares the file on the command line.
@@ -46,7 +49,7 @@ type Failure { message: LogLine }
 
 // `autosaved` is the app's revision when its progress was last saved, or that was last tried.
 // `resumes_at` is the word that the next run would start at, if nothing more were saved.
-type State { app: App, job: Job, autosaved: Size = 0, resumes_at: Size }
+type State { app: App, job: Job, notebook: NotebookFile?, autosaved: Size = 0, resumes_at: Size }
 
 // The copy of town.txt is town.corrected.txt. Any other extension is kept, so that page.1 and
 // page.2 get different copies.
@@ -73,7 +76,12 @@ fn read_word_list(list: cli.File) -> List<u8> {
   contents
 }
 
-fn open(options: Options, take text: List<u8>, word_lists: [List<u8>]) -> State {
+fn open(
+  options: Options,
+  take text: List<u8>,
+  word_lists: [List<u8>],
+  shared: NotebookFile?,
+) -> State {
   // It starts with just the decisions that were saved, where the reader stopped.
   claim if succeeds {
     last Job.load_progress returned loaded and match loaded {
@@ -96,7 +104,8 @@ fn open(options: Options, take text: List<u8>, word_lists: [List<u8>]) -> State 
     }
   }
 
-  var review = Review.new(scan, word_lists)
+  others = shared?.others() else []
+  var review = Review.new(scan, word_lists, others)
   if saved is some(earlier) { review.restore(earlier.decisions) }
   var app = App.new(title, job.copy_path.display(), review)
   if saved is some(earlier) {
@@ -105,7 +114,8 @@ fn open(options: Options, take text: List<u8>, word_lists: [List<u8>]) -> State 
     app.notice = "Resumed after {earlier.decisions.size.with_noun("decision", "decisions")}."
   }
 
-  State { resumes_at: app.cursor, app, job }
+  if shared is not none { app.notebook_summary = notebook.summary(others) }
+  State { resumes_at: app.cursor, app, job, notebook: shared }
 }
 
 // The reader can carry on after a failure, and the next decision tries again.
@@ -124,6 +134,15 @@ fn autosave(edit state: State) {
   }
 
   state.resumes_at = state.app.cursor
+}
+
+// As with the progress, the reader can carry on after a failure.
+fn update_notebook(edit state: State) {
+  edit file = state.notebook else return
+  state.app.notebook_warning = none
+  file.update(state.app.review.notes()) catch e {
+    state.app.notebook_warning = "Your notebook isn't being saved: {e}"
+  }
 }
 
 fn save_copy(edit state: State, request: SaveRequest) {
@@ -148,6 +167,7 @@ fn save_copy(edit state: State, request: SaveRequest) {
   (app.has_unsaved_fixes, app.notice) = (false, "Saved {app.copy_name}.")
   if request.then_quits { app.mode = :finished }
   autosave(edit state)
+  update_notebook(edit state)
 }
 
 // Runs the view once, and then does what it has asked for.
@@ -158,7 +178,11 @@ fn show(edit state: State) {
   claim state.autosaved == state.app.revision
 
   view.show(edit state.app)
-  if state.autosaved != state.app.revision { autosave(edit state) }
+  if state.autosaved != state.app.revision {
+    autosave(edit state)
+    update_notebook(edit state)
+  }
+
   if state.app.mode is :saving(request) { save_copy(edit state, request) }
   if state.app.mode is :finished { ui.quit() }
 }
@@ -178,8 +202,14 @@ fn run_on_screen(edit state: State) -> ui.Ending {
   ending
 }
 
-fn proofread(options: Options, take text: List<u8>, word_lists: [List<u8>]) -> ui.Ending {
-  var state = open(options, text, word_lists)
+fn proofread(
+  options: Options,
+  take text: List<u8>,
+  word_lists: [List<u8>],
+  shared: NotebookFile?,
+) -> ui.Ending {
+  var state = open(options, text, word_lists, shared)
+  update_notebook(edit state)
   ending = run_on_screen(edit state)
 
   // A text that was only glanced at gets no progress file.
@@ -194,7 +224,7 @@ fn proofread(options: Options, take text: List<u8>, word_lists: [List<u8>]) -> u
 
 fn run(options: Options) -> ui.Ending {
   word_lists = options.words.map(list => read_word_list(list))
-  source = options.file else return proofread(options, copy sample, word_lists)
+  source = options.file else return proofread(options, copy sample, word_lists, none)
   text = io.read(source.path())
   scanned = Original(source.path())
   scanned.spare(copy_path(options))
@@ -204,10 +234,11 @@ fn run(options: Options) -> ui.Ending {
     fail utf16_failure(source.text())
   }
 
+  shared = options.notebook.map(file => NotebookFile(scanned, file.path(), progress.digest(text)))
   job.while_locked(
     scanned,
     copy_path(options),
-    () => proofread(options, text, word_lists),
+    () => proofread(options, text, word_lists, shared),
   ) catch job.LockError(e) {
     fail Failure {
       message: match e {
@@ -224,6 +255,8 @@ fn main() -> u8 {
     return match e {
       Failure(failure) => io.report(1, "proofread: {failure.message}")
       IsTheOriginal(clash) => io.report(1, "proofread: {clash}, so choose another --out")
+      notebook_file.Refusal(refusal) =>
+        io.report(1, "proofread: can't use the notebook: {refusal.reason}")
       io.Error(reason) => io.report(1, "proofread: can't read {reason}")
     }
   }

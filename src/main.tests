@@ -3,7 +3,7 @@ import file_details
 import extra/tui
 import server/scenarios {
   HostProcess, becomes_true, run_command, start_command, write_file, power_loss, read_file,
-  read_file_bytes, set_disk_fault, main_host,
+  read_file_bytes, set_disk_fault, main_host, remove_file,
 }
 
 const town = "The rnill stood by the river.\r\nMr. Thackray  built the rnill in tirne.\r\n"
@@ -680,5 +680,163 @@ test "a text in UTF-16 only opens to resume an earlier version's job on it" with
     write_file("wide.txt", [0xff, 0xfe, 'T', 0, 'b', 0, 'e', 0])
     quit(start("wide.txt"), "sq")
     expect read_file_bytes("wide.corrected.txt") == [0xff, 0xfe, 'T', 0, 'h', 0, 'e', 0]
+  })
+}
+
+const two = "THACKRAY met Thackray's rnan and Pruitt."
+
+// These keys keep the name in one.txt, fix its two misreadings, and quit without saving.
+const do_one = "k\r\rqn"
+
+fn on_chapters(scene: fn()) {
+  on_machine(() => {
+    write_file("one.txt", "Thackray had a rnill and sorne land.")
+    write_file("two.txt", two)
+    scene()
+  })
+}
+
+fn start_sharing(arguments: Str) -> HostProcess { start("{arguments} --notebook town.notes") }
+
+fn start_chapter(name: Str, text: Str) -> HostProcess {
+  write_file(name, text)
+  start_sharing(name)
+}
+
+// Types the keys, and waits for this many doubtful words and fixes of "rn" to "m".
+fn expect_counts(process: HostProcess, keys: Str, doubtful: Int, rn_to_m: Int) {
+  press(process, keys, if rn_to_m == 0 { "As you fix" } else { "rn → m      ×{rn_to_m} " })
+  press(process, "", " {doubtful} doubtful")
+}
+
+test "texts with one notebook share their keeps and fixes, in both directions" with scenarios {
+  on_chapters(() => {
+    quit(start_sharing("one.txt"), do_one)
+    alone = start("two.txt")
+    expect_counts(alone, "", doubtful: 4, rn_to_m: 0)
+    expect not screen(alone).contains("Notebook")
+    quit(alone, "q")
+
+    sharing = start_sharing("two.txt")
+    expect_counts(sharing, "", doubtful: 2, rn_to_m: 2)
+    expect screen(sharing).contains("Notebook: 1 other text, 1 keep, 2 fixes.")
+    press(sharing, "n", "Pruitt is rare")
+    press(sharing, "ps", "Saved")
+    expect read_file("two.corrected.txt") == two and not screen(sharing).contains("Notebook")
+    expect_counts(sharing, "\r", doubtful: 1, rn_to_m: 3)
+    quit(sharing, "qn")
+
+    again = start_sharing("one.txt")
+    expect_counts(again, "", doubtful: 0, rn_to_m: 3)
+    expect screen(again).contains("Notebook: 1 other text, 0 keeps, 1 fix.")
+    expect screen(again).contains("Resumed after 3 decisions.")
+  })
+}
+
+test "two fixes there and one here make three, and only the one can be undone" with scenarios {
+  on_chapters(() => {
+    quit(start_sharing("one.txt"), do_one)
+    process = start_chapter("page.txt", "In tirne Harrnon and Harrnon and Harrnon met Harmon.")
+    expect_counts(process, "", doubtful: 2, rn_to_m: 2)
+    expect_counts(process, "\r", doubtful: 4, rn_to_m: 3)
+    expect_counts(process, "u", doubtful: 2, rn_to_m: 2)
+    press(process, "u", "There's nothing to undo.")
+    expect_counts(process, "", doubtful: 2, rn_to_m: 2)
+  })
+}
+
+fn move_file(from: Str, to: Str) {
+  write_file(to, read_file_bytes(from) else panic("there's no {from}"))
+  remove_file(from)
+}
+
+test "the notebook has just what a text's job holds now, whatever its name" with scenarios {
+  on_chapters(() => {
+    quit(start_sharing("one.txt"), do_one)
+    for _ in 0..3 { quit(start_sharing("one.txt"), "qn") }
+    move_file("one.txt", "first.txt")
+    move_file("one.corrected.txt.progress", "first.corrected.txt.progress")
+    renamed = start_sharing("first.txt")
+    expect_counts(renamed, "", doubtful: 0, rn_to_m: 2)
+    expect_counts(renamed, "u", doubtful: 1, rn_to_m: 1)
+    renamed.signal(:kill)
+    _ = renamed.wait_for_exit(5s)
+
+    other = start_sharing("two.txt")
+    expect_counts(other, "", doubtful: 2, rn_to_m: 1)
+    quit(other, "q")
+
+    remove_file("first.corrected.txt.progress")
+    quit(start_sharing("first.txt"), "q")
+    expect_counts(start_sharing("two.txt"), "", doubtful: 4, rn_to_m: 0)
+  })
+}
+
+test "an older job brings in all its decisions, and they outlast its files" with scenarios {
+  on_chapters(() => {
+    quit(start("one.txt"), do_one)
+    expect read_file("town.notes") is none
+    quit(start_sharing("one.txt"), "qn")
+    for name in ["one.txt", "one.corrected.txt.progress"] { remove_file(name) }
+    expect_counts(start_sharing("two.txt"), "", doubtful: 2, rn_to_m: 2)
+  })
+}
+
+test "what was chosen in other texts is offered after what was chosen here" with scenarios {
+  on_machine(() => {
+    quit(start_chapter("a.txt", "Old Zqxj met Zqxj."), "e\x15Varney\raqn")
+    quit(start_chapter("b.txt", "Then Zqxj came."), "e\x15Thackray\rqn")
+    process = start_chapter("c.txt", "Zqxj met Zqxj and Zqxj and Thackray.")
+    press(process, "", "Notebook: 2 other texts, 0 keeps, 3 fixes.")
+    press(process, "a", "There's no fix to repeat.")
+    for text in [" 3 doubtful", "1 Varney      2 Thackray", "chosen ×2     chosen ×1"] {
+      expect screen(process).contains(text)
+    }
+
+    press(process, "e\x15Pruitt\r", "1 Pruitt      2 Varney      3 Thackray")
+  })
+}
+
+test "a keep outweighs another text's fix, and changes nothing in a copy" with scenarios {
+  on_machine(() => {
+    quit(start_chapter("a.txt", "CAPTAIN HARRNON"), "e\x15HARMON\rqn")
+    second = start_chapter("page.txt", "Captain Harrnon met Harmou.")
+    press(second, "", " 2 doubtful")
+    press(second, "\r\r", " 0 doubtful")
+    expect_saved(second, "Captain Harmon met Harmon.")
+
+    quit(start_chapter("c.txt", "Old Harrnon came."), "kq")
+    fourth = start_chapter("d.txt", "Then Harrnon left.")
+    press(fourth, "", " 0 doubtful")
+    quit(fourth, "q")
+    expect_saved(start_sharing("page.txt"), "Captain Harmon met Harmon.")
+  })
+}
+
+// A number picks a text, and each step there is a fix or else an undo.
+data Sitting { text: u8, steps: Steps, is_killed: Bool }
+type Steps = List<Bool> where it.size <= 3
+type Sittings = List<Sitting> where it.size <= 4
+
+test "after any sittings, each fix that stands counts once" (sittings: Sittings) with scenarios {
+  on_chapters(() => {
+    var standing = [0, 0, 0]
+    for sitting in sittings {
+      text = sitting.text % 3
+      process = start_chapter("{text}.txt", "{text} {"rnill ".repeat(12)}")
+      for fixes in sitting.steps {
+        process.type_text(if fixes { "\r" } else { "u" })
+        if fixes { standing[text] += 1 } else if standing[text] > 0 { standing[text] -= 1 }
+      }
+
+      press(process, "?", "correct the word by hand")
+      if sitting.is_killed { process.signal(:kill) } else { process.type_text("\x03") }
+      _ = process.wait_for_exit(5s)
+    }
+
+    (texts, fixes) = (standing.count(count => count > 0), standing.sum())
+    last = start_sharing("two.txt")
+    press(last, "", "{texts.with_noun("other text")}, 0 keeps, {fixes.with_noun("fix", "fixes")}.")
+    press(last, "", if fixes == 0 { "As you fix" } else { "×{fixes} " })
   })
 }

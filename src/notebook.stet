@@ -17,6 +17,10 @@ pub table Problem | message: LogLine {
   damaged         | "it's damaged, or from another version"
 }
 
+Problem is Shown {
+  fn text(self) -> LogLine { @message }
+}
+
 pub fn Notebook.new() -> Notebook { Notebook { texts: Map() } }
 
 // Replaces what it had from this text.

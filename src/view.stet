@@ -29,6 +29,7 @@ const help = """
 pub fn show(edit app: App) {
   ui.intercept_keys(_ => {
     app.notice.clear()
+    app.notebook_summary = none
     false
   })
 
@@ -39,6 +40,8 @@ pub fn show(edit app: App) {
 
   word_panel(edit app)
   if app.warning is some(warning) { ui.label(warning, style: ui.theme().error) }
+  if app.notebook_warning is some(warning) { ui.label(warning, style: ui.theme().error) }
+  if app.notebook_summary is some(summary) { ui.label(" {summary}", style: Style { bold: true }) }
   status_line(app)
   if app.mode is :reading {
     decision_keys(edit app)
