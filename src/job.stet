@@ -17,10 +17,14 @@ pub data HasOtherContents {}
 
 pub type LockError = busy | unwritable(io.Error)
 
+pub fn lock_beside(file: Path) -> Path { "{file}.lock" }
+
+pub fn progress_beside(copy_path: Path) -> Path { "{copy_path}.progress" }
+
 // Keeps other runs off the job that has this copy, since two would save over each other's progress.
 pub fn while_locked<T: Owned, E>(original: Original, copy_path: Path, work: fn() -> T fails E) -> T
     fails E | LockError | IsTheOriginal {
-  path: Path = "{copy_path}.lock"
+  path = lock_beside(copy_path)
   _lock = original.lock_other(path) catch io.Error(e) {
     fail if e.reason is :busy { LockError.busy } else { LockError.unwritable(e) }
   }
@@ -49,7 +53,7 @@ pub fn Job.new(original: Original, text: [u8], copy_path: Path) -> Job {
   job
 }
 
-pub fn Job.progress_path(self) -> Path { "{@copy_path}.progress" }
+pub fn Job.progress_path(self) -> Path { progress_beside(@copy_path) }
 
 // Returns whether the progress file has a job on this very text.
 pub fn Job.can_resume(self, scan: Scan) -> Bool {
@@ -119,7 +123,7 @@ pub fn Job.save_copy(edit self, corrected: [u8], overwrites: Bool) {
 }
 
 // Reading a pipe or a device may never end. A file that's missing is fine.
-pub fn refuse_unless_file(path: Path) {
+fn refuse_unless_file(path: Path) {
   if io.stat(path) is some(stat) and stat.kind is not :file { fail io.error(path, :not_file) }
 }
 

@@ -76,6 +76,29 @@ fn read_word_list(list: cli.File) -> List<u8> {
   contents
 }
 
+fn notebook_failure(reason: LogLine) -> Failure {
+  Failure { message: "can't use the notebook: {reason}" }
+}
+
+// cli can only refuse repeats of every option or of none, and a second --out is allowed.
+fn is_notebook_repeated() -> Bool {
+  args = Env.args()
+  end = args.find_where(arg => arg == "--") else args.size
+  args[..end].count(arg => arg == "--notebook" or arg.starts_with("--notebook=")) > 1
+}
+
+fn read_notebook(options: Options, scanned: Original, source: Path, text: [u8]) -> NotebookFile? {
+  file = try options.notebook
+  if is_notebook_repeated() { fail notebook_failure("--notebook was given twice") }
+
+  out = copy_path(options)
+  run_files = options.words.map(list => list.path())
+    + [source, out, job.progress_beside(out), job.lock_beside(out)]
+  NotebookFile(scanned, file.path(), progress.digest(text), run_files) catch e {
+    fail notebook_failure("{e}")
+  }
+}
+
 fn open(
   options: Options,
   take text: List<u8>,
@@ -209,6 +232,10 @@ fn proofread(
   shared: NotebookFile?,
 ) -> ui.Ending {
   var state = open(options, text, word_lists, shared)
+  if shared is some(file) {
+    file.create_if_missing() catch e { fail notebook_failure("{e}") }
+  }
+
   update_notebook(edit state)
   ending = run_on_screen(edit state)
 
@@ -224,7 +251,11 @@ fn proofread(
 
 fn run(options: Options) -> ui.Ending {
   word_lists = options.words.map(list => read_word_list(list))
-  source = options.file else return proofread(options, copy sample, word_lists, none)
+  source = options.file else {
+    if options.notebook is not none { fail notebook_failure("it needs a text, and not the sample") }
+    return proofread(options, copy sample, word_lists, none)
+  }
+
   text = io.read(source.path())
   scanned = Original(source.path())
   scanned.spare(copy_path(options))
@@ -234,7 +265,7 @@ fn run(options: Options) -> ui.Ending {
     fail utf16_failure(source.text())
   }
 
-  shared = options.notebook.map(file => NotebookFile(scanned, file.path(), progress.digest(text)))
+  shared = read_notebook(options, scanned, source.path(), text)
   job.while_locked(
     scanned,
     copy_path(options),
@@ -255,8 +286,6 @@ fn main() -> u8 {
     return match e {
       Failure(failure) => io.report(1, "proofread: {failure.message}")
       IsTheOriginal(clash) => io.report(1, "proofread: {clash}, so choose another --out")
-      notebook_file.Refusal(refusal) =>
-        io.report(1, "proofread: can't use the notebook: {refusal.reason}")
       io.Error(reason) => io.report(1, "proofread: can't read {reason}")
     }
   }

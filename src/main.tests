@@ -46,9 +46,17 @@ fn expect_refusal(arguments: Str, message: Str) {
   expect result.exit_code == 1 and result.stderr.contains(message)
 }
 
-fn link_to_town(name: Str) {
+fn link_to_town(name: Str) { link_to("town.txt", name) }
+
+fn link_to(target: Path, name: Str) {
   main_host().edit_disk((edit disk) => with Fs, Disk, FileInfo, FileControl = edit disk {
-    file_details.make_symlink("town.txt", "./{name}") catch e { panic("no link: {e}") }
+    file_details.make_symlink(target, "./{name}") catch e { panic("no link: {e}") }
+  })
+}
+
+fn hard_link_to(target: Path, name: Path) {
+  main_host().edit_disk((edit disk) => with Fs, Disk, FileInfo, FileControl = edit disk {
+    file_details.make_hard_link(target, name) catch e { panic("no link: {e}") }
   })
 }
 
@@ -601,6 +609,9 @@ test "an --out that's the scanned file is refused at the start" with scenarios {
 fn all_files() -> Map<Text, List<u8>> {
   var files = Map<Text, List<u8>>()
   main_host().edit_disk((edit disk) => { files = disk.files })
+
+  // For a while, the fake disk holds a lock that was removed under a name that no file can have.
+  files.retain((name, _) => not name.starts_with("\x00"))
   files
 }
 
@@ -618,10 +629,7 @@ test "no job starts whose copy is its original, by any two names for it" with sc
   arguments = "{each(names)} --out {each(names)}"
   on_machine(() => {
     link_to_town("soft")
-    main_host().edit_disk((edit disk) => with Fs, Disk, FileInfo, FileControl = edit disk {
-      file_details.make_hard_link("town.txt", "hard") catch e { panic("no link: {e}") }
-    })
-
+    hard_link_to("town.txt", "hard")
     expect_clean_refusal(arguments, "is the original, so choose another --out")
   })
 }
@@ -838,5 +846,74 @@ test "after any sittings, each fix that stands counts once" (sittings: Sittings)
     last = start_sharing("two.txt")
     press(last, "", "{texts.with_noun("other text")}, 0 keeps, {fixes.with_noun("fix", "fixes")}.")
     press(last, "", if fixes == 0 { "As you fix" } else { "×{fixes} " })
+  })
+}
+
+test "a notebook that would write to one of the run's files is refused, by any name"
+    with scenarios {
+  run_as_written()  // The test below is rerun with damaged inputs, and covers the same code.
+  name = each<Path>(
+    "one.txt",
+    "names.txt",
+    "one.corrected.txt",
+    "one.corrected.txt.progress",
+    "one.corrected.txt.lock",
+  )
+  notebook = each("{name}", "notes/../{name}", "link", "far", "beside")
+  on_chapters(() => {
+    for list in ["names.txt", "notes/names.txt"] { write_file(list, "") }
+    link_to(name, "link")
+    link_to("link", "far")
+    link_to(name, "beside.lock")
+    expect_clean_refusal("one.txt -w names.txt --notebook {notebook}", "this run already uses")
+  })
+}
+
+test "so is a hard link, a copy that leads to the notebook, and a file with its lock's name"
+    with scenarios {
+  on_chapters(() => {
+    hard_link_to("one.txt", "hard")
+    link_to("town.notes", "link")
+    write_file("list.lock", "")
+    for arguments in [
+      "--notebook hard",
+      "--notebook town.notes --out link",
+      "--notebook town.notes --out town.notes.lock",
+      "--notebook list --words list.lock",
+    ] {
+      expect_clean_refusal("one.txt {arguments}", "this run already uses")
+    }
+  })
+}
+
+test "a notebook that can't be used is refused with the reason" with scenarios {
+  (arguments, reason) = each(
+    ("one.txt --notebook two.txt", "it isn't a notebook"),
+    ("one.txt --notebook notes/empty", "it isn't a notebook"),
+    ("one.txt --notebook half", "it's damaged"),
+    ("one.txt --notebook notes", "it isn't a notebook"),
+    ("one.txt --notebook nowhere/town.notes", "no such file"),
+    ("one.txt --notebook town.notes --words town.notes", "this run already uses"),
+    ("--notebook new", "not the sample"),
+    ("one.txt --notebook new --notebook new", "given twice"),
+    ("--notebook=new one.txt --notebook town.notes", "given twice"),
+    ("blank.txt --notebook new", "there are no words"),
+  )
+  on_chapters(() => {
+    quit(start_sharing("two.txt"), "kq")
+    whole = read_file_bytes("town.notes") else panic("it was made")
+    write_file("half", whole[..whole.size / 2])
+    write_file("notes/empty", "")
+    expect_clean_refusal(arguments, reason)
+  })
+}
+
+test "a notebook that can't be read, or made on a full disk, is refused" with scenarios {
+  on_chapters(() => {
+    quit(start_sharing("two.txt"), "q")
+    main_host().edit_disk((edit disk) => { disk.denied = ["town.notes"] })
+    expect_clean_refusal("one.txt --notebook town.notes", "access is denied")
+    set_disk_fault(:full)
+    expect_clean_refusal("one.txt --notebook new", "can't use the notebook")
   })
 }

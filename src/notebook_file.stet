@@ -1,5 +1,7 @@
 // The notebook's file, as the run on one text uses it.
-import ./job { read_if_there, refuse_unless_file }
+import file_details
+import io
+import ./job { lock_beside, read_if_there }
 import ./lessons { Notes }
 import ./notebook { Notebook }
 import ./original { Original }
@@ -12,11 +14,41 @@ pub type NotebookFile {
   last_read: Frozen<Notebook>,
 }
 
-pub data Refusal { reason: LogLine }
+// The notebook or its lock would be this other file.
+pub data Clash { path: Path }
 
-pub fn NotebookFile.new(original: Original, path: Path, text_digest: Str) -> NotebookFile {
-  found = load(path) catch e { fail Refusal { reason: "{e}" } }
-  NotebookFile { original, path, text_digest, last_read: Frozen.of(found else Notebook()) }
+Clash is Shown {
+  fn text(self) -> LogLine { "that would write to {@path}, which this run already uses" }
+}
+
+// Reads the notebook, and changes nothing. `run_files` are all the other files that this run uses.
+pub fn NotebookFile.new(
+  original: Original,
+  named: Path,
+  text_digest: Str,
+  run_files: [Path],
+) -> NotebookFile {
+  // Every symbolic link to a notebook has to lead to the same lock.
+  path = file_details.resolve_link(named)
+  for other in run_files {
+    if are_one_file(path, other) or are_one_file(lock_beside(path), other) {
+      fail Clash { path: other }
+    }
+  }
+
+  NotebookFile { original, path, text_digest, last_read: Frozen.of(load(path) else Notebook()) }
+}
+
+// Returns whether both lead to the same file, or will once it's made.
+fn are_one_file(one: Path, other: Path) -> Bool {
+  if io.stat(one) is not none or io.stat(other) is not none { return io.is_same_file(one, other) }
+
+  (first, second) = (file_details.resolve_link(one), file_details.resolve_link(other))
+  io.is_within(first, second) and io.is_within(second, first)
+}
+
+pub fn NotebookFile.create_if_missing(self) {
+  if io.stat(@path) is none { @original.save_other(@path, @last_read.encode()) }
 }
 
 pub fn NotebookFile.others(self) -> List<Notes> { @last_read.others(@text_digest) }
@@ -33,6 +65,7 @@ pub fn NotebookFile.update(edit self, notes: Notes) {
 
 // Returns none if it's missing.
 fn load(path: Path) -> Notebook? {
-  refuse_unless_file(path)
+  // Reading a pipe or a device may never end.
+  if (try io.stat(path)).kind is not :file { fail notebook.Problem.other_file }
   notebook.decode(try read_if_there(path))
 }
