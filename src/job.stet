@@ -21,10 +21,10 @@ pub fn lock_beside(file: Path) -> Path { "{file}.lock" }
 
 pub fn progress_beside(copy_path: Path) -> Path { "{copy_path}.progress" }
 
-// Keeps other runs off the job that has this copy, since two would save over each other's progress.
-pub fn while_locked<T: Owned, E>(original: Original, copy_path: Path, work: fn() -> T fails E) -> T
+// Keeps other runs off this copy's job, or this notebook, since two would save over each other.
+pub fn while_locked<T: Owned, E>(original: Original, file: Path, work: fn() -> T fails E) -> T
     fails E | LockError | IsTheOriginal {
-  path = lock_beside(copy_path)
+  path = lock_beside(file)
   _lock = original.lock_other(path) catch io.Error(e) {
     fail if e.reason is :busy { LockError.busy } else { LockError.unwritable(e) }
   }

@@ -45,6 +45,8 @@ const sample: [u8] = embed "../texts/sample.txt"
 // How long the program has to finish after a signal such as SIGTERM.
 const time_to_stop = 5s
 
+const notebook_in_use: LogLine = "another run is using it"
+
 type Failure { message: LogLine }
 
 // `autosaved` is the app's revision when its progress was last saved, or that was last tried.
@@ -232,8 +234,8 @@ fn proofread(
   shared: NotebookFile?,
 ) -> ui.Ending {
   var state = open(options, text, word_lists, shared)
-  if shared is some(file) {
-    file.create_if_missing() catch e { fail notebook_failure("{e}") }
+  _lock = shared?.hold() catch e {
+    fail notebook_failure(if e is io.Error { reason: :busy, .. } { notebook_in_use } else { "{e}" })
   }
 
   update_notebook(edit state)
@@ -247,6 +249,21 @@ fn proofread(
   }
 
   ending
+}
+
+// Keeps other runs off the notebook, if there is one.
+fn while_sharing<E>(
+  scanned: Original,
+  shared: NotebookFile?,
+  work: fn() -> ui.Ending fails E,
+) -> ui.Ending {
+  file = shared else return work()
+  job.while_locked(scanned, file.path, work) catch job.LockError(e) {
+    fail notebook_failure(match e {
+      :busy => notebook_in_use
+      :unwritable(reason) => "can't write beside it: {reason}"
+    })
+  }
 }
 
 fn run(options: Options) -> ui.Ending {
@@ -266,18 +283,22 @@ fn run(options: Options) -> ui.Ending {
   }
 
   shared = read_notebook(options, scanned, source.path(), text)
-  job.while_locked(
+  while_sharing(
     scanned,
-    copy_path(options),
-    () => proofread(options, text, word_lists, shared),
-  ) catch job.LockError(e) {
-    fail Failure {
-      message: match e {
-        :busy => "{source} is already being proofread"
-        :unwritable(reason) => "can't write beside the copy, so choose another --out: {reason}"
-      },
-    }
-  }
+    shared,
+    () => job.while_locked(
+      scanned,
+      copy_path(options),
+      () => proofread(options, text, word_lists, shared),
+    ) catch job.LockError(e) {
+      fail Failure {
+        message: match e {
+          :busy => "{source} is already being proofread"
+          :unwritable(reason) => "can't write beside the copy, so choose another --out: {reason}"
+        },
+      }
+    },
+  )
 }
 
 fn main() -> u8 {

@@ -917,3 +917,41 @@ test "a notebook that can't be read, or made on a full disk, is refused" with sc
     expect_clean_refusal("one.txt --notebook new", "can't use the notebook")
   })
 }
+
+test "a notebook that's in use is refused by any name, until its run is killed" with scenarios {
+  on_chapters(() => {
+    first = start_sharing("one.txt")
+    link_to("town.notes", "soft")
+    hard_link_to("town.notes", "hard")
+    for name in ["town.notes", "soft", "hard"] {
+      expect_clean_refusal("two.txt --notebook {name}", "another run is using it")
+    }
+
+    press(first, "k", "Kept")
+    expect_clean_refusal("two.txt --notebook soft", "another run is using it")
+    quit(start("two.txt"), "q")
+
+    first.signal(:kill)
+    _ = first.wait_for_exit(5s)
+    press(start("two.txt --notebook soft"), "", "1 other text, 1 keep")
+  })
+}
+
+test "of texts that start together, each that opens gets its keep into the notebook"
+    with scenarios {
+  on_chapters(() => {
+    var exit_codes = List<Int?>()
+    simulate(only: [], () => {
+      runs = ["one.txt", "two.txt", "town.txt"].map(name => {
+        start_command("{name} --notebook town.notes", has_terminal: true)
+      })
+
+      for process in runs { process.type_text("kq") }
+      exit_codes = runs.map(process => process.wait_for_exit(60s))
+    })
+
+    worked = exit_codes.count(code => code == 0)
+    expect worked >= 1 and exit_codes.count(code => code == 1) == 3 - worked
+    press(start_chapter("last.txt", "The end."), "", ", {worked.with_noun("keep")},")
+  })
+}

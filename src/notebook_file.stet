@@ -8,7 +8,7 @@ import ./original { Original }
 
 pub type NotebookFile {
   original: Original,
-  path: Path,
+  pub readonly path: Path,
   text_digest: Text,
   // What the file held when it was last read, so that nothing is lost if it's deleted.
   last_read: Frozen<Notebook>,
@@ -47,8 +47,11 @@ fn are_one_file(one: Path, other: Path) -> Bool {
   io.is_within(first, second) and io.is_within(second, first)
 }
 
-pub fn NotebookFile.create_if_missing(self) {
+// Creates the file if it's missing, and locks it against a run that comes by a hard link, and so
+// misses the lock beside it. A file that can't be written can't be locked, and needn't be.
+pub fn NotebookFile.hold(self) -> io.Lock? {
   if io.stat(@path) is none { @original.save_other(@path, @last_read.encode()) }
+  @original.lock_other(@path) catch io.Error { reason: :denied, .. } { none }
 }
 
 pub fn NotebookFile.others(self) -> List<Notes> { @last_read.others(@text_digest) }
