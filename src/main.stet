@@ -227,6 +227,26 @@ fn run_on_screen(edit state: State) -> ui.Ending {
   ending
 }
 
+// Saves the progress and catches the notebook up. Each is tried even if the other fails.
+fn close(edit state: State) {
+  var failure: Failure? = none
+
+  // A text that was only glanced at gets no progress file.
+  if state.app.cursor != state.resumes_at or state.app.revision > 0 {
+    state.job.save_progress(state.app.review.value, state.app.cursor) catch e {
+      failure = Failure { message: "can't save your progress: {e}" }
+    }
+  }
+
+  if state.app.notebook_warning is not none and edit state.notebook is some(file) {
+    file.update(state.app.review.notes()) catch e {
+      fail failure else Failure { message: "can't save your notebook: {e}" }
+    }
+  }
+
+  if failure is some(unsaved) { fail unsaved }
+}
+
 fn proofread(
   options: Options,
   take text: List<u8>,
@@ -240,14 +260,7 @@ fn proofread(
 
   update_notebook(edit state)
   ending = run_on_screen(edit state)
-
-  // A text that was only glanced at gets no progress file.
-  if state.app.cursor != state.resumes_at or state.app.revision > 0 {
-    state.job.save_progress(state.app.review.value, state.app.cursor) catch e {
-      fail Failure { message: "can't save your progress: {e}" }
-    }
-  }
-
+  close(edit state)
   ending
 }
 

@@ -955,3 +955,92 @@ test "of texts that start together, each that opens gets its keep into the noteb
     press(start_chapter("last.txt", "The end."), "", ", {worked.with_noun("keep")},")
   })
 }
+
+fn set_notebook_mode(mode: Int) {
+  main_host().edit_disk((edit disk) => with Fs, Disk, FileInfo, FileControl = edit disk {
+    file_details.chmod("town.notes", mode) catch e { panic("no chmod: {e}") }
+  })
+}
+
+test "a notebook that can't be written gets a warning, and the next write catches up"
+    with scenarios {
+  (keys, brought) = each(("\r", "1 keep, 2 fixes"), ("s", "1 keep, 1 fix"), ("", "1 keep, 1 fix"))
+  on_chapters(() => {
+    process = start_sharing("one.txt")
+    set_notebook_mode(0o444)
+    press(process, "k\r", "Fixed rnill")
+    press(process, "", "Your notebook isn't being saved")
+    set_notebook_mode(0o644)
+    press(process, "{keys}e", "Change it to")
+    expect screen(process).contains("isn't being saved") == keys.is_empty()
+    process.type_text("\x03")
+    expect process.wait_for_exit(5s) == 130
+    press(start_sharing("two.txt"), "", brought)
+  })
+}
+
+test "a run fails just if the notebook is behind at the end, and its progress is kept"
+    with scenarios {
+  on_chapters(() => {
+    quit(start_sharing("one.txt"), "q")
+    set_notebook_mode(0o444)
+    quit(start_sharing("one.txt"), "kuq")
+    for keys in ["k", ""] {
+      process = start_sharing("one.txt")
+      press(process, keys, "Your notebook isn't being saved")
+      process.type_text("q")
+      expect process.wait_for_exit(5s) == 1
+    }
+
+    press(start("one.txt"), "", "Resumed after 1 decision.")
+  })
+}
+
+test "a file that takes the notebook's place is left alone, and a deleted one comes back whole"
+    with scenarios {
+  on_chapters(() => {
+    quit(start_sharing("one.txt"), do_one)
+    process = start_sharing("two.txt")
+    write_file("town.notes", "an hour's work")
+    press(process, "\r", "isn't being saved: it isn't a notebook")
+    expect read_file("town.notes") == "an hour's work"
+    remove_file("town.notes")
+    quit(process, "kqn")
+    press(start_sharing("town.txt"), "", "2 other texts, 2 keeps, 3 fixes.")
+  })
+}
+
+test "whatever fails as it writes, the notebook keeps the other texts and each decision that was shown"
+    with scenarios {
+  on_chapters(() => {
+    quit(start_sharing("one.txt"), do_one)
+    process = start_sharing("two.txt")
+    var is_confirmed = false
+    simulate(() => {
+      process.type_text("\r")
+      is_confirmed = becomes_true(5s, () => screen(process).contains("Fixed rnan"))
+        and not screen(process).contains("notebook isn't being saved")
+    })
+
+    power_loss()
+    _ = process.wait_for_exit(5s)
+    shown = screen(start_sharing("town.txt"))
+    expect shown.contains("2 other texts, 1 keep, 3 fixes.")
+      or (not is_confirmed and shown.contains("1 other text, 1 keep, 2 fixes."))
+  })
+}
+
+test "whatever fails as the notebook is made, the next run can use it" with scenarios {
+  on_chapters(() => {
+    quit(start("one.txt"), do_one)
+    simulate(() => {
+      process = start_command("one.txt --notebook town.notes", has_terminal: true)
+      _ = becomes_true(5s, () => screen(process).contains("Notebook"))
+      process.signal(:kill)
+      _ = process.wait_for_exit(5s)
+    })
+
+    quit(start_sharing("one.txt"), "qn")
+    press(start_sharing("two.txt"), "", "1 other text, 1 keep, 2 fixes.")
+  })
+}
