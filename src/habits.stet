@@ -79,17 +79,37 @@ pub fn habits_of(learned: Map<Confusion, Size>) -> List<Habit> {
 // A habit that could account for the `seen_size` characters before some position in a word.
 data Site { seen_size: Size, meant: List<Char>, cost: Int }
 
+const slot_count = 32
+
+// Sorts words by their last character, so that each of a to z has a slot of its own.
+fn slot_of(word: [Char]) -> Size {
+  if word.last() is some(last) { Int(last) % slot_count } else { 0 }
+}
+
+// Returns, for each slot, the sites that could fit the end of a word in it.
+fn by_slot(sites: [Site]) -> List<List<Site>> {
+  claim are_by_slot(result, sites)
+
+  List.filled_by(
+    slot_count,
+    slot => sites.filter(site => site.meant.is_empty() or slot_of(site.meant) == slot),
+  )
+}
+
 // One scanned word, ready to be compared with many candidates. `sites` has a list for each
-// position, from before the first character to after the last.
+// position, from before the first character to after the last. A notebook can bring hundreds
+// of habits, so `slots` has each of those lists again `by_slot`.
 // `least_costs` has the least that a candidate pays for having each ASCII character.
 pub type Suspect {
   seen: List<Char>,
   sites: List<List<Site>>,
+  slots: List<List<List<Site>>>,
   least_costs: [Int; 128],
   pub readonly word: Text,
   pub readonly habits: ProofOnly<List<Habit>>,
 }
   claim @seen == letters(@word) and are_sites_of(@sites, @seen, @habits)
+  claim @slots.size == @sites.size and every end, here in @sites { are_by_slot(@slots[end], here) }
   claim every here in @sites { are_least_costs(@least_costs, @seen, here) }
   claim every end, here in @sites {
     every site in here { site.seen_size <= end and site.cost >= 0 }
@@ -123,6 +143,7 @@ pub fn Suspect.new(word: Str, habits: [Habit]) -> Suspect {
   Suspect {
     seen,
     sites,
+    slots: sites.map(here => by_slot(here)),
     least_costs: least_costs_of(seen, sites.flat_map(each => each)),
     word,
     habits: proof_only(habits),
@@ -202,7 +223,8 @@ fn Suspect.next_cost(self, costs: [Int], meant: [Char], i: Size, j: Size) -> Int
   if i > 0 { best = min(best, costs[at - width] + slip_cost) }
 
   if j > 0 { best = min(best, costs[at - 1] + slip_cost) }
-  for done, site in @sites[i] {
+  sites = @slots[i][slot_of(meant[..j])]
+  for done, site in sites {
     invariant best >= 0
     invariant if @seen[..i] == meant[..j] {
       best == 0
@@ -216,7 +238,7 @@ fn Suspect.next_cost(self, costs: [Int], meant: [Char], i: Size, j: Size) -> Int
       }
     }
 
-    invariant every other in @sites[i][..done] {
+    invariant every other in sites[..done] {
       if @is_repaired(i, i, other, meant[..j]) { best <= other.cost }
     }
 

@@ -64,3 +64,9 @@ test "the quick bound never rules out a candidate that's cheap enough" (
   candidate = spell(meant) + each("", "é", "x")
   expect suspect.least_cost(candidate) <= suspect.cost(candidate)
 }
+
+test "habits whose last letters share a slot are told apart" {
+  expect slot_of(['i']) == slot_of(['é'])
+  suspect = Suspect("cafx", taught("x", "é", 1) + taught("x", "ri", 3))
+  expect ["café", "cafri", "cafi"].map(word => suspect.cost(word)) == [500, 300, 1000]
+}

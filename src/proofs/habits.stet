@@ -44,6 +44,14 @@ spec fn are_sites_of(sites: [List<Site>], seen: [Char], habits: [Habit]) -> Bool
     and every end, here in sites { is_site_list(here, seen[..end], habits) }
 }
 
+spec fn are_by_slot(slots: [List<Site>], sites: [Site]) -> Bool {
+  slots.size == slot_count and every slot, here in slots {
+    (every site in here { sites.has(site) }) and every site in sites {
+      if site.meant.is_empty() or slot_of(site.meant) == slot { here.has(site) }
+    }
+  }
+}
+
 // Whether putting right the habit at this site turns the word's first `size` characters into
 // `meant`.
 spec fn Suspect.is_repaired(self, size: Int, end: Int, site: Site, meant: [Char]) -> Bool {
