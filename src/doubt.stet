@@ -97,11 +97,12 @@ pub fn is_known(spelling: Spelling, lexicon: Lexicon, lessons: Lessons) -> Bool 
 
 // Whether a well-worn habit could have made this word from another of the text's, however rare.
 fn is_like_fixes(key: Str, lexicon: Lexicon, lessons: Lessons) -> Bool {
-  key.char_count() <= max_compared_chars and lessons.well_worn_habits.any(habit => {
-    habit.all_repairs_of(key).any(repair => {
-      lexicon.entries.get(repair) is some(other) and other.count > 0
-    })
+  if key.char_count() > max_compared_chars { return false }
+  repairs = lessons.well_worn_habits.repairs_of(key, :anywhere, repair => {
+    lexicon.entries.get(repair) is some(other) and other.count > 0
   })
+
+  not repairs.is_empty()
 }
 
 fn is_misreading(key: Str, count: Size, lexicon: Lexicon, lessons: Lessons) -> Bool {
@@ -113,10 +114,8 @@ fn is_misreading(key: Str, count: Size, lexicon: Lexicon, lessons: Lessons) -> B
 // keys of those words.
 pub fn likelier_words(key: Str, count: Size, lexicon: Lexicon, lessons: Lessons) -> List<Text> {
   if key.char_count() > max_compared_chars { return [] }
-  lessons.telling_habits.flat_map(habit => {
-    habit.repairs_of(key).filter(repair => {
-      lexicon.look_up(repair, lessons) is some(other)
-        and (other.is_listed or other.count >= 2 * count)
-    })
+  lessons.telling_habits.repairs_of(key, :apart, repair => {
+    lexicon.look_up(repair, lessons) is some(other)
+      and (other.is_listed or other.count >= 2 * count)
   })
 }

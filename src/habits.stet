@@ -2,7 +2,6 @@
 // believable, and a mistake gets cheaper each time that the reader fixes it.
 part proofs/habits
 
-import unicode
 import ./confusion { Confusion, look_alikes }
 
 // The cost of one wrong, extra or missing character that's no habit of the scanner's.
@@ -46,18 +45,6 @@ pub fn Habit.repairs_of(self, word: Str) -> List<Text> {
 
   if repairs.size > 1 { repairs.push(word.replace(seen, meant)) }
   repairs
-}
-
-// Returns those repairs, and the ones in the places that they pass over: where two overlap, as for
-// "ii" in "iii", and wherever a letter may be missing. Some are there twice.
-pub fn Habit.all_repairs_of(self, word: Str) -> List<Text> {
-  Confusion { seen, meant } = @confusion
-  if not word.contains(seen) { return [] }
-
-  places = unicode.char_indices(word).map(((at, _)) => at) + [word.size]
-  @repairs_of(word) + places.filter_map(
-    at => word[at..].strip_prefix(seen).map(rest => "{word[..at]}{meant}{rest}")
-  )
 }
 
 // Whether every learned confusion is a habit, and no habit has more or fewer fixes than were made.

@@ -4,6 +4,7 @@
 // decision that was undone or overruled can't leave anything behind.
 import unicode
 import ./confusion { Confusion, confusions_between }
+import ./habit_index { HabitIndex }
 import ./habits { Habit, are_habits_of, habits_of }
 import ./scan { Scan, Spelling }
 import ./written
@@ -79,10 +80,10 @@ pub data Lessons {
   confusions: Map<Confusion, Size> = Map(),
   // Those confusions, and the built-in look-alikes.
   habits: List<Habit> = habits_of(Map()),
-  // The habits that cast doubt. Every spelling is tried against each of these at every decision.
-  telling_habits: List<Habit> = habits_of(Map()),
+  // The habits that cast doubt.
+  telling_habits: HabitIndex = HabitIndex(habits_of(Map())),
   // The habits that cast doubt even where their repair is the rarer word.
-  well_worn_habits: List<Habit> = [],
+  well_worn_habits: HabitIndex = HabitIndex([]),
 }
 
 pub spec fn honors_keeps(lessons: Lessons, scan: Scan, decisions: [Decision]) -> Bool {
@@ -315,8 +316,8 @@ fn Lessons.study_fixes(edit self, scan: Scan) {
   }
 
   @habits = habits_of(@confusions)
-  @telling_habits = @habits.filter(habit => habit.casts_doubt())
-  @well_worn_habits = @habits.filter(habit => habit.is_well_worn())
+  @telling_habits = HabitIndex(@habits.filter(habit => habit.casts_doubt()))
+  @well_worn_habits = HabitIndex(@habits.filter(habit => habit.is_well_worn()))
 }
 
 fn Lessons.study(edit self, seen: Spelling, meant: Str, times: Size) {
