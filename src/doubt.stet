@@ -98,9 +98,14 @@ pub fn is_known(spelling: Spelling, lexicon: Lexicon, lessons: Lessons) -> Bool 
 // Whether a well-worn habit could have made this word from another of the text's, however rare.
 fn is_like_fixes(key: Str, lexicon: Lexicon, lessons: Lessons) -> Bool {
   if key.char_count() > max_compared_chars { return false }
-  repairs = lessons.well_worn_habits.repairs_of(key, :anywhere, repair => {
-    lexicon.entries.get(repair) is some(other) and other.count > 0
-  })
+  repairs = lessons.well_worn_habits.repairs_of(
+    key,
+    :anywhere,
+    weight => lexicon.sieve.may_have(weight),
+    repair => {
+      lexicon.entries.get(repair) is some(other) and other.count > 0
+    },
+  )
 
   not repairs.is_empty()
 }
@@ -114,8 +119,13 @@ fn is_misreading(key: Str, count: Size, lexicon: Lexicon, lessons: Lessons) -> B
 // keys of those words.
 pub fn likelier_words(key: Str, count: Size, lexicon: Lexicon, lessons: Lessons) -> List<Text> {
   if key.char_count() > max_compared_chars { return [] }
-  lessons.telling_habits.repairs_of(key, :apart, repair => {
-    lexicon.look_up(repair, lessons) is some(other)
-      and (other.is_listed or other.count >= 2 * count)
-  })
+  lessons.telling_habits.repairs_of(
+    key,
+    :apart,
+    weight => lexicon.may_know(weight, lessons),
+    repair => {
+      lexicon.look_up(repair, lessons) is some(other)
+        and (other.is_listed or other.count >= 2 * count)
+    },
+  )
 }

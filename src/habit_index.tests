@@ -29,6 +29,11 @@ test "the index finds what trying each habit in turn does" (
     :anywhere => all_repairs_of(habit, word)
   })
 
-  expect Set.of(HabitIndex(habits).repairs_of(word, places, repair => repair.size != 4))
-    == Set.of(expected.filter(repair => repair.size != 4))
+  wanted = Set.of(expected.filter(repair => repair.size != 4))
+  weights = Set.of(wanted.map(repair => weight_of(repair)))
+  found = HabitIndex(habits)
+    .repairs_of(word, places, weight => weights.has(weight), repair => repair.size != 4)
+  expect Set.of(found) == wanted
+  expect Set.of(HabitIndex(habits).repairs_of(word, places, _ => true, _ => true))
+    == Set.of(expected)
 }

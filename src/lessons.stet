@@ -7,6 +7,7 @@ import ./confusion { Confusion, confusions_between }
 import ./habit_index { HabitIndex }
 import ./habits { Habit, are_habits_of, habits_of }
 import ./scan { Scan, Spelling }
+import ./sieve { Sieve }
 import ./written
 
 // What's put in a word's place. It may be several words, or none, but it can't start a new line.
@@ -65,6 +66,7 @@ pub data Lessons {
   fixes: Map<Size, Correction> = Map(),
   // The words that the reader has kept or put into the text, by their keys.
   vouched: Map<Text, Text> = Map(),
+  vouched_sieve: Sieve = Sieve.of_keys(Map<Text, Text>()),
   // Every spelling that those words were given, by their keys.
   spellings: Map<Text, List<Text>> = Map(),
   // The keys of the words that have been fixed in more than their possessive.
@@ -315,6 +317,7 @@ fn Lessons.study_fixes(edit self, scan: Scan) {
     @study(scan.spellings[spelling], text, times)
   }
 
+  @vouched_sieve = Sieve.of_keys(@vouched)
   @habits = habits_of(@confusions)
   @telling_habits = HabitIndex(@habits.filter(habit => habit.casts_doubt()))
   @well_worn_habits = HabitIndex(@habits.filter(habit => habit.is_well_worn()))

@@ -3,6 +3,7 @@
 import ./common
 import ./lessons { Lessons }
 import ./scan { Scan }
+import ./sieve { Sieve }
 import ./splice { is_line_break }
 import ./written
 
@@ -16,6 +17,8 @@ pub type Lexicon {
   variants: Map<Text, List<Text>> = Map(),
   // Every spelling in the lists that has a capital inside it.
   oddly_listed: Set<Text> = Set(),
+  // For the keys of `entries`.
+  pub readonly sieve: Sieve = Sieve.of_keys(Map<Text, Entry>()),
 }
 
 // A word list may have any spaces or punctuation between its words.
@@ -36,6 +39,7 @@ pub fn Lexicon.new(scan: Scan, word_lists: [List<u8>]) -> Lexicon {
     if entry.usual != usual { lexicon.variants.get_or_insert(spelling.key, []).push(usual) }
   }
 
+  lexicon.sieve = Sieve.of_keys(lexicon.entries)
   lexicon
 }
 
@@ -48,6 +52,11 @@ pub fn Lexicon.look_up(self, key: Str, lessons: Lessons) -> Entry? {
   }
 
   entry
+}
+
+// Returns false only if `look_up` finds no key with this weight.
+pub fn Lexicon.may_know(self, weight: u64, lessons: Lessons) -> Bool {
+  @sieve.may_have(weight) or lessons.vouched_sieve.may_have(weight)
 }
 
 // Returns how the common words or the reader's lists spell the word with this key.
