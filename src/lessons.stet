@@ -77,7 +77,7 @@ pub data Lessons {
   // The spellings that fixes put into the text, with and without any possessive.
   put_in: Set<Text> = Set(),
   choices: Choices = Choices {},
-  brought_choices: Choices = Choices {},
+  brought_choices: Frozen<Choices> = Frozen.of(Choices {}),
   // How many times the fixes have put each of the scanner's mistakes right.
   confusions: Map<Confusion, Size> = Map(),
   // Those confusions, and the built-in look-alikes.
@@ -189,6 +189,7 @@ pub fn brought_by(others: [Notes]) -> Lessons {
   }
 
   for (word, fix), places in tally { brought.study(Spelling.of(word), fix, places) }
+  brought.brought_choices = Frozen.of(replace(edit brought.choices, Choices {}))
   brought
 }
 
@@ -273,7 +274,7 @@ fn Lessons.take_in(edit self, brought: Lessons) {
   @mistaken.add_all(brought.mistaken)
   @recased.add_all(brought.recased)
   @put_in.add_all(brought.put_in)
-  @brought_choices = brought.choices
+  @brought_choices = brought.brought_choices
   for mistake, times in brought.confusions { @confusions.get_or_insert(mistake, 0) += times }
 }
 

@@ -23,6 +23,10 @@ Problem is Shown {
 
 pub fn Notebook.new() -> Notebook { Notebook { texts: Map() } }
 
+pub fn Notebook.notes_of(self, text_digest: Str) -> Notes {
+  @texts.get(text_digest) else Notes { keeps: [], fixes: [] }
+}
+
 // Replaces what it had from this text.
 pub fn Notebook.put(edit self, text_digest: Str, notes: Notes) {
   claim @texts.get(text_digest)

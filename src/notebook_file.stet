@@ -10,8 +10,8 @@ pub type NotebookFile {
   original: Original,
   pub readonly path: Path,
   text_digest: Text,
-  // What the file held when it was last read, so that nothing is lost if it's deleted.
-  last_read: Frozen<Notebook>,
+  // It has the other texts as they were last read, so that they aren't lost if the file is deleted.
+  latest: Frozen<Notebook>,
 }
 
 // The notebook or its lock would be this other file.
@@ -36,7 +36,7 @@ pub fn NotebookFile.new(
     }
   }
 
-  NotebookFile { original, path, text_digest, last_read: Frozen.of(load(path) else Notebook()) }
+  NotebookFile { original, path, text_digest, latest: Frozen.of(load(path) else Notebook()) }
 }
 
 // Returns whether both lead to the same file, or will once it's made.
@@ -50,20 +50,21 @@ fn are_one_file(one: Path, other: Path) -> Bool {
 // Creates the file if it's missing, and locks it against a run that comes by a hard link, and so
 // misses the lock beside it. A file that can't be written can't be locked, and needn't be.
 pub fn NotebookFile.hold(self) -> io.Lock? {
-  if io.stat(@path) is none { @original.save_other(@path, @last_read.encode()) }
+  if io.stat(@path) is none { @original.save_other(@path, @latest.encode()) }
   @original.lock_other(@path) catch io.Error { reason: :denied, .. } { none }
 }
 
-pub fn NotebookFile.others(self) -> List<Notes> { @last_read.others(@text_digest) }
+pub fn NotebookFile.others(self) -> List<Notes> { @latest.others(@text_digest) }
 
 // Makes these this text's notes. The file is read first, so that nothing else in it is saved over.
 pub fn NotebookFile.update(edit self, notes: Notes) {
   found = load(@path)
-  if found is some(current) { @last_read = Frozen.of(current) }
+  is_current = found?.notes_of(@text_digest) == notes
+  if take found is some(current) { @latest = Frozen.of(current) }
+  if is_current { return }
 
-  var updated = copy @last_read.value
-  updated.put(@text_digest, notes)
-  if found != updated { @original.save_other(@path, updated.encode()) }
+  @latest.edit_value(current => current.put(@text_digest, notes))
+  @original.save_other(@path, @latest.encode())
 }
 
 // Returns none if it's missing.

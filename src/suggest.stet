@@ -132,7 +132,7 @@ fn earlier_fixes(spelling: Spelling, lexicon: Lexicon, lessons: Lessons) -> List
     }
   }
 
-  brought = fixes_among(lessons.brought_choices, spelling, lexicon, lessons)
+  brought = fixes_among(lessons.brought_choices.value, spelling, lexicon, lessons)
     .map(each => Suggestion { ..each, times_chosen: 0, times_brought: each.times_chosen })
   own = fixes_among(lessons.choices, spelling, lexicon, lessons).map(each => Suggestion {
     ..each,
@@ -195,7 +195,8 @@ fn earlier_choices(
 
   var choices = Map<Text, Size>()
   repairs = made.repairs.get(key) else return choices
-  typed = typed_for(lessons.choices, stem, key) + typed_for(lessons.brought_choices, stem, key)
+  typed =
+    typed_for(lessons.choices, stem, key) + typed_for(lessons.brought_choices.value, stem, key)
   for repair, times in repairs {
     if repair.meant.is_empty() { continue }
 
