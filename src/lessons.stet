@@ -264,6 +264,10 @@ fn Lessons.vouch_for(edit self, word: Spelling) {
 
 // Adds what other texts have taught, as if it had been taught here.
 fn Lessons.take_in(edit self, brought: Lessons) {
+  claim identical(@fixes, old @fixes) and identical(@choices, old @choices)
+  claim every approval in old @approved { @approved.has(approval) }
+  claim every key, _ in old @vouched { @vouched.has(key) }
+
   @approved.add_all(brought.approved)
   for key, stems in brought.spellings {
     usual = brought.vouched[key]
