@@ -58,6 +58,24 @@ pub fn NotebookFile.others(self) -> List<Notes> { @latest.others(@text_digest) }
 
 // Makes these this text's notes. The file is read first, so that nothing else in it is saved over.
 pub fn NotebookFile.update(edit self, notes: Notes) {
+  claim before io.save(path, contents, _) {
+    path == old @path and last Notebook.encode returned text and contents == text.bytes
+  }
+
+  claim before Notebook.encode(saved) { saved.notes_of(old @text_digest) == notes }
+
+  // No other text's notes are lost, changed or made up.
+  claim before Notebook.encode(saved) {
+    last load returned loaded and every other: Text {
+      other == old @text_digest
+        or saved.texts.get(other) == (loaded else old @latest.value).texts.get(other)
+    }
+  }
+
+  claim if succeeds {
+    io.save returned _ or (last load returned loaded and loaded?.notes_of(@text_digest) == notes)
+  }
+
   found = load(@path)
   is_current = found?.notes_of(@text_digest) == notes
   if take found is some(current) { @latest = Frozen.of(current) }
