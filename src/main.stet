@@ -295,11 +295,11 @@ fn run(options: Options) -> ui.Ending {
     fail utf16_failure(source.text())
   }
 
-  shared = read_notebook(options, scanned, source.path(), text)
-  while_sharing(
-    scanned,
-    shared,
-    () => job.while_locked(
+  // The notebook is read before it's locked, so that a refusal touches no file. It's read again
+  // after, since another run may have finished in between.
+  while_sharing(scanned, read_notebook(options, scanned, source.path(), text), () => {
+    shared = read_notebook(options, scanned, source.path(), text)
+    job.while_locked(
       scanned,
       copy_path(options),
       () => proofread(options, text, word_lists, shared),
@@ -310,8 +310,8 @@ fn run(options: Options) -> ui.Ending {
           :unwritable(reason) => "can't write beside the copy, so choose another --out: {reason}"
         },
       }
-    },
-  )
+    }
+  })
 }
 
 fn main() -> u8 {

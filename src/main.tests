@@ -937,13 +937,15 @@ test "a notebook that's in use is refused by any name, until its run is killed" 
   })
 }
 
-test "of texts that start together, each that opens gets its keep into the notebook"
+test "of texts that start together, each that opens has the earlier keeps, and adds its own"
     with scenarios {
-  on_chapters(() => {
+  on_machine(() => {
+    names = "Pruitt Wetherby Thackray"
+    for text in 0..3 { write_file("{text}.txt", "{text} {names}") }
     var exit_codes = List<Int?>()
     simulate(only: [], () => {
-      runs = ["one.txt", "two.txt", "town.txt"].map(name => {
-        start_command("{name} --notebook town.notes", has_terminal: true)
+      runs = List.filled_by(3, text => {
+        start_command("{text}.txt --notebook town.notes", has_terminal: true)
       })
 
       for process in runs { process.type_text("kq") }
@@ -952,7 +954,9 @@ test "of texts that start together, each that opens gets its keep into the noteb
 
     worked = exit_codes.count(code => code == 0)
     expect worked >= 1 and exit_codes.count(code => code == 1) == 3 - worked
-    press(start_chapter("last.txt", "The end."), "", ", {worked.with_noun("keep")},")
+    last = start_chapter("last.txt", names)
+    press(last, "", ", {worked.with_noun("keep")},")
+    press(last, "", " {3 - worked} doubtful")
   })
 }
 
