@@ -12,8 +12,8 @@
    opened a sentence somewhere else. There are two exceptions, which the text can't tell from names:
    "lnkwell" gives "Inkwell" if the word is only known with that capital, and "ne'ev" gives "Ne'Er"
    if only a heading has it.
-8. In a notebook, each decision that stands counts exactly once, however often I reopen its text, and
-   an undone one doesn't count anywhere.
+8. In a notebook, each decision that stands counts exactly once, however often I reopen its text,
+   and an undone one doesn't count anywhere.
 9. Working on one text never loses or changes what the notebook has from the others, even if I'm cut
    off in the middle of a write.
 10. A notebook never changes a word: a copy has only the fixes that I made in that text.
@@ -122,9 +122,11 @@ Notebook
   It counts every keep, even of a word that was kept before. A text whose only fixes were typed back
   as they were scanned isn't counted.
 - Jobs on the same scanned contents, as with two --out, are one text. The last one opened counts.
-- A run holds a .lock file beside the notebook, or beside the file that a symbolic link leads to. It's
-  refused if it can't make one.
+- A run holds a .lock file beside the notebook, or beside the file that a symbolic link leads to.
+  It's refused if it can't make one.
 - A notebook that can be read and locked but not written gets the warning, even at the start.
-- A notebook that has been edited by hand counts as damaged. One that's damaged or replaced by another
-  kind of file during a run is left alone, with the warning. One that's deleted is written again whole.
-- A write replaces the notebook's file, so a hard link to it is then a separate notebook.
+- A notebook that has been edited by hand counts as damaged. One that's damaged or replaced by
+  another kind of file during a run is left alone, with the warning. One that's deleted is written
+  again whole.
+- A write replaces the notebook's file, so a hard link to it is then a separate notebook. One that's
+  made after a run's first write isn't seen to be in use.

@@ -17,11 +17,16 @@ import ./scan { Scan }
 import ./view
 
 // Proofreads the scanned text in FILE. With no FILE, it opens a sample.
+//
+// Texts that are opened with the same notebook share their keeps and fixes.
+// A missing notebook is created. There are two limits:
+// - A chapter that's scanned again is a new text.
+// - A wrong keep can only be undone in the text where you made it.
 data Options {
   file: cli.File?,
   out: cli.File?,         // save the corrected copy here, and not beside FILE
   words: List<cli.File>,  // trust the words in this file too
-  notebook: cli.File?,    // share keeps and fixes with the other texts that use this file
+  notebook: cli.File?,    // share keeps and fixes with other texts in this notebook
 }
 
 Options is cli.Cli {
