@@ -183,6 +183,7 @@ pub fn Suspect.cost(self, candidate: Str) -> Int {
   var costs = List.filled((@seen.size + 1) * width, 0)
   for i in 0..@seen.size + 1 {
     for j in 0..width {
+      // The claims above hold of every cell so far, and so in the end of the last.
       invariant @are_fair_costs(costs, meant, i, j)
 
       costs[i * width + j] = @next_cost(costs, meant, i, j)
