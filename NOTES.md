@@ -1,5 +1,13 @@
 # Notes
 
+## Open questions
+- Should `k` on a suspect clear just that place? A suspect is to be flagged wherever it was scanned,
+  but rule 5 says that a kept word isn't flagged anywhere. Rule 5 wins for now, so keeping one right
+  "be" clears every "be", in later runs and in the notebook's other texts too.
+- Should a suspect be matched where it's found as several words, as "McKay" is in "Mc-" and "Kay" on
+  two lines, or with soft hyphens? For now it isn't. Those pieces are fixed one at a time, so
+  flagging them would flag other words (rule 11), and Enter couldn't fix the whole.
+
 ## Rules that must always hold
 1. Nothing in my text changes unless I say so, and the file that I scanned is never written to.
 2. The saved copy keeps every other character, space and line break as it was.
@@ -17,11 +25,24 @@
 9. Working on one text never loses or changes what the notebook has from the others, even if I'm cut
    off in the middle of a write.
 10. A notebook never changes a word: a copy has only the fixes that I made in that text.
+11. Listing a suspect never changes whether another word is flagged.
+12. Listing a suspect never changes the suggestions for any word. A suspect is still offered wherever
+    it was before.
 
 ## Other rules
+Suspects
+- A suspect is a likely error wherever it was scanned and isn't fixed, whatever the rules under
+  Suspicion say. The exceptions are a kept word, and a piece of a kept or listed word (see Hyphens).
+- Keeping a suspect in any capitals, here or in another of the notebook's texts, leaves it flagged
+  only where it would be without the list, as "horne" is after "Horne". There it's still said to be
+  on the list.
+- A suspect's capitals are matched as a kept word's are, so "Weiß" covers "WEISS" and "Weiss".
+- Being a suspect doesn't make a word known, so it isn't offered for that.
+- The rules for a word list's file go for a list of suspects too, so it can't be the notebook.
+
 Suspicion
-- Numbers, initials and Roman numerals in capitals are never flagged. That takes in "4TH", "1860S"
-  and "MDCCCCIIII", but not "1S" or "VVILL".
+- Numbers, initials and Roman numerals in capitals are only flagged as suspects. That takes in
+  "4TH", "1860S" and "MDCCCCIIII", but not "1S" or "VVILL".
 - A word in no list is flagged as rare until the text has it three times.
 - However often it appears, a word in no list is a likely error if it has a digit or a speck in it,
   if it has been fixed elsewhere, or if one confusion would make it a word that's listed or at least
@@ -60,7 +81,7 @@ Suggestions and learning
   is in no vocabulary.
 - A word that's a likely error itself isn't offered. But if it only looks like a misreading of the
   highlighted word, which is in no list, three fixes that go the other way outweigh that. A word
-  that's only flagged because three fixes would make it another is still offered.
+  that's only flagged as a suspect, or because three fixes would make it another, is still offered.
 - A word of over 48 characters teaches no confusion, isn't taken for a misreading, and is only
   offered its own earlier fixes.
 - Suggestions that don't fit in one row take two, and then the confusions below them aren't shown.
