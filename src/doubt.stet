@@ -4,6 +4,7 @@ import ./confusion { max_compared_chars }
 import ./lessons { Lessons }
 import ./lexicon { Entry, Lexicon }
 import ./scan { Spelling }
+import ./suspects { Suspects }
 import ./written
 
 // A word that's in no list belongs to the text's own vocabulary once it appears this many times.
@@ -11,12 +12,28 @@ const familiar_count = 3
 
 // A word that's merely rare is often right. The others are likely to be the scanner's mistakes.
 pub table Doubt   | is_likely_error: Bool | reason: Str {
+  suspect         | true                  | "is on your list of suspects"
   stray_marks     | true                  | "has a digit or a speck in it"
   odd_capitals    | true                  | "has a capital in an odd place"
   fixed_elsewhere | true                  | "is a word that you have fixed elsewhere"
   misreading      | true                  | "looks like a misreading of a better known word"
   like_your_fixes | true                  | "may be a misreading of another word here, by your fixes"
   rare            | false                 | "is rare here, and in no word list"
+}
+
+// Returns why this spelling is flagged. Only this looks at the suspects, because `doubt_about` also
+// decides which words are offered, and which compounds and pieces are flagged.
+pub fn flag_for(
+  spelling: Spelling,
+  lexicon: Lexicon,
+  lessons: Lessons,
+  suspects: Suspects,
+) -> Doubt? {
+  doubt = doubt_about(spelling, lexicon, lessons)
+  if not suspects.has(spelling) { return doubt }
+
+  // A keep outweighs the list.
+  if doubt is none and lessons.has_kept(spelling) { none } else { :suspect }
 }
 
 // Returns none if there's no reason to doubt this spelling, which has to be one of the text's.

@@ -2,7 +2,7 @@
 // lists and the text's own vocabulary. A Lexicon never changes.
 import ./common
 import ./lessons { Lessons }
-import ./scan { Scan }
+import ./scan { Scan, Spelling }
 import ./sieve { Sieve }
 import ./splice { is_line_break }
 import ./written
@@ -22,13 +22,16 @@ pub type Lexicon {
 }
 
 // A word list may have any spaces or punctuation between its words.
+pub fn words_in(list: [u8]) -> List<Spelling> {
+  // On one line, nothing is taken for a hyphenated word.
+  Scan.new(list.map(byte => if is_line_break(byte) { u8(' ') } else { byte })).spellings
+}
+
 pub fn Lexicon.new(scan: Scan, word_lists: [List<u8>]) -> Lexicon {
   var lexicon = Lexicon {}
   for word in common.words() { lexicon.add_listed(word) }
   for list in word_lists {
-    // On one line, nothing is taken for a hyphenated word.
-    line = list.map(byte => if is_line_break(byte) { u8(' ') } else { byte })
-    for spelling in Scan.new(line).spellings { lexicon.add_listed(spelling.text) }
+    for spelling in words_in(list) { lexicon.add_listed(spelling.text) }
   }
 
   // A word that isn't listed takes its commonest spelling, but not one from a heading in capitals.

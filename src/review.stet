@@ -1,6 +1,6 @@
 // A text that's being proofread: the reader's decisions, and which words are still in doubt.
 import unicode
-import ./doubt { Doubt, doubt_about }
+import ./doubt { Doubt, doubt_about, flag_for }
 import ./joins { Join, excused_words, find_joins }
 import ./lessons {
   Correction, Decision, Lessons, NotedFix, Notes, are_alike, brought_by, learn, chosen_for,
@@ -12,6 +12,7 @@ import ./ranking { Suggestion, puts_first }
 import ./scan { Scan }
 import ./splice { Edit, splice }
 import ./suggest { suggestions_for }
+import ./suspects { Suspects }
 import ./written { has_capital, key_of }
 
 pub type Direction = forward | backward
@@ -20,6 +21,7 @@ pub type Review {
   pub readonly scan: Frozen<Scan>,
   lexicon: Frozen<Lexicon>,
   joins: Frozen<List<Join>>,
+  suspects: Frozen<Suspects>,
   // What was taught in other texts.
   brought: Frozen<Lessons>,
   // The oldest comes first. The fields below follow from the fields above.
@@ -39,36 +41,54 @@ pub type Review {
   claim invents_no_fixes(@lessons, @scan.value)
   claim honors_keeps(@lessons, @scan.value, @decisions)
   claim if @decisions.all(decision => decision is :keep(_)) { @lessons.fixes.is_empty() }
-  claim @doubts == doubts_after(@scan.value, @lexicon.value, @lessons)
+  claim @doubts == doubts_after(@scan.value, @lexicon.value, @lessons, @suspects.value)
   claim identical(
     @excused,
     excused_after(@scan.value, @lexicon.value, @joins.value, @lessons, @doubts),
   )
 
-pub fn Review.new(take scan: Scan, word_lists: [List<u8>], others: [Notes] = []) -> Review {
+pub fn Review.new(
+  take scan: Scan,
+  word_lists: [List<u8>],
+  others: [Notes] = [],
+  suspects: Suspects = Suspects([]),
+) -> Review {
   lexicon = Lexicon.new(scan, word_lists)
   joins = find_joins(scan)
   brought = brought_by(others)
-  review_after(Frozen.of(scan), Frozen.of(lexicon), Frozen.of(joins), Frozen.of(brought), [])
+  review_after(
+    Frozen.of(scan),
+    Frozen.of(lexicon),
+    Frozen.of(joins),
+    Frozen.of(suspects),
+    Frozen.of(brought),
+    [],
+  )
 }
 
 fn review_after(
   scan: Frozen<Scan>,
   lexicon: Frozen<Lexicon>,
   joins: Frozen<List<Join>>,
+  suspects: Frozen<Suspects>,
   brought: Frozen<Lessons>,
   take decisions: List<Decision>,
 ) -> Review {
   proved require every decision in decisions { decision.fits(scan.value) }
 
   lessons = learn(scan.value, decisions, brought.value)
-  doubts = doubts_after(scan.value, lexicon.value, lessons)
+  doubts = doubts_after(scan.value, lexicon.value, lessons, suspects.value)
   excused = excused_after(scan.value, lexicon.value, joins.value, lessons, doubts)
-  Review { scan, lexicon, joins, brought, decisions, lessons, doubts, excused }
+  Review { scan, lexicon, joins, suspects, brought, decisions, lessons, doubts, excused }
 }
 
-fn doubts_after(scan: Scan, lexicon: Lexicon, lessons: Lessons) -> List<Doubt?> {
-  scan.spellings.map(spelling => doubt_about(spelling, lexicon, lessons))
+fn doubts_after(
+  scan: Scan,
+  lexicon: Lexicon,
+  lessons: Lessons,
+  suspects: Suspects,
+) -> List<Doubt?> {
+  scan.spellings.map(spelling => flag_for(spelling, lexicon, lessons, suspects))
 }
 
 fn excused_after(
@@ -90,20 +110,20 @@ pub fn Review.restore(edit self, take decisions: List<Decision>) {
   proved require every decision in decisions { decision.fits(@scan.value) }
   claim @decisions == old decisions and identical(@scan, old @scan)
 
-  self = review_after(@scan, @lexicon, @joins, @brought, decisions)
+  self = review_after(@scan, @lexicon, @joins, @suspects, @brought, decisions)
 }
 
 pub fn Review.decide(edit self, take decision: Decision) {
   proved require decision.fits(@scan.value)
 
-  self = review_after(@scan, @lexicon, @joins, @brought, @decisions + [decision])
+  self = review_after(@scan, @lexicon, @joins, @suspects, @brought, @decisions + [decision])
 }
 
 // Takes back the last decision and returns it, or returns none if there are none.
 pub fn Review.undo(edit self) -> Decision? {
   var decisions = @decisions
   last = try decisions.pop()
-  self = review_after(@scan, @lexicon, @joins, @brought, decisions)
+  self = review_after(@scan, @lexicon, @joins, @suspects, @brought, decisions)
   last
 }
 
@@ -146,11 +166,14 @@ pub fn Review.pieces_of(self, word: Size) -> List<Piece> {
 // Returns why the word with this index is flagged, or none if it isn't.
 pub fn Review.doubt_at(self, word: Size) -> Doubt? {
   // Once a word has been kept, it isn't flagged anywhere, in any capitals, with or without a
-  // possessive. Only where a name has no capital can it still be taken for a misreading.
+  // possessive. Only where a name has no capital can it still be taken for a misreading. Being a
+  // suspect then only changes the reason that's given.
   claim every decision in @decisions {
     if decision is :keep(kept) and key_of(@scan.text_of(kept)) == key_of(@scan.text_of(word)) {
       result is none
-        or (result == :misreading
+        or (doubt_about(@scan.spelling_of(word), @lexicon.value, @lessons) == :misreading
+          and result
+            == if @suspects.has(@scan.spelling_of(word)) { Doubt.suspect } else { Doubt.misreading }
           and has_capital(@scan.text_of(kept))
           and not has_capital(@scan.text_of(word)))
     }

@@ -408,10 +408,11 @@ test "a fix flags other places for its capitals, and not for its apostrophes or 
 
 // Returns a review of `text`, after a word in front of it for each of these decisions. In those,
 // "Pruitt" is a keep and "rnill>mill" is a fix.
-fn review_deciding(decided: Str, text: Str, others: [Notes] = []) -> Review {
+fn review_deciding(decided: Str, text: Str, others: [Notes] = [], suspects: Str = "") -> Review {
   steps = decided.words().list().map(step => step.cut('>'))
   scanned = steps.map(step => "{step.0} ").join("")
-  var review = Review.new(Scan.new(concat([scanned, text])), [], others)
+  var review =
+    Review.new(Scan.new(concat([scanned, text])), [], others, Suspects([copy suspects.bytes]))
   for word, (_, typed) in steps {
     review.decide(match typed {
       some(fix) => :fix([word], Correction.of(fix) else panic("it's a word"))
@@ -525,4 +526,101 @@ test "capitals that were typed for this very spelling count, whichever text they
   expect offered("", [heading], "Harrnon")[0] == "Harmon"
   expect offered(heading, [exact], "harrnon")[0] == "Harmon"
   expect offered(exact, [heading], "harrnon")[0] == "Harmon"
+}
+
+// Returns the words that are flagged as suspects.
+fn Review.suspected(self) -> List<Text> {
+  var suspected = List<Text>()
+  for word in 0..@scan.words.size {
+    if @doubt_at(word) == :suspect { suspected.push(@scan.text_of(word)) }
+  }
+
+  suspected
+}
+
+test "a suspect is flagged and counted once, however right or wrong it looks" {
+  (word, count) = (each("be", "1", "J", "XIV", "Pruitt", "tbe", "tHe", "1and"), each(1, 5))
+  word_list = copy each("", word).bytes
+  scan = Scan.new(concat(["old {word} ".repeat(count)]))
+  review = Review.new(scan, [word_list], suspects: Suspects([copy word.bytes]))
+  expect review.suspected().join(" ") == "{word} ".repeat(count).trim()
+  expect review.flagged_count() == count
+}
+
+test "a suspect matches in any capitals, with or without a possessive, and across lines" {
+  (listed, scanned) = each(
+    (each("modem", "MODEM", "Modem’s"), each("modem", "MoDem", "MODEM'S", "Mo-\r\n dem's")),
+    (each("O'Héa", "o’he\u{301}a"), "O’HÉA"),
+    (each("Weiß", "WEISS"), each("Weiß", "WEISS")),
+  )
+  expect review_deciding("", scanned, suspects: listed).doubt_at(0) == :suspect
+}
+
+test "a list of suspects gives just its words, as a word list does" {
+  review = review_deciding("", "be fore before", suspects: "\u{feff}be-\r\nfore,")
+  expect review.suspected() == ["be", "fore"] and review.flagged_count() == 2
+}
+
+test "a suspect isn't flagged as half of a word, or as a piece of a known one" {
+  text =
+    each("be-\nfore", "may-\nbe", "be-\nknown", "be\u{ad}fore", "Mc-\nKay", "Mc\u{ad}Kay-\nowned")
+  review = review_deciding("McKay", text, suspects: "be fore Mc Kay owned")
+  expect review.flagged().is_empty() and review.flagged_count() == 0
+}
+
+test "pieces are matched one at a time if they spell no known word, and never together" {
+  expect review_deciding("", "Anglo-\nSaxon 1-\n2", suspects: "Saxon 1").suspected()
+    == ["Saxon", "1"]
+  expect review_deciding("", "be\u{ad}fore", suspects: "before").flagged().is_empty()
+}
+
+test "a suspect that a fix put in is flagged where it was scanned, and no fixed place is" {
+  var review = review_deciding("bc>be be>Be be> be>arid", "be arid", suspects: "be arid")
+  expect review.suspected() == ["be", "arid"] and review.flagged_count() == 2
+
+  // Typing it back unfixes it.
+  review.decide(:fix([1], "be"))
+  expect review.doubt_at(1) == :suspect and review.flagged_count() == 3
+}
+
+test "a keep clears a suspect everywhere until it's undone, whichever text it was made in" {
+  (kept, text) = (each("be", "Be", "BE's"), "be Be BE be's")
+  var review = review_deciding(kept, text, suspects: "be")
+  expect review.flagged().is_empty() and review.flagged_count() == 0
+  _ = review.undo()
+  expect review.suspected().size == 5
+  expect review_deciding("", text, [notes_of(kept)], suspects: "be").flagged().is_empty()
+}
+
+test "a suspect that a kept name doesn't excuse is still said to be on the list" {
+  review = review_deciding("Horne", "horne HORNE", suspects: "horne")
+  expect review.suspected() == ["horne"] and review.flagged_count() == 1
+}
+
+test "a suspect is offered just where it was before" {
+  review = review_deciding("", "bc Pruitl", suspects: "be Pruitt")
+  expect review.suggestions_at(0)[0].text == "be"
+  expect review.suggestions_at(1).all(each => each.text != "Pruitt")
+}
+
+// The judging of each of these words rests on another: as its half, its whole or a likelier word.
+const entwined_words = """
+  be bc be-
+  known McKay Mc-
+  Kay be\u{ad}fore before horne home Harrnon Harmon Harmon Harmon rnill mill 1 I
+  """
+
+test "suspects change no other word's flag, and no word's suggestions" (picks: Picks, here: Picks) {
+  plain = review_deciding(teachings_of(here), entwined_words)
+  listed = picks.map(pick => plain.scan.spellings[pick % plain.scan.spellings.size])
+  suspects = listed.map(each => each.text).join(" ")
+  wary = review_deciding(teachings_of(here), entwined_words, suspects: suspects)
+  for word in 0..plain.scan.words.size {
+    expect wary.suggestions_at(word) == plain.suggestions_at(word)
+    if listed.all(each => each.key != plain.scan.spelling_of(word).key) {
+      expect wary.doubt_at(word) == plain.doubt_at(word)
+    }
+  }
+
+  expect wary.flagged_count() == wary.flagged().size
 }
