@@ -1,4 +1,4 @@
-// proofread [FILE] [--out COPY] [--words LIST]... [--notebook FILE]
+// proofread [FILE] [--out COPY] [--words LIST]... [--suspects LIST]... [--notebook FILE]
 //
 // Opens a scanned text, or the built-in sample, on the whole terminal.
 import cli
@@ -14,9 +14,14 @@ import ./original { IsTheOriginal, Original }
 import ./progress
 import ./review { Review }
 import ./scan { Scan }
+import ./suspects { Suspects }
 import ./view
 
 // Proofreads the scanned text in FILE. With no FILE, it opens a sample.
+//
+// A suspect is a word that passes for right, such as "be" for "he". It's flagged
+// wherever it was scanned, until you fix that place or keep the word. The lists
+// of suspects only last for the run.
 //
 // Texts that are opened with the same notebook share their keeps and fixes.
 // A missing notebook is created. There are two limits:
@@ -24,13 +29,18 @@ import ./view
 // - A wrong keep can only be undone in the text where you made it.
 data Options {
   file: cli.File?,
-  out: cli.File?,         // save the corrected copy here, and not beside FILE
-  words: List<cli.File>,  // trust the words in this file too
-  notebook: cli.File?,    // share keeps and fixes with other texts in this notebook
+  out: cli.File?,            // save the corrected copy here, and not beside FILE
+  words: List<cli.File>,     // trust the words in this file too
+  suspects: List<cli.File>,  // flag the words in this file as suspects
+  notebook: cli.File?,       // share keeps and fixes with other texts in this notebook
 }
 
 Options is cli.Cli {
-  file as "FILE", out as "-o --out COPY", words as "-w --words LIST", notebook as "--notebook FILE"
+  file as "FILE",
+  out as "-o --out COPY",
+  words as "-w --words LIST",
+  suspects as "--suspects LIST",
+  notebook as "--notebook FILE"
 }
 
 // Only an Original changes the disk, and every Original spares the file on the command line.
@@ -99,7 +109,7 @@ fn read_notebook(options: Options, scanned: Original, source: Path, text: [u8]) 
   if is_notebook_repeated() { fail notebook_failure("--notebook was given twice") }
 
   out = copy_path(options)
-  run_files = options.words.map(list => list.path())
+  run_files = (options.words + options.suspects).map(list => list.path())
     + [source, out, job.progress_beside(out), job.lock_beside(out)]
   NotebookFile(scanned, file.path(), progress.digest(text), run_files) catch e {
     fail notebook_failure("{e}")
@@ -110,6 +120,7 @@ fn open(
   options: Options,
   take text: List<u8>,
   word_lists: [List<u8>],
+  suspects: Suspects,
   shared: NotebookFile?,
 ) -> State {
   // It starts with just the decisions that were saved, where the reader stopped.
@@ -135,7 +146,7 @@ fn open(
   }
 
   others = shared?.others() else []
-  var review = Review.new(scan, word_lists, others)
+  var review = Review.new(scan, word_lists, others, suspects)
   if saved is some(earlier) { review.restore(earlier.decisions) }
   var app = App.new(title, job.copy_path.display(), review)
   if saved is some(earlier) {
@@ -256,9 +267,10 @@ fn proofread(
   options: Options,
   take text: List<u8>,
   word_lists: [List<u8>],
+  suspects: Suspects,
   shared: NotebookFile?,
 ) -> ui.Ending {
-  var state = open(options, text, word_lists, shared)
+  var state = open(options, text, word_lists, suspects, shared)
   _lock = shared?.hold() catch e {
     fail notebook_failure(if e is io.Error { reason: :busy, .. } { notebook_in_use } else { "{e}" })
   }
@@ -286,9 +298,10 @@ fn while_sharing<E>(
 
 fn run(options: Options) -> ui.Ending {
   word_lists = options.words.map(list => read_word_list(list))
+  suspects = Suspects(options.suspects.map(list => read_word_list(list)))
   source = options.file else {
     if options.notebook is not none { fail notebook_failure("it needs a text, and not the sample") }
-    return proofread(options, copy sample, word_lists, none)
+    return proofread(options, copy sample, word_lists, suspects, none)
   }
 
   text = io.read(source.path())
@@ -307,7 +320,7 @@ fn run(options: Options) -> ui.Ending {
     job.while_locked(
       scanned,
       copy_path(options),
-      () => proofread(options, text, word_lists, shared),
+      () => proofread(options, text, word_lists, suspects, shared),
     ) catch job.LockError(e) {
       fail Failure {
         message: match e {

@@ -1048,3 +1048,136 @@ test "whatever fails as the notebook is made, the next run can use it" with scen
     press(start_sharing("two.txt"), "", "1 other text, 1 keep, 2 fixes.")
   })
 }
+
+const misread_he = "Then be said that it would be late."
+
+// Opens a text with a list of suspects and a word list, and waits for this many doubtful words.
+fn start_suspecting(text: Str, suspects: Str, doubtful: Int, word_list: Str = "") -> HostProcess {
+  for (name, contents) in [("page.txt", text), ("wary.txt", suspects), ("words.txt", word_list)] {
+    write_file(name, contents)
+  }
+
+  process = start("page.txt --suspects wary.txt --words words.txt")
+  press(process, "", " {doubtful} doubtful")
+  process
+}
+
+test "a common word that's a suspect is flagged, and is fixed and undone like any other"
+    with scenarios {
+  on_page(misread_he, plain => {
+    press(plain, "", " 0 doubtful")
+    quit(plain, "q")
+
+    process = start_suspecting(misread_he, "be", doubtful: 2)
+    for text in ["be is on your list of suspects.", "│ 1 he "] {
+      expect screen(process).contains(text)
+    }
+
+    press(process, "\r", " 1 doubtful")
+    press(process, "s", "Saved")
+    expect screen(process).contains("b → h       ×1 ")
+    expect read_file("page.corrected.txt") == "Then he said that it would be late."
+    expect_counts(process, "u", doubtful: 2, rn_to_m: 0)
+  })
+}
+
+test "a listed word that's a suspect is fixed in each of its forms" with scenarios {
+  on_machine(() => {
+    text = "The modem mill, the MODEM school and the Modem's mo-\ndem roof."
+    process = start_suspecting(text, "Modem", doubtful: 4, word_list: "modem")
+    press(process, "\r\r\r\r", " 0 doubtful")
+    expect_saved(process, "The modern mill, the MODERN school and the Modern's mo-\ndern roof.")
+  })
+}
+
+test "a suspect is still offered, and isn't flagged where it's put in or is half of a word"
+    with scenarios {
+  on_machine(() => {
+    process = start_suspecting("It may bc so, be-\nfore long, and be well.", "be", doubtful: 2)
+    for text in ["bc looks like", "1 be   2 by   3 he"] { expect screen(process).contains(text) }
+    press(process, "\r", " 1 doubtful")
+    press(process, "", "be is on your list of suspects.")
+    press(process, "\x1b[C", "well isn't in doubt.")
+    expect_saved(process, "It may be so, be-\nfore long, and be well.")
+  })
+}
+
+test "a number can be a suspect" with scenarios {
+  on_machine(() => {
+    process = start_suspecting("Then 1 went home in 1861 with 1 horse.", "1", doubtful: 2)
+    press(process, "\r", " 1 doubtful")
+    expect_saved(process, "Then I went home in 1861 with 1 horse.")
+  })
+}
+
+test "Tab stops at the suspects of every list, and an empty list flags nothing" with scenarios {
+  on_machine(() => {
+    quit(
+      start_suspecting("Pruitt saw be had tbe arid land.", "", doubtful: 2, word_list: "arid"),
+      "q",
+    )
+    write_file("first.txt", "be\ntbe\n")
+    write_file("second.txt", "arid\nbe\n")
+    process = start("page.txt --words words.txt --suspects first.txt --suspects second.txt")
+    press(process, "", " 4 doubtful")
+    press(process, "", "Pruitt is rare")
+    for word in ["be", "tbe", "arid"] {
+      press(process, "\t", "│ {word} is on your list of suspects.")
+    }
+  })
+}
+
+test "a repeats the fix of a suspect" with scenarios {
+  on_machine(() => {
+    process =
+      start_suspecting("He came arid went arid came.", "arid", doubtful: 2, word_list: "arid")
+    press(process, "\ra", " 0 doubtful")
+    expect_saved(process, "He came and went and came.")
+  })
+}
+
+test "suspects go into neither the progress nor the notebook" with scenarios {
+  on_machine(() => {
+    write_file("page.txt", misread_he)
+    write_file("wary.txt", "be")
+    quit(start_sharing("page.txt --suspects wary.txt"), "\rqn")
+    for (option, doubtful) in [("", 0), (" --suspects wary.txt", 1)] {
+      process = start_sharing("page.txt{option}")
+      press(process, "", " {doubtful} doubtful")
+      expect screen(process).contains("b → h       ×1 ")
+      quit(process, "qn")
+    }
+
+    press(start_chapter("other.txt", "It will be so."), "", " 0 doubtful")
+  })
+}
+
+test "a suspect that was kept isn't flagged when the job resumes" with scenarios {
+  on_machine(() => {
+    quit(start_suspecting(misread_he, "be", doubtful: 2), "kq")
+    press(start_suspecting(misread_he, "be", doubtful: 0), "u", " 2 doubtful")
+  })
+}
+
+test "the sample can have suspects" with scenarios {
+  on_machine(() => {
+    write_file("wary.txt", "the")
+    press(start("--suspects wary.txt"), "", " is on your list of suspects.")
+  })
+}
+
+test "a list of suspects is refused as a word list is" with scenarios {
+  (arguments, reason) = each(
+    ("--suspects missing.txt", `"missing.txt": no such file`),
+    ("--suspects little.txt", `"little.txt" is in UTF-16`),
+    ("--suspects blank.txt --suspects big.txt --notebook new", `"big.txt" is in UTF-16`),
+    ("--suspects blank.txt --notebook blank.txt", "this run already uses"),
+    ("--suspects list.lock --notebook list", "this run already uses"),
+  )
+  on_machine(() => {
+    write_file("little.txt", [0xff, 0xfe, 'b', 0, 'e', 0])
+    write_file("big.txt", [0xfe, 0xff, 0, 'b', 0, 'e'])
+    write_file("list.lock", "")
+    expect_clean_refusal("town.txt {arguments}", reason)
+  })
+}
