@@ -1,5 +1,5 @@
 #!/usr/bin/env python3
-"""Proofreads a book of a million words with the built program, $PROGRAM, in two sittings."""
+"""Proofreads a book of a million words with the built program, $PROGRAM, in three sittings."""
 import os
 import random
 
@@ -29,3 +29,14 @@ with open("scans/book.corrected.txt", "rb") as file:
 with open("scans/book.txt", "rb") as file:
     assert file.read() == book
 assert sorted(os.listdir("scans")) == ["book.corrected.txt", "book.corrected.txt.progress", "book.txt"]
+
+# Every name is a suspect now, and so is "by".
+with open("suspects.txt", "w") as file:
+    file.write("by\n")
+suspects = ["--suspects", "words.txt", "--suspects", "suspects.txt"]
+program, keyboard = start("scans/book.txt", "--words", "words.txt", *suspects)
+press(keyboard, b"", b"200,000")
+press(keyboard, b"\x1b[H\t\te\x15near\r", b"99,999 more")
+finish(program, keyboard, b"asq")
+with open("scans/book.corrected.txt", "rb") as file:
+    assert file.read() == book.replace(b"rnill", b"mill").replace(b" by ", b" near ")
