@@ -46,6 +46,9 @@ pub type Review {
     @excused,
     excused_after(@scan.value, @lexicon.value, @joins.value, @lessons, @doubts),
   )
+  claim every word in @excused {
+    excused_words(@scan.value, @joins.value, @lexicon.value, @lessons).has(word)
+  }
 
 pub fn Review.new(
   take scan: Scan,
@@ -98,6 +101,13 @@ fn excused_after(
   lessons: Lessons,
   doubts: [Doubt?],
 ) -> Set<Size> {
+  claim every word: Size {
+    result.has(word)
+      == (excused_words(scan, joins, lexicon, lessons).has(word)
+        and doubts[scan.words[word].spelling] is not none
+        and not lessons.fixes.has(word))
+  }
+
   var excused = excused_words(scan, joins, lexicon, lessons)
   excused.retain(
     word => doubts[scan.words[word].spelling] is not none and not lessons.fixes.has(word)
@@ -137,6 +147,44 @@ pub fn undo_reverses_a_decision(review: Review, decision: Decision) -> ProofOnly
   changed.decide(decision)
   undone = changed.undo()
   proof_only(undone == decision and identical(changed, review))
+}
+
+// After the same decisions, two runs that differ only in their suspects offer the same for every
+// word. They flag it alike too, unless it's a suspect in just one of them.
+pub fn suspects_change_nothing_else(
+  scan: Scan,
+  word_lists: [List<u8>],
+  others: [Notes],
+  decisions: List<Decision>,
+  some_suspects: Suspects,
+  other_suspects: Suspects,
+  word: Size,
+) -> ProofOnly<Bool> {
+  proved require every decision in decisions { decision.fits(scan) }
+  claim result
+
+  var one = Review.new(scan, word_lists, others, some_suspects)
+  var other = Review.new(scan, word_lists, others, other_suspects)
+  one.restore(decisions)
+  other.restore(decisions)
+
+  spelling = scan.spelling_of(word)
+  is_listed_alike = some_suspects.has(spelling) == other_suspects.has(spelling)
+  is_flagged_alike = one.doubt_at(word) == other.doubt_at(word)
+  is_offered_alike = one.suggestions_at(word) == other.suggestions_at(word)
+  prove identical(one.lessons, other.lessons)
+    and identical(one.lexicon, other.lexicon)
+    and identical(one.joins, other.joins)
+  prove is_offered_alike
+  prove if is_listed_alike {
+    one.doubts[scan.words[word].spelling] == other.doubts[scan.words[word].spelling]
+  }
+
+  prove if is_listed_alike { one.excused.has(word) == other.excused.has(word) }
+  prove one.is_fixed(word) == other.is_fixed(word)
+  prove identical(one.scan.value, scan) and identical(other.scan.value, scan)
+  prove if is_listed_alike { is_flagged_alike }
+  proof_only(is_offered_alike and if is_listed_alike { is_flagged_alike })
 }
 
 // Returns the keeps and the fixes that stand in this text, and nothing that was brought to it.
@@ -188,6 +236,25 @@ pub fn Review.doubt_at(self, word: Size) -> Doubt? {
       result is none
     }
   }
+
+  // Unless it's kept, or is a piece of a known word, a suspect is flagged until that place is
+  // fixed.
+  claim if @suspects.has(@scan.spelling_of(word))
+      and chosen_for(@scan.value, @decisions, word) is none
+      and not @lessons.has_kept(@scan.spelling_of(word))
+      and not excused_words(@scan.value, @joins.value, @lexicon.value, @lessons).has(word) {
+    result is some(found) and found == :suspect and found.is_likely_error
+  }
+
+  claim if chosen_for(@scan.value, @decisions, word) is not none { result is none }
+
+  // This is what `suspects_change_nothing_else` needs.
+  claim result
+    == if @is_fixed(word) or @excused.has(word) {
+      none
+    } else {
+      @doubts[@scan.words[word].spelling]
+    }
 
   by_spelling = @doubts[@scan.words[word].spelling]
   if @is_fixed(word) or @excused.has(word) { none } else { by_spelling }

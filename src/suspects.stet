@@ -7,9 +7,30 @@ import ./scan { Spelling }
 pub type Suspects { keys: Set<Text> }
 
 pub fn Suspects.new(lists: [List<u8>]) -> Suspects {
-  var keys = Set<Text>()
-  for list in lists {
-    for word in words_in(list) { keys.add(unicode.fold_full(word.key)) }
+  // Each word of each list is a suspect, and nothing else is.
+  claim every list in lists {
+    every word in words_in(list) { result.keys.has(unicode.fold_full(word.key)) }
+  }
+
+  claim every key in result.keys {
+    any list in lists {
+      any word in words_in(list) { unicode.fold_full(word.key) == key }
+    }
+  }
+
+  words = lists.flat_map(list => words_in(list))
+  prove every list in lists {
+    every word in words_in(list) { words.has(word) }
+  }
+
+  keys = Set.of(words.map(word => unicode.fold_full(word.key)))
+  prove every word in words { keys.has(unicode.fold_full(word.key)) }
+  prove every list in lists {
+    every word in words_in(list) { keys.has(unicode.fold_full(word.key)) }
+  }
+
+  prove every key: Text {
+    if keys.has(key) { not keys.is_empty() }
   }
 
   Suspects { keys }
