@@ -172,6 +172,8 @@ pub fn suspects_change_nothing_else(
   is_listed_alike = some_suspects.has(spelling) == other_suspects.has(spelling)
   is_flagged_alike = one.doubt_at(word) == other.doubt_at(word)
   is_offered_alike = one.suggestions_at(word) == other.suggestions_at(word)
+
+  // Only `doubts` and `excused` follow from the suspects. These steps keep the proof quick.
   prove identical(one.lessons, other.lessons)
     and identical(one.lexicon, other.lexicon)
     and identical(one.joins, other.joins)

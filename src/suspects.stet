@@ -19,21 +19,7 @@ pub fn Suspects.new(lists: [List<u8>]) -> Suspects {
   }
 
   words = lists.flat_map(list => words_in(list))
-  prove every list in lists {
-    every word in words_in(list) { words.has(word) }
-  }
-
-  keys = Set.of(words.map(word => unicode.fold_full(word.key)))
-  prove every word in words { keys.has(unicode.fold_full(word.key)) }
-  prove every list in lists {
-    every word in words_in(list) { keys.has(unicode.fold_full(word.key)) }
-  }
-
-  prove every key: Text {
-    if keys.has(key) { not keys.is_empty() }
-  }
-
-  Suspects { keys }
+  Suspects { keys: Set.of(words.map(word => unicode.fold_full(word.key))) }
 }
 
 // Returns whether this word is a suspect, in any capitals, with or without a possessive.
