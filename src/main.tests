@@ -540,8 +540,7 @@ test "a change to a longer word altogether teaches no confusion" with scenarios 
     expect screen(process).contains("As you fix") and not screen(process).contains("×")
 
     press(process, "\r", "Fixed tlic → the")
-    panel = screen(process).lines().filter_map(row => row.cut_text("││").1?.replace(" ", ""))
-    expect panel.filter(row => row != "│") == ["li→h×1│", "c→e×1│"]
+    expect learned(process) == "li→h×1 c→e×1"
   })
 }
 
@@ -1180,4 +1179,42 @@ test "a list of suspects is refused as a word list is" with scenarios {
     write_file("list.lock", "")
     expect_clean_refusal("town.txt {arguments}", reason)
   })
+}
+
+// Returns the keys that correct the next words by hand, to each of these in turn.
+fn correct_to(fixes: Str) -> Text { fixes.words().map(fix => "e\x15{fix}\r").join("") }
+
+// Returns the side panel's confusions, as in "rn→m×2 b→h×1".
+fn learned(process: HostProcess) -> Text {
+  rows = screen(process).lines().filter_map(row => row.cut_text("││").1?.replace(" ", ""))
+  rows.map(row => row.replace("│", "")).filter(row => not row.is_empty()).join(" ")
+}
+
+test "a misread year follows one fix, until that's undone" with scenarios {
+  on_page("In 1S61, 1S62 and 1S63 he was here. He was born in 1S47.", process => {
+    press(process, "", "1 1561")
+    press(process, correct_to("1861"), "1 1862")
+    press(process, "u", "1 1561")
+    press(process, correct_to("1861") + "\r\r\r", " 0 doubtful")
+    expect learned(process) == "s→8×4"
+    expect_saved(process, "In 1861, 1862 and 1863 he was here. He was born in 1847.")
+  })
+}
+
+test "the reader's confusions make a decade, and work with the look-alikes" with scenarios {
+  expect_copy(
+    "In 1S61, 1S62 and 1S63 came the 1S70s and 1S4l.",
+    correct_to("1861 1862 1863") + "\r\r",
+    "In 1861, 1862 and 1863 came the 1870s and 1841.",
+  )
+}
+
+test "of two digits for one letter, the one that was chosen more comes first" with scenarios {
+  on_page("In 1S61, 1S62 and 1S63 came 1S47.", process => {
+    press(process, correct_to("1861 1562 1563"), "1 1547    2 1847")
+  })
+}
+
+test "a letter that looks like no digit is read as the one that it was fixed to" with scenarios {
+  on_page("In 1R61 and 1R47.", process => press(process, correct_to("1861"), "1 1847"))
 }
