@@ -327,3 +327,61 @@ test "nothing else is offered as a decade" {
     expect not suggested(word).any(text => text.ends_with("0s"))
   }
 }
+
+// A letter in a number, and the digit that it's usually taken for.
+table Smudge | letter: Str | usual: Text? {
+  s          | "S"         | "5"
+  l          | "l"         | "1"
+  r          | "R"         | none
+}
+
+// A number picks the digit that the letter was fixed to.
+type DigitFixes = List<(Smudge, u8)> where it.size <= 6
+
+const fixed_digits: List<Text> = ["8", "5", "1"]
+
+// Returns each digit that a letter may be read as, and how often it was fixed to that.
+fn Smudge.digits(self, fixes: DigitFixes) -> Map<Text, Int> {
+  var digits = Map<Text, Int>()
+  if @usual is some(digit) { digits[digit] = 0 }
+  for (smudge, pick) in fixes {
+    if smudge == self { digits.increment(fixed_digits[pick % fixed_digits.size]) }
+  }
+
+  digits
+}
+
+test "numbers and decades that any fixes give come first, by those fixes, whatever else is known" (
+  fixes: DigitFixes,
+  one: Smudge,
+  other: Smudge,
+  frequent: u8,
+  is_listed: Bool,
+) {
+  (last, ending) = each(("7", ""), ("0", ""), ("0", "s"), ("0", "S"), ("0", "’s"))
+  known = "1{fixed_digits[frequent % 3]}{fixed_digits[frequent / 3 % 3]}{last}{ending} "
+  teaching = fixes.map(((smudge, _)) => "33{smudge.letter}33 ").join("")
+  found = suggested(
+    "{teaching}{known.repeat(300)}1{one.letter}{other.letter}{last}{ending}",
+    fixes.map(((_, pick)) => "33{fixed_digits[pick % fixed_digits.size]}33 ").join(""),
+    if is_listed { known } else { "" },
+  )
+
+  var taught = Map<Text, (Int, Int)>()
+  for first, first_times in one.digits(fixes) {
+    for second, second_times in other.digits(fixes) {
+      times = (first_times, second_times)
+      if times != (0, 0) { taught["1{first}{second}{last}{ending}"] = times }
+    }
+  }
+
+  expect found.size >= min(taught.size, max_suggestions)
+  for at, text in found.first_items(taught.size) {
+    times = taught.get(text) else panic("{text} comes before a number that the fixes give")
+    for rival, (first, second) in taught {
+      if first >= times.0 and second >= times.1 and (first, second) != times {
+        expect found[..at].has(rival)
+      }
+    }
+  }
+}
