@@ -13,7 +13,7 @@
 2. The saved copy keeps every other character, space and line break as it was.
 3. Suggestions follow the corrections that I really made, including those where two letters stand
    for one.
-4. Undoing a fix also undoes what it taught.
+4. Undoing a fix also undoes what it taught, including what it taught about numbers.
 5. A word that I have approved is no longer flagged, anywhere in the text.
 6. If I stop, I can carry on later with everything that I had decided.
 7. Accepting a suggestion never brings in capitals just because that word stood in a heading or
@@ -70,7 +70,13 @@ Suggestions and learning
   by the alphabet, whatever the capitals.
 - But a decade comes next after those choices, as "1860s" does for "l860s", with its "s" or "S" as
   scanned. The four characters before that have to read as a year from 1000 to 2990 that ends in 0,
-  and at least one has to be a digit already.
+  and at least one has to be a digit already. One that the reader's confusions give comes before one
+  that only the look-alikes give.
+- The numbers that the reader's confusions give are offered together, just ahead of where the best
+  number would rank, so a likelier word still comes first, as "loss" does for "1oss". So is a decade
+  whose "s" was misread too. Between digits that were chosen equally often, the commoner number wins.
+- A confusion that only adds something, or changes a digit to another, makes nothing a number. So
+  after 3 → 8, "1S37" still gives "1537", and "1347" only gives "1847" if that's known.
 - Each fixed word teaches once, so repeating a fix with `a` counts every place. One undo takes all
   of those back.
 - Fixing a word again replaces what its first fix taught. Typing it back as it was scanned unfixes it.

@@ -8,6 +8,7 @@ import ./doubt { doubt_about, likelier_words }
 import ./habits { Habit, Suspect, habit_cost, is_untaught }
 import ./lessons { Choices, Correction, Lessons, remembers, remembers_no_other }
 import ./lexicon { Entry, Lexicon }
+import ./numbers { is_decade, is_number_or_decade, readings_of }
 import ./ranking { Suggestion, best_of, max_suggestions, puts_first }
 import ./scan { Spelling }
 import ./written
@@ -47,9 +48,10 @@ pub fn suggestions_for(spelling: Spelling, lexicon: Lexicon, lessons: Lessons) -
     }
   }
 
-  found = known_words(spelling, lexicon, lessons)
+  known = known_words(spelling, lexicon, lessons)
+  found = known
     + earlier_fixes(spelling, lexicon, lessons)
-    + decade(spelling)
+    + numbers_and_decades(spelling, known, lexicon, lessons)
   best = best_of(found, spelling.text)
 
   // This step is what keeps the last claim's proof quick.
@@ -220,16 +222,40 @@ fn typed_for(made: Choices, stem: Str, key: Str) -> List<Text> {
   typed.sorted_by(each => -each.value).map(each => each.key.meant)
 }
 
-// Offers "1860s" for "l860s", with a score that only the reader's own fixes come before.
-fn decade(spelling: Spelling) -> List<Suggestion> {
+// Offers "1860s" for "l860s", with a score that only the reader's own fixes come before. The
+// numbers that the reader's confusions give go just ahead of the best number, of them or of
+// `known`.
+fn numbers_and_decades(
+  spelling: Spelling,
+  known: [Suggestion],
+  lexicon: Lexicon,
+  lessons: Lessons,
+) -> List<Suggestion> {
   claim every each in result { each.key is none and each.times_chosen == 0 }
 
+  readings = readings_of(spelling.key, lessons.habits).sorted_by(each => {
+    entry = lexicon.look_up(each.text, lessons)
+    (each.rank(), entry.map(it => score_of(0, it.count, it.is_listed)) else 0, each.text[..])
+  })
+
+  rivals = known.filter(each => each.key is some(key) and is_number_or_decade(key))
+  best = (readings.map(each => each.cost) + rivals.map(each => each.score)).min() else return []
   (stem, possessive) = written.split_possessive(spelling.text)
-  seen = stem.strip_suffix("s") else stem.strip_suffix("S") else return []
-  year = as_digits(written.fold(seen)) else return []
-  is_decade = year.bytes is ['1' | '2', _, _, '0'] and seen.bytes.any(byte => byte.is_digit())
-  if not is_decade { return [] }
-  [Suggestion { text: "{year}{stem[seen.size..]}{possessive}", score: Int.min_value() }]
+  ending = stem.last_bytes(1)
+  var found = List<Suggestion>()
+  for at, reading in readings {
+    if is_decade(reading.text) and ending is "s" | "S" {
+      text = "{reading.text.replace("s", ending)}{possessive}"
+      found.push(Suggestion { text, score: Int.min_value() + at })
+    } else if reading.is_taught() {
+      found.push(Suggestion {
+        text: "{reading.text}{possessive}",
+        score: best - readings.size + at,
+      })
+    }
+  }
+
+  found
 }
 
 // Returns a candidate's score, where lower is better. A common word gets a head start, but not
@@ -352,14 +378,11 @@ fn invented(key: Str, usual: Str, suspect: Suspect, penalty: Size = 0) -> Candid
   Candidate { key, usual, score: suspect.cost(key) + penalty }
 }
 
-// Reads "18o2" as "1802". At least half of the word has to be digits already.
+// Reads "18o2" as "1802", by the look-alikes alone. At least half of the word has to be digits
+// already.
 fn as_number(key: Str) -> Text? {
   if key.bytes.count(byte => byte.is_digit()) * 2 < key.char_count() { return none }
-  as_digits(key)
-}
 
-// Returns none unless each character is a digit, or looks like one.
-fn as_digits(key: Str) -> Text? {
   var number = Text()
   for char in key.chars {
     digit = look_alikes.first_where(each => each.seen == "{char}" and each.meant[0].is_digit())

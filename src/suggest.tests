@@ -385,3 +385,39 @@ test "numbers and decades that any fixes give come first, by those fixes, whatev
     }
   }
 }
+
+test "one more fix decides between two digits, however many there have been" {
+  (more, fewer) = each(("8", "5"), ("5", "8"))
+  fixes = "1{more}61 ".repeat(201) + "1{fewer}61 ".repeat(200)
+  expect suggested("{"1S61 ".repeat(401)}1S47", fixes)[..2] == ["1{more}47", "1{fewer}47"]
+}
+
+test "the text settles a tie between two digits, and the reader's fix of the word comes first" {
+  expect suggested("1S61 1S62 1847 1S47", fixes: "1861 1562")[..2] == ["1847", "1547"]
+  expect suggested("1S61 1S62 1S47 1S47", fixes: "1861 1862 1347")[..2] == ["1347", "1847"]
+}
+
+test "a confusion of any shape can make a number or a decade, of a word with a digit" {
+  expect suggested("18li1 19li2", fixes: "1841")[0] == "1942"
+  expect suggested("18^61 18^47", fixes: "1861")[0] == "1847"
+  expect suggested("18U 19U", fixes: "1811")[0] == "1911"
+  expect suggested("1860a l870a", fixes: "1860s")[0] == "1870s"
+  expect suggested("1S61 lSS7", fixes: "1861")[0] == "1887"
+  expect not suggested("1S61 lSSl", fixes: "1861").has("1881")
+}
+
+test "a fix of a digit, or of something missing, changes no other number" {
+  expect suggested("1361 1S37", fixes: "1861")[0] == "1537"
+  expect suggested("1860 1S70", fixes: each("1860s", "18602"))[0] == "1570"
+}
+
+test "a likelier word still comes before a number, and so does a decade" {
+  expect suggested("1S61 1oss", fixes: "1861")[0] == "loss"
+  expect suggested("1S61 l870s", fixes: "1861")[..2] == ["1870s", "18708"]
+}
+
+test "a letter that has been fixed to every digit neither hides a decade nor stalls a long word" {
+  (teaching, fixes) = ("3R3 ".repeat(10), List.filled_by(10, digit => "3{digit}3").join(" "))
+  expect suggested("{teaching}3R3 R86Rs", "{fixes} 393")[..2] == ["1860s", "2860s"]
+  expect suggested("{teaching}3R3 1{"R".repeat(47)}", "{fixes} 393")[0] == "1{"9".repeat(47)}"
+}

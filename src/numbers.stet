@@ -1,0 +1,91 @@
+// Reads a word as a number or a decade, by the reader's confusions and the usual look-alikes.
+import ./confusion { Confusion, max_compared_chars }
+import ./habits { Habit, habit_cost }
+import ./ranking { max_suggestions }
+
+// `cost` and `times_fixed` are the totals for the habits that it takes to read the word as `text`.
+pub data Reading { text: Text, cost: Int = 0, times_fixed: Size = 0 }
+
+pub fn Reading.is_taught(self) -> Bool { @times_fixed > 0 }
+
+// A lower rank is better. The cost alone can't tell forty fixes from forty-one.
+pub fn Reading.rank(self) -> (Bool, Int, Int) { (not @is_taught(), @cost, -@times_fixed) }
+
+pub fn is_number_or_decade(key: Str) -> Bool { is_digits(key) or is_decade(key) }
+
+pub fn is_decade(key: Str) -> Bool {
+  key.bytes is ['1' | '2', _, _, '0', 's'] and is_digits(key[..4])
+}
+
+fn is_digits(text: Str) -> Bool { text.bytes.all(byte => byte.is_digit()) }
+
+// Returns the likeliest numbers and decades that the word with this key may have been. It has to
+// have a digit already.
+pub fn readings_of(key: Str, habits: [Habit]) -> List<Reading> {
+  if not key.bytes.any(byte => byte.is_digit()) or key.char_count() > max_compared_chars {
+    return []
+  }
+
+  // up_to[end] has the readings of key[..end].
+  var up_to = List.filled(key.size + 1, List<Reading>())
+  up_to[0].push(Reading { text: "" })
+  for start in 0..key.size {
+    steps = steps_at(key.bytes[start..], habits)
+    for before in likeliest(up_to[start]) {
+      for (size, step) in steps {
+        up_to[start + size].push(Reading {
+          text: before.text + step.text,
+          cost: before.cost + step.cost,
+          times_fixed: before.times_fixed + step.times_fixed,
+        })
+      }
+    }
+  }
+
+  likeliest(up_to[key.size])
+}
+
+// Returns each way to read the start of `rest`, with the number of bytes that it takes.
+fn steps_at(rest: [u8], habits: [Habit]) -> List<(Size, Reading)> {
+  var steps = List<(Size, Reading)>()
+  if rest[0].is_digit() or rest[0] == 's' { steps.push((1, Reading { text: "{Char(rest[0])}" })) }
+  for Habit { confusion, times_fixed } in habits {
+    if rest.starts_with(confusion.seen) and may_make_a_number(confusion) {
+      cost = habit_cost(times_fixed)
+      steps.push((confusion.seen.size, Reading { text: confusion.meant, cost, times_fixed }))
+    }
+  }
+
+  steps
+}
+
+// A confusion that only adds something, or changes a digit to another, makes nothing a number.
+fn may_make_a_number(confusion: Confusion) -> Bool {
+  Confusion { seen, meant } = confusion
+  not seen.is_empty() and not is_digits(seen + meant) and is_digits(meant.trim_suffix("s"))
+}
+
+// Each letter multiplies the readings, so this keeps only those that could still be offered. One is
+// only crowded out by others that can go on in the same ways.
+fn likeliest(readings: [Reading]) -> List<Reading> {
+  readings
+    .filter(each => is_number_or_decade(each.text))
+    .sorted_by(each => (each.rank(), each.text[..]))
+    .group_by(each => (each.is_taught(), rest_of_decade(each.text)))
+    .values()
+    .flat_map(rivals => {
+      var best = List<Reading>()
+      for next in rivals {
+        if best.size == max_suggestions { break }
+        if not best.any(each => each.text == next.text) { best.push(next) }
+      }
+
+      best
+    })
+}
+
+// Returns an ending that would make this text a decade, if there's one.
+fn rest_of_decade(text: Str) -> Text? {
+  rest = try "1000s".slice(text.size, 5)
+  if is_decade(text + rest) { rest } else { none }
+}
