@@ -1218,3 +1218,38 @@ test "of two digits for one letter, the one that was chosen more comes first" wi
 test "a letter that looks like no digit is read as the one that it was fixed to" with scenarios {
   on_page("In 1R61 and 1R47.", process => press(process, correct_to("1861"), "1 1847"))
 }
+
+test "a compound's hyphen at the end of a line is part of no confusion" with scenarios {
+  on_page("the farm-\nbouse, the school-\nbouse and the court-\nbouse. He went bome.", process => {
+    press(process, correct_to("farm-house school-house court-house"), " 1 doubtful")
+    expect learned(process) == "b→h×3"
+    press(process, "\r", " 0 doubtful")
+    expect_saved(
+      process,
+      "the farm-\nhouse, the school-\nhouse and the court-\nhouse. He went home.",
+    )
+  })
+}
+
+test "the line breaks at a compound's hyphen, though a letter was lost beside it" with scenarios {
+  on_page("the nort-\neast side, a hal-\nmile from the saw-\nrnill", process => {
+    press(process, correct_to("north-east half-mile saw-mill"), " 0 doubtful")
+    expect learned(process) == "∅→h×1 ∅→f×1 rn→m×1"
+    expect_saved(process, "the north-\neast side, a half-\nmile from the saw-\nmill")
+  })
+}
+
+test "a hyphen that's typed elsewhere in the word is an addition" with scenarios {
+  on_page("the sawmil-\nler came", process => {
+    press(process, correct_to("saw-miller"), " 0 doubtful")
+    expect learned(process) == "∅→-×1"
+    expect_saved(process, "the saw-mil-\nler came")
+  })
+}
+
+test "a line's hyphen is part of no confusion in the notebook's other texts" with scenarios {
+  on_machine(() => {
+    quit(start_chapter("a.txt", "the farm-\nbouse"), correct_to("farm-house") + "qn")
+    expect learned(start_chapter("b.txt", "He went bome.")) == "b→h×1"
+  })
+}
