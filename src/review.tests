@@ -624,3 +624,81 @@ test "suspects change no other word's flag, and no word's suggestions" (picks: P
 
   expect wary.flagged_count() == wary.flagged().size
 }
+
+// With so few letters, the two sides of a hyphen often look alike.
+type Letter = a | l | m
+type Half = List<Letter> where 2 <= it.size <= 5
+
+// What the scanner made of the letter beside the hyphen.
+table Damage | keeps_it: Bool | adds: Str {
+  intact     | true           | ""
+  lost       | false          | ""
+  extra      | true           | "x"
+  misread    | false          | "x"
+  split      | false          | "xz"
+}
+
+// These have enough other letters that no damage makes them another word.
+fn halves_of(first: Half, second: Half) -> (Text, Text) {
+  ("ton{first.map(each => each.name).join("")}", "{second.map(each => each.name).join("")}ery")
+}
+
+fn fixed_review(text: Str, fix: Str) -> Review {
+  var review = review_of(text)
+  review.decide(:fix([0], Correction.of(fix) else panic("it's a word")))
+  review
+}
+
+test "however a compound is misread beside a line's hyphen, the typed one is that hyphen" (
+  one: Half,
+  other: Half,
+  before: Damage,
+  after: Damage,
+) {
+  (first, second) = halves_of(one, other)
+  head = "{first[..first.size - if before.keeps_it { 0 } else { 1 }]}{before.adds}"
+  tail = "{after.adds}{second[if after.keeps_it { 0 } else { 1 }..]}"
+  (parting, hyphen) = each(("-\n", "-"), ("¬ \r\n  ", "-"), ("\u{2010}\n", "\u{2010}"))
+  is_heading = each(true, false)
+  scanned = if is_heading { unicode.upper(head + parting + tail) } else { head + parting + tail }
+  review = fixed_review(scanned, first + hyphen + second)
+  expect review.corrected() == (first + parting + second).bytes
+
+  confusions = review.lessons.confusions
+  expect not confusions.any((each, _) => each.meant.contains(hyphen))
+  expect confusions.is_empty() == (head + tail == first + second)
+  expect review_deciding("", "word", [review.notes()]).lessons.confusions == confusions
+}
+
+test "a hyphen that's typed across a letter from the line's is added, and learned" (
+  one: Half,
+  other: Half,
+  pick: u8,
+) {
+  (first, second) = halves_of(one, other)
+  word = first + second
+  at = 1 + pick % (word.size - 1)
+  if at == first.size { return }
+
+  review = fixed_review("{word[..at]}-\n{word[at..]}", "{first}-{second}")
+  (typed, cut) = ("{first}-{second}", if at < first.size { at } else { at + 1 })
+  expect review.corrected() == "{typed[..cut]}-\n{typed[cut..]}".bytes
+  expect review.lessons.confusions.map((each, times) => "{each.seen}>{each.meant} {times}")
+    == [">- 1"]
+}
+
+type Typing = List<u8> where it.size <= 10
+
+test "whatever is typed, only the hyphens that it adds to the copy are learned" (
+  one: Half,
+  other: Half,
+  typing: Typing,
+) {
+  (head, tail) = halves_of(one, other)
+  typed = typing.map(pick => ["a", "l", "M", "-", "ton", "ery"][pick % 6]).join("")
+  review = fixed_review("{head}-\n{tail}", typed)
+  saved = review.corrected().utf8_lossy()
+  learned = review.lessons.confusions.map((each, times) => each.meant.count("-") * times).sum()
+  expect learned <= saved.count("-") - 1
+  expect typed.contains("--") or not saved.replace("\n", "").contains("--")
+}
