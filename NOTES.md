@@ -28,6 +28,8 @@
 11. Listing a suspect never changes whether another word is flagged.
 12. Listing a suspect never changes the suggestions for any word. A suspect is still offered wherever
     it was before.
+13. A hyphen that ends a line is never doubled by the one that I type for it, and never shows in a
+    confusion.
 
 ## Other rules
 Suspects
@@ -114,6 +116,11 @@ Hyphens
 - A word that's hyphenated across two lines is judged and fixed as one, and its hyphen and line break
   stay between the same letters. If neither half would be flagged alone, as in "well-known" or
   "19th-century", it's only flagged if the whole looks like a misreading or has been fixed elsewhere.
+- A letter that only got other capitals counts as left as scanned. Where a doubled letter makes it
+  unclear which one was left, the typed hyphen is the line's, so "wel-" and "lit" become "well-" and
+  "lit". Of several typed hyphens that could be the line's, it's the nearest.
+- Whatever may end a line as a hyphen may be typed as one: "-", "‐", "¬" or a soft hyphen. The copy
+  keeps the one that was scanned.
 - Numbers aren't joined across lines, and nor is a second half that starts with a capital, unless the
   first is in capitals too.
 - Pieces that are parted only by a hyphen at a line's end, or by soft hyphens within a line, aren't

@@ -36,10 +36,27 @@ const look_alike_discount = 5
 // Returns the mistakes that turn `meant` into `seen`, once for each place that they were made.
 // Returns none of them for a different word altogether, which says nothing about the scanner.
 pub fn confusions_between(seen: Str, meant: Str) -> List<Confusion> {
-  longest = max(seen.char_count(), meant.char_count())
-  if meant.is_empty() or longest > max_compared_chars { return [] }
+  mistakes_in(align(seen, meant))
+}
 
-  steps = align(seen, meant)
+// The same for a compound, whose halves are given without its hyphen. No mistake takes in a part of
+// both of the meant halves, though the scanned ones may have been parted in the wrong place.
+pub fn confusions_between_halves(seen: (Text, Text), meant: (Text, Text)) -> List<Confusion> {
+  steps = align(seen.0 + seen.1, meant.0 + meant.1)
+  var passed = 0
+  for step in steps {
+    if passed < meant.0.size { passed += step.meant.size }
+  }
+
+  if passed == meant.0.size { return mistakes_in(steps) }
+  mistakes_in(align(seen.0, meant.0) + align(seen.1, meant.1))
+}
+
+fn mistakes_in(steps: [Confusion]) -> List<Confusion> {
+  meant_chars = steps.sum(step => step.meant.char_count())
+  longest = max(steps.sum(step => step.seen.char_count()), meant_chars)
+  if meant_chars == 0 or longest > max_compared_chars { return [] }
+
   mistakes = steps.filter(step => step.seen != step.meant)
   unchanged = steps.size - mistakes.size
   if mistakes.size > 1 and make_another_word(mistakes, unchanged, longest) { [] } else { mistakes }

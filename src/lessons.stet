@@ -3,9 +3,10 @@
 // Lessons are never updated. They're worked out afresh from the decisions that stand, so a
 // decision that was undone or overruled can't leave anything behind.
 import unicode
-import ./confusion { Confusion, confusions_between }
+import ./confusion { Confusion }
 import ./habit_index { HabitIndex }
 import ./habits { Habit, are_habits_of, habits_of }
+import ./pieces { confusions_in }
 import ./scan { Scan, Spelling }
 import ./sieve { Sieve }
 import ./written
@@ -40,8 +41,10 @@ pub spec fn are_alike(words: [Size], scan: Scan) -> Bool {
     and every word in words { scan.text_of(word) == scan.text_of(words[0]) }
 }
 
-// In this many places, `word` now reads as `fix`.
-pub data NotedFix { word: Text, fix: Correction, places: Size }
+// In this many places, `word` now reads as `fix`. `break_at` is as in its Spelling, but a notebook
+// from an earlier version has none.
+pub data NotedFix { word: Text, break_at: Size? = none, fix: Correction, places: Size }
+  where break_at is none or word.slice(0, break_at else 0) is not none
 
 // What one text has to teach the others. Its words are as they were scanned.
 pub data Notes { keeps: List<Text>, fixes: List<NotedFix> }
@@ -182,13 +185,18 @@ pub spec fn invents_no_fixes(lessons: Lessons, scan: Scan) -> Bool {
 
 // Returns what other texts bring to `learn`. They can't change during a run, so it's done once.
 pub fn brought_by(others: [Notes]) -> Lessons {
-  var brought = Lessons {}, tally = Map<(Text, Text), Size>()
+  var brought = Lessons {}, tally = Map<(Text, Size?, Text), Size>()
   for notes in others {
     for word in notes.keeps { brought.approve(Spelling.of(word)) }
-    for each in notes.fixes { tally.get_or_insert((each.word, each.fix), 0) += each.places }
+    for each in notes.fixes {
+      tally.get_or_insert((each.word, each.break_at, each.fix), 0) += each.places
+    }
   }
 
-  for (word, fix), places in tally { brought.study(Spelling.of(word), fix, places) }
+  for (word, break_at, fix), places in tally {
+    brought.study(Spelling { ..Spelling.of(word), break_at }, fix, places)
+  }
+
   brought.brought_choices = Frozen.of(replace(edit brought.choices, Choices {}))
   brought
 }
@@ -351,9 +359,7 @@ fn Lessons.study(edit self, seen: Spelling, meant: Str, times: Size) {
     @study_capitals(seen.text, word.text)
   }
 
-  for mistake in confusions_between(written.fold(seen.text), written.fold(meant)) {
-    @confusions.get_or_insert(mistake, 0) += times
-  }
+  for mistake in confusions_in(seen, meant) { @confusions.get_or_insert(mistake, 0) += times }
 
   (seen_stem, possessive) = written.split_possessive(seen.text)
   if possessive.is_empty() or not is_with_s(seen.key, meant) { @mistaken.add(seen.key) }

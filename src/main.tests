@@ -1253,3 +1253,21 @@ test "a line's hyphen is part of no confusion in the notebook's other texts" wit
     expect learned(start_chapter("b.txt", "He went bome.")) == "b→h×1"
   })
 }
+
+test "an earlier version's job on a compound resumes, and puts its notebook right" with scenarios {
+  on_machine(() => {
+    text = "the nort-\neast side"
+    body = `{"texts":{"`
+      + progress.digest(text)
+      + `":{"keeps":[],"fixes":[{"word":"norteast","fix":"north-east","places":1}]}}}`
+    write_file("town.notes", "proofread notebook {progress.digest(body)}\n{body}")
+    write_file(
+      "page.corrected.txt.progress",
+      `{"text_digest":"`
+        + progress.digest(text)
+        + `","cursor":4,"decisions":[{"word":"norteast","at":[4],"fix":"north-east"}]}`,
+    )
+    expect_saved(start_chapter("page.txt", text), "the north-\neast side")
+    expect learned(start_sharing("town.txt")) == "∅→h×1"
+  })
+}

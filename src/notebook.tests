@@ -42,3 +42,19 @@ test "a notebook that's cut off anywhere, or has any byte changed, is refused" {
     expect decode(saved) fails :damaged
   }
 }
+
+fn saved_with(fix: Str) -> Text {
+  body = `{"texts":{"one":{"keeps":["Thackray"],"fixes":[` + fix + `]}}}`
+  "{mark}{digest(body)}\n{body}"
+}
+
+test "a notebook from before line breaks were noted opens with all its decisions" {
+  fix = NotedFix { word: "farmbouse", fix: "farm-house", places: 2 }
+  expect decode(saved_with(`{"word":"farmbouse","fix":"farm-house","places":2}`)).others("two")
+    == [Notes { keeps: ["Thackray"], fixes: [fix] }]
+}
+
+test "a line break that's outside its word, or inside a letter, is damage" {
+  fix = `{"word":"émigre","fix":"émigré","places":1,"break_at":` + each("1", "8") + "}"
+  expect decode(saved_with(fix)) fails :damaged
+}

@@ -191,13 +191,21 @@ pub fn suspects_change_nothing_else(
 
 // Returns the keeps and the fixes that stand in this text, and nothing that was brought to it.
 pub fn Review.notes(self) -> Notes {
-  var keeps = List<Text>(), tally = Map<(Text, Correction), Size>()
+  var keeps = List<Text>(), tally = Map<(Size, Correction), Size>()
   for decision in @decisions {
     if decision is :keep(word) { keeps.push(@scan.text_of(word)) }
   }
 
-  for word, fix in @lessons.fixes { tally.get_or_insert((@scan.text_of(word), fix), 0) += 1 }
-  Notes { keeps, fixes: tally.map(((word, fix), places) => NotedFix { word, fix, places }) }
+  for word, fix in @lessons.fixes {
+    tally.get_or_insert((@scan.words[word].spelling, fix), 0) += 1
+  }
+
+  fixes = tally.map(((index, fix), places) => {
+    spelling = @scan.spellings[index]
+    NotedFix { word: spelling.text, break_at: spelling.break_at, fix, places }
+  })
+
+  Notes { keeps, fixes }
 }
 
 pub fn Review.is_fixed(self, word: Size) -> Bool { @lessons.fixes.has(word) }

@@ -12,6 +12,9 @@ const blanks = ascii_set(" \t")
 
 const soft_hyphen = "\u{ad}"
 
+// Each of these is a hyphen where it ends a line.
+pub const hyphens: List<Text> = ["-", "\u{2010}", soft_hyphen, "¬"]
+
 // The bytes from `start` up to `end`.
 pub data Span { start: Size, end: Size } where start <= end
 
@@ -163,10 +166,8 @@ fn continuation(bytes: [u8], head: Span) -> Span? {
 
 // If there's a hyphen here that ends its line, returns where the next line's text starts.
 fn after_line_end_hyphen(bytes: [u8], at: Size) -> Size? {
-  (mark, size) = try bytes.decode_char(at)
-  if mark is not '-' | '\u{2010}' | '\u{ad}' | '¬' { return none }
-
-  line_end = bytes.skip(at + size, blanks)
+  hyphen = try hyphens.first_where(each => bytes[at..].starts_with(each))
+  line_end = bytes.skip(at + hyphen.size, blanks)
   ending = try ["\r\n", "\n", "\r"].first_where(each => bytes[line_end..].starts_with(each))
   bytes.skip(line_end + ending.size, blanks)
 }

@@ -2,10 +2,10 @@
 import extra/term_ui as ui
 import extra/tui { Run, Style }
 import ./app { App, SaveRequest }
-import ./confusion { Confusion, confusions_between }
+import ./confusion { Confusion }
 import ./page
+import ./pieces { confusions_in }
 import ./ranking { Suggestion }
-import ./written { fold }
 
 const side_panel_columns = 18
 const min_columns_for_side_panel = 40
@@ -172,8 +172,8 @@ fn evidence(app: App, suggestion: Suggestion) -> Text {
   times = suggestion.times_chosen + suggestion.times_brought
   if times > 0 { return "chosen ×{times}" }
 
-  (seen, meant) = (fold(app.review.scan.text_of(app.cursor)), fold(suggestion.text))
-  learned = confusions_between(seen, meant).filter(each => app.review.lessons.confusions.has(each))
+  confusions = confusions_in(app.review.scan.spelling_of(app.cursor), suggestion.text)
+  learned = confusions.filter(each => app.review.lessons.confusions.has(each))
   Set.of(learned).map(describe).join(", ")
 }
 
