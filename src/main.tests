@@ -1271,3 +1271,11 @@ test "an earlier version's job on a compound resumes, and puts its notebook righ
     expect learned(start_sharing("town.txt")) == "∅→h×1"
   })
 }
+
+test "an I for an l doesn't put a word in capitals" with scenarios {
+  expect_copy(
+    "WeII, the MiII is old. AII say I'II go. THE OID HAII",
+    "\r".repeat(6),
+    "Well, the Mill is old. All say I'll go. THE OLD HALL",
+  )
+}
