@@ -421,3 +421,45 @@ test "a letter that has been fixed to every digit neither hides a decade nor sta
   expect suggested("{teaching}3R3 R86Rs", "{fixes} 393")[..2] == ["1860s", "2860s"]
   expect suggested("{teaching}3R3 1{"R".repeat(47)}", "{fixes} 393")[0] == "1{"9".repeat(47)}"
 }
+
+// Each true is an "l", and each false another letter.
+type Ells = List<Bool> where 2 <= it.size <= 6
+
+test "whichever l's were read as I, a suggestion goes by the other letters" (
+  ells: Ells,
+  misread: Ells,
+  source: Source,
+  there: Style,
+  here: Style,
+) {
+  letters = List.filled_by(ells.size, at => if ells[at] { "l" } else { "qwzjkx"[at..at + 1] })
+  word = "y{letters.join("")}"
+  forms = "{word} Y{word[1..]} {unicode.upper(word)}"
+  meant = here.pick(forms)
+  var scanned = "", hidden = 0
+  for at in 0..meant.size {
+    is_misread = word[at] == 'l' and misread.get(at - 1) == true and hidden < 3
+    scanned.add(if is_misread { "I" } else { meant[at..at + 1] })
+    if is_misread { hidden += 1 }
+  }
+
+  if hidden == 0 or (hidden == 3 and word.size <= 4) { return }
+
+  // One capital alone, at the start, may only open a sentence.
+  expected = if here is :capitals and hidden == ells.size { "Y{word[1..]}" } else { meant }
+  elsewhere = there.pick(forms)
+  found = source.suggested(elsewhere, scanned.replace("I", "i"), scanned)
+  expect found.first_where(each => written.fold(each) == word) == expected
+}
+
+test "an I for an l shows no case at the start of a word, or of a later one" {
+  expect suggested("IOW")[0] == "LOW" and suggested("Iow")[0] == "low"
+  expect suggested("IO", word_list: "lo")[0] == "LO"
+  expect suggested("AIIIN aIIin", fixes: "ALL-IN")[0] == "all-in"
+  expect suggested("AI").has("All") and suggested("III").has("Ill")
+}
+
+test "a possessive's capital is one of those other letters" {
+  expect suggested("AII'S").has("ALL'S") and suggested("AII's").has("All's")
+  expect suggested("HAII's").has("HALL's") and suggested("O'S", word_list: "ox").has("Ox'S")
+}
