@@ -100,6 +100,9 @@ Capitals
 - A scanned word is in capitals if it has at least two, and over twice as many as small letters, as
   in "TlME". So is one with only capitals after a first digit or "l", as in "0F", unless they're all
   "I". Any other mixture, such as "tHe", goes by its first letter.
+- An "I" that a suggestion replaces with "l" counts as a digit there, so "IO" gives "LO". A capital
+  in the possessive then counts too, so "AII'S" gives "ALL'S". Any other "I" is a capital, so "AII"
+  is also offered "AN".
 - In a suggestion of several words, a later one gets a capital only if the scanned word has that
   capital inside it, as in "ofLondon".
 - "McKAY" is taken for a heading's spelling, unless it's listed so. A name that's only known from

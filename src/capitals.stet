@@ -3,13 +3,15 @@
 // A word may have been learned from a heading or the start of a sentence, so the capitals that it
 // comes with are dropped, unless they're inner ones of its own.
 import unicode
+import ./confusion { align_any_case }
 import ./lessons { Lessons }
 import ./lexicon { Lexicon }
 import ./scan { Scan }
 import ./written { has_capital, is_capitals }
 
-// `seen` is the scanned word without its possessive. The suggestion may be several words.
-pub fn cased_like(seen: Str, suggestion: Str, lexicon: Lexicon, lessons: Lessons) -> Text {
+// The suggestion is for the scanned word without its possessive, and may be several words.
+pub fn cased_like(scanned: Str, suggestion: Str, lexicon: Lexicon, lessons: Lessons) -> Text {
+  seen = showing_case(scanned, suggestion)
   (first, size) = seen.bytes.decode_char(0) else panic("a scanned word isn't empty")
   if was_in_capitals(first, seen[size..]) { return unicode.upper(suggestion) }
 
@@ -36,6 +38,25 @@ pub fn cased_like(seen: Str, suggestion: Str, lexicon: Lexicon, lessons: Lessons
   }
 
   cased + suggestion[done..]
+}
+
+// Returns the scanned word without its possessive, and with a "1" for each "I" that the suggestion
+// replaces with "l", since neither shows a case. In "AII'S", that leaves the "S" to go by.
+fn showing_case(scanned: Str, suggestion: Str) -> Text {
+  (stem, possessive) = written.split_possessive(scanned)
+  if not stem.contains("I") { return stem }
+
+  seen = align_any_case(stem, suggestion)
+    .map(step => {
+      meant = unicode.lower(step.meant)
+      if meant.contains("l") and not meant.contains("i") {
+        step.seen.replace("I", "1")
+      } else {
+        step.seen
+      }
+    })
+    .join("")
+  if seen != stem and has_capital(possessive) { seen + possessive } else { seen }
 }
 
 // The scanner may have put a few other characters among the capitals, as in "TlME", "0F" and "lT".

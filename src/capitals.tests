@@ -98,6 +98,12 @@ fn has_style(text: Str, style: Style, scanned: Str) -> Bool {
     return after_first_char(text) == unicode.lower(after_first_char(text))
   }
 
+  // "AII" has no capital left to go by, once its I's are l's.
+  shows_capitals = after_first_char(scanned).replace("I", "").chars.any(unicode.is_upper)
+  if style is :capitals and not shows_capitals and scanned.contains("I") and text.contains("l") {
+    return after_first_char(text) == unicode.lower(after_first_char(text))
+  }
+
   text == style.of(text)
 }
 

@@ -1,4 +1,5 @@
 // A scanner's mistakes, and how to find them by comparing a word with its correction.
+import unicode
 
 // The scanner wrote `seen` where the page had `meant`. Either may be empty.
 pub data Confusion { seen: Text, meant: Text }
@@ -91,6 +92,19 @@ pub fn align(seen: Str, meant: Str) -> List<Confusion> {
   unchanged_start
     + cheapest_steps(left[before..left.size - after], right[before..right.size - after])
     + unchanged_end
+}
+
+// The same, but letters match up whatever their capitals. The steps still have those.
+pub fn align_any_case(seen: Str, meant: Str) -> List<Confusion> {
+  (seen_chars, meant_chars) = (seen.char_list(), meant.char_list())
+  var left = seen_chars[..], right = meant_chars[..], steps = List<Confusion>()
+  for step in align(unicode.lower_simple(seen), unicode.lower_simple(meant)) {
+    (from_left, from_right) = (step.seen.char_count(), step.meant.char_count())
+    steps.push(step_of(left[..from_left], right[..from_right]))
+    (left, right) = (left[from_left..], right[from_right..])
+  }
+
+  steps
 }
 
 fn step_of(seen: [Char], meant: [Char]) -> Confusion {

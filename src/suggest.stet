@@ -109,12 +109,13 @@ fn known_words(spelling: Spelling, lexicon: Lexicon, lessons: Lessons) -> List<S
 
 // Gives a word the capitals, the apostrophes and the possessive of the one that it would replace.
 fn offered_as(word: Str, spelling: Spelling, lexicon: Lexicon, lessons: Lessons) -> Text {
-  (stem, possessive) = written.split_possessive(spelling.text)
-  "{written_like(stem, word, lexicon, lessons)}{possessive}"
+  possessive = written.split_possessive(spelling.text).1
+  "{written_like(spelling, word, lexicon, lessons)}{possessive}"
 }
 
-fn written_like(stem: Str, word: Str, lexicon: Lexicon, lessons: Lessons) -> Text {
-  cased = cased_like(stem, word, lexicon, lessons)
+fn written_like(spelling: Spelling, word: Str, lexicon: Lexicon, lessons: Lessons) -> Text {
+  cased = cased_like(spelling.text, word, lexicon, lessons)
+  stem = written.split_possessive(spelling.text).0
   if stem.contains("’") { return cased.replace("'", "’") }
   if stem.contains("'") { cased.replace("’", "'") } else { cased }
 }
@@ -163,11 +164,10 @@ fn fixes_among(
     }
   }
 
-  (stem, possessive) = written.split_possessive(spelling.text)
-  repairs = earlier_choices(made, stem, spelling.key, lexicon, lessons)
-    .map((text, times_chosen) => {
-      Suggestion { text: "{text}{possessive}", times_chosen, score: 0 }
-    })
+  possessive = written.split_possessive(spelling.text).1
+  repairs = earlier_choices(made, spelling, lexicon, lessons).map((text, times_chosen) => {
+    Suggestion { text: "{text}{possessive}", times_chosen, score: 0 }
+  })
 
   rewordings = made.rewordings.get(spelling.text) else return repairs
   repairs + rewordings.map((text, times_chosen) => Suggestion { text, times_chosen, score: 0 })
@@ -177,24 +177,25 @@ fn fixes_among(
 // same capitals, the reader's own are kept, and the same fix in other capitals counts toward them.
 fn earlier_choices(
   made: Choices,
-  stem: Str,
-  key: Str,
+  spelling: Spelling,
   lexicon: Lexicon,
   lessons: Lessons,
 ) -> Map<Text, Size> {
+  spec seen = written.split_possessive(spelling.text).0
   claim every text, _ in result {
-    made.repairs.get(key) is some(repairs)
-      and any repair, _ in repairs { repair.seen != stem or repair.meant == text }
+    made.repairs.get(spelling.key) is some(repairs)
+      and any repair, _ in repairs { repair.seen != seen or repair.meant == text }
   }
 
-  claim if made.repairs.get(key) is some(repairs) {
+  claim if made.repairs.get(spelling.key) is some(repairs) {
     every repair, times in repairs {
-      if repair.seen == stem and not repair.meant.is_empty() {
+      if repair.seen == seen and not repair.meant.is_empty() {
         result.get(repair.meant) is some(total) and total >= times
       }
     }
   }
 
+  (key, stem) = (spelling.key, written.split_possessive(spelling.text).0)
   var choices = Map<Text, Size>()
   repairs = made.repairs.get(key) else return choices
   typed =
@@ -206,7 +207,7 @@ fn earlier_choices(
     text = if repair.seen == stem {
       repair.meant
     } else {
-      alike else written_like(stem, repair.meant, lexicon, lessons)
+      alike else written_like(spelling, repair.meant, lexicon, lessons)
     }
 
     choices.get_or_insert(text, 0) += times

@@ -456,10 +456,11 @@ test "an I for an l shows no case at the start of a word, or of a later one" {
   expect suggested("IOW")[0] == "LOW" and suggested("Iow")[0] == "low"
   expect suggested("IO", word_list: "lo")[0] == "LO"
   expect suggested("AIIIN aIIin", fixes: "ALL-IN")[0] == "all-in"
-  expect suggested("AI").has("All") and suggested("III").has("Ill")
+  expect suggested("ai AI", fixes: "all")[0] == "All"
+    and suggested("iii III", fixes: "ill")[0] == "Ill"
 }
 
 test "a possessive's capital is one of those other letters" {
   expect suggested("AII'S").has("ALL'S") and suggested("AII's").has("All's")
-  expect suggested("HAII's").has("HALL's") and suggested("O'S", word_list: "ox").has("Ox'S")
+  expect suggested("HAII's").has("HALL's") and suggested("o O'S", fixes: "ox")[0] == "Ox'S"
 }
