@@ -1279,3 +1279,16 @@ test "an I for an l doesn't put a word in capitals" with scenarios {
     "Well, the Mill is old. All say I'll go. THE OLD HALL",
   )
 }
+
+test "a fix that ends in a comma or a possessive isn't given another after it" with scenarios {
+  (text, fix, expected) = each(
+    ("Mr. Harrnon came to Harrnon's mill.", "Harmon,", "Mr. Harmon, came to Harmon's mill."),
+    ("Mr. Harrnon mill was Harrnon's own.", "Harmon's", "Mr. Harmon's mill was Harmon's own."),
+  )
+  on_page(text, process => {
+    press(process, correct_to(fix), " 1 doubtful")
+    expect not screen(process).contains("{fix}'s")
+    press(process, "\r", " 0 doubtful")
+    expect_saved(process, expected)
+  })
+}
