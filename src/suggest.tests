@@ -464,3 +464,54 @@ test "a possessive's capital is one of those other letters" {
   expect suggested("AII'S").has("ALL'S") and suggested("AII's").has("All's")
   expect suggested("HAII's").has("HALL's") and suggested("o O'S", fixes: "ox")[0] == "Ox'S"
 }
+
+// What may follow a word in a fix.
+const fix_endings: List<Text> = [",", ".", "'s", "’S", "'", "”", ")", " ", "-", "—"]
+
+type Endings = List<u8> where 1 <= it.size <= 3
+
+fn ending_of(picks: Endings) -> Text {
+  picks.map(pick => fix_endings[pick % fix_endings.size]).join("")
+}
+
+// Whether the text is a letter or a digit, and then just one possessive.
+fn ends_well(text: Str, possessive: Str) -> Bool {
+  stem = text.strip_suffix(possessive) else return false
+  last = stem.char_list().last() else return false
+  (unicode.is_letter(last) or last.is_digit()) and not written.fold(stem).ends_with("'s")
+}
+
+test "however a word was fixed, its possessive is offered that word with just the possessive" (
+  picks: Endings,
+  there: Style,
+  here: Style,
+) {
+  (possessive, misread) =
+    (each("'s", "’s", "'S"), each("zqxj Zqxj ZQXJ", "harrnon Harrnon HARRNON"))
+  meant = "harmon Harmon HARMON"
+  scan = Scan.new(concat([there.pick(misread), " ", here.pick(misread), possessive]))
+  fix = Correction.of(there.pick(meant) + ending_of(picks)) else panic("it's one line")
+  found = suggested_after(scan, [:fix([0], fix)])
+  expect found[0] == here.pick(meant) + possessive
+  expect found.all(text => ends_well(text, possessive))
+}
+
+test "nor does a guess or a known word get a possessive after punctuation or another" (
+  picks: Endings,
+) {
+  fix = Correction.of("zzqqz{ending_of(picks)}") else panic("it's one line")
+  scan = Scan.new(copy "zzqqzxj zzqqzxj zzqqzxj Harmon's's Harmonxj's".bytes)
+  found = suggested_after(scan, [:fix([0, 1, 2], fix), :keep(3)])
+  expect found.has("Harmon's") and found.all(text => ends_well(text, "'s"))
+}
+
+test "a possessive that the reader typed after punctuation is offered again just as it was" {
+  expect suggested("Jq's Jq's", fixes: "Jr.'s")[0] == "Jr.'s"
+  expect suggested("Jq's JQ'S", fixes: "Jr.'s").all(text => ends_well(text, "'S"))
+}
+
+test "fixes that differ only in their punctuation count together for the possessive" {
+  text = "Zqxj Zqxj Zqxj Zqxj Zqxj Zqxj's"
+  expect suggested(text, fixes: "Adams Adams Harmon, Harmon (Harmon)") == ["Harmon's", "Adams's"]
+  expect suggested("Zqxj Zqxj", fixes: "Harmon,") == ["Harmon,"]
+}
