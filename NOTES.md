@@ -114,6 +114,10 @@ Capitals
   for exactly the same spelling.
 - A suggestion has the scanned word's possessive, as it was scanned. A fix that changed the
   possessive, as from "it's" to "its", is only offered for exactly the same spelling, as it was typed.
+  So is one that put punctuation before the possessive, as from "Jq's" to "Jr.'s".
+- No suggestion adds a possessive to something that ends in punctuation or a space, or already has
+  one. It first loses those, and any punctuation at its start, so "Harmon,", "(Harmon)" and
+  "Harmon's" all give "Harmon's", and count as one choice. One with no word in it gets no possessive.
 
 Hyphens
 - A word that's hyphenated across two lines is judged and fixed as one, and its hyphen and line break

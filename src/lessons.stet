@@ -57,7 +57,7 @@ pub data Choices {
   // For the key of each word that has been fixed, how many times each repair was made.
   repairs: Map<Text, Map<Repair, Size>> = Map(),
   // For each exact spelling, how many times it was given each fix that's no repair of its stem, as
-  // "its" isn't of "it's". Those say nothing about the word's other forms.
+  // "its" isn't of "it's", nor "Jr.'s" of "Jq's". Those say nothing about the word's other forms.
   rewordings: Map<Text, Map<Text, Size>> = Map(),
 }
 
@@ -128,6 +128,7 @@ pub spec fn remembers(choices: Choices, seen: Spelling, meant: [u8]) -> Bool {
     times > 0
       and repair.seen == stem
       and repair.meant.size > 0
+      and written.can_take(repair.meant, possessive)
       and repair.meant + possessive == meant
   }
 
@@ -148,8 +149,12 @@ pub spec fn remembers_fixes(lessons: Lessons, scan: Scan) -> Bool {
 pub spec fn remembers_no_other(choices: Choices, seen: Spelling, meant: [u8]) -> Bool {
   opaque
   (stem, possessive) = written.split_possessive(seen.text)
-  has_other_repair = choices.repairs.get(seen.key) is some(repairs)
-    and any repair, _ in repairs { repair.seen != stem or repair.meant + possessive != meant }
+  has_other_repair = choices.repairs.get(seen.key) is some(repairs) and any repair, _ in repairs {
+    repair.seen != stem
+      or not written.can_take(repair.meant, possessive)
+      or repair.meant + possessive != meant
+  }
+
   has_other_rewording = choices.rewordings.get(seen.text) is some(texts)
     and any text, _ in texts { text != meant }
   not has_other_repair and not has_other_rewording
@@ -364,13 +369,10 @@ fn Lessons.study(edit self, seen: Spelling, meant: Str, times: Size) {
   (seen_stem, possessive) = written.split_possessive(seen.text)
   if possessive.is_empty() or not is_with_s(seen.key, meant) { @mistaken.add(seen.key) }
 
-  meant_stem = meant.strip_suffix(possessive)
-  if meant_stem is some(stem) {
+  if meant.strip_suffix(possessive) is some(stem) and written.can_take(stem, possessive) {
     repair = Repair { seen: seen_stem, meant: stem }
     @choices.repairs.get_or_insert(seen.key, Map()).get_or_insert(repair, 0) += times
-  }
-
-  if not meant.is_empty() and (meant_stem else "").is_empty() {
+  } else if not meant.is_empty() {
     @choices.rewordings.get_or_insert(seen.text, Map()).get_or_insert(meant, 0) += times
   }
 }

@@ -3,7 +3,7 @@
 // The text is kept as bytes, so that whatever isn't UTF-8 survives too. Such bytes are never part
 // of a word.
 import unicode
-import ./written { is_apostrophe, is_speck }
+import ./written { is_apostrophe, is_speck, is_word_char }
 
 // A passage ends at the first space after this many bytes.
 const passage_bytes = 8000
@@ -120,12 +120,6 @@ pub fn Scan.runs_on_after(self, word: Size) -> Bool {
 // Returns the number of the line that holds this byte, counting from 1.
 pub fn Scan.line_number(self, at: Size) -> Size {
   @line_starts.partition_point(start => start <= at)
-}
-
-// Digits count, since a scanner reads "land" as "1and". So do accents that follow their letter.
-fn is_word_char(char: Char) -> Bool {
-  unicode.category(char) is :uppercase_letter | :lowercase_letter | :titlecase_letter
-    | :modifier_letter | :other_letter | :nonspacing_mark | :spacing_mark | :decimal_number
 }
 
 fn has_word_char(bytes: [u8], at: Int) -> Bool {

@@ -110,7 +110,7 @@ fn known_words(spelling: Spelling, lexicon: Lexicon, lessons: Lessons) -> List<S
 // Gives a word the capitals, the apostrophes and the possessive of the one that it would replace.
 fn offered_as(word: Str, spelling: Spelling, lexicon: Lexicon, lessons: Lessons) -> Text {
   possessive = written.split_possessive(spelling.text).1
-  "{written_like(spelling, word, lexicon, lessons)}{possessive}"
+  written.with_possessive(written_like(spelling, word, lexicon, lessons), possessive)
 }
 
 fn written_like(spelling: Spelling, word: Str, lexicon: Lexicon, lessons: Lessons) -> Text {
@@ -164,17 +164,15 @@ fn fixes_among(
     }
   }
 
-  possessive = written.split_possessive(spelling.text).1
-  repairs = earlier_choices(made, spelling, lexicon, lessons).map((text, times_chosen) => {
-    Suggestion { text: "{text}{possessive}", times_chosen, score: 0 }
-  })
-
+  repairs = earlier_choices(made, spelling, lexicon, lessons)
+    .map((text, times_chosen) => Suggestion { text, times_chosen, score: 0 })
   rewordings = made.rewordings.get(spelling.text) else return repairs
   repairs + rewordings.map((text, times_chosen) => Suggestion { text, times_chosen, score: 0 })
 }
 
-// Returns what the reader has changed this word to, and how often. Where it was scanned with the
-// same capitals, the reader's own are kept, and the same fix in other capitals counts toward them.
+// Returns what the reader has changed this word to, with its possessive, and how often. Where it
+// was scanned with the same capitals, the reader's own are kept, and the same fix in other capitals
+// counts toward them.
 fn earlier_choices(
   made: Choices,
   spelling: Spelling,
@@ -182,20 +180,27 @@ fn earlier_choices(
   lessons: Lessons,
 ) -> Map<Text, Size> {
   spec seen = written.split_possessive(spelling.text).0
+  spec ending = written.split_possessive(spelling.text).1
   claim every text, _ in result {
-    made.repairs.get(spelling.key) is some(repairs)
-      and any repair, _ in repairs { repair.seen != seen or repair.meant == text }
+    made.repairs.get(spelling.key) is some(repairs) and any repair, _ in repairs {
+      repair.seen != seen
+        or not written.can_take(repair.meant, ending)
+        or repair.meant + ending == text
+    }
   }
 
   claim if made.repairs.get(spelling.key) is some(repairs) {
     every repair, times in repairs {
-      if repair.seen == seen and not repair.meant.is_empty() {
-        result.get(repair.meant) is some(total) and total >= times
+      if repair.seen == seen
+          and not repair.meant.is_empty()
+          and written.can_take(repair.meant, ending) {
+        any text, total in result { text == repair.meant + ending and total >= times }
       }
     }
   }
 
-  (key, stem) = (spelling.key, written.split_possessive(spelling.text).0)
+  key = spelling.key
+  (stem, possessive) = written.split_possessive(spelling.text)
   var choices = Map<Text, Size>()
   repairs = made.repairs.get(key) else return choices
   typed =
@@ -210,7 +215,7 @@ fn earlier_choices(
       alike else written_like(spelling, repair.meant, lexicon, lessons)
     }
 
-    choices.get_or_insert(text, 0) += times
+    choices.get_or_insert(written.with_possessive(text, possessive), 0) += times
   }
 
   choices

@@ -1,6 +1,12 @@
 // What can be told about a word from how it's written, with no vocabulary.
 import unicode
 
+// Digits count, since a scanner reads "land" as "1and". So do accents that follow their letter.
+pub fn is_word_char(char: Char) -> Bool {
+  unicode.category(char) is :uppercase_letter | :lowercase_letter | :titlecase_letter
+    | :modifier_letter | :other_letter | :nonspacing_mark | :spacing_mark | :decimal_number
+}
+
 // A scanner leaves these inside words, as in "t|me".
 pub fn is_speck(char: Char) -> Bool { char is '|' | '!' | '^' | '~' }
 
@@ -24,6 +30,30 @@ pub fn split_possessive(word: Str) -> (Str, Str) {
   }
 
   (word, "")
+}
+
+// Returns whether a possessive, which may be empty, can go straight after this text.
+pub fn can_take(text: Str, possessive: Str) -> Bool {
+  possessive.is_empty()
+    or (text.char_list().last() is some(last)
+      and is_word_char(last)
+      and split_possessive(text).1.is_empty())
+}
+
+// Gives "Harmon's" for "Harmon", and for "Harmon,", "(Harmon)" and "Harmon's" too. A text with no
+// word in it is left as it is.
+pub fn with_possessive(text: Str, possessive: Str) -> Text {
+  claim if can_take(text, possessive) { result == text + possessive }
+
+  var stem = text
+  while not can_take(stem, possessive) {
+    invariant stem == text or not can_take(text, possessive)
+
+    stem = unicode.trim_where(split_possessive(stem).0, char => not is_word_char(char))
+    if stem.is_empty() { return text }
+  }
+
+  stem + possessive
 }
 
 // Drops the differences of case and of encoding.
