@@ -1292,3 +1292,18 @@ test "a fix that ends in a comma or a possessive isn't given another after it" w
     expect_saved(process, expected)
   })
 }
+
+test "a name that's listed twice takes the scanned capitals, in either order" with scenarios {
+  (name, word_list) =
+    (each("MacDonal", "Macdonal"), each("Macdonald\nMacDonald", "MacDonald\nMacdonald"))
+  expect_copy("Mr. {name}cl came.", "\r", "Mr. {name}d came.", word_list)
+}
+
+test "a name that's listed in capitals too is still a name, unless it's common" with scenarios {
+  expect_copy(
+    "Mr. 8aldwin has a 8rown horse.",
+    "\r\r",
+    "Mr. Baldwin has a brown horse.",
+    word_list: each("BALDWIN\nBaldwin\nBrown", "Baldwin\nBALDWIN\nBrown"),
+  )
+}
