@@ -1,3 +1,4 @@
+import random
 import ./lessons { Correction, Decision, learn }
 import ./scan { Scan }
 
@@ -514,4 +515,71 @@ test "fixes that differ only in their punctuation count together for the possess
   text = "Zqxj Zqxj Zqxj Zqxj Zqxj Zqxj's"
   expect suggested(text, fixes: "Adams Adams Harmon, Harmon (Harmon)") == ["Harmon's", "Adams's"]
   expect suggested("Zqxj Zqxj", fixes: "Harmon,") == ["Harmon,"]
+}
+
+// The names have the fewest capitals first, and are followed by what isn't a name's own spelling.
+const delamars: List<Text> = ["Delamar", "DeLamar", "DeLaMar", "DeLAMAR", "DELAMAR", "delamar"]
+
+// These differ in more than their capitals, or are common words too.
+const odd_listings: List<Text> = [
+  "O'Hara", "O’Hara", "O’hara", "o’hara", "O'HARA'S", "Brown", "BROWN", "BrOwn", "MaRy", "MARY",
+]
+
+type Listings = List<u8> where 1 <= it.size <= 6
+
+fn suggested_with(word_lists: [[Text]], text: Str) -> List<List<Text>> {
+  scan = Scan.new(copy text.bytes)
+  lexicon = Lexicon.new(scan, word_lists.map(list => copy list.join("\n").bytes))
+  scan.spellings.map(word => suggestions_for(word, lexicon, Lessons {}).map(each => each.text))
+}
+
+test "neither the order of the listed words nor that of the lists changes a suggestion" (
+  picks: Listings,
+  seed: u8,
+) {
+  words = each(delamars, odd_listings)
+  var listed = picks.map(pick => words[pick % words.size]), rng = random.new(seed)
+  text = "DeLamav delamav 0elamar ofDeLaMar DELAMAV Delamar 0'Hara o'harn O’harn 8rown BrOwu MaRv"
+  expected = suggested_with([listed], text)
+  rng.shuffle(edit listed)
+  cut = rng.below(listed.size + 1)
+  expect suggested_with([listed[..cut], listed[cut..]], text) == expected
+}
+
+test "of a name's listed spellings, the scanned one comes first, or else the plainest" (
+  picks: Listings,
+) {
+  listed = picks.map(pick => delamars[pick % 5])
+  names = delamars[..4].filter(name => listed.has(name))
+  if names.is_empty() { return }
+
+  (meant, possessive) = (each(delamars), each("", "’s"))
+  scanned = each("{meant[..6]}{if meant.ends_with("r") { "v" } else { "V" }}", "0{meant[1..]}")
+  [found] = suggested_with([listed], scanned + possessive) else panic("it's one word")
+  if names.size == 1 {
+    expect [found] == suggested_with([names], scanned + possessive)
+  } else if meant == "DELAMAR" or (meant == "DeLAMAR" and not names.has(meant)) {
+    expect found == ["DELAMAR{possessive}"]
+  } else {
+    expect found[0] == (if names.has(meant) { meant } else { names[0] }) + possessive
+    expect meant == "DeLAMAR" or Set.of(found) == Set.of(names.map(name => name + possessive))
+  }
+}
+
+test "a name that's listed twice is matched wherever it's offered" {
+  word_list = "Macdonald MacDonald"
+  expect suggested(each("rnacDonald", "MacOonald", "MacDonaId"), word_list: word_list)[0]
+    == "MacDonald"
+  expect suggested(each("Mac0onald", "Macclonald"), word_list: word_list)[0] == "Macdonald"
+  expect suggested("metMacDonald", word_list: word_list)[0] == "met MacDonald"
+  expect suggested("MacDonalcl Macdonalcl", "MacDonald", word_list)[0] == "Macdonald"
+  expect suggested("Macdonalcl MacDonalcl", "Macdonald", word_list)[0] == "MacDonald"
+  expect suggested("Macdonalcl macdonalcl", "MacDonald", word_list)[0] == "MacDonald"
+  expect suggested("0’hara", word_list: "O'Hara O'hara")[..2] == ["O’hara", "O’Hara"]
+}
+
+test "a name that's common, or listed in lower case too, is offered as any word is" {
+  expect suggested("8aldwin", word_list: "BALDWIN Baldwin baldwin") == ["baldwin"]
+  expect suggested("MacDonalcl", word_list: "MacDonald macdonald Macdonald") == ["Macdonald"]
+  expect suggested("8rOwn", word_list: "Brown BrOwn")[0] == "brown"
 }
