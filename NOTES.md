@@ -30,6 +30,7 @@
     it was before.
 13. A hyphen that ends a line is never doubled by the one that I type for it, and never shows in a
     confusion.
+14. The order of the words in my lists, or of the lists, never changes a suggestion.
 
 ## Other rules
 Suspects
@@ -107,6 +108,12 @@ Capitals
   capital inside it, as in "ofLondon".
 - "McKAY" is taken for a heading's spelling, unless it's listed so. A name that's only known from
   headings has no inner capitals, so it's offered as "Mckay".
+- A listed spelling has the scanned word's capitals if they agree wherever the scan shows a case. A
+  misread small letter or a digit shows none, so "rnacDonald" has those of "MacDonald". Of spellings
+  with equally many capitals, the one whose capital comes earlier is first.
+- A name's other listed spellings are offered just behind the first, unless that's in capitals.
+- If the reader chose a spelling with inner capitals for the same word elsewhere, only a listed one
+  that has the scanned capitals, where that one hasn't, takes its place.
 - A capital after an apostrophe isn't a word's own if it's listed in lower case, as "o'clock" is.
 - "Exactly the same spelling" leaves the possessive aside, so capitals that were typed for
   "harrnon's" are offered for "harrnon" too.

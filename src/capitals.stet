@@ -6,14 +6,17 @@ import unicode
 import ./confusion { align_any_case }
 import ./lessons { Lessons }
 import ./lexicon { Lexicon }
-import ./scan { Scan }
+import ./scan { Scan, Span }
 import ./written { has_capital, is_capitals }
 
 // The suggestion is for the scanned word without its possessive, and may be several words.
 pub fn cased_like(scanned: Str, suggestion: Str, lexicon: Lexicon, lessons: Lessons) -> Text {
   seen = showing_case(scanned, suggestion)
   (first, size) = seen.bytes.decode_char(0) else panic("a scanned word isn't empty")
-  if was_in_capitals(first, seen[size..]) { return unicode.upper(suggestion) }
+  if was_in_capitals(first, seen[size..]) {
+    rivals = lexicon.rival_spellings(written.fold(suggestion)) else []
+    return rivals.first_where(name => has_capitals_of(seen, name)) else unicode.upper(suggestion)
+  }
 
   scan = Scan.new(copy suggestion.bytes)
   var cased = Text(), done: Size = 0
@@ -32,7 +35,12 @@ pub fn cased_like(scanned: Str, suggestion: Str, lexicon: Lexicon, lessons: Less
     }
 
     plain = if has_first_capital { capitalized(lower) } else { lower }
-    own = own_spelling(stem, key, lexicon, lessons)
+    own = if lexicon.rival_spellings(key) is some(rivals) {
+      likeliest_spelling(scanned_for(seen, suggestion, word.head), stem, rivals)
+    } else {
+      own_spelling(stem, key, lexicon, lessons)
+    }
+
     cased.add("{suggestion[done..word.head.start]}{own else plain}{unicode.lower(possessive)}")
     done = word.head.end
   }
@@ -88,6 +96,33 @@ fn is_name(key: Str, lexicon: Lexicon, lessons: Lessons) -> Bool {
   }
 
   key.starts_with("i") and lexicon.spellings_of(key, lessons).all(has_capital)
+}
+
+// Returns the part of the scanned word that stands for this part of the suggestion.
+fn scanned_for(seen: Str, suggestion: Str, span: Span) -> Text {
+  var part = Text(), at = 0
+  for step in align_any_case(seen, suggestion) {
+    if at < span.end and at + step.meant.size > span.start { part.add(step.seen) }
+    at += step.meant.size
+  }
+
+  part
+}
+
+// Picks a listed spelling of a name, unless the reader's `word` has inner capitals that do as well.
+fn likeliest_spelling(seen: Str, word: Str, rivals: [Text]) -> Text {
+  names = if is_like_mckay(word) { ["{word}"] + rivals } else { copy rivals }
+  names.first_where(name => has_capitals_of(seen, name)) else names[0]
+}
+
+// Of what was misread, only a capital shows its case, since "rn" may stand for "M".
+fn has_capitals_of(seen: Str, name: Str) -> Bool {
+  align_any_case(seen, name).all(step => {
+    is_kept = unicode.equals_no_case(step.seen, step.meant)
+    (not is_kept and not has_capital(step.seen))
+      or step.meant.is_empty()
+      or has_capital(step.seen) == has_capital(step.meant)
+  })
 }
 
 // Returns how this word is spelled, if it has inner capitals of its own.

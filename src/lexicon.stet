@@ -1,5 +1,6 @@
 // Every word that's known before the reader decides anything: the common words, the reader's word
 // lists and the text's own vocabulary. A Lexicon never changes.
+import unicode
 import ./common
 import ./lessons { Lessons }
 import ./scan { Scan, Spelling }
@@ -17,6 +18,8 @@ pub type Lexicon {
   variants: Map<Text, List<Text>> = Map(),
   // Every spelling in the lists that has a capital inside it.
   oddly_listed: Set<Text> = Set(),
+  // The spellings of each name that's listed in several capitals.
+  rivals: Map<Text, List<Text>> = Map(),
   // For the keys of `entries`.
   pub readonly sieve: Sieve = Sieve.of_keys(Map<Text, Entry>()),
 }
@@ -30,8 +33,8 @@ pub fn words_in(list: [u8]) -> List<Spelling> {
 pub fn Lexicon.new(scan: Scan, word_lists: [List<u8>]) -> Lexicon {
   var lexicon = Lexicon {}
   for word in common.words() { lexicon.add_listed(word) }
-  for list in word_lists {
-    for spelling in words_in(list) { lexicon.add_listed(spelling.text) }
+  for key, listed in word_lists.flat_map(words_in).group_by(each => each.key) {
+    lexicon.add_spellings(key, listed)
   }
 
   // A word that isn't listed takes its commonest spelling, but not one from a heading in capitals.
@@ -68,6 +71,10 @@ pub fn Lexicon.listed_spelling(self, key: Str) -> Str? {
   if entry.is_listed { entry.usual } else { none }
 }
 
+// Returns the listed spellings of a name, the fewest capitals first, or none unless it has several.
+// One in capitals isn't counted, and a word that's common or listed in lower case is no name.
+pub fn Lexicon.rival_spellings(self, key: Str) -> [Text]? { try @rivals.get(key) }
+
 // Returns whether a list or the reader has given a word with inner capitals in just this spelling.
 pub fn Lexicon.is_trusted_as(self, stem: Str, lessons: Lessons) -> Bool {
   @oddly_listed.has(stem) or lessons.spellings.get(written.fold(stem))?.has(stem) == true
@@ -81,6 +88,25 @@ pub fn Lexicon.spellings_of(self, key: Str, lessons: Lessons) -> List<Text> {
   if @entries.get(key) is some(entry) { spellings.push(entry.usual) }
   if @variants.get(key) is some(variants) { spellings.extend(variants) }
   spellings
+}
+
+// Adds all that the lists have with this key. The plainest goes first, whatever their order was.
+fn Lexicon.add_spellings(edit self, key: Str, listed: [Spelling]) {
+  words = listed.map(each => each.text).sorted_by(word => {
+    stem = written.split_possessive(word).0
+    capitals = stem.char_list().count(unicode.is_upper)
+    (written.is_capitals(stem), capitals, written.normalized(stem), word[..])
+  })
+
+  var names = words
+    .map(word => written.split_possessive(word).0)
+    .filter(stem => not written.is_capitals(stem))
+  names.dedup_by(written.normalized)
+  if names.size > 1 and written.has_capital(names[0]) and not @entries.has(key) {
+    @rivals[key] = names.map(name => "{name}")
+  }
+
+  for word in words { @add_listed(word) }
 }
 
 // If the lists have both "Mill" and "mill", the usual form is the second.

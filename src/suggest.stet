@@ -50,6 +50,7 @@ pub fn suggestions_for(spelling: Spelling, lexicon: Lexicon, lessons: Lessons) -
 
   known = known_words(spelling, lexicon, lessons)
   found = known
+    + known.flat_map(each => other_spellings(each, spelling, lexicon))
     + earlier_fixes(spelling, lexicon, lessons)
     + numbers_and_decades(spelling, known, lexicon, lessons)
   best = best_of(found, spelling.text)
@@ -107,6 +108,26 @@ fn known_words(spelling: Spelling, lexicon: Lexicon, lessons: Lessons) -> List<S
   })
 }
 
+// A name that's listed in several capitals is offered in the others too, just behind the first.
+fn other_spellings(first: Suggestion, spelling: Spelling, lexicon: Lexicon) -> List<Suggestion> {
+  claim every each in result {
+    each.key == first.key
+      and each.score >= first.score
+      and each.times_chosen == first.times_chosen
+      and each.times_brought == first.times_brought
+  }
+
+  rivals = lexicon.rival_spellings(first.key else return []) else return []
+  if written.is_capitals(written.split_possessive(first.text).0) { return [] }
+
+  (stem, possessive) = written.split_possessive(spelling.text)
+  List.filled_by(rivals.size, at => Suggestion {
+    ..first,
+    text: written.with_possessive(with_apostrophes_of(stem, rivals[at]), possessive),
+    score: first.score + 1 + at,
+  })
+}
+
 // Gives a word the capitals, the apostrophes and the possessive of the one that it would replace.
 fn offered_as(word: Str, spelling: Spelling, lexicon: Lexicon, lessons: Lessons) -> Text {
   possessive = written.split_possessive(spelling.text).1
@@ -114,10 +135,13 @@ fn offered_as(word: Str, spelling: Spelling, lexicon: Lexicon, lessons: Lessons)
 }
 
 fn written_like(spelling: Spelling, word: Str, lexicon: Lexicon, lessons: Lessons) -> Text {
-  cased = cased_like(spelling.text, word, lexicon, lessons)
   stem = written.split_possessive(spelling.text).0
-  if stem.contains("’") { return cased.replace("'", "’") }
-  if stem.contains("'") { cased.replace("’", "'") } else { cased }
+  with_apostrophes_of(stem, cased_like(spelling.text, word, lexicon, lessons))
+}
+
+fn with_apostrophes_of(stem: Str, word: Str) -> Text {
+  if stem.contains("’") { return word.replace("'", "’") }
+  if stem.contains("'") { word.replace("’", "'") } else { word }
 }
 
 // Returns what the reader has chosen for this word, in this text and in others.

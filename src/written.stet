@@ -56,13 +56,15 @@ pub fn with_possessive(text: Str, possessive: Str) -> Text {
   stem + possessive
 }
 
-// Drops the differences of case and of encoding.
-pub fn fold(text: Str) -> Text { unicode.nfc(unicode.lower(text)).replace("’", "'") }
+// Drops the differences of encoding.
+pub fn normalized(text: Str) -> Text { unicode.nfc(text).replace("’", "'") }
+
+// Drops those of case too.
+pub fn fold(text: Str) -> Text { normalized(unicode.lower(text)) }
 
 // Returns true for "o’hara" and "O'Hara", but not for "O’Hara" and "O'Hara".
 pub fn differ_in_capitals_only(one: Str, other: Str) -> Bool {
-  fold(one) == fold(other)
-    and unicode.nfc(one).replace("’", "'") != unicode.nfc(other).replace("’", "'")
+  fold(one) == fold(other) and normalized(one) != normalized(other)
 }
 
 // Returns what a word is looked up by. "Pruitt", "PRUITT" and "Pruitt’s" all have the same key.
