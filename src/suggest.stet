@@ -230,6 +230,19 @@ fn earlier_choices(
   typed =
     typed_for(lessons.choices, stem, key) + typed_for(lessons.brought_choices.value, stem, key)
   for repair, times in repairs {
+    invariant every done, done_times in repairs {
+      if not _rest.has(done)
+          and done.seen == stem
+          and not done.meant.is_empty()
+          and written.can_take(done.meant, possessive) {
+        any text: Text {
+          text == done.meant + possessive
+            and choices.get(text) is some(total)
+            and total >= done_times
+        }
+      }
+    }
+
     if repair.meant.is_empty() { continue }
 
     alike = typed.first_where(each => written.fold(each) == written.fold(repair.meant))
