@@ -4,7 +4,8 @@ import ./doubt { Doubt, doubt_about, flag_for }
 import ./joins { Join, excused_words, find_joins }
 import ./lessons {
   Correction, Decision, Lessons, NotedFix, Notes, are_alike, brought_by, learn, chosen_for,
-  honors_fixes, honors_keeps, invents_no_fixes, has_no_rival, remembers_fixes,
+  honors_fixes, honors_keeps, invents_no_fixes, has_no_rival, remembers, remembers_by_text,
+  remembers_fixes,
 }
 import ./lexicon { Lexicon }
 import ./pieces { Piece, are_apart, edits_of, make_it_read, pieces_of, replaces_part_of }
@@ -291,8 +292,20 @@ pub fn Review.suggestions_at(self, word: Size) -> List<Suggestion> {
     result == suggestions_for(@scan.spelling_of(word), @lexicon.value, @lessons)
   }
 
-  suggestions_for(@scan.spelling_of(word), @lexicon.value, @lessons)
-    .filter(each => each.text != @text_of(word))
+  spelling = @scan.spelling_of(word)
+
+  // A line's end may part the word in just one of the two places. This step keeps the proof quick.
+  prove every other in @scan.spellings {
+    every text: Text {
+      if other.text == spelling.text and remembers(@lessons.choices, other, text) {
+        remembers(@lessons.choices, spelling, text)
+      }
+    }
+  } by {
+    remembers_by_text(@lessons.choices, other, spelling)
+  }
+
+  suggestions_for(spelling, @lexicon.value, @lessons).filter(each => each.text != @text_of(word))
 }
 
 // Returns the flagged words that were scanned exactly as this one was.
