@@ -1,12 +1,10 @@
 # Notes
 
 ## Open questions
-- Should `k` on a suspect clear just that place? A suspect is to be flagged wherever it was scanned,
-  but rule 5 says that a kept word isn't flagged anywhere. Rule 5 wins for now, so keeping one right
-  "be" clears every "be", in later runs and in the notebook's other texts too.
-- Should a suspect be matched where it's found as several words, as "McKay" is in "Mc-" and "Kay" on
-  two lines, or with soft hyphens? For now it isn't. Those pieces are fixed one at a time, so
-  flagging them would flag other words (rule 11), and Enter couldn't fix the whole.
+- Should a confusion of one digit for another, such as 3 → 8, change the digits of a number that the
+  text lacks? For now it doesn't, since one such fix would put a wrong date first for every "l837".
+- Should rule 13 cover pieces that aren't joined across lines? For now it doesn't. The highlighted
+  word is just "Angl" in "Angl-" and "Saxon", so typing "Anglo-" adds a hyphen before the line's.
 
 ## Rules that must always hold
 1. Nothing in my text changes unless I say so, and the file that I scanned is never written to.
@@ -36,6 +34,9 @@
 Suspects
 - A suspect is a likely error wherever it was scanned and isn't fixed, whatever the rules under
   Suspicion say. The exceptions are a kept word, and a piece of a kept or listed word (see Hyphens).
+- Pieces, such as "Mc-" and "Kay" on two lines or those between soft hyphens, are matched one at a
+  time, so the suspect "McKay" isn't found there.
+- A keep outweighs the list, so keeping one right "be" clears every "be".
 - Keeping a suspect in any capitals, here or in another of the notebook's texts, leaves it flagged
   only where it would be without the list, as "horne" is after "Horne". There it's still said to be
   on the list.
