@@ -137,15 +137,6 @@ pub spec fn remembers(choices: Choices, seen: Spelling, meant: [u8]) -> Bool {
   is_repair or is_rewording
 }
 
-// It doesn't matter where a line's end parts the word.
-pub proof fn remembers_by_text(choices: Choices, one: Spelling, other: Spelling) {
-  claim every meant: Text {
-    if one.text == other.text and one.key == other.key and remembers(choices, one, meant) {
-      remembers(choices, other, meant)
-    }
-  }
-}
-
 pub spec fn remembers_fixes(lessons: Lessons, scan: Scan) -> Bool {
   every word, text in lessons.fixes {
     word < scan.words.size

@@ -4,8 +4,7 @@ import ./doubt { Doubt, doubt_about, flag_for }
 import ./joins { Join, excused_words, find_joins }
 import ./lessons {
   Correction, Decision, Lessons, NotedFix, Notes, are_alike, brought_by, learn, chosen_for,
-  honors_fixes, honors_keeps, invents_no_fixes, has_no_rival, remembers, remembers_by_text,
-  remembers_fixes,
+  honors_fixes, honors_keeps, invents_no_fixes, has_no_rival, remembers, remembers_fixes,
 }
 import ./lexicon { Lexicon }
 import ./pieces { Piece, are_apart, edits_of, make_it_read, pieces_of, replaces_part_of }
@@ -301,8 +300,6 @@ pub fn Review.suggestions_at(self, word: Size) -> List<Suggestion> {
         remembers(@lessons.choices, spelling, text)
       }
     }
-  } by {
-    remembers_by_text(@lessons.choices, other, spelling)
   }
 
   suggestions_for(spelling, @lexicon.value, @lessons).filter(each => each.text != @text_of(word))
