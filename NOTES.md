@@ -79,6 +79,7 @@ Suggestions and learning
 - The numbers that the reader's confusions give are offered together, just ahead of where the best
   number would rank, so a likelier word still comes first, as "loss" does for "1oss". So is a decade
   whose "s" was misread too. Between digits that were chosen equally often, the commoner number wins.
+  If five likelier words would leave them all out, the best one takes the fifth place.
 - A confusion that only adds something, or changes a digit to another, makes nothing a number. So
   after 3 → 8, "1S37" still gives "1537", and "1347" only gives "1847" if that's known.
 - Each fixed word teaches once, so repeating a fix with `a` counts every place. One undo takes all

@@ -34,6 +34,10 @@ pub fn suggestions_for(spelling: Spelling, lexicon: Lexicon, lessons: Lessons) -
     }
   }
 
+  claim every at, each in result {
+    every earlier in 0..at { result[earlier].text != each.text }
+  }
+
   // A word that a confusion with three fixes would repair comes before every word that no fix
   // speaks for, however common that is.
   claim every habit in lessons.habits {
@@ -49,20 +53,58 @@ pub fn suggestions_for(spelling: Spelling, lexicon: Lexicon, lessons: Lessons) -
   }
 
   known = known_words(spelling, lexicon, lessons)
+  numeric = numbers_and_decades(spelling, known, lexicon, lessons)
   found = known
     + known.flat_map(each => other_spellings(each, spelling, lexicon))
     + earlier_fixes(spelling, lexicon, lessons)
-    + numbers_and_decades(spelling, known, lexicon, lessons)
+    + numeric
   best = best_of(found, spelling.text)
 
-  // This step is what keeps the last claim's proof quick.
+  // These steps are what keep the last claim's proof quick.
+  prove every each in found {
+    if each.key is some(key) {
+      each.times_chosen == 0
+        and each.times_brought == 0
+        and is_not_favored(key, each.score, spelling.key, lessons.habits)
+    }
+  }
+
   prove every due in found {
     if due.text != spelling.text and due.score < best_untaught_score() {
       lifts(best, due.text, spelling.key, lessons.habits)
     }
   }
 
-  best
+  if numeric.first() is some(number) and number.text != spelling.text {
+    making_room_for(number, best)
+  } else {
+    best
+  }
+}
+
+// A number takes the last place if likelier words would leave it out, unless the reader chose that.
+fn making_room_for(number: Suggestion, best: [Suggestion]) -> List<Suggestion> {
+  claim every text: Text {
+    every scanned: Text {
+      every known: List<Habit> {
+        if number.key is none and lifts(best, text, scanned, known) {
+          lifts(result, text, scanned, known)
+        }
+      }
+    }
+  }
+
+  var list = copy best
+  if best.size != max_suggestions { return list }
+
+  last = best[max_suggestions - 1]
+  if last.times_chosen == 0
+      and last.times_brought == 0
+      and not best.any(each => each.text == number.text) {
+    list[max_suggestions - 1] = number
+  }
+
+  list
 }
 
 // Whether this text is in the list, unless that's full, and before each word that no fix speaks

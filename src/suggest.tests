@@ -583,3 +583,9 @@ test "a name that's common, or listed in lower case too, is offered as any word 
   expect suggested("MacDonalcl", word_list: "MacDonald macdonald Macdonald") == ["Macdonald"]
   expect suggested("8rOwn", word_list: "Brown BrOwn")[0] == "brown"
 }
+
+test "five likelier words don't crowd out the number that the reader's confusions give" {
+  words = suggested("3ill")
+  expect words.size == 5 and suggested("l861 3ill", fixes: "1861") == words[..4] + ["3111"]
+  expect suggested("l861 {"3ill ".repeat(6)}", fixes: "1861 a b c d e") == ["a", "b", "c", "d", "e"]
+}
