@@ -292,17 +292,18 @@ pub fn Review.suggestions_at(self, word: Size) -> List<Suggestion> {
   }
 
   spelling = @scan.spelling_of(word)
+  found = suggestions_for(spelling, @lexicon.value, @lessons)
+  others = found.filter(each => each.text != @text_of(word))
 
-  // A line's end may part the word in just one of the two places. This step keeps the proof quick.
-  prove every other in @scan.spellings {
-    every text: Text {
-      if other.text == spelling.text and remembers(@lessons.choices, other, text) {
-        remembers(@lessons.choices, spelling, text)
-      }
+  // These steps keep the first claim's proof quick.
+  prove if not @is_fixed(word) { others == found }
+  prove every other, text in @lessons.fixes {
+    if @scan.spellings[@scan.words[other].spelling].text == spelling.text and not text.is_empty() {
+      remembers(@lessons.choices, spelling, text) and text != spelling.text
     }
   }
 
-  suggestions_for(spelling, @lexicon.value, @lessons).filter(each => each.text != @text_of(word))
+  others
 }
 
 // Returns the flagged words that were scanned exactly as this one was.
