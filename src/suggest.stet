@@ -177,8 +177,9 @@ fn offered_as(word: Str, spelling: Spelling, lexicon: Lexicon, lessons: Lessons)
 }
 
 fn written_like(spelling: Spelling, word: Str, lexicon: Lexicon, lessons: Lessons) -> Text {
-  stem = written.split_possessive(spelling.text).0
-  with_apostrophes_of(stem, cased_like(spelling.text, word, lexicon, lessons))
+  (stem, possessive) = written.split_possessive(spelling.text)
+  bare = written.stem_for(word, possessive) else word
+  with_apostrophes_of(stem, cased_like(spelling.text, bare, lexicon, lessons))
 }
 
 fn with_apostrophes_of(stem: Str, word: Str) -> Text {

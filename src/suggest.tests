@@ -511,6 +511,14 @@ test "a possessive that the reader typed after punctuation is offered again just
   expect suggested("Jq's JQ'S", fixes: "Jr.'s").all(text => ends_well(text, "'S"))
 }
 
+test "a possessive that's dropped doesn't make a heading's capitals pass for a name's own" {
+  expect suggested("ZQXJ zqxj's", fixes: "HARMON's's")[0] == "harmon's"
+}
+
+test "a fix with no word in it gets no possessive" {
+  expect suggested("zqxj zqxj's", fixes: "—") == ["—"]
+}
+
 test "fixes that differ only in their punctuation count together for the possessive" {
   text = "Zqxj Zqxj Zqxj Zqxj Zqxj Zqxj's"
   expect suggested(text, fixes: "Adams Adams Harmon, Harmon (Harmon)") == ["Harmon's", "Adams's"]

@@ -40,20 +40,26 @@ pub fn can_take(text: Str, possessive: Str) -> Bool {
       and split_possessive(text).1.is_empty())
 }
 
-// Gives "Harmon's" for "Harmon", and for "Harmon,", "(Harmon)" and "Harmon's" too. A text with no
-// word in it is left as it is.
-pub fn with_possessive(text: Str, possessive: Str) -> Text {
-  claim if can_take(text, possessive) { result == text + possessive }
+// Returns the part of a text that this possessive can follow: "Harmon" of "Harmon,", "(Harmon)" or
+// "Harmon's". Returns none if there's no word in it.
+pub fn stem_for(text: Str, possessive: Str) -> Str? {
+  claim if can_take(text, possessive) { result == text }
 
   var stem = text
   while not can_take(stem, possessive) {
     invariant stem == text or not can_take(text, possessive)
 
     stem = unicode.trim_where(split_possessive(stem).0, char => not is_word_char(char))
-    if stem.is_empty() { return text }
+    if stem.is_empty() { return none }
   }
 
-  stem + possessive
+  stem
+}
+
+pub fn with_possessive(text: Str, possessive: Str) -> Text {
+  claim if can_take(text, possessive) { result == text + possessive }
+
+  if stem_for(text, possessive) is some(stem) { stem + possessive } else { text }
 }
 
 // Drops the differences of encoding.
