@@ -1,64 +1,14 @@
 // These tests run the real main on a simulated machine.
 import file_details
-import extra/tui
 import server/scenarios {
   HostProcess, becomes_true, run_command, start_command, write_file, power_loss, read_file,
   read_file_bytes, set_disk_fault, main_host, remove_file,
 }
-
-const town = "The rnill stood by the river.\r\nMr. Thackray  built the rnill in tirne.\r\n"
-
-const town_with_one_fix =
-  "The mill stood by the river.\r\nMr. Thackray  built the rnill in tirne.\r\n"
-
-// These keys change the highlighted word to "mill" by hand.
-const type_mill = "e\x15mill\r"
-
-fn on_machine(scene: fn()) {
-  scenarios.run(main, autostart: false, files: [("town.txt", town), ("blank.txt", " \n")], scene)
+import ./helpers/machine {
+  expect_clean_refusal, expect_copy, expect_refusal, hard_link_to, link_to, on_machine, open_text,
+  press, quit, screen, start, town, town_with_one_fix, with_notebook,
 }
-
-fn screen(process: HostProcess) -> Text {
-  var pane = tui.Pane.new(80, 24, 0)
-  _ = pane.push(process.terminal_output().bytes)
-  pane.frame(0).text()
-}
-
-// Types the keys, and waits for the screen to show the text.
-fn press(process: HostProcess, keys: Str, expected: Str) {
-  process.type_text(keys)
-  expect becomes_true(5s, () => screen(process).contains(expected))
-}
-
-fn start(arguments: Str) -> HostProcess {
-  process = start_command(arguments, has_terminal: true)
-  press(process, "", ", line ")
-  process
-}
-
-fn quit(process: HostProcess, keys: Str) {
-  process.type_text(keys)
-  expect process.wait_for_exit(5s) == 0
-}
-
-fn expect_refusal(arguments: Str, message: Str) {
-  result = run_command(arguments, has_terminal: false)
-  expect result.exit_code == 1 and result.stderr.contains(message)
-}
-
-fn link_to_town(name: Str) { link_to("town.txt", name) }
-
-fn link_to(target: Path, name: Str) {
-  main_host().edit_disk((edit disk) => with Fs, Disk, FileInfo, FileControl = edit disk {
-    file_details.make_symlink(target, "./{name}") catch e { panic("no link: {e}") }
-  })
-}
-
-fn hard_link_to(target: Path, name: Path) {
-  main_host().edit_disk((edit disk) => with Fs, Disk, FileInfo, FileControl = edit disk {
-    file_details.make_hard_link(target, name) catch e { panic("no link: {e}") }
-  })
-}
+import ./helpers/screens { correct_to, learned }
 
 test "it opens the file that's named, or else the sample" with scenarios {
   on_machine(() => {
@@ -104,7 +54,7 @@ test "every word list that's named is trusted" with scenarios {
 test "s saves a copy, and leaves the original alone" with scenarios {
   on_machine(() => {
     process = start("town.txt")
-    press(process, type_mill, "not saved")
+    press(process, correct_to("mill"), "not saved")
     expect read_file("town.corrected.txt") is none
     press(process, "s", "Saved town.corrected.txt.")
     expect read_file("town.corrected.txt") == town_with_one_fix and read_file("town.txt") == town
@@ -118,7 +68,7 @@ test "s saves a copy, and leaves the original alone" with scenarios {
 test "q asks about fixes that aren't saved" (saves: Bool) with scenarios {
   on_machine(() => {
     process = start("town.txt --out clean.txt")
-    press(process, type_mill + "q", "Save the corrected copy first?")
+    press(process, correct_to("mill") + "q", "Save the corrected copy first?")
     quit(process, if saves { "y" } else { "n" })
     expect read_file("clean.txt") == if saves { town_with_one_fix } else { none }
   })
@@ -130,7 +80,7 @@ test "a copy that someone else has changed is only replaced when the reader says
     process = start("town.txt")
     press(process, "s", "Saved")
     write_file("town.corrected.txt", "an hour's work")
-    press(process, type_mill + "s", "Replace the file that's there?")
+    press(process, correct_to("mill") + "s", "Replace the file that's there?")
     press(process, "nqyy", "Replace the file that's there?")
     expect read_file("town.corrected.txt") == "an hour's work"
     quit(process, "r")
@@ -141,8 +91,8 @@ test "a copy that someone else has changed is only replaced when the reader says
 test "the original is never the copy, even by a link that appears after the start" with scenarios {
   on_machine(() => {
     process = start("town.txt --out copy")
-    link_to_town("copy")
-    press(process, type_mill + "s", "that would replace the original")
+    link_to("town.txt", "copy")
+    press(process, correct_to("mill") + "s", "that would replace the original")
     expect read_file("town.txt") == town
   })
 }
@@ -160,7 +110,7 @@ test "a link that appears in place of the progress doesn't lead a save to the or
     with scenarios {
   on_machine(() => {
     process = start("town.txt --out copy")
-    link_to_town("copy.progress")
+    link_to("town.txt", "copy.progress")
     press(process, "k", "isn't being saved: \"copy.progress\" is the original")
     process.type_text("q")
     expect process.wait_for_exit(5s) == 1 and read_file("town.txt") == town
@@ -169,7 +119,7 @@ test "a link that appears in place of the progress doesn't lead a save to the or
 
 test "a link to the original is refused as the copy, the lock or the progress" with scenarios {
   on_machine(() => {
-    for name in ["a", "b.lock", "c.progress"] { link_to_town(name) }
+    for name in ["a", "b.lock", "c.progress"] { link_to("town.txt", name) }
     expect_refusal("town.txt --out a", "is the original")
     expect_refusal("town.txt --out b", "is the original")
     expect_refusal("town.txt --out c", "is the original")
@@ -180,7 +130,7 @@ test "a link to the original is refused as the copy, the lock or the progress" w
 test "a save that fails is reported, and doesn't quit" with scenarios {
   on_machine(() => {
     process = start("town.txt")
-    press(process, type_mill, "not saved")
+    press(process, correct_to("mill"), "not saved")
     set_disk_fault(:full)
     press(process, "qy", "Not saved")
     set_disk_fault(:ok)
@@ -204,8 +154,7 @@ test "a pipe in place of the copy or the progress is refused, and isn't waited f
 
 test "a file that doesn't end in .txt keeps its whole name in its copy's" with scenarios {
   on_machine(() => {
-    write_file("page.1", town)
-    quit(start("page.1"), "sq")
+    quit(open_text(town, name: "page.1"), "sq")
     expect read_file("page.1.corrected.txt") == town
   })
 }
@@ -215,12 +164,13 @@ test "a job resumes with its place, its approvals, what it learned and its undo"
     quit(start("town.txt"), "\rknqn")
     again = start("town.txt")
     press(again, "", "Resumed after 2 decisions.")
-    for text in ["The mill stood", "tirne looks like", "2 doubtful", "rn → m", "not saved"] {
+    for text in ["The mill stood", "tirne looks like", "2 doubtful", "not saved"] {
       expect screen(again).contains(text)
     }
 
+    expect learned(screen(again)) == "rn→m×1"
     press(again, "uu", "4 doubtful")
-    expect screen(again).contains("As you fix")
+    expect learned(screen(again)) == "nothing"
   })
 }
 
@@ -239,15 +189,15 @@ test "a decision that's on the screen survives a kill or a power cut" (cuts_powe
 type Press = accept | second | keep | repeat | undo | next | remove | type_words
 type Presses = List<Press> where it.size <= 8
 
-table keys_for(press: Press) -> Str {
+table keys_for(press: Press) -> Text {
   :accept     => "\r"
   :second     => "2"
   :keep       => "k"
   :repeat     => "a"
   :undo       => "u"
   :next       => "n"
-  :remove     => "e\x15\r"
-  :type_words => "e\x15\"é\\ 𝔵\r"
+  :remove     => correct_to("")
+  :type_words => correct_to("\"é\\ 𝔵")
 }
 
 // Returns the text's rows and the side panel, and then the saved copy.
@@ -264,8 +214,8 @@ test "a job that's stopped after any keys goes on as if it hadn't been" (
 ) with scenarios {
   (keys, later_keys) = (presses.map(keys_for).join(""), "u".repeat(undos % 3) + "\r")
   on_machine(() => {
-    write_file("page.txt", "Tbe rnill, tbe rn-\r\nill and tbe rnill of Pruitt's tirne. TBE PRUITT")
-    stopped = start("page.txt --out stopped")
+    text = "Tbe rnill, tbe rn-\r\nill and tbe rnill of Pruitt's tirne. TBE PRUITT"
+    stopped = open_text(text, "--out stopped")
     stopped.type_text(keys + "\x03")
     expect stopped.wait_for_exit(5s) == 130
 
@@ -341,8 +291,7 @@ test "after any moves and saves, a job resumes at the word that was highlighted"
   run_as_written()  // The test above is rerun with damaged inputs, and covers the same code.
   (earlier_keys, keys) = (each("", "k"), List.filled_by(3, _ => each("n", "p", "s")).join(""))
   on_machine(() => {
-    write_file("names.txt", "Pruitt\nWetherby\nThackray\nHarmon")
-    quit(start("names.txt"), earlier_keys + "q")
+    quit(open_text("Pruitt\nWetherby\nThackray\nHarmon", name: "names.txt"), earlier_keys + "q")
     stopped = start("names.txt")
     press(stopped, keys + "?", "correct the word by hand")
     title: Text = screen(stopped).lines()[0]
@@ -426,103 +375,84 @@ test "in the sample, every mistake is flagged, and its first suggestion is right
 
 test "a text that isn't UTF-8 comes with a notice, and its bytes are kept" with scenarios {
   on_machine(() => {
-    write_file("old.txt", concat([[0x93], "rnill", [0x94]]))
-    process = start("old.txt")
+    process = open_text(concat([[0x93], "rnill", [0x94]]), name: "old.txt")
     press(process, "", "Some of this isn't UTF-8")
     quit(process, "\rsq")
     expect read_file_bytes("old.corrected.txt") == concat([[0x93], "mill", [0x94]])
   })
 }
 
-// Opens a text afresh, presses the keys and then saves.
-fn expect_copy(text: Str, keys: Str, expected: Str, word_list: Str = "") {
-  on_machine(() => {
-    write_file("page.txt", text)
-    write_file("words.txt", word_list)
-    quit(start("page.txt --words words.txt"), "{keys}sq")
-    expect read_file("page.corrected.txt") == expected
-  })
-}
-
 test "a fix in a heading doesn't put its capitals into the text below" with scenarios {
-  expect_copy(
-    "TBE OLD MILL\nIt stood by tbe river. Tbe water was low.",
-    "\r\r\r",
-    "THE OLD MILL\nIt stood by the river. The water was low.",
-  )
+  on_machine(() => {
+    process = open_text("TBE OLD MILL\nIt stood by tbe river. Tbe water was low.")
+    expect_copy(process, "\r\r\r", "THE OLD MILL\nIt stood by the river. The water was low.")
+  })
 }
 
 test "a fix that opens a sentence doesn't put its capital in the middle of one" with scenarios {
-  expect_copy(
-    "Vvater ran low, and the vvater was warm.",
-    "\r\r",
-    "Water ran low, and the water was warm.",
-  )
-}
-
-test "a name that's kept in a heading is offered with a first capital below" with scenarios {
-  expect_copy(
-    "THE THACKRAY FAMILY\nMrs. Tbackray's farm was sold.",
-    "k\r",
-    "THE THACKRAY FAMILY\nMrs. Thackray's farm was sold.",
-  )
-}
-
-test "a word that's listed in capitals is offered in lower case" with scenarios {
-  expect_copy("He sold the tannerv.", "\r", "He sold the tannery.", word_list: "TANNERY")
-}
-
-test "a name that's typed in a heading is offered with a first capital below" with scenarios {
-  expect_copy(
-    "CAPTAIN HARRNON\nCaptain Harrnon had a ship.",
-    "e\x15HARMON\r\r",
-    "CAPTAIN HARMON\nCaptain Harmon had a ship.",
-  )
-}
-
-test "a name keeps its inner capitals, except in capitals" with scenarios {
-  expect_copy("Mckav met MCKAV.", "\r\r", "McKay met MCKAY.", word_list: "McKay")
-}
-
-test "what was typed for the very same spelling goes in as it was typed" with scenarios {
-  expect_copy("Old harrnon met harrnon.", "e\x15Harmon\r\r", "Old Harmon met Harmon.")
-}
-
-test "a first l or I may stand for the other" with scenarios {
-  expect_copy(
-    "Mr. lngalls did not Iike it.",
-    "\r\r",
-    "Mr. Ingalls did not like it.",
-    word_list: "Ingalls",
-  )
-}
-
-// Opens a text afresh for the scene.
-fn on_page(text: Str, scene: fn(HostProcess)) {
   on_machine(() => {
-    write_file("page.txt", text)
-    scene(start("page.txt"))
+    process = open_text("Vvater ran low, and the vvater was warm.")
+    expect_copy(process, "\r\r", "Water ran low, and the water was warm.")
   })
 }
 
-fn expect_saved(process: HostProcess, expected: Str) {
-  quit(process, "sq")
-  expect read_file("page.corrected.txt") == expected
+test "a name that's kept in a heading is offered with a first capital below" with scenarios {
+  on_machine(() => {
+    process = open_text("THE THACKRAY FAMILY\nMrs. Tbackray's farm was sold.")
+    expect_copy(process, "k\r", "THE THACKRAY FAMILY\nMrs. Thackray's farm was sold.")
+  })
+}
+
+test "a word that's listed in capitals is offered in lower case" with scenarios {
+  on_machine(() => {
+    process = open_text("He sold the tannerv.", word_list: "TANNERY")
+    expect_copy(process, "\r", "He sold the tannery.")
+  })
+}
+
+test "a name that's typed in a heading is offered with a first capital below" with scenarios {
+  on_machine(() => {
+    process = open_text("CAPTAIN HARRNON\nCaptain Harrnon had a ship.")
+    expect_copy(process, correct_to("HARMON") + "\r", "CAPTAIN HARMON\nCaptain Harmon had a ship.")
+  })
+}
+
+test "a name keeps its inner capitals, except in capitals" with scenarios {
+  on_machine(() => {
+    process = open_text("Mckav met MCKAV.", word_list: "McKay")
+    expect_copy(process, "\r\r", "McKay met MCKAY.")
+  })
+}
+
+test "what was typed for the very same spelling goes in as it was typed" with scenarios {
+  on_machine(() => {
+    process = open_text("Old harrnon met harrnon.")
+    expect_copy(process, correct_to("Harmon") + "\r", "Old Harmon met Harmon.")
+  })
+}
+
+test "a first l or I may stand for the other" with scenarios {
+  on_machine(() => {
+    process = open_text("Mr. lngalls did not Iike it.", word_list: "Ingalls")
+    expect_copy(process, "\r\r", "Mr. Ingalls did not like it.")
+  })
 }
 
 test "three fixes flag a surname that's misread more often than not" with scenarios {
-  on_page("The rnan had sorne tirne. Harrnon and Harrnon and Harrnon met Harmon.", process => {
+  on_machine(() => {
+    process = open_text("The rnan had sorne tirne. Harrnon and Harrnon and Harrnon met Harmon.")
     press(process, "\r\r", " 2 doubtful")
     press(process, "\r", " 4 doubtful")
     press(process, "u", " 2 doubtful")
     press(process, "\r\ra", " 0 doubtful")
-    expect_saved(process, "The man had some time. Harmon and Harmon and Harmon met Harmon.")
+    expect_copy(process, "", "The man had some time. Harmon and Harmon and Harmon met Harmon.")
   })
 }
 
 test "a right name that three fixes put in doubt is still offered first" with scenarios {
   text = "The rnan had sorne tirne. Varney and Varney and Varney met Vamey and Varnev."
-  on_page(text, process => {
+  on_machine(() => {
+    process = open_text(text)
     press(process, "\r\r\r", "Fixed tirne")
     press(process, "", " 5 doubtful")
     press(process, "nnnn", "Varnev looks like")
@@ -535,99 +465,90 @@ test "a right name that three fixes put in doubt is still offered first" with sc
 }
 
 test "a change to a longer word altogether teaches no confusion" with scenarios {
-  on_page("He saw tbe zqxj by tlic mill.", process => {
-    press(process, "e\x15several\re\x15township\r", "Fixed zqxj → township")
-    expect screen(process).contains("As you fix") and not screen(process).contains("×")
+  on_machine(() => {
+    process = open_text("He saw tbe zqxj by tlic mill.")
+    press(process, correct_to("several") + correct_to("township"), "Fixed zqxj → township")
+    expect learned(screen(process)) == "nothing" and not screen(process).contains("×")
 
     press(process, "\r", "Fixed tlic → the")
-    expect learned(process) == "li→h×1 c→e×1"
+    expect learned(screen(process)) == "li→h×1 c→e×1"
   })
 }
 
 const split_name = "McKay met Mc-\nKay's son and Kay."
 
 test "a kept or listed name isn't flagged where a line's end parts it" with scenarios {
-  on_page(split_name, process => {
+  on_machine(() => {
+    process = open_text(split_name)
     press(process, "", " 4 doubtful")
     press(process, "k", " 1 doubtful")
     press(process, "", "│ Kay is")
     press(process, "u", " 4 doubtful")
 
-    write_file("names.txt", "McKay")
-    press(start("page.txt --words names.txt --out other"), "", " 1 doubtful")
+    press(open_text(split_name, "--out other", word_list: "McKay"), "", " 1 doubtful")
   })
 }
 
 test "an earlier version's job that fixed half of such a name resumes" with scenarios {
   on_machine(() => {
-    write_file("page.txt", split_name)
     write_file(
       "page.corrected.txt.progress",
       `{"text_digest":"6160fe5c96a207c002fa66614e2d20601fcf1d2f923f6d5d02afeabbe7b7d40c",`
         + `"cursor":14,"decisions":[{"word":"Mc","at":[10],"fix":"Mac"}]}`,
     )
-    expect_saved(start("page.txt"), "McKay met Mac-\nKay's son and Kay.")
+    expect_copy(open_text(split_name), "", "McKay met Mac-\nKay's son and Kay.")
   })
 }
 
 test "soft hyphens don't put a listed word in doubt" with scenarios {
   text = "The set\u{ad}tle\u{ad}ment lay by the riv\u{ad}er."
-  on_page(text, process => {
+  on_machine(() => {
+    process = open_text(text)
     press(process, "", " 0 doubtful")
-    expect_saved(process, text)
+    expect_copy(process, "", text)
   })
 }
 
 test "soft hyphens don't hide a misreading" with scenarios {
-  on_page("The riv\u{ad}cr rose.", process => press(process, "", " 2 doubtful"))
+  on_machine(() => {
+    process = open_text("The riv\u{ad}cr rose.")
+    press(process, "", " 2 doubtful")
+  })
 }
 
 test "a fix of nothing but capitals can be repeated" with scenarios {
-  on_page("Old thackray met thackray.", process => {
-    press(process, "e\x15Thackray\r", " 1 doubtful")
+  on_machine(() => {
+    process = open_text("Old thackray met thackray.")
+    press(process, correct_to("Thackray"), " 1 doubtful")
     press(process, "a", " 0 doubtful")
-    expect_saved(process, "Old Thackray met Thackray.")
+    expect_copy(process, "", "Old Thackray met Thackray.")
   })
 }
 
 test "giving a listed word a capital puts it in no doubt elsewhere" with scenarios {
-  on_page("the mill and the river.", process => {
-    press(process, "e\x15The\r", "Fixed the → The")
+  on_machine(() => {
+    process = open_text("the mill and the river.")
+    press(process, correct_to("The"), "Fixed the → The")
     expect screen(process).contains(" 0 doubtful")
   })
 }
 
 test "a misread decade is offered as a decade" with scenarios {
-  expect_copy("In the l860s, the 187Os and l86s.", "\r\r\r", "In the 1860s, the 1870s and 1865.")
+  on_machine(() => {
+    process = open_text("In the l860s, the 187Os and l86s.")
+    expect_copy(process, "\r\r\r", "In the 1860s, the 1870s and 1865.")
+  })
 }
 
 test "an --out that's the scanned file is refused at the start" with scenarios {
   on_machine(() => expect_refusal("town.txt --out town.txt", "is the original"))
 }
 
-fn all_files() -> Map<Text, List<u8>> {
-  var files = Map<Text, List<u8>>()
-  main_host().edit_disk((edit disk) => { files = disk.files })
-
-  // For a while, the fake disk holds a lock that was removed under a name that no file can have.
-  files.retain((name, _) => not name.starts_with("\x00"))
-  files
-}
-
-// Expects a run to end with this message, with nothing drawn and no file made or changed.
-fn expect_clean_refusal(arguments: Str, message: Str) {
-  before = all_files()
-  expect_refusal(arguments, message)
-  process = start_command(arguments, has_terminal: true)
-  expect process.wait_for_exit(5s) == 1 and not process.terminal_output().contains("\x1b")
-  expect all_files() == before
-}
-
 test "no job starts whose copy is its original, by any two names for it" with scenarios {
   names = ["town.txt", "./town.txt", "soft", "hard"]
   arguments = "{each(names)} --out {each(names)}"
   on_machine(() => {
-    link_to_town("soft")
+    link_to("town.txt", "soft")
     hard_link_to("town.txt", "hard")
     expect_clean_refusal(arguments, "is the original, so choose another --out")
   })
@@ -703,38 +624,29 @@ fn on_chapters(scene: fn()) {
   })
 }
 
-fn start_sharing(arguments: Str) -> HostProcess { start("{arguments} --notebook town.notes") }
-
-fn start_chapter(name: Str, text: Str) -> HostProcess {
-  write_file(name, text)
-  start_sharing(name)
-}
-
-// Types the keys, and waits for this many doubtful words and fixes of "rn" to "m".
-fn expect_counts(process: HostProcess, keys: Str, doubtful: Int, rn_to_m: Int) {
-  press(process, keys, if rn_to_m == 0 { "As you fix" } else { "rn → m      ×{rn_to_m} " })
-  press(process, "", " {doubtful} doubtful")
-}
-
 test "texts with one notebook share their keeps and fixes, in both directions" with scenarios {
   on_chapters(() => {
-    quit(start_sharing("one.txt"), do_one)
+    quit(start("one.txt {with_notebook}"), do_one)
     alone = start("two.txt")
-    expect_counts(alone, "", doubtful: 4, rn_to_m: 0)
+    press(alone, "", " 4 doubtful")
+    expect learned(screen(alone)) == "nothing"
     expect not screen(alone).contains("Notebook")
     quit(alone, "q")
 
-    sharing = start_sharing("two.txt")
-    expect_counts(sharing, "", doubtful: 2, rn_to_m: 2)
+    sharing = start("two.txt {with_notebook}")
+    press(sharing, "", " 2 doubtful")
+    expect learned(screen(sharing)) == "rn→m×2"
     expect screen(sharing).contains("Notebook: 1 other text, 1 keep, 2 fixes.")
     press(sharing, "n", "Pruitt is rare")
     press(sharing, "ps", "Saved")
     expect read_file("two.corrected.txt") == two and not screen(sharing).contains("Notebook")
-    expect_counts(sharing, "\r", doubtful: 1, rn_to_m: 3)
+    press(sharing, "\r", " 1 doubtful")
+    expect learned(screen(sharing)) == "rn→m×3"
     quit(sharing, "qn")
 
-    again = start_sharing("one.txt")
-    expect_counts(again, "", doubtful: 0, rn_to_m: 3)
+    again = start("one.txt {with_notebook}")
+    press(again, "", " 0 doubtful")
+    expect learned(screen(again)) == "rn→m×3"
     expect screen(again).contains("Notebook: 1 other text, 0 keeps, 1 fix.")
     expect screen(again).contains("Resumed after 3 decisions.")
   })
@@ -742,13 +654,17 @@ test "texts with one notebook share their keeps and fixes, in both directions" w
 
 test "two fixes there and one here make three, and only the one can be undone" with scenarios {
   on_chapters(() => {
-    quit(start_sharing("one.txt"), do_one)
-    process = start_chapter("page.txt", "In tirne Harrnon and Harrnon and Harrnon met Harmon.")
-    expect_counts(process, "", doubtful: 2, rn_to_m: 2)
-    expect_counts(process, "\r", doubtful: 4, rn_to_m: 3)
-    expect_counts(process, "u", doubtful: 2, rn_to_m: 2)
+    quit(start("one.txt {with_notebook}"), do_one)
+    process = open_text("In tirne Harrnon and Harrnon and Harrnon met Harmon.", with_notebook)
+    press(process, "", " 2 doubtful")
+    expect learned(screen(process)) == "rn→m×2"
+    press(process, "\r", " 4 doubtful")
+    expect learned(screen(process)) == "rn→m×3"
+    press(process, "u", " 2 doubtful")
+    expect learned(screen(process)) == "rn→m×2"
     press(process, "u", "There's nothing to undo.")
-    expect_counts(process, "", doubtful: 2, rn_to_m: 2)
+    press(process, "", " 2 doubtful")
+    expect learned(screen(process)) == "rn→m×2"
   })
 }
 
@@ -759,23 +675,28 @@ fn move_file(from: Str, to: Str) {
 
 test "the notebook has just what a text's job holds now, whatever its name" with scenarios {
   on_chapters(() => {
-    quit(start_sharing("one.txt"), do_one)
-    for _ in 0..3 { quit(start_sharing("one.txt"), "qn") }
+    quit(start("one.txt {with_notebook}"), do_one)
+    for _ in 0..3 { quit(start("one.txt {with_notebook}"), "qn") }
     move_file("one.txt", "first.txt")
     move_file("one.corrected.txt.progress", "first.corrected.txt.progress")
-    renamed = start_sharing("first.txt")
-    expect_counts(renamed, "", doubtful: 0, rn_to_m: 2)
-    expect_counts(renamed, "u", doubtful: 1, rn_to_m: 1)
+    renamed = start("first.txt {with_notebook}")
+    press(renamed, "", " 0 doubtful")
+    expect learned(screen(renamed)) == "rn→m×2"
+    press(renamed, "u", " 1 doubtful")
+    expect learned(screen(renamed)) == "rn→m×1"
     renamed.signal(:kill)
     _ = renamed.wait_for_exit(5s)
 
-    other = start_sharing("two.txt")
-    expect_counts(other, "", doubtful: 2, rn_to_m: 1)
+    other = start("two.txt {with_notebook}")
+    press(other, "", " 2 doubtful")
+    expect learned(screen(other)) == "rn→m×1"
     quit(other, "q")
 
     remove_file("first.corrected.txt.progress")
-    quit(start_sharing("first.txt"), "q")
-    expect_counts(start_sharing("two.txt"), "", doubtful: 4, rn_to_m: 0)
+    quit(start("first.txt {with_notebook}"), "q")
+    last = start("two.txt {with_notebook}")
+    press(last, "", " 4 doubtful")
+    expect learned(screen(last)) == "nothing"
   })
 }
 
@@ -783,40 +704,42 @@ test "an older job brings in all its decisions, and they outlast its files" with
   on_chapters(() => {
     quit(start("one.txt"), do_one)
     expect read_file("town.notes") is none
-    quit(start_sharing("one.txt"), "qn")
+    quit(start("one.txt {with_notebook}"), "qn")
     for name in ["one.txt", "one.corrected.txt.progress"] { remove_file(name) }
-    expect_counts(start_sharing("two.txt"), "", doubtful: 2, rn_to_m: 2)
+    last = start("two.txt {with_notebook}")
+    press(last, "", " 2 doubtful")
+    expect learned(screen(last)) == "rn→m×2"
   })
 }
 
 test "what was chosen in other texts is offered after what was chosen here" with scenarios {
   on_machine(() => {
-    quit(start_chapter("a.txt", "Old Zqxj met Zqxj."), "e\x15Varney\raqn")
-    quit(start_chapter("b.txt", "Then Zqxj came."), "e\x15Thackray\rqn")
-    process = start_chapter("c.txt", "Zqxj met Zqxj and Zqxj and Thackray.")
+    quit(open_text("Old Zqxj met Zqxj.", with_notebook, "a.txt"), correct_to("Varney") + "aqn")
+    quit(open_text("Then Zqxj came.", with_notebook, "b.txt"), correct_to("Thackray") + "qn")
+    process = open_text("Zqxj met Zqxj and Zqxj and Thackray.", with_notebook, "c.txt")
     press(process, "", "Notebook: 2 other texts, 0 keeps, 3 fixes.")
     press(process, "a", "There's no fix to repeat.")
     for text in [" 3 doubtful", "1 Varney      2 Thackray", "chosen ×2     chosen ×1"] {
       expect screen(process).contains(text)
     }
 
-    press(process, "e\x15Pruitt\r", "1 Pruitt      2 Varney      3 Thackray")
+    press(process, correct_to("Pruitt"), "1 Pruitt      2 Varney      3 Thackray")
   })
 }
 
 test "a keep outweighs another text's fix, and changes nothing in a copy" with scenarios {
   on_machine(() => {
-    quit(start_chapter("a.txt", "CAPTAIN HARRNON"), "e\x15HARMON\rqn")
-    second = start_chapter("page.txt", "Captain Harrnon met Harmou.")
+    quit(open_text("CAPTAIN HARRNON", with_notebook, "a.txt"), correct_to("HARMON") + "qn")
+    second = open_text("Captain Harrnon met Harmou.", with_notebook)
     press(second, "", " 2 doubtful")
     press(second, "\r\r", " 0 doubtful")
-    expect_saved(second, "Captain Harmon met Harmon.")
+    expect_copy(second, "", "Captain Harmon met Harmon.")
 
-    quit(start_chapter("c.txt", "Old Harrnon came."), "kq")
-    fourth = start_chapter("d.txt", "Then Harrnon left.")
+    quit(open_text("Old Harrnon came.", with_notebook, "c.txt"), "kq")
+    fourth = open_text("Then Harrnon left.", with_notebook, "d.txt")
     press(fourth, "", " 0 doubtful")
     quit(fourth, "q")
-    expect_saved(start_sharing("page.txt"), "Captain Harmon met Harmon.")
+    expect_copy(start("page.txt {with_notebook}"), "", "Captain Harmon met Harmon.")
   })
 }
 
@@ -830,7 +753,7 @@ test "after any sittings, each fix that stands counts once" (sittings: Sittings)
     var standing = [0, 0, 0]
     for sitting in sittings {
       text = sitting.text % 3
-      process = start_chapter("{text}.txt", "{text} {"rnill ".repeat(12)}")
+      process = open_text("{text} {"rnill ".repeat(12)}", with_notebook, "{text}.txt")
       for fixes in sitting.steps {
         process.type_text(if fixes { "\r" } else { "u" })
         if fixes { standing[text] += 1 } else if standing[text] > 0 { standing[text] -= 1 }
@@ -842,9 +765,9 @@ test "after any sittings, each fix that stands counts once" (sittings: Sittings)
     }
 
     (texts, fixes) = (standing.count(count => count > 0), standing.sum())
-    last = start_sharing("two.txt")
+    last = start("two.txt {with_notebook}")
     press(last, "", "{texts.with_noun("other text")}, 0 keeps, {fixes.with_noun("fix", "fixes")}.")
-    press(last, "", if fixes == 0 { "As you fix" } else { "×{fixes} " })
+    expect learned(screen(last)) == if fixes == 0 { "nothing" } else { "rn→m×{fixes}" }
   })
 }
 
@@ -899,7 +822,7 @@ test "a notebook that can't be used is refused with the reason" with scenarios {
     ("blank.txt --notebook new", "there are no words"),
   )
   on_chapters(() => {
-    quit(start_sharing("two.txt"), "kq")
+    quit(start("two.txt {with_notebook}"), "kq")
     whole = read_file_bytes("town.notes") else panic("it was made")
     write_file("half", whole[..whole.size / 2])
     write_file("notes/empty", "")
@@ -909,7 +832,7 @@ test "a notebook that can't be used is refused with the reason" with scenarios {
 
 test "a notebook that can't be read, or made on a full disk, is refused" with scenarios {
   on_chapters(() => {
-    quit(start_sharing("two.txt"), "q")
+    quit(start("two.txt {with_notebook}"), "q")
     main_host().edit_disk((edit disk) => { disk.denied = ["town.notes"] })
     expect_clean_refusal("one.txt --notebook town.notes", "access is denied")
     set_disk_fault(:full)
@@ -919,7 +842,7 @@ test "a notebook that can't be read, or made on a full disk, is refused" with sc
 
 test "a notebook that's in use is refused by any name, until its run is killed" with scenarios {
   on_chapters(() => {
-    first = start_sharing("one.txt")
+    first = start("one.txt {with_notebook}")
     link_to("town.notes", "soft")
     hard_link_to("town.notes", "hard")
     for name in ["town.notes", "soft", "hard"] {
@@ -953,7 +876,7 @@ test "of texts that start together, each that opens has the earlier keeps, and a
 
     worked = exit_codes.count(code => code == 0)
     expect worked >= 1 and exit_codes.count(code => code == 1) == 3 - worked
-    last = start_chapter("last.txt", names)
+    last = open_text(names, with_notebook, "last.txt")
     press(last, "", ", {worked.with_noun("keep")},")
     press(last, "", " {3 - worked} doubtful")
   })
@@ -969,7 +892,7 @@ test "a notebook that can't be written gets a warning, and the next write catche
     with scenarios {
   (keys, brought) = each(("\r", "1 keep, 2 fixes"), ("s", "1 keep, 1 fix"), ("", "1 keep, 1 fix"))
   on_chapters(() => {
-    process = start_sharing("one.txt")
+    process = start("one.txt {with_notebook}")
     set_notebook_mode(0o444)
     press(process, "k\r", "Fixed rnill")
     press(process, "", "Your notebook isn't being saved")
@@ -978,18 +901,18 @@ test "a notebook that can't be written gets a warning, and the next write catche
     expect screen(process).contains("isn't being saved") == keys.is_empty()
     process.type_text("\x03")
     expect process.wait_for_exit(5s) == 130
-    press(start_sharing("two.txt"), "", brought)
+    press(start("two.txt {with_notebook}"), "", brought)
   })
 }
 
 test "a run fails just if the notebook is behind at the end, and its progress is kept"
     with scenarios {
   on_chapters(() => {
-    quit(start_sharing("one.txt"), "q")
+    quit(start("one.txt {with_notebook}"), "q")
     set_notebook_mode(0o444)
-    quit(start_sharing("one.txt"), "kuq")
+    quit(start("one.txt {with_notebook}"), "kuq")
     for keys in ["k", ""] {
-      process = start_sharing("one.txt")
+      process = start("one.txt {with_notebook}")
       press(process, keys, "Your notebook isn't being saved")
       process.type_text("q")
       expect process.wait_for_exit(5s) == 1
@@ -1002,22 +925,22 @@ test "a run fails just if the notebook is behind at the end, and its progress is
 test "a file that takes the notebook's place is left alone, and a deleted one comes back whole"
     with scenarios {
   on_chapters(() => {
-    quit(start_sharing("one.txt"), do_one)
-    process = start_sharing("two.txt")
+    quit(start("one.txt {with_notebook}"), do_one)
+    process = start("two.txt {with_notebook}")
     write_file("town.notes", "an hour's work")
     press(process, "\r", "isn't being saved: it isn't a notebook")
     expect read_file("town.notes") == "an hour's work"
     remove_file("town.notes")
     quit(process, "kqn")
-    press(start_sharing("town.txt"), "", "2 other texts, 2 keeps, 3 fixes.")
+    press(start("town.txt {with_notebook}"), "", "2 other texts, 2 keeps, 3 fixes.")
   })
 }
 
 test "whatever fails as it writes, the notebook keeps the other texts and each decision that was shown"
     with scenarios {
   on_chapters(() => {
-    quit(start_sharing("one.txt"), do_one)
-    process = start_sharing("two.txt")
+    quit(start("one.txt {with_notebook}"), do_one)
+    process = start("two.txt {with_notebook}")
     var is_confirmed = false
     simulate(() => {
       process.type_text("\r")
@@ -1027,7 +950,7 @@ test "whatever fails as it writes, the notebook keeps the other texts and each d
 
     power_loss()
     _ = process.wait_for_exit(5s)
-    shown = screen(start_sharing("town.txt"))
+    shown = screen(start("town.txt {with_notebook}"))
     expect shown.contains("2 other texts, 1 keep, 3 fixes.")
       or (not is_confirmed and shown.contains("1 other text, 1 keep, 2 fixes."))
   })
@@ -1043,78 +966,72 @@ test "whatever fails as the notebook is made, the next run can use it" with scen
       _ = process.wait_for_exit(5s)
     })
 
-    quit(start_sharing("one.txt"), "qn")
-    press(start_sharing("two.txt"), "", "1 other text, 1 keep, 2 fixes.")
+    quit(start("one.txt {with_notebook}"), "qn")
+    press(start("two.txt {with_notebook}"), "", "1 other text, 1 keep, 2 fixes.")
   })
 }
 
 const misread_he = "Then be said that it would be late."
 
-// Opens a text with a list of suspects and a word list, and waits for this many doubtful words.
-fn start_suspecting(text: Str, suspects: Str, doubtful: Int, word_list: Str = "") -> HostProcess {
-  for (name, contents) in [("page.txt", text), ("wary.txt", suspects), ("words.txt", word_list)] {
-    write_file(name, contents)
-  }
-
-  process = start("page.txt --suspects wary.txt --words words.txt")
-  press(process, "", " {doubtful} doubtful")
-  process
-}
-
 test "a common word that's a suspect is flagged, and is fixed and undone like any other"
     with scenarios {
-  on_page(misread_he, plain => {
+  on_machine(() => {
+    plain = open_text(misread_he)
     press(plain, "", " 0 doubtful")
     quit(plain, "q")
 
-    process = start_suspecting(misread_he, "be", doubtful: 2)
+    process = open_text(misread_he, suspects: "be")
+    press(process, "", " 2 doubtful")
     for text in ["be is on your list of suspects.", "│ 1 he "] {
       expect screen(process).contains(text)
     }
 
     press(process, "\r", " 1 doubtful")
     press(process, "s", "Saved")
-    expect screen(process).contains("b → h       ×1 ")
+    expect learned(screen(process)) == "b→h×1"
     expect read_file("page.corrected.txt") == "Then he said that it would be late."
-    expect_counts(process, "u", doubtful: 2, rn_to_m: 0)
+    press(process, "u", " 2 doubtful")
+    expect learned(screen(process)) == "nothing"
   })
 }
 
 test "a listed word that's a suspect is fixed in each of its forms" with scenarios {
   on_machine(() => {
     text = "The modem mill, the MODEM school and the Modem's mo-\ndem roof."
-    process = start_suspecting(text, "Modem", doubtful: 4, word_list: "modem")
+    process = open_text(text, word_list: "modem", suspects: "Modem")
+    press(process, "", " 4 doubtful")
     press(process, "\r\r\r\r", " 0 doubtful")
-    expect_saved(process, "The modern mill, the MODERN school and the Modern's mo-\ndern roof.")
+    expect_copy(process, "", "The modern mill, the MODERN school and the Modern's mo-\ndern roof.")
   })
 }
 
 test "a suspect is still offered, and isn't flagged where it's put in or is half of a word"
     with scenarios {
   on_machine(() => {
-    process = start_suspecting("It may bc so, be-\nfore long, and be well.", "be", doubtful: 2)
+    process = open_text("It may bc so, be-\nfore long, and be well.", suspects: "be")
+    press(process, "", " 2 doubtful")
     for text in ["bc looks like", "1 be   2 by   3 he"] { expect screen(process).contains(text) }
     press(process, "\r", " 1 doubtful")
     press(process, "", "be is on your list of suspects.")
     press(process, "\x1b[C", "well isn't in doubt.")
-    expect_saved(process, "It may be so, be-\nfore long, and be well.")
+    expect_copy(process, "", "It may be so, be-\nfore long, and be well.")
   })
 }
 
 test "a number can be a suspect" with scenarios {
   on_machine(() => {
-    process = start_suspecting("Then 1 went home in 1861 with 1 horse.", "1", doubtful: 2)
+    process = open_text("Then 1 went home in 1861 with 1 horse.", suspects: "1")
+    press(process, "", " 2 doubtful")
     press(process, "\r", " 1 doubtful")
-    expect_saved(process, "Then I went home in 1861 with 1 horse.")
+    expect_copy(process, "", "Then I went home in 1861 with 1 horse.")
   })
 }
 
 test "Tab stops at the suspects of every list, and an empty list flags nothing" with scenarios {
   on_machine(() => {
-    quit(
-      start_suspecting("Pruitt saw be had tbe arid land.", "", doubtful: 2, word_list: "arid"),
-      "q",
-    )
+    plain = open_text("Pruitt saw be had tbe arid land.", word_list: "arid", suspects: "")
+    press(plain, "", " 2 doubtful")
+    quit(plain, "q")
     write_file("first.txt", "be\ntbe\n")
     write_file("second.txt", "arid\nbe\n")
     process = start("page.txt --words words.txt --suspects first.txt --suspects second.txt")
@@ -1128,33 +1045,35 @@ test "Tab stops at the suspects of every list, and an empty list flags nothing" 
 
 test "a repeats the fix of a suspect" with scenarios {
   on_machine(() => {
-    process =
-      start_suspecting("He came arid went arid came.", "arid", doubtful: 2, word_list: "arid")
+    process = open_text("He came arid went arid came.", word_list: "arid", suspects: "arid")
+    press(process, "", " 2 doubtful")
     press(process, "\ra", " 0 doubtful")
-    expect_saved(process, "He came and went and came.")
+    expect_copy(process, "", "He came and went and came.")
   })
 }
 
 test "suspects go into neither the progress nor the notebook" with scenarios {
   on_machine(() => {
-    write_file("page.txt", misread_he)
-    write_file("wary.txt", "be")
-    quit(start_sharing("page.txt --suspects wary.txt"), "\rqn")
-    for (option, doubtful) in [("", 0), (" --suspects wary.txt", 1)] {
-      process = start_sharing("page.txt{option}")
+    quit(open_text(misread_he, with_notebook, suspects: "be"), "\rqn")
+    for (option, doubtful) in [("", 0), (" --suspects suspects.txt", 1)] {
+      process = start("page.txt{option} {with_notebook}")
       press(process, "", " {doubtful} doubtful")
-      expect screen(process).contains("b → h       ×1 ")
+      expect learned(screen(process)) == "b→h×1"
       quit(process, "qn")
     }
 
-    press(start_chapter("other.txt", "It will be so."), "", " 0 doubtful")
+    press(open_text("It will be so.", with_notebook, "other.txt"), "", " 0 doubtful")
   })
 }
 
 test "a suspect that was kept isn't flagged when the job resumes" with scenarios {
   on_machine(() => {
-    quit(start_suspecting(misread_he, "be", doubtful: 2), "kq")
-    press(start_suspecting(misread_he, "be", doubtful: 0), "u", " 2 doubtful")
+    first = open_text(misread_he, suspects: "be")
+    press(first, "", " 2 doubtful")
+    quit(first, "kq")
+    again = open_text(misread_he, suspects: "be")
+    press(again, "", " 0 doubtful")
+    press(again, "u", " 2 doubtful")
   })
 }
 
@@ -1181,76 +1100,87 @@ test "a list of suspects is refused as a word list is" with scenarios {
   })
 }
 
-// Returns the keys that correct the next words by hand, to each of these in turn.
-fn correct_to(fixes: Str) -> Text { fixes.words().map(fix => "e\x15{fix}\r").join("") }
-
-// Returns the side panel's confusions, as in "rn→m×2 b→h×1".
-fn learned(process: HostProcess) -> Text {
-  rows = screen(process).lines().filter_map(row => row.cut_text("││").1?.replace(" ", ""))
-  rows.map(row => row.replace("│", "")).filter(row => not row.is_empty()).join(" ")
-}
-
 test "a misread year follows one fix, until that's undone" with scenarios {
-  on_page("In 1S61, 1S62 and 1S63 he was here. He was born in 1S47.", process => {
+  on_machine(() => {
+    process = open_text("In 1S61, 1S62 and 1S63 he was here. He was born in 1S47.")
     press(process, "", "1 1561")
     press(process, correct_to("1861"), "1 1862")
     press(process, "u", "1 1561")
     press(process, correct_to("1861") + "\r\r\r", " 0 doubtful")
-    expect learned(process) == "s→8×4"
-    expect_saved(process, "In 1861, 1862 and 1863 he was here. He was born in 1847.")
+    expect learned(screen(process)) == "s→8×4"
+    expect_copy(process, "", "In 1861, 1862 and 1863 he was here. He was born in 1847.")
   })
 }
 
 test "the reader's confusions make a decade, and work with the look-alikes" with scenarios {
-  expect_copy(
-    "In 1S61, 1S62 and 1S63 came the 1S70s and 1S4l.",
-    correct_to("1861 1862 1863") + "\r\r",
-    "In 1861, 1862 and 1863 came the 1870s and 1841.",
-  )
+  on_machine(() => {
+    process = open_text("In 1S61, 1S62 and 1S63 came the 1S70s and 1S4l.")
+    expect_copy(
+      process,
+      correct_to("1861") + correct_to("1862") + correct_to("1863") + "\r\r",
+      "In 1861, 1862 and 1863 came the 1870s and 1841.",
+    )
+  })
 }
 
 test "of two digits for one letter, the one that was chosen more comes first" with scenarios {
-  on_page("In 1S61, 1S62 and 1S63 came 1S47.", process => {
-    press(process, correct_to("1861 1562 1563"), "1 1547    2 1847")
+  on_machine(() => {
+    process = open_text("In 1S61, 1S62 and 1S63 came 1S47.")
+    press(process, correct_to("1861") + correct_to("1562") + correct_to("1563"), "1 1547    2 1847")
   })
 }
 
 test "a letter that looks like no digit is read as the one that it was fixed to" with scenarios {
-  on_page("In 1R61 and 1R47.", process => press(process, correct_to("1861"), "1 1847"))
+  on_machine(() => {
+    process = open_text("In 1R61 and 1R47.")
+    press(process, correct_to("1861"), "1 1847")
+  })
 }
 
 test "a compound's hyphen at the end of a line is part of no confusion" with scenarios {
-  on_page("the farm-\nbouse, the school-\nbouse and the court-\nbouse. He went bome.", process => {
-    press(process, correct_to("farm-house school-house court-house"), " 1 doubtful")
-    expect learned(process) == "b→h×3"
-    press(process, "\r", " 0 doubtful")
-    expect_saved(
+  on_machine(() => {
+    process = open_text("the farm-\nbouse, the school-\nbouse and the court-\nbouse. He went bome.")
+    press(
       process,
+      correct_to("farm-house") + correct_to("school-house") + correct_to("court-house"),
+      " 1 doubtful",
+    )
+    expect learned(screen(process)) == "b→h×3"
+    press(process, "\r", " 0 doubtful")
+    expect_copy(
+      process,
+      "",
       "the farm-\nhouse, the school-\nhouse and the court-\nhouse. He went home.",
     )
   })
 }
 
 test "the line breaks at a compound's hyphen, though a letter was lost beside it" with scenarios {
-  on_page("the nort-\neast side, a hal-\nmile from the saw-\nrnill", process => {
-    press(process, correct_to("north-east half-mile saw-mill"), " 0 doubtful")
-    expect learned(process) == "∅→h×1 ∅→f×1 rn→m×1"
-    expect_saved(process, "the north-\neast side, a half-\nmile from the saw-\nmill")
+  on_machine(() => {
+    process = open_text("the nort-\neast side, a hal-\nmile from the saw-\nrnill")
+    press(
+      process,
+      correct_to("north-east") + correct_to("half-mile") + correct_to("saw-mill"),
+      " 0 doubtful",
+    )
+    expect learned(screen(process)) == "∅→h×1 ∅→f×1 rn→m×1"
+    expect_copy(process, "", "the north-\neast side, a half-\nmile from the saw-\nmill")
   })
 }
 
 test "a hyphen that's typed elsewhere in the word is an addition" with scenarios {
-  on_page("the sawmil-\nler came", process => {
+  on_machine(() => {
+    process = open_text("the sawmil-\nler came")
     press(process, correct_to("saw-miller"), " 0 doubtful")
-    expect learned(process) == "∅→-×1"
-    expect_saved(process, "the saw-mil-\nler came")
+    expect learned(screen(process)) == "∅→-×1"
+    expect_copy(process, "", "the saw-mil-\nler came")
   })
 }
 
 test "a line's hyphen is part of no confusion in the notebook's other texts" with scenarios {
   on_machine(() => {
-    quit(start_chapter("a.txt", "the farm-\nbouse"), correct_to("farm-house") + "qn")
-    expect learned(start_chapter("b.txt", "He went bome.")) == "b→h×1"
+    quit(open_text("the farm-\nbouse", with_notebook, "a.txt"), correct_to("farm-house") + "qn")
+    expect learned(screen(open_text("He went bome.", with_notebook, "b.txt"))) == "b→h×1"
   })
 }
 
@@ -1267,17 +1197,16 @@ test "an earlier version's job on a compound resumes, and puts its notebook righ
         + progress.digest(text)
         + `","cursor":4,"decisions":[{"word":"norteast","at":[4],"fix":"north-east"}]}`,
     )
-    expect_saved(start_chapter("page.txt", text), "the north-\neast side")
-    expect learned(start_sharing("town.txt")) == "∅→h×1"
+    expect_copy(open_text(text, with_notebook), "", "the north-\neast side")
+    expect learned(screen(start("town.txt {with_notebook}"))) == "∅→h×1"
   })
 }
 
 test "an I for an l doesn't put a word in capitals" with scenarios {
-  expect_copy(
-    "WeII, the MiII is old. AII say I'II go. THE OID HAII",
-    "\r".repeat(6),
-    "Well, the Mill is old. All say I'll go. THE OLD HALL",
-  )
+  on_machine(() => {
+    process = open_text("WeII, the MiII is old. AII say I'II go. THE OID HAII")
+    expect_copy(process, "\r".repeat(6), "Well, the Mill is old. All say I'll go. THE OLD HALL")
+  })
 }
 
 test "a fix that ends in a comma or a possessive isn't given another after it" with scenarios {
@@ -1285,25 +1214,30 @@ test "a fix that ends in a comma or a possessive isn't given another after it" w
     ("Mr. Harrnon came to Harrnon's mill.", "Harmon,", "Mr. Harmon, came to Harmon's mill."),
     ("Mr. Harrnon mill was Harrnon's own.", "Harmon's", "Mr. Harmon's mill was Harmon's own."),
   )
-  on_page(text, process => {
+  on_machine(() => {
+    process = open_text(text)
     press(process, correct_to(fix), " 1 doubtful")
     expect not screen(process).contains("{fix}'s")
     press(process, "\r", " 0 doubtful")
-    expect_saved(process, expected)
+    expect_copy(process, "", expected)
   })
 }
 
 test "a name that's listed twice takes the scanned capitals, in either order" with scenarios {
   (name, word_list) =
     (each("MacDonal", "Macdonal"), each("Macdonald\nMacDonald", "MacDonald\nMacdonald"))
-  expect_copy("Mr. {name}cl came.", "\r", "Mr. {name}d came.", word_list)
+  on_machine(() => {
+    process = open_text("Mr. {name}cl came.", word_list: word_list)
+    expect_copy(process, "\r", "Mr. {name}d came.")
+  })
 }
 
 test "a name that's listed in capitals too is still a name, unless it's common" with scenarios {
-  expect_copy(
-    "Mr. 8aldwin has a 8rown horse.",
-    "\r\r",
-    "Mr. Baldwin has a brown horse.",
-    word_list: each("BALDWIN\nBaldwin\nBrown", "Baldwin\nBALDWIN\nBrown"),
-  )
+  on_machine(() => {
+    process = open_text(
+      "Mr. 8aldwin has a 8rown horse.",
+      word_list: each("BALDWIN\nBaldwin\nBrown", "Baldwin\nBALDWIN\nBrown"),
+    )
+    expect_copy(process, "\r\r", "Mr. Baldwin has a brown horse.")
+  })
 }

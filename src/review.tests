@@ -1,5 +1,5 @@
 import ./lessons { Correction, Repair }
-import ./scraps { Scraps, gap_bytes, scanned_text }
+import ./helpers/scraps { Scraps, gap_bytes, scanned_text }
 
 fn review_of(text: Str) -> Review { Review.new(Scan.new(copy text.bytes), []) }
 

@@ -1,4 +1,4 @@
-import ./scraps { Scraps, scanned_text }
+import ./helpers/scraps { Scraps, scanned_text }
 
 fn words_in(bytes: [u8]) -> List<Text> {
   scan = Scan.new(copy bytes)

@@ -1,7 +1,8 @@
 // A Session runs the view with no terminal.
+import ./helpers/screens { correct_to, learned }
 import ./review { Review }
 import ./scan { Scan }
-import ./scraps { Scraps, scanned_text }
+import ./helpers/scraps { Scraps, scanned_text }
 
 const up = "\x1b[A"
 const down = "\x1b[B"
@@ -12,7 +13,6 @@ const end = "\x1b[F"
 const page_up = "\x1b[5~"
 const page_down = "\x1b[6~"
 const escape = "\x1b"
-const clear = "\x15"
 
 // A reader at an 80 by 24 terminal.
 type Reader { app: App, session: ui.Session }
@@ -107,9 +107,9 @@ test "k keeps a word and moves on, and u comes back to it" {
 test "e starts a hand correction, in which letters aren't commands" {
   text = "The qnnk dog, Pruitt."
   expect screen_after(text, "e").contains("Change it to: qnnk")
-  expect screen_after(text, "e{clear}quick\r").contains("The quick dog, Pruitt.")
-  expect highlight_after(text, "e{clear}quick\r") == "Pruitt"
-  expect screen_after(text, "e{clear}quick\ru").contains("The qnnk dog, Pruitt.")
+  expect screen_after(text, correct_to("quick")).contains("The quick dog, Pruitt.")
+  expect highlight_after(text, correct_to("quick")) == "Pruitt"
+  expect screen_after(text, correct_to("quick") + "u").contains("The qnnk dog, Pruitt.")
 }
 
 test "a correction that's canceled, or the same as before, decides nothing" {
@@ -119,7 +119,7 @@ test "a correction that's canceled, or the same as before, decides nothing" {
 }
 
 test "a word can be removed, and k doesn't bring it back" {
-  screen = screen_after("The ii mill", "e{clear}\rk")
+  screen = screen_after("The ii mill", correct_to("") + "k")
   expect screen.contains("The ‸ mill") and screen.contains("You have already fixed this word.")
 }
 
@@ -132,12 +132,16 @@ test "a correction with a control character in it is refused" {
 
 test "the side panel counts the confusions, and undo takes them off again" {
   text = "rnill tbe Tirne"
-  fixes = "e{clear}mill\re{clear}the\re{clear}Time\r"
-  expect screen_after(text, "").contains("As you fix")
-  rows = screen_after(text, fixes).lines().map(row => row.words().list().join(" "))
-  expect rows[1].ends_with("rn → m ×2 │") and rows[2].ends_with("b → h ×1 │")
+  fixes = correct_to("mill") + correct_to("the") + correct_to("Time")
+  expect learned(screen_after(text, "")) == "nothing"
+  expect learned(screen_after(text, fixes)) == "rn→m×2 b→h×1"
   expect not screen_after(text, fixes + "uu").contains("b → h")
-  expect screen_after(text, fixes + "uuu").contains("As you fix")
+  expect learned(screen_after(text, fixes + "uuu")) == "nothing"
+}
+
+test "the side panel starts in its top row, with the counts at the right" {
+  rows = screen_after("rnill tbe Tirne", "\r\r\r").lines()
+  expect rows[1].ends_with("│ rn → m      ×2 │") and rows[2].ends_with("│ b → h       ×1 │")
 }
 
 test "Enter accepts the best suggestion, and a digit accepts another" {
@@ -178,7 +182,8 @@ test "a repeats a fix wherever the same word is flagged, and one u takes that ba
 }
 
 test "a doesn't spread a fix to words that aren't in doubt" {
-  expect screen_after("be said it would be so", "e{clear}he\ra").contains("he said it would be so")
+  expect screen_after("be said it would be so", correct_to("he") + "a")
+    .contains("he said it would be so")
 }
 
 test "? lists the keys, and they do nothing until it's closed" {
@@ -216,10 +221,22 @@ test "after any keys, undoing everything gives the text as it was scanned" (
   scraps: Scraps,
   choices: Choices,
 ) {
-  keys = ["\r", "2", "a", "k", "u", "n", "e{clear}\r", "e{clear}x-é y\r", up, down, left]
+  keys: List<Text> = [
+    "\r",
+    "2",
+    "a",
+    "k",
+    "u",
+    "n",
+    correct_to(""),
+    correct_to("x-é y"),
+    up,
+    down,
+    left,
+  ]
   var reader = Reader(scanned_text(scraps))
   for choice in choices { _ = reader.press(keys[choice % keys.size]) }
-  expect reader.press("u".repeat(choices.size)).text().contains("As you fix")
+  expect learned(reader.press("u".repeat(choices.size)).text()) == "nothing"
   expect reader.app.review.corrected() == scanned_text(scraps)
 }
 
@@ -237,7 +254,7 @@ test "on 80 columns, five suggestions of up to 21 letters are all shown whole" {
 
   // The first word's fix puts a confusion below one of the suggestions.
   var reader = Reader("zxzxzxzx {stem}x {words.repeat(3)}")
-  screen = reader.press(each("n", "e{clear}zazxzxzx\r")).text()
+  screen = reader.press(each("n", correct_to("zazxzxzx"))).text()
   expect reader.app.suggestions.size == 5
   for position, suggestion in reader.app.suggestions {
     expect screen.contains("{position + 1} {suggestion.text} ")
