@@ -2,6 +2,7 @@
 import ./app { App }
 import ./common
 import ./confusion { look_alikes }
+import ./helpers/reviews { last_suggestions, review_of }
 import ./ranking
 import ./review { Review }
 
@@ -115,7 +116,7 @@ test "after any decisions, a suggestion has the scanned capitals unless it was c
 ) {
   text = places.map(place => place.scanned(roots)).join(" ")
   word_list = listed.map(style => style.of(roots[0].word())) else ""
-  var app = App.new("text", "copy", Review.new(Scan.new(copy text.bytes), [copy word_list.bytes]))
+  var app = App.new("text", "copy", review_of(text, word_list: word_list))
   for step in steps { take_step(edit app, step, places, roots) }
 
   for word, place in places {
@@ -131,7 +132,7 @@ test "after any decisions, a suggestion has the scanned capitals unless it was c
 // meant, in the capitals of the word that it replaces.
 fn suggested_last(roots: Roots, places: Places, steps: Steps, last: Str) -> List<Text> {
   text = "{places.map(place => place.scanned(roots)).join(" ")} {last}"
-  var review = Review.new(Scan.new(copy text.bytes), [])
+  var review = review_of(text)
   for step in steps {
     match step {
       :accept(pick, _) | :retype(pick, _) => {
@@ -180,7 +181,7 @@ test "after any decisions, the capitals that other places had change nothing tha
 }
 
 test "an I that was typed for a first digit is offered beside the small one that the text has" {
-  var review = Review.new(Scan.new(copy "iaa iaa 1aa IAA 1aa".bytes), [])
+  var review = review_of("iaa iaa 1aa IAA 1aa")
   review.decide(:fix([2], "Iaa"))
-  expect review.suggestions_at(4).map(each => each.text) == ["Iaa", "iaa"]
+  expect last_suggestions(review) == ["Iaa", "iaa"]
 }

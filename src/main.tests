@@ -8,6 +8,7 @@ import ./helpers/machine {
   expect_clean_refusal, expect_copy, expect_refusal, hard_link_to, link_to, on_machine, open_text,
   press, quit, screen, start, town, town_with_one_fix, with_notebook,
 }
+import ./helpers/reviews { review_of }
 import ./helpers/screens { correct_to, learned }
 
 test "it opens the file that's named, or else the sample" with scenarios {
@@ -358,7 +359,7 @@ test "progress that can't be saved is reported, and saved once there's room" wit
 }
 
 test "in the sample, every mistake is flagged, and its first suggestion is right" {
-  var app = App.new("sample", "copy", Review.new(Scan.new(copy sample), [])), fixed = List<Text>()
+  var app = App.new("sample", "copy", review_of(sample)), fixed = List<Text>()
   while app.review.doubt_at(app.cursor) is not none {
     if "Thackray Pruitt Wetherby cipher".words().has(app.review.text_of(app.cursor)) {
       app.keep()

@@ -1,22 +1,12 @@
+import ./helpers/reviews { flagged, last_suggestions, notes_of, review_of }
 import ./lessons { Correction, Repair }
 import ./helpers/scraps { Scraps, gap_bytes, scanned_text }
 
-fn review_of(text: Str) -> Review { Review.new(Scan.new(copy text.bytes), []) }
-
-fn Review.flagged(self) -> List<Text> {
-  var flagged = List<Text>()
-  for word in 0..@scan.words.size {
-    if @doubt_at(word) is not none { flagged.push(@scan.text_of(word)) }
-  }
-
-  flagged
-}
-
 test "a surname that's kept stops being flagged, however it's written" {
   var review = review_of("McKay met Pruitt. McKay's son left.")
-  expect review.flagged() == ["McKay", "Pruitt", "McKay's"]
+  expect flagged(review) == ["McKay", "Pruitt", "McKay's"]
   review.decide(:keep(0))
-  expect review.flagged() == ["Pruitt"] and review.flagged_count() == 1
+  expect flagged(review) == ["Pruitt"] and review.flagged_count() == 1
 }
 
 test "a kept word is no longer flagged in other capitals, as a possessive or across lines" {
@@ -27,17 +17,17 @@ test "a kept word is no longer flagged in other capitals, as a possessive or acr
   )
   endings = ["", "'s", "’S"]
   var review = review_of("{each(forms)}{each(endings)} Wetherby {each(forms)}{each(endings)}")
-  expect review.flagged().size == 3
+  expect flagged(review).size == 3
   review.decide(:keep(0))
-  expect review.flagged() == ["Wetherby"] and review.flagged_count() == 1
+  expect flagged(review) == ["Wetherby"] and review.flagged_count() == 1
 }
 
 test "undo takes back one decision at a time, the last first" {
   var review = review_of("Pruitt met Wetherby")
   review.decide(:keep(0))
   review.decide(:keep(2))
-  expect review.undo() == :keep(2) and review.flagged() == ["Wetherby"]
-  expect review.undo() == :keep(0) and review.flagged() == ["Pruitt", "Wetherby"]
+  expect review.undo() == :keep(2) and flagged(review) == ["Wetherby"]
+  expect review.undo() == :keep(0) and flagged(review) == ["Pruitt", "Wetherby"]
   expect review.undo() is none
 }
 
@@ -46,7 +36,7 @@ test "a fix changes one word, and a later fix of that word overrules it" {
   review.decide(:fix([1], "hill"))
   review.decide(:fix([1], "mill"))
   expect review.text_of(1) == "mill" and review.text_of(4) == "rnill"
-  expect review.flagged() == ["rnill"] and review.flagged_count() == 1
+  expect flagged(review) == ["rnill"] and review.flagged_count() == 1
   expect review.lessons.choices.repairs["rnill"]
     == Map.of_pairs([(Repair { seen: "rnill", meant: "mill" }, 1)])
 
@@ -56,21 +46,21 @@ test "a fix changes one word, and a later fix of that word overrules it" {
 
 test "a frequent word is flagged once the reader has fixed it somewhere" {
   var review = review_of("Pruxtt Pruxtt Pruxtt and Pruitt")
-  expect review.flagged() == ["Pruitt"]
+  expect flagged(review) == ["Pruitt"]
   review.decide(:fix([0], "Pruitt"))
-  expect review.flagged() == ["Pruxtt", "Pruxtt"]
+  expect flagged(review) == ["Pruxtt", "Pruxtt"]
 }
 
 test "fixing a common word doesn't put it in doubt elsewhere" {
   var review = review_of("be said it would be so")
   review.decide(:fix([0], "he"))
-  expect review.flagged().is_empty()
+  expect flagged(review).is_empty()
 }
 
 test "dropping a possessive doesn't put the word itself in doubt" {
   var review = review_of("Pruitt's Pruitt Pruitt Pruitt's")
   review.decide(:fix([0], "Pruitts"))
-  expect review.flagged().is_empty()
+  expect flagged(review).is_empty()
 }
 
 test "the corrected text differs only in the words that were fixed" {
@@ -80,8 +70,7 @@ test "the corrected text differs only in the words that were fixed" {
     [' ', 0x93],
     [0, '\r'],
   ]
-  var review =
-    Review.new(Scan.new(concat([gaps[0], "tbe", gaps[1], "tbe", gaps[2], "rnill", gaps[3]])), [])
+  var review = review_of(concat([gaps[0], "tbe", gaps[1], "tbe", gaps[2], "rnill", gaps[3]]))
   review.decide(:fix([2], "mill"))
   review.decide(:keep(1))
   review.decide(:fix([0], "the"))
@@ -91,11 +80,11 @@ test "the corrected text differs only in the words that were fixed" {
 test "a confusion that's been fixed twice puts frequent words in doubt, until it's undone" {
   var review = review_of("loolc talce boolc boolc boolc")
   review.decide(:fix([0], "look"))
-  expect review.flagged() == ["talce"]
+  expect flagged(review) == ["talce"]
   review.decide(:fix([1], "take"))
-  expect review.flagged() == ["boolc", "boolc", "boolc"]
+  expect flagged(review) == ["boolc", "boolc", "boolc"]
   _ = review.undo()
-  expect review.flagged() == ["talce"]
+  expect flagged(review) == ["talce"]
 }
 
 test "a hyphenated word is fixed on both of its lines, and teaches like any other" {
@@ -108,10 +97,10 @@ test "a hyphenated word is fixed on both of its lines, and teaches like any othe
 test "keeping a surname doesn't hide a misreading that has the same letters" {
   var review = review_of("Mr. Horne went horne to HORNE")
   review.decide(:keep(1))
-  expect review.flagged() == ["horne"]
+  expect flagged(review) == ["horne"]
   expect review.suggestions_at(3).any(suggestion => suggestion.text == "home")
   review.restore([:keep(3)])
-  expect review.flagged().is_empty()
+  expect flagged(review).is_empty()
 }
 
 // A number picks a word. `retype` puts a word back as it was scanned.
@@ -125,7 +114,7 @@ fn is_fixed_after(steps: [Step], word: Size, word_count: Size) -> Bool {
 }
 
 test "the copy and the confusions follow the decisions that stand" (scraps: Scraps, steps: Steps) {
-  var review = Review.new(Scan.new(scanned_text(scraps)), []), standing = List<Step>()
+  var review = review_of(scanned_text(scraps)), standing = List<Step>()
   for step in steps {
     match step {
       :fix(pick) => review.decide(:fix([pick % scraps.size], scraps[pick % scraps.size].0.meant))
@@ -154,11 +143,11 @@ test "the copy and the confusions follow the decisions that stand" (scraps: Scra
   expect Map.of_pairs(
     review.lessons.confusions.map((each, times) => ("{each.seen}>{each.meant}", Int(times)))
   ) == lessons
-  expect review.flagged_count() == review.flagged().size
+  expect review.flagged_count() == flagged(review).size
 }
 
 test "undo puts back every flag and every suggestion" (scraps: Scraps, pick: u8, text: Correction) {
-  var review = Review.new(Scan.new(scanned_text(scraps)), [])
+  var review = review_of(scanned_text(scraps))
   review.decide(:fix([0], scraps[0].0.meant))
   before = List.filled_by(scraps.size, word => (review.doubt_at(word), review.suggestions_at(word)))
   review.decide(:fix([pick % scraps.size], text))
@@ -173,16 +162,15 @@ test "a fix of nothing but the capitals flags no other spelling, and teaches no 
   var review = review_of("pruitt pruitt Pruitt the the")
   review.decide(:fix([0], "Pruitt"))
   review.decide(:fix([3], "The"))
-  expect review.flagged() == ["pruitt"] and review.lessons.confusions.is_empty()
+  expect flagged(review) == ["pruitt"] and review.lessons.confusions.is_empty()
 }
 
 test "a name's inner capitals aren't doubted because a heading or a list has it in another way" {
   var review = review_of("MCKAV McKay McKay McKay")
   review.decide(:fix([0], "MCKAY"))
-  expect review.flagged().is_empty()
+  expect flagged(review).is_empty()
 
-  word_list = copy "Macdonald\nMacDonald\n".bytes
-  expect Review.new(Scan.new(copy "MacDonald".bytes), [word_list]).flagged().is_empty()
+  expect flagged(review_of("MacDonald", word_list: "Macdonald\nMacDonald\n")).is_empty()
 }
 
 // A name, and the ways that a heading and other lists may have it.
@@ -193,44 +181,39 @@ table Name  | own: Str   | headings: Str       | others: Str {
 
 type Source = listed | typed
 
-// Returns a review of this text, once each spelling is known from its source.
-fn review_knowing(known: [(Text, Source)], text: Str) -> Review {
-  word_list = known.filter(each => each.1 is :listed).map(each => each.0).join("\n")
-  typed = known.filter(each => each.1 is :typed).map(each => each.0)
-  scan = Scan.new(concat(["zzzzzzzz ".repeat(typed.size), text]))
-  var review = Review.new(scan, [copy word_list.bytes])
-  for word, fix in typed {
-    review.decide(:fix([word], Correction.of(fix) else panic("it's a word")))
-  }
-
-  review
+// Returns the word list and the decisions that make each spelling known from its source.
+fn teaching(known: [(Text, Source)]) -> (Text, Text) {
+  (
+    known.filter(each => each.1 is :listed).map(each => each.0).join("\n"),
+    known.filter(each => each.1 is :typed).map(each => "zzzzzzzz>{each.0} ").join(""),
+  )
 }
 
 test "a spelling that was listed or typed isn't flagged, whatever other capitals were" {
   name = each(Name.all)
   rival = each("{name.headings} {name.others}".words().map(word => "{word}"))
   known: List<(Text, Source)> = [(name.own, each(Source.all)), (rival, each(Source.all))]
-  expect review_knowing(each(known, known.reversed()), "{name.own} {name.own}'s")
-    .flagged()
-    .is_empty()
+  (word_list, decided) = teaching(each(known, known.reversed()))
+  expect flagged(review_of("{name.own} {name.own}'s", decided, word_list)).is_empty()
 }
 
 test "a heading's capitals don't put the text's own spelling in doubt, or excuse another" {
   name = each(Name.all)
   heading = each(name.headings.words().map(word => "{word}"))
   stray = name.own.replace("c", "C")
-  review = review_knowing([(heading, each(Source.all))], "{"{name.own} ".repeat(3)}{stray}")
-  expect review.flagged() == [stray]
+  (word_list, decided) = teaching([(heading, each(Source.all))])
+  review = review_of("{"{name.own} ".repeat(3)}{stray}", decided, word_list)
+  expect flagged(review) == [stray]
 }
 
 test "a kept name isn't flagged as half of a compound at the end of a line" {
   var review = review_of("McKay had a McKay-\nowned mill")
   review.decide(:keep(0))
-  expect review.flagged().is_empty()
+  expect flagged(review).is_empty()
 }
 
 test "a frequent misreading is still flagged as half of a compound" {
-  expect review_of("rnill rnill rnill-\nowner rnill").flagged().has("rnillowner")
+  expect flagged(review_of("rnill rnill rnill-\nowner rnill")).has("rnillowner")
 }
 
 test "a compound that's no word is flagged just if one of its halves is" {
@@ -250,34 +233,25 @@ test "a kept name isn't flagged in a heading that has two capitals for one of it
     each("Weiß WEISS", "Weiß WEISS-\nOWNED", "Weiß WEIS\u{ad}S", "WEISS Weiß", "Scoﬁeld SCOFIELD")
   var review = review_of(names)
   review.decide(:keep(0))
-  expect review.flagged().is_empty()
+  expect flagged(review).is_empty()
 }
 
 test "a name is flagged elsewhere once it's fixed, though its possessive was typed straight" {
   var review = review_of("Pruxtt’s Pruxtt’s Pruxtt")
   review.decide(:fix([0], "Pruitt's"))
-  expect review.flagged() == ["Pruxtt’s", "Pruxtt"]
+  expect flagged(review) == ["Pruxtt’s", "Pruxtt"]
 }
 
 test "a fix flags a frequent word elsewhere just if it changed more than the possessive" {
   ending = each("'s", "’s", "'S")
   (name, typed_ending) = (each("Pruxtt", "Pruitt", "Pruxt"), each("'s", "’s", "’S", "s", "s'", ""))
   var review = review_of("Pruxtt{ending} Pruxtt{ending} PRUXTT")
-  review.decide(:fix([0], Correction.of(name + typed_ending) else panic("it's a word")))
+  review.decide(:fix([0], name + typed_ending))
 
   // A fix of just the possessive's capital flags the one other place with that very spelling.
   is_recased =
     typed_ending is "'s" | "’s" | "’S" and typed_ending.last_bytes(1) != ending.last_bytes(1)
   expect review.flagged_count() == if name != "Pruxtt" { 2 } else if is_recased { 1 } else { 0 }
-}
-
-// Returns a review of this text, after three words in front of it of which `times` have been fixed
-// from `seen` to `meant`.
-fn review_taught(seen: Str, meant: Str, times: Size, text: Str, word_list: Str = "") -> Review {
-  var review = Review.new(Scan.new(concat(["xq{seen}q ".repeat(3), text])), [copy word_list.bytes])
-  fix = Correction.of("xq{meant}q") else panic("it's a word")
-  for word in 0..times { review.decide(:fix([word], fix)) }
-  review
 }
 
 // A confusion of each shape that no look-alike covers, and a name before and after it's put right.
@@ -292,20 +266,23 @@ table Taught  | seen: Str | meant: Str | misread: Str | right: Str {
   overlapping | "ll"      | "u"        | "Alllby"     | "Aluby"
 }
 
+// Returns the decisions that fix this confusion in so many other words.
+fn Taught.fixes(self, times: Size) -> Text { "xq{@seen}q>xq{@meant}q ".repeat(times) }
+
 test "a frequent name is a likely error just if three fixes make it another word of the text" {
   (taught, times, count) = (each(Taught.all), each(2, 3), each(0, 1, 5))
   other = each("{taught.right} ", "{unicode.upper(taught.right)}'S ")
   text = "{taught.misread} ".repeat(3) + other.repeat(count)
-  review = review_taught(taught.seen, taught.meant, times, text)
+  review = review_of("xq{taught.seen}q ".repeat(3 - times) + text, taught.fixes(times))
   expect review.doubt_at(3)?.is_likely_error == if times == 3 and count > 0 { true } else { none }
 }
 
 test "three fixes put no listed or kept name in doubt" {
   taught = each(Taught.all)
   text = "{taught.misread} {taught.right}"
-  expect review_taught(taught.seen, taught.meant, 3, text, taught.misread).doubt_at(3) is none
+  expect review_of(text, taught.fixes(3), taught.misread).doubt_at(3) is none
 
-  var review = review_taught(taught.seen, taught.meant, 3, text)
+  var review = review_of(text, taught.fixes(3))
   expect review.doubt_at(3)?.is_likely_error == true
   review.decide(:keep(3))
   expect review.doubt_at(3) is none
@@ -314,7 +291,7 @@ test "three fixes put no listed or kept name in doubt" {
 test "a name is offered whether or not three fixes put it in doubt" {
   taught = each(Taught.all)
   text = "{taught.misread}x {"{taught.misread} ".repeat(each(1, 3))}{each("", taught.right)}"
-  review = review_taught(taught.seen, taught.meant, 3, text)
+  review = review_of(text, taught.fixes(3))
   expect review.suggestions_at(3).any(suggestion => suggestion.text == taught.misread)
 }
 
@@ -323,51 +300,49 @@ const partings = ["-\n", "- \r\n  ", "¬\r", "\u{2010}\n", "\u{ad}\n", "\u{ad}",
 test "a kept or listed word isn't flagged, wherever and however it's parted" {
   (word, at) = (each("McKay's", "DeLaMar", "PRUITT", "pruitt", "B12x4"), each(1..4))
   rest = word[at..at + 1] + each("", "-\n", "\u{ad}") + word[at + 1..]
-  parted = word[..at] + each(partings) + rest
-  expect review_knowing([(word, :listed)], parted).flagged().is_empty()
+  text = word[..at] + each(partings) + rest
+  expect flagged(review_of(text, word_list: word)).is_empty()
 
-  var review = review_of("{word} Wetherby {parted}")
-  before = review.flagged()
+  var review = review_of("{word} Wetherby {text}")
+  before = flagged(review)
   review.decide(:keep(0))
-  expect review.flagged() == ["Wetherby"] and review.flagged_count() == 1
+  expect flagged(review) == ["Wetherby"] and review.flagged_count() == 1
   _ = review.undo()
-  expect review.flagged() == before and review.flagged_count() == before.size
+  expect flagged(review) == before and review.flagged_count() == before.size
 }
 
 // In these texts, "/" is a line break and "·" a soft hyphen.
-fn parted_review(text: Str, word_list: Str = "") -> Review {
-  review_knowing([(word_list, :listed)], text.replace("/", "\n").replace("·", "\u{ad}"))
-}
+fn parted(text: Str) -> Text { text.replace("/", "\n").replace("·", "\u{ad}") }
 
 test "nothing else between two pieces makes them one word" {
   gap = each(" ", "-", "/", "- ", "--/", "-//", "· ", " ·", "-·", "-/-", ",-/")
-  expect parted_review("Mc{gap}Kay", "McKay").flagged() == ["Mc", "Kay"]
+  expect flagged(review_of(parted("Mc{gap}Kay"), word_list: "McKay")) == ["Mc", "Kay"]
 }
 
 test "pieces stay flagged if their word is merely frequent, or would be flagged itself" {
-  expect parted_review("McKay McKay McKay Mc-/Kay").flagged() == ["Mc", "Kay"]
-  expect parted_review("riv{each("·", "-/")}Er").flagged() == ["riv", "Er"]
-  expect parted_review("hor·ne", "Horne").flagged() == ["hor", "ne"]
-  expect parted_review("set·tle·mcnt").flagged() == ["tle", "mcnt"]
+  expect flagged(review_of(parted("McKay McKay McKay Mc-/Kay"))) == ["Mc", "Kay"]
+  expect flagged(review_of(parted("riv{each("·", "-/")}Er"))) == ["riv", "Er"]
+  expect flagged(review_of(parted("hor·ne"), word_list: "Horne")) == ["hor", "ne"]
+  expect flagged(review_of(parted("set·tle·mcnt"))) == ["tle", "mcnt"]
 }
 
 test "a parted word isn't flagged as half of a compound, and doesn't excuse the other half" {
   for text in ["Mc·Kay-/owned", "Mc-/Kay-/owned", "old-/Mc·Kay", "wa·ter-/pow·er"] {
-    expect parted_review(text, "McKay").flagged().is_empty()
+    expect flagged(review_of(parted(text), word_list: "McKay")).is_empty()
   }
 
-  expect parted_review("Mc·Kay-/ovvned", "McKay").flagged() == ["Kayovvned"]
-  expect parted_review("Pruitt-/Mc-/Kay", "McKay").flagged() == ["Pruitt"]
+  expect flagged(review_of(parted("Mc·Kay-/ovvned"), word_list: "McKay")) == ["Kayovvned"]
+  expect flagged(review_of(parted("Pruitt-/Mc-/Kay"), word_list: "McKay")) == ["Pruitt"]
 }
 
 test "pieces are judged as they were scanned, and a fix isn't repeated in a known word" {
-  var review = parted_review("er riv·er riv·er riv·cr er")
+  var review = review_of(parted("er riv·er riv·er riv·cr er"))
   review.decide(:fix([0], "or"))
   expect review.flagged_like(0) == [7]
 
   review.decide(:fix([1], "xx"))
   review.decide(:fix([6], "er"))
-  expect review.flagged() == ["riv"] and review.flagged_count() == 1
+  expect flagged(review) == ["riv"] and review.flagged_count() == 1
 }
 
 // What else may speak for a spelling that was replaced.
@@ -380,9 +355,9 @@ test "a fix of capitals flags just the spelling that it replaced, unless somethi
 
   (ending, places) = (each("", "'s"), forms.flat_map(form => ["{form}", "{form}’s"]))
   text = "{seen}{ending} {other} zzzzzzzz {places.join(" ")}"
-  var review = parted_review(text, if cover is :listed { other } else { "" })
+  var review = review_of(text, word_list: if cover is :listed { other } else { "" })
   if cover is :kept { review.decide(:keep(1)) }
-  review.decide(:fix([0], Correction.of(meant + ending) else panic("it's a word")))
+  review.decide(:fix([0], meant + ending))
   if cover is :typed { review.decide(:fix([2], other)) }
 
   is_covered = cover is :listed | :kept or (cover is :typed and other == seen)
@@ -393,7 +368,7 @@ test "a fix of capitals flags just the spelling that it replaced, unless somethi
 }
 
 test "a fix flags other places for its capitals, and not for its apostrophes or its possessive" {
-  for (text, fix, flagged) in [
+  for (text, fix, expected) in [
     ("PRUITT's PRUITT's PRUITT PRUITT'S", "PRUITT'S", "PRUITT's"),
     ("o’hara o’hara O’Hara", "O'Hara", "o’hara"),
     ("pruitt's pruitt Pruitt", "Pruitt", "pruitt"),
@@ -401,33 +376,14 @@ test "a fix flags other places for its capitals, and not for its apostrophes or 
     ("Pruitt’s Pruitt’s Pruitt", "Pruitt", ""),
   ] {
     var review = review_of(text)
-    review.decide(:fix([0], Correction.of(fix) else panic("it's a word")))
-    expect review.flagged().join(" ") == flagged
+    review.decide(:fix([0], fix))
+    expect flagged(review).join(" ") == expected
   }
 }
-
-// Returns a review of `text`, after a word in front of it for each of these decisions. In those,
-// "Pruitt" is a keep and "rnill>mill" is a fix.
-fn review_deciding(decided: Str, text: Str, others: [Notes] = [], suspects: Str = "") -> Review {
-  steps = decided.words().list().map(step => step.cut('>'))
-  scanned = steps.map(step => "{step.0} ").join("")
-  var review =
-    Review.new(Scan.new(concat([scanned, text])), [], others, Suspects([copy suspects.bytes]))
-  for word, (_, typed) in steps {
-    review.decide(match typed {
-      some(fix) => :fix([word], Correction.of(fix) else panic("it's a word"))
-      none => :keep(word)
-    })
-  }
-
-  review
-}
-
-fn notes_of(decided: Str) -> Notes { review_deciding(decided, "").notes() }
 
 test "a text's notes have the decisions that stand there, and none that was brought" {
   var review =
-    review_deciding("Pruitt rnill>hill tbe>the", "rnill Mc", [notes_of("Varney rnan>man")])
+    review_of("rnill Mc", "Pruitt rnill>hill tbe>the", others: [notes_of("Varney rnan>man")])
   review.decide(:fix([1, 3], "mill"))
   review.decide(:fix([2], "tbe"))
   review.decide(:keep(4))
@@ -439,15 +395,15 @@ test "a text's notes have the decisions that stand there, and none that was brou
 test "a word that's kept in one text is kept here, even if another fixed it" {
   others = [notes_of("Harrnon McKay Horne"), notes_of("Harrnon>Harmon")]
   text = "HARRNON'S Har-\nrnon met Mc-\nKay at horne with Pruitt"
-  expect review_deciding("", text, each(others, [others[1], others[0]])).flagged()
+  expect flagged(review_of(text, others: each(others, [others[1], others[0]])))
     == ["horne", "Pruitt"]
 }
 
 test "another text's undecided words play no part, however frequent" {
-  other = review_deciding("Varney", "Pruitt Pruitt Pruitt").notes()
-  review = review_deciding("", "Pruitl", [other])
+  other = review_of("Pruitt Pruitt Pruitt", "Varney").notes()
+  review = review_of("Pruitl", others: [other])
   expect review.suggestions_at(0) == review_of("Pruitl").suggestions_at(0)
-  expect review_deciding("", "Pruitt", [other]).flagged() == ["Pruitt"]
+  expect flagged(review_of("Pruitt", others: [other])) == ["Pruitt"]
 }
 
 // Between them, these decisions teach every kind of lesson, and `taught_words` shows each kind.
@@ -475,7 +431,7 @@ test "decisions in other texts teach what they would here, and change no word" (
   here: Picks,
 ) {
   (one, two, own) = (teachings_of(first), teachings_of(second), teachings_of(here))
-  apart = review_deciding(own, taught_words, [notes_of(one), notes_of(two)])
+  apart = review_of(taught_words, own, others: [notes_of(one), notes_of(two)])
 
   // Where a word is vouched for in several capitals, the first counts.
   (own_keeps, own_fixes) = (
@@ -483,20 +439,21 @@ test "decisions in other texts teach what they would here, and change no word" (
     own.words().filter(step => step.contains(">")).join(" "),
   )
 
-  together = review_deciding("{own_keeps} {one} {two} {own_fixes}", taught_words)
+  together = review_of(taught_words, "{own_keeps} {one} {two} {own_fixes}")
   expect apart.lessons.confusions == together.lessons.confusions
-  expect apart.corrected() == review_deciding(own, taught_words).corrected()
+  expect apart.corrected() == review_of(taught_words, own).corrected()
 
   // Both are judged by this text's own word counts.
+  lexicon = Lexicon.new(apart.scan.value, [])
   for word in here.size..apart.scan.words.size {
-    (spelling, lexicon) = (apart.scan.spelling_of(word), apart.lexicon)
-    expect doubt_about(spelling, lexicon.value, apart.lessons)
-      == doubt_about(spelling, lexicon.value, together.lessons)
+    spelling = apart.scan.spelling_of(word)
+    expect doubt_about(spelling, lexicon, apart.lessons)
+      == doubt_about(spelling, lexicon, together.lessons)
 
     // Only the order of the reader's choices may differ, and the test below has that.
     [offered, expected] = [apart.lessons, together.lessons].map(
       lessons => Map.of(
-        suggestions_for(spelling, lexicon.value, lessons),
+        suggestions_for(spelling, lexicon, lessons),
         each => (each.text, (each.times_chosen + each.times_brought, each.score)),
       )
     ) else panic("there are two")
@@ -506,8 +463,7 @@ test "decisions in other texts teach what they would here, and change no word" (
 
 // Returns what `word` is offered, after these decisions here and in each other text.
 fn offered(here: Str, others: [Str], word: Str) -> List<Text> {
-  review = review_deciding(here, word, others.map(notes_of))
-  review.suggestions_at(review.scan.words.size - 1).map(each => each.text)
+  last_suggestions(review_of(word, here, others: others.map(notes_of)))
 }
 
 test "choices here come first, then those in other texts by places and the alphabet, then a decade" {
@@ -529,21 +485,19 @@ test "capitals that were typed for this very spelling count, whichever text they
 }
 
 // Returns the words that are flagged as suspects.
-fn Review.suspected(self) -> List<Text> {
-  var suspected = List<Text>()
-  for word in 0..@scan.words.size {
-    if @doubt_at(word) == :suspect { suspected.push(@scan.text_of(word)) }
+fn suspected(review: Review) -> List<Text> {
+  var found = List<Text>()
+  for word in 0..review.scan.words.size {
+    if review.doubt_at(word) == :suspect { found.push(review.scan.text_of(word)) }
   }
 
-  suspected
+  found
 }
 
 test "a suspect is flagged and counted once, however right or wrong it looks" {
   (word, count) = (each("be", "1", "J", "XIV", "Pruitt", "tbe", "tHe", "1and"), each(1, 5))
-  word_list = copy each("", word).bytes
-  scan = Scan.new(concat(["old {word} ".repeat(count)]))
-  review = Review.new(scan, [word_list], suspects: Suspects([copy word.bytes]))
-  expect review.suspected().join(" ") == "{word} ".repeat(count).trim()
+  review = review_of("old {word} ".repeat(count), word_list: each("", word), suspects: word)
+  expect suspected(review).join(" ") == "{word} ".repeat(count).trim()
   expect review.flagged_count() == count
 }
 
@@ -553,30 +507,29 @@ test "a suspect matches in any capitals, with or without a possessive, and acros
     (each("O'Héa", "o’he\u{301}a"), "O’HÉA"),
     (each("Weiß", "WEISS"), each("Weiß", "WEISS")),
   )
-  expect review_deciding("", scanned, suspects: listed).doubt_at(0) == :suspect
+  expect review_of(scanned, suspects: listed).doubt_at(0) == :suspect
 }
 
 test "a list of suspects gives just its words, as a word list does" {
-  review = review_deciding("", "be fore before", suspects: "\u{feff}be-\r\nfore,")
-  expect review.suspected() == ["be", "fore"] and review.flagged_count() == 2
+  review = review_of("be fore before", suspects: "\u{feff}be-\r\nfore,")
+  expect suspected(review) == ["be", "fore"] and review.flagged_count() == 2
 }
 
 test "a suspect isn't flagged as half of a word, or as a piece of a known one" {
   text =
     each("be-\nfore", "may-\nbe", "be-\nknown", "be\u{ad}fore", "Mc-\nKay", "Mc\u{ad}Kay-\nowned")
-  review = review_deciding("McKay", text, suspects: "be fore Mc Kay owned")
-  expect review.flagged().is_empty() and review.flagged_count() == 0
+  review = review_of(text, "McKay", suspects: "be fore Mc Kay owned")
+  expect flagged(review).is_empty() and review.flagged_count() == 0
 }
 
 test "pieces are matched one at a time if they spell no known word, and never together" {
-  expect review_deciding("", "Anglo-\nSaxon 1-\n2", suspects: "Saxon 1").suspected()
-    == ["Saxon", "1"]
-  expect review_deciding("", "be\u{ad}fore", suspects: "before").flagged().is_empty()
+  expect suspected(review_of("Anglo-\nSaxon 1-\n2", suspects: "Saxon 1")) == ["Saxon", "1"]
+  expect flagged(review_of("be\u{ad}fore", suspects: "before")).is_empty()
 }
 
 test "a suspect that a fix put in is flagged where it was scanned, and no fixed place is" {
-  var review = review_deciding("bc>be be>Be be> be>arid", "be arid", suspects: "be arid")
-  expect review.suspected() == ["be", "arid"] and review.flagged_count() == 2
+  var review = review_of("be arid", "bc>be be>Be be> be>arid", suspects: "be arid")
+  expect suspected(review) == ["be", "arid"] and review.flagged_count() == 2
 
   // Typing it back unfixes it.
   review.decide(:fix([1], "be"))
@@ -585,20 +538,20 @@ test "a suspect that a fix put in is flagged where it was scanned, and no fixed 
 
 test "a keep clears a suspect everywhere until it's undone, whichever text it was made in" {
   (kept, text) = (each("be", "Be", "BE's"), "be Be BE be's")
-  var review = review_deciding(kept, text, suspects: "be")
-  expect review.flagged().is_empty() and review.flagged_count() == 0
+  var review = review_of(text, kept, suspects: "be")
+  expect flagged(review).is_empty() and review.flagged_count() == 0
   _ = review.undo()
-  expect review.suspected().size == 5
-  expect review_deciding("", text, [notes_of(kept)], suspects: "be").flagged().is_empty()
+  expect suspected(review).size == 5
+  expect flagged(review_of(text, suspects: "be", others: [notes_of(kept)])).is_empty()
 }
 
 test "a suspect that a kept name doesn't excuse is still said to be on the list" {
-  review = review_deciding("Horne", "horne HORNE", suspects: "horne")
-  expect review.suspected() == ["horne"] and review.flagged_count() == 1
+  review = review_of("horne HORNE", "Horne", suspects: "horne")
+  expect suspected(review) == ["horne"] and review.flagged_count() == 1
 }
 
 test "a suspect is offered just where it was before" {
-  review = review_deciding("", "bc Pruitl", suspects: "be Pruitt")
+  review = review_of("bc Pruitl", suspects: "be Pruitt")
   expect review.suggestions_at(0)[0].text == "be"
   expect review.suggestions_at(1).all(each => each.text != "Pruitt")
 }
@@ -611,10 +564,10 @@ const entwined_words = """
   """
 
 test "suspects change no other word's flag, and no word's suggestions" (picks: Picks, here: Picks) {
-  plain = review_deciding(teachings_of(here), entwined_words)
+  plain = review_of(entwined_words, teachings_of(here))
   listed = picks.map(pick => plain.scan.spellings[pick % plain.scan.spellings.size])
   suspects = listed.map(each => each.text).join(" ")
-  wary = review_deciding(teachings_of(here), entwined_words, suspects: suspects)
+  wary = review_of(entwined_words, teachings_of(here), suspects: suspects)
   for word in 0..plain.scan.words.size {
     expect wary.suggestions_at(word) == plain.suggestions_at(word)
     if listed.all(each => each.key != plain.scan.spelling_of(word).key) {
@@ -622,7 +575,7 @@ test "suspects change no other word's flag, and no word's suggestions" (picks: P
     }
   }
 
-  expect wary.flagged_count() == wary.flagged().size
+  expect wary.flagged_count() == flagged(wary).size
 }
 
 // With so few letters, the two sides of a hyphen often look alike.
@@ -643,12 +596,6 @@ fn halves_of(first: Half, second: Half) -> (Text, Text) {
   ("ton{first.map(each => each.name).join("")}", "{second.map(each => each.name).join("")}ery")
 }
 
-fn fixed_review(text: Str, fix: Str) -> Review {
-  var review = review_of(text)
-  review.decide(:fix([0], Correction.of(fix) else panic("it's a word")))
-  review
-}
-
 test "however a compound is misread beside a line's hyphen, the typed one is that hyphen" (
   one: Half,
   other: Half,
@@ -661,13 +608,14 @@ test "however a compound is misread beside a line's hyphen, the typed one is tha
   (parting, hyphen) = each(("-\n", "-"), ("¬ \r\n  ", "-"), ("\u{2010}\n", "\u{2010}"))
   is_heading = each(true, false)
   scanned = if is_heading { unicode.upper(head + parting + tail) } else { head + parting + tail }
-  review = fixed_review(scanned, first + hyphen + second)
+  var review = review_of(scanned)
+  review.decide(:fix([0], first + hyphen + second))
   expect review.corrected() == (first + parting + second).bytes
 
   confusions = review.lessons.confusions
   expect not confusions.any((each, _) => each.meant.contains(hyphen))
   expect confusions.is_empty() == (head + tail == first + second)
-  expect review_deciding("", "word", [review.notes()]).lessons.confusions == confusions
+  expect review_of("word", others: [review.notes()]).lessons.confusions == confusions
 }
 
 test "a hyphen that's typed across a letter from the line's is added, and learned" (
@@ -680,7 +628,8 @@ test "a hyphen that's typed across a letter from the line's is added, and learne
   at = 1 + pick % (word.size - 1)
   if at == first.size { return }
 
-  review = fixed_review("{word[..at]}-\n{word[at..]}", "{first}-{second}")
+  var review = review_of("{word[..at]}-\n{word[at..]}")
+  review.decide(:fix([0], "{first}-{second}"))
   (typed, cut) = ("{first}-{second}", if at < first.size { at } else { at + 1 })
   expect review.corrected() == "{typed[..cut]}-\n{typed[cut..]}".bytes
   expect review.lessons.confusions.map((each, times) => "{each.seen}>{each.meant} {times}")
@@ -696,7 +645,8 @@ test "whatever is typed, only the hyphens that it adds to the copy are learned" 
 ) {
   (head, tail) = halves_of(one, other)
   typed = typing.map(pick => ["a", "l", "M", "-", "ton", "ery"][pick % 6]).join("")
-  review = fixed_review("{head}-\n{tail}", typed)
+  var review = review_of("{head}-\n{tail}")
+  review.decide(:fix([0], typed))
   saved = review.corrected().utf8_lossy()
   learned = review.lessons.confusions.map((each, times) => each.meant.count("-") * times).sum()
   expect learned <= saved.count("-") - 1

@@ -1,21 +1,8 @@
 import random
-import ./lessons { Correction, Decision, learn }
+import ./helpers/reviews { suggested, suggested_after }
+import ./lessons { Correction, Decision }
+import ./review { Review }
 import ./scan { Scan }
-
-// Returns the suggestions for the last word of a text, after fixing its first words to these.
-fn suggested(text: Str, fixes: Str = "", word_list: Str = "") -> List<Text> {
-  scan = Scan.new(copy text.bytes)
-  var decisions = List<Decision>()
-  for fix in fixes.words() { decisions.push(:fix([decisions.size], fix)) }
-  suggested_after(scan, decisions, word_list)
-}
-
-fn suggested_after(scan: Scan, decisions: [Decision], word_list: Str = "") -> List<Text> {
-  lexicon = Lexicon.new(scan, [copy word_list.bytes])
-  lessons = learn(scan, decisions, Lessons {})
-  found = suggestions_for(scan.spelling_of(scan.words.size - 1), lexicon, lessons)
-  found.map(suggestion => suggestion.text)
-}
 
 test "suggestions come from the common words, the text and the reader's list" {
   expect suggested("rnill")[0] == "mill"
@@ -111,7 +98,7 @@ fn Source.suggested(self, word: Str, misread: Str, scanned: Str) -> List<Text> {
   match self {
     :same_fix => suggested("{misread} {scanned}", fixes: word)
     :other_fix => suggested("zzzzzzzzzzzz {scanned}", fixes: word)
-    :kept => suggested_after(Scan.new(concat([word, " ", scanned])), [:keep(0)])
+    :kept => suggested_after("{word} {scanned}", [:keep(0)])
     :listed => suggested(scanned, word_list: word)
     :text => suggested("{word} {word} {word} {scanned}")
   }
@@ -200,8 +187,8 @@ test "each word of a suggestion gets its capitals from the scan" {
     ("Oldmill", "Old mill"),
     ("oldMill", "old Mill"),
   ] {
-    scan = Scan.new(concat(["OLDMILL ", scanned]))
-    expect suggested_after(scan, [:fix([0], each("OLD MILL", "Old Mill"))])[0] == expected
+    fix = Decision.fix([0], each("OLD MILL", "Old Mill"))
+    expect suggested_after("OLDMILL {scanned}", [fix])[0] == expected
   }
 
   expect suggested("ofLondon").has("of London") and suggested("andI").has("and I")
@@ -214,7 +201,7 @@ test "any fix is offered first for the same word in other capitals" (fix: Correc
   if written.fold(fix) == "" or written.fold(fix) == "tbe" { return }
 
   scanned = each("tbe", "Tbe", "tBe")
-  first = suggested_after(Scan.new(concat(["TBE ", scanned])), [:fix([0], fix)])[0]
+  first = suggested_after("TBE {scanned}", [:fix([0], fix)])[0]
   expect unicode.fold_full(unicode.upper(first)) == unicode.fold_full(unicode.upper(fix))
 }
 
@@ -299,8 +286,7 @@ test "a word that's listed in lower case takes no capitals from a heading that g
     else => (headed, [])
   }
 
-  scan = Scan.new(concat([there, " ", start, misread[1..]]))
-  expect suggested_after(scan, decisions, word)[0] == start + word[1..]
+  expect suggested_after("{there} {start}{misread[1..]}", decisions, word)[0] == start + word[1..]
 }
 
 // Each digit, and the letters that it's misread as.
@@ -490,9 +476,9 @@ test "however a word was fixed, its possessive is offered that word with just th
   (possessive, misread) =
     (each("'s", "’s", "'S"), each("zqxj Zqxj ZQXJ", "harrnon Harrnon HARRNON"))
   meant = "harmon Harmon HARMON"
-  scan = Scan.new(concat([there.pick(misread), " ", here.pick(misread), possessive]))
+  page = "{there.pick(misread)} {here.pick(misread)}{possessive}"
   fix = Correction.of(there.pick(meant) + ending_of(picks)) else panic("it's one line")
-  found = suggested_after(scan, [:fix([0], fix)])
+  found = suggested_after(page, [:fix([0], fix)])
   expect found[0] == here.pick(meant) + possessive
   expect found.all(text => ends_well(text, possessive))
 }
@@ -501,8 +487,8 @@ test "nor does a guess or a known word get a possessive after punctuation or ano
   picks: Endings,
 ) {
   fix = Correction.of("zzqqz{ending_of(picks)}") else panic("it's one line")
-  scan = Scan.new(copy "zzqqzxj zzqqzxj zzqqzxj Harmon's's Harmonxj's".bytes)
-  found = suggested_after(scan, [:fix([0, 1, 2], fix), :keep(3)])
+  page = "zzqqzxj zzqqzxj zzqqzxj Harmon's's Harmonxj's"
+  found = suggested_after(page, [:fix([0, 1, 2], fix), :keep(3)])
   expect found.has("Harmon's") and found.all(text => ends_well(text, "'s"))
 }
 
@@ -535,10 +521,11 @@ const odd_listings: List<Text> = [
 
 type Listings = List<u8> where 1 <= it.size <= 6
 
+// Returns the suggestions for each word of the text.
 fn suggested_with(word_lists: [[Text]], text: Str) -> List<List<Text>> {
-  scan = Scan.new(copy text.bytes)
-  lexicon = Lexicon.new(scan, word_lists.map(list => copy list.join("\n").bytes))
-  scan.spellings.map(word => suggestions_for(word, lexicon, Lessons {}).map(each => each.text))
+  lists = word_lists.map(list => copy list.join("\n").bytes)
+  review = Review.new(Scan.new(copy text.bytes), lists)
+  List.filled_by(review.scan.words.size, word => review.suggestions_at(word).map(each => each.text))
 }
 
 test "neither the order of the listed words nor that of the lists changes a suggestion" (

@@ -1,7 +1,6 @@
 // A Session runs the view with no terminal.
+import ./helpers/reviews { review_of }
 import ./helpers/screens { correct_to, learned }
-import ./review { Review }
-import ./scan { Scan }
 import ./helpers/scraps { Scraps, scanned_text }
 
 const up = "\x1b[A"
@@ -19,7 +18,7 @@ type Reader { app: App, session: ui.Session }
 
 fn Reader.new(text: [u8]) -> Reader {
   Reader {
-    app: App.new("town.txt", "town.corrected.txt", Review.new(Scan.new(copy text), [])),
+    app: App.new("town.txt", "town.corrected.txt", review_of(text)),
     session: ui.Session.new((80, 24)),
   }
 }
