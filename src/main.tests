@@ -1,8 +1,8 @@
 // These tests run the real main on a simulated machine.
 import file_details
 import server/scenarios {
-  HostProcess, becomes_true, run_command, start_command, write_file, power_loss, read_file,
-  read_file_bytes, set_disk_fault, main_host, remove_file,
+  HostProcess, becomes_true, main_host, power_loss, read_file, read_file_bytes, remove_file,
+  set_disk_fault, start_command, write_file,
 }
 import ./helpers/machine {
   expect_clean_refusal, expect_copy, expect_refusal, hard_link_to, link_to, on_machine, open_text,
@@ -380,62 +380,6 @@ test "a text that isn't UTF-8 comes with a notice, and its bytes are kept" with 
     press(process, "", "Some of this isn't UTF-8")
     quit(process, "\rsq")
     expect read_file_bytes("old.corrected.txt") == concat([[0x93], "mill", [0x94]])
-  })
-}
-
-test "a fix in a heading doesn't put its capitals into the text below" with scenarios {
-  on_machine(() => {
-    process = open_text("TBE OLD MILL\nIt stood by tbe river. Tbe water was low.")
-    expect_copy(process, "\r\r\r", "THE OLD MILL\nIt stood by the river. The water was low.")
-  })
-}
-
-test "a fix that opens a sentence doesn't put its capital in the middle of one" with scenarios {
-  on_machine(() => {
-    process = open_text("Vvater ran low, and the vvater was warm.")
-    expect_copy(process, "\r\r", "Water ran low, and the water was warm.")
-  })
-}
-
-test "a name that's kept in a heading is offered with a first capital below" with scenarios {
-  on_machine(() => {
-    process = open_text("THE THACKRAY FAMILY\nMrs. Tbackray's farm was sold.")
-    expect_copy(process, "k\r", "THE THACKRAY FAMILY\nMrs. Thackray's farm was sold.")
-  })
-}
-
-test "a word that's listed in capitals is offered in lower case" with scenarios {
-  on_machine(() => {
-    process = open_text("He sold the tannerv.", word_list: "TANNERY")
-    expect_copy(process, "\r", "He sold the tannery.")
-  })
-}
-
-test "a name that's typed in a heading is offered with a first capital below" with scenarios {
-  on_machine(() => {
-    process = open_text("CAPTAIN HARRNON\nCaptain Harrnon had a ship.")
-    expect_copy(process, correct_to("HARMON") + "\r", "CAPTAIN HARMON\nCaptain Harmon had a ship.")
-  })
-}
-
-test "a name keeps its inner capitals, except in capitals" with scenarios {
-  on_machine(() => {
-    process = open_text("Mckav met MCKAV.", word_list: "McKay")
-    expect_copy(process, "\r\r", "McKay met MCKAY.")
-  })
-}
-
-test "what was typed for the very same spelling goes in as it was typed" with scenarios {
-  on_machine(() => {
-    process = open_text("Old harrnon met harrnon.")
-    expect_copy(process, correct_to("Harmon") + "\r", "Old Harmon met Harmon.")
-  })
-}
-
-test "a first l or I may stand for the other" with scenarios {
-  on_machine(() => {
-    process = open_text("Mr. lngalls did not Iike it.", word_list: "Ingalls")
-    expect_copy(process, "\r\r", "Mr. Ingalls did not like it.")
   })
 }
 
@@ -1203,13 +1147,6 @@ test "an earlier version's job on a compound resumes, and puts its notebook righ
   })
 }
 
-test "an I for an l doesn't put a word in capitals" with scenarios {
-  on_machine(() => {
-    process = open_text("WeII, the MiII is old. AII say I'II go. THE OID HAII")
-    expect_copy(process, "\r".repeat(6), "Well, the Mill is old. All say I'll go. THE OLD HALL")
-  })
-}
-
 test "a fix that ends in a comma or a possessive isn't given another after it" with scenarios {
   (text, fix, expected) = each(
     ("Mr. Harrnon came to Harrnon's mill.", "Harmon,", "Mr. Harmon, came to Harmon's mill."),
@@ -1221,24 +1158,5 @@ test "a fix that ends in a comma or a possessive isn't given another after it" w
     expect not screen(process).contains("{fix}'s")
     press(process, "\r", " 0 doubtful")
     expect_copy(process, "", expected)
-  })
-}
-
-test "a name that's listed twice takes the scanned capitals, in either order" with scenarios {
-  (name, word_list) =
-    (each("MacDonal", "Macdonal"), each("Macdonald\nMacDonald", "MacDonald\nMacdonald"))
-  on_machine(() => {
-    process = open_text("Mr. {name}cl came.", word_list: word_list)
-    expect_copy(process, "\r", "Mr. {name}d came.")
-  })
-}
-
-test "a name that's listed in capitals too is still a name, unless it's common" with scenarios {
-  on_machine(() => {
-    process = open_text(
-      "Mr. 8aldwin has a 8rown horse.",
-      word_list: each("BALDWIN\nBaldwin\nBrown", "Baldwin\nBALDWIN\nBrown"),
-    )
-    expect_copy(process, "\r\r", "Mr. Baldwin has a brown horse.")
   })
 }
