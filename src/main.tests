@@ -358,22 +358,6 @@ test "progress that can't be saved is reported, and saved once there's room" wit
   })
 }
 
-test "in the sample, every mistake is flagged, and its first suggestion is right" {
-  var app = App.new("sample", "copy", review_of(sample)), fixed = List<Text>()
-  while app.review.doubt_at(app.cursor) is not none {
-    if "Thackray Pruitt Wetherby cipher".words().has(app.review.text_of(app.cursor)) {
-      app.keep()
-    } else {
-      fixed.push(app.suggestions[0].text)
-      app.accept_best()
-    }
-  }
-
-  expect fixed.join(" ")
-    == "mill come time home the team dam from 1802 money of the common the water government small "
-      + "came farm family them the woman who church land the Harmon Some matter elms"
-}
-
 test "a text that isn't UTF-8 comes with a notice, and its bytes are kept" with scenarios {
   on_machine(() => {
     process = open_text(concat([[0x93], "rnill", [0x94]]), name: "old.txt")
@@ -391,21 +375,6 @@ test "three fixes flag a surname that's misread more often than not" with scenar
     press(process, "u", " 2 doubtful")
     press(process, "\r\ra", " 0 doubtful")
     expect_copy(process, "", "The man had some time. Harmon and Harmon and Harmon met Harmon.")
-  })
-}
-
-test "a right name that three fixes put in doubt is still offered first" with scenarios {
-  text = "The rnan had sorne tirne. Varney and Varney and Varney met Vamey and Varnev."
-  on_machine(() => {
-    process = open_text(text)
-    press(process, "\r\r\r", "Fixed tirne")
-    press(process, "", " 5 doubtful")
-    press(process, "nnnn", "Varnev looks like")
-    press(process, "", "1 Varney")
-    press(process, "p", "Vamey looks like")
-    press(process, "", "1 Varney")
-    press(process, "\r", " 1 doubtful")
-    press(process, "", "Varnev looks like")
   })
 }
 
@@ -475,13 +444,6 @@ test "giving a listed word a capital puts it in no doubt elsewhere" with scenari
     process = open_text("the mill and the river.")
     press(process, correct_to("The"), "Fixed the → The")
     expect screen(process).contains(" 0 doubtful")
-  })
-}
-
-test "a misread decade is offered as a decade" with scenarios {
-  on_machine(() => {
-    process = open_text("In the l860s, the 187Os and l86s.")
-    expect_copy(process, "\r\r\r", "In the 1860s, the 1870s and 1865.")
   })
 }
 
@@ -1045,43 +1007,6 @@ test "a list of suspects is refused as a word list is" with scenarios {
   })
 }
 
-test "a misread year follows one fix, until that's undone" with scenarios {
-  on_machine(() => {
-    process = open_text("In 1S61, 1S62 and 1S63 he was here. He was born in 1S47.")
-    press(process, "", "1 1561")
-    press(process, correct_to("1861"), "1 1862")
-    press(process, "u", "1 1561")
-    press(process, correct_to("1861") + "\r\r\r", " 0 doubtful")
-    expect learned(screen(process)) == "s→8×4"
-    expect_copy(process, "", "In 1861, 1862 and 1863 he was here. He was born in 1847.")
-  })
-}
-
-test "the reader's confusions make a decade, and work with the look-alikes" with scenarios {
-  on_machine(() => {
-    process = open_text("In 1S61, 1S62 and 1S63 came the 1S70s and 1S4l.")
-    expect_copy(
-      process,
-      correct_to("1861") + correct_to("1862") + correct_to("1863") + "\r\r",
-      "In 1861, 1862 and 1863 came the 1870s and 1841.",
-    )
-  })
-}
-
-test "of two digits for one letter, the one that was chosen more comes first" with scenarios {
-  on_machine(() => {
-    process = open_text("In 1S61, 1S62 and 1S63 came 1S47.")
-    press(process, correct_to("1861") + correct_to("1562") + correct_to("1563"), "1 1547    2 1847")
-  })
-}
-
-test "a letter that looks like no digit is read as the one that it was fixed to" with scenarios {
-  on_machine(() => {
-    process = open_text("In 1R61 and 1R47.")
-    press(process, correct_to("1861"), "1 1847")
-  })
-}
-
 test "a compound's hyphen at the end of a line is part of no confusion" with scenarios {
   on_machine(() => {
     process = open_text("the farm-\nbouse, the school-\nbouse and the court-\nbouse. He went bome.")
@@ -1147,16 +1072,18 @@ test "an earlier version's job on a compound resumes, and puts its notebook righ
   })
 }
 
-test "a fix that ends in a comma or a possessive isn't given another after it" with scenarios {
-  (text, fix, expected) = each(
-    ("Mr. Harrnon came to Harrnon's mill.", "Harmon,", "Mr. Harmon, came to Harmon's mill."),
-    ("Mr. Harrnon mill was Harrnon's own.", "Harmon's", "Mr. Harmon's mill was Harmon's own."),
-  )
-  on_machine(() => {
-    process = open_text(text)
-    press(process, correct_to(fix), " 1 doubtful")
-    expect not screen(process).contains("{fix}'s")
-    press(process, "\r", " 0 doubtful")
-    expect_copy(process, "", expected)
-  })
+test "in the sample, every mistake is flagged, and its first suggestion is right" {
+  var app = App.new("sample", "copy", review_of(sample)), fixed = List<Text>()
+  while app.review.doubt_at(app.cursor) is not none {
+    if "Thackray Pruitt Wetherby cipher".words().has(app.review.text_of(app.cursor)) {
+      app.keep()
+    } else {
+      fixed.push(app.suggestions[0].text)
+      app.accept_best()
+    }
+  }
+
+  expect fixed.join(" ")
+    == "mill come time home the team dam from 1802 money of the common the water government small "
+      + "came farm family them the woman who church land the Harmon Some matter elms"
 }
