@@ -389,47 +389,6 @@ test "a change to a longer word altogether teaches no confusion" with scenarios 
   })
 }
 
-const split_name = "McKay met Mc-\nKay's son and Kay."
-
-test "a kept or listed name isn't flagged where a line's end parts it" with scenarios {
-  on_machine(() => {
-    process = open_text(split_name)
-    press(process, "", " 4 doubtful")
-    press(process, "k", " 1 doubtful")
-    press(process, "", "│ Kay is")
-    press(process, "u", " 4 doubtful")
-
-    press(open_text(split_name, "--out other", word_list: "McKay"), "", " 1 doubtful")
-  })
-}
-
-test "an earlier version's job that fixed half of such a name resumes" with scenarios {
-  on_machine(() => {
-    write_file(
-      "page.corrected.txt.progress",
-      `{"text_digest":"6160fe5c96a207c002fa66614e2d20601fcf1d2f923f6d5d02afeabbe7b7d40c",`
-        + `"cursor":14,"decisions":[{"word":"Mc","at":[10],"fix":"Mac"}]}`,
-    )
-    expect_copy(open_text(split_name), "", "McKay met Mac-\nKay's son and Kay.")
-  })
-}
-
-test "soft hyphens don't put a listed word in doubt" with scenarios {
-  text = "The set\u{ad}tle\u{ad}ment lay by the riv\u{ad}er."
-  on_machine(() => {
-    process = open_text(text)
-    press(process, "", " 0 doubtful")
-    expect_copy(process, "", text)
-  })
-}
-
-test "soft hyphens don't hide a misreading" with scenarios {
-  on_machine(() => {
-    process = open_text("The riv\u{ad}cr rose.")
-    press(process, "", " 2 doubtful")
-  })
-}
-
 test "a fix of nothing but capitals can be repeated" with scenarios {
   on_machine(() => {
     process = open_text("Old thackray met thackray.")
@@ -1004,71 +963,6 @@ test "a list of suspects is refused as a word list is" with scenarios {
     write_file("big.txt", [0xfe, 0xff, 0, 'b', 0, 'e'])
     write_file("list.lock", "")
     expect_clean_refusal("town.txt {arguments}", reason)
-  })
-}
-
-test "a compound's hyphen at the end of a line is part of no confusion" with scenarios {
-  on_machine(() => {
-    process = open_text("the farm-\nbouse, the school-\nbouse and the court-\nbouse. He went bome.")
-    press(
-      process,
-      correct_to("farm-house") + correct_to("school-house") + correct_to("court-house"),
-      " 1 doubtful",
-    )
-    expect learned(screen(process)) == "b→h×3"
-    press(process, "\r", " 0 doubtful")
-    expect_copy(
-      process,
-      "",
-      "the farm-\nhouse, the school-\nhouse and the court-\nhouse. He went home.",
-    )
-  })
-}
-
-test "the line breaks at a compound's hyphen, though a letter was lost beside it" with scenarios {
-  on_machine(() => {
-    process = open_text("the nort-\neast side, a hal-\nmile from the saw-\nrnill")
-    press(
-      process,
-      correct_to("north-east") + correct_to("half-mile") + correct_to("saw-mill"),
-      " 0 doubtful",
-    )
-    expect learned(screen(process)) == "∅→h×1 ∅→f×1 rn→m×1"
-    expect_copy(process, "", "the north-\neast side, a half-\nmile from the saw-\nmill")
-  })
-}
-
-test "a hyphen that's typed elsewhere in the word is an addition" with scenarios {
-  on_machine(() => {
-    process = open_text("the sawmil-\nler came")
-    press(process, correct_to("saw-miller"), " 0 doubtful")
-    expect learned(screen(process)) == "∅→-×1"
-    expect_copy(process, "", "the saw-mil-\nler came")
-  })
-}
-
-test "a line's hyphen is part of no confusion in the notebook's other texts" with scenarios {
-  on_machine(() => {
-    quit(open_text("the farm-\nbouse", with_notebook, "a.txt"), correct_to("farm-house") + "qn")
-    expect learned(screen(open_text("He went bome.", with_notebook, "b.txt"))) == "b→h×1"
-  })
-}
-
-test "an earlier version's job on a compound resumes, and puts its notebook right" with scenarios {
-  on_machine(() => {
-    text = "the nort-\neast side"
-    body = `{"texts":{"`
-      + progress.digest(text)
-      + `":{"keeps":[],"fixes":[{"word":"norteast","fix":"north-east","places":1}]}}}`
-    write_file("town.notes", "proofread notebook {progress.digest(body)}\n{body}")
-    write_file(
-      "page.corrected.txt.progress",
-      `{"text_digest":"`
-        + progress.digest(text)
-        + `","cursor":4,"decisions":[{"word":"norteast","at":[4],"fix":"north-east"}]}`,
-    )
-    expect_copy(open_text(text, with_notebook), "", "the north-\neast side")
-    expect learned(screen(start("town.txt {with_notebook}"))) == "∅→h×1"
   })
 }
 

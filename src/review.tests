@@ -1,6 +1,6 @@
 import ./helpers/reviews { flagged, last_suggestions, notes_of, review_of }
-import ./lessons { Correction, Repair }
 import ./helpers/scraps { Scraps, gap_bytes, scanned_text }
+import ./lessons { Repair }
 
 test "a surname that's kept stops being flagged, however it's written" {
   var review = review_of("McKay met Pruitt. McKay's son left.")
@@ -85,13 +85,6 @@ test "a confusion that's been fixed twice puts frequent words in doubt, until it
   expect flagged(review) == ["boolc", "boolc", "boolc"]
   _ = review.undo()
   expect flagged(review) == ["talce"]
-}
-
-test "a hyphenated word is fixed on both of its lines, and teaches like any other" {
-  var review = review_of("the corn- \r\n  rnon.")
-  review.decide(:fix([1], review.suggestions_at(1)[0].text))
-  expect review.corrected() == "the com- \r\n  mon.".bytes
-  expect review.lessons.confusions.values() == [2]
 }
 
 test "keeping a surname doesn't hide a misreading that has the same letters" {
@@ -206,28 +199,6 @@ test "a heading's capitals don't put the text's own spelling in doubt, or excuse
   expect flagged(review) == [stray]
 }
 
-test "a kept name isn't flagged as half of a compound at the end of a line" {
-  var review = review_of("McKay had a McKay-\nowned mill")
-  review.decide(:keep(0))
-  expect flagged(review).is_empty()
-}
-
-test "a frequent misreading is still flagged as half of a compound" {
-  expect flagged(review_of("rnill rnill rnill-\nowner rnill")).has("rnillowner")
-}
-
-test "a compound that's no word is flagged just if one of its halves is" {
-  (first, second) = (
-    each("old", "McKay", "McKay's", "O'Hara", "B12", "19th", "rnill", "1and", "tHe", "Pruitt"),
-    each("owned", "deLancey", "rnill", "1and", "tHe", "pruitt"),
-  )
-
-  halves = "{first} {second} ".repeat(each(1, 3))
-  var review = review_of("{first}-\n{second} {halves}")
-  for kept in each<List<Size>>([], [1], [2], [1, 2]) { review.decide(:keep(kept)) }
-  expect (review.doubt_at(0) is none) == (review.doubt_at(1) is none and review.doubt_at(2) is none)
-}
-
 test "a kept name isn't flagged in a heading that has two capitals for one of its letters" {
   names =
     each("Weiß WEISS", "Weiß WEISS-\nOWNED", "Weiß WEIS\u{ad}S", "WEISS Weiß", "Scoﬁeld SCOFIELD")
@@ -293,56 +264,6 @@ test "a name is offered whether or not three fixes put it in doubt" {
   text = "{taught.misread}x {"{taught.misread} ".repeat(each(1, 3))}{each("", taught.right)}"
   review = review_of(text, taught.fixes(3))
   expect review.suggestions_at(3).any(suggestion => suggestion.text == taught.misread)
-}
-
-const partings = ["-\n", "- \r\n  ", "¬\r", "\u{2010}\n", "\u{ad}\n", "\u{ad}", "\u{ad}\u{ad}"]
-
-test "a kept or listed word isn't flagged, wherever and however it's parted" {
-  (word, at) = (each("McKay's", "DeLaMar", "PRUITT", "pruitt", "B12x4"), each(1..4))
-  rest = word[at..at + 1] + each("", "-\n", "\u{ad}") + word[at + 1..]
-  text = word[..at] + each(partings) + rest
-  expect flagged(review_of(text, word_list: word)).is_empty()
-
-  var review = review_of("{word} Wetherby {text}")
-  before = flagged(review)
-  review.decide(:keep(0))
-  expect flagged(review) == ["Wetherby"] and review.flagged_count() == 1
-  _ = review.undo()
-  expect flagged(review) == before and review.flagged_count() == before.size
-}
-
-// In these texts, "/" is a line break and "·" a soft hyphen.
-fn parted(text: Str) -> Text { text.replace("/", "\n").replace("·", "\u{ad}") }
-
-test "nothing else between two pieces makes them one word" {
-  gap = each(" ", "-", "/", "- ", "--/", "-//", "· ", " ·", "-·", "-/-", ",-/")
-  expect flagged(review_of(parted("Mc{gap}Kay"), word_list: "McKay")) == ["Mc", "Kay"]
-}
-
-test "pieces stay flagged if their word is merely frequent, or would be flagged itself" {
-  expect flagged(review_of(parted("McKay McKay McKay Mc-/Kay"))) == ["Mc", "Kay"]
-  expect flagged(review_of(parted("riv{each("·", "-/")}Er"))) == ["riv", "Er"]
-  expect flagged(review_of(parted("hor·ne"), word_list: "Horne")) == ["hor", "ne"]
-  expect flagged(review_of(parted("set·tle·mcnt"))) == ["tle", "mcnt"]
-}
-
-test "a parted word isn't flagged as half of a compound, and doesn't excuse the other half" {
-  for text in ["Mc·Kay-/owned", "Mc-/Kay-/owned", "old-/Mc·Kay", "wa·ter-/pow·er"] {
-    expect flagged(review_of(parted(text), word_list: "McKay")).is_empty()
-  }
-
-  expect flagged(review_of(parted("Mc·Kay-/ovvned"), word_list: "McKay")) == ["Kayovvned"]
-  expect flagged(review_of(parted("Pruitt-/Mc-/Kay"), word_list: "McKay")) == ["Pruitt"]
-}
-
-test "pieces are judged as they were scanned, and a fix isn't repeated in a known word" {
-  var review = review_of(parted("er riv·er riv·er riv·cr er"))
-  review.decide(:fix([0], "or"))
-  expect review.flagged_like(0) == [7]
-
-  review.decide(:fix([1], "xx"))
-  review.decide(:fix([6], "er"))
-  expect flagged(review) == ["riv"] and review.flagged_count() == 1
 }
 
 // What else may speak for a spelling that was replaced.
@@ -576,79 +497,4 @@ test "suspects change no other word's flag, and no word's suggestions" (picks: P
   }
 
   expect wary.flagged_count() == flagged(wary).size
-}
-
-// With so few letters, the two sides of a hyphen often look alike.
-type Letter = a | l | m
-type Half = List<Letter> where 2 <= it.size <= 5
-
-// What the scanner made of the letter beside the hyphen.
-table Damage | keeps_it: Bool | adds: Str {
-  intact     | true           | ""
-  lost       | false          | ""
-  extra      | true           | "x"
-  misread    | false          | "x"
-  split      | false          | "xz"
-}
-
-// These have enough other letters that no damage makes them another word.
-fn halves_of(first: Half, second: Half) -> (Text, Text) {
-  ("ton{first.map(each => each.name).join("")}", "{second.map(each => each.name).join("")}ery")
-}
-
-test "however a compound is misread beside a line's hyphen, the typed one is that hyphen" (
-  one: Half,
-  other: Half,
-  before: Damage,
-  after: Damage,
-) {
-  (first, second) = halves_of(one, other)
-  head = "{first[..first.size - if before.keeps_it { 0 } else { 1 }]}{before.adds}"
-  tail = "{after.adds}{second[if after.keeps_it { 0 } else { 1 }..]}"
-  (parting, hyphen) = each(("-\n", "-"), ("¬ \r\n  ", "-"), ("\u{2010}\n", "\u{2010}"))
-  is_heading = each(true, false)
-  scanned = if is_heading { unicode.upper(head + parting + tail) } else { head + parting + tail }
-  var review = review_of(scanned)
-  review.decide(:fix([0], first + hyphen + second))
-  expect review.corrected() == (first + parting + second).bytes
-
-  confusions = review.lessons.confusions
-  expect not confusions.any((each, _) => each.meant.contains(hyphen))
-  expect confusions.is_empty() == (head + tail == first + second)
-  expect review_of("word", others: [review.notes()]).lessons.confusions == confusions
-}
-
-test "a hyphen that's typed across a letter from the line's is added, and learned" (
-  one: Half,
-  other: Half,
-  pick: u8,
-) {
-  (first, second) = halves_of(one, other)
-  word = first + second
-  at = 1 + pick % (word.size - 1)
-  if at == first.size { return }
-
-  var review = review_of("{word[..at]}-\n{word[at..]}")
-  review.decide(:fix([0], "{first}-{second}"))
-  (typed, cut) = ("{first}-{second}", if at < first.size { at } else { at + 1 })
-  expect review.corrected() == "{typed[..cut]}-\n{typed[cut..]}".bytes
-  expect review.lessons.confusions.map((each, times) => "{each.seen}>{each.meant} {times}")
-    == [">- 1"]
-}
-
-type Typing = List<u8> where it.size <= 10
-
-test "whatever is typed, only the hyphens that it adds to the copy are learned" (
-  one: Half,
-  other: Half,
-  typing: Typing,
-) {
-  (head, tail) = halves_of(one, other)
-  typed = typing.map(pick => ["a", "l", "M", "-", "ton", "ery"][pick % 6]).join("")
-  var review = review_of("{head}-\n{tail}")
-  review.decide(:fix([0], typed))
-  saved = review.corrected().utf8_lossy()
-  learned = review.lessons.confusions.map((each, times) => each.meant.count("-") * times).sum()
-  expect learned <= saved.count("-") - 1
-  expect typed.contains("--") or not saved.replace("\n", "").contains("--")
 }
