@@ -4,6 +4,7 @@ import server/scenarios {
   HostProcess, becomes_true, main_host, power_loss, read_file, read_file_bytes, remove_file,
   set_disk_fault, start_command, write_file,
 }
+import ./helpers/chapters { chapter_two, do_one, on_chapters }
 import ./helpers/machine {
   expect_clean_refusal, expect_copy, expect_refusal, hard_link_to, link_to, on_machine, open_text,
   press, quit, screen, start, town, town_with_one_fix, with_notebook,
@@ -477,19 +478,6 @@ test "a text in UTF-16 only opens to resume an earlier version's job on it" with
   })
 }
 
-const two = "THACKRAY met Thackray's rnan and Pruitt."
-
-// These keys keep the name in one.txt, fix its two misreadings, and quit without saving.
-const do_one = "k\r\rqn"
-
-fn on_chapters(scene: fn()) {
-  on_machine(() => {
-    write_file("one.txt", "Thackray had a rnill and sorne land.")
-    write_file("two.txt", two)
-    scene()
-  })
-}
-
 test "texts with one notebook share their keeps and fixes, in both directions" with scenarios {
   on_chapters(() => {
     quit(start("one.txt {with_notebook}"), do_one)
@@ -505,7 +493,8 @@ test "texts with one notebook share their keeps and fixes, in both directions" w
     expect screen(sharing).contains("Notebook: 1 other text, 1 keep, 2 fixes.")
     press(sharing, "n", "Pruitt is rare")
     press(sharing, "ps", "Saved")
-    expect read_file("two.corrected.txt") == two and not screen(sharing).contains("Notebook")
+    expect read_file("two.corrected.txt") == chapter_two
+      and not screen(sharing).contains("Notebook")
     press(sharing, "\r", " 1 doubtful")
     expect learned(screen(sharing)) == "rn→m×3"
     quit(sharing, "qn")
@@ -834,135 +823,6 @@ test "whatever fails as the notebook is made, the next run can use it" with scen
 
     quit(start("one.txt {with_notebook}"), "qn")
     press(start("two.txt {with_notebook}"), "", "1 other text, 1 keep, 2 fixes.")
-  })
-}
-
-const misread_he = "Then be said that it would be late."
-
-test "a common word that's a suspect is flagged, and is fixed and undone like any other"
-    with scenarios {
-  on_machine(() => {
-    plain = open_text(misread_he)
-    press(plain, "", " 0 doubtful")
-    quit(plain, "q")
-
-    process = open_text(misread_he, suspects: "be")
-    press(process, "", " 2 doubtful")
-    for text in ["be is on your list of suspects.", "│ 1 he "] {
-      expect screen(process).contains(text)
-    }
-
-    press(process, "\r", " 1 doubtful")
-    press(process, "s", "Saved")
-    expect learned(screen(process)) == "b→h×1"
-    expect read_file("page.corrected.txt") == "Then he said that it would be late."
-    press(process, "u", " 2 doubtful")
-    expect learned(screen(process)) == "nothing"
-  })
-}
-
-test "a listed word that's a suspect is fixed in each of its forms" with scenarios {
-  on_machine(() => {
-    text = "The modem mill, the MODEM school and the Modem's mo-\ndem roof."
-    process = open_text(text, word_list: "modem", suspects: "Modem")
-    press(process, "", " 4 doubtful")
-    press(process, "\r\r\r\r", " 0 doubtful")
-    expect_copy(process, "", "The modern mill, the MODERN school and the Modern's mo-\ndern roof.")
-  })
-}
-
-test "a suspect is still offered, and isn't flagged where it's put in or is half of a word"
-    with scenarios {
-  on_machine(() => {
-    process = open_text("It may bc so, be-\nfore long, and be well.", suspects: "be")
-    press(process, "", " 2 doubtful")
-    for text in ["bc looks like", "1 be   2 by   3 he"] { expect screen(process).contains(text) }
-    press(process, "\r", " 1 doubtful")
-    press(process, "", "be is on your list of suspects.")
-    press(process, "\x1b[C", "well isn't in doubt.")
-    expect_copy(process, "", "It may be so, be-\nfore long, and be well.")
-  })
-}
-
-test "a number can be a suspect" with scenarios {
-  on_machine(() => {
-    process = open_text("Then 1 went home in 1861 with 1 horse.", suspects: "1")
-    press(process, "", " 2 doubtful")
-    press(process, "\r", " 1 doubtful")
-    expect_copy(process, "", "Then I went home in 1861 with 1 horse.")
-  })
-}
-
-test "Tab stops at the suspects of every list, and an empty list flags nothing" with scenarios {
-  on_machine(() => {
-    plain = open_text("Pruitt saw be had tbe arid land.", word_list: "arid", suspects: "")
-    press(plain, "", " 2 doubtful")
-    quit(plain, "q")
-    write_file("first.txt", "be\ntbe\n")
-    write_file("second.txt", "arid\nbe\n")
-    process = start("page.txt --words words.txt --suspects first.txt --suspects second.txt")
-    press(process, "", " 4 doubtful")
-    press(process, "", "Pruitt is rare")
-    for word in ["be", "tbe", "arid"] {
-      press(process, "\t", "│ {word} is on your list of suspects.")
-    }
-  })
-}
-
-test "a repeats the fix of a suspect" with scenarios {
-  on_machine(() => {
-    process = open_text("He came arid went arid came.", word_list: "arid", suspects: "arid")
-    press(process, "", " 2 doubtful")
-    press(process, "\ra", " 0 doubtful")
-    expect_copy(process, "", "He came and went and came.")
-  })
-}
-
-test "suspects go into neither the progress nor the notebook" with scenarios {
-  on_machine(() => {
-    quit(open_text(misread_he, with_notebook, suspects: "be"), "\rqn")
-    for (option, doubtful) in [("", 0), (" --suspects suspects.txt", 1)] {
-      process = start("page.txt{option} {with_notebook}")
-      press(process, "", " {doubtful} doubtful")
-      expect learned(screen(process)) == "b→h×1"
-      quit(process, "qn")
-    }
-
-    press(open_text("It will be so.", with_notebook, "other.txt"), "", " 0 doubtful")
-  })
-}
-
-test "a suspect that was kept isn't flagged when the job resumes" with scenarios {
-  on_machine(() => {
-    first = open_text(misread_he, suspects: "be")
-    press(first, "", " 2 doubtful")
-    quit(first, "kq")
-    again = open_text(misread_he, suspects: "be")
-    press(again, "", " 0 doubtful")
-    press(again, "u", " 2 doubtful")
-  })
-}
-
-test "the sample can have suspects" with scenarios {
-  on_machine(() => {
-    write_file("wary.txt", "the")
-    press(start("--suspects wary.txt"), "", " is on your list of suspects.")
-  })
-}
-
-test "a list of suspects is refused as a word list is" with scenarios {
-  (arguments, reason) = each(
-    ("--suspects missing.txt", `"missing.txt": no such file`),
-    ("--suspects little.txt", `"little.txt" is in UTF-16`),
-    ("--suspects blank.txt --suspects big.txt --notebook new", `"big.txt" is in UTF-16`),
-    ("--suspects blank.txt --notebook blank.txt", "this run already uses"),
-    ("--suspects list.lock --notebook list", "this run already uses"),
-  )
-  on_machine(() => {
-    write_file("little.txt", [0xff, 0xfe, 'b', 0, 'e', 0])
-    write_file("big.txt", [0xfe, 0xff, 0, 'b', 0, 'e'])
-    write_file("list.lock", "")
-    expect_clean_refusal("town.txt {arguments}", reason)
   })
 }
 

@@ -1,3 +1,4 @@
+import ./helpers/chapters { Picks, teachings_of }
 import ./helpers/reviews { flagged, last_suggestions, notes_of, review_of }
 import ./helpers/scraps { Scraps, gap_bytes, scanned_text }
 import ./lessons { Repair }
@@ -327,24 +328,12 @@ test "another text's undecided words play no part, however frequent" {
   expect flagged(review_of("Pruitt", others: [other])) == ["Pruitt"]
 }
 
-// Between them, these decisions teach every kind of lesson, and `taught_words` shows each kind.
-const teachings: List<Text> = [
-  "Horne", "horne", "McKay", "MacDonald", "Macdonald", "Harrnon", "Weiß", "rnill>mill",
-  "TIRNE>TIME", "HARRNON>HARMON", "harrnon>Harmon", "harrnon>Hanson", "loolc>look", "ii>",
-  "thackray>Thackray", "Pruxtt's>Pruitt's", "Pruxtt's>Pruitts", "deLancev>deLancey", "hornc>horne",
-]
-
+// These words show each kind of lesson that `teachings_of` can give.
 const taught_words = """
   horne Mc-
   Kay MacDonalcl WEISS Harrnon harrnon HARRNON Harmon Rnill boolc boolc boolc ii thackray Thackrav
   Pruxtt Pruxtt Pruxtt's deLancey delancev
   """
-
-type Picks = List<u8> where it.size <= 4
-
-fn teachings_of(picks: Picks) -> Text {
-  picks.map(pick => "{teachings[pick % teachings.size]} ").join("")
-}
 
 test "decisions in other texts teach what they would here, and change no word" (
   first: Picks,
@@ -403,98 +392,4 @@ test "capitals that were typed for this very spelling count, whichever text they
   expect offered("", [heading], "Harrnon")[0] == "Harmon"
   expect offered(heading, [exact], "harrnon")[0] == "Harmon"
   expect offered(exact, [heading], "harrnon")[0] == "Harmon"
-}
-
-// Returns the words that are flagged as suspects.
-fn suspected(review: Review) -> List<Text> {
-  var found = List<Text>()
-  for word in 0..review.scan.words.size {
-    if review.doubt_at(word) == :suspect { found.push(review.scan.text_of(word)) }
-  }
-
-  found
-}
-
-test "a suspect is flagged and counted once, however right or wrong it looks" {
-  (word, count) = (each("be", "1", "J", "XIV", "Pruitt", "tbe", "tHe", "1and"), each(1, 5))
-  review = review_of("old {word} ".repeat(count), word_list: each("", word), suspects: word)
-  expect suspected(review).join(" ") == "{word} ".repeat(count).trim()
-  expect review.flagged_count() == count
-}
-
-test "a suspect matches in any capitals, with or without a possessive, and across lines" {
-  (listed, scanned) = each(
-    (each("modem", "MODEM", "Modem’s"), each("modem", "MoDem", "MODEM'S", "Mo-\r\n dem's")),
-    (each("O'Héa", "o’he\u{301}a"), "O’HÉA"),
-    (each("Weiß", "WEISS"), each("Weiß", "WEISS")),
-  )
-  expect review_of(scanned, suspects: listed).doubt_at(0) == :suspect
-}
-
-test "a list of suspects gives just its words, as a word list does" {
-  review = review_of("be fore before", suspects: "\u{feff}be-\r\nfore,")
-  expect suspected(review) == ["be", "fore"] and review.flagged_count() == 2
-}
-
-test "a suspect isn't flagged as half of a word, or as a piece of a known one" {
-  text =
-    each("be-\nfore", "may-\nbe", "be-\nknown", "be\u{ad}fore", "Mc-\nKay", "Mc\u{ad}Kay-\nowned")
-  review = review_of(text, "McKay", suspects: "be fore Mc Kay owned")
-  expect flagged(review).is_empty() and review.flagged_count() == 0
-}
-
-test "pieces are matched one at a time if they spell no known word, and never together" {
-  expect suspected(review_of("Anglo-\nSaxon 1-\n2", suspects: "Saxon 1")) == ["Saxon", "1"]
-  expect flagged(review_of("be\u{ad}fore", suspects: "before")).is_empty()
-}
-
-test "a suspect that a fix put in is flagged where it was scanned, and no fixed place is" {
-  var review = review_of("be arid", "bc>be be>Be be> be>arid", suspects: "be arid")
-  expect suspected(review) == ["be", "arid"] and review.flagged_count() == 2
-
-  // Typing it back unfixes it.
-  review.decide(:fix([1], "be"))
-  expect review.doubt_at(1) == :suspect and review.flagged_count() == 3
-}
-
-test "a keep clears a suspect everywhere until it's undone, whichever text it was made in" {
-  (kept, text) = (each("be", "Be", "BE's"), "be Be BE be's")
-  var review = review_of(text, kept, suspects: "be")
-  expect flagged(review).is_empty() and review.flagged_count() == 0
-  _ = review.undo()
-  expect suspected(review).size == 5
-  expect flagged(review_of(text, suspects: "be", others: [notes_of(kept)])).is_empty()
-}
-
-test "a suspect that a kept name doesn't excuse is still said to be on the list" {
-  review = review_of("horne HORNE", "Horne", suspects: "horne")
-  expect suspected(review) == ["horne"] and review.flagged_count() == 1
-}
-
-test "a suspect is offered just where it was before" {
-  review = review_of("bc Pruitl", suspects: "be Pruitt")
-  expect review.suggestions_at(0)[0].text == "be"
-  expect review.suggestions_at(1).all(each => each.text != "Pruitt")
-}
-
-// The judging of each of these words rests on another: as its half, its whole or a likelier word.
-const entwined_words = """
-  be bc be-
-  known McKay Mc-
-  Kay be\u{ad}fore before horne home Harrnon Harmon Harmon Harmon rnill mill 1 I
-  """
-
-test "suspects change no other word's flag, and no word's suggestions" (picks: Picks, here: Picks) {
-  plain = review_of(entwined_words, teachings_of(here))
-  listed = picks.map(pick => plain.scan.spellings[pick % plain.scan.spellings.size])
-  suspects = listed.map(each => each.text).join(" ")
-  wary = review_of(entwined_words, teachings_of(here), suspects: suspects)
-  for word in 0..plain.scan.words.size {
-    expect wary.suggestions_at(word) == plain.suggestions_at(word)
-    if listed.all(each => each.key != plain.scan.spelling_of(word).key) {
-      expect wary.doubt_at(word) == plain.doubt_at(word)
-    }
-  }
-
-  expect wary.flagged_count() == flagged(wary).size
 }
