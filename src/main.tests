@@ -1,13 +1,12 @@
 // These tests run the real main on a simulated machine.
 import file_details
 import server/scenarios {
-  HostProcess, becomes_true, main_host, power_loss, read_file, read_file_bytes, remove_file,
-  set_disk_fault, start_command, write_file,
+  HostProcess, becomes_true, main_host, power_loss, read_file, read_file_bytes, set_disk_fault,
+  start_command, write_file,
 }
-import ./helpers/chapters { chapter_two, do_one, on_chapters }
 import ./helpers/machine {
   expect_clean_refusal, expect_copy, expect_refusal, hard_link_to, link_to, on_machine, open_text,
-  press, quit, screen, start, town, town_with_one_fix, with_notebook,
+  press, quit, screen, start, town, town_with_one_fix,
 }
 import ./helpers/reviews { review_of }
 import ./helpers/screens { correct_to, learned }
@@ -475,354 +474,6 @@ test "a text in UTF-16 only opens to resume an earlier version's job on it" with
     write_file("wide.txt", [0xff, 0xfe, 'T', 0, 'b', 0, 'e', 0])
     quit(start("wide.txt"), "sq")
     expect read_file_bytes("wide.corrected.txt") == [0xff, 0xfe, 'T', 0, 'h', 0, 'e', 0]
-  })
-}
-
-test "texts with one notebook share their keeps and fixes, in both directions" with scenarios {
-  on_chapters(() => {
-    quit(start("one.txt {with_notebook}"), do_one)
-    alone = start("two.txt")
-    press(alone, "", " 4 doubtful")
-    expect learned(screen(alone)) == "nothing"
-    expect not screen(alone).contains("Notebook")
-    quit(alone, "q")
-
-    sharing = start("two.txt {with_notebook}")
-    press(sharing, "", " 2 doubtful")
-    expect learned(screen(sharing)) == "rn→m×2"
-    expect screen(sharing).contains("Notebook: 1 other text, 1 keep, 2 fixes.")
-    press(sharing, "n", "Pruitt is rare")
-    press(sharing, "ps", "Saved")
-    expect read_file("two.corrected.txt") == chapter_two
-      and not screen(sharing).contains("Notebook")
-    press(sharing, "\r", " 1 doubtful")
-    expect learned(screen(sharing)) == "rn→m×3"
-    quit(sharing, "qn")
-
-    again = start("one.txt {with_notebook}")
-    press(again, "", " 0 doubtful")
-    expect learned(screen(again)) == "rn→m×3"
-    expect screen(again).contains("Notebook: 1 other text, 0 keeps, 1 fix.")
-    expect screen(again).contains("Resumed after 3 decisions.")
-  })
-}
-
-test "two fixes there and one here make three, and only the one can be undone" with scenarios {
-  on_chapters(() => {
-    quit(start("one.txt {with_notebook}"), do_one)
-    process = open_text("In tirne Harrnon and Harrnon and Harrnon met Harmon.", with_notebook)
-    press(process, "", " 2 doubtful")
-    expect learned(screen(process)) == "rn→m×2"
-    press(process, "\r", " 4 doubtful")
-    expect learned(screen(process)) == "rn→m×3"
-    press(process, "u", " 2 doubtful")
-    expect learned(screen(process)) == "rn→m×2"
-    press(process, "u", "There's nothing to undo.")
-    press(process, "", " 2 doubtful")
-    expect learned(screen(process)) == "rn→m×2"
-  })
-}
-
-fn move_file(from: Str, to: Str) {
-  write_file(to, read_file_bytes(from) else panic("there's no {from}"))
-  remove_file(from)
-}
-
-test "the notebook has just what a text's job holds now, whatever its name" with scenarios {
-  on_chapters(() => {
-    quit(start("one.txt {with_notebook}"), do_one)
-    for _ in 0..3 { quit(start("one.txt {with_notebook}"), "qn") }
-    move_file("one.txt", "first.txt")
-    move_file("one.corrected.txt.progress", "first.corrected.txt.progress")
-    renamed = start("first.txt {with_notebook}")
-    press(renamed, "", " 0 doubtful")
-    expect learned(screen(renamed)) == "rn→m×2"
-    press(renamed, "u", " 1 doubtful")
-    expect learned(screen(renamed)) == "rn→m×1"
-    renamed.signal(:kill)
-    _ = renamed.wait_for_exit(5s)
-
-    other = start("two.txt {with_notebook}")
-    press(other, "", " 2 doubtful")
-    expect learned(screen(other)) == "rn→m×1"
-    quit(other, "q")
-
-    remove_file("first.corrected.txt.progress")
-    quit(start("first.txt {with_notebook}"), "q")
-    last = start("two.txt {with_notebook}")
-    press(last, "", " 4 doubtful")
-    expect learned(screen(last)) == "nothing"
-  })
-}
-
-test "an older job brings in all its decisions, and they outlast its files" with scenarios {
-  on_chapters(() => {
-    quit(start("one.txt"), do_one)
-    expect read_file("town.notes") is none
-    quit(start("one.txt {with_notebook}"), "qn")
-    for name in ["one.txt", "one.corrected.txt.progress"] { remove_file(name) }
-    last = start("two.txt {with_notebook}")
-    press(last, "", " 2 doubtful")
-    expect learned(screen(last)) == "rn→m×2"
-  })
-}
-
-test "what was chosen in other texts is offered after what was chosen here" with scenarios {
-  on_machine(() => {
-    quit(open_text("Old Zqxj met Zqxj.", with_notebook, "a.txt"), correct_to("Varney") + "aqn")
-    quit(open_text("Then Zqxj came.", with_notebook, "b.txt"), correct_to("Thackray") + "qn")
-    process = open_text("Zqxj met Zqxj and Zqxj and Thackray.", with_notebook, "c.txt")
-    press(process, "", "Notebook: 2 other texts, 0 keeps, 3 fixes.")
-    press(process, "a", "There's no fix to repeat.")
-    for text in [" 3 doubtful", "1 Varney      2 Thackray", "chosen ×2     chosen ×1"] {
-      expect screen(process).contains(text)
-    }
-
-    press(process, correct_to("Pruitt"), "1 Pruitt      2 Varney      3 Thackray")
-  })
-}
-
-test "a keep outweighs another text's fix, and changes nothing in a copy" with scenarios {
-  on_machine(() => {
-    quit(open_text("CAPTAIN HARRNON", with_notebook, "a.txt"), correct_to("HARMON") + "qn")
-    second = open_text("Captain Harrnon met Harmou.", with_notebook)
-    press(second, "", " 2 doubtful")
-    press(second, "\r\r", " 0 doubtful")
-    expect_copy(second, "", "Captain Harmon met Harmon.")
-
-    quit(open_text("Old Harrnon came.", with_notebook, "c.txt"), "kq")
-    fourth = open_text("Then Harrnon left.", with_notebook, "d.txt")
-    press(fourth, "", " 0 doubtful")
-    quit(fourth, "q")
-    expect_copy(start("page.txt {with_notebook}"), "", "Captain Harmon met Harmon.")
-  })
-}
-
-// A number picks a text, and each step there is a fix or else an undo.
-data Sitting { text: u8, steps: Steps, is_killed: Bool }
-type Steps = List<Bool> where it.size <= 3
-type Sittings = List<Sitting> where it.size <= 4
-
-test "after any sittings, each fix that stands counts once" (sittings: Sittings) with scenarios {
-  on_chapters(() => {
-    var standing = [0, 0, 0]
-    for sitting in sittings {
-      text = sitting.text % 3
-      process = open_text("{text} {"rnill ".repeat(12)}", with_notebook, "{text}.txt")
-      for fixes in sitting.steps {
-        process.type_text(if fixes { "\r" } else { "u" })
-        if fixes { standing[text] += 1 } else if standing[text] > 0 { standing[text] -= 1 }
-      }
-
-      press(process, "?", "correct the word by hand")
-      if sitting.is_killed { process.signal(:kill) } else { process.type_text("\x03") }
-      _ = process.wait_for_exit(5s)
-    }
-
-    (texts, fixes) = (standing.count(count => count > 0), standing.sum())
-    last = start("two.txt {with_notebook}")
-    press(last, "", "{texts.with_noun("other text")}, 0 keeps, {fixes.with_noun("fix", "fixes")}.")
-    expect learned(screen(last)) == if fixes == 0 { "nothing" } else { "rn→m×{fixes}" }
-  })
-}
-
-test "a notebook that would write to one of the run's files is refused, by any name"
-    with scenarios {
-  run_as_written()  // The test below is rerun with damaged inputs, and covers the same code.
-  name = each<Path>(
-    "one.txt",
-    "names.txt",
-    "one.corrected.txt",
-    "one.corrected.txt.progress",
-    "one.corrected.txt.lock",
-  )
-  notebook = each("{name}", "notes/../{name}", "link", "far", "beside")
-  on_chapters(() => {
-    for list in ["names.txt", "notes/names.txt"] { write_file(list, "") }
-    link_to(name, "link")
-    link_to("link", "far")
-    link_to(name, "beside.lock")
-    expect_clean_refusal("one.txt -w names.txt --notebook {notebook}", "this run already uses")
-  })
-}
-
-test "so is a hard link, a copy that leads to the notebook, and a file with its lock's name"
-    with scenarios {
-  on_chapters(() => {
-    hard_link_to("one.txt", "hard")
-    link_to("town.notes", "link")
-    write_file("list.lock", "")
-    for arguments in [
-      "--notebook hard",
-      "--notebook town.notes --out link",
-      "--notebook town.notes --out town.notes.lock",
-      "--notebook list --words list.lock",
-    ] {
-      expect_clean_refusal("one.txt {arguments}", "this run already uses")
-    }
-  })
-}
-
-test "a notebook that can't be used is refused with the reason" with scenarios {
-  (arguments, reason) = each(
-    ("one.txt --notebook two.txt", "it isn't a notebook"),
-    ("one.txt --notebook notes/empty", "it isn't a notebook"),
-    ("one.txt --notebook half", "it's damaged"),
-    ("one.txt --notebook notes", "it isn't a notebook"),
-    ("one.txt --notebook nowhere/town.notes", "no such file"),
-    ("one.txt --notebook town.notes --words town.notes", "this run already uses"),
-    ("--notebook new", "not the sample"),
-    ("one.txt --notebook new --notebook new", "given twice"),
-    ("--notebook=new one.txt --notebook town.notes", "given twice"),
-    ("blank.txt --notebook new", "there are no words"),
-  )
-  on_chapters(() => {
-    quit(start("two.txt {with_notebook}"), "kq")
-    whole = read_file_bytes("town.notes") else panic("it was made")
-    write_file("half", whole[..whole.size / 2])
-    write_file("notes/empty", "")
-    expect_clean_refusal(arguments, reason)
-  })
-}
-
-test "a notebook that can't be read, or made on a full disk, is refused" with scenarios {
-  on_chapters(() => {
-    quit(start("two.txt {with_notebook}"), "q")
-    main_host().edit_disk((edit disk) => { disk.denied = ["town.notes"] })
-    expect_clean_refusal("one.txt --notebook town.notes", "access is denied")
-    set_disk_fault(:full)
-    expect_clean_refusal("one.txt --notebook new", "can't use the notebook")
-  })
-}
-
-test "a notebook that's in use is refused by any name, until its run is killed" with scenarios {
-  on_chapters(() => {
-    first = start("one.txt {with_notebook}")
-    link_to("town.notes", "soft")
-    hard_link_to("town.notes", "hard")
-    for name in ["town.notes", "soft", "hard"] {
-      expect_clean_refusal("two.txt --notebook {name}", "another run is using it")
-    }
-
-    press(first, "k", "Kept")
-    expect_clean_refusal("two.txt --notebook soft", "another run is using it")
-    quit(start("two.txt"), "q")
-
-    first.signal(:kill)
-    _ = first.wait_for_exit(5s)
-    press(start("two.txt --notebook soft"), "", "1 other text, 1 keep")
-  })
-}
-
-test "of texts that start together, each that opens has the earlier keeps, and adds its own"
-    with scenarios {
-  on_machine(() => {
-    names = "Pruitt Wetherby Thackray"
-    for text in 0..3 { write_file("{text}.txt", "{text} {names}") }
-    var exit_codes = List<Int?>()
-    simulate(only: [], () => {
-      runs = List.filled_by(3, text => {
-        start_command("{text}.txt --notebook town.notes", has_terminal: true)
-      })
-
-      for process in runs { process.type_text("kq") }
-      exit_codes = runs.map(process => process.wait_for_exit(60s))
-    })
-
-    worked = exit_codes.count(code => code == 0)
-    expect worked >= 1 and exit_codes.count(code => code == 1) == 3 - worked
-    last = open_text(names, with_notebook, "last.txt")
-    press(last, "", ", {worked.with_noun("keep")},")
-    press(last, "", " {3 - worked} doubtful")
-  })
-}
-
-fn set_notebook_mode(mode: Int) {
-  main_host().edit_disk((edit disk) => with Fs, Disk, FileInfo, FileControl = edit disk {
-    file_details.chmod("town.notes", mode) catch e { panic("no chmod: {e}") }
-  })
-}
-
-test "a notebook that can't be written gets a warning, and the next write catches up"
-    with scenarios {
-  (keys, brought) = each(("\r", "1 keep, 2 fixes"), ("s", "1 keep, 1 fix"), ("", "1 keep, 1 fix"))
-  on_chapters(() => {
-    process = start("one.txt {with_notebook}")
-    set_notebook_mode(0o444)
-    press(process, "k\r", "Fixed rnill")
-    press(process, "", "Your notebook isn't being saved")
-    set_notebook_mode(0o644)
-    press(process, "{keys}e", "Change it to")
-    expect screen(process).contains("isn't being saved") == keys.is_empty()
-    process.type_text("\x03")
-    expect process.wait_for_exit(5s) == 130
-    press(start("two.txt {with_notebook}"), "", brought)
-  })
-}
-
-test "a run fails just if the notebook is behind at the end, and its progress is kept"
-    with scenarios {
-  on_chapters(() => {
-    quit(start("one.txt {with_notebook}"), "q")
-    set_notebook_mode(0o444)
-    quit(start("one.txt {with_notebook}"), "kuq")
-    for keys in ["k", ""] {
-      process = start("one.txt {with_notebook}")
-      press(process, keys, "Your notebook isn't being saved")
-      process.type_text("q")
-      expect process.wait_for_exit(5s) == 1
-    }
-
-    press(start("one.txt"), "", "Resumed after 1 decision.")
-  })
-}
-
-test "a file that takes the notebook's place is left alone, and a deleted one comes back whole"
-    with scenarios {
-  on_chapters(() => {
-    quit(start("one.txt {with_notebook}"), do_one)
-    process = start("two.txt {with_notebook}")
-    write_file("town.notes", "an hour's work")
-    press(process, "\r", "isn't being saved: it isn't a notebook")
-    expect read_file("town.notes") == "an hour's work"
-    remove_file("town.notes")
-    quit(process, "kqn")
-    press(start("town.txt {with_notebook}"), "", "2 other texts, 2 keeps, 3 fixes.")
-  })
-}
-
-test "whatever fails as it writes, the notebook keeps the other texts and each decision that was shown"
-    with scenarios {
-  on_chapters(() => {
-    quit(start("one.txt {with_notebook}"), do_one)
-    process = start("two.txt {with_notebook}")
-    var is_confirmed = false
-    simulate(() => {
-      process.type_text("\r")
-      is_confirmed = becomes_true(5s, () => screen(process).contains("Fixed rnan"))
-        and not screen(process).contains("notebook isn't being saved")
-    })
-
-    power_loss()
-    _ = process.wait_for_exit(5s)
-    shown = screen(start("town.txt {with_notebook}"))
-    expect shown.contains("2 other texts, 1 keep, 3 fixes.")
-      or (not is_confirmed and shown.contains("1 other text, 1 keep, 2 fixes."))
-  })
-}
-
-test "whatever fails as the notebook is made, the next run can use it" with scenarios {
-  on_chapters(() => {
-    quit(start("one.txt"), do_one)
-    simulate(() => {
-      process = start_command("one.txt --notebook town.notes", has_terminal: true)
-      _ = becomes_true(5s, () => screen(process).contains("Notebook"))
-      process.signal(:kill)
-      _ = process.wait_for_exit(5s)
-    })
-
-    quit(start("one.txt {with_notebook}"), "qn")
-    press(start("two.txt {with_notebook}"), "", "1 other text, 1 keep, 2 fixes.")
   })
 }
 

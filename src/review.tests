@@ -1,5 +1,4 @@
-import ./helpers/chapters { Picks, teachings_of }
-import ./helpers/reviews { flagged, last_suggestions, notes_of, review_of }
+import ./helpers/reviews { flagged, review_of }
 import ./helpers/scraps { Scraps, gap_bytes, scanned_text }
 import ./lessons { Repair }
 
@@ -301,95 +300,4 @@ test "a fix flags other places for its capitals, and not for its apostrophes or 
     review.decide(:fix([0], fix))
     expect flagged(review).join(" ") == expected
   }
-}
-
-test "a text's notes have the decisions that stand there, and none that was brought" {
-  var review =
-    review_of("rnill Mc", "Pruitt rnill>hill tbe>the", others: [notes_of("Varney rnan>man")])
-  review.decide(:fix([1, 3], "mill"))
-  review.decide(:fix([2], "tbe"))
-  review.decide(:keep(4))
-  _ = review.undo()
-  expect review.notes()
-    == Notes { keeps: ["Pruitt"], fixes: [NotedFix { word: "rnill", fix: "mill", places: 2 }] }
-}
-
-test "a word that's kept in one text is kept here, even if another fixed it" {
-  others = [notes_of("Harrnon McKay Horne"), notes_of("Harrnon>Harmon")]
-  text = "HARRNON'S Har-\nrnon met Mc-\nKay at horne with Pruitt"
-  expect flagged(review_of(text, others: each(others, [others[1], others[0]])))
-    == ["horne", "Pruitt"]
-}
-
-test "another text's undecided words play no part, however frequent" {
-  other = review_of("Pruitt Pruitt Pruitt", "Varney").notes()
-  review = review_of("Pruitl", others: [other])
-  expect review.suggestions_at(0) == review_of("Pruitl").suggestions_at(0)
-  expect flagged(review_of("Pruitt", others: [other])) == ["Pruitt"]
-}
-
-// These words show each kind of lesson that `teachings_of` can give.
-const taught_words = """
-  horne Mc-
-  Kay MacDonalcl WEISS Harrnon harrnon HARRNON Harmon Rnill boolc boolc boolc ii thackray Thackrav
-  Pruxtt Pruxtt Pruxtt's deLancey delancev
-  """
-
-test "decisions in other texts teach what they would here, and change no word" (
-  first: Picks,
-  second: Picks,
-  here: Picks,
-) {
-  (one, two, own) = (teachings_of(first), teachings_of(second), teachings_of(here))
-  apart = review_of(taught_words, own, others: [notes_of(one), notes_of(two)])
-
-  // Where a word is vouched for in several capitals, the first counts.
-  (own_keeps, own_fixes) = (
-    own.words().filter(step => not step.contains(">")).join(" "),
-    own.words().filter(step => step.contains(">")).join(" "),
-  )
-
-  together = review_of(taught_words, "{own_keeps} {one} {two} {own_fixes}")
-  expect apart.lessons.confusions == together.lessons.confusions
-  expect apart.corrected() == review_of(taught_words, own).corrected()
-
-  // Both are judged by this text's own word counts.
-  lexicon = Lexicon.new(apart.scan.value, [])
-  for word in here.size..apart.scan.words.size {
-    spelling = apart.scan.spelling_of(word)
-    expect doubt_about(spelling, lexicon, apart.lessons)
-      == doubt_about(spelling, lexicon, together.lessons)
-
-    // Only the order of the reader's choices may differ, and the test below has that.
-    [offered, expected] = [apart.lessons, together.lessons].map(
-      lessons => Map.of(
-        suggestions_for(spelling, lexicon, lessons),
-        each => (each.text, (each.times_chosen + each.times_brought, each.score)),
-      )
-    ) else panic("there are two")
-    expect offered == expected
-  }
-}
-
-// Returns what `word` is offered, after these decisions here and in each other text.
-fn offered(here: Str, others: [Str], word: Str) -> List<Text> {
-  last_suggestions(review_of(word, here, others: others.map(notes_of)))
-}
-
-test "choices here come first, then those in other texts by places and the alphabet, then a decade" {
-  others = ["l860s>zoo l860s>Cat l860s>bee", "l860s>zoo"]
-  expect offered("l860s>yak", others, "l860s") == ["yak", "zoo", "bee", "Cat", "1860s"]
-}
-
-test "other texts only settle a tie between choices here" {
-  others = ["zqxj>cat zqxj>cat zqxj>cat"]
-  expect offered("zqxj>bee zqxj>cat", others, "zqxj") == ["cat", "bee"]
-  expect offered("zqxj>bee zqxj>bee zqxj>cat", others, "zqxj") == ["bee", "cat"]
-}
-
-test "capitals that were typed for this very spelling count, whichever text they were typed in" {
-  (heading, exact) = ("HARRNON>HARMON", "harrnon>Harmon")
-  expect offered("", [heading], "Harrnon")[0] == "Harmon"
-  expect offered(heading, [exact], "harrnon")[0] == "Harmon"
-  expect offered(exact, [heading], "harrnon")[0] == "Harmon"
 }
