@@ -1,11 +1,7 @@
-// These tests run the real main on a simulated machine.
+// Starting and stopping: the options, the refusals and the sample.
 import server/scenarios { read_file_bytes, write_file }
-import ./helpers/machine {
-  expect_clean_refusal, expect_copy, expect_refusal, on_machine, open_text, press, quit, screen,
-  start,
-}
+import ./helpers/machine { expect_clean_refusal, expect_refusal, on_machine, press, quit, start }
 import ./helpers/reviews { review_of }
-import ./helpers/screens { correct_to, learned }
 
 test "it opens the file that's named, or else the sample" with scenarios {
   on_machine(() => {
@@ -45,45 +41,6 @@ test "every word list that's named is trusted" with scenarios {
     press(plain, "", "4 doubtful")
     quit(plain, "q")
     press(start("town.txt --words names.txt -w odd.txt"), "", "2 doubtful")
-  })
-}
-
-test "three fixes flag a surname that's misread more often than not" with scenarios {
-  on_machine(() => {
-    process = open_text("The rnan had sorne tirne. Harrnon and Harrnon and Harrnon met Harmon.")
-    press(process, "\r\r", " 2 doubtful")
-    press(process, "\r", " 4 doubtful")
-    press(process, "u", " 2 doubtful")
-    press(process, "\r\ra", " 0 doubtful")
-    expect_copy(process, "", "The man had some time. Harmon and Harmon and Harmon met Harmon.")
-  })
-}
-
-test "a change to a longer word altogether teaches no confusion" with scenarios {
-  on_machine(() => {
-    process = open_text("He saw tbe zqxj by tlic mill.")
-    press(process, correct_to("several") + correct_to("township"), "Fixed zqxj → township")
-    expect learned(screen(process)) == "nothing" and not screen(process).contains("×")
-
-    press(process, "\r", "Fixed tlic → the")
-    expect learned(screen(process)) == "li→h×1 c→e×1"
-  })
-}
-
-test "a fix of nothing but capitals can be repeated" with scenarios {
-  on_machine(() => {
-    process = open_text("Old thackray met thackray.")
-    press(process, correct_to("Thackray"), " 1 doubtful")
-    press(process, "a", " 0 doubtful")
-    expect_copy(process, "", "Old Thackray met Thackray.")
-  })
-}
-
-test "giving a listed word a capital puts it in no doubt elsewhere" with scenarios {
-  on_machine(() => {
-    process = open_text("the mill and the river.")
-    press(process, correct_to("The"), "Fixed the → The")
-    expect screen(process).contains(" 0 doubtful")
   })
 }
 
