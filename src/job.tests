@@ -4,7 +4,7 @@ import server/scenarios {
   main_host, read_file, read_file_bytes, set_disk_fault, start_command, write_file,
 }
 import ./helpers/machine {
-  expect_refusal, on_machine, open_text, press, quit, start, town, town_with_one_fix,
+  expect_refusal, on_machine, open_text, press, quit, screen, start, town, town_with_one_fix,
 }
 import ./helpers/screens { correct_to }
 
@@ -28,6 +28,17 @@ test "q asks about fixes that aren't saved" (saves: Bool) with scenarios {
     press(process, correct_to("mill") + "q", "Save the corrected copy first?")
     quit(process, if saves { "y" } else { "n" })
     expect read_file("clean.txt") == if saves { town_with_one_fix } else { none }
+  })
+}
+
+test "Esc goes back from that question, and the last --out gets the copy" with scenarios {
+  on_machine(() => {
+    process = open_text("The rnill stood.", "--out a.txt --out b.txt")
+    press(process, "\rq", "Save the corrected copy first?")
+    press(process, "\x1b", "q quit")
+    expect not screen(process).contains("Save the corrected") and read_file("b.txt") is none
+    quit(process, "qy")
+    expect read_file("b.txt") == "The mill stood." and read_file("a.txt") is none
   })
 }
 

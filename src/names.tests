@@ -2,8 +2,9 @@
 import random
 import unicode
 import server/scenarios
-import ./helpers/machine { expect_copy, on_machine, open_text }
+import ./helpers/machine { expect_copy, on_machine, open_text, press, screen }
 import ./helpers/reviews { suggested }
+import ./helpers/screens { learned }
 import ./helpers/styles { Source, Style }
 import ./review { Review }
 import ./scan { Scan }
@@ -122,4 +123,19 @@ test "a name that's listed in capitals too is still a name, unless it's common" 
     )
     expect_copy(process, "\r\r", "Mr. Baldwin has a brown horse.")
   })
+}
+
+test "a name's l's may all be read as I, in the text and in a heading" with scenarios {
+  on_machine(() => {
+    process = open_text("Mr. McCIeIIan met MCCIEIIAN.", word_list: "McClellan")
+    press(process, "\r\r", " 0 doubtful")
+    expect learned(screen(process)) == "i→l×6"
+    expect_copy(process, "", "Mr. McClellan met MCCLELLAN.")
+  })
+}
+
+test "a name is offered in each listed spelling with its possessive, but just once in a heading" {
+  word_list = "Macdonald MacDonald MACDONALD"
+  expect suggested("Mr. MacDonalcl's", word_list: word_list) == ["MacDonald's", "Macdonald's"]
+  expect suggested("MR. MACDONALCL", word_list: word_list) == ["MACDONALD"]
 }

@@ -1,8 +1,10 @@
 // The numbers and decades that are offered, and where they rank.
 import server/scenarios
-import ./helpers/machine { expect_copy, on_machine, open_text, press, screen }
-import ./helpers/reviews { suggested }
-import ./helpers/screens { correct_to, learned }
+import ./helpers/machine {
+  expect_copy, on_machine, open_text, press, quit, screen, start, with_notebook,
+}
+import ./helpers/reviews { suggested, suggested_after }
+import ./helpers/screens { correct_to, learned, offers }
 
 test "a number with letters in it is read as a number" {
   expect suggested(each("18O2", "l8o2", "I802"))[0] == "1802"
@@ -177,4 +179,28 @@ test "five likelier words don't crowd out the number that the reader's confusion
   words = suggested("3ill")
   expect words.size == 5 and suggested("l861 3ill", fixes: "1861") == words[..4] + ["3111"]
   expect suggested("l861 {"3ill ".repeat(6)}", fixes: "1861 a b c d e") == ["a", "b", "c", "d", "e"]
+}
+
+test "a misread year follows another text's fix, until that's undone there" with scenarios {
+  (text, other) = ("In 1S61 he came.", "In 1S47 he left.")
+  on_machine(() => {
+    quit(open_text(text, with_notebook), correct_to("1861") + "qn")
+    sharing = open_text(other, with_notebook, "other.txt")
+    expect learned(screen(sharing)) == "s→8×1" and offers(screen(sharing)) == "1 1847 2 1547"
+    quit(sharing, "q")
+
+    alone = start("other.txt")
+    expect offers(screen(alone)) == "1 1547"
+    quit(alone, "q")
+
+    quit(open_text(text, with_notebook), "uqn")
+    expect offers(screen(start("other.txt {with_notebook}"))) == "1 1547"
+  })
+}
+
+test "before any fix, only a word that's half digits is read as a number" {
+  text = "In l861 he paid lOO1"
+  expect suggested(text) == ["LOOK", "TOOL"] and suggested("In l861")[0] == "1861"
+  expect suggested_after(text, [:fix([1], "1861")]) == ["LOOK", "TOOL", "1001"]
+  expect suggested("In l861 he paid lO01") == ["1001"]
 }

@@ -1,7 +1,7 @@
 // A Session runs the view with no terminal.
 import ./helpers/reviews { review_of }
-import ./helpers/screens { correct_to, learned }
 import ./helpers/scraps { Scraps, scanned_text }
+import ./helpers/screens { correct_to, learned }
 
 const up = "\x1b[A"
 const down = "\x1b[B"
@@ -258,4 +258,33 @@ test "on 80 columns, five suggestions of up to 21 letters are all shown whole" {
   for position, suggestion in reader.app.suggestions {
     expect screen.contains("{position + 1} {suggestion.text} ")
   }
+}
+
+test "each fix, removal and undo is reported, and a removal teaches nothing" {
+  var reader = Reader("The mill ofthe ii town.")
+  expect reader.press("\r").text().contains("Fixed ofthe → of the.")
+  removed = reader.press(correct_to("")).text()
+  expect removed.contains("Removed ii.") and learned(removed) == "∅→␣×1"
+  expect reader.press("u").text().contains("Undid your decision about ii.")
+  _ = reader.press(correct_to(""))
+  expect reader.app.review.corrected() == "The mill of the  town.".bytes
+}
+
+test "a key that goes round, or has nothing to do, says so" {
+  var reader = Reader("Pruitt met Wetherby.")
+  for (keys, notice) in [
+    ("p", "Went round to the end."),
+    ("\t", "No likely errors are left."),
+    ("e\r", "Nothing was changed."),
+  ] {
+    frame = reader.press(keys)
+    expect ui.highlighted_text(frame) == "Wetherby" and frame.text().contains(notice)
+  }
+}
+
+test "the side panel needs 40 columns" {
+  columns = each(39, 40)
+  var reader = Reader("The rnill stood.")
+  reader.session.resize((columns, 24))
+  expect reader.press("").text().contains("Learned") == (columns == 40)
 }

@@ -10,3 +10,9 @@ pub fn learned(screen: Str) -> Text {
   text = rows.map(row => row.replace("│", "")).filter(row => not row.is_empty()).join(" ")
   if text.starts_with("Asyoufix") and not text.contains("×") { "nothing" } else { text }
 }
+
+// Returns the first row of suggestions, as in "1 learn 2 team".
+pub fn offers(screen: Str) -> Text {
+  row = screen.lines().filter_map(each => each.strip_prefix("│ 1 ")).last() else return ""
+  "1 {row.replace("│", "").words().list().join(" ")}"
+}
