@@ -14,8 +14,8 @@ pub fn cased_like(scanned: Str, suggestion: Str, lexicon: Lexicon, lessons: Less
   seen = showing_case(scanned, suggestion)
   (first, size) = seen.bytes.decode_char(0) else panic("a scanned word isn't empty")
   if was_in_capitals(first, seen[size..]) {
-    rivals = lexicon.rival_spellings(written.fold(suggestion)) else []
-    return rivals.first_where(name => has_capitals_of(seen, name)) else unicode.upper(suggestion)
+    listed = lexicon.name_spellings(written.fold(suggestion)) else []
+    return listed.first_where(name => has_capitals_of(seen, name)) else unicode.upper(suggestion)
   }
 
   scan = Scan.new(copy suggestion.bytes)
@@ -35,8 +35,8 @@ pub fn cased_like(scanned: Str, suggestion: Str, lexicon: Lexicon, lessons: Less
     }
 
     plain = if has_first_capital { capitalized(lower) } else { lower }
-    own = if lexicon.rival_spellings(key) is some(rivals) {
-      likeliest_spelling(scanned_for(seen, suggestion, word.head), stem, rivals)
+    own = if lexicon.name_spellings(key) is some(listed) {
+      likeliest_spelling(scanned_for(seen, suggestion, word.head), stem, listed)
     } else {
       own_spelling(stem, key, lexicon, lessons)
     }
@@ -110,8 +110,8 @@ fn scanned_for(seen: Str, suggestion: Str, span: Span) -> Text {
 }
 
 // Picks a listed spelling of a name, unless the reader's `word` has inner capitals that do as well.
-fn likeliest_spelling(seen: Str, word: Str, rivals: [Text]) -> Text {
-  names = if is_like_mckay(word) { ["{word}"] + rivals } else { copy rivals }
+fn likeliest_spelling(seen: Str, word: Str, listed: [Text]) -> Text {
+  names = if is_like_mckay(word) { ["{word}"] + listed } else { copy listed }
   names.first_where(name => has_capitals_of(seen, name)) else names[0]
 }
 

@@ -31,8 +31,8 @@ fn teaching(known: [(Text, Trust)]) -> (Text, Text) {
 
 test "a spelling that was listed or typed isn't flagged, whatever other capitals were" {
   name = each(Name.all)
-  rival = each("{name.headings} {name.others}".words().map(word => "{word}"))
-  known: List<(Text, Trust)> = [(name.own, each(Trust.all)), (rival, each(Trust.all))]
+  other = each("{name.headings} {name.others}".words().map(word => "{word}"))
+  known: List<(Text, Trust)> = [(name.own, each(Trust.all)), (other, each(Trust.all))]
   (word_list, decided) = teaching(each(known, known.reversed()))
   expect flagged(review_of("{name.own} {name.own}'s", decided, word_list)).is_empty()
 }

@@ -87,7 +87,7 @@ fn by_slot(sites: [Site]) -> List<List<Site>> {
 // position, from before the first character to after the last. A notebook can bring hundreds
 // of habits, so `slots` has each of those lists again `by_slot`.
 // `least_costs` has the least that a candidate pays for having each ASCII character.
-pub type Suspect {
+pub type ScannedWord {
   seen: List<Char>,
   sites: List<List<Site>>,
   slots: List<List<List<Site>>>,
@@ -102,7 +102,7 @@ pub type Suspect {
     every site in here { site.seen_size <= end and site.cost >= 0 }
   }
 
-pub fn Suspect.new(word: Str, habits: [Habit]) -> Suspect {
+pub fn ScannedWord.new(word: Str, habits: [Habit]) -> ScannedWord {
   claim result.word == word and result.habits == habits
 
   seen = word.char_list()
@@ -127,7 +127,7 @@ pub fn Suspect.new(word: Str, habits: [Habit]) -> Suspect {
     }
   }
 
-  Suspect {
+  ScannedWord {
     seen,
     sites,
     slots: sites.map(here => by_slot(here)),
@@ -159,7 +159,7 @@ fn least_costs_of(seen: [Char], sites: [Site]) -> [Int; 128] {
 
 // Returns a number that's no more than `cost`, and far quicker to find. It rules out nearly all of
 // a large word list.
-pub fn Suspect.least_cost(self, candidate: Str) -> Int {
+pub fn ScannedWord.least_cost(self, candidate: Str) -> Int {
   claim every habit in @habits {
     if habit.explains(@word, candidate) { result <= habit_cost(habit.times_fixed) }
   }
@@ -169,7 +169,7 @@ pub fn Suspect.least_cost(self, candidate: Str) -> Int {
 }
 
 // Returns the cost of the cheapest way to misread `candidate` as this word.
-pub fn Suspect.cost(self, candidate: Str) -> Int {
+pub fn ScannedWord.cost(self, candidate: Str) -> Int {
   claim every habit in @habits {
     if habit.explains(@word, candidate) { result <= habit_cost(habit.times_fixed) }
   }
@@ -195,7 +195,7 @@ pub fn Suspect.cost(self, candidate: Str) -> Int {
 }
 
 // Returns the cost in this row and column, from those before it.
-fn Suspect.next_cost(self, costs: [Int], meant: [Char], i: Size, j: Size) -> Int {
+fn ScannedWord.next_cost(self, costs: [Int], meant: [Char], i: Size, j: Size) -> Int {
   proved require i <= @seen.size and j <= meant.size and @are_fair_costs(costs, meant, i, j)
   claim @is_fair_cost(i, meant[..j], result)
 

@@ -3,15 +3,15 @@ fn taught(seen: Str, meant: Str, times: Size) -> List<Habit> {
 }
 
 test "a look-alike is cheaper than a slip, and a learned confusion is cheaper still" {
-  untaught = Suspect("rnill", habits_of(Map()))
+  untaught = ScannedWord("rnill", habits_of(Map()))
   expect untaught.cost("rnill") == 0 and untaught.cost("mill") == 650
   expect untaught.cost("rill") == 1000 and untaught.cost("hill") == 2000
-  expect Suspect("rnill", taught("rn", "m", 3)).cost("mill") == 300
+  expect ScannedWord("rnill", taught("rn", "m", 3)).cost("mill") == 300
 }
 
 test "a confusion is only learned in the direction that it was fixed" {
-  expect Suspect("loolc", taught("lc", "k", 1)).cost("look") == 500
-  expect Suspect("look", taught("lc", "k", 1)).cost("loolc") == 2000
+  expect ScannedWord("loolc", taught("lc", "k", 1)).cost("look") == 500
+  expect ScannedWord("look", taught("lc", "k", 1)).cost("loolc") == 2000
 }
 
 // Tries every way to misread `meant` as `seen`.
@@ -42,7 +42,7 @@ fn spell(letters: Letters) -> Text { letters.map(letter => letter.name).join("")
 
 test "the cost is that of the cheapest explanation" (seen: Letters, meant: Letters, times: u8) {
   habits = each(taught("rn", "m", times), taught("", "i", times), taught("m", "", times))
-  expect Suspect(spell(seen), habits).cost(spell(meant))
+  expect ScannedWord(spell(seen), habits).cost(spell(meant))
     == slow_cost(spell(seen), spell(meant), habits)
 }
 
@@ -57,16 +57,16 @@ test "the quick bound never rules out a candidate that's cheap enough" (
   meant: Letters,
   times: u8,
 ) {
-  suspect = Suspect(
+  scanned = ScannedWord(
     spell(seen),
     each(taught("m", "rn", times), taught("", "i", times), taught("r", "é", times)),
   )
   candidate = spell(meant) + each("", "é", "x")
-  expect suspect.least_cost(candidate) <= suspect.cost(candidate)
+  expect scanned.least_cost(candidate) <= scanned.cost(candidate)
 }
 
 test "habits whose last letters share a slot are told apart" {
   expect slot_of(['i']) == slot_of(['é'])
-  suspect = Suspect("cafx", taught("x", "é", 1) + taught("x", "ri", 3))
-  expect ["café", "cafri", "cafi"].map(word => suspect.cost(word)) == [500, 300, 1000]
+  scanned = ScannedWord("cafx", taught("x", "é", 1) + taught("x", "ri", 3))
+  expect ["café", "cafri", "cafi"].map(word => scanned.cost(word)) == [500, 300, 1000]
 }

@@ -161,11 +161,11 @@ pub spec fn remembers_no_other(choices: Choices, seen: Spelling, meant: [u8]) ->
 }
 
 // Whether fixing `fixed` to `text` is about another word than `seen`, or else is the very same fix.
-pub spec fn is_no_rival(fixed: Spelling, text: [u8], seen: Spelling, meant: [u8]) -> Bool {
+pub spec fn is_consistent_with(fixed: Spelling, text: [u8], seen: Spelling, meant: [u8]) -> Bool {
   if fixed.text == seen.text { text == meant } else { fixed.key != seen.key }
 }
 
-pub spec fn has_no_rival(
+pub spec fn has_no_other_fix(
   fixes: Map<Size, Correction>,
   scan: Scan,
   seen: Spelling,
@@ -173,7 +173,7 @@ pub spec fn has_no_rival(
 ) -> Bool {
   every word, text in fixes {
     word < scan.words.size
-      and is_no_rival(scan.spellings[scan.words[word].spelling], text, seen, meant)
+      and is_consistent_with(scan.spellings[scan.words[word].spelling], text, seen, meant)
   }
 }
 
@@ -181,7 +181,7 @@ pub spec fn has_no_rival(
 pub spec fn invents_no_fixes(lessons: Lessons, scan: Scan) -> Bool {
   every seen: Spelling {
     every meant: Text {
-      if has_no_rival(lessons.fixes, scan, seen, meant) {
+      if has_no_other_fix(lessons.fixes, scan, seen, meant) {
         remembers_no_other(lessons.choices, seen, meant)
       }
     }
@@ -347,7 +347,8 @@ fn Lessons.study(edit self, seen: Spelling, meant: Str, times: Size) {
   claim if times > 0 and not meant.is_empty() { remembers(@choices, seen, meant) }
   claim every other: Spelling {
     every text: Text {
-      if remembers_no_other(old @choices, other, text) and is_no_rival(seen, meant, other, text) {
+      if remembers_no_other(old @choices, other, text)
+          and is_consistent_with(seen, meant, other, text) {
         remembers_no_other(@choices, other, text)
       }
     }

@@ -19,7 +19,7 @@ pub type Lexicon {
   // Every spelling in the lists that has a capital inside it.
   oddly_listed: Set<Text> = Set(),
   // The spellings of each name that's listed in several capitals.
-  rivals: Map<Text, List<Text>> = Map(),
+  names: Map<Text, List<Text>> = Map(),
   // For the keys of `entries`.
   pub readonly sieve: Sieve = Sieve.of_keys(Map<Text, Entry>()),
 }
@@ -73,7 +73,7 @@ pub fn Lexicon.listed_spelling(self, key: Str) -> Str? {
 
 // Returns the listed spellings of a name, the fewest capitals first, or none unless it has several.
 // One in capitals isn't counted, and a word that's common or listed in lower case is no name.
-pub fn Lexicon.rival_spellings(self, key: Str) -> [Text]? { try @rivals.get(key) }
+pub fn Lexicon.name_spellings(self, key: Str) -> [Text]? { try @names.get(key) }
 
 // Returns whether a list or the reader has given a word with inner capitals in just this spelling.
 pub fn Lexicon.is_trusted_as(self, stem: Str, lessons: Lessons) -> Bool {
@@ -103,7 +103,7 @@ fn Lexicon.add_spellings(edit self, key: Str, listed: [Spelling]) {
     .filter(stem => not written.is_capitals(stem))
   names.dedup_by(written.normalized)
   if names.size > 1 and written.has_capital(names[0]) and not @entries.has(key) {
-    @rivals[key] = names.map(name => "{name}")
+    @names[key] = names.map(name => "{name}")
   }
 
   for word in words { @add_listed(word) }

@@ -73,9 +73,9 @@ fn likeliest(readings: [Reading]) -> List<Reading> {
     .sorted_by(each => (each.rank(), each.text[..]))
     .group_by(each => (each.is_taught(), rest_of_decade(each.text)))
     .values()
-    .flat_map(rivals => {
+    .flat_map(group => {
       var best = List<Reading>()
-      for next in rivals {
+      for next in group {
         if best.size == max_suggestions { break }
         if not best.any(each => each.text == next.text) { best.push(next) }
       }

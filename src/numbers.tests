@@ -131,9 +131,9 @@ test "numbers and decades that any fixes give come first, by those fixes, whatev
   expect found.size >= min(taught.size, max_suggestions)
   for at, text in found.first_items(taught.size) {
     times = taught.get(text) else panic("{text} comes before a number that the fixes give")
-    for rival, (first, second) in taught {
+    for number, (first, second) in taught {
       if first >= times.0 and second >= times.1 and (first, second) != times {
-        expect found[..at].has(rival)
+        expect found[..at].has(number)
       }
     }
   }

@@ -4,7 +4,7 @@ import ./doubt { Doubt, doubt_about, flag_for }
 import ./joins { Join, excused_words, find_joins }
 import ./lessons {
   Correction, Decision, Lessons, NotedFix, Notes, are_alike, brought_by, learn, chosen_for,
-  honors_fixes, honors_keeps, invents_no_fixes, has_no_rival, remembers, remembers_fixes,
+  honors_fixes, honors_keeps, invents_no_fixes, has_no_other_fix, remembers, remembers_fixes,
 }
 import ./lexicon { Lexicon }
 import ./pieces { Piece, are_apart, edits_of, make_it_read, pieces_of, replaces_part_of }
@@ -280,7 +280,7 @@ pub fn Review.suggestions_at(self, word: Size) -> List<Suggestion> {
         and chosen_for(@scan.value, @decisions, other) is some(text)
         and not text.is_empty() {
       puts_first(result, text)
-        and if has_no_rival(@lessons.fixes, @scan.value, @scan.spelling_of(word), text) {
+        and if has_no_other_fix(@lessons.fixes, @scan.value, @scan.spelling_of(word), text) {
           result.first()?.text == text
         }
     }

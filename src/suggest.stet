@@ -5,7 +5,7 @@ import unicode
 import ./capitals { cased_like }
 import ./confusion { look_alikes, max_compared_chars }
 import ./doubt { doubt_about, likelier_words }
-import ./habits { Habit, Suspect, habit_cost, is_untaught }
+import ./habits { Habit, ScannedWord, habit_cost, is_untaught }
 import ./lessons { Choices, Correction, Lessons, remembers, remembers_no_other }
 import ./lexicon { Entry, Lexicon }
 import ./numbers { is_decade, is_number_or_decade, readings_of }
@@ -112,8 +112,8 @@ fn making_room_for(number: Suggestion, best: [Suggestion]) -> List<Suggestion> {
 spec fn lifts(list: [Suggestion], text: [u8], scanned: Str, known: [Habit]) -> Bool {
   opaque
   (list.size == max_suggestions or any each in list { each.text == text })
-    and every at, rival in list {
-      if rival.key is some(key) and is_untaught(known, scanned, key) {
+    and every at, other in list {
+      if other.key is some(key) and is_untaught(known, scanned, key) {
         any earlier in 0..at { list[earlier].text == text }
       }
     }
@@ -159,13 +159,13 @@ fn other_spellings(first: Suggestion, spelling: Spelling, lexicon: Lexicon) -> L
       and each.times_brought == first.times_brought
   }
 
-  rivals = lexicon.rival_spellings(first.key else return []) else return []
+  names = lexicon.name_spellings(first.key else return []) else return []
   if written.is_capitals(written.split_possessive(first.text).0) { return [] }
 
   (stem, possessive) = written.split_possessive(spelling.text)
-  List.filled_by(rivals.size, at => Suggestion {
+  List.filled_by(names.size, at => Suggestion {
     ..first,
-    text: written.with_possessive(with_apostrophes_of(stem, rivals[at]), possessive),
+    text: written.with_possessive(with_apostrophes_of(stem, names[at]), possessive),
     score: first.score + 1 + at,
   })
 }
@@ -178,7 +178,7 @@ fn offered_as(word: Str, spelling: Spelling, lexicon: Lexicon, lessons: Lessons)
 
 fn written_like(spelling: Spelling, word: Str, lexicon: Lexicon, lessons: Lessons) -> Text {
   (stem, possessive) = written.split_possessive(spelling.text)
-  bare = written.stem_for(word, possessive) else word
+  bare = written.trimmed_for(word, possessive) else word
   with_apostrophes_of(stem, cased_like(spelling.text, bare, lexicon, lessons))
 }
 
@@ -324,8 +324,9 @@ fn numbers_and_decades(
     (each.rank(), entry.map(it => score_of(0, it.count, it.is_listed)) else 0, each.text[..])
   })
 
-  rivals = known.filter(each => each.key is some(key) and is_number_or_decade(key))
-  best = (readings.map(each => each.cost) + rivals.map(each => each.score)).min() else return []
+  known_numbers = known.filter(each => each.key is some(key) and is_number_or_decade(key))
+  best =
+    (readings.map(each => each.cost) + known_numbers.map(each => each.score)).min() else return []
   (stem, possessive) = written.split_possessive(spelling.text)
   ending = stem.last_bytes(1)
   var found = List<Suggestion>()
@@ -355,13 +356,13 @@ pub fn score_of(cost: Int, count: Size, is_listed: Bool) -> Int {
 pub proof fn three_fixes_outweigh_frequency(
   times_fixed: Size,
   taught: Entry,
-  rival: Entry,
-  rival_cost: Int,
+  untaught: Entry,
+  untaught_cost: Int,
 ) {
-  require times_fixed >= 3 and rival_cost >= habits.habit_cost(0)
+  require times_fixed >= 3 and untaught_cost >= habits.habit_cost(0)
 
   claim score_of(habits.habit_cost(times_fixed), taught.count, taught.is_listed)
-    < score_of(rival_cost, rival.count, rival.is_listed)
+    < score_of(untaught_cost, untaught.count, untaught.is_listed)
 }
 
 // Two slips could turn a short word into almost any other.
@@ -384,47 +385,47 @@ fn scored_candidates(key: Str, lexicon: Lexicon, lessons: Lessons) -> List<Candi
 
   if key.char_count() > max_compared_chars { return [] }
 
-  suspect = Suspect(key, lessons.habits)
-  var scored = known_candidates(suspect, max_cost(key), lexicon, lessons)
-  if as_number(key) is some(number) { scored.push(invented(number, number, suspect)) }
+  scanned = ScannedWord(key, lessons.habits)
+  var scored = known_candidates(scanned, max_cost(key), lexicon, lessons)
+  if as_number(key) is some(number) { scored.push(invented(number, number, scanned)) }
 
   // Nothing needs inventing for a word that's known to be a word.
   if lexicon.look_up(key, lessons)?.is_listed == true { return scored }
   scored
-    + as_two_words(key, lexicon, lessons).map(pair => invented(written.fold(pair), pair, suspect))
-    + guesses(key, lessons).map(guess => invented(guess, guess, suspect, guess_penalty))
+    + as_two_words(key, lexicon, lessons).map(pair => invented(written.fold(pair), pair, scanned))
+    + guesses(key, lessons).map(guess => invented(guess, guess, scanned, guess_penalty))
 }
 
 // Tries each key that the lexicon can look up, once.
 fn known_candidates(
-  suspect: Suspect,
+  scanned: ScannedWord,
   limit: Int,
   lexicon: Lexicon,
   lessons: Lessons,
 ) -> List<Candidate> {
   proved require limit >= habit_cost(0)
-  claim every key: Text { has_if_repair(result, key, suspect, lexicon, lessons) }
-  claim are_not_favored(result, suspect)
+  claim every key: Text { has_if_repair(result, key, scanned, lexicon, lessons) }
+  claim are_not_favored(result, scanned)
 
   var known = List<Candidate>()
   for key, _ in lexicon.entries {
-    invariant are_not_favored(known, suspect)
+    invariant are_not_favored(known, scanned)
     invariant every done, _ in lexicon.entries {
-      _rest.has(done) or has_if_repair(known, done, suspect, lexicon, lessons)
+      _rest.has(done) or has_if_repair(known, done, scanned, lexicon, lessons)
     }
 
-    if known_candidate(key, suspect, limit, lexicon, lessons) is some(found) { known.push(found) }
+    if known_candidate(key, scanned, limit, lexicon, lessons) is some(found) { known.push(found) }
   }
 
   for key, _ in lessons.vouched {
-    invariant are_not_favored(known, suspect)
+    invariant are_not_favored(known, scanned)
     invariant every done: Text {
       (_rest.has(done) and not lexicon.entries.has(done))
-        or has_if_repair(known, done, suspect, lexicon, lessons)
+        or has_if_repair(known, done, scanned, lexicon, lessons)
     }
 
     if lexicon.entries.has(key) { continue }
-    if known_candidate(key, suspect, limit, lexicon, lessons) is some(found) { known.push(found) }
+    if known_candidate(key, scanned, limit, lexicon, lessons) is some(found) { known.push(found) }
   }
 
   known
@@ -433,35 +434,35 @@ fn known_candidates(
 // Returns none if this word isn't worth offering, or misreading it would cost over `limit`.
 fn known_candidate(
   key: Str,
-  suspect: Suspect,
+  scanned: ScannedWord,
   limit: Int,
   lexicon: Lexicon,
   lessons: Lessons,
 ) -> Candidate? {
   proved require limit >= habit_cost(0)
-  claim every habit in suspect.habits {
-    if habit.explains(suspect.word, key)
-        and worthy_entry(key, suspect.word, lexicon, lessons) returns some(entry) {
+  claim every habit in scanned.habits {
+    if habit.explains(scanned.word, key)
+        and worthy_entry(key, scanned.word, lexicon, lessons) returns some(entry) {
       result is some(found) and is_scored_by(habit, entry, found)
     }
   }
 
   claim if result is some(found) {
-    is_not_favored(found.key, found.score, suspect.word, suspect.habits)
+    is_not_favored(found.key, found.score, scanned.word, scanned.habits)
   }
 
-  if suspect.least_cost(key) > limit { return none }
+  if scanned.least_cost(key) > limit { return none }
 
-  cost = suspect.cost(key)
+  cost = scanned.cost(key)
   if cost > limit { return none }
 
-  entry = try worthy_entry(key, suspect.word, lexicon, lessons)
+  entry = try worthy_entry(key, scanned.word, lexicon, lessons)
   Candidate { key, usual: entry.usual, score: score_of(cost, entry.count, entry.is_listed) }
 }
 
 // Returns a candidate that's in no vocabulary as it stands.
-fn invented(key: Str, usual: Str, suspect: Suspect, penalty: Size = 0) -> Candidate {
-  Candidate { key, usual, score: suspect.cost(key) + penalty }
+fn invented(key: Str, usual: Str, scanned: ScannedWord, penalty: Size = 0) -> Candidate {
+  Candidate { key, usual, score: scanned.cost(key) + penalty }
 }
 
 // Reads "18o2" as "1802", by the look-alikes alone. At least half of the word has to be digits
@@ -515,7 +516,7 @@ fn worthy_entry(key: Str, scanned: Str, lexicon: Lexicon, lessons: Lessons) -> E
 // say that it's `scanned` that's the misreading.
 fn is_only_outnumbered(word: Spelling, scanned: Str, lexicon: Lexicon, lessons: Lessons) -> Bool {
   lexicon.look_up(scanned, lessons)?.is_listed != true
-    and likelier_words(word.key, word.count, lexicon, lessons).all(rival => rival == scanned)
+    and likelier_words(word.key, word.count, lexicon, lessons).all(other => other == scanned)
     and lessons.habits.any(
       habit => habit.is_well_worn() and habit.repairs_of(scanned).has(word.key)
     )

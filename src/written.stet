@@ -42,7 +42,7 @@ pub fn can_take(text: Str, possessive: Str) -> Bool {
 
 // Returns the part of a text that this possessive can follow: "Harmon" of "Harmon,", "(Harmon)" or
 // "Harmon's". Returns none if there's no word in it.
-pub fn stem_for(text: Str, possessive: Str) -> Str? {
+pub fn trimmed_for(text: Str, possessive: Str) -> Str? {
   claim if can_take(text, possessive) { result == text }
 
   var stem = text
@@ -59,7 +59,7 @@ pub fn stem_for(text: Str, possessive: Str) -> Str? {
 pub fn with_possessive(text: Str, possessive: Str) -> Text {
   claim if can_take(text, possessive) { result == text + possessive }
 
-  if stem_for(text, possessive) is some(stem) { stem + possessive } else { text }
+  if trimmed_for(text, possessive) is some(stem) { stem + possessive } else { text }
 }
 
 // Drops the differences of encoding.

@@ -1,4 +1,4 @@
-// Why Suspect's table of costs and its quick bound keep their claims.
+// Why ScannedWord's table of costs and its quick bound keep their claims.
 part of habits
 
 spec fn letters(text: Str) -> [Char] {
@@ -54,12 +54,12 @@ spec fn are_by_slot(slots: [List<Site>], sites: [Site]) -> Bool {
 
 // Whether putting right the habit at this site turns the word's first `size` characters into
 // `meant`.
-spec fn Suspect.is_repaired(self, size: Int, end: Int, site: Site, meant: [Char]) -> Bool {
+spec fn ScannedWord.is_repaired(self, size: Int, end: Int, site: Site, meant: [Char]) -> Bool {
   site.seen_size <= end <= size <= @seen.size
     and meant == @seen[..end - site.seen_size] + site.meant + @seen[end..size]
 }
 
-spec fn Suspect.may_be_taught(self, meant: [Char]) -> Bool {
+spec fn ScannedWord.may_be_taught(self, meant: [Char]) -> Bool {
   any here in @sites {
     any site in here { site.cost < look_alike_cost and has_part(meant, site.meant) }
   }
@@ -68,7 +68,7 @@ spec fn Suspect.may_be_taught(self, meant: [Char]) -> Bool {
 // About the cost of misreading `meant` as the word's first `size` characters: a repair by one habit
 // costs no more than that habit, and nothing costs less than a look-alike unless the reader has
 // taught something that fits.
-spec fn Suspect.is_fair_cost(self, size: Int, meant: [Char], cost: Int) -> Bool {
+spec fn ScannedWord.is_fair_cost(self, size: Int, meant: [Char], cost: Int) -> Bool {
   0 <= size <= @seen.size
     and cost >= 0
     and (if @seen[..size] == meant {
@@ -86,7 +86,13 @@ spec fn Suspect.is_fair_cost(self, size: Int, meant: [Char], cost: Int) -> Bool 
 spec fn cell(costs: [Int], width: Int, i: Int, j: Int) -> Int { costs.get(i * width + j) else 0 }
 
 // Whether the costs before this row and column are fair.
-spec fn Suspect.are_fair_costs(self, costs: [Int], meant: [Char], row: Int, column: Int) -> Bool {
+spec fn ScannedWord.are_fair_costs(
+  self,
+  costs: [Int],
+  meant: [Char],
+  row: Int,
+  column: Int,
+) -> Bool {
   costs.all(cost => cost >= 0) and every i in 0..=@seen.size {
     every j in 0..=meant.size {
       if i < row or (i == row and j < column) {
@@ -135,16 +141,16 @@ proof fn a_repair_has_a_low_price(least_costs: [Int], seen: [Char], site: Site, 
   }
 }
 
-proof fn repairs_have_low_prices(suspect: Suspect, candidate: Str, chars: [Char]) {
+proof fn repairs_have_low_prices(scanned: ScannedWord, candidate: Str, chars: [Char]) {
   require chars == letters(candidate) and chars.map(char => Int(u32(char))) == utf8_chars(candidate)
-  claim every end, here in suspect.sites {
+  claim every end, here in scanned.sites {
     every site in here {
-      if suspect.is_repaired(suspect.seen.size, end, site, chars) {
-        candidate.bytes.sum(byte => price(suspect.least_costs, byte)) <= site.cost
+      if scanned.is_repaired(scanned.seen.size, end, site, chars) {
+        candidate.bytes.sum(byte => price(scanned.least_costs, byte)) <= site.cost
       }
     }
   } by {
-    bytes_cost_as_chars_do(suspect.least_costs, candidate, chars)
-    a_repair_has_a_low_price(suspect.least_costs, suspect.seen, site, end)
+    bytes_cost_as_chars_do(scanned.least_costs, candidate, chars)
+    a_repair_has_a_low_price(scanned.least_costs, scanned.seen, site, end)
   }
 }

@@ -13,13 +13,13 @@ spec fn is_scored_by(habit: Habit, entry: Entry, candidate: Candidate) -> Bool {
 spec fn has_if_repair(
   candidates: [Candidate],
   key: Str,
-  suspect: Suspect,
+  scanned: ScannedWord,
   lexicon: Lexicon,
   lessons: Lessons,
 ) -> Bool {
-  every habit in suspect.habits {
-    if habit.explains(suspect.word, key)
-        and worthy_entry(key, suspect.word, lexicon, lessons) returns some(entry) {
+  every habit in scanned.habits {
+    if habit.explains(scanned.word, key)
+        and worthy_entry(key, scanned.word, lexicon, lessons) returns some(entry) {
       any each in candidates { is_scored_by(habit, entry, each) }
     }
   }
@@ -30,8 +30,8 @@ spec fn is_not_favored(key: Str, score: Int, scanned: Str, known: [Habit]) -> Bo
   if is_untaught(known, scanned, key) { score >= best_untaught_score() }
 }
 
-spec fn are_not_favored(candidates: [Candidate], suspect: Suspect) -> Bool {
+spec fn are_not_favored(candidates: [Candidate], scanned: ScannedWord) -> Bool {
   every each in candidates {
-    is_not_favored(each.key, each.score, suspect.word, suspect.habits)
+    is_not_favored(each.key, each.score, scanned.word, scanned.habits)
   }
 }
