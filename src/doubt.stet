@@ -83,7 +83,7 @@ pub fn doubt_about(spelling: Spelling, lexicon: Lexicon, lessons: Lessons) -> Do
 // A word may be right in several ways, as "MacDonald" and "Macdonald" are. Failing that, it has to
 // be the usual one, which a heading doesn't change.
 fn has_own_capitals(spelling: Spelling, entry: Entry, lexicon: Lexicon, lessons: Lessons) -> Bool {
-  stem = written.split_possessive(spelling.text).0
+  stem = written.stem_of(spelling.text)
   if lexicon.is_trusted_as(stem, lessons) { return true }
 
   known = lexicon.spellings_of(spelling.key, lessons)

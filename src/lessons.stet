@@ -252,7 +252,7 @@ pub fn Lessons.has_kept(self, spelling: Spelling) -> Bool {
 
 // Returns whether a fix gave this very spelling other capitals, and no fix put it in.
 pub fn Lessons.rejects_capitals(self, text: Str) -> Bool {
-  [text, written.split_possessive(text).0].any(form => @recased.has(form) and not @put_in.has(form))
+  [text, written.stem_of(text)].any(form => @recased.has(form) and not @put_in.has(form))
 }
 
 fn Lessons.approve(edit self, kept: Spelling) {
@@ -270,7 +270,7 @@ fn Lessons.fix(edit self, words: [Size], text: Correction) {
 
 // Of "Dam" and "dam", the second is the usual form.
 fn Lessons.vouch_for(edit self, word: Spelling) {
-  stem = written.split_possessive(word.text).0
+  stem = written.stem_of(word.text)
   if not written.has_capital(word.text) or not @vouched.has(word.key) { @vouched[word.key] = stem }
   @spellings.get_or_insert(word.key, []).push_unique(stem)
 }
@@ -380,7 +380,7 @@ fn Lessons.study(edit self, seen: Spelling, meant: Str, times: Size) {
 
 // `meant` is one word of the fix.
 fn Lessons.study_capitals(edit self, seen: Str, meant: Str) {
-  (seen_stem, meant_stem) = (written.split_possessive(seen).0, written.split_possessive(meant).0)
+  (seen_stem, meant_stem) = (written.stem_of(seen), written.stem_of(meant))
   @put_in.add(meant)
   @put_in.add(meant_stem)
   if written.differ_in_capitals_only(seen_stem, meant_stem) {

@@ -39,7 +39,7 @@ pub fn Lexicon.new(scan: Scan, word_lists: [List<u8>]) -> Lexicon {
 
   // A word that isn't listed takes its commonest spelling, but not one from a heading in capitals.
   for spelling in scan.spellings.sorted_by(each => (written.is_capitals(each.text), -each.count)) {
-    usual = written.split_possessive(spelling.text).0
+    usual = written.stem_of(spelling.text)
     edit entry = lexicon.entries.get_or_insert(spelling.key, Entry { usual })
     entry.count += spelling.count
     if entry.usual != usual { lexicon.variants.get_or_insert(spelling.key, []).push(usual) }
@@ -93,14 +93,12 @@ pub fn Lexicon.spellings_of(self, key: Str, lessons: Lessons) -> List<Text> {
 // Adds all that the lists have with this key. The plainest goes first, whatever their order was.
 fn Lexicon.add_spellings(edit self, key: Str, listed: [Spelling]) {
   words = listed.map(each => each.text).sorted_by(word => {
-    stem = written.split_possessive(word).0
+    stem = written.stem_of(word)
     capitals = stem.char_list().count(unicode.is_upper)
     (written.is_capitals(stem), capitals, written.normalized(stem), word[..])
   })
 
-  var names = words
-    .map(word => written.split_possessive(word).0)
-    .filter(stem => not written.is_capitals(stem))
+  var names = words.map(word => written.stem_of(word)).filter(stem => not written.is_capitals(stem))
   names.dedup_by(written.normalized)
   if names.size > 1 and written.has_capital(names[0]) and not @entries.has(key) {
     @names[key] = names.map(name => "{name}")
@@ -111,7 +109,7 @@ fn Lexicon.add_spellings(edit self, key: Str, listed: [Spelling]) {
 
 // If the lists have both "Mill" and "mill", the usual form is the second.
 fn Lexicon.add_listed(edit self, word: Str) {
-  (key, usual) = (written.key_of(word), written.split_possessive(word).0)
+  (key, usual) = (written.key_of(word), written.stem_of(word))
   if written.has_odd_capitals(word) { @oddly_listed.add(usual) }
   if usual == key or not @entries.has(key) {
     @entries[key] = Entry { usual, is_listed: true }

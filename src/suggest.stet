@@ -160,7 +160,7 @@ fn other_spellings(first: Suggestion, spelling: Spelling, lexicon: Lexicon) -> L
   }
 
   names = lexicon.name_spellings(first.key else return []) else return []
-  if written.is_capitals(written.split_possessive(first.text).0) { return [] }
+  if written.is_capitals(written.stem_of(first.text)) { return [] }
 
   (stem, possessive) = written.split_possessive(spelling.text)
   List.filled_by(names.size, at => Suggestion {
@@ -172,7 +172,7 @@ fn other_spellings(first: Suggestion, spelling: Spelling, lexicon: Lexicon) -> L
 
 // Gives a word the capitals, the apostrophes and the possessive of the one that it would replace.
 fn offered_as(word: Str, spelling: Spelling, lexicon: Lexicon, lessons: Lessons) -> Text {
-  possessive = written.split_possessive(spelling.text).1
+  possessive = written.possessive_of(spelling.text)
   written.with_possessive(written_like(spelling, word, lexicon, lessons), possessive)
 }
 
@@ -246,8 +246,8 @@ fn earlier_choices(
   lexicon: Lexicon,
   lessons: Lessons,
 ) -> Map<Text, Size> {
-  spec seen = written.split_possessive(spelling.text).0
-  spec ending = written.split_possessive(spelling.text).1
+  spec seen = written.stem_of(spelling.text)
+  spec ending = written.possessive_of(spelling.text)
   claim every text, _ in result {
     made.repairs.get(spelling.key) is some(repairs) and any repair, _ in repairs {
       repair.seen != seen

@@ -32,12 +32,17 @@ pub fn split_possessive(word: Str) -> (Str, Str) {
   (word, "")
 }
 
+// Returns the word without its possessive.
+pub fn stem_of(word: Str) -> Str { split_possessive(word).0 }
+
+pub fn possessive_of(word: Str) -> Str { split_possessive(word).1 }
+
 // Returns whether a possessive, which may be empty, can go straight after this text.
 pub fn can_take(text: Str, possessive: Str) -> Bool {
   possessive.is_empty()
     or (text.char_list().last() is some(last)
       and is_word_char(last)
-      and split_possessive(text).1.is_empty())
+      and possessive_of(text).is_empty())
 }
 
 // Returns the part of a text that this possessive can follow: "Harmon" of "Harmon,", "(Harmon)" or
@@ -49,7 +54,7 @@ pub fn trimmed_for(text: Str, possessive: Str) -> Str? {
   while not can_take(stem, possessive) {
     invariant stem == text or not can_take(text, possessive)
 
-    stem = unicode.trim_where(split_possessive(stem).0, char => not is_word_char(char))
+    stem = unicode.trim_where(stem_of(stem), char => not is_word_char(char))
     if stem.is_empty() { return none }
   }
 
@@ -74,18 +79,18 @@ pub fn differ_in_capitals_only(one: Str, other: Str) -> Bool {
 }
 
 // Returns what a word is looked up by. "Pruitt", "PRUITT" and "Pruitt’s" all have the same key.
-pub fn key_of(word: Str) -> Text { fold(split_possessive(word).0) }
+pub fn key_of(word: Str) -> Text { fold(stem_of(word)) }
 
 // Two spellings that differ only in their capitals or a possessive are the same word.
 pub proof fn keys_ignore_capitals_and_possessives(one: Str, other: Str) {
-  require unicode.lower(split_possessive(one).0) == unicode.lower(split_possessive(other).0)
+  require unicode.lower(stem_of(one)) == unicode.lower(stem_of(other))
 
   claim key_of(one) == key_of(other)
 }
 
 // Numbers, initials and Roman numerals are right without being in any list.
 pub fn needs_no_vocabulary(word: Str) -> Bool {
-  stem = split_possessive(word).0
+  stem = stem_of(word)
   (digits, ending) = unicode.split_prefix_where(stem, unicode.is_digit)
   if digits.is_empty() {
     return is_capitals(stem) and (stem.char_count() == 1 or is_roman_numeral(stem))
@@ -122,7 +127,7 @@ pub fn has_stray_marks(word: Str) -> Bool {
 pub fn has_odd_capitals(word: Str) -> Bool {
   claim if result { has_capital(word) }
 
-  chars = split_possessive(word).0.char_list()
+  chars = stem_of(word).char_list()
   if not chars.any(unicode.is_lower) { return false }
   for at in 1..chars.size {
     if unicode.is_upper(chars[at]) and not is_apostrophe(chars[at - 1]) { return true }
