@@ -9,6 +9,7 @@ import ./habits { Habit, are_habits_of, habits_of }
 import ./pieces { confusions_in }
 import ./scan { Scan, Spelling }
 import ./sieve { Sieve }
+import ./vouched { Vouched, vouch_for, vouch_for_all }
 import ./written
 
 // What's put in a word's place. It may be several words, or none, but it can't start a new line.
@@ -67,11 +68,8 @@ pub data Lessons {
   approved: Set<(Text, Bool)> = Set(),
   // What each fixed word now reads, by its index.
   fixes: Map<Size, Correction> = Map(),
-  // The words that the reader has kept or put into the text, by their keys.
-  vouched: Map<Text, Text> = Map(),
-  vouched_sieve: Sieve = Sieve.of_keys(Map<Text, Text>()),
-  // Every spelling that those words were given, by their keys.
-  spellings: Map<Text, List<Text>> = Map(),
+  vouched: Vouched = Map(),
+  vouched_sieve: Sieve = Sieve.of_keys(Vouched()),
   // The keys of the words that have been fixed in more than their possessive.
   mistaken: Set<Text> = Set(),
   // The spellings that fixes gave other capitals. The possessive is left off, unless it's all that
@@ -257,7 +255,7 @@ pub fn Lessons.rejects_capitals(self, text: Str) -> Bool {
 
 fn Lessons.approve(edit self, kept: Spelling) {
   @approved.add(approval_of(kept))
-  @vouch_for(kept)
+  vouch_for(edit @vouched, kept)
 }
 
 fn Lessons.fix(edit self, words: [Size], text: Correction) {
@@ -268,13 +266,6 @@ fn Lessons.fix(edit self, words: [Size], text: Correction) {
   for word in words { @fixes[word] = text }
 }
 
-// Of "Dam" and "dam", the second is the usual form.
-fn Lessons.vouch_for(edit self, word: Spelling) {
-  stem = written.stem_of(word.text)
-  if not written.has_capital(word.text) or not @vouched.has(word.key) { @vouched[word.key] = stem }
-  @spellings.get_or_insert(word.key, []).push_unique(stem)
-}
-
 // Adds what other texts have taught, as if it had been taught here.
 fn Lessons.take_in(edit self, brought: Lessons) {
   claim identical(@fixes, old @fixes) and identical(@choices, old @choices)
@@ -282,12 +273,7 @@ fn Lessons.take_in(edit self, brought: Lessons) {
   claim every key, _ in old @vouched { @vouched.has(key) }
 
   @approved.add_all(brought.approved)
-  for key, stems in brought.spellings {
-    usual = brought.vouched[key]
-    if not written.has_capital(usual) or not @vouched.has(key) { @vouched[key] = usual }
-    for stem in stems { @spellings.get_or_insert(key, []).push_unique(stem) }
-  }
-
+  vouch_for_all(edit @vouched, brought.vouched)
   @mistaken.add_all(brought.mistaken)
   @recased.add_all(brought.recased)
   @put_in.add_all(brought.put_in)
@@ -361,7 +347,7 @@ fn Lessons.study(edit self, seen: Spelling, meant: Str, times: Size) {
   }
 
   for word in Scan.new(copy meant.bytes).spellings {
-    @vouch_for(word)
+    vouch_for(edit @vouched, word)
     @study_capitals(seen.text, word.text)
   }
 

@@ -53,8 +53,8 @@ pub fn Lexicon.new(scan: Scan, word_lists: [List<u8>]) -> Lexicon {
 pub fn Lexicon.look_up(self, key: Str, lessons: Lessons) -> Entry? {
   entry = @entries.get(key)
   if entry is some(listed) and listed.is_listed { return listed }
-  if lessons.vouched.get(key) is some(usual) {
-    return Entry { usual, count: entry?.count else 0, is_listed: true }
+  if lessons.vouched.get(key) is some(vouched) {
+    return Entry { usual: vouched.usual, count: entry?.count else 0, is_listed: true }
   }
 
   entry
@@ -77,14 +77,14 @@ pub fn Lexicon.name_spellings(self, key: Str) -> [Text]? { try @names.get(key) }
 
 // Returns whether a list or the reader has given a word with inner capitals in just this spelling.
 pub fn Lexicon.is_trusted_as(self, stem: Str, lessons: Lessons) -> Bool {
-  @oddly_listed.has(stem) or lessons.spellings.get(written.fold(stem))?.has(stem) == true
+  @oddly_listed.has(stem) or lessons.vouched.get(written.fold(stem))?.all.has(stem) == true
 }
 
 // Returns the spellings that this key is known in: the usual one, the reader's, and then the rest.
 pub fn Lexicon.spellings_of(self, key: Str, lessons: Lessons) -> List<Text> {
   usual = @look_up(key, lessons)?.usual else return []
   var spellings: List<Text> = [usual]
-  if lessons.spellings.get(key) is some(vouched) { spellings.extend(vouched) }
+  if lessons.vouched.get(key) is some(vouched) { spellings.extend(vouched.all) }
   if @entries.get(key) is some(entry) { spellings.push(entry.usual) }
   if @variants.get(key) is some(variants) { spellings.extend(variants) }
   spellings
