@@ -3,6 +3,7 @@
 // Lessons are never updated. They're worked out afresh from the decisions that stand, so a
 // decision that was undone or overruled can't leave anything behind.
 import unicode
+import ./choices { Choices, is_consistent_with, remembers, remembers_no_other }
 import ./confusion { Confusion }
 import ./habit_index { HabitIndex }
 import ./habits { Habit, are_habits_of, habits_of }
@@ -49,18 +50,6 @@ pub data NotedFix { word: Text, break_at: Size? = none, fix: Correction, places:
 
 // What one text has to teach the others. Its words are as they were scanned.
 pub data Notes { keeps: List<Text>, fixes: List<NotedFix> }
-
-// A word as it was scanned and as it was fixed, without any possessive.
-pub data Repair { seen: Text, meant: Text }
-
-// What the reader has put in the place of each word.
-pub data Choices {
-  // For the key of each word that has been fixed, how many times each repair was made.
-  repairs: Map<Text, Map<Repair, Size>> = Map(),
-  // For each exact spelling, how many times it was given each fix that's no repair of its stem, as
-  // "its" isn't of "it's", nor "Jr.'s" of "Jq's". Those say nothing about the word's other forms.
-  rewordings: Map<Text, Map<Text, Size>> = Map(),
-}
 
 // Only `fixes` and `choices` are this text's alone. The rest take in what other texts have brought.
 pub data Lessons {
@@ -118,49 +107,12 @@ pub spec fn honors_fixes(lessons: Lessons, scan: Scan, decisions: [Decision]) ->
   every word: Size { lessons.fixes.get(word) == chosen_for(scan, decisions, word) }
 }
 
-// Whether it's on record that the reader has changed this very spelling to `meant`.
-pub spec fn remembers(choices: Choices, seen: Spelling, meant: [u8]) -> Bool {
-  opaque
-  (stem, possessive) = written.split_possessive(seen.text)
-  is_repair = choices.repairs.get(seen.key) is some(repairs) and any repair, times in repairs {
-    times > 0
-      and repair.seen == stem
-      and repair.meant.size > 0
-      and written.can_take(repair.meant, possessive)
-      and repair.meant + possessive == meant
-  }
-
-  is_rewording = choices.rewordings.get(seen.text) is some(texts)
-    and any text, times in texts { times > 0 and text == meant }
-  is_repair or is_rewording
-}
-
 pub spec fn remembers_fixes(lessons: Lessons, scan: Scan) -> Bool {
   every word, text in lessons.fixes {
     word < scan.words.size
       and (text.is_empty()
         or remembers(lessons.choices, scan.spellings[scan.words[word].spelling], text))
   }
-}
-
-// Whether no other fix of this word is on record, in any of its forms.
-pub spec fn remembers_no_other(choices: Choices, seen: Spelling, meant: [u8]) -> Bool {
-  opaque
-  (stem, possessive) = written.split_possessive(seen.text)
-  has_other_repair = choices.repairs.get(seen.key) is some(repairs) and any repair, _ in repairs {
-    repair.seen != stem
-      or not written.can_take(repair.meant, possessive)
-      or repair.meant + possessive != meant
-  }
-
-  has_other_rewording = choices.rewordings.get(seen.text) is some(texts)
-    and any text, _ in texts { text != meant }
-  not has_other_repair and not has_other_rewording
-}
-
-// Whether fixing `fixed` to `text` is about another word than `seen`, or else is the very same fix.
-pub spec fn is_consistent_with(fixed: Spelling, text: [u8], seen: Spelling, meant: [u8]) -> Bool {
-  if fixed.text == seen.text { text == meant } else { fixed.key != seen.key }
 }
 
 pub spec fn has_no_other_fix(
@@ -353,15 +305,11 @@ fn Lessons.study(edit self, seen: Spelling, meant: Str, times: Size) {
 
   for mistake in confusions_in(seen, meant) { @confusions.get_or_insert(mistake, 0) += times }
 
-  (seen_stem, possessive) = written.split_possessive(seen.text)
-  if possessive.is_empty() or not is_with_s(seen.key, meant) { @mistaken.add(seen.key) }
-
-  if meant.strip_suffix(possessive) is some(stem) and written.can_take(stem, possessive) {
-    repair = Repair { seen: seen_stem, meant: stem }
-    @choices.repairs.get_or_insert(seen.key, Map()).get_or_insert(repair, 0) += times
-  } else if not meant.is_empty() {
-    @choices.rewordings.get_or_insert(seen.text, Map()).get_or_insert(meant, 0) += times
+  if written.possessive_of(seen.text).is_empty() or not is_with_s(seen.key, meant) {
+    @mistaken.add(seen.key)
   }
+
+  @choices.record(seen, meant, times)
 }
 
 // `meant` is one word of the fix.

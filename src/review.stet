@@ -1,10 +1,11 @@
 // A text that's being proofread: the reader's decisions, and which words are still in doubt.
 import unicode
+import ./choices { remembers }
 import ./doubt { Doubt, doubt_about, flag_for }
 import ./joins { Join, excused_words, find_joins }
 import ./lessons {
   Correction, Decision, Lessons, NotedFix, Notes, are_alike, brought_by, learn, chosen_for,
-  honors_fixes, honors_keeps, invents_no_fixes, has_no_other_fix, remembers, remembers_fixes,
+  honors_fixes, honors_keeps, invents_no_fixes, has_no_other_fix, remembers_fixes,
 }
 import ./lexicon { Lexicon }
 import ./pieces { Piece, are_apart, edits_of, make_it_read, pieces_of, replaces_part_of }

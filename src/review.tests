@@ -1,7 +1,7 @@
 // Decisions, undo and the corrected text.
+import ./choices { Repair }
 import ./helpers/reviews { flagged, review_of }
 import ./helpers/scraps { Scraps, gap_bytes, scanned_text }
-import ./lessons { Repair }
 
 test "undo takes back one decision at a time, the last first" {
   var review = review_of("Pruitt met Wetherby")

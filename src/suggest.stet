@@ -3,10 +3,11 @@ part proofs/suggest
 
 import unicode
 import ./capitals { cased_like }
+import ./choices { Choices, remembers, remembers_no_other }
 import ./confusion { look_alikes, max_compared_chars }
 import ./doubt { doubt_about, likelier_words }
 import ./habits { Habit, ScannedWord, habit_cost, is_untaught }
-import ./lessons { Choices, Correction, Lessons, remembers, remembers_no_other }
+import ./lessons { Correction, Lessons }
 import ./lexicon { Entry, Lexicon }
 import ./numbers { is_decade, is_number_or_decade, readings_of }
 import ./ranking { Suggestion, best_of, max_suggestions, puts_first }
@@ -268,8 +269,8 @@ fn earlier_choices(
 
   key = spelling.key
   (stem, possessive) = written.split_possessive(spelling.text)
-  var choices = Map<Text, Size>()
-  repairs = made.repairs.get(key) else return choices
+  var totals = Map<Text, Size>()
+  repairs = made.repairs.get(key) else return totals
   typed =
     typed_for(lessons.choices, stem, key) + typed_for(lessons.brought_choices.value, stem, key)
   for repair, times in repairs {
@@ -280,7 +281,7 @@ fn earlier_choices(
           and written.can_take(done.meant, possessive) {
         any text: Text {
           text == done.meant + possessive
-            and choices.get(text) is some(total)
+            and totals.get(text) is some(total)
             and total >= done_times
         }
       }
@@ -295,10 +296,10 @@ fn earlier_choices(
       alike else written_like(spelling, repair.meant, lexicon, lessons)
     }
 
-    choices.get_or_insert(written.with_possessive(text, possessive), 0) += times
+    totals.get_or_insert(written.with_possessive(text, possessive), 0) += times
   }
 
-  choices
+  totals
 }
 
 // Returns what was typed for exactly this stem, the commonest first.
