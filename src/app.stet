@@ -137,7 +137,7 @@ pub fn App.accept_best(edit self) {
   @notice = "Not in doubt. Press a digit or e to change it."
 }
 
-// Approves the highlighted word, wherever it appears.
+// Keeps the highlighted word, wherever it appears.
 pub fn App.keep(edit self) {
   claim @review.decisions
     == old @review.decisions

@@ -38,14 +38,14 @@ pub fn flag_for(
 
 // Returns none if there's no reason to doubt this spelling, which has to be one of the text's.
 pub fn doubt_about(spelling: Spelling, lexicon: Lexicon, lessons: Lessons) -> Doubt? {
-  claim if lessons.approves(spelling) { result is none }
+  claim if lessons.keeps_cover(spelling) { result is none }
   claim if lessons.has_kept(spelling)
       and lessons.vouched.has(spelling.key)
       and not written.has_capital(spelling.text) {
     result is none | some(:misreading)
   }
 
-  if lessons.approves(spelling) { return none }
+  if lessons.keeps_cover(spelling) { return none }
   if written.needs_no_vocabulary(spelling.text) { return none }
 
   // A fix of the capitals vouches for the word, but not for the spelling that it replaced.
@@ -73,7 +73,7 @@ pub fn doubt_about(spelling: Spelling, lexicon: Lexicon, lessons: Lessons) -> Do
     }
   }
 
-  if lessons.mistaken.has(spelling.key) { return :fixed_elsewhere }
+  if lessons.is_mistaken(spelling.key) { return :fixed_elsewhere }
   if written.has_stray_marks(spelling.text) and not is_two_words { return :stray_marks }
   if is_misreading(spelling.key, entry.count, lexicon, lessons) { return :misreading }
   if is_like_fixes(spelling.key, lexicon, lessons) { return :like_your_fixes }
@@ -101,13 +101,13 @@ fn is_compound(spelling: Spelling, lexicon: Lexicon, lessons: Lessons) -> Bool {
 // Returns whether a word's part on one line wouldn't be doubted alone.
 pub fn is_sound_half(text: Str, lexicon: Lexicon, lessons: Lessons) -> Bool {
   half = Spelling.of(text)
-  if lessons.approves(half) or written.needs_no_vocabulary(text) { return true }
+  if lessons.keeps_cover(half) or written.needs_no_vocabulary(text) { return true }
   lexicon.look_up(half.key, lessons) is not none and doubt_about(half, lexicon, lessons) is none
 }
 
 // Returns whether this is a kept or listed word, and wouldn't be doubted. The text needn't have it.
 pub fn is_known(spelling: Spelling, lexicon: Lexicon, lessons: Lessons) -> Bool {
-  if lessons.approves(spelling) { return true }
+  if lessons.keeps_cover(spelling) { return true }
   lexicon.look_up(spelling.key, lessons)?.is_listed == true
     and doubt_about(spelling, lexicon, lessons) is none
 }

@@ -2,14 +2,14 @@
 //
 // Lessons are never updated. They're worked out afresh from the decisions that stand, so a
 // decision that was undone or overruled can't leave anything behind.
-import unicode
-import ./choices { Choices, is_consistent_with, remembers, remembers_no_other }
+import ./choices { is_consistent_with, remembers, remembers_no_other }
 import ./confusion { Confusion }
 import ./habit_index { HabitIndex }
 import ./habits { Habit, are_habits_of, habits_of }
 import ./pieces { confusions_in }
 import ./scan { Scan, Spelling }
 import ./sieve { Sieve }
+import ./verdicts { KeptWord, Verdicts }
 import ./vouched { Vouched, vouch_for, vouch_for_all }
 import ./written
 
@@ -51,23 +51,19 @@ pub data NotedFix { word: Text, break_at: Size? = none, fix: Correction, places:
 // What one text has to teach the others. Its words are as they were scanned.
 pub data Notes { keeps: List<Text>, fixes: List<NotedFix> }
 
-// Only `fixes` and `choices` are this text's alone. The rest take in what other texts have brought.
+// What the notebook's other texts have taught. It can't change during a run.
+pub data Brought { verdicts: Frozen<Verdicts>, vouched: Vouched, confusions: Map<Confusion, Size> }
+
+// All that the flags and the suggestions of this text go by.
 pub data Lessons {
-  // The `approval_of` each word that the reader has kept.
-  approved: Set<(Text, Bool)> = Set(),
   // What each fixed word now reads, by its index.
   fixes: Map<Size, Correction> = Map(),
+  // This text's verdicts stay apart from the others', since its choices come before theirs.
+  here: Verdicts = Verdicts {},
+  elsewhere: Frozen<Verdicts> = Frozen.of(Verdicts {}),
+  // The rest is for all the texts together.
   vouched: Vouched = Map(),
   vouched_sieve: Sieve = Sieve.of_keys(Vouched()),
-  // The keys of the words that have been fixed in more than their possessive.
-  mistaken: Set<Text> = Set(),
-  // The spellings that fixes gave other capitals. The possessive is left off, unless it's all that
-  // changed.
-  recased: Set<Text> = Set(),
-  // The spellings that fixes put into the text, with and without any possessive.
-  put_in: Set<Text> = Set(),
-  choices: Choices = Choices {},
-  brought_choices: Frozen<Choices> = Frozen.of(Choices {}),
   // How many times the fixes have put each of the scanner's mistakes right.
   confusions: Map<Confusion, Size> = Map(),
   // Those confusions, and the built-in look-alikes.
@@ -83,7 +79,7 @@ pub spec fn honors_keeps(lessons: Lessons, scan: Scan, decisions: [Decision]) ->
     if decision is :keep(word) {
       word < scan.words.size
         and scan.words[word].spelling < scan.spellings.size
-        and lessons.approved.has(approval_of(scan.spellings[scan.words[word].spelling]))
+        and lessons.here.kept.has(KeptWord.of(scan.spellings[scan.words[word].spelling]))
         and lessons.vouched.has(scan.spellings[scan.words[word].spelling].key)
     }
   }
@@ -111,7 +107,7 @@ pub spec fn remembers_fixes(lessons: Lessons, scan: Scan) -> Bool {
   every word, text in lessons.fixes {
     word < scan.words.size
       and (text.is_empty()
-        or remembers(lessons.choices, scan.spellings[scan.words[word].spelling], text))
+        or remembers(lessons.here.choices, scan.spellings[scan.words[word].spelling], text))
   }
 }
 
@@ -132,31 +128,31 @@ pub spec fn invents_no_fixes(lessons: Lessons, scan: Scan) -> Bool {
   every seen: Spelling {
     every meant: Text {
       if has_no_other_fix(lessons.fixes, scan, seen, meant) {
-        remembers_no_other(lessons.choices, seen, meant)
+        remembers_no_other(lessons.here.choices, seen, meant)
       }
     }
   }
 }
 
-// Returns what other texts bring to `learn`. They can't change during a run, so it's done once.
-pub fn brought_by(others: [Notes]) -> Lessons {
-  var brought = Lessons {}, tally = Map<(Text, Size?, Text), Size>()
+pub fn brought_by(others: [Notes]) -> Brought {
+  var verdicts = Verdicts {}, vouched = Vouched(), confusions = Map<Confusion, Size>()
+  var tally = Map<(Text, Size?, Text), Size>()
   for notes in others {
-    for word in notes.keeps { brought.approve(Spelling.of(word)) }
+    for word in notes.keeps { study_keep(Spelling.of(word), edit verdicts, edit vouched) }
     for each in notes.fixes {
       tally.get_or_insert((each.word, each.break_at, each.fix), 0) += each.places
     }
   }
 
   for (word, break_at, fix), places in tally {
-    brought.study(Spelling { ..Spelling.of(word), break_at }, fix, places)
+    seen = Spelling { ..Spelling.of(word), break_at }
+    study_fix(seen, fix, places, edit verdicts, edit vouched, edit confusions)
   }
 
-  brought.brought_choices = Frozen.of(replace(edit brought.choices, Choices {}))
-  brought
+  Brought { verdicts: Frozen.of(verdicts), vouched, confusions }
 }
 
-pub fn learn(scan: Scan, decisions: [Decision], brought: Lessons) -> Lessons {
+pub fn learn(scan: Scan, decisions: [Decision], brought: Brought) -> Lessons {
   claim are_habits_of(result.habits, result.confusions)
   claim invents_no_fixes(result, scan)
   claim remembers_fixes(result, scan)
@@ -164,13 +160,13 @@ pub fn learn(scan: Scan, decisions: [Decision], brought: Lessons) -> Lessons {
   claim honors_keeps(result, scan, decisions)
   claim if decisions.all(decision => decision is :keep(_)) { result.fixes.is_empty() }
 
-  var lessons = Lessons {}
+  var lessons = Lessons { elsewhere: brought.verdicts, confusions: copy brought.confusions }
   for done, decision in decisions {
     invariant honors_keeps(lessons, scan, decisions[..done])
     invariant every word: Size { lessons.fixes.get(word) == last_fix(decisions[..done], word) }
 
     match decision {
-      :keep(word) => lessons.approve(scan.spelling_of(word))
+      :keep(word) => study_keep(scan.spelling_of(word), edit lessons.here, edit lessons.vouched)
       :fix(words, text) => lessons.fix(words, text)
     }
   }
@@ -178,36 +174,41 @@ pub fn learn(scan: Scan, decisions: [Decision], brought: Lessons) -> Lessons {
   // A word that was typed back as it was scanned is no longer fixed.
   lessons.fixes.retain((word, text) => text != scan.text_of(word))
 
-  lessons.take_in(brought)
+  // The order settles a word's usual form: the keeps here, the other texts, and then the fixes
+  // here.
+  vouch_for_all(edit lessons.vouched, brought.vouched)
   lessons.study_fixes(scan)
   lessons
 }
 
-// Returns the word's key, folded so that "Weiß" and "WEISS" agree, and whether it has a capital.
-fn approval_of(spelling: Spelling) -> (Text, Bool) {
-  (unicode.fold_full(spelling.key), written.has_capital(spelling.text))
-}
-
-// Keeping the surname "Horne" doesn't approve "horne", which may well be "home".
-pub fn Lessons.approves(self, spelling: Spelling) -> Bool {
-  approval = approval_of(spelling)
-  @approved.has(approval) or @approved.has((approval.0, false))
+// Returns whether a keep leaves this spelling beyond doubt. Keeping the surname "Horne" doesn't
+// cover "horne", which may well be "home".
+pub fn Lessons.keeps_cover(self, spelling: Spelling) -> Bool {
+  word = KeptWord.of(spelling)
+  @is_kept(word) or (word.has_capital and @is_kept(KeptWord { ..word, has_capital: false }))
 }
 
 // Returns whether the reader has kept this word, in any capitals.
 pub fn Lessons.has_kept(self, spelling: Spelling) -> Bool {
-  key = approval_of(spelling).0
-  @approved.has((key, true)) or @approved.has((key, false))
+  word = KeptWord.of(spelling)
+  @is_kept(word) or @is_kept(KeptWord { ..word, has_capital: not word.has_capital })
+}
+
+fn Lessons.is_kept(self, word: KeptWord) -> Bool {
+  @here.kept.has(word) or @elsewhere.kept.has(word)
+}
+
+// Returns whether the word with this key has been fixed in more than its possessive.
+pub fn Lessons.is_mistaken(self, key: Str) -> Bool {
+  @here.mistaken.has(key) or @elsewhere.mistaken.has(key)
 }
 
 // Returns whether a fix gave this very spelling other capitals, and no fix put it in.
 pub fn Lessons.rejects_capitals(self, text: Str) -> Bool {
-  [text, written.stem_of(text)].any(form => @recased.has(form) and not @put_in.has(form))
-}
-
-fn Lessons.approve(edit self, kept: Spelling) {
-  @approved.add(approval_of(kept))
-  vouch_for(edit @vouched, kept)
+  [text, written.stem_of(text)].any(form => {
+    (@here.recased.has(form) or @elsewhere.recased.has(form))
+      and not (@here.put_in.has(form) or @elsewhere.put_in.has(form))
+  })
 }
 
 fn Lessons.fix(edit self, words: [Size], text: Correction) {
@@ -218,27 +219,12 @@ fn Lessons.fix(edit self, words: [Size], text: Correction) {
   for word in words { @fixes[word] = text }
 }
 
-// Adds what other texts have taught, as if it had been taught here.
-fn Lessons.take_in(edit self, brought: Lessons) {
-  claim identical(@fixes, old @fixes) and identical(@choices, old @choices)
-  claim every approval in old @approved { @approved.has(approval) }
-  claim every key, _ in old @vouched { @vouched.has(key) }
-
-  @approved.add_all(brought.approved)
-  vouch_for_all(edit @vouched, brought.vouched)
-  @mistaken.add_all(brought.mistaken)
-  @recased.add_all(brought.recased)
-  @put_in.add_all(brought.put_in)
-  @brought_choices = brought.brought_choices
-  for mistake, times in brought.confusions { @confusions.get_or_insert(mistake, 0) += times }
-}
-
 fn Lessons.study_fixes(edit self, scan: Scan) {
-  claim identical(@approved, old @approved) and identical(@fixes, old @fixes)
+  claim identical(@here.kept, old @here.kept) and identical(@fixes, old @fixes)
   claim every key, _ in old @vouched { @vouched.has(key) }
   claim are_habits_of(@habits, @confusions)
   claim remembers_fixes(self, scan)
-  claim if (old @choices.repairs).is_empty() and (old @choices.rewordings).is_empty() {
+  claim if (old @here.choices.repairs).is_empty() and (old @here.choices.rewordings).is_empty() {
     invents_no_fixes(self, scan)
   }
 
@@ -260,17 +246,19 @@ fn Lessons.study_fixes(edit self, scan: Scan) {
   }
 
   for (spelling, text), times in tally {
-    invariant if (old @choices.repairs).is_empty() and (old @choices.rewordings).is_empty() {
+    invariant if (old @here.choices.repairs).is_empty()
+        and (old @here.choices.rewordings).is_empty() {
       invents_no_fixes(self, scan)
     }
 
     invariant every done, _ in tally {
       _rest.has(done)
         or done.1.is_empty()
-        or (done.0 < scan.spellings.size and remembers(@choices, scan.spellings[done.0], done.1))
+        or (done.0 < scan.spellings.size
+          and remembers(@here.choices, scan.spellings[done.0], done.1))
     }
 
-    @study(scan.spellings[spelling], text, times)
+    study_fix(scan.spellings[spelling], text, times, edit @here, edit @vouched, edit @confusions)
   }
 
   @vouched_sieve = Sieve.of_keys(@vouched)
@@ -279,52 +267,21 @@ fn Lessons.study_fixes(edit self, scan: Scan) {
   @well_worn_habits = HabitIndex(@habits.filter(habit => habit.is_well_worn()))
 }
 
-fn Lessons.study(edit self, seen: Spelling, meant: Str, times: Size) {
-  claim identical(@approved, old @approved) and identical(@fixes, old @fixes)
-  claim every key, _ in old @vouched { @vouched.has(key) }
-  claim if times > 0 and not meant.is_empty() { remembers(@choices, seen, meant) }
-  claim every other: Spelling {
-    every text: Text {
-      if remembers_no_other(old @choices, other, text)
-          and is_consistent_with(seen, meant, other, text) {
-        remembers_no_other(@choices, other, text)
-      }
-    }
-  }
-
-  claim every other: Spelling {
-    every text: Text {
-      if remembers(old @choices, other, text) { remembers(@choices, other, text) }
-    }
-  }
-
-  for word in Scan.new(copy meant.bytes).spellings {
-    vouch_for(edit @vouched, word)
-    @study_capitals(seen.text, word.text)
-  }
-
-  for mistake in confusions_in(seen, meant) { @confusions.get_or_insert(mistake, 0) += times }
-
-  if written.possessive_of(seen.text).is_empty() or not is_with_s(seen.key, meant) {
-    @mistaken.add(seen.key)
-  }
-
-  @choices.record(seen, meant, times)
+fn study_keep(word: Spelling, edit verdicts: Verdicts, edit vouched: Vouched) {
+  verdicts.kept.add(KeptWord.of(word))
+  vouch_for(edit vouched, word)
 }
 
-// `meant` is one word of the fix.
-fn Lessons.study_capitals(edit self, seen: Str, meant: Str) {
-  (seen_stem, meant_stem) = (written.stem_of(seen), written.stem_of(meant))
-  @put_in.add(meant)
-  @put_in.add(meant_stem)
-  if written.differ_in_capitals_only(seen_stem, meant_stem) {
-    @recased.add(seen_stem)
-  } else if written.differ_in_capitals_only(seen, meant) {
-    @recased.add(seen)
-  }
-}
-
-// Returns true for "Pruitts", "Pruitts'" and "Pruitt's", if the key is "pruitt".
-fn is_with_s(key: Str, text: Str) -> Bool {
-  written.fold(text).strip_prefix(key) is some("s" | "s'" | "'s")
+fn study_fix(
+  seen: Spelling,
+  meant: Str,
+  times: Size,
+  edit verdicts: Verdicts,
+  edit vouched: Vouched,
+  edit confusions: Map<Confusion, Size>,
+) {
+  words = Scan.new(copy meant.bytes).spellings
+  verdicts.add_fix(seen, meant, words, times)
+  for word in words { vouch_for(edit vouched, word) }
+  for mistake in confusions_in(seen, meant) { confusions.get_or_insert(mistake, 0) += times }
 }

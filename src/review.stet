@@ -4,7 +4,7 @@ import ./choices { remembers }
 import ./doubt { Doubt, doubt_about, flag_for }
 import ./joins { Join, excused_words, find_joins }
 import ./lessons {
-  Correction, Decision, Lessons, NotedFix, Notes, are_alike, brought_by, learn, chosen_for,
+  Brought, Correction, Decision, Lessons, NotedFix, Notes, are_alike, brought_by, learn, chosen_for,
   honors_fixes, honors_keeps, invents_no_fixes, has_no_other_fix, remembers_fixes,
 }
 import ./lexicon { Lexicon }
@@ -23,8 +23,7 @@ pub type Review {
   lexicon: Frozen<Lexicon>,
   joins: Frozen<List<Join>>,
   suspects: Frozen<Suspects>,
-  // What was taught in other texts.
-  brought: Frozen<Lessons>,
+  brought: Frozen<Brought>,
   // The oldest comes first. The fields below follow from the fields above.
   pub readonly decisions: List<Decision>,
   pub readonly lessons: Lessons,
@@ -75,7 +74,7 @@ fn review_after(
   lexicon: Frozen<Lexicon>,
   joins: Frozen<List<Join>>,
   suspects: Frozen<Suspects>,
-  brought: Frozen<Lessons>,
+  brought: Frozen<Brought>,
   take decisions: List<Decision>,
 ) -> Review {
   proved require every decision in decisions { decision.fits(scan.value) }
@@ -300,7 +299,7 @@ pub fn Review.suggestions_at(self, word: Size) -> List<Suggestion> {
   prove if not @is_fixed(word) { others == found }
   prove every other, text in @lessons.fixes {
     if @scan.spellings[@scan.words[other].spelling].text == spelling.text and not text.is_empty() {
-      remembers(@lessons.choices, spelling, text) and text != spelling.text
+      remembers(@lessons.here.choices, spelling, text) and text != spelling.text
     }
   }
 

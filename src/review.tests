@@ -18,7 +18,7 @@ test "a fix changes one word, and a later fix of that word overrules it" {
   review.decide(:fix([1], "mill"))
   expect review.text_of(1) == "mill" and review.text_of(4) == "rnill"
   expect flagged(review) == ["rnill"] and review.flagged_count() == 1
-  expect review.lessons.choices.repairs["rnill"]
+  expect review.lessons.here.choices.repairs["rnill"]
     == Map.of_pairs([(Repair { seen: "rnill", meant: "mill" }, 1)])
 
   review.decide(:fix([1], "rnill"))

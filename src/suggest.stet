@@ -24,13 +24,13 @@ data Candidate { key: Text, usual: Text, score: Int }
 // anything else, and those in this text before those in others.
 pub fn suggestions_for(spelling: Spelling, lexicon: Lexicon, lessons: Lessons) -> List<Suggestion> {
   claim every text: Correction {
-    if remembers(lessons.choices, spelling, text) and text != spelling.text {
+    if remembers(lessons.here.choices, spelling, text) and text != spelling.text {
       puts_first(result, text)
     }
   }
 
   claim every text: Correction {
-    if remembers_no_other(lessons.choices, spelling, text) {
+    if remembers_no_other(lessons.here.choices, spelling, text) {
       every each in result { each.times_chosen == 0 or each.text == text }
     }
   }
@@ -192,20 +192,20 @@ fn with_apostrophes_of(stem: Str, word: Str) -> Text {
 fn earlier_fixes(spelling: Spelling, lexicon: Lexicon, lessons: Lessons) -> List<Suggestion> {
   claim every each in result { each.key is none }
   claim every text: Text {
-    if remembers_no_other(lessons.choices, spelling, text) {
+    if remembers_no_other(lessons.here.choices, spelling, text) {
       every each in result { each.times_chosen == 0 or each.text == text }
     }
   }
 
   claim every text: Text {
-    if remembers(lessons.choices, spelling, text) {
+    if remembers(lessons.here.choices, spelling, text) {
       any each in result { each.text == text and each.times_chosen > 0 }
     }
   }
 
-  brought = fixes_among(lessons.brought_choices.value, spelling, lexicon, lessons)
+  brought = fixes_among(lessons.elsewhere.choices, spelling, lexicon, lessons)
     .map(each => Suggestion { ..each, times_chosen: 0, times_brought: each.times_chosen })
-  own = fixes_among(lessons.choices, spelling, lexicon, lessons).map(each => Suggestion {
+  own = fixes_among(lessons.here.choices, spelling, lexicon, lessons).map(each => Suggestion {
     ..each,
     times_brought: brought.first_where(other => other.text == each.text)?.times_brought else 0,
   })
@@ -272,7 +272,7 @@ fn earlier_choices(
   var totals = Map<Text, Size>()
   repairs = made.repairs.get(key) else return totals
   typed =
-    typed_for(lessons.choices, stem, key) + typed_for(lessons.brought_choices.value, stem, key)
+    typed_for(lessons.here.choices, stem, key) + typed_for(lessons.elsewhere.choices, stem, key)
   for repair, times in repairs {
     invariant every done, done_times in repairs {
       if not _rest.has(done)
