@@ -7,13 +7,14 @@ import ./confusion { align_any_case }
 import ./lessons { Lessons }
 import ./lexicon { Lexicon }
 import ./scan { Scan, Span }
+import ./shown_case { ShownCase }
 import ./written { has_capital, is_capitals }
 
 // The suggestion is for the scanned word without its possessive, and may be several words.
 pub fn cased_like(scanned: Str, suggestion: Str, lexicon: Lexicon, lessons: Lessons) -> Text {
-  seen = showing_case(scanned, suggestion)
-  (first, size) = seen.bytes.decode_char(0) else panic("a scanned word isn't empty")
-  if was_in_capitals(first, seen[size..]) {
+  shown = ShownCase(scanned, suggestion)
+  seen = shown.text()
+  if shown.is_capitals() {
     listed = lexicon.name_spellings(written.fold(suggestion)) else []
     return listed.first_where(name => has_capitals_of(seen, name)) else unicode.upper(suggestion)
   }
@@ -24,14 +25,10 @@ pub fn cased_like(scanned: Str, suggestion: Str, lexicon: Lexicon, lessons: Less
     (stem, possessive) = written.split_possessive(scan.text_of(index))
     key = scan.spelling_of(index).key
     lower = unicode.lower(stem)
-
-    // A later word shows its capital inside the scanned one, as in "ofLondon".
     has_first_capital = if index == 0 {
-      starts_with_capital(first, key, lexicon, lessons)
+      shown.has_first_capital(key) else is_name(key, lexicon, lessons)
     } else {
-      seen[size..].chars.any(char => {
-        unicode.is_upper(char) and lower.starts_with("{unicode.lower_char(char)}")
-      })
+      shown.has_inner_capital_for(lower)
     }
 
     plain = if has_first_capital { capitalized(lower) } else { lower }
@@ -46,45 +43,6 @@ pub fn cased_like(scanned: Str, suggestion: Str, lexicon: Lexicon, lessons: Less
   }
 
   cased + suggestion[done..]
-}
-
-// Returns the scanned word without its possessive, and with a "1" for each "I" that the suggestion
-// replaces with "l", since neither shows a case. In "AII'S", that leaves the "S" to go by.
-fn showing_case(scanned: Str, suggestion: Str) -> Text {
-  (stem, possessive) = written.split_possessive(scanned)
-  if not stem.contains("I") { return stem }
-
-  seen = align_any_case(stem, suggestion)
-    .map(step => {
-      meant = unicode.lower(step.meant)
-      if meant.contains("l") and not meant.contains("i") {
-        step.seen.replace("I", "1")
-      } else {
-        step.seen
-      }
-    })
-    .join("")
-  if seen != stem and has_capital(possessive) { seen + possessive } else { seen }
-}
-
-// The scanner may have put a few other characters among the capitals, as in "TlME", "0F" and "lT".
-// But the "II" in "l'II" shows nothing.
-fn was_in_capitals(first: Char, rest: Str) -> Bool {
-  chars = [first] + rest.char_list()
-  (uppers, lowers) = (chars.count(unicode.is_upper), chars.count(unicode.is_lower))
-  if uppers >= 2 and uppers > 2 * lowers { return true }
-  (unicode.is_digit(first) or first == 'l') and is_capitals(rest.replace("I", ""))
-}
-
-// Returns whether the word with this key takes a capital, where its scan starts with `first`.
-fn starts_with_capital(first: Char, key: Str, lexicon: Lexicon, lessons: Lessons) -> Bool {
-  hides_case = match first {
-    'l' => not key.starts_with("l")
-    'I' => key.starts_with("l")
-    else => unicode.is_digit(first)
-  }
-
-  if hides_case { is_name(key, lexicon, lessons) } else { unicode.is_upper(first) }
 }
 
 // Of the capitals that a word is known with, only a list's count. The one in "Ingalls" comes from
