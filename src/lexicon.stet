@@ -1,8 +1,8 @@
 // Every word that's known before the reader decides anything: the common words, the reader's word
 // lists and the text's own vocabulary. A Lexicon never changes.
-import unicode
 import ./common
 import ./lessons { Lessons }
+import ./listing { Listing }
 import ./scan { Scan, Spelling }
 import ./sieve { Sieve }
 import ./splice { is_line_break }
@@ -11,15 +11,13 @@ import ./written
 // `usual` is how the word is normally capitalized, and `count` is how many times the text has it.
 pub data Entry { usual: Text, count: Size = 0, is_listed: Bool = false }
 
-// The maps are by the words' keys. `variants` has the spellings that aren't their entry's usual
-// one: those from the lists, and then those from the text, the commonest first.
+// The maps are by the words' keys.
 pub type Lexicon {
   pub readonly entries: Map<Text, Entry> = Map(),
+  // For the words that are listed more than once. The entry of any other says all there is.
+  listings: Map<Text, Listing> = Map(),
+  // The text's spellings that aren't their entry's usual one, the commonest first.
   variants: Map<Text, List<Text>> = Map(),
-  // Every spelling in the lists that has a capital inside it.
-  oddly_listed: Set<Text> = Set(),
-  // The spellings of each name that's listed in several capitals.
-  names: Map<Text, List<Text>> = Map(),
   // For the keys of `entries`.
   pub readonly sieve: Sieve = Sieve.of_keys(Map<Text, Entry>()),
 }
@@ -32,9 +30,14 @@ pub fn words_in(list: [u8]) -> List<Spelling> {
 
 pub fn Lexicon.new(scan: Scan, word_lists: [List<u8>]) -> Lexicon {
   var lexicon = Lexicon {}
-  for word in common.words() { lexicon.add_listed(word) }
-  for key, listed in word_lists.flat_map(words_in).group_by(each => each.key) {
-    lexicon.add_spellings(key, listed)
+  common_words = common.words().group_by(word => written.key_of(word))
+  listed = word_lists.flat_map(words_in).group_by(each => each.key)
+  for key, words in common_words {
+    lexicon.add_listing(key, Listing(words, listed.get(key) else []))
+  }
+
+  for key, words in listed {
+    if not common_words.has(key) { lexicon.add_listing(key, Listing([], words)) }
   }
 
   // A word that isn't listed takes its commonest spelling, but not one from a heading in capitals.
@@ -71,13 +74,17 @@ pub fn Lexicon.listed_spelling(self, key: Str) -> Str? {
   if entry.is_listed { entry.usual } else { none }
 }
 
-// Returns the listed spellings of a name, the fewest capitals first, or none unless it has several.
-// One in capitals isn't counted, and a word that's common or listed in lower case is no name.
-pub fn Lexicon.name_spellings(self, key: Str) -> [Text]? { try @names.get(key) }
+// Returns none unless this is a name that's listed in several capitals.
+pub fn Lexicon.name_spellings(self, key: Str) -> List<Text>? {
+  (try @listings.get(key)).name_spellings()
+}
 
-// Returns whether a list or the reader has given a word with inner capitals in just this spelling.
+// Returns whether a list or the reader has given a word in just this spelling.
 pub fn Lexicon.is_trusted_as(self, stem: Str, lessons: Lessons) -> Bool {
-  @oddly_listed.has(stem) or lessons.vouched.get(written.fold(stem))?.all.has(stem) == true
+  key = written.fold(stem)
+  @listed_spelling(key) == stem
+    or @listings.get(key)?.spellings.has(stem) == true
+    or lessons.vouched.get(key)?.all.has(stem) == true
 }
 
 // Returns the spellings that this key is known in: the usual one, the reader's, and then the rest.
@@ -86,36 +93,14 @@ pub fn Lexicon.spellings_of(self, key: Str, lessons: Lessons) -> List<Text> {
   var spellings: List<Text> = [usual]
   if lessons.vouched.get(key) is some(vouched) { spellings.extend(vouched.all) }
   if @entries.get(key) is some(entry) { spellings.push(entry.usual) }
+  if @listings.get(key) is some(listing) { spellings.extend(listing.spellings) }
   if @variants.get(key) is some(variants) { spellings.extend(variants) }
   spellings
 }
 
-// Adds all that the lists have with this key. The plainest goes first, whatever their order was.
-fn Lexicon.add_spellings(edit self, key: Str, listed: [Spelling]) {
-  words = listed.map(each => each.text).sorted_by(word => {
-    stem = written.stem_of(word)
-    capitals = stem.char_list().count(unicode.is_upper)
-    (written.is_capitals(stem), capitals, written.normalized(stem), word[..])
-  })
-
-  var names = words.map(word => written.stem_of(word)).filter(stem => not written.is_capitals(stem))
-  names.dedup_by(written.normalized)
-  if names.size > 1 and written.has_capital(names[0]) and not @entries.has(key) {
-    @names[key] = names.map(name => "{name}")
-  }
-
-  for word in words { @add_listed(word) }
-}
-
-// If the lists have both "Mill" and "mill", the usual form is the second.
-fn Lexicon.add_listed(edit self, word: Str) {
-  (key, usual) = (written.key_of(word), written.stem_of(word))
-  if written.has_odd_capitals(word) { @oddly_listed.add(usual) }
-  if usual == key or not @entries.has(key) {
-    @entries[key] = Entry { usual, is_listed: true }
-  } else {
-    @variants.get_or_insert(key, []).push(usual)
-  }
+fn Lexicon.add_listing(edit self, key: Str, take listing: Listing) {
+  @entries[key] = Entry { usual: listing.usual(key), is_listed: true }
+  if listing.spellings.size > 1 { @listings[key] = listing }
 }
 
 test "a word is counted in all of its spellings" {
