@@ -1,8 +1,8 @@
 // Which words are doubtful, and why.
-import ./capitals { is_from_heading }
 import ./confusion { max_compared_chars }
 import ./lessons { Lessons }
 import ./lexicon { Entry, Lexicon }
+import ./names { is_from_heading }
 import ./scan { Spelling }
 import ./suspects { Suspects }
 import ./written

@@ -1,6 +1,5 @@
 // The capitals of names that have inner ones, or are listed in several spellings.
 import random
-import unicode
 import server/scenarios
 import ./helpers/machine { expect_copy, on_machine, open_text, press, screen }
 import ./helpers/reviews { suggested }

@@ -123,7 +123,13 @@ pub fn has_stray_marks(word: Str) -> Bool {
   word.chars.any(char => unicode.is_digit(char) or is_speck(char))
 }
 
-// Returns true for "wiIl" and "THe". It's true for "McKay" too, which only a vocabulary can excuse.
+// Whether a word that isn't all capitals has one after its first character. The next two functions
+// each pick out some of these words, and the test below shows which.
+pub fn has_inner_capitals(word: Str) -> Bool {
+  not is_capitals(word) and word.char_list()[1..].any(unicode.is_upper)
+}
+
+// Whether it has an inner capital that no apostrophe explains. Only a vocabulary can excuse that.
 pub fn has_odd_capitals(word: Str) -> Bool {
   claim if result { has_capital(word) }
 
@@ -134,6 +140,26 @@ pub fn has_odd_capitals(word: Str) -> Bool {
   }
 
   false
+}
+
+// Whether it's shaped like a name: several parts, each of which is one capital and then something
+// else.
+pub fn has_capitalized_parts(word: Str) -> Bool {
+  runs = unicode.split_where(word, unicode.is_upper)
+  runs.size > 2 and runs[0].is_empty() and runs[1..].all(run => not run.is_empty())
+}
+
+test "inner capitals may be odd, or shaped like a name's, or both, or neither" {
+  (word, is_inner, is_odd, is_name_shaped) = each(
+    (each("Kay", "KAY"), false, false, false),
+    ("o'Hara", true, false, false),
+    (each("wiIl", "THe", "mcKay", "McKAY"), true, true, false),
+    ("O'Hara", true, false, true),
+    ("McKay", true, true, true),
+  )
+  expect has_inner_capitals(word) == is_inner
+  expect has_odd_capitals(word) == is_odd
+  expect has_capitalized_parts(word) == is_name_shaped
 }
 
 pub fn has_capital(word: Str) -> Bool { word.chars.any(unicode.is_upper) }
