@@ -1,5 +1,6 @@
 // Which words are offered, and in what order.
 import server/scenarios
+import ./confusion { look_alikes }
 import ./helpers/machine { on_machine, open_text, press }
 import ./helpers/reviews { suggested }
 

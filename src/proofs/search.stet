@@ -1,9 +1,7 @@
 // What each stage of the search tells the next about the candidates' scores.
-part of suggest
+part of search
 
-spec fn best_untaught_score() -> Int { score_of(habit_cost(0), 255, true) }
-
-spec fn is_scored_by(habit: Habit, entry: Entry, candidate: Candidate) -> Bool {
+pub spec fn is_scored_by(habit: Habit, entry: Entry, candidate: Candidate) -> Bool {
   candidate.usual == entry.usual
     and candidate.score <= score_of(habit_cost(habit.times_fixed), entry.count, entry.is_listed)
 }
@@ -23,11 +21,6 @@ spec fn has_if_repair(
       any each in candidates { is_scored_by(habit, entry, each) }
     }
   }
-}
-
-// Whether a candidate that no fix speaks for scores no better than the commonest look-alike.
-spec fn is_not_favored(key: Str, score: Int, scanned: Str, known: [Habit]) -> Bool {
-  if is_untaught(known, scanned, key) { score >= best_untaught_score() }
 }
 
 spec fn are_not_favored(candidates: [Candidate], scanned: ScannedWord) -> Bool {
