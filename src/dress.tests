@@ -6,7 +6,6 @@ import ./helpers/reviews { suggested, suggested_after }
 import ./helpers/screens { correct_to }
 import ./helpers/styles { Source, Style }
 import ./lessons { Correction }
-import ./written
 
 test "a suggestion keeps the scanned word's curly apostrophe" {
   expect suggested("didn’l")[0] == "didn’t"
