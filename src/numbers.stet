@@ -1,27 +1,89 @@
-// Reads a word as a number or a decade, by the reader's confusions and the usual look-alikes.
-import ./confusion { Confusion, max_compared_chars }
+// Reads a word as a number or a decade.
+//
+// There are two ways, since nearly any short word with a digit could be a number, as "1oss" could
+// be "1055". `look_alike_number` has nothing from the reader to go by, so it wants a word that's
+// half digits, and its one answer competes with the words that the search finds. For
+// `numbers_and_decades` one digit is enough, but then it takes a confusion that the reader has
+// fixed, or the shape of a decade.
+import ./confusion { Confusion, look_alikes, max_compared_chars }
 import ./habits { Habit, habit_cost }
-import ./ranking { max_suggestions }
+import ./lessons { Lessons }
+import ./lexicon { Lexicon }
+import ./ranking { Suggestion, max_suggestions }
+import ./scan { Spelling }
+import ./scores { score_of }
+import ./written
 
 // `cost` and `times_fixed` are the totals for the habits that it takes to read the word as `text`.
-pub data Reading { text: Text, cost: Int = 0, times_fixed: Size = 0 }
+data Reading { text: Text, cost: Int = 0, times_fixed: Size = 0 }
 
-pub fn Reading.is_taught(self) -> Bool { @times_fixed > 0 }
+fn Reading.is_taught(self) -> Bool { @times_fixed > 0 }
 
 // A lower rank is better. The cost alone can't tell forty fixes from forty-one.
-pub fn Reading.rank(self) -> (Bool, Int, Int) { (not @is_taught(), @cost, -@times_fixed) }
+fn Reading.rank(self) -> (Bool, Int, Int) { (not @is_taught(), @cost, -@times_fixed) }
 
-pub fn is_number_or_decade(key: Str) -> Bool { is_digits(key) or is_decade(key) }
+fn is_number_or_decade(key: Str) -> Bool { is_digits(key) or is_decade(key) }
 
-pub fn is_decade(key: Str) -> Bool {
+fn is_decade(key: Str) -> Bool {
   key.bytes is ['1' | '2', _, _, '0', 's'] and is_digits(key[..4])
 }
 
 fn is_digits(text: Str) -> Bool { text.bytes.all(byte => byte.is_digit()) }
 
+// Reads "18o2" as "1802", by the look-alikes alone. At least half of the word has to be digits
+// already.
+pub fn look_alike_number(key: Str) -> Text? {
+  if key.bytes.count(byte => byte.is_digit()) * 2 < key.char_count() { return none }
+
+  var number = Text()
+  for char in key.chars {
+    digit = look_alikes.first_where(each => each.seen == "{char}" and each.meant[0].is_digit())
+    if char.is_digit() { number.push_char(char) } else { number.add(try digit?.meant) }
+  }
+
+  number
+}
+
+// Offers "1860s" for "l860s", with a score that only the reader's own fixes come before. The
+// numbers that the reader's confusions give go just ahead of the best number, of them or of
+// `known`.
+pub fn numbers_and_decades(
+  spelling: Spelling,
+  known: [Suggestion],
+  lexicon: Lexicon,
+  lessons: Lessons,
+) -> List<Suggestion> {
+  claim every each in result { each.key is none and each.times_chosen == 0 }
+
+  readings = readings_of(spelling.key, lessons.habits).sorted_by(each => {
+    entry = lexicon.look_up(each.text, lessons)
+    (each.rank(), entry.map(it => score_of(0, it.count, it.is_listed)) else 0, each.text[..])
+  })
+
+  known_numbers = known.filter(each => each.key is some(key) and is_number_or_decade(key))
+  best =
+    (readings.map(each => each.cost) + known_numbers.map(each => each.score)).min() else return []
+  (stem, possessive) = written.split_possessive(spelling.text)
+  ending = stem.last_bytes(1)
+  var found = List<Suggestion>()
+  for at, reading in readings {
+    if is_decade(reading.text) and ending is "s" | "S" {
+      text = "{reading.text.replace("s", ending)}{possessive}"
+      found.push(Suggestion { text, score: Int.min_value() + at })
+    } else if reading.is_taught() {
+      found.push(Suggestion {
+        text: "{reading.text}{possessive}",
+        score: best - readings.size + at,
+      })
+    }
+  }
+
+  found
+}
+
 // Returns the likeliest numbers and decades that the word with this key may have been. It has to
 // have a digit already.
-pub fn readings_of(key: Str, habits: [Habit]) -> List<Reading> {
+fn readings_of(key: Str, habits: [Habit]) -> List<Reading> {
   if not key.bytes.any(byte => byte.is_digit()) or key.char_count() > max_compared_chars {
     return []
   }

@@ -2,11 +2,12 @@
 part proofs/search
 
 import unicode
-import ./confusion { look_alikes, max_compared_chars }
+import ./confusion { max_compared_chars }
 import ./doubt { doubt_about, likelier_words }
 import ./habits { Habit, ScannedWord, habit_cost }
 import ./lessons { Lessons }
 import ./lexicon { Entry, Lexicon }
+import ./numbers { look_alike_number }
 import ./scan { Spelling }
 import ./scores { is_not_favored, score_of }
 import ./written
@@ -44,7 +45,7 @@ pub fn scored_candidates(key: Str, lexicon: Lexicon, lessons: Lessons) -> List<C
 
   scanned = ScannedWord(key, lessons.habits)
   var scored = known_candidates(scanned, max_cost(key), lexicon, lessons)
-  if as_number(key) is some(number) { scored.push(invented(number, number, scanned)) }
+  if look_alike_number(key) is some(number) { scored.push(invented(number, number, scanned)) }
 
   // Nothing needs inventing for a word that's known to be a word.
   if lexicon.look_up(key, lessons)?.is_listed == true { return scored }
@@ -120,20 +121,6 @@ fn known_candidate(
 // Returns a candidate that's in no vocabulary as it stands.
 fn invented(key: Str, usual: Str, scanned: ScannedWord, penalty: Size = 0) -> Candidate {
   Candidate { key, usual, score: scanned.cost(key) + penalty }
-}
-
-// Reads "18o2" as "1802", by the look-alikes alone. At least half of the word has to be digits
-// already.
-fn as_number(key: Str) -> Text? {
-  if key.bytes.count(byte => byte.is_digit()) * 2 < key.char_count() { return none }
-
-  var number = Text()
-  for char in key.chars {
-    digit = look_alikes.first_where(each => each.seen == "{char}" and each.meant[0].is_digit())
-    if char.is_digit() { number.push_char(char) } else { number.add(try digit?.meant) }
-  }
-
-  number
 }
 
 // Returns each way to make two listed words by putting back a space.

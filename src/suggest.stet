@@ -4,11 +4,11 @@ import ./dress { offered_as, punctuated_like }
 import ./habits { Habit, is_untaught }
 import ./lessons { Correction, Lessons }
 import ./lexicon { Lexicon }
-import ./numbers { is_decade, is_number_or_decade, readings_of }
+import ./numbers { numbers_and_decades }
 import ./ranking { Suggestion, best_of, max_suggestions, puts_first }
 import ./recall { chosen_before }
 import ./scan { Spelling }
-import ./scores { best_untaught_score, is_not_favored, score_of }
+import ./scores { best_untaught_score, is_not_favored }
 import ./search { is_repair, scored_candidates, worthy_entry }
 import ./written
 
@@ -155,41 +155,4 @@ fn other_spellings(first: Suggestion, spelling: Spelling, lexicon: Lexicon) -> L
     text: punctuated_like(spelling, names[at]),
     score: first.score + 1 + at,
   })
-}
-
-// Offers "1860s" for "l860s", with a score that only the reader's own fixes come before. The
-// numbers that the reader's confusions give go just ahead of the best number, of them or of
-// `known`.
-fn numbers_and_decades(
-  spelling: Spelling,
-  known: [Suggestion],
-  lexicon: Lexicon,
-  lessons: Lessons,
-) -> List<Suggestion> {
-  claim every each in result { each.key is none and each.times_chosen == 0 }
-
-  readings = readings_of(spelling.key, lessons.habits).sorted_by(each => {
-    entry = lexicon.look_up(each.text, lessons)
-    (each.rank(), entry.map(it => score_of(0, it.count, it.is_listed)) else 0, each.text[..])
-  })
-
-  known_numbers = known.filter(each => each.key is some(key) and is_number_or_decade(key))
-  best =
-    (readings.map(each => each.cost) + known_numbers.map(each => each.score)).min() else return []
-  (stem, possessive) = written.split_possessive(spelling.text)
-  ending = stem.last_bytes(1)
-  var found = List<Suggestion>()
-  for at, reading in readings {
-    if is_decade(reading.text) and ending is "s" | "S" {
-      text = "{reading.text.replace("s", ending)}{possessive}"
-      found.push(Suggestion { text, score: Int.min_value() + at })
-    } else if reading.is_taught() {
-      found.push(Suggestion {
-        text: "{reading.text}{possessive}",
-        score: best - readings.size + at,
-      })
-    }
-  }
-
-  found
 }
