@@ -44,9 +44,8 @@ pub fn look_alike_number(key: Str) -> Text? {
   number
 }
 
-// Offers "1860s" for "l860s", with a score that only the reader's own fixes come before. The
-// numbers that the reader's confusions give go just ahead of the best number, of them or of
-// `known`.
+// Offers "1860s" for "l860s", and the numbers that the reader's confusions give. Those score just
+// better than the best number, of them or of `known`, and the first is assured of a place.
 pub fn numbers_and_decades(
   spelling: Spelling,
   known: [Suggestion],
@@ -69,11 +68,12 @@ pub fn numbers_and_decades(
   for at, reading in readings {
     if is_decade(reading.text) and ending is "s" | "S" {
       text = "{reading.text.replace("s", ending)}{possessive}"
-      found.push(Suggestion { text, score: Int.min_value() + at })
+      found.push(Suggestion { text, score: at, standing: :decade })
     } else if reading.is_taught() {
       found.push(Suggestion {
         text: "{reading.text}{possessive}",
         score: best - readings.size + at,
+        standing: if found.is_empty() { :assured } else { :by_score },
       })
     }
   }

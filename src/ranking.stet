@@ -4,6 +4,10 @@ import ./lessons { Correction }
 
 pub const max_suggestions = 5
 
+// How a suggestion ranks behind the reader's own choices. A decade comes before any score. One
+// that's assured goes by its score, but takes the last place if likelier words would leave it out.
+pub type Standing = decade | assured | by_score
+
 // `times_chosen` is how often the reader has already made this very fix here, and `times_brought`
 // how often in other texts. A lower score is better.
 // `key` is what was compared with the scanned word to get that score, and an earlier fix has none.
@@ -11,6 +15,7 @@ pub data Suggestion {
   text: Correction,
   times_chosen: Size = 0,
   times_brought: Size = 0,
+  standing: Standing = :by_score,
   score: Int,
   key: Text? = none,
 }
@@ -18,7 +23,16 @@ pub data Suggestion {
 pub spec fn outranks(one: Suggestion, other: Suggestion) -> Bool {
   if one.times_chosen != other.times_chosen { return one.times_chosen > other.times_chosen }
   if one.times_brought != other.times_brought { return one.times_brought > other.times_brought }
+  if (one.standing is :decade) != (other.standing is :decade) { return one.standing is :decade }
   one.score < other.score
+}
+
+// Whether `due` has to leave this position to the suggestion that's there, though it outranks that.
+spec fn yields_to(there: Suggestion, at: Int, due: Suggestion) -> Bool {
+  there.standing is :assured
+    and at == max_suggestions - 1
+    and due.times_chosen == 0
+    and due.times_brought == 0
 }
 
 // Whether the list has this suggestion's text ahead of all that it outranks. It may only be left
@@ -26,7 +40,7 @@ pub spec fn outranks(one: Suggestion, other: Suggestion) -> Bool {
 pub spec fn gives_its_due(list: [Suggestion], due: Suggestion) -> Bool {
   (list.size == max_suggestions or any each in list { each.text == due.text })
     and every at, each in list {
-      if outranks(due, each) {
+      if outranks(due, each) and not yields_to(each, at, due) {
         any earlier in 0..at { list[earlier].text == due.text }
       }
     }
@@ -54,21 +68,28 @@ pub fn best_of(found: [Suggestion], scanned: Str) -> List<Suggestion> {
     each => (
       -each.times_chosen,
       -each.times_brought,
+      each.standing is not :decade,
       each.score,
       unicode.lower(each.text),
       each.text[..],
     )
   )
 
+  assured = found.first_where(each => each.standing is :assured and each.text != scanned)
   var best = List<Suggestion>()
   for done, next in ranked {
     invariant best.size <= max_suggestions
     invariant every each in best { ranked[..done].has(each) and each.text != scanned }
-    invariant every each in ranked[..done] { each.text == scanned or gives_its_due(best, each) }
+    invariant every each in ranked[..done] {
+      each.text == scanned
+        or gives_its_due(best, each)
+        or (is_held_from(each, best, assured) and every other in best { not outranks(each, other) })
+    }
 
     if best.size < max_suggestions
         and next.text != scanned
-        and not best.any(each => each.text == next.text) {
+        and not best.any(each => each.text == next.text)
+        and not is_held_from(next, best, assured) {
       best.push(next)
     }
   }
@@ -76,9 +97,30 @@ pub fn best_of(found: [Suggestion], scanned: Str) -> List<Suggestion> {
   best
 }
 
+// Whether the only place that's left in `best` is kept for the assured suggestion, and so `next`
+// can't have it. It's never kept from a choice of the reader's.
+fn is_held_from(next: Suggestion, best: [Suggestion], assured: Suggestion?) -> Bool {
+  best.size == max_suggestions - 1
+    and next.times_chosen == 0
+    and next.times_brought == 0
+    and next.standing is not :assured
+    and assured is some(waiting)
+    and not best.any(each => each.text == waiting.text)
+}
+
 test "a text keeps its best rank, and ties go by the alphabet" {
   found = [("tbe", 0), ("to", 9), ("she", 9), ("the", 20), ("the", 1)].map(
     ((text, score)) => Suggestion { text, score }
   )
   expect best_of(found, "tbe").map(each => each.text) == ["the", "she", "to"]
+}
+
+test "a decade comes before any score, and an assured number only gives way to choices" {
+  (times_chosen, last) = each((0, "111"), (1, "e"))
+  words = "a b c d e".words().list().map(text => Suggestion { text, times_chosen, score: 1 })
+  number = Suggestion { text: "111", score: 2, standing: :assured }
+  expect best_of(words + [number], "x").map(each => each.text) == ["a", "b", "c", "d", last]
+
+  decade = Suggestion { text: "1860s", score: 9, standing: :decade }
+  expect best_of([words[0], decade], "x")[0].text == if times_chosen == 0 { "1860s" } else { "a" }
 }

@@ -1,4 +1,5 @@
-// Finds what a word may have been, and ranks the possibilities.
+// Gathers a word's suggestions: the words that the search finds, the reader's earlier choices and
+// the numbers.
 import ./choices { remembers, remembers_no_other }
 import ./dress { offered_as, punctuated_like }
 import ./habits { Habit, is_untaught }
@@ -46,11 +47,10 @@ pub fn suggestions_for(spelling: Spelling, lexicon: Lexicon, lessons: Lessons) -
   }
 
   known = known_words(spelling, lexicon, lessons)
-  numeric = numbers_and_decades(spelling, known, lexicon, lessons)
   found = known
     + known.flat_map(each => other_spellings(each, spelling, lexicon))
     + chosen_before(spelling, lexicon, lessons)
-    + numeric
+    + numbers_and_decades(spelling, known, lexicon, lessons)
   best = best_of(found, spelling.text)
 
   // These steps are what keep the last claim's proof quick.
@@ -58,6 +58,7 @@ pub fn suggestions_for(spelling: Spelling, lexicon: Lexicon, lessons: Lessons) -
     if each.key is some(key) {
       each.times_chosen == 0
         and each.times_brought == 0
+        and each.standing is :by_score
         and is_not_favored(key, each.score, spelling.key, lessons.habits)
     }
   }
@@ -68,36 +69,7 @@ pub fn suggestions_for(spelling: Spelling, lexicon: Lexicon, lessons: Lessons) -
     }
   }
 
-  if numeric.first() is some(number) and number.text != spelling.text {
-    making_room_for(number, best)
-  } else {
-    best
-  }
-}
-
-// A number takes the last place if likelier words would leave it out, unless the reader chose that.
-fn making_room_for(number: Suggestion, best: [Suggestion]) -> List<Suggestion> {
-  claim every text: Text {
-    every scanned: Text {
-      every known: List<Habit> {
-        if number.key is none and lifts(best, text, scanned, known) {
-          lifts(result, text, scanned, known)
-        }
-      }
-    }
-  }
-
-  var list = copy best
-  if best.size != max_suggestions { return list }
-
-  last = best[max_suggestions - 1]
-  if last.times_chosen == 0
-      and last.times_brought == 0
-      and not best.any(each => each.text == number.text) {
-    list[max_suggestions - 1] = number
-  }
-
-  list
+  best
 }
 
 // Whether this text is in the list, unless that's full, and before each word that no fix speaks
@@ -116,6 +88,7 @@ fn known_words(spelling: Spelling, lexicon: Lexicon, lessons: Lessons) -> List<S
   claim every each in result {
     each.times_chosen == 0
       and each.times_brought == 0
+      and each.standing is :by_score
       and each.key is some(key)
       and is_not_favored(key, each.score, spelling.key, lessons.habits)
   }
@@ -145,6 +118,7 @@ fn other_spellings(first: Suggestion, spelling: Spelling, lexicon: Lexicon) -> L
       and each.score >= first.score
       and each.times_chosen == first.times_chosen
       and each.times_brought == first.times_brought
+      and each.standing == first.standing
   }
 
   names = lexicon.name_spellings(first.key else return []) else return []
