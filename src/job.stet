@@ -1,6 +1,7 @@
 // The files of one proofreading job: the corrected copy, and the progress that's saved beside it.
 import io
-import ./original { IsTheOriginal, Original }
+import ./disk { read_if_there }
+import ./original { Original }
 import ./progress { Progress, digest, is_record_of }
 import ./review { Review }
 import ./scan { Scan }
@@ -15,35 +16,7 @@ pub type Job {
 
 pub data HasOtherContents {}
 
-pub type LockError = busy | unwritable(io.Error)
-
-pub fn lock_beside(file: Path) -> Path { "{file}.lock" }
-
 pub fn progress_beside(copy_path: Path) -> Path { "{copy_path}.progress" }
-
-// Keeps other runs off this copy's job, or this notebook, since two would save over each other.
-pub fn while_locked<T: Owned, E>(original: Original, file: Path, work: fn() -> T fails E) -> T
-    fails E | LockError | IsTheOriginal {
-  path = lock_beside(file)
-  _lock = original.lock_other(path) catch io.Error(e) {
-    fail if e.reason is :busy { LockError.busy } else { LockError.unwritable(e) }
-  }
-
-  outcome = work() catch e {
-    remove_lock(original, path)
-    fail e
-  }
-
-  remove_lock(original, path)
-  outcome
-}
-
-// A file that has anything in it isn't ours. One that's left behind doesn't stop the next run.
-fn remove_lock(original: Original, path: Path) {
-  {
-    if io.stat(path)?.size == 0 { original.remove_other(path) }
-  } catch _ {}
-}
 
 // Refuses a job whose progress could never be saved, since the original or a pipe is in its place.
 pub fn Job.new(original: Original, text: [u8], copy_path: Path) -> Job {
@@ -125,8 +98,4 @@ pub fn Job.save_copy(edit self, corrected: [u8], overwrites: Bool) {
 // Reading a pipe or a device may never end. A file that's missing is fine.
 fn refuse_unless_file(path: Path) {
   if io.stat(path) is some(stat) and stat.kind is not :file { fail io.error(path, :not_file) }
-}
-
-pub fn read_if_there(path: Path) -> List<u8>? {
-  io.read(path) catch io.Error { reason: :missing, .. } { none }
 }

@@ -8,6 +8,7 @@ import terminal
 import extra/term_ui as ui
 import ./app { App, SaveRequest }
 import ./job { Job }
+import ./locks { LockError, Locks, lock_beside, with_locks }
 import ./notebook
 import ./notebook_file { NotebookFile }
 import ./original { IsTheOriginal, Original }
@@ -41,6 +42,16 @@ Options is cli.Cli {
   words as "-w --words LIST",
   suspects as "--suspects LIST",
   notebook as "--notebook FILE"
+}
+
+// What a run starts from, apart from the progress and the notebook.
+data Inputs {
+  title: Text,
+  original: Original,
+  text: List<u8>,
+  copy_path: Path,
+  word_lists: List<List<u8>>,
+  suspects: Suspects,
 }
 
 // Only an Original changes the disk, and every Original spares the file on the command line.
@@ -87,6 +98,28 @@ fn utf16_failure(name: Str) -> Failure {
   Failure { message: "{name} is in UTF-16, so save it as UTF-8" }
 }
 
+// Changes no file.
+fn read_inputs(options: Options) -> Inputs {
+  word_lists = options.words.map(list => read_word_list(list))
+  suspects = Suspects(options.suspects.map(list => read_word_list(list)))
+  (original, out) = (Original(options.file?.path()), copy_path(options))
+  title: Text = options.file?.text() else "sample"
+  text = if options.file is some(file) { read_scan(file, original, out) } else { copy sample }
+  Inputs { title, original, text, copy_path: out, word_lists, suspects }
+}
+
+fn read_scan(file: cli.File, original: Original, out: Path) -> List<u8> {
+  text = io.read(file.path())
+  original.spare(out)
+
+  // Earlier versions opened such a text, and what was decided there mustn't be lost.
+  if is_utf16(text) and not Job.new(original, text, out).can_resume(Scan.new(text)) {
+    fail utf16_failure(file.text())
+  }
+
+  text
+}
+
 fn read_word_list(list: cli.File) -> List<u8> {
   contents = io.read(list.path())
   if is_utf16(contents) { fail utf16_failure(list.text()) }
@@ -104,25 +137,21 @@ fn is_notebook_repeated() -> Bool {
   args[..end].count(arg => arg == "--notebook" or arg.starts_with("--notebook=")) > 1
 }
 
-fn read_notebook(options: Options, scanned: Original, source: Path, text: [u8]) -> NotebookFile? {
+// Changes no file. Returns none if no notebook was named.
+fn read_notebook(options: Options, inputs: Inputs) -> NotebookFile? {
   file = try options.notebook
+  source = inputs.original.path else fail notebook_failure("it needs a text, and not the sample")
   if is_notebook_repeated() { fail notebook_failure("--notebook was given twice") }
 
-  out = copy_path(options)
+  out = inputs.copy_path
   run_files = (options.words + options.suspects).map(list => list.path())
-    + [source, out, job.progress_beside(out), job.lock_beside(out)]
-  NotebookFile(scanned, file.path(), progress.digest(text), run_files) catch e {
+    + [source, out, job.progress_beside(out), lock_beside(out)]
+  NotebookFile(inputs.original, file.path(), progress.digest(inputs.text), run_files) catch e {
     fail notebook_failure("{e}")
   }
 }
 
-fn open(
-  options: Options,
-  take text: List<u8>,
-  word_lists: [List<u8>],
-  suspects: Suspects,
-  shared: NotebookFile?,
-) -> State {
+fn open(inputs: Inputs, shared: NotebookFile?) -> State {
   // It starts with just the decisions that were saved, where the reader stopped.
   claim if succeeds {
     last Job.load_progress returned loaded and match loaded {
@@ -134,10 +163,11 @@ fn open(
 
   claim if succeeds { result.autosaved == result.app.revision }
 
-  title: Text = options.file?.text() else "sample"
-  var job = Job.new(Original(options.file?.path()), text, copy_path(options))
-  scan = Scan.new(text)
-  if scan.words.is_empty() { fail Failure { message: "there are no words in {title}" } }
+  var job = Job.new(inputs.original, inputs.text, inputs.copy_path)
+  scan = Scan.new(inputs.text)
+  if scan.words.is_empty() {
+    fail Failure { message: "there are no words in {inputs.title}" }
+  }
 
   saved = job.load_progress(scan) catch progress.Problem(problem) {
     fail Failure {
@@ -146,9 +176,9 @@ fn open(
   }
 
   others = shared?.others() else []
-  var review = Review.new(scan, word_lists, others, suspects)
+  var review = Review.new(scan, inputs.word_lists, others, inputs.suspects)
   if saved is some(earlier) { review.restore(earlier.decisions) }
-  var app = App.new(title, job.copy_path.display(), review)
+  var app = App.new(inputs.title, job.copy_path.display(), review)
   if saved is some(earlier) {
     app.go_to(earlier.cursor)
     app.has_unsaved_fixes = job.is_copy_behind(app.review.value)
@@ -263,32 +293,24 @@ fn close(edit state: State) {
   if failure is some(unsaved) { fail unsaved }
 }
 
-fn proofread(
-  options: Options,
-  take text: List<u8>,
-  word_lists: [List<u8>],
-  suspects: Suspects,
-  shared: NotebookFile?,
-) -> ui.Ending {
-  var state = open(options, text, word_lists, suspects, shared)
-  _lock = shared?.hold() catch e {
-    fail notebook_failure(if e is io.Error { reason: :busy, .. } { notebook_in_use } else { "{e}" })
-  }
+// Each step may refuse the run, so those that change no file come first.
+fn start_up(options: Options, edit locks: Locks) -> State {
+  inputs = read_inputs(options)
 
+  // The notebook is read before it's locked, so that a refusal touches no file. It's read again
+  // after, since another run may have finished in between.
+  if read_notebook(options, inputs) is some(file) { lock_notebook(file, inputs, edit locks) }
+  shared = read_notebook(options, inputs)
+  if options.file is some(source) { lock_copy(source, inputs, edit locks) }
+
+  var state = open(inputs, shared)
+  if shared is some(file) { hold_notebook(file, edit locks) }
   update_notebook(edit state)
-  ending = run_on_screen(edit state)
-  close(edit state)
-  ending
+  state
 }
 
-// Keeps other runs off the notebook, if there is one.
-fn while_sharing<E>(
-  scanned: Original,
-  shared: NotebookFile?,
-  work: fn() -> ui.Ending fails E,
-) -> ui.Ending {
-  file = shared else return work()
-  job.while_locked(scanned, file.path, work) catch job.LockError(e) {
+fn lock_notebook(file: NotebookFile, inputs: Inputs, edit locks: Locks) {
+  locks.take_beside(file.path, inputs.original) catch LockError(e) {
     fail notebook_failure(match e {
       :busy => notebook_in_use
       :unwritable(reason) => "can't write beside it: {reason}"
@@ -296,39 +318,32 @@ fn while_sharing<E>(
   }
 }
 
-fn run(options: Options) -> ui.Ending {
-  word_lists = options.words.map(list => read_word_list(list))
-  suspects = Suspects(options.suspects.map(list => read_word_list(list)))
-  source = options.file else {
-    if options.notebook is not none { fail notebook_failure("it needs a text, and not the sample") }
-    return proofread(options, copy sample, word_lists, suspects, none)
-  }
-
-  text = io.read(source.path())
-  scanned = Original(source.path())
-  scanned.spare(copy_path(options))
-
-  // Earlier versions opened such a text, and what was decided there mustn't be lost.
-  if is_utf16(text) and not Job.new(scanned, text, copy_path(options)).can_resume(Scan.new(text)) {
-    fail utf16_failure(source.text())
-  }
-
-  // The notebook is read before it's locked, so that a refusal touches no file. It's read again
-  // after, since another run may have finished in between.
-  while_sharing(scanned, read_notebook(options, scanned, source.path(), text), () => {
-    shared = read_notebook(options, scanned, source.path(), text)
-    job.while_locked(
-      scanned,
-      copy_path(options),
-      () => proofread(options, text, word_lists, suspects, shared),
-    ) catch job.LockError(e) {
-      fail Failure {
-        message: match e {
-          :busy => "{source} is already being proofread"
-          :unwritable(reason) => "can't write beside the copy, so choose another --out: {reason}"
-        },
-      }
+fn lock_copy(source: cli.File, inputs: Inputs, edit locks: Locks) {
+  locks.take_beside(inputs.copy_path, inputs.original) catch LockError(e) {
+    fail Failure {
+      message: match e {
+        :busy => "{source} is already being proofread"
+        :unwritable(reason) => "can't write beside the copy, so choose another --out: {reason}"
+      },
     }
+  }
+}
+
+// This creates a missing notebook, so it waits until the text has been opened.
+fn hold_notebook(file: NotebookFile, edit locks: Locks) {
+  held = file.hold() catch e {
+    fail notebook_failure(if e is io.Error { reason: :busy, .. } { notebook_in_use } else { "{e}" })
+  }
+
+  if take held is some(lock) { locks.add(lock) }
+}
+
+fn run(options: Options) -> ui.Ending {
+  with_locks((edit locks) => {
+    var state = start_up(options, edit locks)
+    ending = run_on_screen(edit state)
+    close(edit state)
+    ending
   })
 }
 

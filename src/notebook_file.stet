@@ -1,8 +1,9 @@
 // The notebook's file, as the run on one text uses it.
 import file_details
 import io
-import ./job { lock_beside, read_if_there }
+import ./disk { read_if_there }
 import ./lessons { Notes }
+import ./locks { lock_beside }
 import ./notebook { Notebook }
 import ./original { Original }
 
