@@ -189,6 +189,15 @@ fn open(inputs: Inputs, shared: NotebookFile?) -> State {
   State { resumes_at: app.cursor, app, job, notebook: shared }
 }
 
+fn save_progress(edit state: State) {
+  state.job.save_progress(state.app.review.value, state.app.cursor)
+  state.resumes_at = state.app.cursor
+}
+
+fn save_notes(edit state: State) {
+  if edit state.notebook is some(file) { file.update(state.app.review.notes()) }
+}
+
 // The reader can carry on after a failure, and the next decision tries again.
 fn autosave(edit state: State) {
   claim before Job.save_progress(_, current, cursor) {
@@ -199,19 +208,13 @@ fn autosave(edit state: State) {
   claim state.autosaved == state.app.revision
 
   (state.autosaved, state.app.warning) = (state.app.revision, none)
-  state.job.save_progress(state.app.review.value, state.app.cursor) catch e {
-    state.app.warning = "Your progress isn't being saved: {e}"
-    return
-  }
-
-  state.resumes_at = state.app.cursor
+  save_progress(edit state) catch e { state.app.warning = "Your progress isn't being saved: {e}" }
 }
 
 // As with the progress, the reader can carry on after a failure.
 fn update_notebook(edit state: State) {
-  edit file = state.notebook else return
   state.app.notebook_warning = none
-  file.update(state.app.review.notes()) catch e {
+  save_notes(edit state) catch e {
     state.app.notebook_warning = "Your notebook isn't being saved: {e}"
   }
 }
@@ -274,18 +277,18 @@ fn run_on_screen(edit state: State) -> ui.Ending {
 }
 
 // Saves the progress and catches the notebook up. Each is tried even if the other fails.
-fn close(edit state: State) {
+fn shut_down(edit state: State) {
   var failure: Failure? = none
 
   // A text that was only glanced at gets no progress file.
   if state.app.cursor != state.resumes_at or state.app.revision > 0 {
-    state.job.save_progress(state.app.review.value, state.app.cursor) catch e {
+    save_progress(edit state) catch e {
       failure = Failure { message: "can't save your progress: {e}" }
     }
   }
 
-  if state.app.notebook_warning is not none and edit state.notebook is some(file) {
-    file.update(state.app.review.notes()) catch e {
+  if state.app.notebook_warning is not none {
+    save_notes(edit state) catch e {
       fail failure else Failure { message: "can't save your notebook: {e}" }
     }
   }
@@ -342,7 +345,7 @@ fn run(options: Options) -> ui.Ending {
   with_locks((edit locks) => {
     var state = start_up(options, edit locks)
     ending = run_on_screen(edit state)
-    close(edit state)
+    shut_down(edit state)
     ending
   })
 }
