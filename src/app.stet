@@ -6,7 +6,7 @@ import ./review { Direction, Review }
 
 pub data SaveRequest { overwrites: Bool = false, then_quits: Bool = false }
 
-// `saving` and `finished` are requests to main, which has the files and the terminal.
+// `saving` and `finished` are requests to state.stet, which has the files.
 pub type Mode =
   | reading
   | editing
@@ -33,7 +33,7 @@ pub type App {
   pub mode: Mode = :reading,
   // The hand correction that's being typed.
   pub draft: Text = "",
-  // Goes up at each decision and undo, so that main can tell when to save the progress.
+  // Goes up at each decision and undo, so that state.stet can tell when to save the progress.
   pub readonly revision: Size = 0,
   // Why the progress can't be saved, for as long as it can't.
   pub warning: Text? = none,
@@ -52,7 +52,7 @@ pub type App {
   // The suggestions never lag behind a decision, an undo or a move.
   claim @suggestions == @review.suggestions_at(@cursor)
 
-  // Only these change the text or the decisions, and main is told of every change.
+  // Only these change the text or the decisions, and `revision` shows every change.
   claim every method except [
     accept,
     accept_best,

@@ -1,7 +1,9 @@
 // Starting and stopping: the options, the refusals and the sample.
 import server/scenarios { read_file_bytes, write_file }
+import ./app { App }
 import ./helpers/machine { expect_clean_refusal, expect_refusal, on_machine, press, quit, start }
 import ./helpers/reviews { review_of }
+import ./inputs { sample }
 
 test "it opens the file that's named, or else the sample" with scenarios {
   on_machine(() => {
