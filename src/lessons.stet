@@ -9,7 +9,7 @@ import ./habits { Habit, are_habits_of, habits_of }
 import ./pieces { confusions_in }
 import ./scan { Scan, Spelling }
 import ./sieve { Sieve }
-import ./verdicts { KeptWord, Verdicts }
+import ./verdicts { Verdicts, keep_key }
 import ./vouched { Vouched, vouch_for, vouch_for_all }
 import ./written
 
@@ -74,13 +74,18 @@ pub data Lessons {
   well_worn_habits: HabitIndex = HabitIndex([]),
 }
 
+spec fn records_keep(lessons: Lessons, word: Spelling) -> Bool {
+  lessons.here.kept.has(keep_key(word))
+    and (written.has_capital(word.text) or lessons.here.kept_in_lower_case.has(keep_key(word)))
+    and lessons.vouched.has(word.key)
+}
+
 pub spec fn honors_keeps(lessons: Lessons, scan: Scan, decisions: [Decision]) -> Bool {
   every decision in decisions {
     if decision is :keep(word) {
       word < scan.words.size
         and scan.words[word].spelling < scan.spellings.size
-        and lessons.here.kept.has(KeptWord.of(scan.spellings[scan.words[word].spelling]))
-        and lessons.vouched.has(scan.spellings[scan.words[word].spelling].key)
+        and records_keep(lessons, scan.spellings[scan.words[word].spelling])
     }
   }
 }
@@ -184,18 +189,16 @@ pub fn learn(scan: Scan, decisions: [Decision], brought: Brought) -> Lessons {
 // Returns whether a keep leaves this spelling beyond doubt. Keeping the surname "Horne" doesn't
 // cover "horne", which may well be "home".
 pub fn Lessons.keeps_cover(self, spelling: Spelling) -> Bool {
-  word = KeptWord.of(spelling)
-  @is_kept(word) or (word.has_capital and @is_kept(KeptWord { ..word, has_capital: false }))
+  if written.has_capital(spelling.text) { return @has_kept(spelling) }
+
+  key = keep_key(spelling)
+  @here.kept_in_lower_case.has(key) or @elsewhere.kept_in_lower_case.has(key)
 }
 
 // Returns whether the reader has kept this word, in any capitals.
 pub fn Lessons.has_kept(self, spelling: Spelling) -> Bool {
-  word = KeptWord.of(spelling)
-  @is_kept(word) or @is_kept(KeptWord { ..word, has_capital: not word.has_capital })
-}
-
-fn Lessons.is_kept(self, word: KeptWord) -> Bool {
-  @here.kept.has(word) or @elsewhere.kept.has(word)
+  key = keep_key(spelling)
+  @here.kept.has(key) or @elsewhere.kept.has(key)
 }
 
 // Returns whether the word with this key has been fixed in more than its possessive.
@@ -205,6 +208,8 @@ pub fn Lessons.is_mistaken(self, key: Str) -> Bool {
 
 // Returns whether a fix gave this very spelling other capitals, and no fix put it in.
 pub fn Lessons.rejects_capitals(self, text: Str) -> Bool {
+  if @here.recased.is_empty() and @elsewhere.recased.is_empty() { return false }
+
   [text, written.stem_of(text)].any(form => {
     (@here.recased.has(form) or @elsewhere.recased.has(form))
       and not (@here.put_in.has(form) or @elsewhere.put_in.has(form))
@@ -220,7 +225,8 @@ fn Lessons.fix(edit self, words: [Size], text: Correction) {
 }
 
 fn Lessons.study_fixes(edit self, scan: Scan) {
-  claim identical(@here.kept, old @here.kept) and identical(@fixes, old @fixes)
+  claim identical(@fixes, old @fixes) and identical(@here.kept, old @here.kept)
+  claim identical(@here.kept_in_lower_case, old @here.kept_in_lower_case)
   claim every key, _ in old @vouched { @vouched.has(key) }
   claim are_habits_of(@habits, @confusions)
   claim remembers_fixes(self, scan)
@@ -268,7 +274,7 @@ fn Lessons.study_fixes(edit self, scan: Scan) {
 }
 
 fn study_keep(word: Spelling, edit verdicts: Verdicts, edit vouched: Vouched) {
-  verdicts.kept.add(KeptWord.of(word))
+  verdicts.add_keep(word)
   vouch_for(edit vouched, word)
 }
 

@@ -4,16 +4,14 @@ import ./choices { Choices }
 import ./scan { Spelling }
 import ./written { differ_in_capitals_only, stem_of }
 
-// The key is folded, so that "Weiß" and "WEISS" agree.
-pub data KeptWord { key: Text, has_capital: Bool }
-
-pub fn KeptWord.of(word: Spelling) -> KeptWord {
-  KeptWord { key: unicode.fold_full(word.key), has_capital: written.has_capital(word.text) }
-}
+// Returns what a keep is looked up by. It's folded, so that "Weiß" and "WEISS" agree.
+pub fn keep_key(word: Spelling) -> Text { unicode.fold_full(word.key) }
 
 // There's one of these for this text, and one for all of the notebook's others.
 pub data Verdicts {
-  kept: Set<KeptWord> = Set(),
+  // The `keep_key` of each word that was kept, and of each that was kept with no capital.
+  kept: Set<Text> = Set(),
+  kept_in_lower_case: Set<Text> = Set(),
   choices: Choices = Choices {},
   // The keys of the words that have been fixed in more than their possessive.
   mistaken: Set<Text> = Set(),
@@ -22,6 +20,11 @@ pub data Verdicts {
   recased: Set<Text> = Set(),
   // The spellings that fixes put into the text, with and without any possessive.
   put_in: Set<Text> = Set(),
+}
+
+pub fn Verdicts.add_keep(edit self, word: Spelling) {
+  @kept.add(keep_key(word))
+  if not written.has_capital(word.text) { @kept_in_lower_case.add(keep_key(word)) }
 }
 
 // `seen` was fixed to `meant` in this many places, and `words` are the words of `meant`.
