@@ -8,6 +8,9 @@ import ./sieve { Sieve }
 import ./splice { is_line_break }
 import ./written
 
+// They're by their keys.
+const common_words = common.words().group_by(word => written.key_of(word))
+
 // `usual` is how the word is normally capitalized, and `count` is how many times the text has it.
 pub data Entry { usual: Text, count: Size = 0, is_listed: Bool = false }
 
@@ -30,7 +33,6 @@ pub fn words_in(list: [u8]) -> List<Spelling> {
 
 pub fn Lexicon.new(scan: Scan, word_lists: [List<u8>]) -> Lexicon {
   var lexicon = Lexicon {}
-  common_words = common.words().group_by(word => written.key_of(word))
   listed = word_lists.flat_map(words_in).group_by(each => each.key)
   for key, words in common_words {
     lexicon.add_listing(key, Listing(words, listed.get(key) else []))
