@@ -51,23 +51,30 @@ pub spec fn is_consistent_with(fixed: Spelling, text: [u8], seen: Spelling, mean
   if fixed.text == seen.text { text == meant } else { fixed.key != seen.key }
 }
 
-// Records that `seen` was fixed to `meant` in this many more places.
-pub fn Choices.record(edit self, seen: Spelling, meant: Str, times: Size) {
-  claim if times > 0 and not meant.is_empty() { remembers(self, seen, meant) }
-  claim every other: Spelling {
-    every text: Text {
-      if remembers_no_other(old self, other, text)
-          and is_consistent_with(seen, meant, other, text) {
-        remembers_no_other(self, other, text)
+// Whether `after` has this fix on record, has forgotten none that `before` had, and has no new one
+// for any other word.
+pub spec fn adds_fix(
+  before: Choices,
+  after: Choices,
+  seen: Spelling,
+  meant: [u8],
+  times: Size,
+) -> Bool {
+  (if times > 0 and not meant.is_empty() { remembers(after, seen, meant) })
+    and every other: Spelling {
+      every text: Text {
+        (if remembers(before, other, text) { remembers(after, other, text) })
+          and if remembers_no_other(before, other, text)
+              and is_consistent_with(seen, meant, other, text) {
+                remembers_no_other(after, other, text)
+              }
       }
     }
-  }
+}
 
-  claim every other: Spelling {
-    every text: Text {
-      if remembers(old self, other, text) { remembers(self, other, text) }
-    }
-  }
+// Records that `seen` was fixed to `meant` in this many more places.
+pub fn Choices.record(edit self, seen: Spelling, meant: Str, times: Size) {
+  claim adds_fix(old self, self, seen, meant, times)
 
   (seen_stem, possessive) = written.split_possessive(seen.text)
   if meant.strip_suffix(possessive) is some(stem) and written.can_take(stem, possessive) {

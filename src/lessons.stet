@@ -2,7 +2,7 @@
 //
 // Lessons are never updated. They're worked out afresh from the decisions that stand, so a
 // decision that was undone or overruled can't leave anything behind.
-import ./choices { is_consistent_with, remembers, remembers_no_other }
+import ./choices { adds_fix, is_consistent_with, remembers, remembers_no_other }
 import ./confusion { Confusion }
 import ./habit_index { HabitIndex }
 import ./habits { Habit, are_habits_of, habits_of }
@@ -286,6 +286,11 @@ fn study_fix(
   edit vouched: Vouched,
   edit confusions: Map<Confusion, Size>,
 ) {
+  claim adds_fix(old verdicts.choices, verdicts.choices, seen, meant, times)
+  claim identical(verdicts.kept, old verdicts.kept)
+  claim identical(verdicts.kept_in_lower_case, old verdicts.kept_in_lower_case)
+  claim every key, _ in old vouched { vouched.has(key) }
+
   words = Scan.new(copy meant.bytes).spellings
   verdicts.add_fix(seen, meant, words, times)
   for word in words { vouch_for(edit vouched, word) }
