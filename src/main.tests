@@ -1,9 +1,25 @@
 // Starting and stopping: the options, the refusals and the sample.
-import server/scenarios { read_file_bytes, write_file }
+import server/scenarios { read_file, read_file_bytes, write_file }
 import ./app { App }
-import ./helpers/machine { expect_clean_refusal, expect_refusal, on_machine, press, quit, start }
+import ./helpers/machine {
+  expect_clean_refusal, expect_refusal, on_machine, open_text, press, quit, screen, start,
+}
 import ./helpers/reviews { review_of }
+import ./helpers/screens { learned }
 import ./inputs { sample }
+
+test "the example in README.md runs as it's shown" with scenarios {
+  on_machine(() => {
+    text = "The rnill stood by tbe river.\nMr. Thackray built the rnill.\n"
+    process = open_text(text, name: "town.txt")
+    press(process, "\r", "│ tbe looks like")
+    expect learned(screen(process)) == "rn→m×1"
+    press(process, "a\r", "Thackray is rare")
+    quit(process, "ksq")
+    expect read_file("town.corrected.txt")
+      == "The mill stood by the river.\nMr. Thackray built the mill.\n"
+  })
+}
 
 test "it opens the file that's named, or else the sample" with scenarios {
   on_machine(() => {
